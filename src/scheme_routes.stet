@@ -1,0 +1,21 @@
+// The routes for numbering schemes.
+import error
+import server/http { Request, Response, Staff }
+import server/verbs { Verbs }
+import ./scheme { Name, Scheme }
+import ./state { database }
+
+pub fn add_routes(edit router: http.Router<Text>) {
+  // allow(mass-assignment): the administrator sets all of a scheme.
+  router.write("PUT /schemes/:name", define)
+}
+
+fn define(caller: Staff<Text>, request: Request, name: Name, scheme: Scheme) -> Response {
+  if scheme.flaw() is some(flaw) { fail error.bad_request(flaw.message, code: "{flaw}") }
+
+  database.write(request, caller, (state, _) => {
+    status: u16 = if state.schemes.has(name) { 200 } else { 201 }
+    state.schemes.put(name, scheme)
+    http.json_of(status, scheme)
+  })
+}
