@@ -1,4 +1,6 @@
 // These tests run the real server on a simulated network, disk and clock.
+import server/access_test { Customer }
+import server/request_search
 import server/scenarios { TestClient, anonymous, as_user }
 import ./samples { federal_json }
 
@@ -9,6 +11,12 @@ fn with_server(scene: fn()) {
 fn log_in(name: Str) -> TestClient {
   as_user(name)
     .with_login(anonymous().post("/login", "name={name}&password={name}+password", :form))
+}
+
+// Returns the new drafter's id.
+fn add_drafter(admin: TestClient, name: Str) -> Text {
+  admin.post("/drafters", `{"name":"NAME","password":"NAME password"}`.replace("NAME", name))
+    .text_at("id")
 }
 
 test "the administrator defines a scheme" with scenarios {
@@ -22,4 +30,57 @@ test "the administrator defines a scheme" with scenarios {
     refused = admin.put("/schemes/federal", federal_json.replace(`"clause"`, `"section"`))
     expect refused.status() == 400 and refused.text_at("error") == "repeated_level"
   })
+}
+
+test "a drafter reads the schemes until they're removed, and never changes one" with scenarios {
+  with_server(() => {
+    admin = log_in("admin")
+    _ = admin.put("/schemes/federal", federal_json)
+    id = add_drafter(admin, "ann")
+    ann = log_in("ann")
+    expect admin.get("/drafters").text_at("drafters.0.name") == "ann"
+    expect ann.get("/schemes").json_at("schemes") == `["federal"]`
+    expect ann.get("/schemes/federal").text_at("levels.2.name") == "paragraph"
+    expect ann.put("/schemes/federal", federal_json).status() == 403
+
+    expect admin.delete("/drafters/{id}").status() == 204
+    expect ann.get("/schemes").status() == 401
+  })
+}
+
+test "a drafter replaces the password that they were given" with scenarios {
+  with_server(() => {
+    _ = add_drafter(log_in("admin"), "ann")
+    change = `{"password":"ann password","new_password":"only ann knows"}`
+    expect log_in("ann").put("/me/password", change).status() == 200
+    expect anonymous().post("/login", "name=ann&password=ann+password", :form).status() == 401
+    expect anonymous().post("/login", "name=ann&password=only+ann+knows", :form).status() == 200
+  })
+}
+
+// The next two tests find each route by themselves. If one of them can't make a request work, send
+// that route one here.
+fn set_up_office(name: Str) -> Customer {
+  admin = log_in("admin")
+  _ = admin.put("/schemes/{name}", federal_json)
+  _ = add_drafter(admin, name)
+  former_id = add_drafter(admin, "{name}-former")
+  (drafter, former) = (log_in(name), log_in("{name}-former"))
+  _ = admin.delete("/drafters/{former_id}")
+  Customer {
+    people: [drafter],
+    staff: [admin],
+    staff_only: ["/drafters/*", "PUT /schemes/:name"],
+    refused: [(former, "/* except /login /healthz")],
+  }
+}
+
+// The office shares everything, so this is about strangers, former drafters and the two roles.
+test "each route refuses those who may not use it" with scenarios {
+  set_time_limit(5m)
+  access_test.run(with_server, set_up_office, [:shared("/*")])
+}
+
+test "no sequence of requests breaks a rule" (seed: request_search.Seed) with scenarios {
+  request_search.run(with_server, seed, set_up_office)
 }

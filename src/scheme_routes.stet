@@ -1,13 +1,27 @@
 // The routes for numbering schemes.
 import error
-import server/http { Request, Response, Staff }
+import json { Json }
+import server/http { Request, Response, SignedIn, Staff }
 import server/verbs { Verbs }
 import ./scheme { Name, Scheme }
 import ./state { database }
 
 pub fn add_routes(edit router: http.Router<Text>) {
+  router.read("GET /schemes", list)
+  router.read("GET /schemes/:name", show)
+
   // allow(mass-assignment): the administrator sets all of a scheme.
   router.write("PUT /schemes/:name", define)
+}
+
+data SchemeNames is Json { schemes: List<Text> }
+
+fn list(_: SignedIn<Text>, request: Request) -> SchemeNames {
+  database.read(request, state => SchemeNames { schemes: state.schemes.all().keys() })
+}
+
+fn show(_: SignedIn<Text>, request: Request, name: Name) -> Scheme {
+  database.read(request, state => error.found(state.schemes.get(name)))
 }
 
 fn define(caller: Staff<Text>, request: Request, name: Name, scheme: Scheme) -> Response {
