@@ -27,6 +27,7 @@ pub fn Number.next_whole(self) -> Number {
 pub fn between(low: Number, high: Number) -> Number {
   require low.is_before(high)
   claim low.is_before(result) and result.is_before(high)
+  claim result.decimals.size <= max(low.decimals.size, high.decimals.size) + 1
 
   var kept = List<u8>()
   for at in 0..max(low.decimals.size, high.decimals.size) {

@@ -1,0 +1,97 @@
+// The provisions that are directly under one parent, in order, with their numbers. Only this module
+// gives out numbers.
+import server/store
+import ./number { Number, between, zero }
+
+// A quota that keeps rendered texts bounded. Each insertion adds at most one decimal place.
+const max_decimals = 100
+
+pub data Entry { id: Text, number: Number }
+
+// They all have one level, which is a position in the scheme's `levels`.
+pub type Siblings { pub level: Int, pub readonly entries: List<Entry> = [] }
+  // The numbers rise, so the order of the list is the order that a reader expects.
+  claim every at, entry in @entries { number_before(@entries, at).is_before(entry.number) }
+
+pub Siblings is store.Row
+
+pub fn Siblings.new(level: Int) -> Siblings { Siblings { level } }
+
+fn number_before(entries: [Entry], at: Int) -> Number {
+  if at == 0 { zero } else { entries[at - 1].number }
+}
+
+pub fn Siblings.ids(self) -> List<Text> { @entries.map(entry => entry.id) }
+
+pub fn Siblings.position(self, id: Str) -> Int? { @entries.find_where(entry => entry.id == id) }
+
+// For a draft, where the numbers are always 1, 2, 3 and so on.
+pub fn Siblings.insert_and_renumber(edit self, at: Int, id: Str) {
+  require 0 <= at <= @entries.size
+
+  var ids = @ids()
+  ids.insert(at, id)
+  @entries = numbered_from_one(ids)
+}
+
+pub fn Siblings.remove_and_renumber(edit self, id: Str) {
+  @entries = numbered_from_one(@ids().filter(other => other != id))
+}
+
+fn numbered_from_one(ids: [Text]) -> List<Entry> {
+  claim result.size == ids.size
+  claim every at, entry in result {
+    entry.id == ids[at] and entry.number.whole == at + 1 and entry.number.decimals.is_empty()
+  }
+
+  List.filled_by(ids.size, at => Entry { id: ids[at], number: Number { whole: at + 1 } })
+}
+
+// For a frozen bill. Returns false, and changes nothing, if the number would be too long.
+pub fn Siblings.insert_between(edit self, at: Int, id: Str) -> Bool {
+  require 0 <= at <= @entries.size
+
+  // Every other provision keeps its number and its order.
+  claim if result {
+    @entries[at].id == id and @entries.without(at) == old @entries
+  } else {
+    @entries == old @entries
+  }
+
+  // The new number sorts strictly between its neighbors, and no other provision has it.
+  claim if result {
+    every other in 0..@entries.size {
+      (other >= at or @entries[other].number.is_before(@entries[at].number))
+        and (other <= at or @entries[at].number.is_before(@entries[other].number))
+    }
+  }
+
+  claim if result {
+    every entry in old @entries { entry.number != @entries[at].number }
+  }
+
+  // Only a very long number nearby can stop an insertion.
+  claim result or any entry in @entries { entry.number.decimals.size >= max_decimals }
+
+  low = number_before(@entries, at)
+  new = if @entries.get(at) is some(next) { between(low, next.number) } else { low.next_whole() }
+  if new.decimals.size > max_decimals { return false }
+  @entries.insert(at, Entry { id, number: new })
+  true
+}
+
+// Whether every provision of `earlier` is still here, with the same level and number.
+pub fn Siblings.keeps_numbers_of(self, earlier: Siblings) -> Bool {
+  claim if result {
+    @level == earlier.level and every kept in earlier.entries { @entries.has(kept) }
+  }
+
+  var found = 0
+  for entry in @entries {
+    invariant every at in 0..found { @entries.has(earlier.entries[at]) }
+
+    if found < earlier.entries.size and earlier.entries[found] == entry { found += 1 }
+  }
+
+  @level == earlier.level and found == earlier.entries.size
+}
