@@ -10,12 +10,14 @@ import server/http
 import server/members
 import server/saved_state
 import ./accounts
+import ./bill_routes
 import ./scheme_routes
 import ./state { administrator_role, database }
 
 fn add_routes(edit router: http.Router<Text>) {
   accounts.add_routes(edit router)
   scheme_routes.add_routes(edit router)
+  bill_routes.add_routes(edit router)
   router.health("/healthz", () => true)
 }
 
@@ -27,7 +29,11 @@ fn main() {
   system.private_file_modes()  // so that this machine's other users can't read what it saves
   host = settings.host("HOST") else "127.0.0.1"
   port = settings.port("PORT") else 8080
-  http_config = http.Config { max_body: 65_536, staff_role: administrator_role }
+  http_config = http.Config {
+    max_body: 65_536,
+    staff_role: administrator_role,
+    logged_params: ["name", "bill_id", "id"],
+  }
 
   // Check the settings first, since opening the data may upgrade it, and that can't be undone.
   http_config.validate(host)

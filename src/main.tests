@@ -58,6 +58,37 @@ test "a drafter replaces the password that they were given" with scenarios {
   })
 }
 
+const new_bill = `{"scheme":"federal","title":{"en":"Bees Act","fr":"Loi sur les abeilles"}}`
+
+// Sets up the federal scheme, and returns a drafter and the path of an empty bill.
+fn start_bill() -> (TestClient, Text) {
+  admin = log_in("admin")
+  _ = admin.put("/schemes/federal", federal_json)
+  _ = add_drafter(admin, "ann")
+  ann = log_in("ann")
+  id = ann.post("/bills", new_bill).text_at("id")
+  (ann, "/bills/{id}")
+}
+
+test "a drafter starts, renames and deletes a bill" with scenarios {
+  with_server(() => {
+    (ann, bill) = start_bill()
+    expect ann.post("/bills", new_bill.replace("federal", "other")).status() == 400
+    expect ann.put("{bill}/title", `{"en":"Wasps Act","fr":"Loi sur les guêpes"}`).status() == 204
+    expect ann.get("/bills").text_at("bills.0.title.fr") == "Loi sur les guêpes"
+    expect ann.delete(bill).status() == 204
+    expect ann.get(bill).status() == 404
+  })
+}
+
+test "a scheme's levels can't change under a bill" with scenarios {
+  with_server(() => {
+    _ = start_bill()
+    roman = federal_json.replace("arabic", "upper_roman")
+    expect log_in("admin").put("/schemes/federal", roman).status() == 409
+  })
+}
+
 // The next two tests find each route by themselves. If one of them can't make a request work, send
 // that route one here.
 fn set_up_office(name: Str) -> Customer {
@@ -67,6 +98,7 @@ fn set_up_office(name: Str) -> Customer {
   former_id = add_drafter(admin, "{name}-former")
   (drafter, former) = (log_in(name), log_in("{name}-former"))
   _ = admin.delete("/drafters/{former_id}")
+  _ = drafter.post("/bills", new_bill.replace("federal", name).replace("Bees", name))
   Customer {
     people: [drafter],
     staff: [admin],

@@ -56,6 +56,9 @@ pub fn Scheme.flaw(self) -> Flaw? {
   none
 }
 
+// Whether bills that were drafted under `earlier` can go on under this scheme.
+pub fn Scheme.can_replace(self, earlier: Scheme) -> Bool { @levels == earlier.levels }
+
 fn Level.looks_like(self, other: Level) -> Bool {
   Language.all.any(language => @marks.get(language) == other.marks.get(language))
 }

@@ -1,24 +1,65 @@
 // The stored data, and the rules that every change to it follows.
+import error
 import server/saved_state { Tx }
 import server/store
-import ./scheme { Scheme }
+import ./language { Both }
+import ./scheme { Name, Scheme }
 
 // Drafters have role 0.
 pub const administrator_role = 1
 
-pub type State { pub schemes: store.Table<Text, Scheme> = store.Table() }  // by name
+pub type Title = Text where 1 <= it.size <= 2_000
+
+pub data Bill { title: Both<Title>, scheme: Name }
+
+pub data BillIndexes { scheme: store.Index<Text> }
+
+pub BillIndexes is store.Indexes<Text, Bill> {
+  fn add_keys(edit self, _id: Text, bill: Bill) { @scheme.add(bill.scheme) }
+}
+
+pub type State {
+  pub schemes: store.Table<Text, Scheme> = store.Table(),  // by name
+  pub bills: store.Table<Text, Bill, store.InMemory, BillIndexes> = store.Table(),
+}
+
 pub State is store.Tables
 
 pub const database = saved_state.Database<State>.new()
+
+pub fn State.bill(self, id: Str) -> Bill { error.found(@bills.get(id)) }
+
+pub fn State.is_scheme_in_use(self, name: Str) -> Bool {
+  @bills.count_by(it => it.scheme, name) > 0
+}
 
 pub State is saved_state.Stored {
   keeps_members = true
 
   // This runs after every change, whichever route made it. If a rule is broken, nothing is saved.
   fn rules(before: State, after: State, edit tx: Tx) {
-    State { schemes } = after  // A new table won't compile until it's listed here.
+    State { schemes, bills } = after  // A new table won't compile until it's listed here.
 
     is_permitted = schemes.all_changes(before.schemes, (_, _, _) => tx.role >= administrator_role)
     tx.guard_rule("only the administrator changes a scheme", is_permitted)
+
+    // Other numerals or marks would change a frozen number as much as renumbering does.
+    still_fits = schemes.all_changes(before.schemes, (name, was, now) => {
+      earlier = was else return true
+      not after.is_scheme_in_use(name) or (now is some(later) and later.can_replace(earlier))
+    })
+
+    tx.guard_rule(
+      "a scheme in use still fits its bills",
+      still_fits,
+      message: "A bill uses this scheme, so its levels can't change.",
+    )
+
+    has_scheme = bills.all_changes(before.bills, (_, was, now) => {
+      bill = now else return true
+      schemes.has(bill.scheme) and (was is none or was?.scheme == bill.scheme)
+    })
+
+    tx.guard_rule("a bill keeps the scheme that it began with", has_scheme)
   }
 }

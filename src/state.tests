@@ -13,3 +13,24 @@ test "only the administrator changes a scheme" {
   expect is_allowed(State {}, administrator_role, state => state.schemes.put("federal", federal()))
   expect not is_allowed(State {}, 0, state => state.schemes.put("federal", federal()))
 }
+
+fn with_bill() -> State {
+  var state = State {}
+  for name in ["federal", "unused"] { state.schemes.put(name, federal()) }
+  state.bills.put("bill", Bill { title: Both { en: "Act", fr: "Loi" }, scheme: "federal" })
+  state
+}
+
+test "a scheme in use still fits its bills" {
+  name = each("federal", "unused")
+  var roman = federal()
+  roman.levels[0].numerals = :upper_roman
+  expect is_allowed(with_bill(), 1, state => state.schemes.put(name, roman)) == (name == "unused")
+  expect is_allowed(with_bill(), 1, state => state.schemes.remove(name)) == (name == "unused")
+}
+
+test "a bill keeps the scheme that it began with" {
+  expect not is_allowed(with_bill(), 0, state => {
+    _ = state.bills.update("bill", bill => bill.scheme = "unused")
+  })
+}

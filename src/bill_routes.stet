@@ -1,0 +1,69 @@
+// The routes for whole bills. Everyone in the office shares them.
+import error
+import json { Json }
+import server/http { Created, Reply, Request, Response, SignedIn }
+import server/verbs { Verbs }
+import ./language { Both }
+import ./scheme { Name }
+import ./state { Bill, Title, database }
+
+pub fn add_routes(edit router: http.Router<Text>) {
+  router.read("GET /bills", list)
+  router.write("POST /bills", create)
+  router.read("GET /bills/:bill_id", show)
+  router.write("PUT /bills/:bill_id/title", set_title)
+  router.write("DELETE /bills/:bill_id", delete)
+}
+
+data Summary is Json { id: Text, title: Both<Title>, scheme: Name }
+
+fn summary(id: Str, bill: Bill) -> Summary {
+  Summary { id, title: bill.title, scheme: bill.scheme }
+}
+
+type PageSize = Int where 1 <= it <= 200
+data Wanted is http.Query { from: Text = "", limit: PageSize = 50 }
+data Page { bills: List<Summary>, next: Text? }
+Page is Json { writes_null = true }
+
+fn list(_: SignedIn<Text>, request: Request, wanted: Wanted) -> Page {
+  database.read(request, state => {
+    page = state.bills.all().page(wanted.from, wanted.limit, (id, bill) => summary(id, bill))
+    Page { bills: page.items, next: page.next }
+  })
+}
+
+data NewBill is Json { title: Both<Title>, scheme: Name }
+
+fn create(caller: SignedIn<Text>, request: Request, new: NewBill) -> Response {
+  database.write(request, caller, (state, tx) => {
+    error.check(state.schemes.has(new.scheme), "There's no such scheme.", code: "unknown_scheme")
+    (id, bill) = (tx.new_id(), Bill { title: new.title, scheme: new.scheme })
+    state.bills.insert(id, bill)
+    Created(summary(id, bill)).respond()
+  })
+}
+
+fn show(_: SignedIn<Text>, request: Request, bill_id: Str) -> Summary {
+  database.read(request, state => summary(bill_id, state.bill(bill_id)))
+}
+
+fn set_title(
+  caller: SignedIn<Text>,
+  request: Request,
+  bill_id: Str,
+  title: Both<Title>,
+) -> Response {
+  database.write(request, caller, (state, _) => {
+    state.bills.put(bill_id, Bill { ..state.bill(bill_id), title })
+    http.empty(204)
+  })
+}
+
+fn delete(caller: SignedIn<Text>, request: Request, bill_id: Str) -> Response {
+  database.write(request, caller, (state, _) => {
+    _ = state.bill(bill_id)
+    state.bills.remove(bill_id)
+    http.empty(204)
+  })
+}
