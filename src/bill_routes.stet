@@ -3,6 +3,7 @@ import error
 import json { Json }
 import server/http { Created, Reply, Request, Response, SignedIn }
 import server/verbs { Verbs }
+import ./drafting
 import ./language { Both }
 import ./scheme { Name }
 import ./state { Bill, Title, database }
@@ -62,8 +63,7 @@ fn set_title(
 
 fn delete(caller: SignedIn<Text>, request: Request, bill_id: Str) -> Response {
   database.write(request, caller, (state, _) => {
-    _ = state.bill(bill_id)
-    state.bills.remove(bill_id)
+    drafting.delete_bill(edit state, bill_id)
     http.empty(204)
   })
 }

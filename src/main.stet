@@ -11,6 +11,7 @@ import server/members
 import server/saved_state
 import ./accounts
 import ./bill_routes
+import ./provision_routes
 import ./scheme_routes
 import ./state { administrator_role, database }
 
@@ -18,6 +19,7 @@ fn add_routes(edit router: http.Router<Text>) {
   accounts.add_routes(edit router)
   scheme_routes.add_routes(edit router)
   bill_routes.add_routes(edit router)
+  provision_routes.add_routes(edit router)
   router.health("/healthz", () => true)
 }
 

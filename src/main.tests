@@ -1,4 +1,5 @@
 // These tests run the real server on a simulated network, disk and clock.
+import json
 import server/access_test { Customer }
 import server/request_search
 import server/scenarios { TestClient, anonymous, as_user }
@@ -89,6 +90,35 @@ test "a scheme's levels can't change under a bill" with scenarios {
   })
 }
 
+// Returns the new provision's id. `spot` is "before", "after" or "under".
+fn insert(client: TestClient, bill: Str, spot: Str, other: Str) -> Text {
+  client.post("{bill}/provisions", placement(spot, other)).text_at("id")
+}
+
+fn placement(spot: Str, other: Str) -> Text {
+  json.object().object("at", json.object().put(spot, other)).finish()
+}
+
+fn append(client: TestClient, bill: Str) -> Text {
+  client.post("{bill}/provisions", "\{}").text_at("id")
+}
+
+test "a provision keeps its id as its number changes" with scenarios {
+  with_server(() => {
+    (ann, bill) = start_bill()
+    section = append(ann, bill)
+    subsection = insert(ann, bill, "under", section)
+    paragraph = ann.post("{bill}/provisions", placement("under", subsection))
+    expect paragraph.status() == 201 and paragraph.json_at("label") == `{"en":"(a)","fr":"a)"}`
+
+    _ = insert(ann, bill, "before", section)
+    shown = ann.get("{bill}/provisions/{paragraph.text_at("id")}")
+    expect shown.json_at("number") == `{"en":"2(1)(a)","fr":"2(1)a)"}`
+    expect shown.text_at("level") == "paragraph" and shown.text_at("parent") == subsection
+    expect ann.get("{bill}/provisions").int_at("provisions.size") == 4
+  })
+}
+
 // The next two tests find each route by themselves. If one of them can't make a request work, send
 // that route one here.
 fn set_up_office(name: Str) -> Customer {
@@ -98,7 +128,11 @@ fn set_up_office(name: Str) -> Customer {
   former_id = add_drafter(admin, "{name}-former")
   (drafter, former) = (log_in(name), log_in("{name}-former"))
   _ = admin.delete("/drafters/{former_id}")
-  _ = drafter.post("/bills", new_bill.replace("federal", name).replace("Bees", name))
+  created = drafter.post("/bills", new_bill.replace("federal", name).replace("Bees", name))
+  bill = "/bills/{created.text_at("id")}"
+  section = append(drafter, bill)
+  _ = insert(drafter, bill, "under", section)
+  _ = insert(drafter, bill, "before", section)
   Customer {
     people: [drafter],
     staff: [admin],

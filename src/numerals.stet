@@ -1,10 +1,14 @@
 // Writing a number as its level does, such as "5.1", "(a.1)" or "iv)".
-import ./language { Language }
+import ./language { Both, Language }
 import ./number { Number }
 import ./scheme { Level, Numerals }
 
-// The number with its marks.
-pub fn label(level: Level, number: Number, language: Language) -> Text {
+// The number with its marks, in each language.
+pub fn labels(level: Level, number: Number) -> Both<Text> {
+  Both { en: label(level, number, :en), fr: label(level, number, :fr) }
+}
+
+fn label(level: Level, number: Number, language: Language) -> Text {
   marks = level.marks.get(language)
   var text = marks.before + whole_part(level.numerals, number.whole)
   if not number.decimals.is_empty() { text.add(".{number.decimals.utf8_lossy()}") }
@@ -60,9 +64,9 @@ fn roman(whole: Size) -> Text {
 
 // Joins the labels of a provision and its parents, as in "5(1)(a)". Where two would run together
 // into what looks like one number, as "5" and "0.1)" would, a no-break space keeps them apart.
-pub fn join_labels(labels: [Text]) -> Text {
+pub fn join_labels(parts: [Text]) -> Text {
   var text = ""
-  for next in labels {
+  for next in parts {
     if text.bytes.last() is some(left) and next.bytes.first() is some(right) {
       if (left.is_digit() and right.is_digit()) or (left.is_letter() and right.is_letter()) {
         text.add("\u{a0}")

@@ -1,9 +1,31 @@
-// What the tests share: the scheme of Canada's federal statutes.
+// What the tests share: the scheme of Canada's federal statutes, and a bill that uses it.
 import json
-import ./scheme { Scheme }
+import ./drafting { Placement, Spot }
+import ./language { Both, Language }
+import ./outline { Outline }
+import ./scheme { Name, Scheme }
+import ./state { Bill, State }
 
 pub const federal_json: Str = embed "../schemes/federal.json"
 
 pub fn federal() -> Scheme {
   json.decode_strict<Scheme>(federal_json) catch e { panic("{e}") }
+}
+
+// Its id is "bill".
+pub fn empty_bill() -> State {
+  var state = State {}
+  state.schemes.put("federal", federal())
+  state.bills.put("bill", Bill { title: Both { en: "Act", fr: "Loi" }, scheme: "federal" })
+  state
+}
+
+pub fn add(edit state: State, id: Str, at: Spot, level: Name? = none) {
+  drafting.insert(edit state, "bill", id, Placement { at, level })
+}
+
+// Each provision's id and number, as in "a=1 b=1(1)".
+pub fn listing(state: State, language: Language) -> Text {
+  outline = Outline(state, "bill")
+  outline.nodes.map((address, node) => "{node.id}={outline.number(address, language)}").join(" ")
 }

@@ -56,6 +56,11 @@ pub fn Scheme.flaw(self) -> Flaw? {
   none
 }
 
+// Whether a provision at `level` can be directly under one at `above`, which is -1 for the bill.
+pub fn Scheme.can_nest(self, above: Int, level: Int) -> Bool {
+  above < level < @levels.size and @levels[above + 1..level].all(skipped => skipped.is_optional)
+}
+
 // Whether bills that were drafted under `earlier` can go on under this scheme.
 pub fn Scheme.can_replace(self, earlier: Scheme) -> Bool { @levels == earlier.levels }
 

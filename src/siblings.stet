@@ -23,7 +23,10 @@ fn number_before(entries: [Entry], at: Int) -> Number {
 
 pub fn Siblings.ids(self) -> List<Text> { @entries.map(entry => entry.id) }
 
-pub fn Siblings.position(self, id: Str) -> Int? { @entries.find_where(entry => entry.id == id) }
+pub fn Siblings.number_of(self, id: Str) -> Number {
+  entry = @entries.first_where(entry => entry.id == id) else panic("a parent lists its children")
+  entry.number
+}
 
 // For a draft, where the numbers are always 1, 2, 3 and so on.
 pub fn Siblings.insert_and_renumber(edit self, at: Int, id: Str) {

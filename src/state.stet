@@ -4,6 +4,7 @@ import server/saved_state { Tx }
 import server/store
 import ./language { Both }
 import ./scheme { Name, Scheme }
+import ./siblings { Siblings }
 
 // Drafters have role 0.
 pub const administrator_role = 1
@@ -18,9 +19,17 @@ pub BillIndexes is store.Indexes<Text, Bill> {
   fn add_keys(edit self, _id: Text, bill: Bill) { @scheme.add(bill.scheme) }
 }
 
+// What stands for the parent of a bill's outermost provisions.
+pub const top = ""
+
+// Its id is its permanent identity. Its level and its number are in its parent's Siblings.
+pub data Provision { parent: Text }
+
 pub type State {
   pub schemes: store.Table<Text, Scheme> = store.Table(),  // by name
   pub bills: store.Table<Text, Bill, store.InMemory, BillIndexes> = store.Table(),
+  pub provisions: store.Table<(Text, Text), Provision> = store.Table(),  // by bill and id
+  pub siblings: store.Table<(Text, Text), Siblings> = store.Table(),     // by bill and parent
 }
 
 pub State is store.Tables
@@ -28,6 +37,23 @@ pub State is store.Tables
 pub const database = saved_state.Database<State>.new()
 
 pub fn State.bill(self, id: Str) -> Bill { error.found(@bills.get(id)) }
+
+pub fn State.provision(self, bill_id: Str, id: Str) -> Provision {
+  error.found(@provisions.get((bill_id, id)))
+}
+
+pub fn State.children(self, bill_id: Str, parent: Str) -> List<Text> {
+  @siblings.read((bill_id, parent), siblings => siblings.ids()) else []
+}
+
+// The list that has this provision in it.
+pub fn State.siblings_of(self, bill_id: Str, id: Str) -> Siblings {
+  @siblings.get((bill_id, @provision(bill_id, id).parent)) else panic("a parent lists its children")
+}
+
+pub fn State.scheme_of(self, bill: Bill) -> Scheme {
+  @schemes.get(bill.scheme) else panic("a scheme in use isn't removed")
+}
 
 pub fn State.is_scheme_in_use(self, name: Str) -> Bool {
   @bills.count_by(it => it.scheme, name) > 0
@@ -38,7 +64,8 @@ pub State is saved_state.Stored {
 
   // This runs after every change, whichever route made it. If a rule is broken, nothing is saved.
   fn rules(before: State, after: State, edit tx: Tx) {
-    State { schemes, bills } = after  // A new table won't compile until it's listed here.
+    // A new table won't compile until it's listed here.
+    State { schemes, bills, provisions: _, siblings: _ } = after
 
     is_permitted = schemes.all_changes(before.schemes, (_, _, _) => tx.role >= administrator_role)
     tx.guard_rule("only the administrator changes a scheme", is_permitted)

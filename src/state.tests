@@ -1,6 +1,6 @@
 // These tests break each rule in `State.rules` on purpose. The routes never do, so nothing else
 // would notice if a rule were weakened or removed.
-import ./samples { federal }
+import ./samples { empty_bill, federal }
 
 fn is_allowed(before: State, role: Int, change: fn(edit State)) -> Bool {
   var after = copy before, tx = saved_state.fake_tx("ann", Moment.epoch(), role)
@@ -15,9 +15,8 @@ test "only the administrator changes a scheme" {
 }
 
 fn with_bill() -> State {
-  var state = State {}
-  for name in ["federal", "unused"] { state.schemes.put(name, federal()) }
-  state.bills.put("bill", Bill { title: Both { en: "Act", fr: "Loi" }, scheme: "federal" })
+  var state = empty_bill()
+  state.schemes.put("unused", federal())
   state
 }
 

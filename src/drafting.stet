@@ -1,0 +1,93 @@
+// The edits that drafters make to a bill. One that fails may leave the State half changed, so call
+// them inside a change to the store, which is then discarded.
+import error
+import json { Json }
+import ./scheme { Name, Scheme }
+import ./siblings { Siblings }
+import ./state { Provision, State, top }
+
+// Quotas, which keep a whole bill small enough to render in one request.
+const max_provisions = 20_000
+const max_siblings = 5_000
+
+// Where a provision goes. `end` is last in the bill, and `under` is last inside that provision.
+pub type Spot = end | before(Text) | after(Text) | under(Text)
+pub Spot is Json
+
+// Without a level, a provision takes that of its siblings, or else the one below its parent's.
+pub data Placement is Json { at: Spot = :end, level: Name? = none }
+
+pub fn insert(edit state: State, bill_id: Str, id: Str, placement: Placement) {
+  scheme = state.scheme_of(state.bill(bill_id))
+  if state.provisions.count_under(bill_id) >= max_provisions {
+    fail error.conflict("A bill can have {max_provisions} provisions.", code: "bill_full")
+  }
+
+  (parent, at) = resolve(state, bill_id, placement.at)
+  var siblings = siblings_to_join(state, scheme, bill_id, parent, placement.level)
+  siblings.insert_and_renumber(at, id)
+  state.siblings.put((bill_id, parent), siblings)
+  state.provisions.insert((bill_id, id), Provision { parent })
+}
+
+pub fn delete_bill(edit state: State, bill_id: Str) {
+  _ = state.bill(bill_id)
+  state.bills.remove(bill_id)
+  _ = state.provisions.remove_range(:under(bill_id))
+  _ = state.siblings.remove_range(:under(bill_id))
+}
+
+// Returns the spot's parent, and its position among that parent's children.
+fn resolve(state: State, bill_id: Str, spot: Spot) -> (Text, Int) {
+  match spot {
+    :end => (top, state.children(bill_id, top).size)
+    :under(parent) => {
+      _ = named_provision(state, bill_id, parent)
+      (parent, state.children(bill_id, parent).size)
+    }
+    :before(neighbor) | :after(neighbor) => {
+      parent = named_provision(state, bill_id, neighbor).parent
+      at = state.children(bill_id, parent).find(neighbor) else panic("a parent lists its children")
+      (parent, if spot is :after(_) { at + 1 } else { at })
+    }
+  }
+}
+
+// For an id in a request's body, where a 404 would suggest that the path is wrong.
+fn named_provision(state: State, bill_id: Str, id: Str) -> Provision {
+  state.provisions.get((bill_id, id))
+    else fail error.conflict("This bill has no such provision.", code: "unknown_provision")
+}
+
+// Returns the children of `parent`, if one more can join them at the level that's wanted.
+fn siblings_to_join(
+  state: State,
+  scheme: Scheme,
+  bill_id: Str,
+  parent: Str,
+  wanted: Name?,
+) -> Siblings {
+  above = if parent == top { -1 } else { state.siblings_of(bill_id, parent).level }
+  existing = state.siblings.get((bill_id, parent))
+  level = if wanted is some(name) {
+    scheme.levels.find_where(level => level.name == name)
+      else fail error.bad_request("The bill's scheme has no such level.", code: "unknown_level")
+  } else {
+    existing?.level else (above + 1)
+  }
+
+  if not scheme.can_nest(above, level) {
+    fail error.conflict("The scheme doesn't allow that level there.", code: "wrong_level")
+  }
+
+  siblings = existing else Siblings(level)
+  if siblings.level != level {
+    fail error.conflict("A provision has the same level as its siblings.", code: "wrong_level")
+  }
+
+  if siblings.entries.size >= max_siblings {
+    fail error.conflict("A provision can have {max_siblings - 1} siblings.", code: "bill_full")
+  }
+
+  siblings
+}

@@ -1,0 +1,63 @@
+// The routes for a bill's provisions.
+import error
+import json { Json }
+import server/http { Created, Reply, Request, Response, SignedIn }
+import server/verbs { Verbs }
+import ./drafting { Placement }
+import ./language { Both }
+import ./numerals
+import ./outline { Outline }
+import ./state { State, database, top }
+
+pub fn add_routes(edit router: http.Router<Text>) {
+  router.read("GET /bills/:bill_id/provisions", list)
+  router.write("POST /bills/:bill_id/provisions", insert)
+  router.read("GET /bills/:bill_id/provisions/:id", show)
+}
+
+data View { id: Text, parent: Text?, level: Text, number: Both<Text> }
+View is Json { writes_null = true }
+
+fn view(state: State, bill_id: Str, outline: Outline, address: [Int]) -> View {
+  node = outline.node(address)
+  provision = state.provision(bill_id, node.id)
+  View {
+    id: node.id,
+    parent: if provision.parent == top { none } else { provision.parent },
+    level: outline.scheme.levels[node.level].name,
+    number: Both { en: outline.number(address, :en), fr: outline.number(address, :fr) },
+  }
+}
+
+data Views is Json { provisions: List<View> }
+
+fn list(_: SignedIn<Text>, request: Request, bill_id: Str) -> Views {
+  database.read(request, state => {
+    outline = Outline(state, bill_id)
+    Views { provisions: outline.nodes.map((address, _) => view(state, bill_id, outline, address)) }
+  })
+}
+
+fn show(_: SignedIn<Text>, request: Request, bill_id: Str, id: Str) -> View {
+  database.read(request, state => {
+    outline = Outline(state, bill_id)
+    view(state, bill_id, outline, error.found(outline.address(id)))
+  })
+}
+
+data Inserted is Json { id: Text, label: Both<Text> }
+
+fn insert(
+  caller: SignedIn<Text>,
+  request: Request,
+  bill_id: Str,
+  placement: Placement,
+) -> Response {
+  database.write(request, caller, (state, tx) => {
+    id = tx.new_id()
+    drafting.insert(edit state, bill_id, id, placement)
+    siblings = state.siblings_of(bill_id, id)
+    level = state.scheme_of(state.bill(bill_id)).levels[siblings.level]
+    Created(Inserted { id, label: numerals.labels(level, siblings.number_of(id)) }).respond()
+  })
+}
