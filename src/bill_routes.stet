@@ -13,13 +13,14 @@ pub fn add_routes(edit router: http.Router<Text>) {
   router.write("POST /bills", create)
   router.read("GET /bills/:bill_id", show)
   router.write("PUT /bills/:bill_id/title", set_title)
+  router.write("POST /bills/:bill_id/freeze", freeze)
   router.write("DELETE /bills/:bill_id", delete)
 }
 
-data Summary is Json { id: Text, title: Both<Title>, scheme: Name }
+data Summary is Json { id: Text, title: Both<Title>, scheme: Name, is_frozen: Bool }
 
 fn summary(id: Str, bill: Bill) -> Summary {
-  Summary { id, title: bill.title, scheme: bill.scheme }
+  Summary { id, title: bill.title, scheme: bill.scheme, is_frozen: bill.is_frozen }
 }
 
 type PageSize = Int where 1 <= it <= 200
@@ -57,6 +58,13 @@ fn set_title(
 ) -> Response {
   database.write(request, caller, (state, _) => {
     state.bills.put(bill_id, Bill { ..state.bill(bill_id), title })
+    http.empty(204)
+  })
+}
+
+fn freeze(caller: SignedIn<Text>, request: Request, bill_id: Str) -> Response {
+  database.write(request, caller, (state, _) => {
+    drafting.freeze(edit state, bill_id)
     http.empty(204)
   })
 }

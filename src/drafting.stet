@@ -4,7 +4,7 @@ import error
 import json { Json }
 import ./scheme { Name, Scheme }
 import ./siblings { Siblings }
-import ./state { Provision, State, top }
+import ./state { Bill, Provision, State, top }
 
 // Quotas, which keep a whole bill small enough to render in one request.
 const max_provisions = 20_000
@@ -18,20 +18,33 @@ pub Spot is Json
 pub data Placement is Json { at: Spot = :end, level: Name? = none }
 
 pub fn insert(edit state: State, bill_id: Str, id: Str, placement: Placement) {
-  scheme = state.scheme_of(state.bill(bill_id))
+  bill = state.bill(bill_id)
   if state.provisions.count_under(bill_id) >= max_provisions {
     fail error.conflict("A bill can have {max_provisions} provisions.", code: "bill_full")
   }
 
   (parent, at) = resolve(state, bill_id, placement.at)
-  var siblings = siblings_to_join(state, scheme, bill_id, parent, placement.level)
-  siblings.insert_and_renumber(at, id)
+  var siblings = siblings_to_join(state, state.scheme_of(bill), bill_id, parent, placement.level)
+  if not bill.is_frozen {
+    siblings.insert_and_renumber(at, id)
+  } else if not siblings.insert_between(at, id) {
+    fail error.conflict("A number there would have too many decimal places.", code: "bill_full")
+  }
+
   state.siblings.put((bill_id, parent), siblings)
   state.provisions.insert((bill_id, id), Provision { parent })
 }
 
+// Freezing a bill again changes nothing.
+pub fn freeze(edit state: State, bill_id: Str) {
+  state.bills.put(bill_id, Bill { ..state.bill(bill_id), is_frozen: true })
+}
+
 pub fn delete_bill(edit state: State, bill_id: Str) {
-  _ = state.bill(bill_id)
+  if state.bill(bill_id).is_frozen {
+    fail error.conflict("A frozen bill can't be deleted.", code: "frozen")
+  }
+
   state.bills.remove(bill_id)
   _ = state.provisions.remove_range(:under(bill_id))
   _ = state.siblings.remove_range(:under(bill_id))

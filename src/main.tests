@@ -1,8 +1,9 @@
 // These tests run the real server on a simulated network, disk and clock.
 import json
+import tasks
 import server/access_test { Customer }
 import server/request_search
-import server/scenarios { TestClient, anonymous, as_user }
+import server/scenarios { Reply, TestClient, anonymous, as_user }
 import ./samples { federal_json }
 
 fn with_server(scene: fn()) {
@@ -117,6 +118,62 @@ test "a provision keeps its id as its number changes" with scenarios {
     expect shown.text_at("level") == "paragraph" and shown.text_at("parent") == subsection
     expect ann.get("{bill}/provisions").int_at("provisions.size") == 4
   })
+}
+
+// Each provision's number in English, in reading order.
+fn numbers(client: TestClient, bill: Str) -> List<Text> {
+  listed = client.get("{bill}/provisions")
+  List.filled_by(
+    listed.int_at("provisions.size"),
+    at => listed.text_at("provisions.{at}.number.en"),
+  )
+}
+
+test "drafters who insert at one spot at once get different numbers" with scenarios {
+  with_server(() => {
+    (ann, bill) = start_bill()
+    (first, _) = (append(ann, bill), append(ann, bill))
+    expect ann.post("{bill}/freeze", "").status() == 204
+    ids = simulate(only: [], () => tasks.map_index(3, _ => insert(ann, bill, "after", first)))
+    expect Set.of(ids).size == 3 and numbers(ann, bill) == ["1", "1.001", "1.01", "1.1", "2"]
+  })
+}
+
+test "an insertion that races with the freeze is wholly before it or after it" with scenarios {
+  with_server(() => {
+    (ann, bill) = start_bill()
+    (first, _) = (append(ann, bill), append(ann, bill))
+    calls = [("{bill}/freeze", ""), ("{bill}/provisions", placement("after", first))]
+    replies = simulate(only: [], () => tasks.map(calls, ((path, body)) => ann.post(path, body)))
+    given = replies[1].text_at("label.en")
+    expect numbers(ann, bill) == if given == "2" { ["1", "2", "3"] } else { ["1", "1.1", "2"] }
+  })
+}
+
+// This runs many times, each with a crash, a power loss, a full disk or a failed sync.
+test "whatever fails, a number that was given stays, and a retry doesn't use up another"
+    with scenarios {
+  with_server(() => {
+    (ann, bill) = start_bill()
+    (_, last) = (append(ann, bill), append(ann, bill))
+    _ = ann.post("{bill}/freeze", "")
+    replies = simulate(() => tasks.map_index(3, key => insert_once(ann, bill, last, key)))
+
+    for reply in replies {
+      if reply.end is :status(201) {
+        shown = ann.get("{bill}/provisions/{reply.text_at("id")}")
+        expect shown.json_at("number") == reply.json_at("label")
+      }
+    }
+
+    for key in 0..3 { expect insert_once(ann, bill, last, key).status() == 201 }
+    expect numbers(ann, bill) == ["1", "1.1", "1.2", "1.3", "2"]
+  })
+}
+
+fn insert_once(client: TestClient, bill: Str, next: Str, key: Int) -> Reply {
+  client.with_header("idempotency-key", "key-{key}")
+    .post("{bill}/provisions", placement("before", next))
 }
 
 // The next two tests find each route by themselves. If one of them can't make a request work, send

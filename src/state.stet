@@ -11,7 +11,7 @@ pub const administrator_role = 1
 
 pub type Title = Text where 1 <= it.size <= 2_000
 
-pub data Bill { title: Both<Title>, scheme: Name }
+pub data Bill { title: Both<Title>, scheme: Name, is_frozen: Bool = false }
 
 pub data BillIndexes { scheme: store.Index<Text> }
 
@@ -37,6 +37,8 @@ pub State is store.Tables
 pub const database = saved_state.Database<State>.new()
 
 pub fn State.bill(self, id: Str) -> Bill { error.found(@bills.get(id)) }
+
+pub fn State.is_frozen(self, bill_id: Str) -> Bool { @bills.get(bill_id)?.is_frozen == true }
 
 pub fn State.provision(self, bill_id: Str, id: Str) -> Provision {
   error.found(@provisions.get((bill_id, id)))
@@ -65,7 +67,7 @@ pub State is saved_state.Stored {
   // This runs after every change, whichever route made it. If a rule is broken, nothing is saved.
   fn rules(before: State, after: State, edit tx: Tx) {
     // A new table won't compile until it's listed here.
-    State { schemes, bills, provisions: _, siblings: _ } = after
+    State { schemes, bills, provisions, siblings } = after
 
     is_permitted = schemes.all_changes(before.schemes, (_, _, _) => tx.role >= administrator_role)
     tx.guard_rule("only the administrator changes a scheme", is_permitted)
@@ -88,5 +90,26 @@ pub State is saved_state.Stored {
     })
 
     tx.guard_rule("a bill keeps the scheme that it began with", has_scheme)
+
+    stays_frozen = bills.all_changes(before.bills, (_, was, now) => {
+      was?.is_frozen != true or now?.is_frozen == true
+    })
+
+    tx.guard_rule("a frozen bill is never unfrozen or deleted", stays_frozen)
+
+    // The numbers in a Siblings are all different, so one that's kept can't be given again.
+    numbers_stay = siblings.all_changes(before.siblings, ((bill_id, _), was, now) => {
+      earlier = was else return true
+      not before.is_frozen(bill_id) or (now is some(later) and later.keeps_numbers_of(earlier))
+    })
+
+    tx.guard_rule("a frozen number never changes", numbers_stay)
+
+    // A full number, such as 5(1)(a), begins with its parent's.
+    parents_stay = provisions.all_changes(before.provisions, ((bill_id, _), was, now) => {
+      was is none or not before.is_frozen(bill_id) or now?.parent == was?.parent
+    })
+
+    tx.guard_rule("a frozen provision keeps its parent", parents_stay)
   }
 }

@@ -1,6 +1,7 @@
 // These tests break each rule in `State.rules` on purpose. The routes never do, so nothing else
 // would notice if a rule were weakened or removed.
-import ./samples { empty_bill, federal }
+import ./drafting
+import ./samples { add, empty_bill, federal }
 
 fn is_allowed(before: State, role: Int, change: fn(edit State)) -> Bool {
   var after = copy before, tx = saved_state.fake_tx("ann", Moment.epoch(), role)
@@ -32,4 +33,27 @@ test "a bill keeps the scheme that it began with" {
   expect not is_allowed(with_bill(), 0, state => {
     _ = state.bills.update("bill", bill => bill.scheme = "unused")
   })
+}
+
+fn with_sections(is_frozen: Bool) -> State {
+  var state = empty_bill()
+  for id in ["a", "b"] { add(edit state, id, :end) }
+  if is_frozen { drafting.freeze(edit state, "bill") }
+  state
+}
+
+test "only a draft can be deleted, renumbered or rearranged" {
+  is_frozen = each(false, true)
+  (before, choice) = (with_sections(is_frozen), each(0..7))
+  allowed = is_allowed(before, 0, state => match choice {
+    0 => state.bills.remove("bill")
+    1 => _ = state.bills.update("bill", bill => bill.is_frozen = false)
+    2 => state.siblings.remove(("bill", top))
+    3 => _ = state.siblings.update(("bill", top), list => list.insert_and_renumber(1, "c"))
+    4 => _ = state.siblings.update(("bill", top), list => list.remove_and_renumber("b"))
+    5 => _ = state.siblings.update(("bill", top), list => list.level = 2)
+    else => _ = state.provisions.update(("bill", "b"), provision => provision.parent = "a")
+  })
+
+  expect allowed == not is_frozen
 }
