@@ -35,6 +35,51 @@ pub fn insert(edit state: State, bill_id: Str, id: Str, placement: Placement) {
   state.provisions.insert((bill_id, id), Provision { parent })
 }
 
+// Removes a provision and all that's inside it. In a frozen bill they're repealed instead, and stay
+// in their lists, so that their numbers stay taken.
+pub fn remove(edit state: State, bill_id: Str, id: Str) {
+  refuse_if_repealed(state.provision(bill_id, id))
+  ids = with_contents(state, bill_id, id)
+  if state.is_frozen(bill_id) {
+    for each_id in ids {
+      _ = state.provisions.update((bill_id, each_id), provision => provision.is_repealed = true)
+    }
+  } else {
+    detach(edit state, bill_id, id)
+    for each_id in ids {
+      state.provisions.remove((bill_id, each_id))
+      state.siblings.remove((bill_id, each_id))
+    }
+  }
+}
+
+// Takes a draft's provision out of its parent's list.
+fn detach(edit state: State, bill_id: Str, id: Str) {
+  parent = state.provision(bill_id, id).parent
+  var siblings = state.siblings_of(bill_id, id)
+  siblings.remove_and_renumber(id)
+
+  // An empty list would still hold the parent's next child to its level.
+  if siblings.entries.is_empty() {
+    state.siblings.remove((bill_id, parent))
+  } else {
+    state.siblings.put((bill_id, parent), siblings)
+  }
+}
+
+// This provision, and every one inside it.
+fn with_contents(state: State, bill_id: Str, id: Str) -> List<Text> {
+  var ids: List<Text> = [id]
+  for child in state.children(bill_id, id) { ids.append(with_contents(state, bill_id, child)) }
+  ids
+}
+
+fn refuse_if_repealed(provision: Provision) {
+  if provision.is_repealed {
+    fail error.conflict("That provision is repealed.", code: "repealed")
+  }
+}
+
 // Freezing a bill again changes nothing.
 pub fn freeze(edit state: State, bill_id: Str) {
   state.bills.put(bill_id, Bill { ..state.bill(bill_id), is_frozen: true })
@@ -55,7 +100,7 @@ fn resolve(state: State, bill_id: Str, spot: Spot) -> (Text, Int) {
   match spot {
     :end => (top, state.children(bill_id, top).size)
     :under(parent) => {
-      _ = named_provision(state, bill_id, parent)
+      refuse_if_repealed(named_provision(state, bill_id, parent))
       (parent, state.children(bill_id, parent).size)
     }
     :before(neighbor) | :after(neighbor) => {

@@ -65,3 +65,39 @@ test "in a frozen bill, an insertion changes no other number" {
   expect listing(state, :en) == "a=1 c=1.1 c1=1.1(1) b=2 x=2(a) z=2(a.1) y=2(b) d=3"
   expect delete_bill(edit state, "bill") fails error.Error { code: "frozen", .. }
 }
+
+// Sections a, b and c, with subsection b1 and its paragraph x.
+fn three_sections() -> State {
+  var state = empty_bill()
+  for id in ["a", "b", "c"] { add(edit state, id, :end) }
+  add(edit state, "b1", :under("b"))
+  add(edit state, "x", :under("b1"))
+  state
+}
+
+test "a removal from a draft takes what's inside, and closes the gap" {
+  var state = three_sections()
+  remove(edit state, "bill", "b")
+  expect listing(state, :en) == "a=1 c=2"
+  expect state.provisions.size() == 2 and state.siblings.size() == 1
+}
+
+test "a section that loses its subsections can have paragraphs" {
+  var state = three_sections()
+  remove(edit state, "bill", "b1")
+  add(edit state, "y", :under("b"), "paragraph")
+  expect listing(state, :en) == "a=1 b=2 y=2(a) c=3"
+}
+
+test "a repealed provision's number isn't given again, even at the end" {
+  var state = three_sections()
+  freeze(edit state, "bill")
+  for id in ["x", "b", "c"] { remove(edit state, "bill", id) }
+  expect state.provision("bill", "b1").is_repealed
+  expect add(edit state, "y", :under("b1")) fails error.Error { code: "repealed", .. }
+  expect remove(edit state, "bill", "b1") fails error.Error { code: "repealed", .. }
+
+  add(edit state, "d", :after("b"))
+  add(edit state, "e", :end)
+  expect listing(state, :en) == "a=1 b=2 b1=2(1) x=2(1)(a) d=2.1 c=3 e=4"
+}

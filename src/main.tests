@@ -129,6 +129,21 @@ fn numbers(client: TestClient, bill: Str) -> List<Text> {
   )
 }
 
+test "a removal renumbers a draft, and leaves a frozen bill's number taken" with scenarios {
+  with_server(() => {
+    (ann, bill) = start_bill()
+    ids = [append(ann, bill), append(ann, bill), append(ann, bill)]
+    expect ann.delete("{bill}/provisions/{ids[0]}").status() == 204
+    expect ann.get("{bill}/provisions/{ids[0]}").status() == 404
+
+    _ = ann.post("{bill}/freeze", "")
+    expect ann.delete("{bill}/provisions/{ids[2]}").status() == 204
+    expect ann.get("{bill}/provisions/{ids[2]}").json_at("is_repealed") == "true"
+    _ = append(ann, bill)
+    expect numbers(ann, bill) == ["1", "2", "3"]
+  })
+}
+
 test "drafters who insert at one spot at once get different numbers" with scenarios {
   with_server(() => {
     (ann, bill) = start_bill()

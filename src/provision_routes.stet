@@ -13,9 +13,10 @@ pub fn add_routes(edit router: http.Router<Text>) {
   router.read("GET /bills/:bill_id/provisions", list)
   router.write("POST /bills/:bill_id/provisions", insert)
   router.read("GET /bills/:bill_id/provisions/:id", show)
+  router.write("DELETE /bills/:bill_id/provisions/:id", remove)
 }
 
-data View { id: Text, parent: Text?, level: Text, number: Both<Text> }
+data View { id: Text, parent: Text?, level: Text, number: Both<Text>, is_repealed: Bool }
 View is Json { writes_null = true }
 
 fn view(state: State, bill_id: Str, outline: Outline, address: [Int]) -> View {
@@ -26,6 +27,7 @@ fn view(state: State, bill_id: Str, outline: Outline, address: [Int]) -> View {
     parent: if provision.parent == top { none } else { provision.parent },
     level: outline.scheme.levels[node.level].name,
     number: Both { en: outline.number(address, :en), fr: outline.number(address, :fr) },
+    is_repealed: provision.is_repealed,
   }
 }
 
@@ -59,5 +61,12 @@ fn insert(
     siblings = state.siblings_of(bill_id, id)
     level = state.scheme_of(state.bill(bill_id)).levels[siblings.level]
     Created(Inserted { id, label: numerals.labels(level, siblings.number_of(id)) }).respond()
+  })
+}
+
+fn remove(caller: SignedIn<Text>, request: Request, bill_id: Str, id: Str) -> Response {
+  database.write(request, caller, (state, _) => {
+    drafting.remove(edit state, bill_id, id)
+    http.empty(204)
   })
 }

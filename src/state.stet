@@ -23,7 +23,7 @@ pub BillIndexes is store.Indexes<Text, Bill> {
 pub const top = ""
 
 // Its id is its permanent identity. Its level and its number are in its parent's Siblings.
-pub data Provision { parent: Text }
+pub data Provision { parent: Text, is_repealed: Bool = false }
 
 pub type State {
   pub schemes: store.Table<Text, Scheme> = store.Table(),  // by name
@@ -111,5 +111,9 @@ pub State is saved_state.Stored {
     })
 
     tx.guard_rule("a frozen provision keeps its parent", parents_stay)
+
+    // New words under its number would be a way to reuse that.
+    stays_repealed = provisions.all_old_rows(before.provisions, was => not was.is_repealed)
+    tx.guard_rule("a repealed provision never changes", stays_repealed)
   }
 }

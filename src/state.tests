@@ -57,3 +57,12 @@ test "only a draft can be deleted, renumbered or rearranged" {
 
   expect allowed == not is_frozen
 }
+
+test "a repealed provision never changes" {
+  var before = with_sections(true)
+  expect is_allowed(before, 0, state => drafting.remove(edit state, "bill", "a"))
+  drafting.remove(edit before, "bill", "a")
+  expect not is_allowed(before, 0, state => state.provisions.put(("bill", "a"), Provision {
+    parent: top,
+  }))
+}
