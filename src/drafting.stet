@@ -14,7 +14,8 @@ const max_siblings = 5_000
 pub type Spot = end | before(Text) | after(Text) | under(Text)
 pub Spot is Json
 
-// Without a level, a provision takes that of its siblings, or else the one below its parent's.
+// Without a level, a provision takes that of its siblings. If it has none, it keeps its own where
+// that fits, or else takes the one below its parent's.
 pub data Placement is Json { at: Spot = :end, level: Name? = none }
 
 pub fn insert(edit state: State, bill_id: Str, id: Str, placement: Placement) {
@@ -33,6 +34,44 @@ pub fn insert(edit state: State, bill_id: Str, id: Str, placement: Placement) {
 
   state.siblings.put((bill_id, parent), siblings)
   state.provisions.insert((bill_id, id), Provision { parent })
+}
+
+// Moves a provision and all that's inside it. Each keeps its level if that still fits.
+pub fn move(edit state: State, bill_id: Str, id: Str, placement: Placement) {
+  level = state.siblings_of(bill_id, id).level
+  if state.is_frozen(bill_id) {
+    fail error.conflict("A move would change a frozen number.", code: "frozen")
+  }
+
+  if placement.at is :before(other) | :after(other) | :under(other)
+      and with_contents(state, bill_id, id).has(other) {
+    fail error.conflict("A provision can't be placed by itself or its contents.", code: "circular")
+  }
+
+  detach(edit state, bill_id, id)
+  scheme = state.scheme_of(state.bill(bill_id))
+  (parent, at) = resolve(state, bill_id, placement.at)
+  var siblings = siblings_to_join(state, scheme, bill_id, parent, placement.level, level)
+  siblings.insert_and_renumber(at, id)
+  fit_contents(edit state, scheme, bill_id, id, siblings.level)
+  state.siblings.put((bill_id, parent), siblings)
+  _ = state.provisions.update((bill_id, id), provision => provision.parent = parent)
+}
+
+// Gives what's inside a provision levels that fit under its new one.
+fn fit_contents(edit state: State, scheme: Scheme, bill_id: Str, id: Str, level: Int) {
+  var children = state.siblings.get((bill_id, id)) else return
+  if scheme.can_nest(level, children.level) { return }
+  children.level = level + 1
+  if not scheme.can_nest(level, children.level) {
+    fail error.conflict("The scheme has no level left for its contents.", code: "wrong_level")
+  }
+
+  for child in children.ids() {
+    fit_contents(edit state, scheme, bill_id, child, children.level)
+  }
+
+  state.siblings.put((bill_id, id), children)
 }
 
 // Removes a provision and all that's inside it. In a frozen bill they're repealed instead, and stay
@@ -124,14 +163,19 @@ fn siblings_to_join(
   bill_id: Str,
   parent: Str,
   wanted: Name?,
+  current: Int? = none,
 ) -> Siblings {
   above = if parent == top { -1 } else { state.siblings_of(bill_id, parent).level }
   existing = state.siblings.get((bill_id, parent))
   level = if wanted is some(name) {
     scheme.levels.find_where(level => level.name == name)
       else fail error.bad_request("The bill's scheme has no such level.", code: "unknown_level")
+  } else if existing is some(others) {
+    others.level
+  } else if current is some(kept) and scheme.can_nest(above, kept) {
+    kept
   } else {
-    existing?.level else (above + 1)
+    above + 1
   }
 
   if not scheme.can_nest(above, level) {

@@ -101,3 +101,41 @@ test "a repealed provision's number isn't given again, even at the end" {
   add(edit state, "e", :end)
   expect listing(state, :en) == "a=1 b=2 b1=2(1) x=2(1)(a) d=2.1 c=3 e=4"
 }
+
+fn after_move(id: Str, at: Spot, level: Name? = none) -> Text {
+  var state = three_sections()
+  move(edit state, "bill", id, Placement { at, level })
+  listing(state, :en)
+}
+
+test "a move renumbers both places, and brings the provision's contents" {
+  expect after_move("a", :after("b")) == "b=1 b1=1(1) x=1(1)(a) a=2 c=3"
+  expect after_move("c", :before("b")) == "a=1 c=2 b=3 b1=3(1) x=3(1)(a)"
+  expect after_move("b1", :under("c")) == "a=1 b=2 c=3 b1=3(1) x=3(1)(a)"
+}
+
+test "a moved provision and its contents change level only if they have to" {
+  expect after_move("x", :under("a")) == "a=1 x=1(a) b=2 b1=2(1) c=3"
+  expect after_move("b1", :end) == "a=1 b=2 c=3 b1=4 x=4(a)"
+  expect after_move("b", :under("a")) == "a=1 b=1(1) b1=1(1)(a) x=1(1)(a)(i) c=2"
+  expect after_move("b1", :under("b"), "paragraph") == "a=1 b=2 b1=2(a) x=2(a)(i) c=3"
+}
+
+test "a provision can't move into itself, past the innermost level, or once it's frozen" {
+  expect after_move(
+    "b",
+    each(Spot.under("b"), :after("b"), :under("x"), :before("b1")),
+  ) fails error.Error { code: "circular", .. }
+
+  var state = three_sections()
+  add(edit state, "1", :under("a"))
+  for depth in 2..4 { add(edit state, "{depth}", :under("{depth - 1}")) }
+  expect move(edit state, "bill", "b", Placement { at: :under("3") }) fails error.Error {
+    code: "wrong_level",
+    ..,
+  }
+
+  state = three_sections()
+  freeze(edit state, "bill")
+  expect move(edit state, "bill", "a", Placement {}) fails error.Error { code: "frozen", .. }
+}

@@ -129,6 +129,29 @@ fn numbers(client: TestClient, bill: Str) -> List<Text> {
   )
 }
 
+test "a move that's refused changes nothing" with scenarios {
+  with_server(() => {
+    (ann, bill) = start_bill()
+    (first, second) = (append(ann, bill), append(ann, bill))
+    expect ann.post("{bill}/provisions/{first}/move", `{"level":"clause"}`).status() == 409
+    expect numbers(ann, bill) == ["1", "2"]
+    expect ann.post("{bill}/provisions/{first}/move", placement("under", second)).status() == 204
+    expect numbers(ann, bill) == ["1", "1(1)"]
+  })
+}
+
+test "when two drafters each move a section into the other's, only one succeeds" with scenarios {
+  with_server(() => {
+    (ann, bill) = start_bill()
+    ids = [append(ann, bill), append(ann, bill)]
+    statuses = simulate(only: [], () => tasks.map_index(2, at => {
+      ann.post("{bill}/provisions/{ids[at]}/move", placement("under", ids[1 - at])).status()
+    }))
+
+    expect statuses.sorted() == [204, 409] and numbers(ann, bill) == ["1", "1(1)"]
+  })
+}
+
 test "a removal renumbers a draft, and leaves a frozen bill's number taken" with scenarios {
   with_server(() => {
     (ann, bill) = start_bill()
@@ -204,7 +227,8 @@ fn set_up_office(name: Str) -> Customer {
   bill = "/bills/{created.text_at("id")}"
   section = append(drafter, bill)
   _ = insert(drafter, bill, "under", section)
-  _ = insert(drafter, bill, "before", section)
+  other = insert(drafter, bill, "before", section)
+  _ = drafter.post("{bill}/provisions/{other}/move", placement("after", section))
   Customer {
     people: [drafter],
     staff: [admin],

@@ -13,6 +13,7 @@ pub fn add_routes(edit router: http.Router<Text>) {
   router.read("GET /bills/:bill_id/provisions", list)
   router.write("POST /bills/:bill_id/provisions", insert)
   router.read("GET /bills/:bill_id/provisions/:id", show)
+  router.write("POST /bills/:bill_id/provisions/:id/move", move)
   router.write("DELETE /bills/:bill_id/provisions/:id", remove)
 }
 
@@ -61,6 +62,19 @@ fn insert(
     siblings = state.siblings_of(bill_id, id)
     level = state.scheme_of(state.bill(bill_id)).levels[siblings.level]
     Created(Inserted { id, label: numerals.labels(level, siblings.number_of(id)) }).respond()
+  })
+}
+
+fn move(
+  caller: SignedIn<Text>,
+  request: Request,
+  bill_id: Str,
+  id: Str,
+  placement: Placement,
+) -> Response {
+  database.write(request, caller, (state, _) => {
+    drafting.move(edit state, bill_id, id, placement)
+    http.empty(204)
   })
 }
 
