@@ -5,7 +5,7 @@ import server/http { Created, Reply, Request, Response, SignedIn }
 import server/verbs { Verbs }
 import ./drafting
 import ./language { Both }
-import ./scheme { Name }
+import ./name { Name }
 import ./state { Bill, Title, database }
 
 pub fn add_routes(edit router: http.Router<Text>) {

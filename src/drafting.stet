@@ -2,7 +2,8 @@
 // them inside a change to the store, which is then discarded.
 import error
 import json { Json }
-import ./scheme { Name, Scheme }
+import ./name { Name }
+import ./scheme { Scheme }
 import ./siblings { Siblings }
 import ./state { Bill, Provision, State, top }
 

@@ -29,7 +29,7 @@ test "the administrator defines a scheme" with scenarios {
     expect admin.put("/schemes/federal", federal_json).status() == 200
     expect admin.put("/schemes/federal", `{"levels":[]}`).status() == 400
 
-    refused = admin.put("/schemes/federal", federal_json.replace(`"clause"`, `"section"`))
+    refused = admin.put("/schemes/federal", federal_json.replace(`: "clause"`, `: "section"`))
     expect refused.status() == 400 and refused.text_at("error") == "repeated_level"
   })
 }

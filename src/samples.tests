@@ -3,7 +3,8 @@ import json
 import ./drafting { Placement, Spot }
 import ./language { Both, Language }
 import ./outline { Outline }
-import ./scheme { Name, Scheme }
+import ./name { Name }
+import ./scheme { Scheme }
 import ./state { Bill, State }
 
 pub const federal_json: Str = embed "../schemes/federal.json"

@@ -1,14 +1,10 @@
-// A numbering scheme: the levels that a bill's provisions can have, and how each is numbered.
+// A numbering scheme: the levels that a bill's provisions can have, how each is numbered, and how
+// citations are worded.
 import error
 import json { Json }
 import ./language { Both, Language }
-
-const name_bytes = ascii_set("abcdefghijklmnopqrstuvwxyz0123456789_-")
-
-// What the API calls a scheme or a level. It's never printed in a bill.
-pub type Name = Text
-  where 1 <= it.size <= 40 and it.bytes.all(byte => name_bytes.has(byte)),
-    "must be 1 to 40 of a-z, 0-9, _ and -"
+import ./name { Name }
+import ./style { Style }
 
 pub type Numerals = arabic | lower_letters | upper_letters | lower_roman | upper_roman
 
@@ -32,13 +28,19 @@ pub data Level {
 // From the outermost to the innermost.
 pub type Levels = List<Level> where 1 <= it.size <= 10
 
-pub data Scheme { levels: Levels }
+// A citation that names no style gets the first.
+pub type Styles = List<Style> where 1 <= it.size <= 100
+
+pub data Scheme { levels: Levels, styles: Both<Styles> }
 pub Scheme is Json
 
 pub table Flaw    | message: error.Sentence {
   repeated_level  | "Two levels have the same name."
   optional_top    | "The first level can't be optional."
   ambiguous_level | "An optional level needs marks that no level above it has, in each language."
+  repeated_style  | "Two styles of one language have the same name."
+  wrong_nouns     | "A style needs nouns for each of the scheme's levels, and for no others."
+  ambiguous_style | "A style has to word each level differently, and a range unlike a list."
 }
 
 // Returns why the scheme can't be used, or none if it can.
@@ -53,7 +55,19 @@ pub fn Scheme.flaw(self) -> Flaw? {
     }
   }
 
+  level_names = Set.of(@levels.map(level => level.name))
+  for language in Language.all {
+    styles = @styles.get(language)
+    if has_repeats(styles.map(style => style.name)) { return :repeated_style }
+    if styles.any(style => Set.of(style.nouns.keys()) != level_names) { return :wrong_nouns }
+    if styles.any(style => style.is_ambiguous()) { return :ambiguous_style }
+  }
+
   none
+}
+
+pub fn Scheme.style(self, language: Language, name: Name?) -> read Style? {
+  @styles.get(language).first_where(style => name is none or name == style.name)
 }
 
 // Whether a provision at `level` can be directly under one at `above`, which is -1 for the bill.
@@ -62,7 +76,11 @@ pub fn Scheme.can_nest(self, above: Int, level: Int) -> Bool {
 }
 
 // Whether bills that were drafted under `earlier` can go on under this scheme.
-pub fn Scheme.can_replace(self, earlier: Scheme) -> Bool { @levels == earlier.levels }
+pub fn Scheme.can_replace(self, earlier: Scheme) -> Bool {
+  @levels == earlier.levels and Language.all.all(language => {
+    earlier.styles.get(language).all(style => @style(language, style.name) is not none)
+  })
+}
 
 fn Level.looks_like(self, other: Level) -> Bool {
   Language.all.any(language => @marks.get(language) == other.marks.get(language))

@@ -3,7 +3,8 @@ import error
 import json { Json }
 import server/http { Request, Response, SignedIn, Staff }
 import server/verbs { Verbs }
-import ./scheme { Name, Scheme }
+import ./name { Name }
+import ./scheme { Scheme }
 import ./state { database }
 
 pub fn add_routes(edit router: http.Router<Text>) {

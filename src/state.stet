@@ -3,7 +3,8 @@ import error
 import server/saved_state { Tx }
 import server/store
 import ./language { Both }
-import ./scheme { Name, Scheme }
+import ./name { Name }
+import ./scheme { Scheme }
 import ./siblings { Siblings }
 
 // Drafters have role 0.
@@ -81,7 +82,7 @@ pub State is saved_state.Stored {
     tx.guard_rule(
       "a scheme in use still fits its bills",
       still_fits,
-      message: "A bill uses this scheme, so its levels can't change.",
+      message: "A bill uses this scheme, so its levels can't change and its styles can't be removed.",
     )
 
     has_scheme = bills.all_changes(before.bills, (_, was, now) => {
