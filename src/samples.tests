@@ -4,6 +4,7 @@ import ./drafting { Placement, Spot }
 import ./language { Both, Language }
 import ./outline { Outline }
 import ./name { Name }
+import ./passage { Citation, Piece, Targets }
 import ./scheme { Scheme }
 import ./state { Bill, State }
 
@@ -30,3 +31,5 @@ pub fn listing(state: State, language: Language) -> Text {
   outline = Outline(state, "bill")
   outline.nodes.map((address, node) => "{node.id}={outline.number(address, language)}").join(" ")
 }
+
+pub fn cite(targets: Targets, style: Name? = none) -> Piece { :cite(Citation { targets, style }) }

@@ -1,0 +1,53 @@
+// A provision's text in one language, as its drafter wrote it: words, and citations by id.
+import json { Json }
+import ./language { Both }
+import ./name { Name }
+
+// A line break would let words pass for another provision in the rendered bill.
+pub type Words = Text where it.bytes.all(byte => byte >= ' '), "can't have a control character"
+
+pub type Targets = List<Text> where it.size >= 1, "needs at least one provision"
+
+// `is_capitalized` is for a citation that begins a sentence.
+pub data Citation { targets: Targets, style: Name? = none, is_capitalized: Bool = false }
+
+pub type Piece = words(Words) | cite(Citation)
+pub Piece is Json
+
+pub type Passage = List<Piece>
+
+pub spec fn cites(passage: [Piece], id: Text) -> Bool {
+  any piece in passage { piece is :cite(citation) and citation.targets.has(id) }
+}
+
+pub fn targets(passage: [Piece]) -> Set<Text> {
+  claim every id: Text { result.has(id) == cites(passage, id) }
+
+  var found = Set<Text>()
+  for piece in passage {
+    if piece is :cite(citation) { found.extend(citation.targets) }
+  }
+
+  found
+}
+
+// The provisions that just one of the two languages cites.
+pub data Mismatch { only_en: List<Text>, only_fr: List<Text> }
+pub Mismatch is Json
+
+// Returns none if both languages cite the same provisions, in whatever order or grouping.
+pub fn mismatch(text: Both<Passage>) -> Mismatch? {
+  claim if result is some(found) {
+    not (found.only_en.is_empty() and found.only_fr.is_empty()) and every id: Text {
+      found.only_en.has(id) == (cites(text.en, id) and not cites(text.fr, id))
+        and found.only_fr.has(id) == (cites(text.fr, id) and not cites(text.en, id))
+    }
+  } else {
+    every id: Text { cites(text.en, id) == cites(text.fr, id) }
+  }
+
+  (english, french) = (targets(text.en), targets(text.fr))
+  only_en = english.keys().filter(id => not french.has(id))
+  only_fr = french.keys().filter(id => not english.has(id))
+  if only_en.is_empty() and only_fr.is_empty() { none } else { Mismatch { only_en, only_fr } }
+}
