@@ -2,7 +2,9 @@
 // them inside a change to the store, which is then discarded.
 import error
 import json { Json }
+import ./language { Both, Language }
 import ./name { Name }
+import ./passage { Passage }
 import ./scheme { Scheme }
 import ./siblings { Siblings }
 import ./state { Bill, Provision, State, top }
@@ -10,6 +12,7 @@ import ./state { Bill, Provision, State, top }
 // Quotas, which keep a whole bill small enough to render in one request.
 const max_provisions = 20_000
 const max_siblings = 5_000
+const max_text_size = 10_000_000
 
 // Where a provision goes. `end` is last in the bill, and `under` is last inside that provision.
 pub type Spot = end | before(Text) | after(Text) | under(Text)
@@ -35,6 +38,39 @@ pub fn insert(edit state: State, bill_id: Str, id: Str, placement: Placement) {
 
   state.siblings.put((bill_id, parent), siblings)
   state.provisions.insert((bill_id, id), Provision { parent })
+}
+
+// Replaces one language's text, and leaves the other's to its own drafter.
+pub fn set_text(edit state: State, bill_id: Str, id: Str, language: Language, written: Passage) {
+  provision = state.provision(bill_id, id)
+  refuse_if_repealed(provision)
+  scheme = state.scheme_of(state.bill(bill_id))
+  for piece in written {
+    :cite(citation) = piece else continue
+    for target in citation.targets { refuse_if_repealed(named_provision(state, bill_id, target)) }
+    if scheme.style(language, citation.style) is none {
+      fail error.bad_request(
+        "The scheme has no such style in this language.",
+        code: "unknown_style",
+      )
+    }
+  }
+
+  var text = provision.text
+  text.get(language) = written
+  replace_text(edit state, bill_id, id, text)
+}
+
+// Every change of text goes through here, so that the bill's total stays right.
+fn replace_text(edit state: State, bill_id: Str, id: Str, text: Both<Passage>) {
+  (bill, provision) = (state.bill(bill_id), state.provision(bill_id, id))
+  text_size = bill.text_size - passage.size(provision.text) + passage.size(text)
+  if text_size > max_text_size {
+    fail error.conflict("A bill's text can take {max_text_size} bytes.", code: "bill_full")
+  }
+
+  state.bills.put(bill_id, Bill { ..bill, text_size })
+  state.provisions.put((bill_id, id), Provision { ..provision, text })
 }
 
 // Moves a provision and all that's inside it. Each keeps its level if that still fits.
@@ -79,7 +115,12 @@ fn fit_contents(edit state: State, scheme: Scheme, bill_id: Str, id: Str, level:
 // in their lists, so that their numbers stay taken.
 pub fn remove(edit state: State, bill_id: Str, id: Str) {
   refuse_if_repealed(state.provision(bill_id, id))
-  ids = with_contents(state, bill_id, id)
+  ids = Set.of(with_contents(state, bill_id, id))
+  if ids.any(each_id => state.citing(bill_id, each_id).any(citing => not ids.has(citing))) {
+    fail error.conflict("Another provision cites it, or something inside it.", code: "cited")
+  }
+
+  for each_id in ids { replace_text(edit state, bill_id, each_id, passage.blank) }
   if state.is_frozen(bill_id) {
     for each_id in ids {
       _ = state.provisions.update((bill_id, each_id), provision => provision.is_repealed = true)

@@ -1,4 +1,4 @@
-import ./samples { add, empty_bill, listing }
+import ./samples { add, cite, empty_bill, listing }
 
 test "a draft is renumbered as provisions are inserted" {
   var state = empty_bill()
@@ -138,4 +138,45 @@ test "a provision can't move into itself, past the innermost level, or once it's
   state = three_sections()
   freeze(edit state, "bill")
   expect move(edit state, "bill", "a", Placement {}) fails error.Error { code: "frozen", .. }
+}
+
+test "a citation needs a style of its language, and targets that are in force" {
+  var state = three_sections()
+  freeze(edit state, "bill")
+  remove(edit state, "bill", "c")
+  for (piece, code) in [
+    (cite(["b"], "au"), "unknown_style"),
+    (cite(["b", "lost"]), "unknown_provision"),
+    (cite(["c"]), "repealed"),
+  ] {
+    expect set_text(edit state, "bill", "a", :en, [piece]) fails error.Error { code: refusal, .. }
+      and refusal == code
+  }
+
+  expect set_text(edit state, "bill", "c", :en, []) fails error.Error { code: "repealed", .. }
+  expect set_text(edit state, "bill", "a", :fr, [cite(["b"], "au")]) succeeds
+}
+
+test "a provision can't be removed while one outside it cites what's inside" {
+  var state = three_sections()
+  if each(false, true) { freeze(edit state, "bill") }
+  set_text(edit state, "bill", "b", :en, [cite(["x", "c"])])
+  set_text(edit state, "bill", "a", :fr, [cite(["x"])])
+  expect remove(edit state, "bill", each("b", "c")) fails error.Error { code: "cited", .. }
+
+  for id in ["a", "b", "c"] { remove(edit state, "bill", id) }
+  expect state.bill("bill").text_size == 0
+}
+
+test "a full bill's text can shrink, but not grow" {
+  var state = three_sections()
+  set_text(edit state, "bill", "a", :en, [:words("Bees")])
+  _ = state.bills.update("bill", bill => bill.text_size = max_text_size)
+  expect set_text(edit state, "bill", "a", :en, [:words("Wasps")]) fails error.Error {
+    code: "bill_full",
+    ..,
+  }
+
+  expect set_text(edit state, "bill", "a", :en, [:words("Ants")]) succeeds
+  expect set_text(edit state, "bill", "a", :en, []) succeeds
 }

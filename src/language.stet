@@ -2,6 +2,7 @@
 import json { Json }
 
 pub type Language = en | fr
+pub Language is Json
 
 // Something that has an English version and a French one.
 pub data Both<T> { en: T, fr: T }

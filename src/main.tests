@@ -4,7 +4,8 @@ import tasks
 import server/access_test { Customer }
 import server/request_search
 import server/scenarios { Reply, TestClient, anonymous, as_user }
-import ./samples { federal_json }
+import ./passage { Passage }
+import ./samples { cite, federal_json }
 
 fn with_server(scene: fn()) {
   scenarios.run(main, settings: ["ADMIN_NAME=admin", "ADMIN_PASSWORD=admin password"], scene)
@@ -214,6 +215,68 @@ fn insert_once(client: TestClient, bill: Str, next: Str, key: Int) -> Reply {
     .post("{bill}/provisions", placement("before", next))
 }
 
+fn write(client: TestClient, bill: Str, id: Str, language: Str, text: Passage) -> Reply {
+  client.put("{bill}/provisions/{id}/text/{language}", json.object().put("text", text).finish())
+}
+
+test "a provision is flagged for as long as its languages cite different targets" with scenarios {
+  with_server(() => {
+    (ann, bill) = start_bill()
+    (first, second, third) = (append(ann, bill), append(ann, bill), append(ann, bill))
+    expect write(ann, bill, third, "de", []).status() == 404
+    expect write(ann, bill, third, "en", [cite([first])]).status() == 204
+    _ = write(ann, bill, third, "fr", [cite([second])])
+
+    flags = ann.get("{bill}/flags")
+    expect flags.int_at("flags.size") == 1 and flags.text_at("flags.0.id") == third
+    expect flags.text_at("flags.0.mismatch.only_en.0") == first
+    expect ann.get("{bill}/provisions/{third}").text_at("mismatch.only_fr.0") == second
+    expect ann.get("{bill}/provisions/{first}").text_at("cited_by.0") == third
+
+    _ = write(ann, bill, third, "fr", [cite([first])])
+    expect ann.get("{bill}/flags").int_at("flags.size") == 0
+    expect ann.get("{bill}/provisions/{third}").json_at("mismatch") == "null"
+  })
+}
+
+test "a citation can't reach into another bill" with scenarios {
+  with_server(() => {
+    (ann, bill) = start_bill()
+    elsewhere = append(ann, "/bills/{ann.post("/bills", new_bill).text_at("id")}")
+    refused = write(ann, bill, append(ann, bill), "en", [cite([elsewhere])])
+    expect refused.status() == 409 and refused.text_at("error") == "unknown_provision"
+  })
+}
+
+test "the English and the French drafter can write one provision at once" with scenarios {
+  with_server(() => {
+    (ann, bill) = start_bill()
+    id = append(ann, bill)
+    _ = simulate(only: [], () => tasks.map(["en", "fr"], language => {
+      write(ann, bill, id, language, [:words(language)])
+    }))
+
+    expect ann.get("{bill}/provisions/{id}").json_at("text")
+      == `{"en":[{"words":"en"}],"fr":[{"words":"fr"}]}`
+  })
+}
+
+test "when one drafter cites what another removes, only one succeeds" with scenarios {
+  with_server(() => {
+    (ann, bill) = start_bill()
+    (citing, target) = (append(ann, bill), append(ann, bill))
+    replies = simulate(only: [], () => tasks.map_index(2, at => {
+      if at == 0 {
+        write(ann, bill, citing, "en", [cite([target])])
+      } else {
+        ann.delete("{bill}/provisions/{target}")
+      }
+    }))
+
+    expect replies.map(reply => reply.status()).sorted() == [204, 409]
+  })
+}
+
 // The next two tests find each route by themselves. If one of them can't make a request work, send
 // that route one here.
 fn set_up_office(name: Str) -> Customer {
@@ -229,6 +292,7 @@ fn set_up_office(name: Str) -> Customer {
   _ = insert(drafter, bill, "under", section)
   other = insert(drafter, bill, "before", section)
   _ = drafter.post("{bill}/provisions/{other}/move", placement("after", section))
+  _ = write(drafter, bill, other, "en", [:words(name), cite([section], "or")])
   Customer {
     people: [drafter],
     staff: [admin],

@@ -49,3 +49,7 @@ pub fn Outline.number(self, address: [Int], language: Language, omitted: Int = 0
 
   numerals.join_labels(labels)
 }
+
+pub fn Outline.numbers(self, address: [Int]) -> Both<Text> {
+  Both { en: @number(address, :en), fr: @number(address, :fr) }
+}

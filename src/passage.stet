@@ -1,6 +1,6 @@
 // A provision's text in one language, as its drafter wrote it: words, and citations by id.
 import json { Json }
-import ./language { Both }
+import ./language { Both, Language }
 import ./name { Name }
 
 // A line break would let words pass for another provision in the rendered bill.
@@ -15,6 +15,8 @@ pub type Piece = words(Words) | cite(Citation)
 pub Piece is Json
 
 pub type Passage = List<Piece>
+
+pub const blank = Both<Passage> { en: [], fr: [] }
 
 pub spec fn cites(passage: [Piece], id: Text) -> Bool {
   any piece in passage { piece is :cite(citation) and citation.targets.has(id) }
@@ -50,4 +52,12 @@ pub fn mismatch(text: Both<Passage>) -> Mismatch? {
   only_en = english.keys().filter(id => not french.has(id))
   only_fr = french.keys().filter(id => not english.has(id))
   if only_en.is_empty() and only_fr.is_empty() { none } else { Mismatch { only_en, only_fr } }
+}
+
+// The provisions that either language cites.
+pub fn all_targets(text: Both<Passage>) -> Set<Text> { targets(text.en).union(targets(text.fr)) }
+
+// The bytes that both languages take as JSON, which is what a bill's quota counts.
+pub fn size(text: Both<Passage>) -> Int {
+  Language.all.sum(language => text.get(language).sum(piece => json.encode(piece).size))
 }

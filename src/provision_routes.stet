@@ -4,20 +4,33 @@ import json { Json }
 import server/http { Created, Reply, Request, Response, SignedIn }
 import server/verbs { Verbs }
 import ./drafting { Placement }
-import ./language { Both }
+import ./language { Both, Language }
 import ./numerals
 import ./outline { Outline }
+import ./passage { Mismatch, Passage }
 import ./state { State, database, top }
 
 pub fn add_routes(edit router: http.Router<Text>) {
   router.read("GET /bills/:bill_id/provisions", list)
   router.write("POST /bills/:bill_id/provisions", insert)
   router.read("GET /bills/:bill_id/provisions/:id", show)
+  router.write("PUT /bills/:bill_id/provisions/:id/text/:language", set_text)
   router.write("POST /bills/:bill_id/provisions/:id/move", move)
   router.write("DELETE /bills/:bill_id/provisions/:id", remove)
+  router.read("GET /bills/:bill_id/flags", list_flags)
 }
 
-data View { id: Text, parent: Text?, level: Text, number: Both<Text>, is_repealed: Bool }
+data View {
+  id: Text,
+  parent: Text?,
+  level: Text,
+  number: Both<Text>,
+  is_repealed: Bool,
+  text: Both<Passage>,
+  mismatch: Mismatch?,
+  cited_by: List<Text>,
+}
+
 View is Json { writes_null = true }
 
 fn view(state: State, bill_id: Str, outline: Outline, address: [Int]) -> View {
@@ -27,8 +40,11 @@ fn view(state: State, bill_id: Str, outline: Outline, address: [Int]) -> View {
     id: node.id,
     parent: if provision.parent == top { none } else { provision.parent },
     level: outline.scheme.levels[node.level].name,
-    number: Both { en: outline.number(address, :en), fr: outline.number(address, :fr) },
+    number: outline.numbers(address),
     is_repealed: provision.is_repealed,
+    text: provision.text,
+    mismatch: passage.mismatch(provision.text),
+    cited_by: state.citing(bill_id, node.id),
   }
 }
 
@@ -48,6 +64,22 @@ fn show(_: SignedIn<Text>, request: Request, bill_id: Str, id: Str) -> View {
   })
 }
 
+data Flag is Json { id: Text, number: Both<Text>, mismatch: Mismatch }
+data Flags is Json { flags: List<Flag> }
+
+// Flags aren't stored, so none can be out of date.
+fn list_flags(_: SignedIn<Text>, request: Request, bill_id: Str) -> Flags {
+  database.read(request, state => {
+    outline = Outline(state, bill_id)
+    flags = outline.nodes.filter_map((address, node) => {
+      mismatch = try passage.mismatch(state.provision(bill_id, node.id).text)
+      Flag { id: node.id, number: outline.numbers(address), mismatch }
+    })
+
+    Flags { flags }
+  })
+}
+
 data Inserted is Json { id: Text, label: Both<Text> }
 
 fn insert(
@@ -62,6 +94,22 @@ fn insert(
     siblings = state.siblings_of(bill_id, id)
     level = state.scheme_of(state.bill(bill_id)).levels[siblings.level]
     Created(Inserted { id, label: numerals.labels(level, siblings.number_of(id)) }).respond()
+  })
+}
+
+data NewText is Json { text: Passage }
+
+fn set_text(
+  caller: SignedIn<Text>,
+  request: Request,
+  bill_id: Str,
+  id: Str,
+  language: Language,
+  new: NewText,
+) -> Response {
+  database.write(request, caller, (state, _) => {
+    drafting.set_text(edit state, bill_id, id, language, new.text)
+    http.empty(204)
   })
 }
 

@@ -4,6 +4,7 @@ import server/saved_state { Tx }
 import server/store
 import ./language { Both }
 import ./name { Name }
+import ./passage { Passage }
 import ./scheme { Scheme }
 import ./siblings { Siblings }
 
@@ -12,7 +13,7 @@ pub const administrator_role = 1
 
 pub type Title = Text where 1 <= it.size <= 2_000
 
-pub data Bill { title: Both<Title>, scheme: Name, is_frozen: Bool = false }
+pub data Bill { title: Both<Title>, scheme: Name, is_frozen: Bool = false, text_size: Size = 0 }
 
 pub data BillIndexes { scheme: store.Index<Text> }
 
@@ -24,13 +25,23 @@ pub BillIndexes is store.Indexes<Text, Bill> {
 pub const top = ""
 
 // Its id is its permanent identity. Its level and its number are in its parent's Siblings.
-pub data Provision { parent: Text, is_repealed: Bool = false }
+pub data Provision { parent: Text, text: Both<Passage> = passage.blank, is_repealed: Bool = false }
+
+pub data ProvisionIndexes { cites: store.Index<(Text, Text)> }  // by bill and target
+
+pub ProvisionIndexes is store.Indexes<(Text, Text), Provision> {
+  fn add_keys(edit self, key: (Text, Text), provision: Provision) {
+    for target in passage.all_targets(provision.text) { @cites.add((key.0, target)) }
+  }
+}
 
 pub type State {
   pub schemes: store.Table<Text, Scheme> = store.Table(),  // by name
   pub bills: store.Table<Text, Bill, store.InMemory, BillIndexes> = store.Table(),
-  pub provisions: store.Table<(Text, Text), Provision> = store.Table(),  // by bill and id
-  pub siblings: store.Table<(Text, Text), Siblings> = store.Table(),     // by bill and parent
+  // by bill and id
+  pub provisions: store.Table<(Text, Text), Provision, store.InMemory, ProvisionIndexes> =
+    store.Table(),
+  pub siblings: store.Table<(Text, Text), Siblings> = store.Table(),  // by bill and parent
 }
 
 pub State is store.Tables
@@ -43,6 +54,15 @@ pub fn State.is_frozen(self, bill_id: Str) -> Bool { @bills.get(bill_id)?.is_fro
 
 pub fn State.provision(self, bill_id: Str, id: Str) -> Provision {
   error.found(@provisions.get((bill_id, id)))
+}
+
+// The provisions that cite this one, in either language.
+pub fn State.citing(self, bill_id: Str, id: Str) -> List<Text> {
+  @provisions.all_with_key(it => it.cites, (bill_id, id)).keys().map(key => key.1)
+}
+
+fn State.can_be_cited(self, bill_id: Str, id: Str) -> Bool {
+  @provisions.read((bill_id, id), provision => not provision.is_repealed) else false
 }
 
 pub fn State.children(self, bill_id: Str, parent: Str) -> List<Text> {
@@ -116,5 +136,18 @@ pub State is saved_state.Stored {
     // New words under its number would be a way to reuse that.
     stays_repealed = provisions.all_old_rows(before.provisions, was => not was.is_repealed)
     tx.guard_rule("a repealed provision never changes", stays_repealed)
+
+    // Writing a citation could break this, and so could removing its target.
+    targets_exist = provisions.all_changes(before.provisions, ((bill_id, id), _, now) => {
+      if now is some(provision)
+          and passage.all_targets(provision.text)
+            .any(target => not after.can_be_cited(bill_id, target)) {
+        return false
+      }
+
+      after.can_be_cited(bill_id, id) or provisions.count_by(it => it.cites, (bill_id, id)) == 0
+    })
+
+    tx.guard_rule("a cited provision is in the bill, and isn't repealed", targets_exist)
   }
 }

@@ -1,7 +1,7 @@
 // These tests break each rule in `State.rules` on purpose. The routes never do, so nothing else
 // would notice if a rule were weakened or removed.
 import ./drafting
-import ./samples { add, empty_bill, federal }
+import ./samples { add, cite, empty_bill, federal }
 
 fn is_allowed(before: State, role: Int, change: fn(edit State)) -> Bool {
   var after = copy before, tx = saved_state.fake_tx("ann", Moment.epoch(), role)
@@ -65,4 +65,19 @@ test "a repealed provision never changes" {
   expect not is_allowed(before, 0, state => state.provisions.put(("bill", "a"), Provision {
     parent: top,
   }))
+}
+
+test "a cited provision is in the bill, and isn't repealed" {
+  var before = with_sections(false)
+  drafting.set_text(edit before, "bill", "a", :en, [cite(["b"])])
+  choice = each(0..4)
+  allowed = is_allowed(before, 0, state => match choice {
+    0 => state.provisions.remove(("bill", "a"))
+    1 => state.provisions.remove(("bill", "b"))
+    2 => _ = state.provisions.update(("bill", "b"), provision => provision.is_repealed = true)
+    else =>
+      _ = state.provisions.update(("bill", "b"), provision => provision.text.fr = [cite(["lost"])])
+  })
+
+  expect allowed == (choice == 0)
 }
