@@ -1,0 +1,93 @@
+import ./drafting
+import ./name { Name }
+import ./samples { add, empty_bill }
+import ./state { State }
+
+// Sections 1 to 7. Sections 5 and 7 have subsections (1) to (3), each with paragraphs (a) to (e).
+// Section 6 has just paragraph (a). A provision's id is its number, as in "5.1.a".
+fn sample() -> State {
+  var state = empty_bill()
+  for section in 1..=7 { add(edit state, "{section}", :end) }
+  add(edit state, "6.a", :under("6"), "paragraph")
+  for section in ["5", "7"] {
+    for subsection in 1..=3 {
+      id = "{section}.{subsection}"
+      add(edit state, id, :under(section))
+      for letter in "abcde".chars { add(edit state, "{id}.{letter}", :under(id)) }
+    }
+  }
+
+  state
+}
+
+fn cited_in(
+  state: State,
+  here: Str,
+  targets: Str,
+  language: Language,
+  style: Name? = none,
+) -> Text {
+  outline = Outline(state, "bill")
+  citation = Citation { targets: targets.words().map(id => "{id}"), style }
+  render(outline, outline.address(here) else panic("no such provision"), citation, language)
+}
+
+fn english(here: Str, targets: Str) -> Text { cited_in(sample(), here, targets, :en) }
+
+fn french(style: Name, here: Str, targets: Str) -> Text {
+  cited_in(sample(), here, targets, :fr, style)
+}
+
+test english {
+  "1", "5.1.a"                   => "paragraph 5(1)(a)"
+  "1", "6.a"                     => "paragraph 6(a)"
+
+  // Nearby provisions
+  "5.2.a", "5.1.a"               => "paragraph (1)(a)"
+  "5.1.b", "5.1.a"               => "paragraph (a)"
+  "5.1", "5.1.a"                 => "paragraph (a)"
+  "5", "5.1.a"                   => "paragraph (1)(a)"
+  "5.2.a", "5.1"                 => "subsection (1)"
+  "7.1.b", "5.1.a"               => "paragraph 5(1)(a)"
+  "5.1.b", "5.1.b"               => "this paragraph"
+  "5.1.b", "5"                   => "this section"
+
+  // Lists and ranges
+  "1", "3 2"                     => "sections 2 and 3"
+  "1", "4 2 3 3"                 => "sections 2 to 4"
+  "5.1", "4 5 6"                 => "sections 4 to 6"
+  "1", "1 3 4 5 7"               => "sections 1, 3 to 5 and 7"
+  "1", "5.1.a 5.1.b 5.1.c 5.1.e" => "paragraphs 5(1)(a) to (c) and (e)"
+  "1", "5.1.d 5.1.e 5.2.a"       => "paragraphs 5(1)(d), (e) and (2)(a)"
+  "1", "4 5 5.1 6"               => "sections 4 to 6 and subsection 5(1)"
+
+  // A nearby provision isn't shortened where it could be read as part of the one before.
+  "7.2.a", "5.1.a 7.2.c"         => "paragraphs 5(1)(a) and 7(2)(c)"
+  "7.1", "5.1.a 7.2"             => "paragraph 5(1)(a) and subsection 7(2)"
+  "7.1", "5.1.a 5.2"             => "paragraph 5(1)(a) and subsection 5(2)"
+}
+
+test french {
+  "le", "1", "5.1.a"               => "l’alinéa 5(1)a)"
+  "le", "1", "6.a"                 => "l’alinéa 6a)"
+  "au", "5.2", "5.1.a 5.1.b 5.1.c" => "aux alinéas (1)a) à c)"
+  "au", "1", "3 5.1"               => "à l’article 3 et au paragraphe 5(1)"
+  "du", "5.1.a", "5.1"             => "du présent paragraphe"
+}
+
+test "a range doesn't swallow a provision that's inserted into it, or repealed" {
+  var state = sample()
+  drafting.freeze(edit state, "bill")
+  add(edit state, "new", :after("3"))
+  expect cited_in(state, "1", "2 3 4", :en) == "sections 2, 3 and 4"
+  expect cited_in(state, "1", "2 3 new", :en) == "sections 2 to 3.1"
+
+  drafting.remove(edit state, "bill", "new")
+  expect cited_in(state, "1", "2 3 4 5 6", :en, "or") == "sections 2, 3 or 4 to 6"
+}
+
+test "a citation can begin a sentence" {
+  citation = Citation { targets: ["3", "7.1"], style: "au", is_capitalized: true }
+  expect render(Outline(sample(), "bill"), [0], citation, :fr)
+    == "À l’article 3 et au paragraphe 7(1)"
+}
