@@ -4,14 +4,16 @@ import json { Json }
 import server/http { Created, Reply, Request, Response, SignedIn }
 import server/verbs { Verbs }
 import ./drafting
-import ./language { Both }
+import ./language { Both, Language }
 import ./name { Name }
+import ./rendering
 import ./state { Bill, Title, database }
 
 pub fn add_routes(edit router: http.Router<Text>) {
   router.read("GET /bills", list)
   router.write("POST /bills", create)
   router.read("GET /bills/:bill_id", show)
+  router.read("GET /bills/:bill_id/text/:language", render)
   router.write("PUT /bills/:bill_id/title", set_title)
   router.write("POST /bills/:bill_id/freeze", freeze)
   router.write("DELETE /bills/:bill_id", delete)
@@ -48,6 +50,10 @@ fn create(caller: SignedIn<Text>, request: Request, new: NewBill) -> Response {
 
 fn show(_: SignedIn<Text>, request: Request, bill_id: Str) -> Summary {
   database.read(request, state => summary(bill_id, state.bill(bill_id)))
+}
+
+fn render(_: SignedIn<Text>, request: Request, bill_id: Str, language: Language) -> Response {
+  http.text(200, database.read(request, state => rendering.bill_text(state, bill_id, language)))
 }
 
 fn set_title(

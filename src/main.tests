@@ -3,7 +3,7 @@ import json
 import tasks
 import server/access_test { Customer }
 import server/request_search
-import server/scenarios { Reply, TestClient, anonymous, as_user }
+import server/scenarios { Reply, TestClient, anonymous, as_user, kill, start }
 import ./passage { Passage }
 import ./samples { cite, federal_json }
 
@@ -236,6 +236,29 @@ test "a provision is flagged for as long as its languages cite different targets
     _ = write(ann, bill, third, "fr", [cite([first])])
     expect ann.get("{bill}/flags").int_at("flags.size") == 0
     expect ann.get("{bill}/provisions/{third}").json_at("mismatch") == "null"
+  })
+}
+
+test "both texts follow a move, a freeze, a restart and a new wording" with scenarios {
+  with_server(() => {
+    (ann, bill) = start_bill()
+    ids = [append(ann, bill), append(ann, bill), append(ann, bill), append(ann, bill)]
+    _ = write(ann, bill, ids[3], "en", [:words("Subject to "), cite(copy ids[..3])])
+    _ = write(ann, bill, ids[3], "fr", [:words("Sous réserve "), cite(copy ids[..3], "du")])
+    expect ann.get("{bill}/text/en").body == "Bees Act\n\n1\n2\n3\n4 Subject to sections 1 to 3\n"
+
+    _ = ann.post("{bill}/provisions/{ids[3]}/move", placement("before", ids[0]))
+    expect ann.get("{bill}/provisions/{ids[3]}").json_at("rendered")
+      == `{"en":"Subject to sections 2 to 4","fr":"Sous réserve des articles 2 à 4"}`
+
+    _ = ann.post("{bill}/freeze", "")
+    _ = insert(ann, bill, "after", ids[0])
+    kill()
+    start([])
+    reworded = federal_json.replace(`" et "`, `" ainsi que "`)
+    expect log_in("admin").put("/schemes/federal", reworded).status() == 200
+    expect ann.get("{bill}/text/fr").body
+      == "Loi sur les abeilles\n\n1 Sous réserve des articles 2, 3 ainsi que 4\n2\n2.1\n3\n4\n"
   })
 }
 

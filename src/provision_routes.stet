@@ -8,6 +8,7 @@ import ./language { Both, Language }
 import ./numerals
 import ./outline { Outline }
 import ./passage { Mismatch, Passage }
+import ./rendering
 import ./state { State, database, top }
 
 pub fn add_routes(edit router: http.Router<Text>) {
@@ -27,6 +28,7 @@ data View {
   number: Both<Text>,
   is_repealed: Bool,
   text: Both<Passage>,
+  rendered: Both<Text>,
   mismatch: Mismatch?,
   cited_by: List<Text>,
 }
@@ -43,6 +45,10 @@ fn view(state: State, bill_id: Str, outline: Outline, address: [Int]) -> View {
     number: outline.numbers(address),
     is_repealed: provision.is_repealed,
     text: provision.text,
+    rendered: Both {
+      en: rendering.provision_text(outline, address, provision, :en),
+      fr: rendering.provision_text(outline, address, provision, :fr),
+    },
     mismatch: passage.mismatch(provision.text),
     cited_by: state.citing(bill_id, node.id),
   }

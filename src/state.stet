@@ -4,14 +4,14 @@ import server/saved_state { Tx }
 import server/store
 import ./language { Both }
 import ./name { Name }
-import ./passage { Passage }
+import ./passage { Passage, Words }
 import ./scheme { Scheme }
 import ./siblings { Siblings }
 
 // Drafters have role 0.
 pub const administrator_role = 1
 
-pub type Title = Text where 1 <= it.size <= 2_000
+pub type Title = Words where 1 <= it.size <= 2_000
 
 pub data Bill { title: Both<Title>, scheme: Name, is_frozen: Bool = false, text_size: Size = 0 }
 
