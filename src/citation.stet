@@ -15,7 +15,7 @@ pub fn render(outline: Outline, here: [Int], citation: Citation, language: Langu
   var groups = List<Text>(), previous = copy here
   for group in spans.chunks_by(span => outline.node(start(span)).level) {
     groups.push(render_group(outline, style, language, here, previous, group))
-    previous = start(group[group.size - 1])
+    previous = end(group[group.size - 1])
   }
 
   text = join_list(style, groups)
@@ -44,12 +44,12 @@ fn render_group(
     omitted = if at == 0 {
       min(shared_parents(here, first), shared_parents(previous, first))
     } else {
-      shared_parents(start(spans[at - 1]), start(span))
+      shared_parents(end(spans[at - 1]), start(span))
     }
 
     var item = outline.number(start(span), language, omitted)
     if span.last > span.first {
-      item.add(style.range + outline.node(span.parent + [span.last]).label.get(language))
+      item.add(style.range + outline.node(end(span)).label.get(language))
     }
 
     items.push(item)
@@ -83,6 +83,8 @@ fn place_of(outline: Outline, id: Str) -> Place {
 }
 
 fn start(span: Span) -> Address { span.parent + [span.first] }
+
+fn end(span: Span) -> Address { span.parent + [span.last] }
 
 fn join_list(style: Style, items: [Text]) -> Text {
   var text = ""

@@ -65,6 +65,7 @@ test english {
   "7.2.a", "5.1.a 7.2.c"         => "paragraphs 5(1)(a) and 7(2)(c)"
   "7.1", "5.1.a 7.2"             => "paragraph 5(1)(a) and subsection 7(2)"
   "7.1", "5.1.a 5.2"             => "paragraph 5(1)(a) and subsection 5(2)"
+  "5", "5 6 7 5.1"               => "sections 5 to 7 and subsection 5(1)"
 }
 
 test french {
