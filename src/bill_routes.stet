@@ -9,14 +9,19 @@ import ./name { Name }
 import ./rendering
 import ./state { Bill, Title, database }
 
+// For routes that may touch every provision. The largest bill takes longer than the default allows.
+pub const whole_bill = http.Options { cpu: 20s }
+
 pub fn add_routes(edit router: http.Router<Text>) {
   router.read("GET /bills", list)
   router.write("POST /bills", create)
   router.read("GET /bills/:bill_id", show)
-  router.read("GET /bills/:bill_id/text/:language", render)
   router.write("PUT /bills/:bill_id/title", set_title)
   router.write("POST /bills/:bill_id/freeze", freeze)
-  router.write("DELETE /bills/:bill_id", delete)
+  router.with(whole_bill, group => {
+    group.read("GET /bills/:bill_id/text/:language", render)
+    group.write("DELETE /bills/:bill_id", delete)
+  })
 }
 
 data Summary is Json { id: Text, title: Both<Title>, scheme: Name, is_frozen: Bool }

@@ -3,6 +3,7 @@ import error
 import json { Json }
 import server/http { Created, Reply, Request, Response, SignedIn }
 import server/verbs { Verbs }
+import ./bill_routes { whole_bill }
 import ./drafting { Placement }
 import ./language { Both, Language }
 import ./numerals
@@ -12,13 +13,15 @@ import ./rendering
 import ./state { State, database, top }
 
 pub fn add_routes(edit router: http.Router<Text>) {
-  router.read("GET /bills/:bill_id/provisions", list)
   router.write("POST /bills/:bill_id/provisions", insert)
-  router.read("GET /bills/:bill_id/provisions/:id", show)
   router.write("PUT /bills/:bill_id/provisions/:id/text/:language", set_text)
-  router.write("POST /bills/:bill_id/provisions/:id/move", move)
-  router.write("DELETE /bills/:bill_id/provisions/:id", remove)
-  router.read("GET /bills/:bill_id/flags", list_flags)
+  router.with(whole_bill, group => {
+    group.read("GET /bills/:bill_id/provisions", list)
+    group.read("GET /bills/:bill_id/provisions/:id", show)
+    group.read("GET /bills/:bill_id/flags", list_flags)
+    group.write("POST /bills/:bill_id/provisions/:id/move", move)
+    group.write("DELETE /bills/:bill_id/provisions/:id", remove)
+  })
 }
 
 data View {

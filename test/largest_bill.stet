@@ -1,0 +1,115 @@
+// Builds the largest bill that the quotas allow in the real server, and sends it through each
+// route. Tests of behavior, races and failures are in src/.
+import exec
+import json { Json }
+import settings
+import tasks
+import web
+
+const federal: Str = embed "../schemes/federal.json"
+
+// Starts the server, and waits until it says that it's ready.
+fn start() -> exec.Child {
+  program = settings.program("PROGRAM") else panic("PROGRAM isn't set")
+  options = exec.Start {
+    output: :pipe,
+    error: :inherit,
+    settings: [
+      exec.EnvVar { name: "ADMIN_NAME", value: "admin" },
+      exec.EnvVar { name: "ADMIN_PASSWORD", value: "admin password" },
+    ],
+    overrides: exec.any_environment(),
+  }
+
+  :started(server) = exec.start(program, options) else panic("the server didn't start")
+  if Exec.stream(server, :output)?.next() is none { panic("the server didn't start") }
+  server
+}
+
+// Returns the response's body, and panics unless it has this status.
+fn call(api: web.Client, status: u16, method: Str, path: Url, body: Str = "") -> Text {
+  request = web.Request {
+    method,
+    body: if body.is_empty() { :empty } else { :bytes("application/json", body) },
+    max_body: 100 << 20,
+    timeout: 60s,
+  }
+
+  :response(response) = api.send(path, request) else panic("no response")
+  if response.status != status {
+    panic("{method} {Str(path)}: {response.status} {response.lossy_text()}")
+  }
+
+  response.lossy_text()
+}
+
+fn field(body: Str, name: Str) -> Text { json.parse(body).at(name).text() }
+
+fn under(parent: Str) -> Text {
+  json.object().object("at", json.object().put("under", parent)).finish()
+}
+
+fn insert(api: web.Client, bill: Str, placement: Str) -> Text {
+  field(call(api, 201, "POST", "/bills/{bill}/provisions", placement), "id")
+}
+
+data LargeBill { id: Text, full_section: Text, empty_section: Text }
+
+// One section has all but one of the other provisions in it, and the text is nearly all citations.
+fn build(api: web.Client) -> LargeBill {
+  new = `{"scheme":"federal","title":{"en":"Large Act","fr":"Grande loi"}}`
+  id = field(call(api, 201, "POST", "/bills", new), "id")
+  (full_section, empty_section) = (insert(api, id, `{}`), insert(api, id, `{}`))
+  subsections = tasks.map_index(5_000, max_tasks: 8, _ => insert(api, id, under(full_section)))
+  _ = call(api, 409, "POST", "/bills/{id}/provisions", under(full_section))
+  paragraphs =
+    tasks.map_index(14_998, max_tasks: 8, at => insert(api, id, under(subsections[at % 5_000])))
+  _ = call(api, 409, "POST", "/bills/{id}/provisions", `{}`)
+
+  // Each text nearly fills a request, and the one after these would take the bill past 10 MB.
+  for at in 0..=158 {
+    targets = json.encode(paragraphs[at * 80..at * 80 + 1_800])
+    text = `{"text":[{"cite":{"targets":` + targets + `}}]}`
+    status: u16 = if at < 158 { 204 } else { 409 }
+    _ = call(api, status, "PUT", "/bills/{id}/provisions/{subsections[at]}/text/fr", text)
+  }
+
+  LargeBill { id, full_section, empty_section }
+}
+
+fn count(body: Str, list: Str) -> Int { json.parse(body).at(list).items().count() }
+
+fn main() {
+  url = settings.url("URL") else panic("URL isn't set")
+  var api = web.Client { site: web.site(url) }, server = start()
+  session = call(api, 200, "POST", "/login", `{"name":"admin","password":"admin password"}`)
+  api.auth = web.bearer_from_secret(field(session, "token"), url)
+  _ = call(api, 201, "PUT", "/schemes/federal", federal)
+
+  LargeBill { id, full_section, empty_section } = build(api)
+  if count(call(api, 200, "GET", "/bills/{id}/provisions"), "provisions") != 20_000 {
+    panic("a provision is missing")
+  }
+
+  if count(call(api, 200, "GET", "/bills/{id}/flags"), "flags") != 158 {
+    panic("a flag is missing")
+  }
+
+  _ = call(api, 200, "GET", "/bills/{id}/provisions/{full_section}")
+  _ = call(api, 204, "POST", "/bills/{id}/provisions/{full_section}/move", under(empty_section))
+  _ = call(api, 204, "POST", "/bills/{id}/freeze")
+  french = call(api, 200, "GET", "/bills/{id}/text/fr")
+
+  // The bill is really on the disk.
+  _ = exec.stop(server, :kill, 0s)
+  server = start()
+  if call(api, 200, "GET", "/bills/{id}/text/fr") != french { panic("the text has changed") }
+
+  _ = call(api, 204, "DELETE", "/bills/{id}/provisions/{empty_section}")
+  if call(api, 200, "GET", "/bills/{id}/text/en") != "Large Act\n\n1 [Repealed]\n" {
+    panic("the section isn't repealed")
+  }
+
+  _ = call(api, 204, "DELETE", "/bills/{build(api).id}")
+  if exec.stop(server, :term, 10s) is not :exited(0) { panic("the server didn't stop cleanly") }
+}
