@@ -75,6 +75,10 @@ fn replace_text(edit state: State, bill_id: Str, id: Str, text: Both<Passage>) {
 
 // Moves a provision and all that's inside it. Each keeps its level if that still fits.
 pub fn move(edit state: State, bill_id: Str, id: Str, placement: Placement) {
+  claim if succeeds {
+    not (old state).is_frozen(bill_id) and leaves_other_bills(old state, state, bill_id)
+  }
+
   level = state.siblings_of(bill_id, id).level
   if state.is_frozen(bill_id) {
     fail error.conflict("A move would change a frozen number.", code: "frozen")
@@ -97,6 +101,9 @@ pub fn move(edit state: State, bill_id: Str, id: Str, placement: Placement) {
 
 // Gives what's inside a provision levels that fit under its new one.
 fn fit_contents(edit state: State, scheme: Scheme, bill_id: Str, id: Str, level: Int) {
+  claim identical(state, State { ..old state, siblings: state.siblings })
+  claim leaves_other_bills(old state, state, bill_id)
+
   var children = state.siblings.get((bill_id, id)) else return
   if scheme.can_nest(level, children.level) { return }
   children.level = level + 1
@@ -105,6 +112,10 @@ fn fit_contents(edit state: State, scheme: Scheme, bill_id: Str, id: Str, level:
   }
 
   for child in children.ids() {
+    invariant identical(state, State { ..old state, siblings: state.siblings })
+    invariant leaves_other_bills(old state, state, bill_id)
+
+    // allow(may-not-terminate): a bill is no deeper than its scheme, which has up to 10 levels.
     fit_contents(edit state, scheme, bill_id, child, children.level)
   }
 
@@ -120,18 +131,30 @@ pub fn remove(edit state: State, bill_id: Str, id: Str) {
     fail error.conflict("Another provision cites it, or something inside it.", code: "cited")
   }
 
-  for each_id in ids { replace_text(edit state, bill_id, each_id, passage.blank) }
   if state.is_frozen(bill_id) {
     for each_id in ids {
-      _ = state.provisions.update((bill_id, each_id), provision => provision.is_repealed = true)
+      invariant identical(state.siblings, (old state).siblings)
+      invariant every key: (Text, Text) {
+        state.provisions.row(key)?.parent == (old state).provisions.row(key)?.parent
+      }
+
+      repeal(edit state, bill_id, each_id)
     }
   } else {
     detach(edit state, bill_id, id)
     for each_id in ids {
+      invariant leaves_other_bills(old state, state, bill_id)
+
+      replace_text(edit state, bill_id, each_id, passage.blank)
       state.provisions.remove((bill_id, each_id))
       state.siblings.remove((bill_id, each_id))
     }
   }
+}
+
+fn repeal(edit state: State, bill_id: Str, id: Str) {
+  replace_text(edit state, bill_id, id, passage.blank)
+  _ = state.provisions.update((bill_id, id), provision => provision.is_repealed = true)
 }
 
 // Takes a draft's provision out of its parent's list.
@@ -151,6 +174,8 @@ fn detach(edit state: State, bill_id: Str, id: Str) {
 // This provision, and every one inside it.
 fn with_contents(state: State, bill_id: Str, id: Str) -> List<Text> {
   var ids: List<Text> = [id]
+
+  // allow(may-not-terminate): a bill is no deeper than its scheme, which has up to 10 levels.
   for child in state.children(bill_id, id) { ids.append(with_contents(state, bill_id, child)) }
   ids
 }
@@ -167,6 +192,10 @@ pub fn freeze(edit state: State, bill_id: Str) {
 }
 
 pub fn delete_bill(edit state: State, bill_id: Str) {
+  claim if succeeds {
+    not (old state).is_frozen(bill_id) and leaves_other_bills(old state, state, bill_id)
+  }
+
   if state.bill(bill_id).is_frozen {
     fail error.conflict("A frozen bill can't be deleted.", code: "frozen")
   }
@@ -234,4 +263,13 @@ fn siblings_to_join(
   }
 
   siblings
+}
+
+// An edit to a draft needs this to show that it changes no frozen number.
+spec fn leaves_other_bills(before: State, after: State, bill_id: Str) -> Bool {
+  every key: (Text, Text) {
+    key.0 == bill_id
+      or (identical(after.siblings.row(key), before.siblings.row(key))
+        and identical(after.provisions.row(key), before.provisions.row(key)))
+  }
 }

@@ -30,8 +30,13 @@ fn whole_part(numerals: Numerals, whole: Size) -> Text {
 
 // a to z, and then aa, ab and so on.
 fn letters(whole: Size) -> Text {
-  if whole == 0 { return "" }
-  letters((whole - 1) / 26) + "{Char(u8('a') + u8((whole - 1) % 26))}"
+  var text = "", left: Int = whole
+  while left > 0 {
+    text.insert(0, "{Char(u8('a') + u8((left - 1) % 26))}")
+    left = (left - 1) / 26
+  }
+
+  text
 }
 
 const roman_parts: List<(Int, Text)> = [

@@ -30,6 +30,8 @@ fn Outline.add_children(edit self, state: State, bill_id: Str, parent: Str, pare
     label = numerals.labels(@scheme.levels[siblings.level], entry.number)
     @nodes[address] = Node { id: entry.id, level: siblings.level, label }
     @addresses[entry.id] = address
+
+    // allow(may-not-terminate): a bill is no deeper than its scheme, which has up to 10 levels.
     @add_children(state, bill_id, entry.id, address)
   }
 }

@@ -11,15 +11,12 @@ pub data Entry { id: Text, number: Number }
 // They all have one level, which is a position in the scheme's `levels`.
 pub type Siblings { pub level: Int, pub readonly entries: List<Entry> = [] }
   // The numbers rise, so the order of the list is the order that a reader expects.
-  claim every at, entry in @entries { number_before(@entries, at).is_before(entry.number) }
+  claim @entries.is_empty() or zero.is_before(@entries[0].number)
+  claim every at in 1..@entries.size { @entries[at - 1].number.is_before(@entries[at].number) }
 
 pub Siblings is store.Row
 
 pub fn Siblings.new(level: Int) -> Siblings { Siblings { level } }
-
-fn number_before(entries: [Entry], at: Int) -> Number {
-  if at == 0 { zero } else { entries[at - 1].number }
-}
 
 pub fn Siblings.ids(self) -> List<Text> { @entries.map(entry => entry.id) }
 
@@ -61,6 +58,8 @@ pub fn Siblings.insert_between(edit self, at: Int, id: Str) -> Bool {
     @entries == old @entries
   }
 
+  claim @keeps_numbers_of(old self)
+
   // The new number sorts strictly between its neighbors, and no other provision has it.
   claim if result {
     every other in 0..@entries.size {
@@ -76,7 +75,7 @@ pub fn Siblings.insert_between(edit self, at: Int, id: Str) -> Bool {
   // Only a very long number nearby can stop an insertion.
   claim result or any entry in @entries { entry.number.decimals.size >= max_decimals }
 
-  low = number_before(@entries, at)
+  low = if at == 0 { zero } else { @entries[at - 1].number }
   new = if @entries.get(at) is some(next) { between(low, next.number) } else { low.next_whole() }
   if new.decimals.size > max_decimals { return false }
   @entries.insert(at, Entry { id, number: new })
@@ -85,16 +84,8 @@ pub fn Siblings.insert_between(edit self, at: Int, id: Str) -> Bool {
 
 // Whether every provision of `earlier` is still here, with the same level and number.
 pub fn Siblings.keeps_numbers_of(self, earlier: Siblings) -> Bool {
-  claim if result {
-    @level == earlier.level and every kept in earlier.entries { @entries.has(kept) }
-  }
+  claim result == (@level == earlier.level and every kept in earlier.entries { @entries.has(kept) })
 
-  var found = 0
-  for entry in @entries {
-    invariant every at in 0..found { @entries.has(earlier.entries[at]) }
-
-    if found < earlier.entries.size and earlier.entries[found] == entry { found += 1 }
-  }
-
-  @level == earlier.level and found == earlier.entries.size
+  present = Set.of(@entries)
+  @level == earlier.level and earlier.entries.all(kept => present.has(kept))
 }

@@ -116,7 +116,8 @@ pub State is saved_state.Stored {
       was?.is_frozen != true or now?.is_frozen == true
     })
 
-    tx.guard_rule("a frozen bill is never unfrozen or deleted", stays_frozen)
+    kept_stays_frozen = tx.keeps_rule("a frozen bill is never unfrozen or deleted", stays_frozen)
+    proved require kept_stays_frozen
 
     // The numbers in a Siblings are all different, so one that's kept can't be given again.
     numbers_stay = siblings.all_changes(before.siblings, ((bill_id, _), was, now) => {
@@ -124,14 +125,16 @@ pub State is saved_state.Stored {
       not before.is_frozen(bill_id) or (now is some(later) and later.keeps_numbers_of(earlier))
     })
 
-    tx.guard_rule("a frozen number never changes", numbers_stay)
+    kept_numbers_stay = tx.keeps_rule("a frozen number never changes", numbers_stay)
+    proved require kept_numbers_stay
 
     // A full number, such as 5(1)(a), begins with its parent's.
     parents_stay = provisions.all_changes(before.provisions, ((bill_id, _), was, now) => {
       was is none or not before.is_frozen(bill_id) or now?.parent == was?.parent
     })
 
-    tx.guard_rule("a frozen provision keeps its parent", parents_stay)
+    kept_parents_stay = tx.keeps_rule("a frozen provision keeps its parent", parents_stay)
+    proved require kept_parents_stay
 
     // New words under its number would be a way to reuse that.
     stays_repealed = provisions.all_old_rows(before.provisions, was => not was.is_repealed)
