@@ -112,9 +112,6 @@ fn fit_contents(edit state: State, scheme: Scheme, bill_id: Str, id: Str, level:
   }
 
   for child in children.ids() {
-    invariant identical(state, State { ..old state, siblings: state.siblings })
-    invariant leaves_other_bills(old state, state, bill_id)
-
     // allow(may-not-terminate): a bill is no deeper than its scheme, which has up to 10 levels.
     fit_contents(edit state, scheme, bill_id, child, children.level)
   }

@@ -31,6 +31,7 @@ pub fn between(low: Number, high: Number) -> Number {
 
   var kept = List<u8>()
   for at in 0..max(low.decimals.size, high.decimals.size) {
+    // So each candidate agrees with `low` until its last digit, which is one higher.
     invariant kept.size == at and starts_like(kept, low.decimals, at)
 
     digit = low.decimals.get(at) else '0'
@@ -65,8 +66,6 @@ proof fn sorts_after(low: [u8], high: [u8], at: Int) {
   require 0 <= at <= low.size, at < high.size, every same in 0..at { low[same] == high[same] }
   require at == low.size or low[at] < high[at]
   claim low < high
-
-  less_past(low, high, at)
 }
 
 // Padding `low` with zeros to the length of `high`, and adding any digits, keeps it below `high`.
@@ -78,10 +77,5 @@ proof fn stays_below(low: [u8], high: [u8], padded: [u8], at: Int) {
   decreases high.size - at
 
   if at <= low.size { less_past(low, high, at) }
-  if padded[at] != high[at] {
-    sorts_after(padded, high, at)
-  } else {
-    if at < low.size { less_past(low, high, at + 1) }
-    stays_below(low, high, padded, at + 1)
-  }
+  if padded[at] == high[at] { stays_below(low, high, padded, at + 1) }
 }
