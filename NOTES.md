@@ -18,3 +18,51 @@
 5. A citation, however it's shortened, leads its reader to the provisions that the drafter meant,
    and those are still in the bill.
 6. Only the office's people see or change a bill, and only its administrator changes a scheme.
+
+## Other rules
+
+Numbers
+- A draft is numbered 1, 2, 3 under each parent. Letters go on from (z) to (aa), (ab).
+- In a frozen bill, an insertion at the end takes the next whole number. Elsewhere it takes the
+  shortest and lowest decimal that fits: 5.1 after 5, 5.91 after 5.9, 5.01 between 5 and 5.1, and
+  5.11 between 5.1 and 5.2. Before the first provision it's 0.1, whatever the numerals.
+- Where two labels would run together, as "5" and "0.1)" would, a no-break space separates them.
+
+Structure
+- Siblings share a level. Without a `level`, a provision takes its siblings', or else the one below
+  its parent's. One that's moved, and each one inside it, keeps its own level where that still fits.
+- A provision can't be removed or repealed while one outside it cites it, or anything inside it.
+- Repealing a provision erases its text. It's rendered as "[Repealed]" or "[Abrogé]", without the
+  provisions inside it, and nothing can be inserted under it.
+- A provision's words and a bill's title have no line breaks or tabs.
+
+Citations
+- Targets are listed in reading order, once each. Each run of one level has its own noun.
+- Three or more siblings in a row become a range. An uncited sibling between them breaks it, even a
+  repealed one.
+- A number leaves out the parents that it shares with the citing provision, or in a list, with the
+  number before it. After a new noun, it leaves out only those that it shares with both.
+- The citing provision, or one that it's inside, is "this section" or the like, unless it shares its
+  noun with other targets.
+- A flag compares the set of provisions that each language cites, whatever their order, grouping or
+  style. A language that has no text yet cites nothing. A flag doesn't stop a freeze.
+
+Schemes
+- Once a bill uses a scheme, its levels can't change, and a style can't be removed. A style can be
+  added or reworded, and every bill follows, frozen or not.
+- A scheme is refused if a citation could be misread: an optional level with the marks of one above
+  it, a mark with an ASCII letter, digit or full stop, one noun for two levels, or a range worded as
+  a list. The first level can't be optional.
+
+People
+- Every drafter may edit every bill, and so may the administrator. If two write the same language of
+  one provision, the later text replaces the earlier.
+- A drafter who forgets their password is removed and added again. Bills don't belong to a drafter,
+  so nothing is lost.
+
+Quotas
+- A bill can have 20,000 provisions, counting repealed ones, with 5,000 under one parent, and 10 MB
+  of text as JSON. A number can have 100 decimal places. Past any of these, the edit gets 409
+  `bill_full`.
+- A scheme can have 10 levels, and 100 styles in each language. A title can have 2,000 bytes, and a
+  request's body 64 KiB.
