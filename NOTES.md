@@ -18,6 +18,7 @@
 5. A citation, however it's shortened, leads its reader to the provisions that the drafter meant,
    and those are still in the bill.
 6. Only the office's people see or change a bill, and only its administrator changes a scheme.
+7. No provision in force is inside a repealed one.
 
 ## Other rules
 
@@ -33,7 +34,7 @@ Structure
   its parent's. One that's moved, and each one inside it, keeps its own level where that still fits.
 - A provision can't be removed or repealed while one outside it cites it, or anything inside it.
 - Repealing a provision erases its text. It's rendered as "[Repealed]" or "[Abrogé]", without the
-  provisions inside it, and nothing can be inserted under it.
+  provisions inside it, and nothing can be inserted under it, or beside one of those.
 - A provision's words and a bill's title have no line breaks or tabs.
 
 Citations

@@ -211,7 +211,9 @@ fn resolve(state: State, bill_id: Str, spot: Spot) -> (Text, Int) {
       (parent, state.children(bill_id, parent).size)
     }
     :before(neighbor) | :after(neighbor) => {
+      // The neighbor may be repealed, so long as its parent isn't.
       parent = named_provision(state, bill_id, neighbor).parent
+      if parent != top { refuse_if_repealed(state.provision(bill_id, parent)) }
       at = state.children(bill_id, parent).find(neighbor) else panic("a parent lists its children")
       (parent, if spot is :after(_) { at + 1 } else { at })
     }

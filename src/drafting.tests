@@ -102,6 +102,17 @@ test "a repealed provision's number isn't given again, even at the end" {
   expect listing(state, :en) == "a=1 b=2 b1=2(1) x=2(1)(a) d=2.1 c=3 e=4"
 }
 
+test "nothing goes beside a provision that's inside a repealed one" {
+  var state = three_sections()
+  freeze(edit state, "bill")
+  remove(edit state, "bill", "b")
+  expect add(
+    edit state,
+    "y",
+    each(Spot.after("b1"), :before("b1"), :after("x")),
+  ) fails error.Error { code: "repealed", .. }
+}
+
 fn after_move(id: Str, at: Spot, level: Name? = none) -> Text {
   var state = three_sections()
   move(edit state, "bill", id, Placement { at, level })

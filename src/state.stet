@@ -65,6 +65,10 @@ fn State.can_be_cited(self, bill_id: Str, id: Str) -> Bool {
   @provisions.read((bill_id, id), provision => not provision.is_repealed) else false
 }
 
+fn State.is_repealed(self, bill_id: Str, id: Str) -> Bool {
+  @provisions.read((bill_id, id), provision => provision.is_repealed) else false
+}
+
 pub fn State.children(self, bill_id: Str, parent: Str) -> List<Text> {
   @siblings.read((bill_id, parent), siblings => siblings.ids()) else []
 }
@@ -139,6 +143,18 @@ pub State is saved_state.Stored {
     // New words under its number would be a way to reuse that.
     stays_repealed = provisions.all_old_rows(before.provisions, was => not was.is_repealed)
     tx.guard_rule("a repealed provision never changes", stays_repealed)
+
+    // Placing a provision could break this, and so could repealing its parent.
+    repeals_contents = provisions.all_changes(before.provisions, ((bill_id, id), _, now) => {
+      provision = now else return true
+      if provision.is_repealed {
+        after.children(bill_id, id).all(child => after.is_repealed(bill_id, child))
+      } else {
+        not after.is_repealed(bill_id, provision.parent)
+      }
+    })
+
+    tx.guard_rule("no provision in force is inside a repealed one", repeals_contents)
 
     // Writing a citation could break this, and so could removing its target.
     targets_exist = provisions.all_changes(before.provisions, ((bill_id, id), _, now) => {

@@ -67,6 +67,23 @@ test "a repealed provision never changes" {
   }))
 }
 
+test "no provision in force is inside a repealed one" {
+  var before = with_sections(true)
+  add(edit before, "a1", :under("a"))
+  expect not is_allowed(before, 0, state => {
+    _ = state.provisions.update(("bill", "a"), provision => provision.is_repealed = true)
+  })
+
+  is_repealed = each(false, true)
+  if is_repealed { drafting.remove(edit before, "bill", "a") }
+  allowed = is_allowed(before, 0, state => {
+    _ = state.siblings.update(("bill", "a"), list => _ = list.insert_between(1, "a2"))
+    state.provisions.put(("bill", "a2"), Provision { parent: "a" })
+  })
+
+  expect allowed == not is_repealed
+}
+
 test "a cited provision is in the bill, and isn't repealed" {
   var before = with_sections(false)
   drafting.set_text(edit before, "bill", "a", :en, [cite(["b"])])
