@@ -4,15 +4,18 @@ import server/saved_state
 import ./drafting { Placement, Spot }
 import ./language { Language }
 import ./name { Name }
+import ./number { Number }
 import ./outline { Outline }
-import ./passage
+import ./passage { Passage }
 import ./rendering
 import ./samples { cite, empty_bill, federal }
+import ./scheme { Scheme }
 import ./state { State }
 
 // A provision's lineage is the ids of its parents, and then its own.
 data Row {
   lineage: List<Text>,
+  level: Int = -1,  // until it's placed
   is_repealed: Bool = false,
   en: Set<Text> = Set(),
   fr: Set<Text> = Set(),
@@ -26,35 +29,105 @@ fn Row.cited(self, language: Language) -> edit Set<Text> {
 }
 
 data Model {
+  scheme: Scheme,
   rows: List<Row> = [],  // in reading order
   is_frozen: Bool = false,
   frozen_numbers: Map<Text, Text> = Map(),
 }
 
-fn Model.pick(self, choice: u8) -> Text { @rows[Int(choice) % @rows.size].id() }
-
 fn Model.find(self, id: Str) -> Int { @rows.find_where(row => row.id() == id) else panic("no row") }
 
-// Puts a provision, and what's inside it, at a spot.
-fn Model.place(edit self, block: [Row], spot: Spot) {
-  (parents, at) = match spot {
-    :end => (List<Text>(), @rows.size)
-    :before(id) => (@rows[@find(id)].parents(), @find(id))
-    :after(id) => (@rows[@find(id)].parents(), @end_of(id))
-    :under(id) => (@rows[@find(id)].lineage, @end_of(id))
-  }
-
-  for offset, row in block {
-    lineage = parents + row.lineage[block[0].lineage.size - 1..]
-    @rows.insert(at + offset, Row { ..row, lineage })
-  }
-}
+fn Model.row(self, id: Str) -> Row { @rows[@find(id)] }
 
 fn Model.end_of(self, id: Text) -> Int { @find(id) + @rows.count(row => row.lineage.has(id)) }
 
-type Side = before | after | under
-data Where { side: Side, other: u8, skips_subsection: Bool }
+type Edit =
+  | insert(Text, Placement)
+  | move(Text, Placement)
+  | remove(Text)
+  | freeze
+  | write(Text, Language, List<Text>)
 
+// Returns the code of each reason to refuse the edit. If there are any, discard the model.
+fn Model.apply(edit self, change: Edit) -> List<Text> {
+  var reasons = List<Text>()
+  match change {
+    :insert(id, placement) => reasons = @place([Row { lineage: [id] }], placement)
+    :move(id, placement) => {
+      if @is_frozen { reasons.push("frozen") }
+      if placement.at is :before(other) | :after(other) | :under(other)
+          and @row(other).lineage.has(id) {
+        return reasons + ["circular"]
+      }
+
+      block = @rows.filter(row => row.lineage.has(id))
+      @rows.retain(row => not row.lineage.has(id))
+      reasons.append(@place(block, placement))
+    }
+    :remove(id) => {
+      if @row(id).is_repealed { reasons.push("repealed") }
+      inside = Set.of(@rows.filter(row => row.lineage.has(id)).map(row => row.id()))
+      for edit row in @rows {
+        if inside.has(row.id()) {
+          row = Row { lineage: row.lineage, level: row.level, is_repealed: true }
+        } else if row.en.has_any(inside) or row.fr.has_any(inside) {
+          reasons.push("cited")
+        }
+      }
+
+      if not @is_frozen { @rows.retain(row => not row.is_repealed) }
+    }
+    :freeze => @is_frozen = true
+    :write(id, language, targets) => {
+      if (targets + [id]).any(named => @row(named).is_repealed) { reasons.push("repealed") }
+      at = @find(id)
+      @rows[at].cited(language) = Set.of(targets)
+    }
+  }
+
+  reasons
+}
+
+// Puts a provision, and what's inside it, at a spot. Returns the reasons to refuse that.
+fn Model.place(edit self, block: [Row], placement: Placement) -> List<Text> {
+  (parents, at) = match placement.at {
+    :end => (List<Text>(), @rows.size)
+    :before(id) => (@row(id).parents(), @find(id))
+    :after(id) => (@row(id).parents(), @end_of(id))
+    :under(id) => (@row(id).lineage, @end_of(id))
+  }
+
+  var reasons = List<Text>()
+  if parents.any(id => @row(id).is_repealed) { reasons.push("repealed") }
+  for offset, row in block {
+    var placed = Row { ..row, lineage: parents + row.lineage[block[0].lineage.size - 1..] }
+    above = if placed.parents().last() is some(parent) { @row(parent).level } else { -1 }
+    shared = @rows.first_where(other => other.parents() == placed.parents())?.level
+    asked = @scheme.levels.find_where(level => offset == 0 and placement.level == level.name)
+    placed.level = asked
+      else shared
+      else if @fits(above, row.level) { row.level } else { above + 1 }
+    if not @fits(above, placed.level) or placed.level != (shared else placed.level) {
+      return reasons + ["wrong_level"]
+    }
+
+    @rows.insert(at + offset, placed)
+  }
+
+  reasons
+}
+
+// Whether `level` is below `above`, with only optional levels between them.
+fn Model.fits(self, above: Int, level: Int) -> Bool {
+  for next in above + 1..@scheme.levels.size {
+    if next == level { return true }
+    if not @scheme.levels[next].is_optional { break }
+  }
+
+  false
+}
+
+// A step is an edit as it's generated, which picks its provisions by number.
 type Step =
   | insert(Where)
   | move(u8, Where)
@@ -62,69 +135,76 @@ type Step =
   | freeze
   | write(u8, Language, u8, List<u8>)
 
+type Side = before | after | under | end
+type LevelChoice = unnamed | skipping_one | named(u8)
+data Where { side: Side, other: u8, level: LevelChoice }
+
+fn Model.pick(self, choice: u8) -> Text { @rows[Int(choice) % @rows.size].id() }
+
+fn Model.edit_for(self, step: Step, new_id: Str) -> Edit {
+  match step {
+    :insert(where_to) => :insert(new_id, @placement(where_to))
+    :move(choice, where_to) => :move(@pick(choice), @placement(where_to))
+    :remove(choice) => :remove(@pick(choice))
+    :freeze => :freeze
+    :write(choice, language, run, others) => {
+      // Citing all of one provision's siblings makes a range likely.
+      parents = @row(@pick(run)).parents()
+      siblings =
+        @rows.filter(row => run % 2 == 0 and row.parents() == parents and not row.is_repealed)
+      :write(
+        @pick(choice),
+        language,
+        others.map(other => @pick(other)) + siblings.map(row => row.id()),
+      )
+    }
+  }
+}
+
 fn Model.placement(self, where_to: Where) -> Placement {
   other = @pick(where_to.other)
   at: Spot = match where_to.side {
     :before => :before(other)
     :after => :after(other)
     :under => :under(other)
+    :end => :end
   }
 
-  is_section = @rows[@find(other)].lineage.size == 1
-  level: Name? = if where_to.skips_subsection and is_section and at is :under(_) {
-    "paragraph"
-  } else {
-    none
+  level = match where_to.level {
+    :unnamed => return Placement { at }
+    :skipping_one => @row(other).level + 2
+    :named(choice) => Int(choice)
   }
 
-  Placement { at, level }
+  Placement { at, level: @scheme.levels[level % @scheme.levels.size].name }
 }
 
-// If the bill refuses the step, this fails before it has changed the model.
-fn take_step(edit state: State, edit model: Model, step: Step, new_id: Str) {
-  match step {
-    :insert(where_to) => {
-      placement = model.placement(where_to)
-      drafting.insert(edit state, "bill", new_id, placement)
-      model.place([Row { lineage: [new_id] }], placement.at)
-    }
-    :move(choice, where_to) => {
-      (id, placement) = (model.pick(choice), model.placement(where_to))
-      drafting.move(edit state, "bill", id, placement)
-      block = model.rows.filter(row => row.lineage.has(id))
-      model.rows.retain(row => not row.lineage.has(id))
-      model.place(block, placement.at)
-    }
-    :remove(choice) => {
-      id = model.pick(choice)
-      drafting.remove(edit state, "bill", id)
-      for edit row in model.rows {
-        if row.lineage.has(id) { row = Row { lineage: row.lineage, is_repealed: true } }
-      }
-
-      if not model.is_frozen { model.rows.retain(row => not row.is_repealed) }
-    }
-    :freeze => {
-      drafting.freeze(edit state, "bill")
-      model.is_frozen = true
-    }
-    :write(choice, language, run, others) => {
-      // Citing all of one provision's siblings makes a range likely.
-      (id, parents) = (model.pick(choice), model.rows[model.find(model.pick(run))].parents())
-      siblings = model.rows.filter(row => row.parents() == parents and not row.is_repealed)
-      targets = others.map(other => model.pick(other))
-        + if run % 2 == 0 { siblings.map(row => row.id()) } else { [] }
-      drafting.set_text(
-        edit state,
-        "bill",
-        id,
-        language,
-        if targets.is_empty() { [] } else { [cite(targets)] },
-      )
-      at = model.find(id)
-      model.rows[at].cited(language) = Set.of(targets)
+fn make_edit(edit state: State, change: Edit) {
+  match change {
+    :insert(id, placement) => drafting.insert(edit state, "bill", id, placement)
+    :move(id, placement) => drafting.move(edit state, "bill", id, placement)
+    :remove(id) => drafting.remove(edit state, "bill", id)
+    :freeze => drafting.freeze(edit state, "bill")
+    :write(id, language, targets) => {
+      text: Passage = if targets.is_empty() { [] } else { [cite(targets)] }
+      drafting.set_text(edit state, "bill", id, language, text)
     }
   }
+}
+
+// The bill has to refuse the edit just when the model does, and for one of the model's reasons.
+fn edit_both(edit state: State, edit model: Model, change: Edit) {
+  var after = copy state, expected = copy model, tx = saved_state.fake_tx("ann", Moment.epoch())
+  reasons = expected.apply(change)
+  make_edit(edit after, change) catch refusal {
+    expect refusal.status == 409 and reasons.has("{refusal.code}")
+    return
+  }
+
+  expect reasons == []
+  saved_state.run_rules(state, after, edit tx)
+  expect tx.broken_rule is none
+  (state, model) = (after, expected)
 }
 
 // What a reader sees of a provision: its level, and its label after those of its parents.
@@ -192,6 +272,7 @@ fn check(state: State, edit model: Model) {
     for at, row in model.rows {
       provision = state.provision("bill", row.id())
       expect addresses[at].size == row.lineage.size and provision.is_repealed == row.is_repealed
+      expect outline.node(addresses[at]).level == row.level
       expect (passage.mismatch(provision.text) is not none) == (row.en != row.fr)
       if row.cited(language).is_empty() { continue }
       words = rendering.provision_text(outline, addresses[at], provision, language)
@@ -202,9 +283,12 @@ fn check(state: State, edit model: Model) {
 
   numbers = addresses.map(address => outline.number(address, :en))
   expect Set.of(numbers).size == numbers.size
-  if model.is_frozen {
-    for at, row in model.rows {
+  for at, row in model.rows {
+    if model.is_frozen {
       expect model.frozen_numbers.get_or_insert(row.id(), numbers[at]) == numbers[at]
+    } else {
+      whole = model.rows[..at + 1].count(other => other.parents() == row.parents())
+      expect state.siblings_of("bill", row.id()).number_of(row.id()) == Number { whole }
     }
   }
 
@@ -216,12 +300,11 @@ fn check(state: State, edit model: Model) {
 // Four sections. The first has a subsection with nine paragraphs, so that there's a paragraph (i),
 // and the first paragraph has a subparagraph (i). Both of those have a clause.
 fn starting_bill() -> (State, Model) {
-  var state = empty_bill(), model = Model {}
+  var state = empty_bill(), model = Model { scheme: federal() }
   var spots = List.filled(4, Spot.end) + [Spot.under("0")] + List.filled(9, Spot.under("4"))
   spots.extend([Spot.under("5"), :under("14"), :under("13"), :under("16")])
-  for index, spot in spots {
-    samples.add(edit state, "{index}", spot)
-    model.place([Row { lineage: ["{index}"] }], spot)
+  for index, at in spots {
+    edit_both(edit state, edit model, :insert("{index}", Placement { at }))
   }
 
   (state, model)
@@ -229,20 +312,16 @@ fn starting_bill() -> (State, Model) {
 
 type Steps = List<Step> where it.size <= 25
 
-test "no sequence of edits breaks a rule or misleads a reader" (steps: Steps) {
+// A freeze among random steps comes early, so the draft has steps of its own.
+test "no sequence of edits breaks a rule, is wrongly refused or misleads a reader" (
+  draft: Steps,
+  later: Steps,
+) {
   set_time_limit(120s)
   var (state, model) = starting_bill()
-  for index, step in steps {
+  for index, step in draft.filter(step => step is not :freeze) + [Step.freeze] + later {
     if model.rows.is_empty() { break }
-    var after = copy state, tx = saved_state.fake_tx("ann", Moment.epoch())
-    take_step(edit after, edit model, step, "new {index}") catch refusal {
-      expect refusal.status == 409
-      continue
-    }
-
-    saved_state.run_rules(state, after, edit tx)
-    expect tx.broken_rule is none
-    state = after
+    edit_both(edit state, edit model, model.edit_for(step, "new {index}"))
     check(state, edit model)
   }
 }
