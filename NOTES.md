@@ -19,6 +19,7 @@
    and those are still in the bill.
 6. Only the office's people see or change a bill, and only its administrator changes a scheme.
 7. No provision in force is inside a repealed one.
+8. Each provision is listed just once, by its own parent, at a level that fits there.
 
 ## Other rules
 

@@ -7,6 +7,7 @@ import ./name { Name }
 import ./passage { Passage, Words }
 import ./scheme { Scheme }
 import ./siblings { Siblings }
+import ./structure
 
 // Drafters have role 0.
 pub const administrator_role = 1
@@ -168,5 +169,10 @@ pub State is saved_state.Stored {
     })
 
     tx.guard_rule("a cited provision is in the bill, and isn't repealed", targets_exist)
+
+    tx.guard_rule(
+      "each provision is listed once, by its parent, at a level that fits",
+      structure.is_kept(before, after),
+    )
   }
 }

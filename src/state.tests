@@ -1,13 +1,18 @@
 // These tests break each rule in `State.rules` on purpose. The routes never do, so nothing else
 // would notice if a rule were weakened or removed.
-import ./drafting
+import ./drafting { Placement }
 import ./samples { add, cite, empty_bill, federal }
 
-fn is_allowed(before: State, role: Int, change: fn(edit State)) -> Bool {
+// Returns the first rule that the change breaks.
+fn broken_rule(before: State, role: Int, change: fn(edit State)) -> Text? {
   var after = copy before, tx = saved_state.fake_tx("ann", Moment.epoch(), role)
   change(edit after)
   saved_state.run_rules(before, after, edit tx)
-  tx.broken_rule is none
+  tx.broken_rule.map(name => "{name}")
+}
+
+fn is_allowed(before: State, role: Int, change: fn(edit State)) -> Bool {
+  broken_rule(before, role, change) is none
 }
 
 test "only the administrator changes a scheme" {
@@ -42,20 +47,43 @@ fn with_sections(is_frozen: Bool) -> State {
   state
 }
 
+// Each change keeps the bill's shape, so that only the rules about freezing can refuse it.
 test "only a draft can be deleted, renumbered or rearranged" {
   is_frozen = each(false, true)
-  (before, choice) = (with_sections(is_frozen), each(0..7))
-  allowed = is_allowed(before, 0, state => match choice {
-    0 => state.bills.remove("bill")
-    1 => _ = state.bills.update("bill", bill => bill.is_frozen = false)
-    2 => state.siblings.remove(("bill", top))
-    3 => _ = state.siblings.update(("bill", top), list => list.insert_and_renumber(1, "c"))
-    4 => _ = state.siblings.update(("bill", top), list => list.remove_and_renumber("b"))
-    5 => _ = state.siblings.update(("bill", top), list => list.level = 2)
-    else => _ = state.provisions.update(("bill", "b"), provision => provision.parent = "a")
+  var before = with_sections(false)
+  add(edit before, "b1", :under("b"))
+  if is_frozen { drafting.freeze(edit before, "bill") }
+  choice = each(0..7)
+  broken = broken_rule(before, 0, state => {
+    _ = state.bills.update("bill", bill => bill.is_frozen = false)
+    match choice {
+      0 => return drafting.delete_bill(edit state, "bill")
+      1 => return
+      2 => drafting.remove(edit state, "bill", "b1")
+      3 => add(edit state, "c", :after("a"))
+      4 => drafting.remove(edit state, "bill", "a")
+      5 => _ = state.siblings.update(("bill", "b"), list => list.level = 2)
+      else => drafting.move(edit state, "bill", "b1", Placement { at: :under("a") })
+    }
+
+    state.bills.put("bill", before.bill("bill"))
   })
 
-  expect allowed == not is_frozen
+  rule = if choice < 2 {
+    "a frozen bill is never unfrozen or deleted"
+  } else {
+    "a frozen number never changes"
+  }
+
+  expect broken == if is_frozen { some(rule) } else { none }
+}
+
+test "a frozen provision keeps its parent" {
+  broken = broken_rule(with_sections(true), 0, state => {
+    _ = state.provisions.update(("bill", "b"), provision => provision.parent = "a")
+  })
+
+  expect broken == "a frozen provision keeps its parent"
 }
 
 test "a repealed provision never changes" {
@@ -88,13 +116,14 @@ test "a cited provision is in the bill, and isn't repealed" {
   var before = with_sections(false)
   drafting.set_text(edit before, "bill", "a", :en, [cite(["b"])])
   choice = each(0..4)
-  allowed = is_allowed(before, 0, state => match choice {
-    0 => state.provisions.remove(("bill", "a"))
+  broken = broken_rule(before, 0, state => match choice {
+    0 => drafting.remove(edit state, "bill", "a")
     1 => state.provisions.remove(("bill", "b"))
     2 => _ = state.provisions.update(("bill", "b"), provision => provision.is_repealed = true)
     else =>
       _ = state.provisions.update(("bill", "b"), provision => provision.text.fr = [cite(["lost"])])
   })
 
-  expect allowed == (choice == 0)
+  rule = "a cited provision is in the bill, and isn't repealed"
+  expect broken == if choice == 0 { none } else { some(rule) }
 }
