@@ -8,6 +8,7 @@ import ./passage { Passage }
 import ./scheme { Scheme }
 import ./siblings { Siblings }
 import ./state { Bill, Provision, State, top }
+import ./structure { has_child, is_linked, is_sound, level_fits, level_of }
 
 // Quotas, which keep a whole bill small enough to render in one request.
 const max_provisions = 20_000
@@ -23,6 +24,9 @@ pub Spot is Json
 pub data Placement is Json { at: Spot = :end, level: Name? = none }
 
 pub fn insert(edit state: State, bill_id: Str, id: Str, placement: Placement) {
+  require id != top
+  claim if succeeds and is_sound(old state) { is_sound(state) }
+
   bill = state.bill(bill_id)
   if state.provisions.count_under(bill_id) >= max_provisions {
     fail error.conflict("A bill can have {max_provisions} provisions.", code: "bill_full")
@@ -42,6 +46,8 @@ pub fn insert(edit state: State, bill_id: Str, id: Str, placement: Placement) {
 
 // Replaces one language's text, and leaves the other's to its own drafter.
 pub fn set_text(edit state: State, bill_id: Str, id: Str, language: Language, written: Passage) {
+  claim if succeeds and is_sound(old state) { is_sound(state) }
+
   provision = state.provision(bill_id, id)
   refuse_if_repealed(provision)
   scheme = state.scheme_of(state.bill(bill_id))
@@ -79,6 +85,8 @@ pub fn move(edit state: State, bill_id: Str, id: Str, placement: Placement) {
     not (old state).is_frozen(bill_id) and leaves_other_bills(old state, state, bill_id)
   }
 
+  claim if succeeds and is_sound(old state) { is_sound(state) }
+
   level = state.siblings_of(bill_id, id).level
   if state.is_frozen(bill_id) {
     fail error.conflict("A move would change a frozen number.", code: "frozen")
@@ -94,34 +102,61 @@ pub fn move(edit state: State, bill_id: Str, id: Str, placement: Placement) {
   (parent, at) = resolve(state, bill_id, placement.at)
   var siblings = siblings_to_join(state, scheme, bill_id, parent, placement.level, level)
   siblings.insert_and_renumber(at, id)
-  fit_contents(edit state, scheme, bill_id, id, siblings.level)
   state.siblings.put((bill_id, parent), siblings)
   _ = state.provisions.update((bill_id, id), provision => provision.parent = parent)
+  prove if is_sound(old state) { is_linked(state) }
+  prove if is_sound(old state) {
+    every key: (Text, Text) { key == (bill_id, id) or level_fits(state, key) }
+  }
+
+  fit_contents(edit state, scheme, bill_id, id)
 }
 
 // Gives what's inside a provision levels that fit under its new one.
-fn fit_contents(edit state: State, scheme: Scheme, bill_id: Str, id: Str, level: Int) {
+fn fit_contents(edit state: State, scheme: Scheme, bill_id: Str, id: Str) {
+  proved require is_scheme_of(state, bill_id, scheme)
   claim identical(state, State { ..old state, siblings: state.siblings })
   claim leaves_other_bills(old state, state, bill_id)
+  claim has_same_entries(old state, state)
+  claim if succeeds and is_linked(old state) {
+    every key: (Text, Text) {
+      if key == (bill_id, id) or level_fits(old state, key) { level_fits(state, key) }
+    }
+  }
 
   var children = state.siblings.get((bill_id, id)) else return
+  level = state.level(bill_id, id)
   if scheme.can_nest(level, children.level) { return }
   children.level = level + 1
   if not scheme.can_nest(level, children.level) {
     fail error.conflict("The scheme has no level left for its contents.", code: "wrong_level")
   }
 
-  for child in children.ids() {
-    // allow(may-not-terminate): a bill is no deeper than its scheme, which has up to 10 levels.
-    fit_contents(edit state, scheme, bill_id, child, children.level)
-  }
-
+  ids = children.ids()
   state.siblings.put((bill_id, id), children)
+  for done, child in ids {
+    invariant identical(state, State { ..old state, siblings: state.siblings })
+    invariant leaves_other_bills(old state, state, bill_id)
+    invariant has_same_entries(old state, state)
+    invariant if is_linked(old state) { is_linked(state) }
+    invariant if is_linked(old state) {
+      every key: (Text, Text) {
+        if key == (bill_id, id) or level_fits(old state, key) {
+          level_fits(state, key) or (key.0 == bill_id and ids[done..].has(key.1))
+        }
+      }
+    }
+
+    // allow(may-not-terminate): a bill is no deeper than its scheme, which has up to 10 levels.
+    fit_contents(edit state, scheme, bill_id, child)
+  }
 }
 
 // Removes a provision and all that's inside it. In a frozen bill they're repealed instead, and stay
 // in their lists, so that their numbers stay taken.
 pub fn remove(edit state: State, bill_id: Str, id: Str) {
+  claim if succeeds and is_sound(old state) { is_sound(state) }
+
   refuse_if_repealed(state.provision(bill_id, id))
   ids = Set.of(with_contents(state, bill_id, id))
   if ids.any(each_id => state.citing(bill_id, each_id).any(citing => not ids.has(citing))) {
@@ -131,6 +166,7 @@ pub fn remove(edit state: State, bill_id: Str, id: Str) {
   if state.is_frozen(bill_id) {
     for each_id in ids {
       invariant identical(state.siblings, (old state).siblings)
+      invariant keeps_schemes(old state, state)
       invariant every key: (Text, Text) {
         state.provisions.row(key)?.parent == (old state).provisions.row(key)?.parent
       }
@@ -139,8 +175,18 @@ pub fn remove(edit state: State, bill_id: Str, id: Str) {
     }
   } else {
     detach(edit state, bill_id, id)
+    spec detached = state
     for each_id in ids {
       invariant leaves_other_bills(old state, state, bill_id)
+      invariant keeps_schemes(old state, state)
+      invariant every key: (Text, Text) {
+        if key.0 == bill_id and ids.has(key.1) and not _rest.has(key.1) {
+          state.provisions.row(key) is none and state.siblings.row(key) is none
+        } else {
+          identical(state.provisions.row(key), detached.provisions.row(key))
+            and identical(state.siblings.row(key), detached.siblings.row(key))
+        }
+      }
 
       replace_text(edit state, bill_id, each_id, passage.blank)
       state.provisions.remove((bill_id, each_id))
@@ -170,10 +216,19 @@ fn detach(edit state: State, bill_id: Str, id: Str) {
 
 // This provision, and every one inside it.
 fn with_contents(state: State, bill_id: Str, id: Str) -> List<Text> {
-  var ids: List<Text> = [id]
+  claim result.has(id) and has_only_contents(state, bill_id, id, result)
+  claim has_all_children(state, bill_id, result, [])
 
-  // allow(may-not-terminate): a bill is no deeper than its scheme, which has up to 10 levels.
-  for child in state.children(bill_id, id) { ids.append(with_contents(state, bill_id, child)) }
+  var ids: List<Text> = [id]
+  children = state.children(bill_id, id)
+  for done, next in children {
+    invariant ids.has(id) and has_only_contents(state, bill_id, id, ids)
+    invariant has_all_children(state, bill_id, ids, children[done..])
+
+    // allow(may-not-terminate): a bill is no deeper than its scheme, which has up to 10 levels.
+    ids.append(with_contents(state, bill_id, next))
+  }
+
   ids
 }
 
@@ -185,6 +240,8 @@ fn refuse_if_repealed(provision: Provision) {
 
 // Freezing a bill again changes nothing.
 pub fn freeze(edit state: State, bill_id: Str) {
+  claim if succeeds and is_sound(old state) { is_sound(state) }
+
   state.bills.put(bill_id, Bill { ..state.bill(bill_id), is_frozen: true })
 }
 
@@ -192,6 +249,8 @@ pub fn delete_bill(edit state: State, bill_id: Str) {
   claim if succeeds {
     not (old state).is_frozen(bill_id) and leaves_other_bills(old state, state, bill_id)
   }
+
+  claim if succeeds and is_sound(old state) { is_sound(state) }
 
   if state.bill(bill_id).is_frozen {
     fail error.conflict("A frozen bill can't be deleted.", code: "frozen")
@@ -270,5 +329,40 @@ spec fn leaves_other_bills(before: State, after: State, bill_id: Str) -> Bool {
     key.0 == bill_id
       or (identical(after.siblings.row(key), before.siblings.row(key))
         and identical(after.provisions.row(key), before.provisions.row(key)))
+  }
+}
+
+spec fn is_scheme_of(state: State, bill_id: Str, scheme: Scheme) -> Bool {
+  state.bills.row(bill_id) is some(bill)
+    and state.schemes.row(bill.scheme) is some(saved)
+    and saved.levels == scheme.levels
+}
+
+spec fn has_same_entries(before: State, after: State) -> Bool {
+  every key: (Text, Text) {
+    after.siblings.row(key)?.entries == before.siblings.row(key)?.entries
+  }
+}
+
+spec fn keeps_schemes(before: State, after: State) -> Bool {
+  identical(after.schemes, before.schemes) and every bill_id: Text {
+    after.bills.row(bill_id)?.scheme == before.bills.row(bill_id)?.scheme
+  }
+}
+
+// Each child of one of `ids` is among them too, or else is `pending`.
+spec fn has_all_children(state: State, bill_id: Str, ids: [Text], pending: [Text]) -> Bool {
+  every parent in ids {
+    every child: Text {
+      if has_child(state, bill_id, parent, child) { ids.has(child) or pending.has(child) }
+    }
+  }
+}
+
+// Each of `ids` but `outermost` has its parent among them.
+spec fn has_only_contents(state: State, bill_id: Str, outermost: Str, ids: [Text]) -> Bool {
+  not is_linked(state) or every id in ids {
+    id == outermost
+      or (state.provisions.row((bill_id, id)) is some(provision) and ids.has(provision.parent))
   }
 }

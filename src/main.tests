@@ -88,7 +88,8 @@ test "a scheme's levels can't change under a bill" with scenarios {
   with_server(() => {
     _ = start_bill()
     roman = federal_json.replace("arabic", "upper_roman")
-    expect log_in("admin").put("/schemes/federal", roman).status() == 409
+    refused = log_in("admin").put("/schemes/federal", roman)
+    expect refused.status() == 409 and refused.text_at("error") == "conflict"
   })
 }
 

@@ -72,11 +72,20 @@ pub fn Scheme.style(self, language: Language, name: Name?) -> read Style? {
 
 // Whether a provision at `level` can be directly under one at `above`, which is -1 for the bill.
 pub fn Scheme.can_nest(self, above: Int, level: Int) -> Bool {
+  claim result == nests(@levels, above, level)
+
   above < level < @levels.size and @levels[above + 1..level].all(skipped => skipped.is_optional)
+}
+
+pub spec fn nests(levels: [Level], above: Int, level: Int) -> Bool {
+  -1 <= above < level < levels.size
+    and every skipped in above + 1..level { levels[skipped].is_optional }
 }
 
 // Whether bills that were drafted under `earlier` can go on under this scheme.
 pub fn Scheme.can_replace(self, earlier: Scheme) -> Bool {
+  claim if result { @levels == earlier.levels }
+
   @levels == earlier.levels and Language.all.all(language => {
     earlier.styles.get(language).all(style => @style(language, style.name) is not none)
   })

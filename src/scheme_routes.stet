@@ -29,6 +29,14 @@ fn define(caller: Staff<Text>, request: Request, name: Name, scheme: Scheme) -> 
   if scheme.flaw() is some(flaw) { fail error.bad_request(flaw.message, code: "{flaw}") }
 
   database.write(request, caller, (state, _) => {
+    if state.schemes.get(name) is some(earlier)
+        and state.is_scheme_in_use(name)
+        and not scheme.can_replace(earlier) {
+      fail error.conflict(
+        "A bill uses this scheme, so its levels can't change and its styles can't be removed."
+      )
+    }
+
     status: u16 = if state.schemes.has(name) { 200 } else { 201 }
     state.schemes.put(name, scheme)
     http.json_of(status, scheme)

@@ -18,7 +18,29 @@ pub Siblings is store.Row
 
 pub fn Siblings.new(level: Int) -> Siblings { Siblings { level } }
 
-pub fn Siblings.ids(self) -> List<Text> { @entries.map(entry => entry.id) }
+pub fn Siblings.ids(self) -> List<Text> {
+  claim every id: Text { result.has(id) == @lists(id) }
+  claim result.size == @entries.size and every at, id in result { id == @entries[at].id }
+
+  @entries.map(entry => entry.id)
+}
+
+pub spec fn Siblings.lists(self, id: Text) -> Bool {
+  any entry in @entries { entry.id == id }
+}
+
+pub spec fn Siblings.has_no_repeats(self) -> Bool {
+  every later in 0..@entries.size {
+    every earlier in 0..later { @entries[earlier].id != @entries[later].id }
+  }
+}
+
+// Whether this is `earlier` with one more provision.
+pub spec fn Siblings.adds_to(self, earlier: Siblings, added: Text) -> Bool {
+  @level == earlier.level
+    and (every id: Text { @lists(id) == (id == added or earlier.lists(id)) })
+    and if earlier.has_no_repeats() and not earlier.lists(added) { @has_no_repeats() }
+}
 
 pub fn Siblings.number_of(self, id: Str) -> Number {
   entry = @entries.first_where(entry => entry.id == id) else panic("a parent lists its children")
@@ -28,6 +50,7 @@ pub fn Siblings.number_of(self, id: Str) -> Number {
 // For a draft, where the numbers are always 1, 2, 3 and so on.
 pub fn Siblings.insert_and_renumber(edit self, at: Int, id: Str) {
   require 0 <= at <= @entries.size
+  claim @adds_to(old self, id)
 
   var ids = @ids()
   ids.insert(at, id)
@@ -35,6 +58,10 @@ pub fn Siblings.insert_and_renumber(edit self, at: Int, id: Str) {
 }
 
 pub fn Siblings.remove_and_renumber(edit self, id: Str) {
+  claim @level == old @level
+  claim every other: Text { @lists(other) == (other != id and (old self).lists(other)) }
+  claim if (old self).has_no_repeats() { @has_no_repeats() }
+
   @entries = numbered_from_one(@ids().filter(other => other != id))
 }
 
@@ -59,6 +86,7 @@ pub fn Siblings.insert_between(edit self, at: Int, id: Str) -> Bool {
   }
 
   claim @keeps_numbers_of(old self)
+  claim if result { @adds_to(old self, id) }
 
   // The new number sorts strictly between its neighbors, and no other provision has it.
   claim if result {

@@ -79,11 +79,19 @@ pub fn State.siblings_of(self, bill_id: Str, id: Str) -> Siblings {
   @siblings.get((bill_id, @provision(bill_id, id).parent)) else panic("a parent lists its children")
 }
 
+// The provision's level, without copying its siblings.
+pub fn State.level(self, bill_id: Str, id: Str) -> Int {
+  @siblings.read((bill_id, @provision(bill_id, id).parent), siblings => siblings.level)
+    else panic("a parent lists its children")
+}
+
 pub fn State.scheme_of(self, bill: Bill) -> Scheme {
   @schemes.get(bill.scheme) else panic("a scheme in use isn't removed")
 }
 
 pub fn State.is_scheme_in_use(self, name: Str) -> Bool {
+  claim result or every id: Text { @bills.row(id)?.scheme != name }
+
   @bills.count_by(it => it.scheme, name) > 0
 }
 
@@ -104,18 +112,16 @@ pub State is saved_state.Stored {
       not after.is_scheme_in_use(name) or (now is some(later) and later.can_replace(earlier))
     })
 
-    tx.guard_rule(
-      "a scheme in use still fits its bills",
-      still_fits,
-      message: "A bill uses this scheme, so its levels can't change and its styles can't be removed.",
-    )
+    kept_still_fits = tx.keeps_rule("a scheme in use still fits its bills", still_fits)
+    proved require kept_still_fits
 
     has_scheme = bills.all_changes(before.bills, (_, was, now) => {
       bill = now else return true
-      schemes.has(bill.scheme) and (was is none or was?.scheme == bill.scheme)
+      if was is some(earlier) { earlier.scheme == bill.scheme } else { schemes.has(bill.scheme) }
     })
 
-    tx.guard_rule("a bill keeps the scheme that it began with", has_scheme)
+    kept_has_scheme = tx.keeps_rule("a bill keeps the scheme that it began with", has_scheme)
+    proved require kept_has_scheme
 
     stays_frozen = bills.all_changes(before.bills, (_, was, now) => {
       was?.is_frozen != true or now?.is_frozen == true
@@ -174,5 +180,11 @@ pub State is saved_state.Stored {
       "each provision is listed once, by its parent, at a level that fits",
       structure.is_kept(before, after),
     )
+
+    // This leaves out only the tests that break a rule on purpose: package.stet keeps routes from
+    // skipping a proof.
+    if not tx.skips_proof {
+      proved require if structure.is_sound(before) { structure.is_sound(after) }
+    }
   }
 }

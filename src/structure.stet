@@ -1,6 +1,7 @@
 // The shape that every bill has, which its numbers and ranges rest on: each provision is listed
 // just once, by its own parent, at a level that fits there. Levels rise from a parent to what's
 // inside it, so no provision is inside itself.
+import ./scheme { nests }
 import ./siblings { Siblings }
 import ./state { State, top }
 
@@ -63,4 +64,50 @@ fn children_fit(state: State, bill_id: Str, parent: Str) -> Bool {
   }
 
   above >= -1 and state.schemes.read(bill.scheme, scheme => scheme.can_nest(above, level)) == true
+}
+
+// The same shape, said of all the rows at once. Every change is proved to keep it.
+pub spec fn is_sound(state: State) -> Bool {
+  is_linked(state) and every key: (Text, Text) { level_fits(state, key) }
+}
+
+pub proof fn new_state_is_sound() { claim is_sound(State {}) }
+
+pub spec fn is_linked(state: State) -> Bool {
+  (every key: (Text, Text) { is_in_parents_list(state, key) })
+    and every key: (Text, Text) { lists_own_children(state, key) }
+}
+
+pub spec fn is_in_parents_list(state: State, key: (Text, Text)) -> Bool {
+  provision = state.provisions.row(key) else return true
+  key.1 != top and has_child(state, key.0, provision.parent, key.1)
+}
+
+pub spec fn has_child(state: State, bill_id: Text, parent: Text, id: Text) -> Bool {
+  state.siblings.row((bill_id, parent)) is some(list) and list.lists(id)
+}
+
+// A list has a parent that exists. It has only that one's children, and each of them once.
+pub spec fn lists_own_children(state: State, key: (Text, Text)) -> Bool {
+  list = state.siblings.row(key) else return true
+  (key.1 == top or state.provisions.row(key) is not none)
+    and list.has_no_repeats()
+    and every id: Text {
+      if list.lists(id) { state.provisions.row((key.0, id))?.parent == key.1 }
+    }
+}
+
+// The level of the provision with this key, or -1 for the bill itself.
+pub spec fn level_of(state: State, key: (Text, Text)) -> Int {
+  provision = state.provisions.row(key) else return -1
+  list = state.siblings.row((key.0, provision.parent)) else return -1
+  list.level
+}
+
+// The provisions directly under this key have a level that their bill's scheme allows there.
+pub spec fn level_fits(state: State, key: (Text, Text)) -> Bool {
+  list = state.siblings.row(key) else return true
+  bill = state.bills.row(key.0) else return false
+  scheme = state.schemes.row(bill.scheme) else return false
+  nests(scheme.levels, level_of(state, key), list.level)
 }
