@@ -8,7 +8,9 @@ import ./passage { Passage }
 import ./scheme { Scheme }
 import ./siblings { Siblings }
 import ./state { Bill, Provision, State, top }
-import ./structure { has_child, is_linked, is_sound, level_fits, level_of }
+import ./structure {
+  has_child, is_linked, is_repealed, is_sound, keeps_rules, level_fits, level_of,
+}
 
 // Quotas, which keep a whole bill small enough to render in one request.
 const max_provisions = 20_000
@@ -25,7 +27,7 @@ pub data Placement is Json { at: Spot = :end, level: Name? = none }
 
 pub fn insert(edit state: State, bill_id: Str, id: Str, placement: Placement) {
   require id != top
-  claim if succeeds and is_sound(old state) { is_sound(state) }
+  claim if succeeds { keeps_rules(old state, state) }
 
   bill = state.bill(bill_id)
   if state.provisions.count_under(bill_id) >= max_provisions {
@@ -46,7 +48,7 @@ pub fn insert(edit state: State, bill_id: Str, id: Str, placement: Placement) {
 
 // Replaces one language's text, and leaves the other's to its own drafter.
 pub fn set_text(edit state: State, bill_id: Str, id: Str, language: Language, written: Passage) {
-  claim if succeeds and is_sound(old state) { is_sound(state) }
+  claim if succeeds { keeps_rules(old state, state) }
 
   provision = state.provision(bill_id, id)
   refuse_if_repealed(provision)
@@ -85,7 +87,7 @@ pub fn move(edit state: State, bill_id: Str, id: Str, placement: Placement) {
     not (old state).is_frozen(bill_id) and leaves_other_bills(old state, state, bill_id)
   }
 
-  claim if succeeds and is_sound(old state) { is_sound(state) }
+  claim if succeeds { keeps_rules(old state, state) }
 
   level = state.siblings_of(bill_id, id).level
   if state.is_frozen(bill_id) {
@@ -155,7 +157,7 @@ fn fit_contents(edit state: State, scheme: Scheme, bill_id: Str, id: Str) {
 // Removes a provision and all that's inside it. In a frozen bill they're repealed instead, and stay
 // in their lists, so that their numbers stay taken.
 pub fn remove(edit state: State, bill_id: Str, id: Str) {
-  claim if succeeds and is_sound(old state) { is_sound(state) }
+  claim if succeeds { keeps_rules(old state, state) }
 
   refuse_if_repealed(state.provision(bill_id, id))
   ids = Set.of(with_contents(state, bill_id, id))
@@ -169,6 +171,12 @@ pub fn remove(edit state: State, bill_id: Str, id: Str) {
       invariant keeps_schemes(old state, state)
       invariant every key: (Text, Text) {
         state.provisions.row(key)?.parent == (old state).provisions.row(key)?.parent
+      }
+
+      invariant every key: (Text, Text) {
+        is_repealed(state, key)
+          == (is_repealed(old state, key)
+            or (key.0 == bill_id and ids.has(key.1) and not _rest.has(key.1)))
       }
 
       repeal(edit state, bill_id, each_id)
@@ -240,7 +248,7 @@ fn refuse_if_repealed(provision: Provision) {
 
 // Freezing a bill again changes nothing.
 pub fn freeze(edit state: State, bill_id: Str) {
-  claim if succeeds and is_sound(old state) { is_sound(state) }
+  claim if succeeds { keeps_rules(old state, state) }
 
   state.bills.put(bill_id, Bill { ..state.bill(bill_id), is_frozen: true })
 }
@@ -250,7 +258,7 @@ pub fn delete_bill(edit state: State, bill_id: Str) {
     not (old state).is_frozen(bill_id) and leaves_other_bills(old state, state, bill_id)
   }
 
-  claim if succeeds and is_sound(old state) { is_sound(state) }
+  claim if succeeds { keeps_rules(old state, state) }
 
   if state.bill(bill_id).is_frozen {
     fail error.conflict("A frozen bill can't be deleted.", code: "frozen")

@@ -184,7 +184,7 @@ pub State is saved_state.Stored {
     // This leaves out only the tests that break a rule on purpose: package.stet keeps routes from
     // skipping a proof.
     if not tx.skips_proof {
-      proved require if structure.is_sound(before) { structure.is_sound(after) }
+      proved require structure.keeps_rules(before, after)
     }
   }
 }

@@ -71,7 +71,27 @@ pub spec fn is_sound(state: State) -> Bool {
   is_linked(state) and every key: (Text, Text) { level_fits(state, key) }
 }
 
-pub proof fn new_state_is_sound() { claim is_sound(State {}) }
+// No provision in force is inside a repealed one.
+pub spec fn has_whole_repeals(state: State) -> Bool {
+  every key: (Text, Text) {
+    if state.provisions.row(key) is some(provision) and not provision.is_repealed {
+      not is_repealed(state, (key.0, provision.parent))
+    }
+  }
+}
+
+pub spec fn is_repealed(state: State, key: (Text, Text)) -> Bool {
+  state.provisions.row(key) is some(provision) and provision.is_repealed
+}
+
+// The two are kept apart, since a bill that an earlier release saved may only have the first.
+pub spec fn keeps_rules(before: State, after: State) -> Bool {
+  if is_sound(before) {
+    is_sound(after) and if has_whole_repeals(before) { has_whole_repeals(after) }
+  }
+}
+
+pub proof fn new_state_has_both() { claim is_sound(State {}) and has_whole_repeals(State {}) }
 
 pub spec fn is_linked(state: State) -> Bool {
   (every key: (Text, Text) { is_in_parents_list(state, key) })
