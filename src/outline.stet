@@ -3,6 +3,7 @@ import ./language { Both, Language }
 import ./numerals
 import ./scheme { Scheme }
 import ./state { State, top }
+import ./structure { has_child, is_sound, level_fits, level_of }
 
 // The position of a provision among its siblings, after those of its parents. So [4, 0] is the
 // first provision inside the fifth section. Addresses sort in reading order.
@@ -18,16 +19,49 @@ pub type Outline {
 
 // Fails with 404 if there's no such bill.
 pub fn Outline.new(state: State, bill_id: Str) -> Outline {
+  claim fails == (state.bills.row(bill_id) is none)
+  claim if succeeds { result.is_faithful(state, bill_id) }
+  claim if succeeds and is_sound(state) { result.has_each_once(state, bill_id) }
+
   var outline = Outline { scheme: state.scheme_of(state.bill(bill_id)) }
   outline.add_children(state, bill_id, top, [])
+  prove if is_sound(state) { outline.has_each_once(state, bill_id) } by {
+    misses_none(outline, state, bill_id)
+  }
+
   outline
 }
 
 fn Outline.add_children(edit self, state: State, bill_id: Str, parent: Str, parent_address: [Int]) {
+  proved require @is_faithful(state, bill_id) and id_at(state, bill_id, parent_address) == parent
+  claim @is_faithful(state, bill_id) and identical(@scheme, old @scheme)
+  claim every id: Text {
+    if (old @addresses).has(id) { @addresses.has(id) }
+  }
+
+  claim @has_children_of(state, bill_id, parent)
+  claim every id: Text {
+    if @addresses.has(id) and not (old @addresses).has(id) { @has_children_of(state, bill_id, id) }
+  }
+
   siblings = state.siblings.get((bill_id, parent)) else return
   for position, entry in siblings.entries {
+    invariant @is_faithful(state, bill_id) and identical(@scheme, old @scheme)
+    invariant every id: Text {
+      if (old @addresses).has(id) { @addresses.has(id) }
+    }
+
+    invariant every done in 0..position { @addresses.has(siblings.entries[done].id) }
+    invariant every id: Text {
+      if @addresses.has(id) and not (old @addresses).has(id) {
+        @has_children_of(state, bill_id, id)
+      }
+    }
+
     address = parent_address + [position]
     label = numerals.labels(@scheme.levels[siblings.level], entry.number)
+    prove address[..address.size - 1] == parent_address
+    prove id_at(state, bill_id, address) == entry.id
     @nodes[address] = Node { id: entry.id, level: siblings.level, label }
     @addresses[entry.id] = address
 
@@ -54,4 +88,104 @@ pub fn Outline.number(self, address: [Int], language: Language, omitted: Int = 0
 
 pub fn Outline.numbers(self, address: [Int]) -> Both<Text> {
   Both { en: @number(address, :en), fr: @number(address, :fr) }
+}
+
+// The provision that a reader finds at an address, by counting down from the top of the saved bill.
+pub spec fn id_at(state: State, bill_id: Text, address: [Int]) -> Text? {
+  if address.is_empty() { return top }
+  parent = try id_at(state, bill_id, address[..address.size - 1])
+  list = try state.siblings.row((bill_id, parent))
+  list.entries.get(address[address.size - 1])?.id
+}
+
+// Whatever the outline has is where the saved bill has it, with the saved level and number.
+pub spec fn Outline.is_faithful(self, state: State, bill_id: Text) -> Bool {
+  (every address, node in @nodes {
+    id_at(state, bill_id, address) == node.id
+      and @addresses.has(node.id)
+      and is_numbered_as_saved(@scheme, state, bill_id, address, node)
+  })
+    and every id, address in @addresses {
+      @nodes.has(address) and id_at(state, bill_id, address) == id
+    }
+}
+
+spec fn is_numbered_as_saved(
+  scheme: Scheme,
+  state: State,
+  bill_id: Text,
+  address: [Int],
+  node: Node,
+) -> Bool {
+  position = address.last() else return false
+  parent = id_at(state, bill_id, address[..address.size - 1]) else return false
+  list = state.siblings.row((bill_id, parent)) else return false
+  entry = list.entries.get(position) else return false
+  level = scheme.levels.get(list.level) else return false
+  node.level == list.level and node.label == numerals.labels(level, entry.number)
+}
+
+// It has each of the bill's provisions, at one address, and nothing else.
+pub spec fn Outline.has_each_once(self, state: State, bill_id: Text) -> Bool {
+  (every id: Text {
+    @addresses.has(id) == (state.provisions.row((bill_id, id)) is not none)
+  }) and every address, node in @nodes { @addresses.get(node.id) == address }
+}
+
+spec fn Outline.has_children_of(self, state: State, bill_id: Text, parent: Text) -> Bool {
+  every child: Text {
+    if has_child(state, bill_id, parent, child) { @addresses.has(child) }
+  }
+}
+
+proof fn misses_none(outline: Outline, state: State, bill_id: Text) {
+  require is_sound(state), outline.is_faithful(state, bill_id), outline.is_closed(state, bill_id)
+  claim outline.has_each_once(state, bill_id)
+
+  prove every id: Text {
+    if state.provisions.row((bill_id, id)) is not none { outline.addresses.has(id) }
+  } by {
+    reaches(outline, state, bill_id, id)
+  }
+
+  prove every address, node in outline.nodes {
+    outline.addresses.get(node.id) == address
+      and state.provisions.row((bill_id, node.id)) is not none
+  } by {
+    has_one_address(state, bill_id, address, outline.addresses[node.id])
+  }
+}
+
+// It has the bill's outermost provisions, and the children of each one that it has.
+spec fn Outline.is_closed(self, state: State, bill_id: Text) -> Bool {
+  every parent: Text {
+    if parent == top or @addresses.has(parent) { @has_children_of(state, bill_id, parent) }
+  }
+}
+
+// Levels fall toward the top, so a walk down from there reaches every provision.
+proof fn reaches(outline: Outline, state: State, bill_id: Text, id: Text) {
+  require is_sound(state), outline.is_closed(state, bill_id)
+  claim if state.provisions.row((bill_id, id)) is not none { outline.addresses.has(id) }
+  decreases max(level_of(state, (bill_id, id)) + 1, 0)
+
+  if state.provisions.row((bill_id, id)) is some(provision) {
+    prove has_child(state, bill_id, provision.parent, id)
+    prove level_fits(state, (bill_id, provision.parent))
+    if provision.parent != top { reaches(outline, state, bill_id, provision.parent) }
+  }
+}
+
+// A provision is listed once, and so is each of its parents.
+proof fn has_one_address(state: State, bill_id: Text, one: [Int], other: [Int]) {
+  require is_sound(state), id_at(state, bill_id, one) is not none
+  require id_at(state, bill_id, one) == id_at(state, bill_id, other)
+  claim one == other
+  claim one.is_empty()
+    or (id_at(state, bill_id, one) is some(id) and state.provisions.row((bill_id, id)) is not none)
+  decreases one.size
+
+  if not one.is_empty() and not other.is_empty() {
+    has_one_address(state, bill_id, one[..one.size - 1], other[..other.size - 1])
+  }
 }

@@ -37,9 +37,9 @@ pub fn targets(passage: [Piece]) -> Set<Text> {
 pub data Mismatch { only_en: List<Text>, only_fr: List<Text> }
 pub Mismatch is Json
 
-// Returns none if both languages cite the same provisions, in whatever order or grouping.
-pub fn mismatch(text: Both<Passage>) -> Mismatch? {
-  claim if result is some(found) {
+// It's none if both languages cite the same targets, and otherwise names just those that differ.
+pub spec fn is_mismatch_of(text: Both<Passage>, answer: Mismatch?) -> Bool {
+  if answer is some(found) {
     not (found.only_en.is_empty() and found.only_fr.is_empty()) and every id: Text {
       found.only_en.has(id) == (cites(text.en, id) and not cites(text.fr, id))
         and found.only_fr.has(id) == (cites(text.fr, id) and not cites(text.en, id))
@@ -47,6 +47,11 @@ pub fn mismatch(text: Both<Passage>) -> Mismatch? {
   } else {
     every id: Text { cites(text.en, id) == cites(text.fr, id) }
   }
+}
+
+// Returns none if both languages cite the same provisions, in whatever order or grouping.
+pub fn mismatch(text: Both<Passage>) -> Mismatch? {
+  claim is_mismatch_of(text, result)
 
   (english, french) = (targets(text.en), targets(text.fr))
   only_en = english.keys().filter(id => not french.has(id))

@@ -1,5 +1,4 @@
 // The routes for a bill's provisions.
-import error
 import json { Json }
 import server/http { Created, Reply, Request, Response, SignedIn }
 import server/verbs { Verbs }
@@ -7,10 +6,9 @@ import ./bill_routes { whole_bill }
 import ./drafting { Placement }
 import ./language { Both, Language }
 import ./numerals
-import ./outline { Outline }
-import ./passage { Mismatch, Passage }
-import ./rendering
-import ./state { State, database, top }
+import ./passage { Passage }
+import ./state { database }
+import ./views { Flags, View, Views }
 
 pub fn add_routes(edit router: http.Router<Text>) {
   router.write("POST /bills/:bill_id/provisions", insert)
@@ -24,69 +22,31 @@ pub fn add_routes(edit router: http.Router<Text>) {
   })
 }
 
-data View {
-  id: Text,
-  parent: Text?,
-  level: Text,
-  number: Both<Text>,
-  is_repealed: Bool,
-  text: Both<Passage>,
-  rendered: Both<Text>,
-  mismatch: Mismatch?,
-  cited_by: List<Text>,
-}
-
-View is Json { writes_null = true }
-
-fn view(state: State, bill_id: Str, outline: Outline, address: [Int]) -> View {
-  node = outline.node(address)
-  provision = state.provision(bill_id, node.id)
-  View {
-    id: node.id,
-    parent: if provision.parent == top { none } else { provision.parent },
-    level: outline.scheme.levels[node.level].name,
-    number: outline.numbers(address),
-    is_repealed: provision.is_repealed,
-    text: provision.text,
-    rendered: Both {
-      en: rendering.provision_text(outline, address, provision, :en),
-      fr: rendering.provision_text(outline, address, provision, :fr),
-    },
-    mismatch: passage.mismatch(provision.text),
-    cited_by: state.citing(bill_id, node.id),
-  }
-}
-
-data Views is Json { provisions: List<View> }
-
+// These three claims carry what's proved in views.stet through to the reply.
 fn list(_: SignedIn<Text>, request: Request, bill_id: Str) -> Views {
-  database.read(request, state => {
-    outline = Outline(state, bill_id)
-    Views { provisions: outline.nodes.map((address, _) => view(state, bill_id, outline, address)) }
-  })
+  claim if succeeds {
+    any views.all(_, asked) returned found { asked == bill_id and found == result }
+  }
+
+  database.read(request, state => views.all(state, bill_id))
 }
 
 fn show(_: SignedIn<Text>, request: Request, bill_id: Str, id: Str) -> View {
-  database.read(request, state => {
-    outline = Outline(state, bill_id)
-    view(state, bill_id, outline, error.found(outline.address(id)))
-  })
+  claim if succeeds {
+    any views.one(_, bill, asked) returned found {
+      bill == bill_id and asked == id and found == result
+    }
+  }
+
+  database.read(request, state => views.one(state, bill_id, id))
 }
 
-data Flag is Json { id: Text, number: Both<Text>, mismatch: Mismatch }
-data Flags is Json { flags: List<Flag> }
-
-// Flags aren't stored, so none can be out of date.
 fn list_flags(_: SignedIn<Text>, request: Request, bill_id: Str) -> Flags {
-  database.read(request, state => {
-    outline = Outline(state, bill_id)
-    flags = outline.nodes.filter_map((address, node) => {
-      mismatch = try passage.mismatch(state.provision(bill_id, node.id).text)
-      Flag { id: node.id, number: outline.numbers(address), mismatch }
-    })
+  claim if succeeds {
+    any views.flags(_, asked) returned found { asked == bill_id and found == result }
+  }
 
-    Flags { flags }
-  })
+  database.read(request, state => views.flags(state, bill_id))
 }
 
 data Inserted is Json { id: Text, label: Both<Text> }

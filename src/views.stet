@@ -1,0 +1,130 @@
+// What the routes show of a bill's provisions.
+import error
+import json { Json }
+import ./language { Both }
+import ./outline { Outline, id_at }
+import ./passage { Mismatch, Passage, cites }
+import ./rendering
+import ./state { State, top }
+import ./structure { is_sound }
+
+pub data View {
+  id: Text,
+  parent: Text?,
+  level: Text,
+  number: Both<Text>,
+  is_repealed: Bool,
+  text: Both<Passage>,
+  rendered: Both<Text>,
+  mismatch: Mismatch?,
+  cited_by: List<Text>,
+}
+
+pub View is Json { writes_null = true }
+
+pub data Views is Json { provisions: List<View> }
+
+pub fn all(state: State, bill_id: Str) -> Views {
+  claim if succeeds {
+    every shown in result.provisions { is_true_view(state, bill_id, shown) }
+  }
+
+  // Each of the bill's provisions is listed, and just once.
+  claim if succeeds and is_sound(state) {
+    every id: Text {
+      result.provisions.any(shown => shown.id == id)
+        == (state.provisions.row((bill_id, id)) is not none)
+    }
+  }
+
+  claim if succeeds and is_sound(state) {
+    every later, shown in result.provisions {
+      every earlier in 0..later { result.provisions[earlier].id != shown.id }
+    }
+  }
+
+  outline = Outline(state, bill_id)
+  Views { provisions: outline.nodes.map((address, _) => view(state, bill_id, outline, address)) }
+}
+
+pub fn one(state: State, bill_id: Str, id: Str) -> View {
+  claim if succeeds { result.id == id and is_true_view(state, bill_id, result) }
+
+  outline = Outline(state, bill_id)
+  view(state, bill_id, outline, error.found(outline.address(id)))
+}
+
+fn view(state: State, bill_id: Str, outline: Outline, address: [Int]) -> View {
+  proved require outline.is_faithful(state, bill_id)
+  claim if succeeds {
+    id_at(state, bill_id, address) == result.id and is_true_view(state, bill_id, result)
+  }
+
+  node = outline.node(address)
+  provision = state.provision(bill_id, node.id)
+  View {
+    id: node.id,
+    parent: if provision.parent == top { none } else { provision.parent },
+    level: outline.scheme.levels[node.level].name,
+    number: outline.numbers(address),
+    is_repealed: provision.is_repealed,
+    text: provision.text,
+    rendered: Both {
+      en: rendering.provision_text(outline, address, provision, :en),
+      fr: rendering.provision_text(outline, address, provision, :fr),
+    },
+    mismatch: passage.mismatch(provision.text),
+    cited_by: state.citing(bill_id, node.id),
+  }
+}
+
+// It has the saved text, and a mismatch just if the two languages of that cite different targets.
+spec fn is_true_view(state: State, bill_id: Text, shown: View) -> Bool {
+  provision = state.provisions.row((bill_id, shown.id)) else return false
+  shown.text == provision.text and passage.is_mismatch_of(provision.text, shown.mismatch)
+}
+
+pub data Flag is Json { id: Text, number: Both<Text>, mismatch: Mismatch }
+pub data Flags is Json { flags: List<Flag> }
+
+// Flags aren't stored, so none can be out of date.
+pub fn flags(state: State, bill_id: Str) -> Flags {
+  claim if is_sound(state) { fails == (state.bills.row(bill_id) is none) }
+
+  // Each flag is for a provision whose languages cite different targets, and names just those.
+  claim if succeeds {
+    every flag in result.flags {
+      state.provisions.row((bill_id, flag.id)) is some(provision)
+        and passage.is_mismatch_of(provision.text, flag.mismatch)
+    }
+  }
+
+  // No such provision goes without one.
+  claim if succeeds and is_sound(state) {
+    every id: Text {
+      if needs_flag(state, bill_id, id) { result.flags.any(flag => flag.id == id) }
+    }
+  }
+
+  outline = Outline(state, bill_id)
+  var found = List<Flag>()
+  for address, node in outline.nodes {
+    invariant every seen, other in outline.nodes {
+      if not _rest.has(seen) and needs_flag(state, bill_id, other.id) {
+        found.any(flag => flag.id == other.id)
+      }
+    }
+
+    mismatch = passage.mismatch(state.provision(bill_id, node.id).text) else continue
+    found.push(Flag { id: node.id, number: outline.numbers(address), mismatch })
+  }
+
+  Flags { flags: found }
+}
+
+spec fn needs_flag(state: State, bill_id: Text, id: Text) -> Bool {
+  provision = state.provisions.row((bill_id, id)) else return false
+  any target: Text {
+    cites(provision.text.en, target) != cites(provision.text.fr, target)
+  }
+}
