@@ -58,6 +58,12 @@ fn show(_: SignedIn<Text>, request: Request, bill_id: Str) -> Summary {
 }
 
 fn render(_: SignedIn<Text>, request: Request, bill_id: Str, language: Language) -> Response {
+  claim before http.text(_, body) {
+    any rendering.bill_text(_, bill, asked) returned text {
+      bill == bill_id and asked == language and text == body
+    }
+  }
+
   http.text(200, database.read(request, state => rendering.bill_text(state, bill_id, language)))
 }
 

@@ -5,21 +5,42 @@ import ./outline { Address, Outline }
 import ./passage { Citation }
 import ./ranges { Place, Span }
 import ./style { Style }
+import ./wording { Reader, covers_exactly, listed, words_group, words_item, words_spans }
 
 // `here` is the provision whose text has the citation.
 pub fn render(outline: Outline, here: [Int], citation: Citation, language: Language) -> Text {
+  proved require outline.is_consistent()
+  claim wording.words_citation(result, outline, here, citation, language)
+
   style = outline.scheme.style(language, citation.style) else panic("a style in use stays")
-  spans = ranges.collapse(citation.targets.map(id => place_of(outline, id)))
+  text = render_spans(outline, style, language, here, spans_of(outline, citation.targets))
+  if citation.is_capitalized { capitalized(text) } else { text }
+}
+
+fn render_spans(
+  outline: Outline,
+  style: Style,
+  language: Language,
+  here: [Int],
+  spans: [Span],
+) -> Text {
+  claim words_spans(result, Reader { outline, style, language, here }, spans)
 
   // Each run of one level gets its own noun.
   var groups = List<Text>(), previous = copy here
-  for group in spans.chunks_by(span => outline.node(start(span)).level) {
+  runs = spans.chunks_by(span => level_of(outline, span))
+  spec reader = Reader { outline, style, language, here }
+  for at, group in runs {
+    invariant groups.size == at and previous == wording.end_before(reader, runs, at)
+    invariant every done, part in groups {
+      words_group(part, reader, runs[done], wording.end_before(reader, runs, done))
+    }
+
     groups.push(render_group(outline, style, language, here, previous, group))
     previous = end(group[group.size - 1])
   }
 
-  text = join_list(style, groups)
-  if citation.is_capitalized { capitalized(text) } else { text }
+  join_list(style, groups)
 }
 
 // `previous` is what the citation named just before this group, or else `here`.
@@ -31,6 +52,9 @@ fn render_group(
   previous: [Int],
   spans: [Span],
 ) -> Text {
+  claim words_group(result, Reader { outline, style, language, here }, spans, previous)
+
+  spec reader = Reader { outline, style, language, here }
   first = start(spans[0])
   level = outline.scheme.levels[outline.node(first).level]
   nouns = style.nouns.get(level.name) else panic("a style has nouns for every level")
@@ -39,6 +63,9 @@ fn render_group(
 
   var items = List<Text>()
   for at, span in spans {
+    invariant items.size == at
+    invariant every done, written in items { words_item(written, reader, spans, previous, done) }
+
     // A reader completes a number in a list from the one before it. After a new noun, they might
     // start again from where they are, so both ways have to lead to the same provision.
     omitted = if at == 0 {
@@ -52,6 +79,8 @@ fn render_group(
       item.add(style.range + outline.node(end(span)).label.get(language))
     }
 
+    prove wording.can_omit(reader, spans, previous, at, omitted)
+    prove item.bytes == wording.item_text(reader, span, omitted)
     items.push(item)
   }
 
@@ -77,9 +106,28 @@ fn shared_parents(context: [Int], target: [Int]) -> Int {
   count
 }
 
+fn spans_of(outline: Outline, targets: [Text]) -> List<Span> {
+  proved require outline.is_consistent()
+  claim covers_exactly(outline, result, targets)
+
+  places = targets.map(id => place_of(outline, id))
+  spans = ranges.collapse(places)
+  prove every place in places { ranges.covers(spans, place) }
+  spans
+}
+
 fn place_of(outline: Outline, id: Str) -> Place {
+  proved require outline.is_consistent()
+  claim wording.id_in(outline, result) == id
+
   address = outline.address(id) else panic("a cited provision is in the bill")
   Place { parent: address[..address.size - 1], position: address[address.size - 1] }
+}
+
+pub fn level_of(outline: Outline, span: Span) -> Int? {
+  claim result == outline.nodes.get(wording.first_of(span))?.level
+
+  outline.nodes.get(start(span))?.level
 }
 
 fn start(span: Span) -> Address { span.parent + [span.first] }
@@ -87,8 +135,12 @@ fn start(span: Span) -> Address { span.parent + [span.first] }
 fn end(span: Span) -> Address { span.parent + [span.last] }
 
 fn join_list(style: Style, items: [Text]) -> Text {
+  claim result.bytes == listed(style, items, items.size)
+
   var text = ""
   for at, item in items {
+    invariant text.bytes == listed(style, items, at)
+
     if at > 0 {
       text.add(if at == items.size - 1 { style.last_separator } else { style.separator })
     }
@@ -99,7 +151,7 @@ fn join_list(style: Style, items: [Text]) -> Text {
   text
 }
 
-fn capitalized(text: Str) -> Text {
+pub fn capitalized(text: Str) -> Text {
   (initial, size) = text.decode_char(0) else return ""
   "{unicode.title_char(initial)}{text[size..]}"
 }

@@ -70,8 +70,12 @@ fn roman(whole: Size) -> Text {
 // Joins the labels of a provision and its parents, as in "5(1)(a)". Where two would run together
 // into what looks like one number, as "5" and "0.1)" would, a no-break space keeps them apart.
 pub fn join_labels(parts: [Text]) -> Text {
+  claim result.bytes == joined(parts)
+
   var text = ""
-  for next in parts {
+  for at, next in parts {
+    invariant text.bytes == joined(parts[..at])
+
     if text.bytes.last() is some(left) and next.bytes.first() is some(right) {
       if (left.is_digit() and right.is_digit()) or (left.is_letter() and right.is_letter()) {
         text.add("\u{a0}")
@@ -82,4 +86,16 @@ pub fn join_labels(parts: [Text]) -> Text {
   }
 
   text
+}
+
+pub spec fn joined(parts: [Text]) -> [u8] {
+  last = parts.last() else return []
+  followed_by(joined(parts[..parts.size - 1]), last.bytes)
+}
+
+pub spec fn followed_by(text: [u8], next: [u8]) -> [u8] {
+  runs_together = text.last() is some(left)
+    and next.first() is some(right)
+    and ((left.is_digit() and right.is_digit()) or (left.is_letter() and right.is_letter()))
+  if runs_together { text + "\u{a0}".bytes + next } else { text + next }
 }

@@ -78,12 +78,31 @@ pub fn Outline.node(self, address: [Int]) -> read Node {
 
 // A provision's label after those of its parents, as in "5(1)(a)", without the first `omitted`.
 pub fn Outline.number(self, address: [Int], language: Language, omitted: Int = 0) -> Text {
+  require 0 <= omitted <= address.size
+  claim result.bytes == @labels_from(address, language, omitted)
+
   var labels = List<Text>()
   for depth in omitted..address.size {
+    invariant labels.size == depth - omitted
+    invariant numerals.joined(labels) == @labels_from(address[..depth], language, omitted)
+
     labels.push(@node(address[..depth + 1]).label.get(language))
   }
 
   numerals.join_labels(labels)
+}
+
+pub spec fn Outline.labels_from(self, address: [Int], language: Language, omitted: Int) -> [u8] {
+  if address.size <= max(omitted, 0) { return [] }
+  numerals.followed_by(
+    @labels_from(address[..address.size - 1], language, omitted),
+    @label_at(address, language),
+  )
+}
+
+pub spec fn Outline.label_at(self, address: [Int], language: Language) -> [u8] {
+  node = @nodes.get(address) else return []
+  if language is :en { node.label.en.bytes } else { node.label.fr.bytes }
 }
 
 pub fn Outline.numbers(self, address: [Int]) -> Both<Text> {
@@ -123,6 +142,10 @@ spec fn is_numbered_as_saved(
   entry = list.entries.get(position) else return false
   level = scheme.levels.get(list.level) else return false
   node.level == list.level and node.label == numerals.labels(level, entry.number)
+}
+
+pub spec fn Outline.is_consistent(self) -> Bool {
+  every id, address in @addresses { @nodes.get(address)?.id == id }
 }
 
 // It has each of the bill's provisions, at one address, and nothing else.

@@ -2,7 +2,10 @@
 import ./citation
 import ./language { Both, Language }
 import ./outline { Outline }
+import ./passage { Piece }
 import ./state { Provision, State }
+import ./structure
+import ./wording { words_passage, words_piece }
 
 const repealed = Both<Text> { en: "[Repealed]", fr: "[Abrogé]" }
 
@@ -13,37 +16,119 @@ pub fn provision_text(
   provision: Provision,
   language: Language,
 ) -> Text {
+  proved require outline.is_consistent()
+  claim words_provision(result, outline, address, provision, language)
+
   if provision.is_repealed { return repealed.get(language) }
 
-  var text = ""
-  for piece in provision.text.get(language) {
-    match piece {
-      :words(words) => text.add(words)
-      :cite(cited) => text.add(citation.render(outline, address, cited, language))
-    }
-  }
+  parts = provision.text.get(language).map(piece => piece_text(outline, address, piece, language))
+  parts.join("")
+}
 
-  text
+fn piece_text(outline: Outline, address: [Int], piece: Piece, language: Language) -> Text {
+  proved require outline.is_consistent()
+  claim words_piece(result, outline, address, piece, language)
+
+  match piece {
+    :words(words) => words
+    :cite(cited) => citation.render(outline, address, cited, language)
+  }
 }
 
 // The title, and then a line for each provision, indented by its depth.
 pub fn bill_text(state: State, bill_id: Str, language: Language) -> Text {
-  outline = Outline(state, bill_id)
-  var text = "{state.bill(bill_id).title.get(language)}\n\n"
-  for address, node in outline.nodes {
-    provision = state.provision(bill_id, node.id)
-
-    // The line of a repealed provision stands for all that was inside it.
-    if provision.is_repealed
-        and address.size > 1
-        and state.provision(bill_id, provision.parent).is_repealed {
-      continue
-    }
-
-    words = provision_text(outline, address, provision, language)
-    text.add("  ".repeat(address.size - 1) + node.label.get(language))
-    text.add(if words.is_empty() { "\n" } else { " {words}\n" })
+  claim if succeeds {
+    words_bill(result, state, bill_id, Outline(state, bill_id), language)
   }
 
-  text
+  outline = Outline(state, bill_id)
+  lines = outline.nodes.map((address, _) => line(state, bill_id, outline, address, language))
+  prove identical(outline, Outline(state, bill_id))
+  prove every at, node in outline.nodes.entry_list() {
+    words_line(lines[at], state, bill_id, outline, node.key, language)
+  }
+
+  state.bill(bill_id).title.get(language) + "\n\n" + lines.join("")
+}
+
+fn line(state: State, bill_id: Str, outline: Outline, address: [Int], language: Language) -> Text {
+  proved require outline.is_consistent()
+  claim if succeeds {
+    words_line(result, state, bill_id, outline, address, language)
+  }
+
+  node = outline.node(address)
+  provision = state.provision(bill_id, node.id)
+
+  // The line of a repealed provision stands for all that was inside it.
+  if provision.is_repealed
+      and address.size > 1
+      and state.provision(bill_id, provision.parent).is_repealed {
+    return ""
+  }
+
+  laid_out(
+    address.size - 1,
+    node.label.get(language),
+    provision_text(outline, address, provision, language),
+  )
+}
+
+fn laid_out(depth: Int, label: Str, words: Str) -> Text {
+  "  ".repeat(depth) + label + if words.is_empty() { "\n" } else { " {words}\n" }
+}
+
+pub spec fn words_provision(
+  text: Text,
+  outline: Outline,
+  address: List<Int>,
+  provision: Provision,
+  language: Language,
+) -> Bool {
+  opaque
+
+  if provision.is_repealed { return text == repealed.get(language) }
+  words_passage(text, outline, address, provision.text.get(language), language)
+}
+
+spec fn words_bill(
+  text: Text,
+  state: State,
+  bill_id: Text,
+  outline: Outline,
+  language: Language,
+) -> Bool {
+  bill = state.bills.row(bill_id) else return false
+  any lines: List<Text> {
+    lines.size == outline.nodes.size
+      and text.bytes == bill.title.get(language).bytes + "\n\n".bytes + lines.join("")
+      and every at, node in outline.nodes.entry_list() {
+        words_line(lines[at], state, bill_id, outline, node.key, language)
+      }
+  }
+}
+
+// Only a repealed provision that's inside another has no line.
+spec fn words_line(
+  text: Text,
+  state: State,
+  bill_id: Text,
+  outline: Outline,
+  address: List<Int>,
+  language: Language,
+) -> Bool {
+  opaque
+
+  node = outline.nodes.get(address) else return false
+  provision = state.provisions.row((bill_id, node.id)) else return false
+  if provision.is_repealed
+      and address.size > 1
+      and structure.is_repealed(state, (bill_id, provision.parent)) {
+    return text == ""
+  }
+
+  any words: Text {
+    words_provision(words, outline, address, provision, language)
+      and text == laid_out(address.size - 1, node.label.get(language), words)
+  }
 }

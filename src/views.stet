@@ -26,7 +26,9 @@ pub data Views is Json { provisions: List<View> }
 
 pub fn all(state: State, bill_id: Str) -> Views {
   claim if succeeds {
-    every shown in result.provisions { is_true_view(state, bill_id, shown) }
+    every shown in result.provisions {
+      is_true_view(state, bill_id, Outline(state, bill_id), shown)
+    }
   }
 
   // Each of the bill's provisions is listed, and just once.
@@ -44,11 +46,16 @@ pub fn all(state: State, bill_id: Str) -> Views {
   }
 
   outline = Outline(state, bill_id)
-  Views { provisions: outline.nodes.map((address, _) => view(state, bill_id, outline, address)) }
+  provisions = outline.nodes.map((address, _) => view(state, bill_id, outline, address))
+  prove identical(outline, Outline(state, bill_id))
+  prove every shown in provisions { is_true_view(state, bill_id, outline, shown) }
+  Views { provisions }
 }
 
 pub fn one(state: State, bill_id: Str, id: Str) -> View {
-  claim if succeeds { result.id == id and is_true_view(state, bill_id, result) }
+  claim if succeeds {
+    result.id == id and is_true_view(state, bill_id, Outline(state, bill_id), result)
+  }
 
   outline = Outline(state, bill_id)
   view(state, bill_id, outline, error.found(outline.address(id)))
@@ -57,7 +64,7 @@ pub fn one(state: State, bill_id: Str, id: Str) -> View {
 fn view(state: State, bill_id: Str, outline: Outline, address: [Int]) -> View {
   proved require outline.is_faithful(state, bill_id)
   claim if succeeds {
-    id_at(state, bill_id, address) == result.id and is_true_view(state, bill_id, result)
+    id_at(state, bill_id, address) == result.id and is_true_view(state, bill_id, outline, result)
   }
 
   node = outline.node(address)
@@ -78,10 +85,21 @@ fn view(state: State, bill_id: Str, outline: Outline, address: [Int]) -> View {
   }
 }
 
-// It has the saved text, and a mismatch just if the two languages of that cite different targets.
-spec fn is_true_view(state: State, bill_id: Text, shown: View) -> Bool {
+// It has the saved text, a mismatch just if that cites different targets in the two languages, and
+// the number and the wording that go with the provision's place.
+spec fn is_true_view(state: State, bill_id: Text, outline: Outline, shown: View) -> Bool {
+  opaque
+
   provision = state.provisions.row((bill_id, shown.id)) else return false
-  shown.text == provision.text and passage.is_mismatch_of(provision.text, shown.mismatch)
+  shown.text == provision.text
+    and passage.is_mismatch_of(provision.text, shown.mismatch)
+    and any address, node in outline.nodes {
+      node.id == shown.id
+        and shown.number.en.bytes == outline.labels_from(address, :en, 0)
+        and shown.number.fr.bytes == outline.labels_from(address, :fr, 0)
+        and rendering.words_provision(shown.rendered.en, outline, address, provision, :en)
+        and rendering.words_provision(shown.rendered.fr, outline, address, provision, :fr)
+    }
 }
 
 pub data Flag is Json { id: Text, number: Both<Text>, mismatch: Mismatch }
