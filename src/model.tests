@@ -3,10 +3,10 @@
 import server/saved_state
 import ./drafting { Placement, Spot }
 import ./language { Language }
-import ./name { Name }
 import ./number { Number }
 import ./outline { Outline }
-import ./passage { Passage }
+import ./passage { Citation, Passage }
+import ./reader { Reader }
 import ./rendering
 import ./samples { cite, empty_bill, federal }
 import ./scheme { Scheme }
@@ -46,7 +46,7 @@ type Edit =
   | move(Text, Placement)
   | remove(Text)
   | freeze
-  | write(Text, Language, List<Text>)
+  | write(Text, Language, Passage)
 
 // Returns the code of each reason to refuse the edit. If there are any, discard the model.
 fn Model.apply(edit self, change: Edit) -> List<Text> {
@@ -78,7 +78,8 @@ fn Model.apply(edit self, change: Edit) -> List<Text> {
       if not @is_frozen { @rows.retain(row => not row.is_repealed) }
     }
     :freeze => @is_frozen = true
-    :write(id, language, targets) => {
+    :write(id, language, text) => {
+      targets = if text is [:cite(citation)] { citation.targets.map(target => target) } else { [] }
       if (targets + [id]).any(named => @row(named).is_repealed) { reasons.push("repealed") }
       at = @find(id)
       @rows[at].cited(language) = Set.of(targets)
@@ -133,10 +134,11 @@ type Step =
   | move(u8, Where)
   | remove(u8)
   | freeze
-  | write(u8, Language, u8, List<u8>)
+  | write(u8, Language, Wording, u8, List<u8>)
 
 type Side = before | after | under | end
 type LevelChoice = unnamed | skipping_one | named(u8)
+data Wording { style: u8, is_capitalized: Bool }
 data Where { side: Side, other: u8, level: LevelChoice }
 
 fn Model.pick(self, choice: u8) -> Text { @rows[Int(choice) % @rows.size].id() }
@@ -147,16 +149,18 @@ fn Model.edit_for(self, step: Step, new_id: Str) -> Edit {
     :move(choice, where_to) => :move(@pick(choice), @placement(where_to))
     :remove(choice) => :remove(@pick(choice))
     :freeze => :freeze
-    :write(choice, language, run, others) => {
+    :write(choice, language, wording, run, others) => {
       // Citing all of one provision's siblings makes a range likely.
       parents = @row(@pick(run)).parents()
       siblings =
         @rows.filter(row => run % 2 == 0 and row.parents() == parents and not row.is_repealed)
-      :write(
-        @pick(choice),
-        language,
-        others.map(other => @pick(other)) + siblings.map(row => row.id()),
-      )
+      targets = others.map(other => @pick(other)) + siblings.map(row => row.id())
+      if targets.is_empty() { return :write(@pick(choice), language, []) }
+      styles = @scheme.styles.get(language)
+      style = styles[Int(wording.style) % styles.size].name
+      :write(@pick(choice), language, [
+        :cite(Citation { targets, style, is_capitalized: wording.is_capitalized }),
+      ])
     }
   }
 }
@@ -185,10 +189,7 @@ fn make_edit(edit state: State, change: Edit) {
     :move(id, placement) => drafting.move(edit state, "bill", id, placement)
     :remove(id) => drafting.remove(edit state, "bill", id)
     :freeze => drafting.freeze(edit state, "bill")
-    :write(id, language, targets) => {
-      text: Passage = if targets.is_empty() { [] } else { [cite(targets)] }
-      drafting.set_text(edit state, "bill", id, language, text)
-    }
+    :write(id, language, text) => drafting.set_text(edit state, "bill", id, language, text)
   }
 }
 
@@ -207,68 +208,13 @@ fn edit_both(edit state: State, edit model: Model, change: Edit) {
   (state, model) = (after, expected)
 }
 
-// What a reader sees of a provision: its level, and its label after those of its parents.
-data Printed { row: Row, level: Name, labels: List<Text> }
-
-// The one provision of this level that `number` can mean, to a reader who starts from `context`.
-fn look_up(bill: [Printed], context: [Text], level: Str, number: Str) -> Row {
-  found = bill.filter(
-    each_one => each_one.level == level and any kept in 0..each_one.labels.size {
-      context.first_items(kept) == each_one.row.lineage[..kept]
-        and each_one.labels[kept..].join("") == number.replace("\u{a0}", "")
-    }
-  )
-  expect found.size == 1
-  found[0].row
-}
-
-// The provisions that a citation's words lead to, from the provision `here`.
-fn read_citation(bill: [Printed], here: Row, words: Str, language: Language) -> Set<Text> {
-  style = federal().styles.get(language)[0]
-  var found = Set<Text>(), context = here.lineage, level = ""
-  for part in words.replace(style.last_separator, style.separator).split_text(style.separator) {
-    var rest: Str = part, has_noun = false, own: Row? = none
-    for name, nouns in style.nouns {
-      if part == nouns.own {
-        own = bill.first_where(one => one.level == name and here.lineage.has(one.row.id()))?.row
-      } else if (part.strip_prefix(nouns.one) else part.strip_prefix(nouns.many)) is some(number) {
-        (rest, level, has_noun) = (number, name, true)
-      }
-    }
-
-    (from, to) = rest.cut_text(style.range)
-    first = own else look_up(bill, context, level, from)
-    if has_noun { expect look_up(bill, here.lineage, level, from) == first }
-    last = if to is some(number) { look_up(bill, first.lineage, level, number) } else { first }
-    expect last.parents() == first.parents()
-
-    var is_inside = false
-    for Printed { row, .. } in bill {
-      if row == first { is_inside = true }
-      if is_inside and row.parents() == first.parents() { expect found.add(row.id()) }
-      if row == last { break }
-    }
-
-    context = last.lineage
-  }
-
-  found
-}
-
 fn check(state: State, edit model: Model) {
   outline = Outline(state, "bill")
   addresses = outline.nodes.keys()
   expect addresses.map(address => outline.node(address).id) == model.rows.map(row => row.id())
 
   for language in Language.all {
-    bill = List.filled_by(addresses.size, at => Printed {
-      row: model.rows[at],
-      level: outline.scheme.levels[outline.node(addresses[at]).level].name,
-      labels: model.rows[at].lineage.map(
-        id => outline.node(addresses[model.find(id)]).label.get(language)
-      ),
-    })
-
+    reader = Reader(outline, language)
     for at, row in model.rows {
       provision = state.provision("bill", row.id())
       expect addresses[at].size == row.lineage.size and provision.is_repealed == row.is_repealed
@@ -276,7 +222,7 @@ fn check(state: State, edit model: Model) {
       expect (passage.mismatch(provision.text) is not none) == (row.en != row.fr)
       if row.cited(language).is_empty() { continue }
       words = rendering.provision_text(outline, addresses[at], provision, language)
-      expect read_citation(bill, row, words, language) == row.cited(language)
+      expect reader.meanings(row.id(), words) == [row.cited(language).keys().sorted()]
       expect row.cited(language).all(id => not model.rows[model.find(id)].is_repealed)
     }
   }
