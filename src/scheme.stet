@@ -2,6 +2,7 @@
 // citations are worded.
 import error
 import json { Json }
+import unicode
 import ./language { Both, Language }
 import ./name { Name }
 import ./style { Style }
@@ -41,6 +42,10 @@ pub table Flaw    | message: error.Sentence {
   repeated_style  | "Two styles of one language have the same name."
   wrong_nouns     | "A style needs nouns for each of the scheme's levels, and for no others."
   ambiguous_style | "A style has to word each level differently, and a range unlike a list."
+  unprintable     | "A mark or a phrase can't have a line break, or anything else that isn't seen."
+  digit_in_words  | "A mark or a phrase can't have a digit."
+  blank_phrase    | "A phrase needs more than spaces."
+  runs_together   | "A word needs a space or a sign where it meets another, or a number in letters."
 }
 
 // Returns why the scheme can't be used, or none if it can.
@@ -61,8 +66,28 @@ pub fn Scheme.flaw(self) -> Flaw? {
     if has_repeats(styles.map(style => style.name)) { return :repeated_style }
     if styles.any(style => Set.of(style.nouns.keys()) != level_names) { return :wrong_nouns }
     if styles.any(style => style.is_ambiguous()) { return :ambiguous_style }
+    if @printing_flaw(language) is some(flaw) { return flaw }
   }
 
+  none
+}
+
+// These aren't in the types of a mark and a phrase, since a saved scheme has to stay readable.
+fn Scheme.printing_flaw(self, language: Language) -> Flaw? {
+  styles = @styles.get(language)
+  phrases = styles.flat_map(style => style.phrases())
+  marks = @levels.map(level => level.marks.get(language))
+  printed = phrases.join("") + marks.map(around => around.before + around.after).join("")
+  for char in printed.chars {
+    if char.is_unsafe_to_print() or unicode.is_default_ignorable(char) { return :unprintable }
+    if unicode.is_digit(char) { return :digit_in_words }
+  }
+
+  if phrases.any(phrase => unicode.trim(phrase).is_empty()) { return :blank_phrase }
+
+  has_bare_letters =
+    @levels.any(level => level.numerals is not :arabic and level.marks.get(language).before == "")
+  if styles.any(style => style.runs_together(has_bare_letters)) { return :runs_together }
   none
 }
 

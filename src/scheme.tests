@@ -29,6 +29,47 @@ test "a style words every level, and leaves no doubt" {
   expect flaw_after(scheme => scheme.styles.en[0].nouns["clause"] = sections) == :ambiguous_style
 }
 
+test "no mark or phrase can break a line, hide, or pass for part of a number" {
+  (text, flaw) = each(
+    ("\n", Flaw.unprintable),
+    ("\t", :unprintable),
+    ("\u{85}", :unprintable),
+    ("\u{2028}", :unprintable),
+    ("\u{202e}", :unprintable),
+    ("\u{200b}", :unprintable),
+    ("\u{ff11}", :digit_in_words),
+  )
+
+  (language, place) = (each(Language.all), each(0..8))
+  expect flaw == flaw_after(scheme => {
+    edit style = scheme.styles.get(language)[1]
+    match place {
+      0 => scheme.levels[4].marks.get(language).before = text
+      1 => scheme.levels[4].marks.get(language).after = text
+      2 => style.separator = text
+      3 => style.last_separator = text
+      4 => style.range = text
+      5 => style.nouns["clause"].one = text
+      6 => style.nouns["clause"].many = text
+      else => style.nouns["clause"].own = text
+    }
+  })
+}
+
+test "a separator has to be seen between two numbers" {
+  // Sections 2 and 3 would be "sections 213", "sections 2 3" and "sections 2and3".
+  expect flaw_after(scheme => scheme.styles.en[0].last_separator = "1") == :digit_in_words
+  expect flaw_after(scheme => scheme.styles.en[0].last_separator = each(" ", "\u{a0}"))
+    == :blank_phrase
+  expect flaw_after(scheme => scheme.styles.en[0].last_separator = each("and ", " and"))
+    == :runs_together
+}
+
+test "a noun can touch its number, unless a label begins with a letter" {
+  expect flaw_after(scheme => scheme.styles.en[0].nouns["section"].one = "s") is none
+  expect flaw_after(scheme => scheme.styles.fr[0].nouns["paragraph"].one = "al") == :runs_together
+}
+
 test "a scheme in use can reword or gain a style, but can't lose one" {
   var reworded = federal(), fewer = federal()
   reworded.styles.en[0].range = " through "

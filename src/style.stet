@@ -30,3 +30,19 @@ pub fn Style.is_ambiguous(self) -> Bool {
 
   @range.trim() == @separator.trim() or @range.trim() == @last_separator.trim()
 }
+
+pub fn Style.phrases(self) -> List<Text> {
+  var phrases: List<Text> = [@separator, @last_separator, @range]
+  for _, nouns in @nouns { phrases.extend([nouns.one, nouns.many, nouns.own]) }
+  phrases
+}
+
+// Whether a word could touch the next one, as in "andsection", or a number, as in "paragrapha)".
+// "s5" is fine, so a noun can end with a letter unless some label begins with one.
+pub fn Style.runs_together(self, has_bare_letters: Bool) -> Bool {
+  [@separator, @last_separator, @range].any(word => word[0].is_letter() or ends_with_letter(word))
+    or (has_bare_letters
+      and @nouns.any((_, nouns) => ends_with_letter(nouns.one) or ends_with_letter(nouns.many)))
+}
+
+fn ends_with_letter(phrase: Phrase) -> Bool { phrase[phrase.size - 1].is_letter() }
