@@ -55,6 +55,9 @@ Schemes
 - A scheme is refused if a citation could be misread: an optional level with the marks of one above
   it, a mark with an ASCII letter, digit or full stop, one noun for two levels, or a range worded as
   a list. The first level can't be optional.
+- A scheme is also refused, with `two_readings`, if any citation in any bill could be read in two
+  ways by someone who doesn't know which style it's in. So "." can't be a separator, and one style's
+  word for a range can't be another's for a list. Schemes that are already saved aren't tested again.
 - No mark or phrase has a digit, a line break or an invisible character, and no phrase is blank. A
   word for a list or a range can't begin or end with an ASCII letter, so it's " to " and not "to". A
   noun can end with one, as in "s5", unless some level's label begins with a letter.

@@ -1,5 +1,5 @@
 // Reads a citation back from its words, as a person would. They have the printed bill and know the
-// scheme, but not which style was used, and they don't count spaces. It tries every way to read it.
+// scheme, but not which style was used, and they overlook spaces. It tries every way to read it.
 import unicode
 import ./language { Language }
 import ./outline { Outline }

@@ -3,6 +3,7 @@
 import error
 import json { Json }
 import unicode
+import ./ambiguity
 import ./language { Both, Language }
 import ./name { Name }
 import ./style { Style }
@@ -46,6 +47,7 @@ pub table Flaw    | message: error.Sentence {
   digit_in_words  | "A mark or a phrase can't have a digit."
   blank_phrase    | "A phrase needs more than spaces."
   runs_together   | "A word needs a space or a sign where it meets another, or a number in letters."
+  two_readings    | "Some citation could be read in two ways, with these marks and all of these styles."
 }
 
 // Returns why the scheme can't be used, or none if it can.
@@ -67,6 +69,7 @@ pub fn Scheme.flaw(self) -> Flaw? {
     if styles.any(style => Set.of(style.nouns.keys()) != level_names) { return :wrong_nouns }
     if styles.any(style => style.is_ambiguous()) { return :ambiguous_style }
     if @printing_flaw(language) is some(flaw) { return flaw }
+    if ambiguity.exists(self, language) { return :two_readings }
   }
 
   none
