@@ -32,6 +32,14 @@ test "the administrator defines a scheme" with scenarios {
 
     refused = admin.put("/schemes/federal", federal_json.replace(`: "clause"`, `: "section"`))
     expect refused.status() == 400 and refused.text_at("error") == "repeated_level"
+    for (range, code) in [
+      (`"\n"`, "unprintable"),
+      (`"1"`, "digit_in_words"),
+      (`"."`, "two_readings"),
+    ] {
+      misleading = federal_json.replace(`" to "`, range)
+      expect admin.put("/schemes/federal", misleading).text_at("error") == code
+    }
   })
 }
 

@@ -106,6 +106,11 @@ pub State is saved_state.Stored {
     is_permitted = schemes.all_changes(before.schemes, (_, _, _) => tx.role >= administrator_role)
     tx.guard_rule("only the administrator changes a scheme", is_permitted)
 
+    is_usable =
+      schemes.all_changes(before.schemes, (_, _, now) => { (now else return true).flaw() is none })
+
+    tx.guard_rule("a scheme that's saved has no flaw", is_usable)
+
     // Other numerals or marks would change a frozen number as much as renumbering does.
     still_fits = schemes.all_changes(before.schemes, (name, was, now) => {
       earlier = was else return true

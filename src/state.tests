@@ -20,6 +20,13 @@ test "only the administrator changes a scheme" {
   expect not is_allowed(State {}, 0, state => state.schemes.put("federal", federal()))
 }
 
+test "a scheme that's saved has no flaw" {
+  var flawed = federal()
+  flawed.styles.fr[2].separator = "."
+  expect broken_rule(State {}, administrator_role, state => state.schemes.put("federal", flawed))
+    == "a scheme that's saved has no flaw"
+}
+
 fn with_bill() -> State {
   var state = empty_bill()
   state.schemes.put("unused", federal())

@@ -1,5 +1,5 @@
 // Builds the largest bill that the quotas allow in the real server, and sends it through each
-// route. Tests of behavior, races and failures are in src/.
+// route, along with the largest scheme. Tests of behavior, races and failures are in src/.
 import exec
 import json { Json }
 import settings
@@ -77,6 +77,41 @@ fn build(api: web.Client) -> LargeBill {
   LargeBill { id, full_section, empty_section }
 }
 
+// It nearly fills a request. Every level but the first is optional, and no two words are alike, so
+// the search for a citation with two readings has the most to try.
+fn largest_scheme() -> Text {
+  levels = List.filled_by(10, at => {
+    marks = json.object().put("before", "([<|/_~*+="[at..at + 1]).put("after", ")").finish()
+    `{"name":"NAME","numerals":"arabic","is_optional":SKIP,"marks":{"en":MARKS,"fr":MARKS}}`
+      .replace("NAME", "{at}")
+      .replace("SKIP", "{at > 0}")
+      .replace("MARKS", marks)
+  })
+
+  styles = List.filled_by(100, at => {
+    nouns = List.filled_by(10, level => {
+      `"NAME":{"one":"WORDo ","many":"WORDm ","own":"WORD"}`
+        .replace("NAME", "{level}")
+        .replace("WORD", word(at * 10 + level))
+    })
+
+    `{"name":"NAME","separator":" WORDs ","last_separator":" WORDl ","range":" WORDr ","nouns":{NOUNS}}`
+      .replace("NAME", "{at}")
+      .replace("WORD", word(at))
+      .replace("NOUNS", nouns.join(","))
+  })
+
+  `{"levels":[LEVELS],"styles":{"en":[ENGLISH],"fr":[FRENCH]}}`
+    .replace("LEVELS", levels.join(","))
+    .replace("ENGLISH", styles.join(","))
+    .replace("FRENCH", styles[0])
+}
+
+// A different word of three letters for each number below 1,000.
+fn word(number: Int) -> Text {
+  number.zero_pad(3).bytes.map(digit => "{Char(digit - '0' + 'a')}").join("")
+}
+
 fn count(body: Str, list: Str) -> Int { json.parse(body).at(list).items().count() }
 
 fn main() {
@@ -85,6 +120,7 @@ fn main() {
   session = call(api, 200, "POST", "/login", `{"name":"admin","password":"admin password"}`)
   api.auth = web.bearer_from_secret(field(session, "token"), url)
   _ = call(api, 201, "PUT", "/schemes/federal", federal)
+  _ = call(api, 201, "PUT", "/schemes/largest", largest_scheme())
 
   LargeBill { id, full_section, empty_section } = build(api)
   if count(call(api, 200, "GET", "/bills/{id}/provisions"), "provisions") != 20_000 {
