@@ -6,6 +6,7 @@ import server/verbs { Verbs }
 import ./drafting
 import ./language { Both, Language }
 import ./name { Name }
+import ./passage
 import ./rendering
 import ./state { Bill, Title, database }
 
@@ -45,6 +46,7 @@ fn list(_: SignedIn<Text>, request: Request, wanted: Wanted) -> Page {
 data NewBill is Json { title: Both<Title>, scheme: Name }
 
 fn create(caller: SignedIn<Text>, request: Request, new: NewBill) -> Response {
+  passage.refuse_line_breaks(new.title.en + new.title.fr)
   database.write(request, caller, (state, tx) => {
     error.check(state.schemes.has(new.scheme), "There's no such scheme.", code: "unknown_scheme")
     (id, bill) = (tx.new_id(), Bill { title: new.title, scheme: new.scheme })
@@ -73,6 +75,7 @@ fn set_title(
   bill_id: Str,
   title: Both<Title>,
 ) -> Response {
+  passage.refuse_line_breaks(title.en + title.fr)
   database.write(request, caller, (state, _) => {
     state.bills.put(bill_id, Bill { ..state.bill(bill_id), title })
     http.empty(204)

@@ -271,6 +271,20 @@ test "both texts follow a move, a freeze, a restart and a new wording" with scen
   })
 }
 
+test "no kind of line break gets into a text or a title" with scenarios {
+  with_server(() => {
+    (ann, bill) = start_bill()
+    id = append(ann, bill)
+    for escape in [`\n`, `\r`, `\u0085`, `\u2028`, `\u2029`] {
+      text = `{"text":[{"words":"BREAK2 Forged"}]}`.replace("BREAK", escape)
+      expect ann.put("{bill}/provisions/{id}/text/en", text).status() == 400
+      expect ann.put("{bill}/title", `{"en":"Act","fr":"BREAK"}`.replace("BREAK", escape)).status()
+        == 400
+      expect ann.post("/bills", new_bill.replace("Bees", escape)).status() == 400
+    }
+  })
+}
+
 test "a citation can't reach into another bill" with scenarios {
   with_server(() => {
     (ann, bill) = start_bill()

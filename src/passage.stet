@@ -1,10 +1,19 @@
 // A provision's text in one language, as its drafter wrote it: words, and citations by id.
+import error
 import json { Json }
 import ./language { Both, Language }
 import ./name { Name }
 
 // A line break would let words pass for another provision in the rendered bill.
 pub type Words = Text where it.bytes.all(byte => byte >= ' '), "can't have a control character"
+
+// Refuses the line breaks that `Words` lets through. They aren't ruled out there, since text that's
+// already saved has to stay readable.
+pub fn refuse_line_breaks(words: Str) {
+  if words.chars.any(char => char is '\u{85}' | '\u{2028}' | '\u{2029}') {
+    fail error.bad_request("A text or a title can't have a line break.")
+  }
+}
 
 pub type Targets = List<Text> where it.size >= 1, "needs at least one provision"
 
