@@ -20,6 +20,10 @@ pub type Outline {
 // Fails with 404 if there's no such bill.
 pub fn Outline.new(state: State, bill_id: Str) -> Outline {
   claim fails == (state.bills.row(bill_id) is none)
+  claim if succeeds and state.bills.row(bill_id) is some(bill) {
+    state.schemes.row(bill.scheme) is some(saved) and identical(result.scheme, saved)
+  }
+
   claim if succeeds { result.is_faithful(state, bill_id) }
   claim if succeeds and is_sound(state) { result.has_each_once(state, bill_id) }
 

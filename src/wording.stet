@@ -55,9 +55,10 @@ pub spec fn words_citation(
 
 // Everything in one of the spans is a target, and every target is in one of them.
 pub spec fn covers_exactly(outline: Outline, spans: [Span], targets: [Text]) -> Bool {
-  (every place: Place {
-    if covers(spans, place) { id_in(outline, place) is some(id) and targets.has(id) }
-  })
+  (every span in spans { span.first <= span.last })
+    and (every place: Place {
+      if covers(spans, place) { id_in(outline, place) is some(id) and targets.has(id) }
+    })
     and every id in targets {
       any place: Place { covers(spans, place) and id_in(outline, place) == id }
     }
