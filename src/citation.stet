@@ -80,7 +80,6 @@ fn render_group(
     }
 
     prove wording.can_omit(reader, spans, previous, at, omitted)
-    prove item.bytes == wording.item_text(reader, span, omitted)
     items.push(item)
   }
 
@@ -110,10 +109,7 @@ fn spans_of(outline: Outline, targets: [Text]) -> List<Span> {
   proved require outline.is_consistent()
   claim covers_exactly(outline, result, targets)
 
-  places = targets.map(id => place_of(outline, id))
-  spans = ranges.collapse(places)
-  prove every place in places { ranges.covers(spans, place) }
-  spans
+  ranges.collapse(targets.map(id => place_of(outline, id)))
 }
 
 fn place_of(outline: Outline, id: Str) -> Place {
@@ -139,8 +135,6 @@ fn join_list(style: Style, items: [Text]) -> Text {
 
   var text = ""
   for at, item in items {
-    invariant text.bytes == listed(style, items, at)
-
     if at > 0 {
       text.add(if at == items.size - 1 { style.last_separator } else { style.separator })
     }

@@ -138,10 +138,8 @@ fn fit_contents(edit state: State, scheme: Scheme, bill_id: Str, id: Str) {
   ids = children.ids()
   state.siblings.put((bill_id, id), children)
   for done, child in ids {
-    invariant identical(state, State { ..old state, siblings: state.siblings })
-    invariant leaves_other_bills(old state, state, bill_id)
+    // The new level can only have put these children's own contents out of place.
     invariant has_same_entries(old state, state)
-    invariant if is_linked(old state) { is_linked(state) }
     invariant if is_linked(old state) {
       every key: (Text, Text) {
         if key == (bill_id, id) or level_fits(old state, key) {
@@ -231,7 +229,6 @@ fn with_contents(state: State, bill_id: Str, id: Str) -> List<Text> {
   var ids: List<Text> = [id]
   children = state.children(bill_id, id)
   for done, next in children {
-    invariant ids.has(id) and has_only_contents(state, bill_id, id, ids)
     invariant has_all_children(state, bill_id, ids, children[done..])
 
     // allow(may-not-terminate): a bill is no deeper than its scheme, which has up to 10 levels.

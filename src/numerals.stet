@@ -73,9 +73,7 @@ pub fn join_labels(parts: [Text]) -> Text {
   claim result.bytes == joined(parts)
 
   var text = ""
-  for at, next in parts {
-    invariant text.bytes == joined(parts[..at])
-
+  for next in parts {
     if text.bytes.last() is some(left) and next.bytes.first() is some(right) {
       if (left.is_digit() and right.is_digit()) or (left.is_letter() and right.is_letter()) {
         text.add("\u{a0}")

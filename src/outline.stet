@@ -1,4 +1,6 @@
 // A bill's provisions in reading order, with their numbers written in both languages.
+part outline_lemmas
+
 import ./language { Both, Language }
 import ./numerals
 import ./scheme { Scheme }
@@ -87,9 +89,6 @@ pub fn Outline.number(self, address: [Int], language: Language, omitted: Int = 0
 
   var labels = List<Text>()
   for depth in omitted..address.size {
-    invariant labels.size == depth - omitted
-    invariant numerals.joined(labels) == @labels_from(address[..depth], language, omitted)
-
     labels.push(@node(address[..depth + 1]).label.get(language))
   }
 
@@ -148,6 +147,7 @@ spec fn is_numbered_as_saved(
   node.level == list.level and node.label == numerals.labels(level, entry.number)
 }
 
+// Its two maps agree, which is all that wording a citation needs of it.
 pub spec fn Outline.is_consistent(self) -> Bool {
   every id, address in @addresses { @nodes.get(address)?.id == id }
 }
@@ -157,62 +157,4 @@ pub spec fn Outline.has_each_once(self, state: State, bill_id: Text) -> Bool {
   (every id: Text {
     @addresses.has(id) == (state.provisions.row((bill_id, id)) is not none)
   }) and every address, node in @nodes { @addresses.get(node.id) == address }
-}
-
-spec fn Outline.has_children_of(self, state: State, bill_id: Text, parent: Text) -> Bool {
-  every child: Text {
-    if has_child(state, bill_id, parent, child) { @addresses.has(child) }
-  }
-}
-
-proof fn misses_none(outline: Outline, state: State, bill_id: Text) {
-  require is_sound(state), outline.is_faithful(state, bill_id), outline.is_closed(state, bill_id)
-  claim outline.has_each_once(state, bill_id)
-
-  prove every id: Text {
-    if state.provisions.row((bill_id, id)) is not none { outline.addresses.has(id) }
-  } by {
-    reaches(outline, state, bill_id, id)
-  }
-
-  prove every address, node in outline.nodes {
-    outline.addresses.get(node.id) == address
-      and state.provisions.row((bill_id, node.id)) is not none
-  } by {
-    has_one_address(state, bill_id, address, outline.addresses[node.id])
-  }
-}
-
-// It has the bill's outermost provisions, and the children of each one that it has.
-spec fn Outline.is_closed(self, state: State, bill_id: Text) -> Bool {
-  every parent: Text {
-    if parent == top or @addresses.has(parent) { @has_children_of(state, bill_id, parent) }
-  }
-}
-
-// Levels fall toward the top, so a walk down from there reaches every provision.
-proof fn reaches(outline: Outline, state: State, bill_id: Text, id: Text) {
-  require is_sound(state), outline.is_closed(state, bill_id)
-  claim if state.provisions.row((bill_id, id)) is not none { outline.addresses.has(id) }
-  decreases max(level_of(state, (bill_id, id)) + 1, 0)
-
-  if state.provisions.row((bill_id, id)) is some(provision) {
-    prove has_child(state, bill_id, provision.parent, id)
-    prove level_fits(state, (bill_id, provision.parent))
-    if provision.parent != top { reaches(outline, state, bill_id, provision.parent) }
-  }
-}
-
-// A provision is listed once, and so is each of its parents.
-proof fn has_one_address(state: State, bill_id: Text, one: [Int], other: [Int]) {
-  require is_sound(state), id_at(state, bill_id, one) is not none
-  require id_at(state, bill_id, one) == id_at(state, bill_id, other)
-  claim one == other
-  claim one.is_empty()
-    or (id_at(state, bill_id, one) is some(id) and state.provisions.row((bill_id, id)) is not none)
-  decreases one.size
-
-  if not one.is_empty() and not other.is_empty() {
-    has_one_address(state, bill_id, one[..one.size - 1], other[..other.size - 1])
-  }
 }

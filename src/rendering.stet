@@ -43,7 +43,6 @@ pub fn bill_text(state: State, bill_id: Str, language: Language) -> Text {
 
   outline = Outline(state, bill_id)
   lines = outline.nodes.map((address, _) => line(state, bill_id, outline, address, language))
-  prove identical(outline, Outline(state, bill_id))
   prove every at, node in outline.nodes.entry_list() {
     words_line(lines[at], state, bill_id, outline, node.key, language)
   }
