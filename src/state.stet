@@ -156,9 +156,14 @@ pub State is saved_state.Stored {
     stays_repealed = provisions.all_old_rows(before.provisions, was => not was.is_repealed)
     tx.guard_rule("a repealed provision never changes", stays_repealed)
 
-    // Placing a provision could break this, and so could repealing its parent.
-    repeals_contents = provisions.all_changes(before.provisions, ((bill_id, id), _, now) => {
+    // Placing a provision could break this, and so could repealing its parent. An earlier release
+    // could save such a provision, so other edits to it aren't refused.
+    repeals_contents = provisions.all_changes(before.provisions, ((bill_id, id), was, now) => {
       provision = now else return true
+      if was?.parent == provision.parent and was?.is_repealed == provision.is_repealed {
+        return true
+      }
+
       if provision.is_repealed {
         after.children(bill_id, id).all(child => after.is_repealed(bill_id, child))
       } else {

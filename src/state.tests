@@ -119,6 +119,16 @@ test "no provision in force is inside a repealed one" {
   expect allowed == not is_repealed
 }
 
+test "one that an earlier release left there can still be reworded or repealed" {
+  var before = with_sections(true)
+  add(edit before, "a1", :under("a"))
+  _ = before.provisions.update(("bill", "a"), provision => provision.is_repealed = true)
+  expect is_allowed(before, 0, state => drafting.set_text(edit state, "bill", "a1", :en, [
+    cite(["b"]),
+  ]))
+  expect is_allowed(before, 0, state => drafting.remove(edit state, "bill", "a1"))
+}
+
 test "a cited provision is in the bill, and isn't repealed" {
   var before = with_sections(false)
   drafting.set_text(edit before, "bill", "a", :en, [cite(["b"])])
