@@ -11,6 +11,7 @@ import ./rendering
 import ./samples { cite, empty_bill, federal }
 import ./scheme { Scheme }
 import ./state { State }
+import ./views
 
 // A provision's lineage is the ids of its parents, and then its own.
 data Row {
@@ -208,26 +209,41 @@ fn edit_both(edit state: State, edit model: Model, change: Edit) {
   (state, model) = (after, expected)
 }
 
+// Compares what the routes would show with the model.
 fn check(state: State, edit model: Model) {
-  outline = Outline(state, "bill")
-  addresses = outline.nodes.keys()
-  expect addresses.map(address => outline.node(address).id) == model.rows.map(row => row.id())
-
-  for language in Language.all {
-    reader = Reader(outline, language)
-    for at, row in model.rows {
-      provision = state.provision("bill", row.id())
-      expect addresses[at].size == row.lineage.size and provision.is_repealed == row.is_repealed
-      expect outline.node(addresses[at]).level == row.level
-      expect (passage.mismatch(provision.text) is not none) == (row.en != row.fr)
-      if row.cited(language).is_empty() { continue }
-      words = rendering.provision_text(outline, addresses[at], provision, language)
-      expect reader.meanings(row.id(), words) == [row.cited(language).keys().sorted()]
-      expect row.cited(language).all(id => not model.rows[model.find(id)].is_repealed)
-    }
+  shown = views.all(state, "bill").provisions
+  expect shown.map(view => view.id) == model.rows.map(row => row.id())
+  for at, row in model.rows {
+    view = shown[at]
+    expect view.parent == row.parents().last() and view.is_repealed == row.is_repealed
+    expect view.level == model.scheme.levels[row.level].name
+    expect (view.mismatch is not none) == (row.en != row.fr)
+    citing = model.rows.filter(other => other.en.has(row.id()) or other.fr.has(row.id()))
+    expect view.cited_by.sorted() == citing.map(other => other.id()).sorted()
   }
 
-  numbers = addresses.map(address => outline.number(address, :en))
+  expect views.flags(state, "bill").flags.map(flag => (flag.id, flag.number))
+    == shown.filter(view => view.mismatch is not none).map(view => (view.id, view.number))
+
+  outline = Outline(state, "bill")
+  for language in Language.all {
+    reader = Reader(outline, language)
+    lines = rendering.bill_text(state, "bill", language).lines().map(line => "{line}")
+    var next_line = 2
+    for at, row in model.rows {
+      if row.parents().any(id => model.row(id).is_repealed) { continue }
+      (line, words) = (lines[next_line], shown[at].rendered.get(language))
+      next_line += 1
+      expect line.size - line.trim_start().size == 2 * row.parents().size and line.ends_with(words)
+      if row.cited(language).is_empty() { continue }
+      expect reader.meanings(row.id(), words) == [row.cited(language).keys().sorted()]
+      expect row.cited(language).all(id => not model.row(id).is_repealed)
+    }
+
+    expect next_line == lines.size
+  }
+
+  numbers = shown.map(view => view.number.en)
   expect Set.of(numbers).size == numbers.size
   for at, row in model.rows {
     if model.is_frozen {
