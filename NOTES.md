@@ -9,6 +9,9 @@
   the administrator.
 - **Do bills have Parts, with sections numbered straight through them?** The spec doesn't mention
   them. Here each level's numbers start again under each parent.
+- **What about data that was saved before a rule was enforced?** It's left as it is. A frozen bill may
+  have a provision in force inside a repealed one, which a drafter can repeal. A saved scheme may have
+  a flaw that's now refused, and if that's in the levels of one in use, its styles can't be reworded.
 
 ## Rules that must always hold
 1. A frozen number never changes, and is never given to another provision.
@@ -57,7 +60,7 @@ Schemes
   a list. The first level can't be optional.
 - A scheme is also refused, with `two_readings`, if any citation in any bill could be read in two
   ways by someone who doesn't know which style it's in. So "." can't be a separator, and one style's
-  word for a range can't be another's for a list. Schemes that are already saved aren't tested again.
+  word for a range can't be another's for a list.
 - No mark or phrase has a digit, a line break or an invisible character, and no phrase is blank. A
   word for a list or a range can't begin or end with an ASCII letter, so it's " to " and not "to". A
   noun can end with one, as in "s5", unless some level's label begins with a letter.

@@ -68,6 +68,7 @@ administrator. An error is `{"error": code, "message": …}`. A write that's sen
   level (`one`, `many`, and `own` as in "this section"), and the words for lists and ranges. These
   are printed as they are, with their spaces. The federal scheme's French styles are `le`, `au` and
   `du`, which give "le paragraphe", "au paragraphe" and "du paragraphe".
+- A scheme is refused with 400 if a citation under it could be misread.
 
 **A placement** has `at`, which is `"end"` (the default), `{"before": id}`, `{"after": id}` or
 `{"under": id}` for the last place inside that provision. It may also name a `level`.
@@ -79,23 +80,52 @@ NOTES.md has the finer rules, and the quotas.
 
 ## What's proved, and what isn't
 
-The proofs take the store library's word for how it keeps rows. These are proved:
+The proofs take the store library's word for how it keeps rows. They're about requests that
+succeed, so that a valid one isn't refused, and doesn't panic, is only tested.
+
+**Proved of every route that writes** (src/state.stet, src/structure.stet and src/siblings.stet):
 - No route unfreezes or deletes a frozen bill, or changes the number, level or parent of one of its
-  provisions, even a repealed one.
+  provisions, even a repealed one. A bill keeps its scheme, and that keeps its levels.
 - The numbers under each parent always rise. A number that's inserted among frozen ones sorts
   strictly between its neighbors, and no sibling has it. That this order is the decimals' arithmetic
-  order, and writing numbers as numerals, are only tested.
-- The ranges and single provisions that a citation is collapsed into cover exactly the cited
-  positions. Finding those positions, and wording the result, are only tested.
-- The comparison of a provision's two texts finds a mismatch exactly when they cite different
-  targets, and names just those targets. That the routes show it is only tested.
+  order, and that an insertion or a move goes to the spot that was asked for, are only tested.
+- Each provision is listed just once, by its own parent, at a level that its scheme allows there.
+- No provision in force is inside a repealed one.
 
-These are checked on every change, which isn't saved if it breaks one:
-- Only the administrator changes a scheme. A bill keeps its scheme, which keeps its levels and its
-  styles' names, so a frozen number is always written the same way.
+The last two are true of a new server, and no route makes them false. Nothing reads the rows that
+an earlier release saved to see that they're true of those.
+
+**Proved of the routes that show provisions, flags and a bill's text** (src/views.stet,
+src/rendering.stet and src/wording.stet). The first two rest on each provision's being listed once.
+- The list of provisions has each one once, and the text has a line for each, except a repealed one
+  that's inside another. That they're in reading order is only tested.
+- `flags` has every provision whose languages cite different targets, and no other. A `mismatch`,
+  there or on a provision, names exactly the targets that differ.
+- A rendered text is the drafter's words, with each citation in its place. A citation is worded as
+  single provisions and ranges that cover exactly its targets: each range runs from its first
+  provision's number to its last one's, and every sibling between them is cited.
+- A number in a citation follows its level's noun, and leaves out only parents that the reader
+  already has. "This section" and the like are only used inside that provision.
+
+These proofs end at the value that the handler returns. They share some small helpers with the
+code, which are only tested: writing a number in its numerals and marks, finding a style by its
+name, adding a capital, and indenting a line. So are the JSON of a reply, a flag's `number`, a
+provision's `parent`, `level`, `is_repealed` and `cited_by`, and that a citation is as short as it
+could be.
+
+**Checked on every change,** which isn't saved if it breaks one of these:
+- Each of the rules above about frozen bills, schemes, listing and repeals, on the rows that changed.
+- Only the administrator changes a scheme, and one that's in use keeps its styles' names.
+- A scheme that's saved has no flaw. One of those checks searches every wording that the scheme can
+  give for one with two readings (src/ambiguity.stet). That the search is right is only tested.
 - A cited provision is in the same bill, and isn't repealed. A repealed provision never changes.
 
-The rest is only tested. Generated edits are compared with a plain list, and each rendered citation
-is read back, under the federal scheme, to see that it leads to the provisions cited and no others.
-Other tests cover who may call each route, drafters acting at once, crashes and disk failures, and
-the largest bill that the quotas allow.
+**Only tested:**
+- Generated edits are made to a bill and to a plain list, which also says which edits have to be
+  refused, and why. The two are compared after each edit.
+- That a person can read a citation. A reader who isn't told the style tries every way to read it,
+  and has to find one meaning, the right one. That's done after the generated edits, in each federal
+  style, and under generated schemes of four levels. It doesn't cover the drafter's own words around
+  a citation, or signs that merely look alike.
+- Who may call each route, drafters acting at once, crashes and disk failures, and the largest bill
+  and scheme that the quotas allow.
