@@ -9,9 +9,9 @@
   the administrator.
 - **Do bills have Parts, with sections numbered straight through them?** The spec doesn't mention
   them. Here each level's numbers start again under each parent.
-- **What about data that was saved before a rule was enforced?** It's left as it is. A frozen bill may
-  have a provision in force inside a repealed one, which a drafter can repeal. A saved scheme may have
-  a flaw that's now refused, and if that's in the levels of one in use, its styles can't be reworded.
+- **What about data that was saved before a rule was enforced?** It's left as it is. A frozen bill
+  may have a provision in force inside a repealed one, which a drafter can repeal. A saved scheme
+  may have a flaw that's now refused. If that's in the levels of one in use, it can't be reworded.
 
 ## Rules that must always hold
 1. A frozen number never changes, and is never given to another provision.
