@@ -71,10 +71,16 @@ test "a drafter replaces the password that they were given" with scenarios {
 
 const new_bill = `{"scheme":"federal","title":{"en":"Bees Act","fr":"Loi sur les abeilles"}}`
 
-// Sets up the federal scheme, and returns a drafter and the path of an empty bill.
-fn start_bill() -> (TestClient, Text) {
+// For simulations, which try more orders if they don't spend their time on checking a large scheme.
+const sections_only =
+  `{"levels":[{"name":"section","numerals":"arabic"}],"styles":{"en":[S],"fr":[S]}}`
+    .replace("S", `{"name":"plain","separator":", ","last_separator":" & ","range":"-","nouns":N}`)
+    .replace("N", `{"section":{"one":"s. ","many":"ss. ","own":"this s."}}`)
+
+// Sets up a scheme, and returns a drafter and the path of an empty bill.
+fn start_bill(scheme: Str = federal_json) -> (TestClient, Text) {
   admin = log_in("admin")
-  _ = admin.put("/schemes/federal", federal_json)
+  _ = admin.put("/schemes/federal", scheme)
   _ = add_drafter(admin, "ann")
   ann = log_in("ann")
   id = ann.post("/bills", new_bill).text_at("id")
@@ -179,7 +185,7 @@ test "a removal renumbers a draft, and leaves a frozen bill's number taken" with
 
 test "drafters who insert at one spot at once get different numbers" with scenarios {
   with_server(() => {
-    (ann, bill) = start_bill()
+    (ann, bill) = start_bill(sections_only)
     (first, _) = (append(ann, bill), append(ann, bill))
     expect ann.post("{bill}/freeze", "").status() == 204
     ids = simulate(only: [], () => tasks.map_index(3, _ => insert(ann, bill, "after", first)))
@@ -189,7 +195,7 @@ test "drafters who insert at one spot at once get different numbers" with scenar
 
 test "an insertion that races with the freeze is wholly before it or after it" with scenarios {
   with_server(() => {
-    (ann, bill) = start_bill()
+    (ann, bill) = start_bill(sections_only)
     (first, _) = (append(ann, bill), append(ann, bill))
     calls = [("{bill}/freeze", ""), ("{bill}/provisions", placement("after", first))]
     replies = simulate(only: [], () => tasks.map(calls, ((path, body)) => ann.post(path, body)))
@@ -202,7 +208,7 @@ test "an insertion that races with the freeze is wholly before it or after it" w
 test "whatever fails, a number that was given stays, and a retry doesn't use up another"
     with scenarios {
   with_server(() => {
-    (ann, bill) = start_bill()
+    (ann, bill) = start_bill(sections_only)
     (_, last) = (append(ann, bill), append(ann, bill))
     _ = ann.post("{bill}/freeze", "")
     replies = simulate(() => tasks.map_index(3, key => insert_once(ann, bill, last, key)))
@@ -296,7 +302,7 @@ test "a citation can't reach into another bill" with scenarios {
 
 test "the English and the French drafter can write one provision at once" with scenarios {
   with_server(() => {
-    (ann, bill) = start_bill()
+    (ann, bill) = start_bill(sections_only)
     id = append(ann, bill)
     _ = simulate(only: [], () => tasks.map(["en", "fr"], language => {
       write(ann, bill, id, language, [:words(language)])
@@ -309,7 +315,7 @@ test "the English and the French drafter can write one provision at once" with s
 
 test "when one drafter cites what another removes, only one succeeds" with scenarios {
   with_server(() => {
-    (ann, bill) = start_bill()
+    (ann, bill) = start_bill(sections_only)
     (citing, target) = (append(ann, bill), append(ann, bill))
     replies = simulate(only: [], () => tasks.map_index(2, at => {
       if at == 0 {
