@@ -5,7 +5,8 @@ import server/access_test { Customer }
 import server/request_search
 import server/scenarios { Reply, TestClient, anonymous, as_user, kill, start }
 import ./passage { Passage }
-import ./samples { cite, federal_json }
+import ./samples { cite, federal, federal_json }
+import ./style { Style }
 
 fn with_server(scene: fn()) {
   scenarios.run(main, settings: ["ADMIN_NAME=admin", "ADMIN_PASSWORD=admin password"], scene)
@@ -274,6 +275,22 @@ test "both texts follow a move, a freeze, a restart and a new wording" with scen
     expect log_in("admin").put("/schemes/federal", reworded).status() == 200
     expect ann.get("{bill}/text/fr").body
       == "Loi sur les abeilles\n\n1 Sous réserve des articles 2, 3 ainsi que 4\n2\n2.1\n3\n4\n"
+  })
+}
+
+test "adding a style doesn't change what a frozen bill already says" with scenarios {
+  with_server(() => {
+    (ann, bill) = start_bill()
+    ids = [append(ann, bill), append(ann, bill), append(ann, bill)]
+    _ = write(ann, bill, ids[2], "en", [cite(copy ids[..2])])
+    _ = ann.post("{bill}/freeze", "")
+
+    (admin, position) = (log_in("admin"), each(0..3))
+    var scheme = federal()
+    scheme.styles.en.insert(position, Style { ..scheme.styles.en[1], name: "either" })
+    status = admin.put("/schemes/federal", json.encode(scheme)).status()
+    expect ann.get("{bill}/text/en").body == "Bees Act\n\n1\n2\n3 sections 1 and 2\n"
+    expect status == if position == 0 { 409 } else { 200 }
   })
 }
 
