@@ -114,6 +114,15 @@ pub spec fn nests(levels: [Level], above: Int, level: Int) -> Bool {
 pub fn Scheme.can_replace(self, earlier: Scheme) -> Bool {
   claim if result { @levels == earlier.levels }
 
+  // Every citation stays in the style that it had, whether or not it names one.
+  claim if result {
+    every language: Language {
+      every name: Name? {
+        if earlier.style(language, name) is some(was) { @style(language, name)?.name == was.name }
+      }
+    }
+  }
+
   @levels == earlier.levels and Language.all.all(language => {
     earlier.styles.get(language).all(style => @style(language, style.name) is not none)
   })
