@@ -53,8 +53,9 @@ Citations
   style. A language that has no text yet cites nothing. A flag doesn't stop a freeze.
 
 Schemes
-- Once a bill uses a scheme, its levels can't change, and a style can't be removed. A style can be
-  added or reworded, and every bill follows, frozen or not.
+- Once a bill uses a scheme, its levels can't change, a style can't be removed, and each language's
+  default style has to stay first. A style can be added or reworded, and every bill follows, frozen
+  or not.
 - A scheme is refused if a citation could be misread: an optional level with the marks of one above
   it, a mark with an ASCII letter, digit or full stop, one noun for two levels, or a range worded as
   a list. The first level can't be optional.

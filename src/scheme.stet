@@ -124,7 +124,9 @@ pub fn Scheme.can_replace(self, earlier: Scheme) -> Bool {
   }
 
   @levels == earlier.levels and Language.all.all(language => {
-    earlier.styles.get(language).all(style => @style(language, style.name) is not none)
+    styles = earlier.styles.get(language)
+    @styles.get(language)[0].name == styles[0].name
+      and styles.all(style => @style(language, style.name) is not none)
   })
 }
 

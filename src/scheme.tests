@@ -77,3 +77,11 @@ test "a scheme in use can reword or gain a style, but can't lose one" {
   expect reworded.can_replace(federal()) and federal().can_replace(fewer)
   expect not fewer.can_replace(federal())
 }
+
+test "a scheme in use can reorder its styles, except for the default" {
+  var scheme = federal()
+  scheme.styles.fr.swap(1, 2)
+  expect scheme.can_replace(federal())
+  scheme.styles.get(each(Language.all)).swap(0, 1)
+  expect not scheme.can_replace(federal())
+}

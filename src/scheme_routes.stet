@@ -33,7 +33,7 @@ fn define(caller: Staff<Text>, request: Request, name: Name, scheme: Scheme) -> 
         and state.is_scheme_in_use(name)
         and not scheme.can_replace(earlier) {
       fail error.conflict(
-        "A bill uses this scheme, so its levels can't change and its styles can't be removed."
+        "A bill uses this scheme, so it has to keep its levels, and its styles with the same one first."
       )
     }
 
