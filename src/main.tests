@@ -294,17 +294,22 @@ test "adding a style doesn't change what a frozen bill already says" with scenar
   })
 }
 
-test "no kind of line break gets into a text or a title" with scenarios {
+// After U+202E, a browser shows "section 12" as "21 noitces". U+009B gives a terminal a command.
+test "no line break, control character or change of direction gets into a text or a title"
+    with scenarios {
   with_server(() => {
     (ann, bill) = start_bill()
     id = append(ann, bill)
-    for escape in [`\n`, `\r`, `\u0085`, `\u2028`, `\u2029`] {
+    for escape in `\n \r \u0085 \u2028 \u2029 \u202e \u2067 \u200f \u007f \u009b`.words() {
       text = `{"text":[{"words":"BREAK2 Forged"}]}`.replace("BREAK", escape)
       expect ann.put("{bill}/provisions/{id}/text/en", text).status() == 400
       expect ann.put("{bill}/title", `{"en":"Act","fr":"BREAK"}`.replace("BREAK", escape)).status()
         == 400
       expect ann.post("/bills", new_bill.replace("Bees", escape)).status() == 400
     }
+
+    typeset = "«\u{a0}Œuvre\u{202f}» — l’api\u{ad}culture, 7.\u{200d}1, ᐃᓄᒃᑎᑐᑦ"
+    expect write(ann, bill, id, "fr", [:words(typeset)]).status() == 204
   })
 }
 
