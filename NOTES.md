@@ -39,7 +39,8 @@ Structure
 - A provision can't be removed or repealed while one outside it cites it, or anything inside it.
 - Repealing a provision erases its text. It's rendered as "[Repealed]" or "[Abrogé]", without the
   provisions inside it, and nothing can be inserted under it, or beside one of those.
-- A provision's words and a bill's title have no line breaks or tabs.
+- A provision's words and a bill's title have no line breaks, tabs or other control characters, and
+  none of Unicode's marks that change the direction of text.
 
 Citations
 - Targets are listed in reading order, once each. Each run of one level has its own noun.

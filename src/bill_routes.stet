@@ -46,7 +46,7 @@ fn list(_: SignedIn<Text>, request: Request, wanted: Wanted) -> Page {
 data NewBill is Json { title: Both<Title>, scheme: Name }
 
 fn create(caller: SignedIn<Text>, request: Request, new: NewBill) -> Response {
-  passage.refuse_line_breaks(new.title.en + new.title.fr)
+  passage.refuse_controls(new.title.en + new.title.fr)
   database.write(request, caller, (state, tx) => {
     error.check(state.schemes.has(new.scheme), "There's no such scheme.", code: "unknown_scheme")
     (id, bill) = (tx.new_id(), Bill { title: new.title, scheme: new.scheme })
@@ -75,7 +75,7 @@ fn set_title(
   bill_id: Str,
   title: Both<Title>,
 ) -> Response {
-  passage.refuse_line_breaks(title.en + title.fr)
+  passage.refuse_controls(title.en + title.fr)
   database.write(request, caller, (state, _) => {
     state.bills.put(bill_id, Bill { ..state.bill(bill_id), title })
     http.empty(204)

@@ -54,7 +54,7 @@ pub fn set_text(edit state: State, bill_id: Str, id: Str, language: Language, wr
   refuse_if_repealed(provision)
   scheme = state.scheme_of(state.bill(bill_id))
   for piece in written {
-    if piece is :words(words) { passage.refuse_line_breaks(words) }
+    if piece is :words(words) { passage.refuse_controls(words) }
     :cite(citation) = piece else continue
     for target in citation.targets { refuse_if_repealed(named_provision(state, bill_id, target)) }
     if scheme.style(language, citation.style) is none {

@@ -7,11 +7,13 @@ import ./name { Name }
 // A line break would let words pass for another provision in the rendered bill.
 pub type Words = Text where it.bytes.all(byte => byte >= ' '), "can't have a control character"
 
-// Refuses the line breaks that `Words` lets through. They aren't ruled out there, since text that's
-// already saved has to stay readable.
-pub fn refuse_line_breaks(words: Str) {
-  if words.chars.any(char => char is '\u{85}' | '\u{2028}' | '\u{2029}') {
-    fail error.bad_request("A text or a title can't have a line break.")
+// Refuses the line breaks and other controls that `Words` lets through, such as one that reverses
+// the citation after it. They aren't ruled out there, since saved text has to stay readable.
+pub fn refuse_controls(words: Str) {
+  if words.chars.any(char => char.is_unsafe_to_print()) {
+    fail error.bad_request(
+      "A text or a title can't have a line break, a control character or a change of direction."
+    )
   }
 }
 
