@@ -113,6 +113,18 @@ test "nothing goes beside a provision that's inside a repealed one" {
   ) fails error.Error { code: "repealed", .. }
 }
 
+test "nothing goes inside a repealed provision by way of one that an earlier release left there" {
+  var state = three_sections()
+  add(edit state, "x1", :under("x"))
+  freeze(edit state, "bill")
+  for id in ["b", "b1"] { repeal(edit state, "bill", id) }
+  expect add(
+    edit state,
+    "y",
+    each(Spot.under("x"), :before("x1"), :under("x1")),
+  ) fails error.Error { code: "repealed", .. }
+}
+
 fn after_move(id: Str, at: Spot, level: Name? = none) -> Text {
   var state = three_sections()
   move(edit state, "bill", id, Placement { at, level })
