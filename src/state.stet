@@ -70,6 +70,22 @@ fn State.is_repealed(self, bill_id: Str, id: Str) -> Bool {
   @provisions.read((bill_id, id), provision => provision.is_repealed) else false
 }
 
+// Whether this provision is repealed, or any that it's inside.
+pub fn State.is_within_repeal(self, bill_id: Str, id: Str) -> Bool {
+  claim if structure.is_repealed(self, (bill_id, id)) { result }
+
+  var next: Text = id, seen = Set<Text>()
+  while not @is_repealed(bill_id, next) {
+    invariant next == id or not structure.is_repealed(self, (bill_id, id))
+
+    // The rules also ask this of changes that they'll refuse, whose parents may go in a circle.
+    if not seen.add(next) { return false }
+    next = @provisions.read((bill_id, next), provision => provision.parent) else return false
+  }
+
+  true
+}
+
 pub fn State.children(self, bill_id: Str, parent: Str) -> List<Text> {
   @siblings.read((bill_id, parent), siblings => siblings.ids()) else []
 }
@@ -167,7 +183,7 @@ pub State is saved_state.Stored {
       if provision.is_repealed {
         after.children(bill_id, id).all(child => after.is_repealed(bill_id, child))
       } else {
-        not after.is_repealed(bill_id, provision.parent)
+        not after.is_within_repeal(bill_id, provision.parent)
       }
     })
 

@@ -129,6 +129,19 @@ test "one that an earlier release left there can still be reworded or repealed" 
   expect is_allowed(before, 0, state => drafting.remove(edit state, "bill", "a1"))
 }
 
+test "nothing new goes inside a repealed provision, at any depth" {
+  var before = with_sections(true)
+  add(edit before, "0", :end)
+  for depth in 1..=5 { add(edit before, "{depth}", :under("{depth - 1}")) }
+  _ = before.provisions.update(("bill", "{each(0..=4)}"), provision => provision.is_repealed = true)
+  broken = broken_rule(before, 0, state => {
+    _ = state.siblings.update(("bill", "4"), list => _ = list.insert_between(1, "new"))
+    state.provisions.put(("bill", "new"), Provision { parent: "4" })
+  })
+
+  expect broken == "no provision in force is inside a repealed one"
+}
+
 test "a cited provision is in the bill, and isn't repealed" {
   var before = with_sections(false)
   drafting.set_text(edit before, "bill", "a", :en, [cite(["b"])])
