@@ -272,13 +272,11 @@ fn resolve(state: State, bill_id: Str, spot: Spot) -> (Text, Int) {
   match spot {
     :end => (top, state.children(bill_id, top).size)
     :under(parent) => {
-      refuse_if_repealed(named_provision(state, bill_id, parent))
+      _ = named_provision(state, bill_id, parent)
       (parent, state.children(bill_id, parent).size)
     }
     :before(neighbor) | :after(neighbor) => {
-      // The neighbor may be repealed, so long as its parent isn't.
       parent = named_provision(state, bill_id, neighbor).parent
-      if parent != top { refuse_if_repealed(state.provision(bill_id, parent)) }
       at = state.children(bill_id, parent).find(neighbor) else panic("a parent lists its children")
       (parent, if spot is :after(_) { at + 1 } else { at })
     }
@@ -300,6 +298,10 @@ fn siblings_to_join(
   wanted: Name?,
   current: Int? = none,
 ) -> Siblings {
+  if state.is_within_repeal(bill_id, parent) {
+    fail error.conflict("Nothing can go inside a repealed provision.", code: "repealed")
+  }
+
   above = if parent == top { -1 } else { state.siblings_of(bill_id, parent).level }
   existing = state.siblings.get((bill_id, parent))
   level = if wanted is some(name) {
