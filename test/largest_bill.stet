@@ -78,8 +78,9 @@ fn build(api: web.Client) -> LargeBill {
 }
 
 // It nearly fills a request. Every level but the first is optional, and no two words are alike, so
-// the search for a citation with two readings has the most to try.
-fn largest_scheme() -> Text {
+// the search for a citation with two readings has many to try. `padding` goes before each word for
+// a list or a range, and the search has to read through it to tell them apart.
+fn largest_scheme(style_count: Int, padding: Str) -> Text {
   levels = List.filled_by(10, at => {
     marks = json.object().put("before", "([<|/_~*+="[at..at + 1]).put("after", ")").finish()
     `{"name":"NAME","numerals":"arabic","is_optional":SKIP,"marks":{"en":MARKS,"fr":MARKS}}`
@@ -88,15 +89,16 @@ fn largest_scheme() -> Text {
       .replace("MARKS", marks)
   })
 
-  styles = List.filled_by(100, at => {
+  styles = List.filled_by(style_count, at => {
     nouns = List.filled_by(10, level => {
       `"NAME":{"one":"WORDo ","many":"WORDm ","own":"WORD"}`
         .replace("NAME", "{level}")
         .replace("WORD", word(at * 10 + level))
     })
 
-    `{"name":"NAME","separator":" WORDs ","last_separator":" WORDl ","range":" WORDr ","nouns":{NOUNS}}`
+    `{"name":"NAME","separator":"PAD WORDs ","last_separator":"PAD WORDl ","range":"PAD WORDr ","nouns":{NOUNS}}`
       .replace("NAME", "{at}")
+      .replace("PAD", padding)
       .replace("WORD", word(at))
       .replace("NOUNS", nouns.join(","))
   })
@@ -120,7 +122,8 @@ fn main() {
   session = call(api, 200, "POST", "/login", `{"name":"admin","password":"admin password"}`)
   api.auth = web.bearer_from_secret(field(session, "token"), url)
   _ = call(api, 201, "PUT", "/schemes/federal", federal)
-  _ = call(api, 201, "PUT", "/schemes/largest", largest_scheme())
+  _ = call(api, 201, "PUT", "/schemes/largest", largest_scheme(100, ""))
+  _ = call(api, 201, "PUT", "/schemes/wordiest", largest_scheme(85, "!".repeat(54)))
 
   LargeBill { id, full_section, empty_section } = build(api)
   if count(call(api, 200, "GET", "/bills/{id}/provisions"), "provisions") != 20_000 {
