@@ -1,5 +1,5 @@
 // Builds the largest bill that the quotas allow in the real server, and sends it through each
-// route, along with the largest scheme. Tests of behavior, races and failures are in src/.
+// route, along with the largest schemes. Tests of behavior, races and failures are in src/.
 import exec
 import json { Json }
 import settings
@@ -80,11 +80,12 @@ fn build(api: web.Client) -> LargeBill {
 // It nearly fills a request. Every level but the first is optional, and no two words are alike, so
 // the search for a citation with two readings has many to try. `padding` goes before each word for
 // a list or a range, and the search has to read through it to tell them apart.
-fn largest_scheme(style_count: Int, padding: Str) -> Text {
+fn largest_scheme(numerals: Str, style_count: Int, padding: Str) -> Text {
   levels = List.filled_by(10, at => {
     marks = json.object().put("before", "([<|/_~*+="[at..at + 1]).put("after", ")").finish()
-    `{"name":"NAME","numerals":"arabic","is_optional":SKIP,"marks":{"en":MARKS,"fr":MARKS}}`
+    `{"name":"NAME","numerals":"NUMERALS","is_optional":SKIP,"marks":{"en":MARKS,"fr":MARKS}}`
       .replace("NAME", "{at}")
+      .replace("NUMERALS", numerals)
       .replace("SKIP", "{at > 0}")
       .replace("MARKS", marks)
   })
@@ -114,6 +115,24 @@ fn word(number: Int) -> Text {
   number.zero_pad(3).bytes.map(digit => "{Char(digit - '0' + 'a')}").join("")
 }
 
+// A request can be filled by many styles or by long phrases, whether of signs, of marks or of words
+// that could be numbers. Each such scheme is saved, or else refused for its flaw.
+fn send_largest_schemes(api: web.Client) {
+  for numerals in ["arabic", "lower_letters", "lower_roman"] {
+    _ = call(api, 201, "PUT", "/schemes/{numerals}", largest_scheme(numerals, 100, ""))
+    for padding in ["!".repeat(54), "(".repeat(54), " i".repeat(27), " et de la".repeat(6)] {
+      scheme = largest_scheme(numerals, 85, padding)
+      _ = call(api, 200, "PUT", "/schemes/{numerals}", scheme)
+
+      // The last style's word for a range is now the first one's for a list.
+      flawed = scheme.replace(" {word(84)}r ", " {word(0)}l ")
+      if field(call(api, 400, "PUT", "/schemes/{numerals}", flawed), "error") != "two_readings" {
+        panic("the scheme was refused for another reason")
+      }
+    }
+  }
+}
+
 fn count(body: Str, list: Str) -> Int { json.parse(body).at(list).items().count() }
 
 fn main() {
@@ -122,8 +141,7 @@ fn main() {
   session = call(api, 200, "POST", "/login", `{"name":"admin","password":"admin password"}`)
   api.auth = web.bearer_from_secret(field(session, "token"), url)
   _ = call(api, 201, "PUT", "/schemes/federal", federal)
-  _ = call(api, 201, "PUT", "/schemes/largest", largest_scheme(100, ""))
-  _ = call(api, 201, "PUT", "/schemes/wordiest", largest_scheme(85, "!".repeat(54)))
+  send_largest_schemes(api)
 
   LargeBill { id, full_section, empty_section } = build(api)
   if count(call(api, 200, "GET", "/bills/{id}/provisions"), "provisions") != 20_000 {
