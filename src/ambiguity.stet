@@ -13,14 +13,14 @@ pub fn exists(scheme: Scheme, language: Language) -> Bool {
   grammar = Grammar(scheme, language)
 
   // Each item is all the ways to read some beginning of a citation.
-  var pending: List<List<Reading>> = [[Reading { tokens: [], then: :start }]]
+  var pending: List<List<Reading>> = [[Reading.at(:start)]]
   var searched = Set<List<Reading>>()
   while pending.pop() is some(item) {
-    readings = item.flat_map(reading => grammar.expand(reading))
+    steps = item.flat_map(reading => grammar.next_steps(reading))
 
     // Two readings that have come to the same point can both go on to the end.
-    if Set.of(readings).size < readings.size { return true }
-    for next in after_each_token(readings) {
+    if Set.of(steps).size < steps.size { return true }
+    for next in grammar.after_each_token(steps) {
       if searched.add(next) { pending.push(next) }
     }
   }
@@ -50,10 +50,20 @@ type Point =
   | group_done
   | done
 
-// What one way to read the citation expects next, and where it will then be.
-data Reading { tokens: List<Token>, then: Point }
+// One way to read the citation is either at a point, or partway through a phrase or a label.
+type Reading = at(Point) | expects(StepId)
 
-type Grammar { ways_on: Map<Point, Set<Reading>> = Map() }
+data Step { token: Token, then: Reading }
+
+// A position in a grammar's `steps`. Steps that are alike have the same one, so a reading can be
+// copied and compared without going through the rest of its phrase.
+type StepId = Int
+
+type Grammar {
+  ways_on: Map<Point, Set<Reading>> = Map(),
+  steps: List<Step> = [],
+  step_ids: Map<Step, StepId> = Map(),
+}
 
 fn Grammar.new(scheme: Scheme, language: Language) -> Grammar {
   var grammar = Grammar {}
@@ -67,7 +77,18 @@ fn Grammar.new(scheme: Scheme, language: Language) -> Grammar {
 }
 
 fn Grammar.add(edit self, from: Point, tokens: [Token], then: Point) {
-  _ = @ways_on.get_or_insert(from, Set()).add(Reading { tokens, then })
+  var reading = Reading.at(then)
+  for token in reverse tokens {
+    step = Step { token, then: reading }
+    if not @step_ids.has(step) {
+      @step_ids[step] = @steps.size
+      @steps.push(step)
+    }
+
+    reading = :expects(@step_ids[step])
+  }
+
+  _ = @ways_on.get_or_insert(from, Set()).add(reading)
 }
 
 // A shortened number can begin at any level, and goes down to that of its noun.
@@ -154,25 +175,29 @@ fn tokens_of(text: Str) -> List<Token> {
 
 fn is_ascii_letter(char: Char) -> Bool { char is 'a'..='z' | 'A'..='Z' }
 
-// Replaces a reading that has used up its tokens with each way to go on from there.
-fn Grammar.expand(self, reading: Reading) -> List<Reading> {
-  if not reading.tokens.is_empty() { return [reading] }
-  ways = @ways_on.get(reading.then) else return []
+// The first step of each way that a reading can go on.
+fn Grammar.next_steps(self, reading: Reading) -> List<StepId> {
+  match reading {
+    :expects(id) => [id]
+    :at(point) => {
+      ways = @ways_on.get(point) else return []
 
-  // allow(may-not-terminate): the steps that take no token all lead toward `group_done`.
-  ways.keys().flat_map(way => @expand(way))
+      // allow(may-not-terminate): the ways that take no token all lead toward `group_done`.
+      ways.keys().flat_map(way => @next_steps(way))
+    }
+  }
 }
 
 // For each token that could come next, the readings that are left after it.
-fn after_each_token(readings: [Reading]) -> List<List<Reading>> {
-  by_token = readings.group_by(reading => reading.tokens[0])
+fn Grammar.after_each_token(self, steps: [StepId]) -> List<List<Reading>> {
+  by_token = steps.group_by(id => @steps[id].token)
 
   // Any other number fits the same numerals as one of these does, or only some of those.
   var tokens = Set.of(["1", "i", "I"].map(number => Token.exactly(number)))
   tokens.extend(by_token.keys().filter(token => token is :exactly(_) | :spaced(_) | :end))
   tokens.keys().map(token => {
     fitting = fitted_by(token).flat_map(expected => by_token.get(expected) else [])
-    fitting.map(reading => Reading { tokens: copy reading.tokens[1..], then: reading.then })
+    fitting.map(id => @steps[id].then)
   })
 }
 

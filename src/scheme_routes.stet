@@ -11,8 +11,11 @@ pub fn add_routes(edit router: http.Router<Text>) {
   router.read("GET /schemes", list)
   router.read("GET /schemes/:name", show)
 
-  // allow(mass-assignment): the administrator sets all of a scheme.
-  router.write("PUT /schemes/:name", define)
+  // Looking for flaws in the largest scheme takes longer than the default allows.
+  router.with(http.Options { cpu: 20s }, group => {
+    // allow(mass-assignment): the administrator sets all of a scheme.
+    group.write("PUT /schemes/:name", define)
+  })
 }
 
 data SchemeNames is Json { schemes: List<Text> }
@@ -26,7 +29,9 @@ fn show(_: SignedIn<Text>, request: Request, name: Name) -> Scheme {
 }
 
 fn define(caller: Staff<Text>, request: Request, name: Name, scheme: Scheme) -> Response {
-  if scheme.flaw() is some(flaw) { fail error.bad_request(flaw.message, code: "{flaw}") }
+  if request.compute(() => scheme.flaw()) is some(flaw) {
+    fail error.bad_request(flaw.message, code: "{flaw}")
+  }
 
   database.write(request, caller, (state, _) => {
     if state.schemes.get(name) is some(earlier)
