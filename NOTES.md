@@ -10,8 +10,30 @@
 - **Do bills have Parts, with sections numbered straight through them?** The spec doesn't mention
   them. Here each level's numbers start again under each parent.
 - **What about data that was saved before a rule was enforced?** It's left as it is. A frozen bill
-  may have a provision in force inside a repealed one, which a drafter can repeal. A saved scheme
-  may have a flaw that's now refused. If that's in the levels of one in use, it can't be reworded.
+  may have a provision in force inside a repealed one. Nothing can go under it, and a drafter can
+  repeal it, but it can still be cited, by a number whose parents aren't all printed. A saved scheme
+  may have a flaw that's now refused, and a new bill can still use it: with "." for a list, sections
+  2 and 3 are "sections 2.3". If the flaw is in the levels of one in use, it can't be reworded.
+  Refusing new bills under such a scheme would be safer, but would hold up work until it's mended.
+- **Should a citation be shortened with regard to the one before it?** Each is shortened alone. In
+  subsection 7(1), one citation gives "paragraph 5(1)(a) or subsection 7(2)", but two give "l’alinéa
+  5(1)a) ou le paragraphe (2)", which could be taken for 5(2). Carrying on from the earlier citation
+  would cure that, but would also give "Despite section 3, subsection 7(2) applies".
+- **Should a flag compare more than the set of targets?** "Sections 1 or 2" beside "les articles 1
+  et 2" isn't flagged, and nor are two targets that change places. The federal scheme has no French
+  style with "ou". A range has no "or" in any style: "(a), (b) or (c)" becomes "(a) to (c)".
+- **Should a drafter's words be checked for what looks like a citation?** They're printed as they
+  are. A citation of section 2 and then ".1" reads "section 2.1", and words can say "[Repealed]".
+  Nor are a scheme's signs checked for look-alikes, such as "․" (U+2024) for a full stop.
+- **Should a drafter be warned before replacing text that they haven't seen?** The later text wins,
+  and the earlier is lost, as is the text of a provision that's removed or repealed.
+- **Should a number have fewer than 100 decimal places?** A bill within the quotas can be too large
+  to show. With 10 MB of citations, whose numbers have 99 places at each of six levels, its text and
+  its list of provisions get 507 until some are removed. With 50 places they're shown. The cure is
+  a lower quota, which refuses more insertions, or a gigabyte or so of memory for each such request.
+- **May the default style of a scheme in use be changed?** It's refused, since every citation that
+  names no style would change, even from "and" to "or" in a frozen bill. The alternative is to save
+  each citation with its style's name, so that a new default only applies to new text.
 
 ## Rules that must always hold
 1. A frozen number never changes, and is never given to another provision.
@@ -38,7 +60,7 @@ Structure
   its parent's. One that's moved, and each one inside it, keeps its own level where that still fits.
 - A provision can't be removed or repealed while one outside it cites it, or anything inside it.
 - Repealing a provision erases its text. It's rendered as "[Repealed]" or "[Abrogé]", without the
-  provisions inside it, and nothing can be inserted under it, or beside one of those.
+  provisions inside it, and nothing can be inserted anywhere inside it.
 - A provision's words and a bill's title have no line breaks, tabs or other control characters, and
   none of Unicode's marks that change the direction of text.
 

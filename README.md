@@ -68,7 +68,8 @@ administrator. An error is `{"error": code, "message": …}`. A write that's sen
   level (`one`, `many`, and `own` as in "this section"), and the words for lists and ranges. These
   are printed as they are, with their spaces. The federal scheme's French styles are `le`, `au` and
   `du`, which give "le paragraphe", "au paragraphe" and "du paragraphe".
-- A scheme is refused with 400 if a citation under it could be misread.
+- A scheme is refused with 400 if a citation under it could be misread. Once a bill uses it, a
+  change to its levels or its default styles, or the removal of a style, is refused with 409.
 
 **A placement** has `at`, which is `"end"` (the default), `{"before": id}`, `{"after": id}` or
 `{"under": id}` for the last place inside that provision. It may also name a `level`.
@@ -80,15 +81,19 @@ NOTES.md has the finer rules, and the quotas.
 
 ## What's proved, and what isn't
 
-The proofs take the store library's word for how it keeps rows. They're about requests that
-succeed, so that a valid one isn't refused, and doesn't panic, is only tested.
+The proofs take the store library's word for how it keeps rows. They say what a request that
+succeeds can't break, and what it shows of the saved bill. It's only tested that a valid request
+succeeds, and that an edit does what was asked: that it saves the text in the right language, puts
+a provision at the right spot, removes it, or freezes the bill.
 
 **Proved of every route that writes** (src/state.stet, src/structure.stet and src/siblings.stet):
 - No route unfreezes or deletes a frozen bill, or changes the number, level or parent of one of its
-  provisions, even a repealed one. A bill keeps its scheme, and that keeps its levels.
+  provisions, even a repealed one.
+- A bill keeps its scheme, and that keeps its levels. Each citation stays in the style that it had,
+  though the administrator can reword that style.
 - The numbers under each parent always rise. A number that's inserted among frozen ones sorts
   strictly between its neighbors, and no sibling has it. That this order is the decimals' arithmetic
-  order, and that an insertion or a move goes to the spot that was asked for, are only tested.
+  order is only tested.
 - Each provision is listed just once, by its own parent, at a level that its scheme allows there.
 - No provision in force is inside a repealed one.
 
@@ -109,13 +114,14 @@ src/rendering.stet and src/wording.stet). The first two rest on each provision's
 
 These proofs end at the value that the handler returns. They share some small helpers with the
 code, which are only tested: writing a number in its numerals and marks, finding a style by its
-name, adding a capital, and indenting a line. So are the JSON of a reply, a flag's `number`, a
-provision's `parent`, `level`, `is_repealed` and `cited_by`, and that a citation is as short as it
-could be.
+name, adding a capital, and putting a label and its words on a line. So are the JSON of a reply, a
+flag's `number`, and a provision's `parent`, `level`, `is_repealed` and `cited_by`. It's also only
+tested that a citation names its targets once each and in order, and that it uses a range or a
+shorter number wherever it could.
 
 **Checked on every change,** which isn't saved if it breaks one of these:
 - Each of the rules above about frozen bills, schemes, listing and repeals, on the rows that changed.
-- Only the administrator changes a scheme, and one that's in use keeps its styles' names.
+- Only the administrator changes a scheme.
 - A scheme that's saved has no flaw. One of those checks searches every wording that the scheme can
   give for one with two readings (src/ambiguity.stet). That the search is right is only tested.
 - A cited provision is in the same bill, and isn't repealed. A repealed provision never changes.
@@ -126,6 +132,7 @@ could be.
 - That a person can read a citation. A reader who isn't told the style tries every way to read it,
   and has to find one meaning, the right one. That's done after the generated edits, in each federal
   style, and under generated schemes of four levels. It doesn't cover the drafter's own words around
-  a citation, or signs that merely look alike.
-- Who may call each route, drafters acting at once, crashes and disk failures, and the largest bill
-  and scheme that the quotas allow.
+  a citation, one citation that's read as going on from another, or signs that merely look alike.
+- Who may call each route, drafters acting at once, crashes and disk failures, the largest schemes,
+  and a bill with as many provisions and as much text as the quotas allow. One that's also full of
+  very long numbers can be too large to show (NOTES.md).

@@ -12,7 +12,8 @@ import ./structure {
   has_child, is_linked, is_repealed, is_sound, keeps_rules, level_fits, level_of,
 }
 
-// Quotas, which keep a whole bill small enough to render in one request.
+// Quotas, which keep a whole bill small enough to render in one request, unless it's full of
+// citations whose numbers are hundreds of digits long (see NOTES.md).
 const max_provisions = 20_000
 const max_siblings = 5_000
 const max_text_size = 10_000_000

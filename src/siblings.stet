@@ -100,7 +100,7 @@ pub fn Siblings.insert_between(edit self, at: Int, id: Str) -> Bool {
     every entry in old @entries { entry.number != @entries[at].number }
   }
 
-  // Only a very long number nearby can stop an insertion.
+  // Only a very long number among the siblings can stop an insertion.
   claim result or any entry in @entries { entry.number.decimals.size >= max_decimals }
 
   low = if at == 0 { zero } else { @entries[at - 1].number }
