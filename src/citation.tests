@@ -92,3 +92,8 @@ test "a citation can begin a sentence" {
   expect render(Outline(sample(), "bill"), [0], citation, :fr)
     == "À l’article 3 et au paragraphe 7(1)"
 }
+
+test "a range keeps a drafter's \"or\"" {
+  expect cited_in(sample(), "7.1", "1 2 3", :en, "and") == "sections 1 to 3"
+  expect cited_in(sample(), "7.1", "1 2 3", :en, "or") == "any of sections 1 to 3"
+}
