@@ -1,0 +1,61 @@
+// In the federal scheme, a reader can always tell any one of some provisions from all of them.
+import ./citation
+import ./language { Language }
+import ./outline { Outline }
+import ./passage { Citation }
+import ./samples { add, empty_bill }
+
+type Depth = Int where 0 <= it < 6
+type Position = Int where 0 <= it < 5
+
+fn id_of(depth: Int, position: Int) -> Text { "{depth}.{position}" }
+
+// Five provisions at each level, with the next level's inside the second of them.
+fn every_level() -> Outline {
+  var state = empty_bill()
+  for depth in 0..6 {
+    for position in 0..5 {
+      add(
+        edit state,
+        id_of(depth, position),
+        if depth == 0 { :end } else { :under(id_of(depth - 1, 1)) },
+      )
+    }
+  }
+
+  Outline(state, "bill")
+}
+
+// The siblings from one position to another.
+data Run { depth: Depth, from: Position, to: Position }
+type Runs = List<Run> where it.size <= 4
+
+fn Run.ids(self) -> List<Text> {
+  List.filled_by((@to - @from).abs() + 1, at => id_of(@depth, min(@from, @to) + at))
+}
+
+fn is_for_alternatives(style: Str) -> Bool { style == "or" or style.ends_with("-ou") }
+
+// It only sees the words, so it can't give two answers for citations that read the same.
+fn offers_a_choice(words: Str) -> Bool {
+  [" or ", "any of ", " ou ", "l’un ", "l’une "].any(sign => words.lower_ascii().contains(sign))
+}
+
+test "two or more provisions as alternatives never read the same as all of them together" (
+  here: (Depth, Position),
+  runs: Runs,
+  is_capitalized: Bool,
+) {
+  outline = every_level()
+  address = outline.address(id_of(here.0, here.1)) else panic("it's in the bill")
+  for targets in runs.map(run => run.ids()) + [runs.flat_map(run => run.ids())] {
+    if Set.of(targets).size < 2 { continue }
+    for language in Language.all {
+      for style in outline.scheme.styles.get(language) {
+        cited = Citation { targets, style: style.name, is_capitalized }
+        words = citation.render(outline, address, cited, language)
+        expect offers_a_choice(words) == is_for_alternatives(style.name)
+      }
+    }
+  }
+}
