@@ -66,8 +66,10 @@ administrator. An error is `{"error": code, "message": …}`. A write that's sen
   `is_optional`.
 - Each language has its own styles, and the first is its default. A style has the `nouns` for each
   level (`one`, `many`, and `own` as in "this section"), and the words for lists and ranges. These
-  are printed as they are, with their spaces. The federal scheme's French styles are `le`, `au` and
-  `du`, which give "le paragraphe", "au paragraphe" and "du paragraphe".
+  are printed as they are, with their spaces. A level's nouns may also have `ranged`, which takes
+  the place of `many` when the numbers after it include a range.
+- The federal scheme's French styles are `le`, `au` and `du`, which give "le paragraphe", "au
+  paragraphe" and "du paragraphe".
 - A scheme is refused with 400 if a citation under it could be misread. Once a bill uses it, a
   change to its levels or its default styles, or the removal of a style, is refused with 409.
 

@@ -111,11 +111,8 @@ fn Grammar.add_numbers(edit self, scheme: Scheme, language: Language, level: Int
 
 fn Grammar.add_words(edit self, scheme: Scheme, style: Style, level: Int) {
   nouns = style.nouns.get(scheme.levels[level].name) else panic("a style has nouns for every level")
-  for (noun, then) in [
-    (nouns.one, Point.number(level)),
-    (nouns.many, Point.number(level)),
-    (nouns.own, Point.own_done(level)),
-  ] {
+  numbered = nouns.before_numbers().map(noun => (noun, Point.number(level)))
+  for (noun, then) in numbered + [(nouns.own, Point.own_done(level))] {
     words = unicode.trim(noun)
     @add(:start, tokens_of(words), then)
     @add(:start, tokens_of(citation.capitalized(words)), then)

@@ -54,13 +54,14 @@ fn tweak(edit scheme: Scheme, language: Language, change: Tweak) {
 
       level = copy scheme.levels[place % 4].name
       edit style = scheme.styles.get(language)[style_choice % 2]
-      match place % 15 {
+      match place % 19 {
         0 => style.separator = text
         1 => style.last_separator = text
         2 => style.range = text
         3..=6 => style.nouns[level].one = text
         7..=10 => style.nouns[level].many = text
-        else => style.nouns[level].own = text
+        11..=14 => style.nouns[level].own = text
+        else => style.nouns[level].ranged = text
       }
     }
   }

@@ -83,7 +83,15 @@ fn render_group(
     items.push(item)
   }
 
-  (if is_single { nouns.one } else { nouns.many }) + join_list(style, items)
+  noun = if is_single {
+    nouns.one
+  } else if spans.any(span => span.last > span.first) {
+    nouns.ranged else nouns.many
+  } else {
+    nouns.many
+  }
+
+  noun + join_list(style, items)
 }
 
 // How many of the target's labels can be left out, for a reader who starts from `context`.

@@ -97,3 +97,22 @@ test "a range keeps a drafter's \"or\"" {
   expect cited_in(sample(), "7.1", "1 2 3", :en, "and") == "sections 1 to 3"
   expect cited_in(sample(), "7.1", "1 2 3", :en, "or") == "any of sections 1 to 3"
 }
+
+test "`ranged` takes the place of `many` just where a range follows it" {
+  var state = sample()
+  _ = state.schemes.update("federal", scheme => {
+    scheme.styles.en[0].nouns["section"].ranged = "all of sections "
+  })
+
+  for (targets, words) in [
+    ("1", "section 1"),
+    ("1 2", "sections 1 and 2"),
+    ("1 2 3", "all of sections 1 to 3"),
+    ("1 3 4 5 7", "all of sections 1, 3 to 5 and 7"),
+    ("1 2 5.1 5.2 5.3", "sections 1 and 2 and subsections 5(1) to (3)"),
+    ("3 4 5 5.1 6 7", "all of sections 3 to 7 and subsection 5(1)"),
+    ("1 2 3 5.1 6 7", "all of sections 1 to 3, subsection 5(1) and sections 6 and 7"),
+  ] {
+    expect cited_in(state, "7.1", targets, :en) == words
+  }
+}

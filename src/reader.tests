@@ -58,6 +58,10 @@ pub fn Reader.new(outline: Outline, language: Language) -> Reader {
       for (words, is_own) in [(nouns.one, false), (nouns.many, false), (nouns.own, true)] {
         reader.nouns.add(Noun { words: seen(words), level, is_own })
       }
+
+      if nouns.ranged is some(words) {
+        reader.nouns.add(Noun { words: seen(words), level, is_own: false })
+      }
     }
   }
 

@@ -1,4 +1,5 @@
 import ./samples { federal }
+import ./style { Phrase }
 
 fn flaw_after(change: fn(edit Scheme)) -> Flaw? {
   var scheme = federal()
@@ -40,7 +41,7 @@ test "no mark or phrase can break a line, hide, or pass for part of a number" {
     ("\u{ff11}", :digit_in_words),
   )
 
-  (language, place) = (each(Language.all), each(0..8))
+  (language, place) = (each(Language.all), each(0..9))
   expect flaw == flaw_after(scheme => {
     edit style = scheme.styles.get(language)[1]
     match place {
@@ -51,6 +52,7 @@ test "no mark or phrase can break a line, hide, or pass for part of a number" {
       4 => style.range = text
       5 => style.nouns["clause"].one = text
       6 => style.nouns["clause"].many = text
+      7 => style.nouns["clause"].ranged = text
       else => style.nouns["clause"].own = text
     }
   })
@@ -68,6 +70,22 @@ test "a separator has to be seen between two numbers" {
 test "a noun can touch its number, unless a label begins with a letter" {
   expect flaw_after(scheme => scheme.styles.en[0].nouns["section"].one = "s") is none
   expect flaw_after(scheme => scheme.styles.fr[0].nouns["paragraph"].one = "al") == :runs_together
+}
+
+fn flaw_with_ranged(language: Language, phrase: Phrase) -> Flaw? {
+  flaw_after(scheme => scheme.styles.get(language)[0].nouns["paragraph"].ranged = phrase)
+}
+
+test flaw_with_ranged {
+  :en, "all of paragraphs " => none
+  :en, "paragraphs "        => none
+  :en, "sections "          => :ambiguous_style
+  :en, "1 of paragraphs "   => :digit_in_words
+  :en, " "                  => :blank_phrase
+  :fr, "alinéas"            => :runs_together
+
+  // "Subparagraphs (i) to (v)" could then be paragraphs.
+  :en, "Subparagraphs "     => :two_readings
 }
 
 test "a scheme in use can reword or gain a style, but can't lose one" {

@@ -9,7 +9,18 @@ pub data Nouns {
   one: Phrase,   // "section "
   many: Phrase,  // "sections "
   own: Phrase,   // "this section", for the provision that the citation is in
+  // "any of sections ", in place of `many` when the numbers after it include a range
+  ranged: Phrase? = none,
 }
+
+// Those that a number follows, which is all but `own`.
+pub fn Nouns.before_numbers(self) -> List<Phrase> {
+  var phrases: List<Phrase> = [@one, @many]
+  if @ranged is some(phrase) { phrases.push(phrase) }
+  phrases
+}
+
+fn Nouns.phrases(self) -> List<Phrase> { @before_numbers() + [@own] }
 
 pub data Style {
   name: Name,
@@ -23,7 +34,7 @@ pub data Style {
 pub fn Style.is_ambiguous(self) -> Bool {
   var seen = Set<Text>()
   for _, nouns in @nouns {
-    phrases = [nouns.one.trim(), nouns.many.trim(), nouns.own.trim()]
+    phrases = nouns.phrases().map(phrase => Text(phrase.trim()))
     if phrases.any(phrase => seen.has(phrase)) { return true }
     for phrase in phrases { seen.add(phrase) }
   }
@@ -33,7 +44,7 @@ pub fn Style.is_ambiguous(self) -> Bool {
 
 pub fn Style.phrases(self) -> List<Text> {
   var phrases: List<Text> = [@separator, @last_separator, @range]
-  for _, nouns in @nouns { phrases.extend([nouns.one, nouns.many, nouns.own]) }
+  for _, nouns in @nouns { phrases.extend(nouns.phrases()) }
   phrases
 }
 
@@ -42,7 +53,7 @@ pub fn Style.phrases(self) -> List<Text> {
 pub fn Style.runs_together(self, has_bare_letters: Bool) -> Bool {
   [@separator, @last_separator, @range].any(word => word[0].is_letter() or ends_with_letter(word))
     or (has_bare_letters
-      and @nouns.any((_, nouns) => ends_with_letter(nouns.one) or ends_with_letter(nouns.many)))
+      and @nouns.any((_, nouns) => nouns.before_numbers().any(noun => ends_with_letter(noun))))
 }
 
 fn ends_with_letter(phrase: Phrase) -> Bool { phrase[phrase.size - 1].is_letter() }

@@ -101,7 +101,12 @@ pub spec fn words_group(text: [u8], reader: Reader, spans: [Span], previous: [In
   is_single = spans.size == 1 and first.first == first.last
   if is_single and begins_with(reader.here, first_of(first)) { return text == nouns.own.bytes }
 
-  noun = if is_single { nouns.one } else { nouns.many }
+  has_range = any span in spans { span.first < span.last }
+  noun = match nouns.ranged {
+    some(ranged) if has_range => ranged
+    else => if is_single { nouns.one } else { nouns.many }
+  }
+
   any items: List<Text> {
     items.size == spans.size
       and text == noun.bytes + listed(reader.style, items, items.size)
