@@ -21,7 +21,7 @@
   would cure that, but would also give "Despite section 3, subsection 7(2) applies".
 - **Should a flag compare more than the set of targets?** "Sections 1 or 2" beside "les articles 1
   et 2" isn't flagged, and nor are two targets that change places. The federal scheme has no French
-  style with "ou". A range has no "or" in any style: "(a), (b) or (c)" becomes "(a) to (c)".
+  style with "ou".
 - **Should a drafter's words be checked for what looks like a citation?** They're printed as they
   are. A citation of section 2 and then ".1" reads "section 2.1", and words can say "[Repealed]".
   Nor are a scheme's signs checked for look-alikes, such as "․" (U+2024) for a full stop.
@@ -45,6 +45,8 @@
 6. Only the office's people see or change a bill, and only its administrator changes a scheme.
 7. No provision in force is inside a repealed one.
 8. Each provision is listed just once, by its own parent, at a level that fits there.
+9. In the federal scheme, a citation of two or more provisions as alternatives never reads the same
+   as a citation of them all together.
 
 ## Other rules
 
@@ -78,7 +80,9 @@ Citations
 Schemes
 - Once a bill uses a scheme, its levels can't change, a style can't be removed, and each language's
   default style has to stay first. A style can be added or reworded, and every bill follows, frozen
-  or not.
+  or not. That includes adding `ranged`, or taking it away.
+- An office's copy of the federal scheme only changes when its administrator loads it again. In a
+  copy without `ranged`, a range reads the same in `or` as in `and`.
 - A scheme is refused if a citation could be misread: an optional level with the marks of one above
   it, a mark with an ASCII letter, digit or full stop, one noun for two levels, or a range worded as
   a list. The first level can't be optional.

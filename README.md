@@ -68,7 +68,8 @@ administrator. An error is `{"error": code, "message": …}`. A write that's sen
   level (`one`, `many`, and `own` as in "this section"), and the words for lists and ranges. These
   are printed as they are, with their spaces. A level's nouns may also have `ranged`, which takes
   the place of `many` when the numbers after it include a range.
-- The federal scheme's French styles are `le`, `au` and `du`, which give "le paragraphe", "au
+- The federal scheme's English styles are `and` and `or`, which give "sections 1 to 3" and "any of
+  sections 1 to 3". Its French styles are `le`, `au` and `du`, which give "le paragraphe", "au
   paragraphe" and "du paragraphe".
 - A scheme is refused with 400 if a citation under it could be misread. Once a bill uses it, a
   change to its levels or its default styles, or the removal of a style, is refused with 409.

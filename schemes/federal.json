@@ -23,12 +23,18 @@
         "subclause": {"one": "subclause ", "many": "subclauses ", "own": "this subclause"}
       }},
       {"name": "or", "separator": ", ", "last_separator": " or ", "range": " to ", "nouns": {
-        "section": {"one": "section ", "many": "sections ", "own": "this section"},
-        "subsection": {"one": "subsection ", "many": "subsections ", "own": "this subsection"},
-        "paragraph": {"one": "paragraph ", "many": "paragraphs ", "own": "this paragraph"},
-        "subparagraph": {"one": "subparagraph ", "many": "subparagraphs ", "own": "this subparagraph"},
-        "clause": {"one": "clause ", "many": "clauses ", "own": "this clause"},
-        "subclause": {"one": "subclause ", "many": "subclauses ", "own": "this subclause"}
+        "section": {"one": "section ", "many": "section ", "own": "this section",
+          "ranged": "any of sections "},
+        "subsection": {"one": "subsection ", "many": "subsection ", "own": "this subsection",
+          "ranged": "any of subsections "},
+        "paragraph": {"one": "paragraph ", "many": "paragraph ", "own": "this paragraph",
+          "ranged": "any of paragraphs "},
+        "subparagraph": {"one": "subparagraph ", "many": "subparagraph ", "own": "this subparagraph",
+          "ranged": "any of subparagraphs "},
+        "clause": {"one": "clause ", "many": "clause ", "own": "this clause",
+          "ranged": "any of clauses "},
+        "subclause": {"one": "subclause ", "many": "subclause ", "own": "this subclause",
+          "ranged": "any of subclauses "}
       }}
     ],
     "fr": [

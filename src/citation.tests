@@ -84,7 +84,7 @@ test "a range doesn't swallow a provision that's inserted into it, or repealed" 
   expect cited_in(state, "1", "2 3 new", :en) == "sections 2 to 3.1"
 
   drafting.remove(edit state, "bill", "new")
-  expect cited_in(state, "1", "2 3 4 5 6", :en, "or") == "sections 2, 3 or 4 to 6"
+  expect cited_in(state, "1", "2 3 4 5 6", :en, "or") == "any of sections 2, 3 or 4 to 6"
 }
 
 test "a citation can begin a sentence" {
@@ -95,7 +95,24 @@ test "a citation can begin a sentence" {
 
 test "a range keeps a drafter's \"or\"" {
   expect cited_in(sample(), "7.1", "1 2 3", :en, "and") == "sections 1 to 3"
-  expect cited_in(sample(), "7.1", "1 2 3", :en, "or") == "any of sections 1 to 3"
+  for (targets, words) in [
+    ("1 2 3", "any of sections 1 to 3"),
+    ("1 2", "section 1 or 2"),
+    ("5.1.a 5.1.b 5.1.c 5.1.e", "any of paragraphs 5(1)(a) to (c) or (e)"),
+    ("1 2 3 5.1.a 5.1.b", "any of sections 1 to 3 or paragraph 5(1)(a) or (b)"),
+  ] {
+    expect cited_in(sample(), "7.1", targets, :en, "or") == words
+  }
+
+  citation = Citation { targets: ["1", "2", "3"], style: "or", is_capitalized: true }
+  expect render(Outline(sample(), "bill"), [6, 0], citation, :en) == "Any of sections 1 to 3"
+}
+
+test "alternatives lose their \"any of\" when an insertion breaks the range" {
+  var state = sample()
+  drafting.freeze(edit state, "bill")
+  add(edit state, "new", :after("1"))
+  expect cited_in(state, "7.1", "1 2 3", :en, "or") == "section 1, 2 or 3"
 }
 
 test "`ranged` takes the place of `many` just where a range follows it" {

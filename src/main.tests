@@ -278,6 +278,45 @@ test "both texts follow a move, a freeze, a restart and a new wording" with scen
   })
 }
 
+// The federal scheme as offices loaded it before there was `ranged`.
+const old_federal: Str = embed "old_federal.json"
+
+test "an office keeps the old federal wording until it loads the new" with scenarios {
+  with_server(() => {
+    (ann, bill) = start_bill(old_federal)
+    ids = [append(ann, bill), append(ann, bill), append(ann, bill), append(ann, bill)]
+    _ = write(ann, bill, ids[3], "en", [cite(copy ids[..3], "or")])
+    (admin, citing) = (log_in("admin"), "{bill}/provisions/{ids[3]}")
+    expect ann.get(citing).text_at("rendered.en") == "sections 1 to 3"
+
+    expect admin.put("/schemes/federal", federal_json).status() == 200
+    expect ann.get(citing).text_at("rendered.en") == "any of sections 1 to 3"
+
+    // A scheme in use can have `ranged` reworded, or taken away.
+    for (ranged, words) in [
+      (`, "ranged": "one of sections "`, "one of sections 1 to 3"),
+      ("", "section 1 to 3"),
+    ] {
+      changed = json.encode(federal()).replace(`,"ranged":"any of sections "`, ranged)
+      expect admin.put("/schemes/federal", changed).status() == 200
+      expect ann.get(citing).text_at("rendered.en") == words
+    }
+  })
+}
+
+test "a scheme with a misleading `ranged` isn't saved" with scenarios {
+  with_server(() => {
+    (ann, _) = start_bill()
+    (admin, saved) = (log_in("admin"), ann.get("/schemes/federal").body)
+    for phrase in ["1 of paragraphs ", "sections "] {
+      var scheme = federal()
+      scheme.styles.en[0].nouns["paragraph"].ranged = phrase
+      expect admin.put("/schemes/federal", json.encode(scheme)).status() == 400
+      expect ann.get("/schemes/federal").body == saved
+    }
+  })
+}
+
 test "adding a style doesn't change what a frozen bill already says" with scenarios {
   with_server(() => {
     (ann, bill) = start_bill()

@@ -77,15 +77,16 @@ fn flaw_with_ranged(language: Language, phrase: Phrase) -> Flaw? {
 }
 
 test flaw_with_ranged {
-  :en, "all of paragraphs " => none
-  :en, "paragraphs "        => none
-  :en, "sections "          => :ambiguous_style
-  :en, "1 of paragraphs "   => :digit_in_words
-  :en, " "                  => :blank_phrase
-  :fr, "alinéas"            => :runs_together
+  :en, "all of paragraphs "    => none
+  :en, "paragraphs "           => none
+  :en, "sections "             => :ambiguous_style
+  :en, "1 of paragraphs "      => :digit_in_words
+  :en, " "                     => :blank_phrase
+  :fr, "alinéas"               => :runs_together
 
-  // "Subparagraphs (i) to (v)" could then be paragraphs.
-  :en, "Subparagraphs "     => :two_readings
+  // Each of these could then be followed by paragraphs (i) to (v), or by subparagraphs.
+  :en, "Subparagraphs "        => :two_readings
+  :en, "any of subparagraphs " => :two_readings
 }
 
 test "a scheme in use can reword or gain a style, but can't lose one" {
