@@ -20,8 +20,7 @@
   5(1)a) ou le paragraphe (2)", which could be taken for 5(2). Carrying on from the earlier citation
   would cure that, but would also give "Despite section 3, subsection 7(2) applies".
 - **Should a flag compare more than the set of targets?** "Sections 1 or 2" beside "les articles 1
-  et 2" isn't flagged, and nor are two targets that change places. The federal scheme has no French
-  style with "ou".
+  et 2" isn't flagged, and nor are two targets that change places.
 - **Should a drafter's words be checked for what looks like a citation?** They're printed as they
   are. A citation of section 2 and then ".1" reads "section 2.1", and words can say "[Repealed]".
   Nor are a scheme's signs checked for look-alikes, such as "․" (U+2024) for a full stop.

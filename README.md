@@ -70,7 +70,8 @@ administrator. An error is `{"error": code, "message": …}`. A write that's sen
   the place of `many` when the numbers after it include a range.
 - The federal scheme's English styles are `and` and `or`, which give "sections 1 to 3" and "any of
   sections 1 to 3". Its French styles are `le`, `au` and `du`, which give "le paragraphe", "au
-  paragraphe" and "du paragraphe".
+  paragraphe" and "du paragraphe". For alternatives there are `le-ou`, `au-ou` and `du-ou`, as in
+  "à l’un des articles 1 à 3".
 - A scheme is refused with 400 if a citation under it could be misread. Once a bill uses it, a
   change to its levels or its default styles, or the removal of a style, is refused with 409.
 

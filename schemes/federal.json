@@ -61,6 +61,48 @@
         "subparagraph": {"one": "du sous-alinéa ", "many": "des sous-alinéas ", "own": "du présent sous-alinéa"},
         "clause": {"one": "de la division ", "many": "des divisions ", "own": "de la présente division"},
         "subclause": {"one": "de la subdivision ", "many": "des subdivisions ", "own": "de la présente subdivision"}
+      }},
+      {"name": "le-ou", "separator": ", ", "last_separator": " ou ", "range": " à ", "nouns": {
+        "section": {"one": "l’article ", "many": "les articles ", "own": "le présent article",
+          "ranged": "l’un des articles "},
+        "subsection": {"one": "le paragraphe ", "many": "les paragraphes ", "own": "le présent paragraphe",
+          "ranged": "l’un des paragraphes "},
+        "paragraph": {"one": "l’alinéa ", "many": "les alinéas ", "own": "le présent alinéa",
+          "ranged": "l’un des alinéas "},
+        "subparagraph": {"one": "le sous-alinéa ", "many": "les sous-alinéas ", "own": "le présent sous-alinéa",
+          "ranged": "l’un des sous-alinéas "},
+        "clause": {"one": "la division ", "many": "les divisions ", "own": "la présente division",
+          "ranged": "l’une des divisions "},
+        "subclause": {"one": "la subdivision ", "many": "les subdivisions ", "own": "la présente subdivision",
+          "ranged": "l’une des subdivisions "}
+      }},
+      {"name": "au-ou", "separator": ", ", "last_separator": " ou ", "range": " à ", "nouns": {
+        "section": {"one": "à l’article ", "many": "aux articles ", "own": "au présent article",
+          "ranged": "à l’un des articles "},
+        "subsection": {"one": "au paragraphe ", "many": "aux paragraphes ", "own": "au présent paragraphe",
+          "ranged": "à l’un des paragraphes "},
+        "paragraph": {"one": "à l’alinéa ", "many": "aux alinéas ", "own": "au présent alinéa",
+          "ranged": "à l’un des alinéas "},
+        "subparagraph": {"one": "au sous-alinéa ", "many": "aux sous-alinéas ", "own": "au présent sous-alinéa",
+          "ranged": "à l’un des sous-alinéas "},
+        "clause": {"one": "à la division ", "many": "aux divisions ", "own": "à la présente division",
+          "ranged": "à l’une des divisions "},
+        "subclause": {"one": "à la subdivision ", "many": "aux subdivisions ", "own": "à la présente subdivision",
+          "ranged": "à l’une des subdivisions "}
+      }},
+      {"name": "du-ou", "separator": ", ", "last_separator": " ou ", "range": " à ", "nouns": {
+        "section": {"one": "de l’article ", "many": "des articles ", "own": "du présent article",
+          "ranged": "de l’un des articles "},
+        "subsection": {"one": "du paragraphe ", "many": "des paragraphes ", "own": "du présent paragraphe",
+          "ranged": "de l’un des paragraphes "},
+        "paragraph": {"one": "de l’alinéa ", "many": "des alinéas ", "own": "du présent alinéa",
+          "ranged": "de l’un des alinéas "},
+        "subparagraph": {"one": "du sous-alinéa ", "many": "des sous-alinéas ", "own": "du présent sous-alinéa",
+          "ranged": "de l’un des sous-alinéas "},
+        "clause": {"one": "de la division ", "many": "des divisions ", "own": "de la présente division",
+          "ranged": "de l’une des divisions "},
+        "subclause": {"one": "de la subdivision ", "many": "des subdivisions ", "own": "de la présente subdivision",
+          "ranged": "de l’une des subdivisions "}
       }}
     ]
   }

@@ -3,7 +3,7 @@ import ./citation
 import ./language { Language }
 import ./outline { Outline }
 import ./passage { Citation }
-import ./samples { add, empty_bill }
+import ./samples { add, empty_bill, federal }
 
 type Depth = Int where 0 <= it < 6
 type Position = Int where 0 <= it < 5
@@ -58,4 +58,24 @@ test "two or more provisions as alternatives never read the same as all of them 
       }
     }
   }
+}
+
+test "each French style has a twin for alternatives, which differs in nothing else" {
+  (name, preposition) = each(("le", ""), ("au", "à "), ("du", "de "))
+  scheme = federal()
+  var twin = copy (scheme.style(:fr, name) else panic("no such style"))
+  twin.name = "{name}-ou"
+  twin.last_separator = " ou "
+  for (level, words) in [
+    ("section", "l’un des articles "),
+    ("subsection", "l’un des paragraphes "),
+    ("paragraph", "l’un des alinéas "),
+    ("subparagraph", "l’un des sous-alinéas "),
+    ("clause", "l’une des divisions "),
+    ("subclause", "l’une des subdivisions "),
+  ] {
+    twin.nouns[level].ranged = preposition + words
+  }
+
+  expect scheme.styles.fr.has(twin)
 }

@@ -69,11 +69,18 @@ test english {
 }
 
 test french {
-  "le", "1", "5.1.a"               => "l’alinéa 5(1)a)"
-  "le", "1", "6.a"                 => "l’alinéa 6a)"
-  "au", "5.2", "5.1.a 5.1.b 5.1.c" => "aux alinéas (1)a) à c)"
-  "au", "1", "3 5.1"               => "à l’article 3 et au paragraphe 5(1)"
-  "du", "5.1.a", "5.1"             => "du présent paragraphe"
+  "le", "1", "5.1.a"                        => "l’alinéa 5(1)a)"
+  "le", "1", "6.a"                          => "l’alinéa 6a)"
+  "au", "5.2", "5.1.a 5.1.b 5.1.c"          => "aux alinéas (1)a) à c)"
+  "au", "1", "3 5.1"                        => "à l’article 3 et au paragraphe 5(1)"
+  "du", "5.1.a", "5.1"                      => "du présent paragraphe"
+  "au", "7.1", "1 2 3"                      => "aux articles 1 à 3"
+
+  // Alternatives
+  "au-ou", "7.1", "1 2 3"                   => "à l’un des articles 1 à 3"
+  "du-ou", "7.1", "1 2"                     => "des articles 1 ou 2"
+  "du-ou", "7.1", "5.1.a 5.1.b 5.1.c 5.1.e" => "de l’un des alinéas 5(1)a) à c) ou e)"
+  "le-ou", "7.1", "5.1.a 7.2"               => "l’alinéa 5(1)a) ou le paragraphe 7(2)"
 }
 
 test "a range doesn't swallow a provision that's inserted into it, or repealed" {
