@@ -4,7 +4,7 @@ import tasks
 import server/access_test { Customer }
 import server/request_search
 import server/scenarios { Reply, TestClient, anonymous, as_user, kill, start }
-import ./passage { Passage }
+import ./passage { Passage, Piece }
 import ./samples { cite, federal, federal_json }
 import ./style { Style }
 
@@ -371,6 +371,35 @@ test "the English and the French drafter can write one provision at once" with s
 
     expect ann.get("{bill}/provisions/{id}").json_at("text")
       == `{"en":[{"words":"en"}],"fr":[{"words":"fr"}]}`
+  })
+}
+
+fn text_in(shown: Reply, language: Str) -> Passage {
+  json.decode<Passage>(shown.json_at("text.{language}"))
+}
+
+// Adds words to the text that a drafter was shown, and saves that with the revision that they read.
+fn correct(client: TestClient, bill: Str, shown: Reply, language: Str, words: Text) -> Reply {
+  var body = json.object().put("text", text_in(shown, language) + [Piece.words(words)])
+  if shown.contains("revision") {
+    body = body.put("revision", shown.int_at("revision.{language}"))
+  }
+
+  client.put("{bill}/provisions/{shown.text_at("id")}/text/{language}", body.finish())
+}
+
+test "a correction doesn't erase one that its writer hadn't seen" with scenarios {
+  with_server(() => {
+    (ann, bill) = start_bill()
+    (admin, section) = (log_in("admin"), "{bill}/provisions/{append(ann, bill)}")
+    (read_by_ann, read_by_admin) = (ann.get(section), admin.get(section))
+    expect correct(ann, bill, read_by_ann, "fr", "Abeilles").status() == 204
+    second = correct(admin, bill, read_by_admin, "fr", " et guêpes")
+    expect ann.get(section).text_at("rendered.fr") == "Abeilles"
+    expect second.status() == 409 and second.text_at("error") == "stale"
+
+    expect correct(admin, bill, admin.get(section), "fr", " et guêpes").status() == 204
+    expect ann.get(section).text_at("rendered.fr") == "Abeilles et guêpes"
   })
 }
 
