@@ -4,6 +4,7 @@ import tasks
 import server/access_test { Customer }
 import server/request_search
 import server/scenarios { Reply, TestClient, anonymous, as_user, kill, start }
+import ./language { Language }
 import ./passage { Passage, Piece }
 import ./samples { cite, federal, federal_json }
 import ./style { Style }
@@ -400,6 +401,56 @@ test "a correction doesn't erase one that its writer hadn't seen" with scenarios
 
     expect correct(admin, bill, admin.get(section), "fr", " et guêpes").status() == 204
     expect ann.get(section).text_at("rendered.fr") == "Abeilles et guêpes"
+  })
+}
+
+// `copy_of` picks one of the copies of the provision that have been read so far, however old.
+type Action = look | correct(Language, copy_of: u8) | move | restart
+type Actions = List<Action> where it.size <= 12
+
+test "a correction is saved just if its writer has seen all the others" (actions: Actions)
+    with scenarios {
+  set_time_limit(120s)
+  with_server(() => {
+    (ann, bill) = start_bill(sections_only)
+    (section, _) = ("{bill}/provisions/{append(ann, bill)}", append(ann, bill))
+    var copies: List<Reply> = [ann.get(section)], saved = passage.blank
+    for at, action in actions {
+      match action {
+        :look => copies.push(ann.get(section))
+        :correct(language, copy_of) => {
+          shown = copies[Int(copy_of) % copies.size]
+          is_current = text_in(shown, language.name) == saved.get(language)
+          if correct(ann, bill, shown, language.name, "{at}").status() == 204 {
+            saved.get(language).push(:words("{at}"))
+          } else {
+            expect not is_current
+          }
+        }
+        :move => expect ann.post("{section}/move", "\{}").status() == 204
+        :restart => {
+          kill()
+          start([])
+        }
+      }
+
+      expect ann.get(section).json_at("text") == json.encode(saved)
+    }
+  })
+}
+
+test "whatever fails, of several corrections to one copy that are sent at once, only one is saved"
+    with scenarios {
+  with_server(() => {
+    (ann, bill) = start_bill(sections_only)
+    section = "{bill}/provisions/{append(ann, bill)}"
+    shown = ann.get(section)
+    replies = simulate(() => tasks.map_index(3, at => correct(ann, bill, shown, "fr", "{at}")))
+    kept = ann.get(section).text_at("rendered.fr")
+    for at, reply in replies {
+      if reply.end is :status(204) { expect kept == "{at}" }
+      if reply.end is :status(409) { expect kept != "{at}" and kept != "" }
+    }
   })
 }
 
