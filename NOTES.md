@@ -92,6 +92,10 @@ Schemes
   word for a list or a range can't begin or end with an ASCII letter, so it's " to " and not "to". A
   noun can end with one, as in "s5", unless some level's label begins with a letter.
 
+Revisions
+- Saving the same words again raises the revision too. A move or a repeal doesn't change it. A text
+  that was saved before there were revisions is at 0.
+
 People
 - Every drafter may edit every bill, and so may the administrator. If two write the same language of
   one provision, the later text replaces the earlier.

@@ -69,6 +69,7 @@ pub fn set_text(edit state: State, bill_id: Str, id: Str, language: Language, wr
   var text = provision.text
   text.get(language) = written
   replace_text(edit state, bill_id, id, text)
+  _ = state.provisions.update((bill_id, id), saved => saved.revision.get(language) += 1)
 }
 
 // Every change of text goes through here, so that the bill's total stays right.

@@ -2,7 +2,7 @@
 // Every citation is read back from its wording, as a person would read it.
 import server/saved_state
 import ./drafting { Placement, Spot }
-import ./language { Language }
+import ./language { Both, Language }
 import ./number { Number }
 import ./outline { Outline }
 import ./passage { Citation, Passage }
@@ -20,6 +20,7 @@ data Row {
   is_repealed: Bool = false,
   en: Set<Text> = Set(),
   fr: Set<Text> = Set(),
+  revision: Both<Int> = Both { en: 0, fr: 0 },
 }
 
 fn Row.id(self) -> Text { @lineage[@lineage.size - 1] }
@@ -70,7 +71,7 @@ fn Model.apply(edit self, change: Edit) -> List<Text> {
       inside = Set.of(@rows.filter(row => row.lineage.has(id)).map(row => row.id()))
       for edit row in @rows {
         if inside.has(row.id()) {
-          row = Row { lineage: row.lineage, level: row.level, is_repealed: true }
+          row = Row { ..row, is_repealed: true, en: Set(), fr: Set() }
         } else if row.en.has_any(inside) or row.fr.has_any(inside) {
           reasons.push("cited")
         }
@@ -84,6 +85,7 @@ fn Model.apply(edit self, change: Edit) -> List<Text> {
       if (targets + [id]).any(named => @row(named).is_repealed) { reasons.push("repealed") }
       at = @find(id)
       @rows[at].cited(language) = Set.of(targets)
+      @rows[at].revision.get(language) += 1
     }
   }
 
@@ -217,6 +219,7 @@ fn check(state: State, edit model: Model) {
     view = shown[at]
     expect view.parent == row.parents().last() and view.is_repealed == row.is_repealed
     expect view.level == model.scheme.levels[row.level].name
+    expect view.revision == row.revision
     expect (view.mismatch is not none) == (row.en != row.fr)
     citing = model.rows.filter(other => other.en.has(row.id()) or other.fr.has(row.id()))
     expect view.cited_by.sorted() == citing.map(other => other.id()).sorted()

@@ -2,7 +2,7 @@
 import error
 import server/saved_state { Tx }
 import server/store
-import ./language { Both }
+import ./language { Both, Language }
 import ./name { Name }
 import ./passage { Passage, Words }
 import ./scheme { Scheme }
@@ -26,7 +26,19 @@ pub BillIndexes is store.Indexes<Text, Bill> {
 pub const top = ""
 
 // Its id is its permanent identity. Its level and its number are in its parent's Siblings.
-pub data Provision { parent: Text, text: Both<Passage> = passage.blank, is_repealed: Bool = false }
+pub data Provision {
+  parent: Text,
+  text: Both<Passage> = passage.blank,
+  revision: Both<Int> = Both { en: 0, fr: 0 },  // how many texts have been saved in each language
+  is_repealed: Bool = false,
+}
+
+// Whether someone who read `earlier` can tell from the revision that its text has been replaced.
+fn Provision.follows(self, earlier: Provision, language: Language) -> Bool {
+  (was, now) = (earlier.revision.get(language), @revision.get(language))
+  if @is_repealed { return now == was }
+  now == was + 1 or (now == was and @text.get(language) == earlier.text.get(language))
+}
 
 pub data ProvisionIndexes { cites: store.Index<(Text, Text)> }  // by bill and target
 
@@ -201,6 +213,15 @@ pub State is saved_state.Stored {
     })
 
     tx.guard_rule("a cited provision is in the bill, and isn't repealed", targets_exist)
+
+    // A repeal erases the text and keeps the revision, but no text can be saved after that.
+    revisions_rise = provisions.all_changes(before.provisions, (_, was, now) => {
+      (earlier, later) = (was else return true, now else return true)
+      later.follows(earlier, :en) and later.follows(earlier, :fr)
+    })
+
+    kept_revisions_rise = tx.keeps_rule("a new text has the next revision", revisions_rise)
+    proved require kept_revisions_rise
 
     tx.guard_rule(
       "each provision is listed once, by its parent, at a level that fits",

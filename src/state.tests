@@ -157,3 +157,18 @@ test "a cited provision is in the bill, and isn't repealed" {
   rule = "a cited provision is in the bill, and isn't repealed"
   expect broken == if choice == 0 { none } else { some(rule) }
 }
+
+test "a new text has the next revision" {
+  var before = with_sections(false)
+  for language in Language.all { drafting.set_text(edit before, "bill", "a", language, []) }
+  (language, is_reworded, step) = (each(Language.all), each(false, true), each(-1..=2))
+  broken = broken_rule(before, 0, state => {
+    _ = state.provisions.update(("bill", "a"), provision => {
+      if is_reworded { provision.text.get(language) = [:words("Bees")] }
+      provision.revision.get(language) += step
+    })
+  })
+
+  is_right = step == 1 or (step == 0 and not is_reworded)
+  expect broken == if is_right { none } else { some("a new text has the next revision") }
+}

@@ -15,6 +15,7 @@ pub data View {
   number: Both<Text>,
   is_repealed: Bool,
   text: Both<Passage>,
+  revision: Both<Int>,
   rendered: Both<Text>,
   mismatch: Mismatch?,
   cited_by: List<Text>,
@@ -76,6 +77,7 @@ fn view(state: State, bill_id: Str, outline: Outline, address: [Int]) -> View {
     number: outline.numbers(address),
     is_repealed: provision.is_repealed,
     text: provision.text,
+    revision: provision.revision,
     rendered: Both {
       en: rendering.provision_text(outline, address, provision, :en),
       fr: rendering.provision_text(outline, address, provision, :fr),
@@ -85,13 +87,14 @@ fn view(state: State, bill_id: Str, outline: Outline, address: [Int]) -> View {
   }
 }
 
-// It has the saved text, a mismatch just if that cites different targets in the two languages, and
-// the number and the wording that go with the provision's place.
+// It has the saved text and its revision, a mismatch just if that cites different targets in the
+// two languages, and the number and the wording that go with the provision's place.
 spec fn is_true_view(state: State, bill_id: Text, outline: Outline, shown: View) -> Bool {
   opaque
 
   provision = state.provisions.row((bill_id, shown.id)) else return false
   shown.text == provision.text
+    and shown.revision == provision.revision
     and passage.is_mismatch_of(provision.text, shown.mismatch)
     and any address, node in outline.nodes {
       node.id == shown.id
