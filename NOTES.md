@@ -24,8 +24,9 @@
 - **Should a drafter's words be checked for what looks like a citation?** They're printed as they
   are. A citation of section 2 and then ".1" reads "section 2.1", and words can say "[Repealed]".
   Nor are a scheme's signs checked for look-alikes, such as "․" (U+2024) for a full stop.
-- **Should a drafter be warned before replacing text that they haven't seen?** The later text wins,
-  and the earlier is lost, as is the text of a provision that's removed or repealed.
+- **Should a removal, a title or a scheme take a revision too?** Only a text does. Removing or
+  repealing a provision erases a correction that its remover hadn't seen, and a later title or
+  scheme replaces an earlier one without warning.
 - **Should a number have fewer than 100 decimal places?** A bill within the quotas can be too large
   to show. With 10 MB of citations, whose numbers have 99 places at each of six levels, its text and
   its list of provisions get 507 until some are removed. With 50 places they're shown. The cure is
@@ -46,6 +47,8 @@
 8. Each provision is listed just once, by its own parent, at a level that fits there.
 9. In the federal scheme, a citation of two or more provisions as alternatives never reads the same
    as a citation of them all together.
+10. A text that's sent with a revision never replaces one that its writer hadn't seen, even when two
+    are sent at once.
 
 ## Other rules
 
@@ -95,10 +98,11 @@ Schemes
 Revisions
 - Saving the same words again raises the revision too. A move or a repeal doesn't change it. A text
   that was saved before there were revisions is at 0.
+- A text only gets `stale` if there's no other reason to refuse it, such as `bill_full`.
+- `"revision": null` gets 400. To save a text whatever is there, leave the field out.
 
 People
-- Every drafter may edit every bill, and so may the administrator. If two write the same language of
-  one provision, the later text replaces the earlier.
+- Every drafter may edit every bill, and so may the administrator.
 - A drafter who forgets their password is removed and added again. Bills don't belong to a drafter,
   so nothing is lost.
 

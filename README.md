@@ -56,7 +56,7 @@ administrator. An error is `{"error": code, "message": …}`. A write that's sen
 | `GET /bills/:bill/flags` | | Lists the provisions whose languages cite different targets |
 | `POST /bills/:bill/provisions` | A placement | Inserts a provision, and returns its `id` and `label` |
 | `GET /bills/:bill/provisions`, and `…/:id` | | Shows `number`, `text`, `revision`, `rendered`, `mismatch`, `cited_by` and more |
-| `PUT /bills/:bill/provisions/:id/text/:language` | `text` | Replaces one language's text |
+| `PUT /bills/:bill/provisions/:id/text/:language` | `text`, and maybe `revision` | Replaces one language's text |
 | `POST /bills/:bill/provisions/:id/move` | A placement | Moves it, with all that's inside it |
 | `DELETE /bills/:bill/provisions/:id` | | Removes it and all that's inside it, or repeals them in a frozen bill |
 
@@ -81,7 +81,9 @@ administrator. An error is `{"error": code, "message": …}`. A write that's sen
 **A text** is a list of `{"words": "…"}` and `{"cite": {"targets": [id, …]}}`. A citation may name a
 `style`, and have `"is_capitalized": true` to begin a sentence.
 
-**A revision** is `{"en": 0, "fr": 0}` at first, and counts the texts saved in each language.
+**A revision** is `{"en": 0, "fr": 0}` at first, and counts the texts saved in each language. Send a
+text with the number that you read, as in `"revision": 0`. If someone has saved that language since,
+you get 409 `stale` and nothing changes. Without a `revision`, the text replaces whatever is there.
 
 NOTES.md has the finer rules, and the quotas.
 

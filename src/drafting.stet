@@ -47,9 +47,27 @@ pub fn insert(edit state: State, bill_id: Str, id: Str, placement: Placement) {
   state.provisions.insert((bill_id, id), Provision { parent })
 }
 
-// Replaces one language's text, and leaves the other's to its own drafter.
-pub fn set_text(edit state: State, bill_id: Str, id: Str, language: Language, written: Passage) {
+// Replaces one language's text, and leaves the other's to its own drafter. `seen` is the revision
+// that the writer read, if they gave it.
+pub fn set_text(
+  edit state: State,
+  bill_id: Str,
+  id: Str,
+  language: Language,
+  written: Passage,
+  seen: Int? = none,
+) {
   claim if succeeds { keeps_rules(old state, state) }
+
+  // The text that's replaced is the one that the writer read, and the new one has the next
+  // revision.
+  claim if succeeds {
+    (old state).provisions.row((bill_id, id)) is some(was)
+      and state.provisions.row((bill_id, id)) is some(now)
+      and (seen is none or seen == was.revision.get(language))
+      and now.text.get(language) == written
+      and now.revision.get(language) == was.revision.get(language) + 1
+  }
 
   provision = state.provision(bill_id, id)
   refuse_if_repealed(provision)
@@ -69,6 +87,12 @@ pub fn set_text(edit state: State, bill_id: Str, id: Str, language: Language, wr
   var text = provision.text
   text.get(language) = written
   replace_text(edit state, bill_id, id, text)
+
+  // Any other refusal comes first, even that of a full bill.
+  if seen is some(revision) and revision != provision.revision.get(language) {
+    fail error.conflict("That isn't the text's present revision, so read it again.", code: "stale")
+  }
+
   _ = state.provisions.update((bill_id, id), saved => saved.revision.get(language) += 1)
 }
 

@@ -203,3 +203,24 @@ test "a full bill's text can shrink, but not grow" {
   expect set_text(edit state, "bill", "a", :en, [:words("Ants")]) succeeds
   expect set_text(edit state, "bill", "a", :en, []) succeeds
 }
+
+test "a stale text that has another fault is refused for that one" {
+  var state = three_sections()
+  freeze(edit state, "bill")
+  remove(edit state, "bill", "c")
+  _ = state.bills.update("bill", bill => bill.text_size = max_text_size)
+  faults: List<(Text, Passage, u16, Text)> = [
+    ("lost", [], 404, ""),
+    ("c", [], 409, "repealed"),
+    ("a", [:words("\u{202e}")], 400, ""),
+    ("a", [cite(["b"], "au")], 400, "unknown_style"),
+    ("a", [cite(["lost"])], 409, "unknown_provision"),
+    ("a", [:words("Bees")], 409, "bill_full"),
+    ("a", [], 409, "stale"),
+  ]
+
+  (id, text, status, code) = each(faults)
+  expect set_text(edit state, "bill", id, :en, text, 5) fails error.Error(refusal)
+    and refusal.status == status
+    and refusal.code == code
+}

@@ -381,11 +381,9 @@ fn text_in(shown: Reply, language: Str) -> Passage {
 
 // Adds words to the text that a drafter was shown, and saves that with the revision that they read.
 fn correct(client: TestClient, bill: Str, shown: Reply, language: Str, words: Text) -> Reply {
-  var body = json.object().put("text", text_in(shown, language) + [Piece.words(words)])
-  if shown.contains("revision") {
-    body = body.put("revision", shown.int_at("revision.{language}"))
-  }
-
+  body = json.object()
+    .put("text", text_in(shown, language) + [Piece.words(words)])
+    .put("revision", shown.int_at("revision.{language}"))
   client.put("{bill}/provisions/{shown.text_at("id")}/text/{language}", body.finish())
 }
 
@@ -401,6 +399,62 @@ test "a correction doesn't erase one that its writer hadn't seen" with scenarios
 
     expect correct(admin, bill, admin.get(section), "fr", " et guêpes").status() == 204
     expect ann.get(section).text_at("rendered.fr") == "Abeilles et guêpes"
+  })
+}
+
+// `revision` is JSON.
+fn text_with(words: Str, revision: Str) -> Text {
+  `{"text":[{"words":"WORDS"}],"revision":REVISION}`
+    .replace("WORDS", words)
+    .replace("REVISION", revision)
+}
+
+test "each language has its own revision, which only a saved text changes" with scenarios {
+  with_server(() => {
+    (ann, bill) = start_bill()
+    (first, second) = (append(ann, bill), append(ann, bill))
+    section = "{bill}/provisions/{second}"
+    expect ann.get(section).json_at("revision") == `{"en":0,"fr":0}`
+    expect ann.put("{section}/text/fr", text_with("Abeilles", "0")).status() == 204
+    refused = ann.put("{section}/text/fr", text_with("Guêpes", "0"))
+    expect refused.status() == 409 and refused.text_at("error") == "stale"
+    expect ann.get(section).text_at("rendered.fr") == "Abeilles"
+    expect ann.put("{section}/text/en", text_with("Bees", "0")).status() == 204
+    expect write(ann, bill, second, "fr", [:words("Abeilles")]).status() == 204
+    expect ann.get(section).json_at("revision") == `{"en":1,"fr":2}`
+
+    expect ann.post("{section}/move", placement("before", first)).status() == 204
+    kill()
+    start([])
+    expect ann.get(section).json_at("revision") == `{"en":1,"fr":2}`
+    expect ann.get("{bill}/provisions").json_at("provisions.0.revision") == `{"en":1,"fr":2}`
+  })
+}
+
+test "a text that's sent again isn't stale, and any revision but the present one is refused"
+    with scenarios {
+  with_server(() => {
+    (ann, bill) = start_bill()
+    id = append(ann, bill)
+    (section, keyed) = ("{bill}/provisions/{id}", ann.with_header("idempotency-key", "key"))
+    for _ in 0..2 {
+      expect keyed.put("{section}/text/en", text_with("Bees", "0")).status() == 204
+    }
+
+    for revision in ["5", "0", "-1"] {
+      refused = ann.put("{section}/text/en", text_with("Wasps", revision))
+      expect refused.status() == 409 and refused.text_at("error") == "stale"
+    }
+
+    for revision in [`"1"`, "1.5", "null"] {
+      expect ann.put("{section}/text/en", text_with("Wasps", revision)).status() == 400
+    }
+
+    expect ann.get(section).json_at("revision") == `{"en":1,"fr":0}`
+
+    // A citation's style can be null, though a revision can't.
+    cited = `{"text":[{"cite":{"targets":["ID"],"style":null}}],"revision":1}`.replace("ID", id)
+    expect ann.put("{section}/text/en", cited).status() == 204
   })
 }
 
@@ -451,6 +505,10 @@ test "whatever fails, of several corrections to one copy that are sent at once, 
       if reply.end is :status(204) { expect kept == "{at}" }
       if reply.end is :status(409) { expect kept != "{at}" and kept != "" }
     }
+
+    // A failure may have stopped all three, and only then is the copy still current.
+    expect correct(ann, bill, shown, "fr", "3").status() == if kept == "" { 204 } else { 409 }
+    expect ann.get(section).int_at("revision.fr") == 1
   })
 }
 

@@ -48,7 +48,7 @@ type Edit =
   | move(Text, Placement)
   | remove(Text)
   | freeze
-  | write(Text, Language, Passage)
+  | write(Text, Language, Passage, seen: Int?)
 
 // Returns the code of each reason to refuse the edit. If there are any, discard the model.
 fn Model.apply(edit self, change: Edit) -> List<Text> {
@@ -80,10 +80,16 @@ fn Model.apply(edit self, change: Edit) -> List<Text> {
       if not @is_frozen { @rows.retain(row => not row.is_repealed) }
     }
     :freeze => @is_frozen = true
-    :write(id, language, text) => {
+    :write(id, language, text, seen) => {
       targets = if text is [:cite(citation)] { citation.targets.map(target => target) } else { [] }
       if (targets + [id]).any(named => @row(named).is_repealed) { reasons.push("repealed") }
       at = @find(id)
+      if reasons.is_empty()
+          and seen is some(revision)
+          and revision != @rows[at].revision.get(language) {
+        reasons.push("stale")
+      }
+
       @rows[at].cited(language) = Set.of(targets)
       @rows[at].revision.get(language) += 1
     }
@@ -137,7 +143,7 @@ type Step =
   | move(u8, Where)
   | remove(u8)
   | freeze
-  | write(u8, Language, Wording, u8, List<u8>)
+  | write(u8, Language, Wording, u8, List<u8>, seen: u8)
 
 type Side = before | after | under | end
 type LevelChoice = unnamed | skipping_one | named(u8)
@@ -152,18 +158,25 @@ fn Model.edit_for(self, step: Step, new_id: Str) -> Edit {
     :move(choice, where_to) => :move(@pick(choice), @placement(where_to))
     :remove(choice) => :remove(@pick(choice))
     :freeze => :freeze
-    :write(choice, language, wording, run, others) => {
+    :write(choice, language, wording, run, others, seen) => {
+      present = @row(@pick(choice)).revision.get(language)
+      revision: Int? = match seen % 8 {
+        0..=2 => none
+        3..=5 => present
+        6 => present - 1
+        else => present + 1
+      }
+
       // Citing all of one provision's siblings makes a range likely.
       parents = @row(@pick(run)).parents()
       siblings =
         @rows.filter(row => run % 2 == 0 and row.parents() == parents and not row.is_repealed)
       targets = others.map(other => @pick(other)) + siblings.map(row => row.id())
-      if targets.is_empty() { return :write(@pick(choice), language, []) }
+      if targets.is_empty() { return :write(@pick(choice), language, [], revision) }
       styles = @scheme.styles.get(language)
       style = styles[Int(wording.style) % styles.size].name
-      :write(@pick(choice), language, [
-        :cite(Citation { targets, style, is_capitalized: wording.is_capitalized }),
-      ])
+      citation = Citation { targets, style, is_capitalized: wording.is_capitalized }
+      :write(@pick(choice), language, [:cite(citation)], revision)
     }
   }
 }
@@ -192,7 +205,8 @@ fn make_edit(edit state: State, change: Edit) {
     :move(id, placement) => drafting.move(edit state, "bill", id, placement)
     :remove(id) => drafting.remove(edit state, "bill", id)
     :freeze => drafting.freeze(edit state, "bill")
-    :write(id, language, text) => drafting.set_text(edit state, "bill", id, language, text)
+    :write(id, language, text, seen) =>
+      drafting.set_text(edit state, "bill", id, language, text, seen)
   }
 }
 

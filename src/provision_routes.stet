@@ -66,7 +66,10 @@ fn insert(
   })
 }
 
-data NewText is Json { text: Passage }
+data NewText { text: Passage, revision: Int? = none }
+
+// A null could be a revision that the client meant to send, so it isn't taken for none.
+NewText is Json { null_is_none = false }
 
 fn set_text(
   caller: SignedIn<Text>,
@@ -77,7 +80,7 @@ fn set_text(
   new: NewText,
 ) -> Response {
   database.write(request, caller, (state, _) => {
-    drafting.set_text(edit state, bill_id, id, language, new.text)
+    drafting.set_text(edit state, bill_id, id, language, new.text, new.revision)
     http.empty(204)
   })
 }
