@@ -5,8 +5,6 @@
   refused. The drafter repeals the provision and inserts a new one.
 - **Is an in-between number frozen as well?** It is, from the moment that it's given, since someone
   may already have quoted it. So an insertion that was a mistake leaves a repealed number behind.
-- **Who may freeze a bill?** Any drafter. It can't be undone, so the office may want to keep it for
-  the administrator.
 - **Do bills have Parts, with sections numbered straight through them?** The spec doesn't mention
   them. Here each level's numbers start again under each parent.
 - **What about data that was saved before a rule was enforced?** It's left as it is. A frozen bill
@@ -42,7 +40,8 @@
 4. A provision whose English and French cite different targets is flagged, and no other is.
 5. A citation, however it's shortened, leads its reader to the provisions that the drafter meant,
    and those are still in the bill.
-6. Only the office's people see or change a bill, and only its administrator changes a scheme.
+6. Only the office's people see or change a bill, and only its administrator changes a scheme or
+   freezes a bill.
 7. No provision in force is inside a repealed one.
 8. Each provision is listed just once, by its own parent, at a level that fits there.
 9. In the federal scheme, a citation of two or more provisions as alternatives never reads the same

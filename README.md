@@ -50,7 +50,7 @@ administrator. An error is `{"error": code, "message": …}`. A write that's sen
 | `POST /bills` | `scheme`, `title: {en, fr}` | Starts a bill |
 | `GET /bills?from=&limit=`, `GET /bills/:bill` | | Lists bills, with the `next` page's `from`, or shows one |
 | `PUT /bills/:bill/title` | `en`, `fr` | Renames it |
-| `POST /bills/:bill/freeze` | | Freezes its numbering, for good |
+| `POST /bills/:bill/freeze` * | | Freezes its numbering, for good |
 | `DELETE /bills/:bill` | | Deletes a bill that isn't frozen |
 | `GET /bills/:bill/text/:language` | | Renders it as plain text, in `en` or `fr` |
 | `GET /bills/:bill/flags` | | Lists the provisions whose languages cite different targets |
@@ -129,7 +129,7 @@ shorter number wherever it could.
 
 **Checked on every change,** which isn't saved if it breaks one of these:
 - Each of the rules above about frozen bills, schemes, listing and repeals, on the rows that changed.
-- Only the administrator changes a scheme.
+- Only the administrator changes a scheme, or freezes a bill.
 - A scheme that's saved has no flaw. One of those checks searches every wording that the scheme can
   give for one with two readings (src/ambiguity.stet). That the search is right is only tested.
 - A cited provision is in the same bill, and isn't repealed. A repealed provision never changes.

@@ -1,7 +1,7 @@
 // The routes for whole bills. Everyone in the office shares them.
 import error
 import json { Json }
-import server/http { Created, Reply, Request, Response, SignedIn }
+import server/http { Created, Reply, Request, Response, SignedIn, Staff }
 import server/verbs { Verbs }
 import ./drafting
 import ./language { Both, Language }
@@ -82,7 +82,8 @@ fn set_title(
   })
 }
 
-fn freeze(caller: SignedIn<Text>, request: Request, bill_id: Str) -> Response {
+// A freeze can't be undone, so it's for the administrator.
+fn freeze(caller: Staff<Text>, request: Request, bill_id: Str) -> Response {
   database.write(request, caller, (state, _) => {
     drafting.freeze(edit state, bill_id)
     http.empty(204)

@@ -170,6 +170,21 @@ test "when two drafters each move a section into the other's, only one succeeds"
   })
 }
 
+test "only the administrator freezes a bill" with scenarios {
+  with_server(() => {
+    (ann, bill) = start_bill()
+    expect ann.post("{bill}/freeze", "").status() == 403
+    expect ann.get(bill).json_at("is_frozen") == "false"
+    freeze(bill)
+    expect ann.get(bill).json_at("is_frozen") == "true"
+    expect ann.post("{bill}/freeze", "").status() == 403
+  })
+}
+
+fn freeze(bill: Str) {
+  expect log_in("admin").post("{bill}/freeze", "").status() == 204
+}
+
 test "a removal renumbers a draft, and leaves a frozen bill's number taken" with scenarios {
   with_server(() => {
     (ann, bill) = start_bill()
@@ -177,7 +192,7 @@ test "a removal renumbers a draft, and leaves a frozen bill's number taken" with
     expect ann.delete("{bill}/provisions/{ids[0]}").status() == 204
     expect ann.get("{bill}/provisions/{ids[0]}").status() == 404
 
-    _ = ann.post("{bill}/freeze", "")
+    freeze(bill)
     expect ann.delete("{bill}/provisions/{ids[2]}").status() == 204
     expect ann.get("{bill}/provisions/{ids[2]}").json_at("is_repealed") == "true"
     _ = append(ann, bill)
@@ -189,7 +204,7 @@ test "drafters who insert at one spot at once get different numbers" with scenar
   with_server(() => {
     (ann, bill) = start_bill(sections_only)
     (first, _) = (append(ann, bill), append(ann, bill))
-    expect ann.post("{bill}/freeze", "").status() == 204
+    freeze(bill)
     ids = simulate(only: [], () => tasks.map_index(3, _ => insert(ann, bill, "after", first)))
     expect Set.of(ids).size == 3 and numbers(ann, bill) == ["1", "1.001", "1.01", "1.1", "2"]
   })
@@ -199,8 +214,13 @@ test "an insertion that races with the freeze is wholly before it or after it" w
   with_server(() => {
     (ann, bill) = start_bill(sections_only)
     (first, _) = (append(ann, bill), append(ann, bill))
-    calls = [("{bill}/freeze", ""), ("{bill}/provisions", placement("after", first))]
-    replies = simulate(only: [], () => tasks.map(calls, ((path, body)) => ann.post(path, body)))
+    calls = [
+      (log_in("admin"), "{bill}/freeze", ""),
+      (ann, "{bill}/provisions", placement("after", first)),
+    ]
+    replies =
+      simulate(only: [], () => tasks.map(calls, ((client, path, body)) => client.post(path, body)))
+    expect replies[0].status() == 204
     given = replies[1].text_at("label.en")
     expect numbers(ann, bill) == if given == "2" { ["1", "2", "3"] } else { ["1", "1.1", "2"] }
   })
@@ -212,7 +232,7 @@ test "whatever fails, a number that was given stays, and a retry doesn't use up 
   with_server(() => {
     (ann, bill) = start_bill(sections_only)
     (_, last) = (append(ann, bill), append(ann, bill))
-    _ = ann.post("{bill}/freeze", "")
+    freeze(bill)
     replies = simulate(() => tasks.map_index(3, key => insert_once(ann, bill, last, key)))
 
     for reply in replies {
@@ -268,7 +288,7 @@ test "both texts follow a move, a freeze, a restart and a new wording" with scen
     expect ann.get("{bill}/provisions/{ids[3]}").json_at("rendered")
       == `{"en":"Subject to sections 2 to 4","fr":"Sous réserve des articles 2 à 4"}`
 
-    _ = ann.post("{bill}/freeze", "")
+    freeze(bill)
     _ = insert(ann, bill, "after", ids[0])
     kill()
     start([])
@@ -323,7 +343,7 @@ test "adding a style doesn't change what a frozen bill already says" with scenar
     (ann, bill) = start_bill()
     ids = [append(ann, bill), append(ann, bill), append(ann, bill)]
     _ = write(ann, bill, ids[2], "en", [cite(copy ids[..2])])
-    _ = ann.post("{bill}/freeze", "")
+    freeze(bill)
 
     (admin, position) = (log_in("admin"), each(0..3))
     var scheme = federal()
@@ -547,7 +567,7 @@ fn set_up_office(name: Str) -> Customer {
   Customer {
     people: [drafter],
     staff: [admin],
-    staff_only: ["/drafters/*", "PUT /schemes/:name"],
+    staff_only: ["/drafters/*", "PUT /schemes/:name", "POST /bills/:bill_id/freeze"],
     refused: [(former, "/* except /login /healthz")],
   }
 }

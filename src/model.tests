@@ -10,7 +10,7 @@ import ./reader { Reader }
 import ./rendering
 import ./samples { cite, empty_bill, federal }
 import ./scheme { Scheme }
-import ./state { State }
+import ./state { State, administrator_role }
 import ./views
 
 // A provision's lineage is the ids of its parents, and then its own.
@@ -212,7 +212,10 @@ fn make_edit(edit state: State, change: Edit) {
 
 // The bill has to refuse the edit just when the model does, and for one of the model's reasons.
 fn edit_both(edit state: State, edit model: Model, change: Edit) {
-  var after = copy state, expected = copy model, tx = saved_state.fake_tx("ann", Moment.epoch())
+  role = if change is :freeze { administrator_role } else { 0 }
+  var after = copy state
+  var expected = copy model
+  var tx = saved_state.fake_tx("ann", Moment.epoch(), role)
   reasons = expected.apply(change)
   make_edit(edit after, change) catch refusal {
     expect refusal.status == 409 and reasons.has("{refusal.code}")

@@ -156,6 +156,12 @@ pub State is saved_state.Stored {
     kept_has_scheme = tx.keeps_rule("a bill keeps the scheme that it began with", has_scheme)
     proved require kept_has_scheme
 
+    may_freeze = bills.all_changes(before.bills, (_, was, now) => {
+      was?.is_frozen == true or now?.is_frozen != true or tx.role >= administrator_role
+    })
+
+    tx.guard_rule("only the administrator freezes a bill", may_freeze)
+
     stays_frozen = bills.all_changes(before.bills, (_, was, now) => {
       was?.is_frozen != true or now?.is_frozen == true
     })

@@ -54,6 +54,12 @@ fn with_sections(is_frozen: Bool) -> State {
   state
 }
 
+test "only the administrator freezes a bill" {
+  role = each(0, administrator_role)
+  broken = broken_rule(with_sections(false), role, state => drafting.freeze(edit state, "bill"))
+  expect broken == if role == 0 { some("only the administrator freezes a bill") } else { none }
+}
+
 // Each change keeps the bill's shape, so that only the rules about freezing can refuse it.
 test "only a draft can be deleted, renumbered or rearranged" {
   is_frozen = each(false, true)
