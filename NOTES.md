@@ -1,37 +1,9 @@
 # Notes
 
 ## Open questions about the spec
-- **Can a provision move once its bill is frozen?** A move would change a frozen number, so it's
-  refused. The drafter repeals the provision and inserts a new one.
-- **Is an in-between number frozen as well?** It is, from the moment that it's given, since someone
-  may already have quoted it. So an insertion that was a mistake leaves a repealed number behind.
-- **Do bills have Parts, with sections numbered straight through them?** The spec doesn't mention
-  them. Here each level's numbers start again under each parent.
-- **What about data that was saved before a rule was enforced?** It's left as it is. A frozen bill
-  may have a provision in force inside a repealed one. Nothing can go under it, and a drafter can
-  repeal it, but it can still be cited, by a number whose parents aren't all printed. A saved scheme
-  may have a flaw that's now refused, and a new bill can still use it: with "." for a list, sections
-  2 and 3 are "sections 2.3". If the flaw is in the levels of one in use, it can't be reworded.
-  Refusing new bills under such a scheme would be safer, but would hold up work until it's mended.
-- **Should a citation be shortened with regard to the one before it?** Each is shortened alone. In
-  subsection 7(1), one citation gives "paragraph 5(1)(a) or subsection 7(2)", but two give "l’alinéa
-  5(1)a) ou le paragraphe (2)", which could be taken for 5(2). Carrying on from the earlier citation
-  would cure that, but would also give "Despite section 3, subsection 7(2) applies".
-- **Should a flag compare more than the set of targets?** "Sections 1 or 2" beside "les articles 1
-  et 2" isn't flagged, and nor are two targets that change places.
-- **Should a drafter's words be checked for what looks like a citation?** They're printed as they
-  are. A citation of section 2 and then ".1" reads "section 2.1", and words can say "[Repealed]".
-  Nor are a scheme's signs checked for look-alikes, such as "․" (U+2024) for a full stop.
 - **Should a removal, a title or a scheme take a revision too?** Only a text does. Removing or
   repealing a provision erases a correction that its remover hadn't seen, and a later title or
   scheme replaces an earlier one without warning.
-- **Should a number have fewer than 100 decimal places?** A bill within the quotas can be too large
-  to show. With 10 MB of citations, whose numbers have 99 places at each of six levels, its text and
-  its list of provisions get 507 until some are removed. With 50 places they're shown. The cure is
-  a lower quota, which refuses more insertions, or a gigabyte or so of memory for each such request.
-- **May the default style of a scheme in use be changed?** It's refused, since every citation that
-  names no style would change, even from "and" to "or" in a frozen bill. The alternative is to save
-  each citation with its style's name, so that a new default only applies to new text.
 
 ## Rules that must always hold
 1. A frozen number never changes, and is never given to another provision.
@@ -56,9 +28,13 @@ Numbers
 - In a frozen bill, an insertion at the end takes the next whole number. Elsewhere it takes the
   shortest and lowest decimal that fits: 5.1 after 5, 5.91 after 5.9, 5.01 between 5 and 5.1, and
   5.11 between 5.1 and 5.2. Before the first provision it's 0.1, whatever the numerals.
+- An in-between number is frozen as soon as it's given, so an insertion that was a mistake leaves a
+  repealed number behind.
 - Where two labels would run together, as "5" and "0.1)" would, a no-break space separates them.
 
 Structure
+- A bill has no Parts: each level's numbers start again under each parent.
+- Nothing moves in a frozen bill. The drafter repeals the provision and inserts a new one.
 - Siblings share a level. Without a `level`, a provision takes its siblings', or else the one below
   its parent's. One that's moved, and each one inside it, keeps its own level where that still fits.
 - A provision can't be removed or repealed while one outside it cites it, or anything inside it.
@@ -66,6 +42,8 @@ Structure
   provisions inside it, and nothing can be inserted anywhere inside it.
 - A provision's words and a bill's title have no line breaks, tabs or other control characters, and
   none of Unicode's marks that change the direction of text.
+- A drafter's words are printed as they are, and aren't searched for imitations. A citation of
+  section 2 and then ".1" reads "section 2.1", and words can say "[Repealed]".
 
 Citations
 - Targets are listed in reading order, once each. Each run of one level has its own noun.
@@ -73,15 +51,20 @@ Citations
   repealed one.
 - A number leaves out the parents that it shares with the citing provision, or in a list, with the
   number before it. After a new noun, it leaves out only those that it shares with both.
+- Each citation is shortened alone, so a short number after its first noun is read from the citing
+  provision. In 7(1), two citations can give "l’alinéa 5(1)a) ou le paragraphe (2)", which is 7(2).
 - The citing provision, or one that it's inside, is "this section" or the like, unless it shares its
   noun with other targets.
 - A flag compares the set of provisions that each language cites, whatever their order, grouping or
   style. A language that has no text yet cites nothing. A flag doesn't stop a freeze.
+  "Section 1 or 2" beside "les articles 1 et 2" isn't flagged.
 
 Schemes
 - Once a bill uses a scheme, its levels can't change, a style can't be removed, and each language's
   default style has to stay first. A style can be added or reworded, and every bill follows, frozen
   or not. That includes adding `ranged`, or taking it away.
+- Only the federal scheme is held to rule 9. Another isn't refused because two of its styles word a
+  range alike.
 - An office's copy of the federal scheme only changes when its administrator loads it again. In a
   copy without `ranged`, a range reads the same in `or` as in `and`.
 - A scheme is refused if a citation could be misread: an optional level with the marks of one above
@@ -93,6 +76,7 @@ Schemes
 - No mark or phrase has a digit, a line break or an invisible character, and no phrase is blank. A
   word for a list or a range can't begin or end with an ASCII letter, so it's " to " and not "to". A
   noun can end with one, as in "s5", unless some level's label begins with a letter.
+- A scheme isn't searched for look-alike signs, such as "․" (U+2024) for a full stop.
 
 Revisions
 - Saving the same words again raises the revision too. A move or a repeal doesn't change it. A text
@@ -105,9 +89,20 @@ People
 - A drafter who forgets their password is removed and added again. Bills don't belong to a drafter,
   so nothing is lost.
 
+Earlier data
+- What was saved before a rule was enforced stays as it is, and stays usable.
+- A frozen bill may have a provision in force inside a repealed one. Nothing can go under it, and a
+  drafter can repeal it. It can still be cited, by a number whose parents aren't all printed.
+- A saved scheme may have a flaw that's now refused, and a new bill can still use it: with "." for a
+  list, sections 2 and 3 are "sections 2.3". If the flaw is in the levels of one in use, it can't be
+  reworded.
+
 Quotas
 - A bill can have 20,000 provisions, counting repealed ones, with 5,000 under one parent, and 10 MB
   of text as JSON. A number can have 100 decimal places. Past any of these, the edit gets 409
   `bill_full`.
+- A bill within those quotas can be too large to show. With 10 MB of citations, whose numbers have
+  99 places at each of six levels, its text and its list of provisions get 507 until some are
+  removed. With 50 places they're shown.
 - A scheme can have 10 levels, and 100 styles in each language. A title can have 2,000 bytes, and a
   request's body 64 KiB.
