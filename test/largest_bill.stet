@@ -69,7 +69,7 @@ fn build(api: web.Client) -> LargeBill {
   // Each text nearly fills a request, and the one after these would take the bill past 10 MB.
   for at in 0..=158 {
     targets = json.encode(paragraphs[at * 80..at * 80 + 1_800])
-    text = `{"text":[{"cite":{"targets":` + targets + `}}]}`
+    text = `{"text":[{"cite":{"targets":` + targets + `,"style":"du-ou"}}],"revision":0}`
     status: u16 = if at < 158 { 204 } else { 409 }
     _ = call(api, status, "PUT", "/bills/{id}/provisions/{subsections[at]}/text/fr", text)
   }
@@ -80,7 +80,7 @@ fn build(api: web.Client) -> LargeBill {
 // It nearly fills a request. Every level but the first is optional, and no two words are alike, so
 // the search for a citation with two readings has many to try. `padding` goes before each word for
 // a list or a range, and the search has to read through it to tell them apart.
-fn largest_scheme(numerals: Str, style_count: Int, padding: Str) -> Text {
+fn largest_scheme(numerals: Str, style_count: Int, padding: Str, has_ranged: Bool = false) -> Text {
   levels = List.filled_by(10, at => {
     marks = json.object().put("before", "([<|/_~*+="[at..at + 1]).put("after", ")").finish()
     `{"name":"NAME","numerals":"NUMERALS","is_optional":SKIP,"marks":{"en":MARKS,"fr":MARKS}}`
@@ -92,7 +92,8 @@ fn largest_scheme(numerals: Str, style_count: Int, padding: Str) -> Text {
 
   styles = List.filled_by(style_count, at => {
     nouns = List.filled_by(10, level => {
-      `"NAME":{"one":"WORDo ","many":"WORDm ","own":"WORD"}`
+      `"NAME":{"one":"WORDo ","many":"WORDm ","own":"WORD"RANGED}`
+        .replace("RANGED", if has_ranged { `,"ranged":"WORDg "` } else { "" })
         .replace("NAME", "{level}")
         .replace("WORD", word(at * 10 + level))
     })
@@ -115,11 +116,19 @@ fn word(number: Int) -> Text {
   number.zero_pad(3).bytes.map(digit => "{Char(digit - '0' + 'a')}").join("")
 }
 
-// A request can be filled by many styles or by long phrases, whether of signs, of marks or of words
-// that could be numbers. Each such scheme is saved, or else refused for its flaw.
+// A request can be filled by many styles, by `ranged` nouns or by long phrases, whether of signs,
+// of marks or of words that could be numbers. Each such scheme is saved, or else refused for its
+// flaw.
 fn send_largest_schemes(api: web.Client) {
   for numerals in ["arabic", "lower_letters", "lower_roman"] {
     _ = call(api, 201, "PUT", "/schemes/{numerals}", largest_scheme(numerals, 100, ""))
+    _ = call(
+      api,
+      200,
+      "PUT",
+      "/schemes/{numerals}",
+      largest_scheme(numerals, 85, "", has_ranged: true),
+    )
     for padding in ["!".repeat(54), "(".repeat(54), " i".repeat(27), " et de la".repeat(6)] {
       scheme = largest_scheme(numerals, 85, padding)
       _ = call(api, 200, "PUT", "/schemes/{numerals}", scheme)
