@@ -102,23 +102,32 @@ a provision at the right spot, removes it, or freezes the bill.
 - The numbers under each parent always rise. A number that's inserted among frozen ones sorts
   strictly between its neighbors, and no sibling has it. That this order is the decimals' arithmetic
   order is only tested.
+- No route replaces a text without raising its language's revision by one, and none lowers a
+  revision. A repeal erases the text and leaves the revision. That nothing but a saved text raises
+  it is only tested.
 - Each provision is listed just once, by its own parent, at a level that its scheme allows there.
 - No provision in force is inside a repealed one.
 
 The last two are true of a new server, and no route makes them false. Nothing reads the rows that
 an earlier release saved to see that they're true of those.
 
+**Proved of the function that saves a text** (src/drafting.stet): given a revision, it only succeeds
+if that's the language's present one, and the new text then has the next. It's only tested that the
+route passes it the request's revision, and that the refusal is 409 `stale`, after any other.
+
 **Proved of the routes that show provisions, flags and a bill's text** (src/views.stet,
 src/rendering.stet and src/wording.stet). The first two rest on each provision's being listed once.
 - The list of provisions has each one once, and the text has a line for each, except a repealed one
   that's inside another. That they're in reading order is only tested.
+- A provision's `text` and `revision` are the saved ones, from the same moment.
 - `flags` has every provision whose languages cite different targets, and no other. A `mismatch`,
   there or on a provision, names exactly the targets that differ.
 - A rendered text is the drafter's words, with each citation in its place. A citation is worded as
   single provisions and ranges that cover exactly its targets: each range runs from its first
   provision's number to its last one's, and every sibling between them is cited.
 - A number in a citation follows its level's noun, and leaves out only parents that the reader
-  already has. "This section" and the like are only used inside that provision.
+  already has. "This section" and the like are only used inside that provision. A style's `ranged`
+  noun is used just where the numbers after it include a range.
 
 These proofs end at the value that the handler returns. They share some small helpers with the
 code, which are only tested: writing a number in its numerals and marks, finding a style by its
@@ -128,7 +137,8 @@ tested that a citation names its targets once each and in order, and that it use
 shorter number wherever it could.
 
 **Checked on every change,** which isn't saved if it breaks one of these:
-- Each of the rules above about frozen bills, schemes, listing and repeals, on the rows that changed.
+- Each of the rules above about frozen bills, schemes, revisions, listing and repeals, on the rows
+  that changed.
 - Only the administrator changes a scheme, or freezes a bill.
 - A scheme that's saved has no flaw. One of those checks searches every wording that the scheme can
   give for one with two readings (src/ambiguity.stet). That the search is right is only tested.
@@ -141,6 +151,10 @@ shorter number wherever it could.
   and has to find one meaning, the right one. That's done after the generated edits, in each federal
   style, and under generated schemes of four levels. It doesn't cover the drafter's own words around
   a citation, one citation that's read as going on from another, or signs that merely look alike.
+- That in the federal scheme, alternatives never read the same as a citation of them all. Generated
+  citations at every level are worded in every style, and have to say "or", "any of" or their French
+  just in the styles for alternatives.
+- That no correction sent with a revision is lost, among moves and restarts or when several race.
 - Who may call each route, drafters acting at once, crashes and disk failures, the largest schemes,
   and a bill with as many provisions and as much text as the quotas allow. One that's also full of
   very long numbers can be too large to show (NOTES.md).
