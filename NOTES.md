@@ -1,9 +1,7 @@
 # Notes
 
 ## Open questions about the spec
-- **Should a removal, a title or a scheme take a revision too?** Only a text does. Removing or
-  repealing a provision erases a correction that its remover hadn't seen, and a later title or
-  scheme replaces an earlier one without warning.
+None.
 
 ## Rules that must always hold
 1. A frozen number never changes, and is never given to another provision.
@@ -15,31 +13,46 @@
 6. Only the office's people see or change a bill, and only its administrator changes a scheme or
    freezes a bill.
 7. No provision in force is inside a repealed one.
-8. Each provision is listed just once, by its own parent, at a level that fits there.
+8. Each provision is listed just once, under its own parent, at a level that fits there.
 9. In the federal scheme, a citation of two or more provisions as alternatives never reads the same
    as a citation of them all together.
 10. A text that's sent with a revision never replaces one that its writer hadn't seen, even when two
     are sent at once.
+11. A bill's section numbers rise from its first line to its last, whatever groups hold them, so no
+    two sections ever share one.
+12. A bill without groups reads as it did before there were groups, also from data saved then.
 
 ## Other rules
 
 Numbers
-- A draft is numbered 1, 2, 3 under each parent. Letters go on from (z) to (aa), (ab).
+- A draft is numbered 1, 2, 3 under each parent, except that sections are numbered straight through
+  the bill. Letters go on from (z) to (aa), (ab).
 - In a frozen bill, an insertion at the end takes the next whole number. Elsewhere it takes the
   shortest and lowest decimal that fits: 5.1 after 5, 5.91 after 5.9, 5.01 between 5 and 5.1, and
   5.11 between 5.1 and 5.2. Before the first provision it's 0.1, whatever the numerals.
+- A new section's neighbors are the sections before and after it in the whole bill, even repealed
+  ones. A new Part's are Parts, and a new Division's are the Divisions of its Part.
 - An in-between number is frozen as soon as it's given, so an insertion that was a mistake leaves a
   repealed number behind.
 - Where two labels would run together, as "5" and "0.1)" would, a no-break space separates them.
 
 Structure
-- A bill has no Parts: each level's numbers start again under each parent.
+- A bill holds sections and then Parts, a Part holds sections and then Divisions, and a Division
+  holds sections. Any of these may be absent, but no section follows a group under the same parent.
+- An insertion without a `level` is never a group. A move never makes a group, and never changes a
+  group's level. What breaks these rules, or the one above, gets 409 `wrong_level`.
+- A new group is empty. It doesn't take in the sections around it, so in a frozen bill, a section
+  that's in no Part stays in none.
 - Nothing moves in a frozen bill. The drafter repeals the provision and inserts a new one.
-- Siblings share a level. Without a `level`, a provision takes its siblings', or else the one below
-  its parent's. One that's moved, and each one inside it, keeps its own level where that still fits.
+- Apart from groups, siblings share a level. Without a `level`, a provision takes its siblings', or
+  else the one below its parent's. One that's moved, and each one inside it, keeps its own level
+  where that still fits.
 - A provision can't be removed or repealed while one outside it cites it, or anything inside it.
 - Repealing a provision erases its text. It's rendered as "[Repealed]" or "[Abrogé]", without the
-  provisions inside it, and nothing can be inserted anywhere inside it.
+  provisions inside it, and nothing can be inserted anywhere inside it. The Divisions and sections
+  of a repealed group do keep their lines, so that no number goes missing.
+- A group's line has exactly one blank line above it, even just after the title. Groups aren't
+  indented, and add no indent to what they hold.
 - A provision's words and a bill's title have no line breaks, tabs or other control characters, and
   none of Unicode's marks that change the direction of text.
 - A drafter's words are printed as they are, and aren't searched for imitations. A citation of
@@ -48,13 +61,18 @@ Structure
 Citations
 - Targets are listed in reading order, once each. Each run of one level has its own noun.
 - Three or more siblings in a row become a range. An uncited sibling between them breaks it, even a
-  repealed one.
+  repealed one. For this, all of a bill's sections are siblings, whatever groups hold them.
 - A number leaves out the parents that it shares with the citing provision, or in a list, with the
   number before it. After a new noun, it leaves out only those that it shares with both.
 - Each citation is shortened alone, so a short number after its first noun is read from the citing
   provision. In 7(1), two citations can give "l’alinéa 5(1)a) ou le paragraphe (2)", which is 7(2).
 - The citing provision, or one that it's inside, is "this section" or the like, unless it shares its
   noun with other targets.
+- Each Part's Divisions have their own noun, and are followed by their Part. The Part is left out
+  after "this Division", and when every target is in the citing provision's Part. A group's heading
+  counts as in that group.
+- A citation that has a group and a target of any other level gets 409 `mixed_targets`. One text can
+  have both, in two citations.
 - A flag compares the set of provisions that each language cites, whatever their order, grouping or
   style. A language that has no text yet cites nothing. A flag doesn't stop a freeze.
   "Section 1 or 2" beside "les articles 1 et 2" isn't flagged.
@@ -63,6 +81,8 @@ Schemes
 - Once a bill uses a scheme, its levels can't change, a style can't be removed, and each language's
   default style has to stay first. A style can be added or reworded, and every bill follows, frozen
   or not. That includes adding `ranged`, or taking it away.
+- A scheme in use that has no groups may gain one or two. From then on they're fixed as its levels
+  are, with their labels' words, even if no bill has a group yet. So one can't gain a second later.
 - Only the federal scheme is held to rule 9. Another isn't refused because two of its styles word a
   range alike.
 - An office's copy of the federal scheme only changes when its administrator loads it again. In a
@@ -76,9 +96,14 @@ Schemes
 - No mark or phrase has a digit, a line break or an invisible character, and no phrase is blank. A
   word for a list or a range can't begin or end with an ASCII letter, so it's " to " and not "to". A
   noun can end with one, as in "s5", unless some level's label begins with a letter.
+- A group's name, nouns and label word are checked as a level's name and phrases are. Two groups
+  can't have the same word, and it has no space around it. A group's noun can only end with a letter
+  if its numerals are arabic.
 - A scheme isn't searched for look-alike signs, such as "․" (U+2024) for a full stop.
 
 Revisions
+- Only a text takes a revision. Removing or repealing a provision erases a correction that its
+  remover hadn't seen, and a later title or scheme replaces an earlier one without warning.
 - Saving the same words again raises the revision too. A move or a repeal doesn't change it. A text
   that was saved before there were revisions is at 0.
 - A text only gets `stale` if there's no other reason to refuse it, such as `bill_full`.
@@ -100,9 +125,9 @@ Earlier data
 Quotas
 - A bill can have 20,000 provisions, counting repealed ones, with 5,000 under one parent, and 10 MB
   of text as JSON. A number can have 100 decimal places. Past any of these, the edit gets 409
-  `bill_full`.
+  `bill_full`. Groups count as provisions, and a parent's sections and groups count together.
 - A bill within those quotas can be too large to show. With 10 MB of citations, whose numbers have
   99 places at each of six levels, its text and its list of provisions get 507 until some are
   removed. With 50 places they're shown.
-- A scheme can have 10 levels, and 100 styles in each language. A title can have 2,000 bytes, and a
-  request's body 64 KiB.
+- A scheme can have 10 levels, 2 groups, and 100 styles in each language. A title can have 2,000
+  bytes, and a request's body 64 KiB.
