@@ -47,7 +47,7 @@ type Point =
   | range_end(Int)
   | item_done(Int)
   | own_done(Int)
-  | group_done
+  | run_done
   | done
 
 // One way to read the citation is either at a point, or partway through a phrase or a label.
@@ -67,7 +67,7 @@ type Grammar {
 
 fn Grammar.new(scheme: Scheme, language: Language) -> Grammar {
   var grammar = Grammar {}
-  grammar.add(:group_done, [:end], :done)
+  grammar.add(:run_done, [:end], :done)
   for level in 0..scheme.levels.size {
     grammar.add_numbers(scheme, language, level)
     for style in scheme.styles.get(language) { grammar.add_words(scheme, style, level) }
@@ -106,7 +106,7 @@ fn Grammar.add_numbers(edit self, scheme: Scheme, language: Language, level: Int
   }
 
   @add(:label(level, level), [], :item_done(level))
-  @add(:item_done(level), [], :group_done)
+  @add(:item_done(level), [], :run_done)
 }
 
 fn Grammar.add_words(edit self, scheme: Scheme, style: Style, level: Int) {
@@ -119,11 +119,11 @@ fn Grammar.add_words(edit self, scheme: Scheme, style: Style, level: Int) {
     @add(:noun, tokens_of(words), then)
   }
 
-  @add(:own_done(level), [], :group_done)
+  @add(:own_done(level), [], :run_done)
   @add(:label(level, level), tokens_of(style.range), :range_end(level))
   for separator in [style.separator, style.last_separator] {
     @add(:item_done(level), tokens_of(separator), :number(level))
-    @add(:group_done, tokens_of(separator), :noun)
+    @add(:run_done, tokens_of(separator), :noun)
   }
 }
 
@@ -179,7 +179,7 @@ fn Grammar.next_steps(self, reading: Reading) -> List<StepId> {
     :at(point) => {
       ways = @ways_on.get(point) else return []
 
-      // allow(may-not-terminate): the ways that take no token all lead toward `group_done`.
+      // allow(may-not-terminate): the ways that take no token all lead toward `run_done`.
       ways.keys().flat_map(way => @next_steps(way))
     }
   }

@@ -5,7 +5,7 @@ import ./outline { Address, Outline }
 import ./passage { Citation }
 import ./ranges { Place, Span }
 import ./style { Style }
-import ./wording { Reader, covers_exactly, listed, words_group, words_item, words_spans }
+import ./wording { Reader, covers_exactly, listed, words_run, words_item, words_spans }
 
 // `here` is the provision whose text has the citation.
 pub fn render(outline: Outline, here: [Int], citation: Citation, language: Language) -> Text {
@@ -27,24 +27,24 @@ fn render_spans(
   claim words_spans(result, Reader { outline, style, language, here }, spans)
 
   // Each run of one level gets its own noun.
-  var groups = List<Text>(), previous = copy here
+  var parts = List<Text>(), previous = copy here
   runs = spans.chunks_by(span => level_of(outline, span))
   spec reader = Reader { outline, style, language, here }
-  for at, group in runs {
-    invariant groups.size == at and previous == wording.end_before(reader, runs, at)
-    invariant every done, part in groups {
-      words_group(part, reader, runs[done], wording.end_before(reader, runs, done))
+  for at, run in runs {
+    invariant parts.size == at and previous == wording.end_before(reader, runs, at)
+    invariant every done, part in parts {
+      words_run(part, reader, runs[done], wording.end_before(reader, runs, done))
     }
 
-    groups.push(render_group(outline, style, language, here, previous, group))
-    previous = end(group[group.size - 1])
+    parts.push(render_run(outline, style, language, here, previous, run))
+    previous = end(run[run.size - 1])
   }
 
-  join_list(style, groups)
+  join_list(style, parts)
 }
 
-// `previous` is what the citation named just before this group, or else `here`.
-fn render_group(
+// `previous` is what the citation named just before this run, or else `here`.
+fn render_run(
   outline: Outline,
   style: Style,
   language: Language,
@@ -52,7 +52,7 @@ fn render_group(
   previous: [Int],
   spans: [Span],
 ) -> Text {
-  claim words_group(result, Reader { outline, style, language, here }, spans, previous)
+  claim words_run(result, Reader { outline, style, language, here }, spans, previous)
 
   spec reader = Reader { outline, style, language, here }
   first = start(spans[0])

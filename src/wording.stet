@@ -71,29 +71,29 @@ pub spec fn id_in(outline: Outline, place: Place) -> Text? {
 // Who reads a citation: someone at the provision `here`, in one language and style.
 pub spec data Reader { outline: Outline, style: Style, language: Language, here: List<Int> }
 
-// The text is a list of groups, which between them have all of the spans, in order.
+// The text is a list of runs, which between them have all of the spans, in order.
 pub spec fn words_spans(text: [u8], reader: Reader, spans: [Span]) -> Bool {
   opaque
 
-  groups = spans.chunks_by(span => level_of(reader.outline, span))
+  runs = spans.chunks_by(span => level_of(reader.outline, span))
   any parts: List<Text> {
-    parts.size == groups.size
+    parts.size == runs.size
       and text == listed(reader.style, parts, parts.size)
       and every at, part in parts {
-        words_group(part, reader, groups[at], end_before(reader, groups, at))
+        words_run(part, reader, runs[at], end_before(reader, runs, at))
       }
   }
 }
 
-pub spec fn end_before(reader: Reader, groups: [[Span]], at: Int) -> [Int] {
-  group = groups.get(at - 1) else return reader.here
-  span = group.last() else return reader.here
+pub spec fn end_before(reader: Reader, runs: [[Span]], at: Int) -> [Int] {
+  run = runs.get(at - 1) else return reader.here
+  span = run.last() else return reader.here
   last_of(span)
 }
 
 // The text is the noun of the spans' level, and then a list with an item for each of them. Or it's
 // "this section" or the like, for the one provision of that level that the reader is in.
-pub spec fn words_group(text: [u8], reader: Reader, spans: [Span], previous: [Int]) -> Bool {
+pub spec fn words_run(text: [u8], reader: Reader, spans: [Span], previous: [Int]) -> Bool {
   first = spans.first() else return false
   node = reader.outline.nodes.get(first_of(first)) else return false
   level = reader.outline.scheme.levels.get(node.level) else return false
