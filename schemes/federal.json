@@ -1,4 +1,8 @@
 {
+  "groups": [
+    {"name": "part", "numerals": "arabic", "label": {"en": "PART", "fr": "PARTIE"}},
+    {"name": "division", "numerals": "arabic", "label": {"en": "DIVISION", "fr": "SECTION"}}
+  ],
   "levels": [
     {"name": "section", "numerals": "arabic"},
     {"name": "subsection", "numerals": "arabic", "is_optional": true,
@@ -15,6 +19,9 @@
   "styles": {
     "en": [
       {"name": "and", "separator": ", ", "last_separator": " and ", "range": " to ", "nouns": {
+        "part": {"one": "Part ", "many": "Parts ", "own": "this Part"},
+        "division": {"one": "Division ", "many": "Divisions ", "own": "this Division",
+          "within": " of Part "},
         "section": {"one": "section ", "many": "sections ", "own": "this section"},
         "subsection": {"one": "subsection ", "many": "subsections ", "own": "this subsection"},
         "paragraph": {"one": "paragraph ", "many": "paragraphs ", "own": "this paragraph"},
@@ -23,6 +30,10 @@
         "subclause": {"one": "subclause ", "many": "subclauses ", "own": "this subclause"}
       }},
       {"name": "or", "separator": ", ", "last_separator": " or ", "range": " to ", "nouns": {
+        "part": {"one": "Part ", "many": "Part ", "own": "this Part",
+          "ranged": "any of Parts "},
+        "division": {"one": "Division ", "many": "Division ", "own": "this Division",
+          "ranged": "any of Divisions ", "within": " of Part "},
         "section": {"one": "section ", "many": "section ", "own": "this section",
           "ranged": "any of sections "},
         "subsection": {"one": "subsection ", "many": "subsection ", "own": "this subsection",
@@ -39,6 +50,9 @@
     ],
     "fr": [
       {"name": "le", "separator": ", ", "last_separator": " et ", "range": " à ", "nouns": {
+        "part": {"one": "la partie ", "many": "les parties ", "own": "la présente partie"},
+        "division": {"one": "la section ", "many": "les sections ", "own": "la présente section",
+          "within": " de la partie "},
         "section": {"one": "l’article ", "many": "les articles ", "own": "le présent article"},
         "subsection": {"one": "le paragraphe ", "many": "les paragraphes ", "own": "le présent paragraphe"},
         "paragraph": {"one": "l’alinéa ", "many": "les alinéas ", "own": "le présent alinéa"},
@@ -47,6 +61,9 @@
         "subclause": {"one": "la subdivision ", "many": "les subdivisions ", "own": "la présente subdivision"}
       }},
       {"name": "au", "separator": ", ", "last_separator": " et ", "range": " à ", "nouns": {
+        "part": {"one": "à la partie ", "many": "aux parties ", "own": "à la présente partie"},
+        "division": {"one": "à la section ", "many": "aux sections ", "own": "à la présente section",
+          "within": " de la partie "},
         "section": {"one": "à l’article ", "many": "aux articles ", "own": "au présent article"},
         "subsection": {"one": "au paragraphe ", "many": "aux paragraphes ", "own": "au présent paragraphe"},
         "paragraph": {"one": "à l’alinéa ", "many": "aux alinéas ", "own": "au présent alinéa"},
@@ -55,6 +72,9 @@
         "subclause": {"one": "à la subdivision ", "many": "aux subdivisions ", "own": "à la présente subdivision"}
       }},
       {"name": "du", "separator": ", ", "last_separator": " et ", "range": " à ", "nouns": {
+        "part": {"one": "de la partie ", "many": "des parties ", "own": "de la présente partie"},
+        "division": {"one": "de la section ", "many": "des sections ", "own": "de la présente section",
+          "within": " de la partie "},
         "section": {"one": "de l’article ", "many": "des articles ", "own": "du présent article"},
         "subsection": {"one": "du paragraphe ", "many": "des paragraphes ", "own": "du présent paragraphe"},
         "paragraph": {"one": "de l’alinéa ", "many": "des alinéas ", "own": "du présent alinéa"},
@@ -63,6 +83,10 @@
         "subclause": {"one": "de la subdivision ", "many": "des subdivisions ", "own": "de la présente subdivision"}
       }},
       {"name": "le-ou", "separator": ", ", "last_separator": " ou ", "range": " à ", "nouns": {
+        "part": {"one": "la partie ", "many": "les parties ", "own": "la présente partie",
+          "ranged": "l’une des parties "},
+        "division": {"one": "la section ", "many": "les sections ", "own": "la présente section",
+          "ranged": "l’une des sections ", "within": " de la partie "},
         "section": {"one": "l’article ", "many": "les articles ", "own": "le présent article",
           "ranged": "l’un des articles "},
         "subsection": {"one": "le paragraphe ", "many": "les paragraphes ", "own": "le présent paragraphe",
@@ -77,6 +101,10 @@
           "ranged": "l’une des subdivisions "}
       }},
       {"name": "au-ou", "separator": ", ", "last_separator": " ou ", "range": " à ", "nouns": {
+        "part": {"one": "à la partie ", "many": "aux parties ", "own": "à la présente partie",
+          "ranged": "à l’une des parties "},
+        "division": {"one": "à la section ", "many": "aux sections ", "own": "à la présente section",
+          "ranged": "à l’une des sections ", "within": " de la partie "},
         "section": {"one": "à l’article ", "many": "aux articles ", "own": "au présent article",
           "ranged": "à l’un des articles "},
         "subsection": {"one": "au paragraphe ", "many": "aux paragraphes ", "own": "au présent paragraphe",
@@ -91,6 +119,10 @@
           "ranged": "à l’une des subdivisions "}
       }},
       {"name": "du-ou", "separator": ", ", "last_separator": " ou ", "range": " à ", "nouns": {
+        "part": {"one": "de la partie ", "many": "des parties ", "own": "de la présente partie",
+          "ranged": "de l’une des parties "},
+        "division": {"one": "de la section ", "many": "des sections ", "own": "de la présente section",
+          "ranged": "de l’une des sections ", "within": " de la partie "},
         "section": {"one": "de l’article ", "many": "des articles ", "own": "du présent article",
           "ranged": "de l’un des articles "},
         "subsection": {"one": "du paragraphe ", "many": "des paragraphes ", "own": "du présent paragraphe",

@@ -67,6 +67,8 @@ test "each French style has a twin for alternatives, which differs in nothing el
   twin.name = "{name}-ou"
   twin.last_separator = " ou "
   for (level, words) in [
+    ("part", "l’une des parties "),
+    ("division", "l’une des sections "),
     ("section", "l’un des articles "),
     ("subsection", "l’un des paragraphes "),
     ("paragraph", "l’un des alinéas "),

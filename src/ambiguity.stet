@@ -2,11 +2,12 @@
 // can give form a regular language, so this can search all of them, in every bill at once.
 //
 // The reader isn't told the style, and mostly overlooks spaces. Nor do they know which provisions
-// exist, so a scheme may be refused for a clash that no real bill would have.
+// exist, or that groups are cited apart from other levels, so a scheme may be refused for a clash
+// that no real bill would have.
 import unicode
 import ./citation
 import ./language { Language }
-import ./scheme { Level, Numerals, Scheme }
+import ./scheme { Level, Numerals, Scheme, is_group, outer_group }
 import ./style { Style }
 
 pub fn exists(scheme: Scheme, language: Language) -> Bool {
@@ -46,6 +47,7 @@ type Point =
   | label(Int, Int)  // just after a label of the second level
   | range_end(Int)
   | item_done(Int)
+  | outer_number  // after " of Part "
   | own_done(Int)
   | run_done
   | done
@@ -68,7 +70,7 @@ type Grammar {
 fn Grammar.new(scheme: Scheme, language: Language) -> Grammar {
   var grammar = Grammar {}
   grammar.add(:run_done, [:end], :done)
-  for level in 0..scheme.levels.size {
+  for level in scheme.all_levels() {
     grammar.add_numbers(scheme, language, level)
     for style in scheme.styles.get(language) { grammar.add_words(scheme, style, level) }
   }
@@ -91,13 +93,16 @@ fn Grammar.add(edit self, from: Point, tokens: [Token], then: Point) {
   _ = @ways_on.get_or_insert(from, Set()).add(reading)
 }
 
-// A shortened number can begin at any level, and goes down to that of its noun.
+// A shortened number can begin at any level, and goes down to that of its noun. A group's number
+// is just its own.
 fn Grammar.add_numbers(edit self, scheme: Scheme, language: Language, level: Int) {
-  for inner in 0..=level {
+  first = if is_group(level) { level } else { 0 }
+  for inner in first..=level {
     for label in labels(scheme, language, inner) {
       @add(:number(level), label, :label(level, inner))
       if inner == level { @add(:range_end(level), label, :item_done(level)) }
-      for outer in 0..inner {
+      if inner == outer_group { @add(:outer_number, label, :run_done) }
+      for outer in first..inner {
         if not scheme.can_nest(outer, inner) { continue }
         tokens = following(scheme.levels[outer], scheme.levels[inner], language, label)
         @add(:label(level, outer), tokens, :label(level, inner))
@@ -110,7 +115,7 @@ fn Grammar.add_numbers(edit self, scheme: Scheme, language: Language, level: Int
 }
 
 fn Grammar.add_words(edit self, scheme: Scheme, style: Style, level: Int) {
-  nouns = style.nouns.get(scheme.levels[level].name) else panic("a style has nouns for every level")
+  nouns = style.nouns.get(scheme.level(level).name) else panic("a style has nouns for every level")
   numbered = nouns.before_numbers().map(noun => (noun, Point.number(level)))
   for (noun, then) in numbered + [(nouns.own, Point.own_done(level))] {
     words = unicode.trim(noun)
@@ -121,6 +126,7 @@ fn Grammar.add_words(edit self, scheme: Scheme, style: Style, level: Int) {
 
   @add(:own_done(level), [], :run_done)
   @add(:label(level, level), tokens_of(style.range), :range_end(level))
+  if nouns.within is some(words) { @add(:item_done(level), tokens_of(words), :outer_number) }
   for separator in [style.separator, style.last_separator] {
     @add(:item_done(level), tokens_of(separator), :number(level))
     @add(:run_done, tokens_of(separator), :noun)
@@ -129,7 +135,7 @@ fn Grammar.add_words(edit self, scheme: Scheme, style: Style, level: Int) {
 
 // The forms of one level's label, such as "(a)", "(a.1)" and "(0.1)".
 fn labels(scheme: Scheme, language: Language, level: Int) -> List<List<Token>> {
-  (numerals, marks) = (scheme.levels[level].numerals, scheme.levels[level].marks.get(language))
+  (numerals, marks) = (scheme.level(level).numerals, scheme.level(level).marks.get(language))
   decimals: List<Token> = [:exactly("."), :numeral(:arabic)]
   var forms: List<List<Token>> = [[:numeral(numerals)], [Token.numeral(numerals)] + decimals]
   if numerals is not :arabic { forms.push([Token.exactly("0")] + decimals) }

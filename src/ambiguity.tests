@@ -68,8 +68,20 @@ test "a word can't be taken for a number in letters" {
   )
 }
 
+test "a group can't be taken for a level, or for the other group" {
+  // "Section 1" could be a Division, or a section at the start of a sentence.
+  expect is_refused_after(scheme => scheme.styles.en[0].nouns["division"].one = "Section ")
+  expect is_refused_after(scheme => scheme.styles.en[0].nouns["division"].many = "any of Parts ")
+}
+
+test "a Division's Part can't be taken for more of the list" {
+  // "Division 1, 2" could be two Divisions, or one in Part 2.
+  within = each(", ", " or ", " to ", ".", ", Part ")
+  expect is_refused_after(scheme => scheme.styles.en[0].nouns["division"].within = within)
+}
+
 test "the usual ways to word a citation are accepted" {
-  choice = each(0..7)
+  choice = each(0..9)
   expect not is_refused_after(scheme => match choice {
     0 => scheme.styles.en[0].last_separator = ", and "
     1 => scheme.styles.en[0].range = each("-", "–", " through ")
@@ -77,6 +89,8 @@ test "the usual ways to word a citation are accepted" {
     3 => scheme.styles.fr[0].separator = "\u{a0}; "
     4 => scheme.levels[0].marks.en = Marks { before: "§ " }
     5 => scheme.levels[0].numerals = each(Numerals.all)
+    6 => scheme.groups[each(0, 1)].numerals = each(Numerals.all)
+    7 => scheme.styles.en[0].nouns["division"].within = " in Part "
     else => scheme.levels[2].marks = Both { en: Marks {}, fr: Marks { after: "°" } }
   })
 }

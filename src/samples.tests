@@ -14,6 +14,20 @@ pub fn federal() -> Scheme {
   json.decode_strict<Scheme>(federal_json) catch e { panic("{e}") }
 }
 
+// The federal scheme with only its first `count` groups. With none, it's as it was before Parts.
+pub fn federal_with_groups(count: Size) -> Scheme {
+  var scheme = federal()
+  for group in scheme.groups.split_off(count) {
+    for language in Language.all {
+      for edit style in scheme.styles.get(language) {
+        style.nouns.retain((name, _) => name != group.name)
+      }
+    }
+  }
+
+  scheme
+}
+
 // Its id is "bill".
 pub fn empty_bill() -> State {
   var state = State {}

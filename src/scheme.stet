@@ -6,7 +6,7 @@ import unicode
 import ./ambiguity
 import ./language { Both, Language }
 import ./name { Name }
-import ./style { Style }
+import ./style { Phrase, Style }
 
 pub type Numerals = arabic | lower_letters | upper_letters | lower_roman | upper_roman
 
@@ -30,18 +30,46 @@ pub data Level {
 // From the outermost to the innermost.
 pub type Levels = List<Level> where 1 <= it.size <= 10
 
+// Something that holds sections, such as a Part. Its `label` is the word before its number, "PART".
+pub data Group { name: Name, numerals: Numerals, label: Both<Phrase> }
+
+// The outer one is first.
+pub type Groups = List<Group> where it.size <= 2
+
+// In a bill, a level is a position in `levels`, and -1 is the bill as the parent of its sections.
+// Groups come before those, so that a scheme can gain them without changing any saved level.
+pub const above_groups = -4
+pub const outer_group = -3
+pub const inner_group = -2
+
+pub fn is_group(level: Int) -> Bool { outer_group <= level <= inner_group }
+
 // A citation that names no style gets the first.
 pub type Styles = List<Style> where 1 <= it.size <= 100
 
-pub data Scheme { levels: Levels, styles: Both<Styles> }
-pub Scheme is Json
+pub data Scheme { groups: Groups = [], levels: Levels, styles: Both<Styles> }
+pub Scheme is Json { omits_defaults = true }
+
+// Every level that a provision can have, from the outermost.
+pub fn Scheme.all_levels(self) -> List<Int> {
+  List.filled_by(@groups.size, at => outer_group + at) + List.filled_by(@levels.size, at => at)
+}
+
+// A group is cited like a level whose numbers have no marks.
+pub fn Scheme.level(self, level: Int) -> Level {
+  if not is_group(level) { return @levels[level] }
+  group = @groups[level - outer_group]
+  Level { name: group.name, numerals: group.numerals }
+}
 
 pub table Flaw    | message: error.Sentence {
-  repeated_level  | "Two levels have the same name."
+  repeated_level  | "Two levels or groups have the same name."
   optional_top    | "The first level can't be optional."
   ambiguous_level | "An optional level needs marks that no level above it has, in each language."
   repeated_style  | "Two styles of one language have the same name."
-  wrong_nouns     | "A style needs nouns for each of the scheme's levels, and for no others."
+  wrong_nouns     | "A style needs nouns for each of the scheme's levels and groups, and for no others."
+  wrong_within    | "The inner of two groups needs `within` in each style, and nothing else has it."
+  unclear_label   | "Each group needs its own word for its label, with no space around it."
   ambiguous_style | "A style has to word each level differently, and a range unlike a list."
   unprintable     | "A mark or a phrase can't have a line break, or anything else that isn't seen."
   digit_in_words  | "A mark or a phrase can't have a digit."
@@ -52,7 +80,8 @@ pub table Flaw    | message: error.Sentence {
 
 // Returns why the scheme can't be used, or none if it can.
 pub fn Scheme.flaw(self) -> Flaw? {
-  if has_repeats(@levels.map(level => level.name)) { return :repeated_level }
+  level_names = @all_levels().map(level => @level(level).name)
+  if has_repeats(level_names) { return :repeated_level }
   if @levels[0].is_optional { return :optional_top }
 
   // A reader has to see from a citation whether a level was skipped, to know where it leads.
@@ -62,11 +91,14 @@ pub fn Scheme.flaw(self) -> Flaw? {
     }
   }
 
-  level_names = Set.of(@levels.map(level => level.name))
   for language in Language.all {
     styles = @styles.get(language)
     if has_repeats(styles.map(style => style.name)) { return :repeated_style }
-    if styles.any(style => Set.of(style.nouns.keys()) != level_names) { return :wrong_nouns }
+    if styles.any(style => Set.of(style.nouns.keys()) != Set.of(level_names)) {
+      return :wrong_nouns
+    }
+
+    if styles.any(style => not @has_right_within(style)) { return :wrong_within }
     if styles.any(style => style.is_ambiguous()) { return :ambiguous_style }
     if @printing_flaw(language) is some(flaw) { return flaw }
     if ambiguity.exists(self, language) { return :two_readings }
@@ -75,10 +107,15 @@ pub fn Scheme.flaw(self) -> Flaw? {
   none
 }
 
+fn Scheme.has_right_within(self, style: Style) -> Bool {
+  style.nouns.all((name, nouns) => (nouns.within is not none) == (@groups.get(1)?.name == name))
+}
+
 // These aren't in the types of a mark and a phrase, since a saved scheme has to stay readable.
 fn Scheme.printing_flaw(self, language: Language) -> Flaw? {
   styles = @styles.get(language)
-  phrases = styles.flat_map(style => style.phrases())
+  words = @groups.map(group => group.label.get(language))
+  phrases = styles.flat_map(style => style.phrases()) + words
   marks = @levels.map(level => level.marks.get(language))
   printed = phrases.join("") + marks.map(around => around.before + around.after).join("")
   for char in printed.chars {
@@ -87,10 +124,13 @@ fn Scheme.printing_flaw(self, language: Language) -> Flaw? {
   }
 
   if phrases.any(phrase => unicode.trim(phrase).is_empty()) { return :blank_phrase }
+  if has_repeats(words) or words.any(word => unicode.trim(word) != word) { return :unclear_label }
 
   has_bare_letters =
     @levels.any(level => level.numerals is not :arabic and level.marks.get(language).before == "")
-  if styles.any(style => style.runs_together(has_bare_letters)) { return :runs_together }
+  before_letters = @levels.filter(_ => has_bare_letters).map(level => level.name)
+    + @groups.filter(group => group.numerals is not :arabic).map(group => group.name)
+  if styles.any(style => style.runs_together(before_letters)) { return :runs_together }
   none
 }
 
@@ -112,7 +152,7 @@ pub spec fn nests(levels: [Level], above: Int, level: Int) -> Bool {
 
 // Whether bills that were drafted under `earlier` can go on under this scheme.
 pub fn Scheme.can_replace(self, earlier: Scheme) -> Bool {
-  claim if result { @levels == earlier.levels }
+  claim if result { @keeps_levels_of(earlier) }
 
   // Every citation stays in the style that it had, whether or not it names one.
   claim if result {
@@ -123,6 +163,7 @@ pub fn Scheme.can_replace(self, earlier: Scheme) -> Bool {
     }
   }
 
+  if not earlier.groups.is_empty() and @groups != earlier.groups { return false }
   @levels == earlier.levels and Language.all.all(language => {
     styles = earlier.styles.get(language)
     @styles.get(language)[0].name == styles[0].name
@@ -130,8 +171,12 @@ pub fn Scheme.can_replace(self, earlier: Scheme) -> Bool {
   })
 }
 
+spec fn Scheme.keeps_levels_of(self, earlier: Scheme) -> Bool {
+  @levels == earlier.levels and (earlier.groups.is_empty() or @groups == earlier.groups)
+}
+
 fn Level.looks_like(self, other: Level) -> Bool {
   Language.all.any(language => @marks.get(language) == other.marks.get(language))
 }
 
-fn has_repeats(names: [Name]) -> Bool { Set.of(names).size < names.size }
+fn has_repeats(texts: [Text]) -> Bool { Set.of(texts).size < texts.size }

@@ -1,4 +1,4 @@
-import ./samples { federal }
+import ./samples { federal, federal_with_groups }
 import ./style { Phrase }
 
 fn flaw_after(change: fn(edit Scheme)) -> Flaw? {
@@ -41,7 +41,7 @@ test "no mark or phrase can break a line, hide, or pass for part of a number" {
     ("\u{ff11}", :digit_in_words),
   )
 
-  (language, place) = (each(Language.all), each(0..9))
+  (language, place) = (each(Language.all), each(0..12))
   expect flaw == flaw_after(scheme => {
     edit style = scheme.styles.get(language)[1]
     match place {
@@ -53,6 +53,9 @@ test "no mark or phrase can break a line, hide, or pass for part of a number" {
       5 => style.nouns["clause"].one = text
       6 => style.nouns["clause"].many = text
       7 => style.nouns["clause"].ranged = text
+      8 => style.nouns["part"].one = text
+      9 => style.nouns["division"].within = text
+      10 => scheme.groups[1].label.get(language) = text
       else => style.nouns["clause"].own = text
     }
   })
@@ -103,4 +106,55 @@ test "a scheme in use can reorder its styles, except for the default" {
   expect scheme.can_replace(federal())
   scheme.styles.get(each(Language.all)).swap(0, 1)
   expect not scheme.can_replace(federal())
+}
+
+test "a scheme's groups have to be told apart, from each other and from its levels" {
+  expect federal_with_groups(each(0..=2)).flaw() is none
+  expect flaw_after(scheme => scheme.groups[1].name = each("part", "clause")) == :repeated_level
+  expect flaw_after(
+    scheme => scheme.groups[1].label.fr = each("PARTIE", " SECTION", "SECTION\u{a0}")
+  ) == :unclear_label
+  expect flaw_after(scheme => scheme.styles.en[0].nouns["part"].many = "sections ")
+    == :ambiguous_style
+}
+
+test "a style words every group, and says how a Division is followed by its Part" {
+  expect flaw_after(scheme => _ = scheme.styles.fr[2].nouns.swap_remove("part")) == :wrong_nouns
+  expect flaw_after(scheme => _ = scheme.groups.pop()) == :wrong_nouns
+  expect flaw_after(scheme => scheme.styles.fr[2].nouns["division"].within = none) == :wrong_within
+  expect flaw_after(scheme => scheme.styles.en[0].nouns[each("part", "clause")].within = " of ")
+    == :wrong_within
+}
+
+test "a group's words can't touch a number in letters" {
+  numerals = each(Numerals.arabic, :upper_roman)
+  flaw = flaw_after(scheme => {
+    scheme.groups[0].numerals = numerals
+    scheme.styles.en[0].nouns["section"].one = "s"
+    scheme.styles.fr[0].nouns["part"].one = "la partie"
+  })
+
+  expect flaw == if numerals is :arabic { none } else { some(Flaw.runs_together) }
+  expect flaw_after(scheme => scheme.styles.en[0].nouns["division"].within = each("of ", " of"))
+    == :runs_together
+}
+
+test "a scheme in use can gain groups if it has none, and from then on they're fixed" {
+  (earlier, later) = (each(0..=2), each(0..=2))
+  expect federal_with_groups(later).can_replace(federal_with_groups(earlier))
+    == (earlier == 0 or later == earlier)
+
+  var renumbered = federal(), relabeled = federal(), reworded = federal()
+  renumbered.groups[0].numerals = :upper_roman
+  relabeled.groups[1].label.fr = "DIVISION"
+  reworded.styles.en[0].nouns["division"].within = " in Part "
+  expect not renumbered.can_replace(federal()) and not relabeled.can_replace(federal())
+  expect reworded.can_replace(federal())
+}
+
+test "a scheme without groups is shown as it was before there were any" {
+  expect json.encode(federal_with_groups(0)).starts_with(
+    `{"levels":[{"name":"section","numerals":"arabic","marks":{"en":{"before":"","after":""},`
+      + `"fr":{"before":"","after":""}},"is_optional":false},`
+  )
 }

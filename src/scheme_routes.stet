@@ -38,7 +38,7 @@ fn define(caller: Staff<Text>, request: Request, name: Name, scheme: Scheme) -> 
         and state.is_scheme_in_use(name)
         and not scheme.can_replace(earlier) {
       fail error.conflict(
-        "A bill uses this scheme, so it has to keep its levels, and its styles with the same one first."
+        "A bill uses this scheme, so it has to keep its levels and groups, and its styles with the same one first."
       )
     }
 

@@ -11,9 +11,11 @@ pub data Nouns {
   own: Phrase,   // "this section", for the provision that the citation is in
   // "any of sections ", in place of `many` when the numbers after it include a range
   ranged: Phrase? = none,
+  // " of Part ", between the inner group's numbers and that of the outer group that they're in
+  within: Phrase? = none,
 }
 
-// Those that a number follows, which is all but `own`.
+// The nouns that a number follows, which is all but `own`.
 pub fn Nouns.before_numbers(self) -> List<Phrase> {
   var phrases: List<Phrase> = [@one, @many]
   if @ranged is some(phrase) { phrases.push(phrase) }
@@ -24,7 +26,7 @@ fn Nouns.phrases(self) -> List<Phrase> { @before_numbers() + [@own] }
 
 pub data Style {
   name: Name,
-  nouns: Map<Name, Nouns>,  // by level
+  nouns: Map<Name, Nouns>,  // by level or group
   separator: Phrase,        // ", "
   last_separator: Phrase,   // " and "
   range: Phrase,            // " to "
@@ -42,18 +44,22 @@ pub fn Style.is_ambiguous(self) -> Bool {
   @range.trim() == @separator.trim() or @range.trim() == @last_separator.trim()
 }
 
-pub fn Style.phrases(self) -> List<Text> {
-  var phrases: List<Text> = [@separator, @last_separator, @range]
+// The phrases that follow a number.
+fn Style.joiners(self) -> List<Phrase> {
+  [@separator, @last_separator, @range] + @nouns.filter_map((_, nouns) => nouns.within)
+}
+
+pub fn Style.phrases(self) -> List<Phrase> {
+  var phrases = @joiners()
   for _, nouns in @nouns { phrases.extend(nouns.phrases()) }
   phrases
 }
 
 // Whether a word could touch the next one, as in "andsection", or a number, as in "paragrapha)".
-// "s5" is fine, so a noun can end with a letter unless some label begins with one.
-pub fn Style.runs_together(self, has_bare_letters: Bool) -> Bool {
-  [@separator, @last_separator, @range].any(word => word[0].is_letter() or ends_with_letter(word))
-    or (has_bare_letters
-      and @nouns.any((_, nouns) => nouns.before_numbers().any(noun => ends_with_letter(noun))))
+// "s5" is fine, so a noun can end with a letter unless its level is one of `before_letters`.
+pub fn Style.runs_together(self, before_letters: [Name]) -> Bool {
+  @joiners().any(word => word[0].is_letter() or ends_with_letter(word))
+    or before_letters.any(name => @nouns[name].before_numbers().any(noun => ends_with_letter(noun)))
 }
 
 fn ends_with_letter(phrase: Phrase) -> Bool { phrase[phrase.size - 1].is_letter() }
