@@ -2,12 +2,13 @@
 // them inside a change to the store, which is then discarded.
 import error
 import json { Json }
+import ./grouping
 import ./language { Both, Language }
 import ./name { Name }
 import ./passage { Passage }
-import ./scheme { Scheme }
+import ./scheme { Scheme, is_group }
 import ./siblings { Siblings }
-import ./state { Bill, Provision, State, top }
+import ./state { Bill, Provision, State, groups_top, holder_of, top }
 import ./structure {
   has_child, is_linked, is_repealed, is_sound, keeps_rules, level_fits, level_of,
 }
@@ -23,11 +24,11 @@ pub type Spot = end | before(Text) | after(Text) | under(Text)
 pub Spot is Json
 
 // Without a level, a provision takes that of its siblings. If it has none, it keeps its own where
-// that fits, or else takes the one below its parent's.
+// that fits, or else takes the one below its parent's. It's then never made a group.
 pub data Placement is Json { at: Spot = :end, level: Name? = none }
 
 pub fn insert(edit state: State, bill_id: Str, id: Str, placement: Placement) {
-  require id != top
+  require id != top, id != groups_top
   claim if succeeds { keeps_rules(old state, state) }
 
   bill = state.bill(bill_id)
@@ -35,8 +36,9 @@ pub fn insert(edit state: State, bill_id: Str, id: Str, placement: Placement) {
     fail error.conflict("A bill can have {max_provisions} provisions.", code: "bill_full")
   }
 
-  (parent, at) = resolve(state, bill_id, placement.at)
-  var siblings = siblings_to_join(state, state.scheme_of(bill), bill_id, parent, placement.level)
+  scheme = state.scheme_of(bill)
+  (Slot { parent, group, at }, wanted) = find_slot(state, scheme, bill_id, placement)
+  var siblings = siblings_to_join(state, scheme, bill_id, parent, wanted)
   if not bill.is_frozen {
     siblings.insert_and_renumber(at, id)
   } else if not siblings.insert_between(at, id) {
@@ -44,7 +46,8 @@ pub fn insert(edit state: State, bill_id: Str, id: Str, placement: Placement) {
   }
 
   state.siblings.put((bill_id, parent), siblings)
-  state.provisions.insert((bill_id, id), Provision { parent })
+  state.provisions.insert((bill_id, id), Provision { parent, group })
+  refuse_if_crowded(state, bill_id, holder_of(parent, group))
 }
 
 // Replaces one language's text, and leaves the other's to its own drafter. `seen` is the revision
@@ -128,11 +131,16 @@ pub fn move(edit state: State, bill_id: Str, id: Str, placement: Placement) {
 
   detach(edit state, bill_id, id)
   scheme = state.scheme_of(state.bill(bill_id))
-  (parent, at) = resolve(state, bill_id, placement.at)
-  var siblings = siblings_to_join(state, scheme, bill_id, parent, placement.level, level)
+  (Slot { parent, group, at }, wanted) = find_slot(state, scheme, bill_id, placement)
+  var siblings = siblings_to_join(state, scheme, bill_id, parent, wanted, level)
   siblings.insert_and_renumber(at, id)
   state.siblings.put((bill_id, parent), siblings)
-  _ = state.provisions.update((bill_id, id), provision => provision.parent = parent)
+  _ = state.provisions.update((bill_id, id), provision => {
+    provision.parent = parent
+    provision.group = group
+  })
+
+  refuse_if_crowded(state, bill_id, holder_of(parent, group))
   prove if is_sound(old state) { is_linked(state) }
   prove if is_sound(old state) {
     every key: (Text, Text) { key == (bill_id, id) or level_fits(state, key) }
@@ -293,19 +301,80 @@ pub fn delete_bill(edit state: State, bill_id: Str) {
   _ = state.siblings.remove_range(:under(bill_id))
 }
 
-// Returns the spot's parent, and its position among that parent's children.
-fn resolve(state: State, bill_id: Str, spot: Spot) -> (Text, Int) {
+// A position in a parent's list. In the list of sections, it's also in a group, or in `top`.
+data Slot { parent: Text, group: Text = top, at: Int }
+
+// Returns where a placement puts a provision, and the level that it has to have, if any.
+fn find_slot(state: State, scheme: Scheme, bill_id: Str, placement: Placement) -> (Slot, Int?) {
+  slot = resolve(state, bill_id, placement.at)
+  if state.is_within_repeal(bill_id, holder_of(slot.parent, slot.group)) {
+    fail error.conflict("Nothing can go inside a repealed provision.", code: "repealed")
+  }
+
+  wanted = wanted_level(scheme, placement.level)
+  if wanted is some(level) and is_group(level) {
+    (slot_for_group(state, bill_id, slot), wanted)
+  } else {
+    (slot_for_other(state, bill_id, slot), wanted)
+  }
+}
+
+// The last place in a bill or a group is after the groups inside it, so it's in their list.
+fn resolve(state: State, bill_id: Str, spot: Spot) -> Slot {
   match spot {
-    :end => (top, state.children(bill_id, top).size)
+    :end => Slot { parent: groups_top, at: state.children(bill_id, groups_top).size }
     :under(parent) => {
       _ = named_provision(state, bill_id, parent)
-      (parent, state.children(bill_id, parent).size)
+      Slot { parent, at: state.children(bill_id, parent).size }
     }
     :before(neighbor) | :after(neighbor) => {
-      parent = named_provision(state, bill_id, neighbor).parent
+      Provision { parent, group, .. } = named_provision(state, bill_id, neighbor)
       at = state.children(bill_id, parent).find(neighbor) else panic("a parent lists its children")
-      (parent, if spot is :after(_) { at + 1 } else { at })
+      Slot { parent, group, at: if spot is :after(_) { at + 1 } else { at } }
     }
+  }
+}
+
+fn wanted_level(scheme: Scheme, name: Name?) -> Int? {
+  if name is none { return none }
+  scheme.all_levels().first_where(level => name == scheme.level(level).name)
+    else fail error.bad_request("The bill's scheme has no such level.", code: "unknown_level")
+}
+
+// Inside a bill or a group, the place after the last section is also the one before the first
+// group. These two functions cross from one list to the other there, and nowhere else.
+fn slot_for_group(state: State, bill_id: Str, slot: Slot) -> Slot {
+  if slot.parent != top { return slot }
+  if state.children(bill_id, top).get(slot.at) is some(next)
+      and grouping.group_of(state, bill_id, next) == slot.group {
+    fail section_after_group()
+  }
+
+  Slot { parent: groups_parent(slot.group), at: 0 }
+}
+
+fn slot_for_other(state: State, bill_id: Str, slot: Slot) -> Slot {
+  if slot.parent != groups_top and not is_group(state.level(bill_id, slot.parent)) { return slot }
+  if slot.at > 0 { fail section_after_group() }
+  group = holder_of(slot.parent, slot.group)
+  Slot { parent: top, group, at: grouping.end_of_sections(state, bill_id, group) }
+}
+
+fn section_after_group() -> error.Error {
+  error.conflict("No section can follow a group under the same parent.", code: "wrong_level")
+}
+
+// The parent whose list has the groups that are directly inside a group, or inside the bill.
+fn groups_parent(holder: Str) -> Text {
+  if holder == top { groups_top } else { holder }
+}
+
+// Sections count against the group that holds them, and not against the list that numbers them.
+fn refuse_if_crowded(state: State, bill_id: Str, holder: Str) {
+  sections = state.provisions.count_by(it => it.sections, (bill_id, holder))
+  others = state.siblings.read((bill_id, groups_parent(holder)), list => list.entries.size) else 0
+  if sections + others > max_siblings {
+    fail error.conflict("A provision can have {max_siblings - 1} siblings.", code: "bill_full")
   }
 }
 
@@ -321,18 +390,13 @@ fn siblings_to_join(
   scheme: Scheme,
   bill_id: Str,
   parent: Str,
-  wanted: Name?,
+  wanted: Int?,
   current: Int? = none,
 ) -> Siblings {
-  if state.is_within_repeal(bill_id, parent) {
-    fail error.conflict("Nothing can go inside a repealed provision.", code: "repealed")
-  }
-
-  above = if parent == top { -1 } else { state.siblings_of(bill_id, parent).level }
+  above = state.level(bill_id, parent)
   existing = state.siblings.get((bill_id, parent))
-  level = if wanted is some(name) {
-    scheme.levels.find_where(level => level.name == name)
-      else fail error.bad_request("The bill's scheme has no such level.", code: "unknown_level")
+  level = if wanted is some(named) {
+    named
   } else if existing is some(others) {
     others.level
   } else if current is some(kept) and scheme.can_nest(above, kept) {
@@ -348,10 +412,6 @@ fn siblings_to_join(
   siblings = existing else Siblings(level)
   if siblings.level != level {
     fail error.conflict("A provision has the same level as its siblings.", code: "wrong_level")
-  }
-
-  if siblings.entries.size >= max_siblings {
-    fail error.conflict("A provision can have {max_siblings - 1} siblings.", code: "bill_full")
   }
 
   siblings
@@ -370,6 +430,7 @@ spec fn is_scheme_of(state: State, bill_id: Str, scheme: Scheme) -> Bool {
   state.bills.row(bill_id) is some(bill)
     and state.schemes.row(bill.scheme) is some(saved)
     and saved.levels == scheme.levels
+    and saved.groups == scheme.groups
 }
 
 spec fn has_same_entries(before: State, after: State) -> Bool {

@@ -1,11 +1,18 @@
 // Writing a number as its level does, such as "5.1", "(a.1)" or "iv)".
 import ./language { Both, Language }
 import ./number { Number }
-import ./scheme { Level, Numerals }
+import ./scheme { Level, Numerals, Scheme, is_group, outer_group }
 
 // The number with its marks, in each language.
 pub fn labels(level: Level, number: Number) -> Both<Text> {
   Both { en: label(level, number, :en), fr: label(level, number, :fr) }
+}
+
+// A label as it begins its line, where a group's has its word, as in "PART 1".
+pub fn with_word(scheme: Scheme, level: Int, written: Both<Text>) -> Both<Text> {
+  if not is_group(level) { return written }
+  word = scheme.groups[level - outer_group].label
+  Both { en: "{word.en} {written.en}", fr: "{word.fr} {written.fr}" }
 }
 
 fn label(level: Level, number: Number, language: Language) -> Text {

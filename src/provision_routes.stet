@@ -61,8 +61,9 @@ fn insert(
     id = tx.new_id()
     drafting.insert(edit state, bill_id, id, placement)
     siblings = state.siblings_of(bill_id, id)
-    level = state.scheme_of(state.bill(bill_id)).levels[siblings.level]
-    Created(Inserted { id, label: numerals.labels(level, siblings.number_of(id)) }).respond()
+    scheme = state.scheme_of(state.bill(bill_id))
+    label = numerals.labels(scheme.level(siblings.level), siblings.number_of(id))
+    Created(Inserted { id, label: numerals.with_word(scheme, siblings.level, label) }).respond()
   })
 }
 

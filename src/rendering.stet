@@ -1,7 +1,7 @@
 // A bill's text as its readers see it. Nothing rendered is stored, so it follows every renumbering.
 import ./citation
 import ./language { Both, Language }
-import ./outline { Outline }
+import ./outline { Outline, is_of_group }
 import ./passage { Piece }
 import ./state { Provision, State }
 import ./structure
@@ -35,46 +35,61 @@ fn piece_text(outline: Outline, address: [Int], piece: Piece, language: Language
   }
 }
 
-// The title, and then a line for each provision, indented by its depth.
+// The title, and then a line for each provision, indented by its depth in its section.
 pub fn bill_text(state: State, bill_id: Str, language: Language) -> Text {
   claim if succeeds {
     words_bill(result, state, bill_id, Outline(state, bill_id), language)
   }
 
   outline = Outline(state, bill_id)
-  lines = outline.nodes.map((address, _) => line(state, bill_id, outline, address, language))
-  prove every at, node in outline.nodes.entry_list() {
-    words_line(lines[at], state, bill_id, outline, node.key, language)
+  order = outline.reading_order()
+  lines =
+    List.filled_by(order.size, at => line(state, bill_id, outline, order[at], language, at == 0))
+  prove every at, address in order {
+    words_line(lines[at], state, bill_id, outline, address, language, at == 0)
   }
 
   state.bill(bill_id).title.get(language) + "\n\n" + lines.join("")
 }
 
-fn line(state: State, bill_id: Str, outline: Outline, address: [Int], language: Language) -> Text {
+fn line(
+  state: State,
+  bill_id: Str,
+  outline: Outline,
+  address: [Int],
+  language: Language,
+  is_first: Bool,
+) -> Text {
   proved require outline.is_consistent()
   claim if succeeds {
-    words_line(result, state, bill_id, outline, address, language)
+    words_line(result, state, bill_id, outline, address, language, is_first)
   }
 
-  node = outline.node(address)
-  provision = state.provision(bill_id, node.id)
+  provision = state.provision(bill_id, outline.node(address).id)
 
-  // The line of a repealed provision stands for all that was inside it.
+  // The line of a repealed provision stands for all that was inside it, unless it's a group.
   if provision.is_repealed
       and address.size > 1
+      and not is_of_group(address)
       and state.provision(bill_id, provision.parent).is_repealed {
     return ""
   }
 
-  laid_out(
-    address.size - 1,
-    node.label.get(language),
-    provision_text(outline, address, provision, language),
-  )
+  words = provision_text(outline, address, provision, language)
+  laid_out(address, is_first, outline.printed_label(address).get(language), words)
 }
 
-fn laid_out(depth: Int, label: Str, words: Str) -> Text {
-  "  ".repeat(depth) + label + if words.is_empty() { "\n" } else { " {words}\n" }
+// The first line already has a blank one above it, after the title.
+fn laid_out(address: [Int], is_first: Bool, label: Str, words: Str) -> Text {
+  space = if not is_of_group(address) {
+    "  ".repeat(address.size - 1)
+  } else if is_first {
+    ""
+  } else {
+    "\n"
+  }
+
+  space + label + if words.is_empty() { "\n" } else { " {words}\n" }
 }
 
 pub spec fn words_provision(
@@ -98,16 +113,17 @@ spec fn words_bill(
   language: Language,
 ) -> Bool {
   bill = state.bills.row(bill_id) else return false
+  order = outline.reading_order()
   any lines: List<Text> {
-    lines.size == outline.nodes.size
+    lines.size == order.size
       and text.bytes == bill.title.get(language).bytes + "\n\n".bytes + lines.join("")
-      and every at, node in outline.nodes.entry_list() {
-        words_line(lines[at], state, bill_id, outline, node.key, language)
+      and every at, address in order {
+        words_line(lines[at], state, bill_id, outline, address, language, at == 0)
       }
   }
 }
 
-// Only a repealed provision that's inside another has no line.
+// Only a repealed provision that's inside another, in the same section, has no line.
 spec fn words_line(
   text: Text,
   state: State,
@@ -115,6 +131,7 @@ spec fn words_line(
   outline: Outline,
   address: List<Int>,
   language: Language,
+  is_first: Bool,
 ) -> Bool {
   opaque
 
@@ -122,12 +139,13 @@ spec fn words_line(
   provision = state.provisions.row((bill_id, node.id)) else return false
   if provision.is_repealed
       and address.size > 1
+      and not is_of_group(address)
       and structure.is_repealed(state, (bill_id, provision.parent)) {
     return text == ""
   }
 
   any words: Text {
     words_provision(words, outline, address, provision, language)
-      and text == laid_out(address.size - 1, node.label.get(language), words)
+      and text == laid_out(address, is_first, outline.printed_label(address).get(language), words)
   }
 }

@@ -1,5 +1,5 @@
 import ./drafting
-import ./samples { add, cite, empty_bill }
+import ./samples { add, bill_with_parts, cite, empty_bill }
 
 test "a repealed provision keeps one line, with its number" {
   var state = empty_bill()
@@ -11,4 +11,40 @@ test "a repealed provision keeps one line, with its number" {
   drafting.remove(edit state, "bill", "a1")
   expect bill_text(state, "bill", :fr) == "Loi\n\n1\n  (1) [Abrogé]\n  (2) Voir l’article 2.\n2\n"
   expect bill_text(state, "bill", :en) == "Act\n\n1\n  (1) [Repealed]\n  (2)\n2\n"
+}
+
+test "a group's line has one blank line above it, and indents nothing" {
+  var state = bill_with_parts()
+  drafting.set_text(edit state, "bill", "p1", :en, [:words("Hives")])
+  english = """
+    1
+
+    PART 1 Hives
+    2
+
+    DIVISION 1
+    3
+    4
+
+    DIVISION 2
+    5
+
+    PART 2
+
+    DIVISION 1
+    6
+
+    PART 3
+    7
+      (1)
+    """
+  french = english.replace(" Hives", "").replace("PART", "PARTIE").replace("DIVISION", "SECTION")
+  expect bill_text(state, "bill", :en) == "Act\n\n{english}\n"
+  expect bill_text(state, "bill", :fr) == "Loi\n\n{french}\n"
+}
+
+test "a group that begins the bill, or is empty, has just one blank line too" {
+  var state = empty_bill()
+  for id in ["p1", "p2"] { add(edit state, id, :end, "part") }
+  expect bill_text(state, "bill", :en) == "Act\n\nPART 1\n\nPART 2\n"
 }

@@ -43,7 +43,35 @@ pub fn add(edit state: State, id: Str, at: Spot, level: Name? = none) {
 // Each provision's id and number, as in "a=1 b=1(1)".
 pub fn listing(state: State, language: Language) -> Text {
   outline = Outline(state, "bill")
-  outline.nodes.map((address, node) => "{node.id}={outline.number(address, language)}").join(" ")
+  outline.reading_order()
+    .map(address => "{outline.node(address).id}={outline.numbers(address).get(language)}")
+    .join(" ")
+}
+
+// Section 1 is in no Part. Part p1 holds section 2, Division d1 with sections 3 and 4, and Division
+// d2 with section 5. Part p2 holds Division d3, with section 6. Part p3 holds section 7, which has
+// subsection 7.1.
+pub fn bill_with_parts() -> State {
+  var state = empty_bill()
+  add(edit state, "1", :end)
+  for id in ["p1", "p2", "p3"] { add(edit state, id, :end, "part") }
+  add(edit state, "2", :under("p1"))
+  for (id, part) in [("d1", "p1"), ("d2", "p1"), ("d3", "p2")] {
+    add(edit state, id, :under(part), "division")
+  }
+
+  for (id, group) in [
+    ("7", "p3"),
+    ("7.1", "7"),
+    ("5", "d2"),
+    ("3", "d1"),
+    ("6", "d3"),
+    ("4", "d1"),
+  ] {
+    add(edit state, id, :under(group))
+  }
+
+  state
 }
 
 pub fn cite(targets: Targets, style: Name? = none) -> Piece { :cite(Citation { targets, style }) }

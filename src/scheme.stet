@@ -138,16 +138,27 @@ pub fn Scheme.style(self, language: Language, name: Name?) -> read Style? {
   @styles.get(language).first_where(style => name is none or name == style.name)
 }
 
-// Whether a provision at `level` can be directly under one at `above`, which is -1 for the bill.
+// Whether a provision at `level` can be numbered directly under one at `above`. That's -1 for a
+// section, whatever group it's in.
 pub fn Scheme.can_nest(self, above: Int, level: Int) -> Bool {
-  claim result == nests(@levels, above, level)
+  claim result == nests(self, above, level)
+
+  if above < -1 {
+    return level == above + 1 and 0 <= level - outer_group < @groups.size
+  }
 
   above < level < @levels.size and @levels[above + 1..level].all(skipped => skipped.is_optional)
 }
 
-pub spec fn nests(levels: [Level], above: Int, level: Int) -> Bool {
-  -1 <= above < level < levels.size
-    and every skipped in above + 1..level { levels[skipped].is_optional }
+pub spec fn nests(scheme: Scheme, above: Int, level: Int) -> Bool {
+  (above == above_groups and level == outer_group and scheme.groups.size >= 1)
+    or (above == outer_group and level == inner_group and scheme.groups.size == 2)
+    or (-1 <= above < level < scheme.levels.size
+      and every skipped in above + 1..level { scheme.levels[skipped].is_optional })
+}
+
+pub spec fn Scheme.has_level(self, level: Int) -> Bool {
+  0 <= level < @levels.size or 0 <= level - outer_group < @groups.size
 }
 
 // Whether bills that were drafted under `earlier` can go on under this scheme.

@@ -1,5 +1,5 @@
 // The provisions that are directly under one parent, in order, with their numbers. Only this module
-// gives out numbers.
+// gives out numbers. All of a bill's sections are siblings here, whatever groups hold them.
 import server/store
 import ./number { Number, between, zero }
 
@@ -8,7 +8,7 @@ const max_decimals = 100
 
 pub data Entry { id: Text, number: Number }
 
-// They all have one level, which is a position in the scheme's `levels`.
+// They all have one level, which is one of the scheme's `all_levels`.
 pub type Siblings { pub level: Int, pub readonly entries: List<Entry> = [] }
   // The numbers rise, so the order of the list is the order that a reader expects.
   claim @entries.is_empty() or zero.is_before(@entries[0].number)

@@ -5,7 +5,7 @@ import server/store
 import ./language { Both, Language }
 import ./name { Name }
 import ./passage { Passage, Words }
-import ./scheme { Scheme }
+import ./scheme { Scheme, above_groups }
 import ./siblings { Siblings }
 import ./structure
 
@@ -22,8 +22,11 @@ pub BillIndexes is store.Indexes<Text, Bill> {
   fn add_keys(edit self, _id: Text, bill: Bill) { @scheme.add(bill.scheme) }
 }
 
-// What stands for the parent of a bill's outermost provisions.
+// What stands for the bill, as the parent of all its sections.
 pub const top = ""
+
+// Its outer groups are numbered apart from those, so they have a parent of their own.
+pub const groups_top = "groups"
 
 // Its id is its permanent identity. Its level and its number are in its parent's Siblings.
 pub data Provision {
@@ -31,6 +34,14 @@ pub data Provision {
   text: Both<Passage> = passage.blank,
   revision: Both<Int> = Both { en: 0, fr: 0 },  // how many texts have been saved in each language
   is_repealed: Bool = false,
+  group: Text = top,  // the innermost one that holds it, if it's a section
+}
+
+// What it's directly inside, or `top` if that's the bill. The API calls this its parent.
+pub fn Provision.holder(self) -> Text { holder_of(@parent, @group) }
+
+pub fn holder_of(parent: Str, group: Str) -> Text {
+  if parent == top { group } else if parent == groups_top { top } else { parent }
 }
 
 // Whether someone who read `earlier` can tell from the revision that its text has been replaced.
@@ -40,11 +51,15 @@ fn Provision.follows(self, earlier: Provision, language: Language) -> Bool {
   now == was + 1 or (now == was and @text.get(language) == earlier.text.get(language))
 }
 
-pub data ProvisionIndexes { cites: store.Index<(Text, Text)> }  // by bill and target
+pub data ProvisionIndexes {
+  cites: store.Index<(Text, Text)>,     // by bill and target
+  sections: store.Index<(Text, Text)>,  // by bill and group
+}
 
 pub ProvisionIndexes is store.Indexes<(Text, Text), Provision> {
   fn add_keys(edit self, key: (Text, Text), provision: Provision) {
     for target in passage.all_targets(provision.text) { @cites.add((key.0, target)) }
+    if provision.parent == top { @sections.add((key.0, provision.group)) }
   }
 }
 
@@ -92,7 +107,7 @@ pub fn State.is_within_repeal(self, bill_id: Str, id: Str) -> Bool {
 
     // The rules also ask this of changes that they'll refuse, whose parents may go in a circle.
     if not seen.add(next) { return false }
-    next = @provisions.read((bill_id, next), provision => provision.parent) else return false
+    next = @provisions.read((bill_id, next), provision => provision.holder()) else return false
   }
 
   true
@@ -107,9 +122,12 @@ pub fn State.siblings_of(self, bill_id: Str, id: Str) -> Siblings {
   @siblings.get((bill_id, @provision(bill_id, id).parent)) else panic("a parent lists its children")
 }
 
-// The provision's level, without copying its siblings.
+// The level of a provision, or of what stands for the bill, without copying its text or siblings.
 pub fn State.level(self, bill_id: Str, id: Str) -> Int {
-  @siblings.read((bill_id, @provision(bill_id, id).parent), siblings => siblings.level)
+  if id == top { return -1 }
+  if id == groups_top { return above_groups }
+  parent = error.found(@provisions.read((bill_id, id), provision => provision.parent))
+  @siblings.read((bill_id, parent), siblings => siblings.level)
     else panic("a parent lists its children")
 }
 

@@ -1,9 +1,9 @@
 // The shape that every bill has, which its numbers and ranges rest on: each provision is listed
 // just once, by its own parent, at a level that fits there. Levels rise from a parent to what's
 // inside it, so no provision is inside itself.
-import ./scheme { nests }
+import ./scheme { above_groups, nests }
 import ./siblings { Siblings }
-import ./state { State, top }
+import ./state { State, groups_top, top }
 
 // Whether a change kept that shape. It looks only at what the changed rows could have broken.
 pub fn is_kept(before: State, after: State) -> Bool {
@@ -18,6 +18,7 @@ pub fn is_kept(before: State, after: State) -> Bool {
   provisions_agree = after.provisions.all_changes(before.provisions, ((bill_id, id), was, now) => {
     was?.parent == now?.parent
       or (id != top
+        and id != groups_top
         and (if was is some(earlier) {
           not is_listed(after, bill_id, earlier.parent, id)
         } else {
@@ -58,12 +59,15 @@ fn children_fit(state: State, bill_id: Str, parent: Str) -> Bool {
   bill = state.bills.get(bill_id) else return false
   above = if parent == top {
     -1
+  } else if parent == groups_top {
+    above_groups
   } else {
     grandparent = parent_of(state, bill_id, parent) else return false
     state.siblings.read((bill_id, grandparent), list => list.level) else return false
   }
 
-  above >= -1 and state.schemes.read(bill.scheme, scheme => scheme.can_nest(above, level)) == true
+  above >= above_groups
+    and state.schemes.read(bill.scheme, scheme => scheme.can_nest(above, level)) == true
 }
 
 // The same shape, said of all the rows at once. Every change is proved to keep it.
@@ -100,7 +104,7 @@ pub spec fn is_linked(state: State) -> Bool {
 
 pub spec fn is_in_parents_list(state: State, key: (Text, Text)) -> Bool {
   provision = state.provisions.row(key) else return true
-  key.1 != top and has_child(state, key.0, provision.parent, key.1)
+  key.1 != top and key.1 != groups_top and has_child(state, key.0, provision.parent, key.1)
 }
 
 pub spec fn has_child(state: State, bill_id: Text, parent: Text, id: Text) -> Bool {
@@ -110,15 +114,16 @@ pub spec fn has_child(state: State, bill_id: Text, parent: Text, id: Text) -> Bo
 // A list has a parent that exists. It has only that one's children, and each of them once.
 pub spec fn lists_own_children(state: State, key: (Text, Text)) -> Bool {
   list = state.siblings.row(key) else return true
-  (key.1 == top or state.provisions.row(key) is not none)
+  (key.1 == top or key.1 == groups_top or state.provisions.row(key) is not none)
     and list.has_no_repeats()
     and every id: Text {
       if list.lists(id) { state.provisions.row((key.0, id))?.parent == key.1 }
     }
 }
 
-// The level of the provision with this key, or -1 for the bill itself.
+// The level of the provision with this key, or of what stands for the bill.
 pub spec fn level_of(state: State, key: (Text, Text)) -> Int {
+  if key.1 == groups_top { return above_groups }
   provision = state.provisions.row(key) else return -1
   list = state.siblings.row((key.0, provision.parent)) else return -1
   list.level
@@ -129,5 +134,5 @@ pub spec fn level_fits(state: State, key: (Text, Text)) -> Bool {
   list = state.siblings.row(key) else return true
   bill = state.bills.row(key.0) else return false
   scheme = state.schemes.row(bill.scheme) else return false
-  nests(scheme.levels, level_of(state, key), list.level)
+  nests(scheme, level_of(state, key), list.level)
 }

@@ -2,7 +2,7 @@
 import error
 import json { Json }
 import ./language { Both }
-import ./outline { Outline, id_at }
+import ./outline { Outline, id_at, is_of_group }
 import ./passage { Mismatch, Passage, cites }
 import ./rendering
 import ./state { State, top }
@@ -47,7 +47,7 @@ pub fn all(state: State, bill_id: Str) -> Views {
   }
 
   outline = Outline(state, bill_id)
-  provisions = outline.nodes.map((address, _) => view(state, bill_id, outline, address))
+  provisions = outline.reading_order().map(address => view(state, bill_id, outline, address))
   prove identical(outline, Outline(state, bill_id))
   prove every shown in provisions { is_true_view(state, bill_id, outline, shown) }
   Views { provisions }
@@ -72,8 +72,8 @@ fn view(state: State, bill_id: Str, outline: Outline, address: [Int]) -> View {
   provision = state.provision(bill_id, node.id)
   View {
     id: node.id,
-    parent: if provision.parent == top { none } else { provision.parent },
-    level: outline.scheme.levels[node.level].name,
+    parent: if provision.holder() == top { none } else { provision.holder() },
+    level: outline.scheme.level(node.level).name,
     number: outline.numbers(address),
     is_repealed: provision.is_repealed,
     text: provision.text,
@@ -98,11 +98,16 @@ spec fn is_true_view(state: State, bill_id: Text, outline: Outline, shown: View)
     and passage.is_mismatch_of(provision.text, shown.mismatch)
     and any address, node in outline.nodes {
       node.id == shown.id
-        and shown.number.en.bytes == outline.labels_from(address, :en, 0)
-        and shown.number.fr.bytes == outline.labels_from(address, :fr, 0)
+        and is_number_of(outline, address, shown.number)
         and rendering.words_provision(shown.rendered.en, outline, address, provision, :en)
         and rendering.words_provision(shown.rendered.fr, outline, address, provision, :fr)
     }
+}
+
+spec fn is_number_of(outline: Outline, address: List<Int>, number: Both<Text>) -> Bool {
+  if is_of_group(address) { return number == outline.group_numbers(address) }
+  number.en.bytes == outline.labels_from(address, :en, 0)
+    and number.fr.bytes == outline.labels_from(address, :fr, 0)
 }
 
 pub data Flag is Json { id: Text, number: Both<Text>, mismatch: Mismatch }
@@ -129,13 +134,15 @@ pub fn flags(state: State, bill_id: Str) -> Flags {
 
   outline = Outline(state, bill_id)
   var found = List<Flag>()
-  for address, node in outline.nodes {
-    invariant every seen, other in outline.nodes {
-      if not _rest.has(seen) and needs_flag(state, bill_id, other.id) {
+  order = outline.reading_order()
+  for done, address in order {
+    invariant every seen in order[..done] {
+      if outline.nodes.get(seen) is some(other) and needs_flag(state, bill_id, other.id) {
         found.any(flag => flag.id == other.id)
       }
     }
 
+    node = outline.node(address)
     mismatch = passage.mismatch(state.provision(bill_id, node.id).text) else continue
     found.push(Flag { id: node.id, number: outline.numbers(address), mismatch })
   }

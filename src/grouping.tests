@@ -1,0 +1,85 @@
+import error
+import ./drafting { Spot }
+import ./name { Name }
+import ./samples { add, bill_with_parts, empty_bill, federal_with_groups, listing }
+
+// The bill's listing, with "P" and "D" for the words of its groups' labels.
+fn short_listing(state: State) -> Text {
+  listing(state, :en).replace("PART ", "P").replace(" DIVISION ", "D")
+}
+
+fn after_insertion(at: Spot, level: Name? = none) -> Text {
+  var state = bill_with_parts()
+  add(edit state, "new", at, level)
+  short_listing(state)
+}
+
+test "sections and Parts are numbered straight through, and Divisions start again in each Part" {
+  expect short_listing(bill_with_parts())
+    == "1=1 p1=P1 2=2 d1=P1D1 3=3 4=4 d2=P1D2 5=5 p2=P2 d3=P2D1 6=6 p3=P3 7=7 7.1=7(1)"
+}
+
+test "the place after a parent's last section is the one before its first group" {
+  expect after_insertion(each(Spot.after("1"), :before("p1"))).starts_with("1=1 new=2 p1=P1 2=3 ")
+  expect after_insertion(each(Spot.after("2"), :before("d1"))).contains(" 2=2 new=3 d1=P1D1 3=4 ")
+  expect after_insertion(:before("d3")).contains(" 5=5 p2=P2 new=6 d3=P2D1 6=7 ")
+}
+
+test "a new group is empty, and renumbers only its own kind" {
+  expect after_insertion(each(Spot.after("1"), :before("p1")), "part")
+    .starts_with("1=1 new=P1 p1=P2 2=2 d1=P2D1 ")
+  expect after_insertion(:after("2"), "division").contains(" 2=2 new=P1D1 d1=P1D2 3=3 ")
+  expect after_insertion(:under("p3"), "division").ends_with(" 7=7 7.1=7(1) new=P3D1")
+}
+
+test "no section follows a group under the same parent, and a group goes only where it fits" {
+  refused: List<(Spot, Name?)> = [
+    (:end, none),
+    (:after("p1"), none),
+    (:before("p2"), "section"),
+    (:under("p1"), none),
+    (:after("d1"), none),
+    (:under("p3"), "subsection"),
+    (:before("1"), "part"),
+    (:after("7"), "part"),
+    (:under("p1"), "part"),
+    (:under("1"), "part"),
+    (:end, "division"),
+    (:after("1"), "division"),
+    (:before("2"), "division"),
+    (:after("5"), "division"),
+    (:under("d1"), "division"),
+    (:after("7.1"), "division"),
+  ]
+
+  (at, level) = each(refused)
+  expect after_insertion(at, level) fails error.Error { code: "wrong_level", .. }
+}
+
+test "a bill has only the groups that its scheme has" {
+  var state = empty_bill()
+  state.schemes.put("federal", federal_with_groups(0))
+  expect add(edit state, "p", :end, "part") fails error.Error { code: "unknown_level", .. }
+
+  state.schemes.put("federal", federal_with_groups(1))
+  add(edit state, "p", :end, "part")
+  expect add(edit state, "d", :under("p"), "division") fails error.Error {
+    code: "unknown_level",
+    ..,
+  }
+}
+
+test "in a frozen bill, a section's neighbors are in the whole bill, and a group's are its kind" {
+  var state = bill_with_parts()
+  drafting.freeze(edit state, "bill")
+  add(edit state, "a", :under("d2"))
+  add(edit state, "b", :before("6"))
+  add(edit state, "p", :after("p1"), "part")
+  add(edit state, "c", :under("p"))
+  add(edit state, "d", :before("d3"), "division")
+  add(edit state, "e", :after("d3"), "division")
+  add(edit state, "f", :under("p3"))
+  expect short_listing(state).ends_with(
+    " 5=5 a=5.1 p=P1.1 c=5.11 p2=P2 d=P2D0.1 d3=P2D1 b=5.2 6=6 e=P2D2 p3=P3 7=7 7.1=7(1) f=8"
+  )
+}
