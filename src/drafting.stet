@@ -9,9 +9,7 @@ import ./passage { Passage }
 import ./scheme { Scheme, is_group }
 import ./siblings { Siblings }
 import ./state { Bill, Provision, State, groups_top, holder_of, top }
-import ./structure {
-  has_child, is_linked, is_repealed, is_sound, keeps_rules, level_fits, level_of,
-}
+import ./structure { holds, is_linked, is_repealed, is_sound, keeps_rules, level_fits, level_of }
 
 // Quotas, which keep a whole bill small enough to render in one request, unless it's full of
 // citations whose numbers are hundreds of digits long (see NOTES.md).
@@ -129,7 +127,7 @@ pub fn move(edit state: State, bill_id: Str, id: Str, placement: Placement) {
     fail error.conflict("A provision can't be placed by itself or its contents.", code: "circular")
   }
 
-  detach(edit state, bill_id, id)
+  detach(edit state, bill_id, state.provision(bill_id, id).parent, Set.of([id]))
   scheme = state.scheme_of(state.bill(bill_id))
   (Slot { parent, group, at }, wanted) = find_slot(state, scheme, bill_id, placement)
   var siblings = siblings_to_join(state, scheme, bill_id, parent, wanted, level)
@@ -204,6 +202,7 @@ pub fn remove(edit state: State, bill_id: Str, id: Str) {
       invariant keeps_schemes(old state, state)
       invariant every key: (Text, Text) {
         state.provisions.row(key)?.parent == (old state).provisions.row(key)?.parent
+          and state.provisions.row(key)?.group == (old state).provisions.row(key)?.group
       }
 
       invariant every key: (Text, Text) {
@@ -215,7 +214,8 @@ pub fn remove(edit state: State, bill_id: Str, id: Str) {
       repeal(edit state, bill_id, each_id)
     }
   } else {
-    detach(edit state, bill_id, id)
+    detach(edit state, bill_id, state.provision(bill_id, id).parent, ids)
+    detach(edit state, bill_id, top, ids)  // a group's sections
     spec detached = state
     for each_id in ids {
       invariant leaves_other_bills(old state, state, bill_id)
@@ -241,11 +241,11 @@ fn repeal(edit state: State, bill_id: Str, id: Str) {
   _ = state.provisions.update((bill_id, id), provision => provision.is_repealed = true)
 }
 
-// Takes a draft's provision out of its parent's list.
-fn detach(edit state: State, bill_id: Str, id: Str) {
-  parent = state.provision(bill_id, id).parent
-  var siblings = state.siblings_of(bill_id, id)
-  siblings.remove_and_renumber(id)
+// Takes any of these provisions of a draft out of a parent's list.
+fn detach(edit state: State, bill_id: Str, parent: Str, ids: Set<Text>) {
+  var siblings = state.siblings.get((bill_id, parent)) else return
+  if not siblings.entries.any(entry => ids.has(entry.id)) { return }
+  siblings.remove_and_renumber(ids)
 
   // An empty list would still hold the parent's next child to its level.
   if siblings.entries.is_empty() {
@@ -261,11 +261,11 @@ fn with_contents(state: State, bill_id: Str, id: Str) -> List<Text> {
   claim has_all_children(state, bill_id, result, [])
 
   var ids: List<Text> = [id]
-  children = state.children(bill_id, id)
+  children = state.contents(bill_id, id)
   for done, next in children {
     invariant has_all_children(state, bill_id, ids, children[done..])
 
-    // allow(may-not-terminate): a bill is no deeper than its scheme, which has up to 10 levels.
+    // allow(may-not-terminate): a bill is no deeper than its scheme, which has up to 12 levels.
     ids.append(with_contents(state, bill_id, next))
   }
 
@@ -449,7 +449,7 @@ spec fn keeps_schemes(before: State, after: State) -> Bool {
 spec fn has_all_children(state: State, bill_id: Str, ids: [Text], pending: [Text]) -> Bool {
   every parent in ids {
     every child: Text {
-      if has_child(state, bill_id, parent, child) { ids.has(child) or pending.has(child) }
+      if holds(state, bill_id, parent, child) { ids.has(child) or pending.has(child) }
     }
   }
 }
@@ -458,6 +458,6 @@ spec fn has_all_children(state: State, bill_id: Str, ids: [Text], pending: [Text
 spec fn has_only_contents(state: State, bill_id: Str, outermost: Str, ids: [Text]) -> Bool {
   not is_linked(state) or every id in ids {
     id == outermost
-      or (state.provisions.row((bill_id, id)) is some(provision) and ids.has(provision.parent))
+      or (state.provisions.row((bill_id, id)) is some(provision) and ids.has(provision.holder()))
   }
 }

@@ -1,7 +1,7 @@
 import error
 import ./drafting { Spot }
 import ./name { Name }
-import ./samples { add, bill_with_parts, empty_bill, federal_with_groups, listing }
+import ./samples { add, bill_with_parts, cite, empty_bill, federal_with_groups, listing }
 
 // The bill's listing, with "P" and "D" for the words of its groups' labels.
 fn short_listing(state: State) -> Text {
@@ -82,4 +82,40 @@ test "in a frozen bill, a section's neighbors are in the whole bill, and a group
   expect short_listing(state).ends_with(
     " 5=5 a=5.1 p=P1.1 c=5.11 p2=P2 d=P2D0.1 d3=P2D1 b=5.2 6=6 e=P2D2 p3=P3 7=7 7.1=7(1) f=8"
   )
+}
+
+test "a group that's removed from a draft takes what it holds, and the gaps close" {
+  var state = bill_with_parts()
+  drafting.remove(edit state, "bill", "d1")
+  expect short_listing(state) == "1=1 p1=P1 2=2 d2=P1D1 5=3 p2=P2 d3=P2D1 6=4 p3=P3 7=5 7.1=5(1)"
+  for id in ["p1", "p3"] { drafting.remove(edit state, "bill", id) }
+  expect short_listing(state) == "1=1 p2=P1 d3=P1D1 6=2"
+
+  drafting.remove(edit state, "bill", "p2")
+  add(edit state, "new", :end)
+  expect short_listing(state) == "1=1 new=2"
+  expect state.provisions.size() == 2 and state.siblings.size() == 1
+}
+
+test "a group can't be removed or repealed while a provision outside it cites what it holds" {
+  var state = bill_with_parts()
+  if each(false, true) { drafting.freeze(edit state, "bill") }
+  drafting.set_text(edit state, "bill", "2", :en, [cite(["5"])])
+  expect drafting.remove(edit state, "bill", "d2") fails error.Error { code: "cited", .. }
+  expect drafting.remove(edit state, "bill", "p1") succeeds
+}
+
+test "nothing goes inside a repealed group, and its sections' numbers stay taken" {
+  var state = bill_with_parts()
+  drafting.freeze(edit state, "bill")
+  drafting.remove(edit state, "bill", "p2")
+  at = each(Spot.under("p2"), :before("d3"), :under("d3"), :after("6"), :under("6"))
+  expect add(edit state, "new", at, each(none, some("division"))) fails error.Error {
+    code: "repealed",
+    ..,
+  }
+
+  add(edit state, "a", :under("d2"))
+  add(edit state, "b", :before("7"))
+  expect short_listing(state).contains(" 5=5 a=5.1 p2=P2 d3=P2D1 6=6 p3=P3 b=6.1 7=7 ")
 }

@@ -48,3 +48,12 @@ test "a group that begins the bill, or is empty, has just one blank line too" {
   for id in ["p1", "p2"] { add(edit state, id, :end, "part") }
   expect bill_text(state, "bill", :en) == "Act\n\nPART 1\n\nPART 2\n"
 }
+
+test "a repealed group's Divisions and sections each keep their line" {
+  var state = bill_with_parts()
+  drafting.freeze(edit state, "bill")
+  for id in ["p2", "p3"] { drafting.remove(edit state, "bill", id) }
+  expect bill_text(state, "bill", :en).ends_with(
+    "5\n\nPART 2 [Repealed]\n\nDIVISION 1 [Repealed]\n6 [Repealed]\n\nPART 3 [Repealed]\n7 [Repealed]\n"
+  )
+}

@@ -57,12 +57,15 @@ pub fn Siblings.insert_and_renumber(edit self, at: Int, id: Str) {
   @entries = numbered_from_one(ids)
 }
 
-pub fn Siblings.remove_and_renumber(edit self, id: Str) {
+pub fn Siblings.remove_and_renumber(edit self, ids: Set<Text>) {
   claim @level == old @level
-  claim every other: Text { @lists(other) == (other != id and (old self).lists(other)) }
+  claim every other: Text {
+    @lists(other) == (not ids.has(other) and (old self).lists(other))
+  }
+
   claim if (old self).has_no_repeats() { @has_no_repeats() }
 
-  @entries = numbered_from_one(@ids().filter(other => other != id))
+  @entries = numbered_from_one(@ids().filter(other => not ids.has(other)))
 }
 
 fn numbered_from_one(ids: [Text]) -> List<Entry> {

@@ -14,7 +14,7 @@ test "a draft is renumbered" {
   var siblings = draft(["a", "b"])
   siblings.insert_and_renumber(1, "c")
   expect siblings.listed() == "a=1. c=2. b=3."
-  siblings.remove_and_renumber("a")
+  siblings.remove_and_renumber(Set.of(["a"]))
   expect siblings.listed() == "c=1. b=2."
 }
 

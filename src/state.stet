@@ -117,6 +117,12 @@ pub fn State.children(self, bill_id: Str, parent: Str) -> List<Text> {
   @siblings.read((bill_id, parent), siblings => siblings.ids()) else []
 }
 
+// What's directly inside a provision, which for a group includes its sections.
+pub fn State.contents(self, bill_id: Str, id: Str) -> List<Text> {
+  sections = @provisions.all_with_key(it => it.sections, (bill_id, id)).keys().map(key => key.1)
+  sections + @children(bill_id, id)
+}
+
 // The list that has this provision in it.
 pub fn State.siblings_of(self, bill_id: Str, id: Str) -> Siblings {
   @siblings.get((bill_id, @provision(bill_id, id).parent)) else panic("a parent lists its children")
@@ -198,7 +204,9 @@ pub State is saved_state.Stored {
 
     // A full number, such as 5(1)(a), begins with its parent's.
     parents_stay = provisions.all_changes(before.provisions, ((bill_id, _), was, now) => {
-      was is none or not before.is_frozen(bill_id) or now?.parent == was?.parent
+      was is none
+        or not before.is_frozen(bill_id)
+        or (now?.parent == was?.parent and now?.group == was?.group)
     })
 
     kept_parents_stay = tx.keeps_rule("a frozen provision keeps its parent", parents_stay)
@@ -212,14 +220,14 @@ pub State is saved_state.Stored {
     // could save such a provision, so other edits to it aren't refused.
     repeals_contents = provisions.all_changes(before.provisions, ((bill_id, id), was, now) => {
       provision = now else return true
-      if was?.parent == provision.parent and was?.is_repealed == provision.is_repealed {
+      if was?.holder() == provision.holder() and was?.is_repealed == provision.is_repealed {
         return true
       }
 
       if provision.is_repealed {
-        after.children(bill_id, id).all(child => after.is_repealed(bill_id, child))
+        after.contents(bill_id, id).all(child => after.is_repealed(bill_id, child))
       } else {
-        not after.is_within_repeal(bill_id, provision.parent)
+        not after.is_within_repeal(bill_id, provision.holder())
       }
     })
 

@@ -1,7 +1,7 @@
 // These tests break each rule in `State.rules` on purpose. The routes never do, so nothing else
 // would notice if a rule were weakened or removed.
 import ./drafting { Placement }
-import ./samples { add, cite, empty_bill, federal }
+import ./samples { add, bill_with_parts, cite, empty_bill, federal }
 
 // Returns the first rule that the change breaks.
 fn broken_rule(before: State, role: Int, change: fn(edit State)) -> Text? {
@@ -99,6 +99,17 @@ test "a frozen provision keeps its parent" {
   expect broken == "a frozen provision keeps its parent"
 }
 
+test "a frozen section keeps its group" {
+  var before = bill_with_parts()
+  is_frozen = each(false, true)
+  if is_frozen { drafting.freeze(edit before, "bill") }
+  broken = broken_rule(before, 0, state => {
+    _ = state.provisions.update(("bill", "4"), provision => provision.group = "d2")
+  })
+
+  expect broken == if is_frozen { some("a frozen provision keeps its parent") } else { none }
+}
+
 test "a repealed provision never changes" {
   var before = with_sections(true)
   expect is_allowed(before, 0, state => drafting.remove(edit state, "bill", "a"))
@@ -120,6 +131,23 @@ test "no provision in force is inside a repealed one" {
   allowed = is_allowed(before, 0, state => {
     _ = state.siblings.update(("bill", "a"), list => _ = list.insert_between(1, "a2"))
     state.provisions.put(("bill", "a2"), Provision { parent: "a" })
+  })
+
+  expect allowed == not is_repealed
+}
+
+test "no section in force is inside a repealed group" {
+  var before = bill_with_parts()
+  drafting.freeze(edit before, "bill")
+  expect not is_allowed(before, 0, state => {
+    _ = state.provisions.update(("bill", "p3"), provision => provision.is_repealed = true)
+  })
+
+  is_repealed = each(false, true)
+  if is_repealed { drafting.remove(edit before, "bill", "p3") }
+  allowed = is_allowed(before, 0, state => {
+    _ = state.siblings.update(("bill", top), list => _ = list.insert_between(7, "8"))
+    state.provisions.put(("bill", "8"), Provision { parent: top, group: "p3" })
   })
 
   expect allowed == not is_repealed

@@ -79,7 +79,7 @@ pub spec fn is_sound(state: State) -> Bool {
 pub spec fn has_whole_repeals(state: State) -> Bool {
   every key: (Text, Text) {
     if state.provisions.row(key) is some(provision) and not provision.is_repealed {
-      not is_repealed(state, (key.0, provision.parent))
+      not is_repealed(state, (key.0, provision.holder()))
     }
   }
 }
@@ -109,6 +109,13 @@ pub spec fn is_in_parents_list(state: State, key: (Text, Text)) -> Bool {
 
 pub spec fn has_child(state: State, bill_id: Text, parent: Text, id: Text) -> Bool {
   state.siblings.row((bill_id, parent)) is some(list) and list.lists(id)
+}
+
+pub spec fn holds(state: State, bill_id: Text, holder: Text, id: Text) -> Bool {
+  has_child(state, bill_id, holder, id)
+    or (state.provisions.row((bill_id, id)) is some(section)
+      and section.parent == top
+      and section.group == holder)
 }
 
 // A list has a parent that exists. It has only that one's children, and each of them once.
