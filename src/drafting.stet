@@ -129,7 +129,7 @@ pub fn move(edit state: State, bill_id: Str, id: Str, placement: Placement) {
 
   detach(edit state, bill_id, state.provision(bill_id, id).parent, Set.of([id]))
   scheme = state.scheme_of(state.bill(bill_id))
-  (Slot { parent, group, at }, wanted) = find_slot(state, scheme, bill_id, placement)
+  (Slot { parent, group, at }, wanted) = find_slot(state, scheme, bill_id, placement, level)
   var siblings = siblings_to_join(state, scheme, bill_id, parent, wanted, level)
   siblings.insert_and_renumber(at, id)
   state.siblings.put((bill_id, parent), siblings)
@@ -145,6 +145,7 @@ pub fn move(edit state: State, bill_id: Str, id: Str, placement: Placement) {
   }
 
   fit_contents(edit state, scheme, bill_id, id)
+  if is_group(level) { grouping.sort_sections(edit state, bill_id) }
 }
 
 // Gives what's inside a provision levels that fit under its new one.
@@ -304,14 +305,21 @@ pub fn delete_bill(edit state: State, bill_id: Str) {
 // A position in a parent's list. In the list of sections, it's also in a group, or in `top`.
 data Slot { parent: Text, group: Text = top, at: Int }
 
-// Returns where a placement puts a provision, and the level that it has to have, if any.
-fn find_slot(state: State, scheme: Scheme, bill_id: Str, placement: Placement) -> (Slot, Int?) {
+// Returns where a placement puts a provision, and the level that it has to have, if any. `current`
+// is the level of one that's being moved.
+fn find_slot(
+  state: State,
+  scheme: Scheme,
+  bill_id: Str,
+  placement: Placement,
+  current: Int? = none,
+) -> (Slot, Int?) {
   slot = resolve(state, bill_id, placement.at)
   if state.is_within_repeal(bill_id, holder_of(slot.parent, slot.group)) {
     fail error.conflict("Nothing can go inside a repealed provision.", code: "repealed")
   }
 
-  wanted = wanted_level(scheme, placement.level)
+  wanted = wanted_level(scheme, placement.level, current)
   if wanted is some(level) and is_group(level) {
     (slot_for_group(state, bill_id, slot), wanted)
   } else {
@@ -335,10 +343,21 @@ fn resolve(state: State, bill_id: Str, spot: Spot) -> Slot {
   }
 }
 
-fn wanted_level(scheme: Scheme, name: Name?) -> Int? {
-  if name is none { return none }
-  scheme.all_levels().first_where(level => name == scheme.level(level).name)
+fn wanted_level(scheme: Scheme, name: Name?, current: Int?) -> Int? {
+  if name is none {
+    return if current is some(kept) and is_group(kept) { kept } else { none }
+  }
+
+  named = scheme.all_levels().first_where(level => name == scheme.level(level).name)
     else fail error.bad_request("The bill's scheme has no such level.", code: "unknown_level")
+  if current is some(kept) and named != kept and (is_group(named) or is_group(kept)) {
+    fail error.conflict(
+      "A move can't make a group, or change a group's level.",
+      code: "wrong_level",
+    )
+  }
+
+  named
 }
 
 // Inside a bill or a group, the place after the last section is also the one before the first

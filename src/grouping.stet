@@ -3,7 +3,7 @@
 import ./state { State, groups_top, top }
 
 // Each group's position in reading order, after `top`, which holds the sections that are in none.
-pub fn ranks(state: State, bill_id: Str) -> Map<Text, Int> {
+fn ranks(state: State, bill_id: Str) -> Map<Text, Int> {
   var ids: List<Text> = [top]
   for outer in state.children(bill_id, groups_top) {
     ids.push(outer)
@@ -25,4 +25,14 @@ pub fn end_of_sections(state: State, bill_id: Str, holder: Str) -> Int {
   ranked = ranks(state, bill_id)
   state.children(bill_id, top)
     .partition_point(section => ranked[group_of(state, bill_id, section)] <= ranked[holder])
+}
+
+// Puts a draft's sections back in the order of their groups, after one of those has moved.
+pub fn sort_sections(edit state: State, bill_id: Str) {
+  var sections = state.siblings.get((bill_id, top)) else return
+  ranked = ranks(state, bill_id)
+  sections.sort_and_renumber(
+    Map.of(sections.ids(), id => (id, ranked[group_of(state, bill_id, id)]))
+  )
+  state.siblings.put((bill_id, top), sections)
 }

@@ -1,5 +1,5 @@
 import error
-import ./drafting { Spot }
+import ./drafting { Placement, Spot }
 import ./name { Name }
 import ./samples { add, bill_with_parts, cite, empty_bill, federal_with_groups, listing }
 
@@ -82,6 +82,48 @@ test "in a frozen bill, a section's neighbors are in the whole bill, and a group
   expect short_listing(state).ends_with(
     " 5=5 a=5.1 p=P1.1 c=5.11 p2=P2 d=P2D0.1 d3=P2D1 b=5.2 6=6 e=P2D2 p3=P3 7=7 7.1=7(1) f=8"
   )
+}
+
+fn after_move(id: Str, at: Spot, level: Name? = none) -> Text {
+  var state = bill_with_parts()
+  drafting.move(edit state, "bill", id, Placement { at, level })
+  short_listing(state)
+}
+
+test "a group that's moved brings its sections, and they're all renumbered" {
+  expect after_move("p3", each(Spot.before("p1"), :after("1")), each(none, some("part")))
+    == "1=1 p3=P1 7=2 7.1=2(1) p1=P2 2=3 d1=P2D1 3=4 4=5 d2=P2D2 5=6 p2=P3 d3=P3D1 6=7"
+  expect after_move("d1", each(Spot.under("p3"), :after("7")))
+    == "1=1 p1=P1 2=2 d2=P1D1 5=3 p2=P2 d3=P2D1 6=4 p3=P3 7=5 7.1=5(1) d1=P3D1 3=6 4=7"
+}
+
+test "a provision can move into a group or out of one, as a section or from being one" {
+  expect after_move("1", :under("d2")).contains(" d2=P1D2 5=4 1=5 p2=P2 ")
+  expect after_move("6", :before("p1")).starts_with("1=1 6=2 p1=P1 2=3 ")
+  expect after_move("7.1", :under("d1")).contains(" 4=4 7.1=5 d2=P1D2 5=6 ")
+  expect after_move("7", :under("1")).starts_with("1=1 7=1(1) 7.1=1(1)(a) p1=P1 ")
+}
+
+test "a move never makes a group, changes a group's level, or puts a section after one" {
+  refused: List<(Text, Spot, Name?)> = [
+    ("2", :under("p3"), "division"),
+    ("2", :after("p1"), none),
+    ("2", :end, none),
+    ("p3", :under("1"), none),
+    ("p3", :before("1"), "section"),
+    ("p3", :under("p1"), none),
+    ("p3", :under("p1"), "division"),
+    ("d1", :end, none),
+    ("d1", :end, "part"),
+    ("d1", :before("7"), none),
+  ]
+
+  (id, at, level) = each(refused)
+  expect after_move(id, at, level) fails error.Error { code: "wrong_level", .. }
+  expect after_move("p1", each(Spot.after("2"), :under("5"))) fails error.Error {
+    code: "circular",
+    ..,
+  }
 }
 
 test "a group that's removed from a draft takes what it holds, and the gaps close" {

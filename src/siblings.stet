@@ -68,6 +68,15 @@ pub fn Siblings.remove_and_renumber(edit self, ids: Set<Text>) {
   @entries = numbered_from_one(@ids().filter(other => not ids.has(other)))
 }
 
+// Those of one rank keep their order.
+pub fn Siblings.sort_and_renumber(edit self, ranks: Map<Text, Int>) {
+  claim @level == old @level
+  claim every id: Text { @lists(id) == (old self).lists(id) }
+  claim if (old self).has_no_repeats() { @has_no_repeats() }
+
+  @entries = numbered_from_one(@ids().sorted_by(id => ranks[id]))
+}
+
 fn numbered_from_one(ids: [Text]) -> List<Entry> {
   claim result.size == ids.size
   claim every at, entry in result {
