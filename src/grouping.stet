@@ -1,5 +1,6 @@
 // How a bill's sections are shared among its groups. They're all in one list, which numbers them
 // straight through the bill, and each names its group. That list follows the order of the groups.
+import ./scheme { is_group }
 import ./state { State, groups_top, top }
 
 // Each group's position in reading order, after `top`, which holds the sections that are in none.
@@ -35,4 +36,42 @@ pub fn sort_sections(edit state: State, bill_id: Str) {
     Map.of(sections.ids(), id => (id, ranked[group_of(state, bill_id, id)]))
   )
   state.siblings.put((bill_id, top), sections)
+}
+
+// Whether a change left each section in one of its bill's groups or in none, and the sections in
+// the order of their groups. It reads all of a bill's sections, but only if it has or had a group.
+pub fn is_kept(before: State, after: State) -> Bool {
+  var changed = Set<Text>()
+  _ = after.siblings.all_changes(before.siblings, ((bill_id, parent), was, now) => {
+    if is_group(was?.level else 0)
+        or is_group(now?.level else 0)
+        or (parent == top and after.siblings.has((bill_id, groups_top))) {
+      changed.add(bill_id)
+    }
+
+    true
+  })
+
+  only_sections = after.provisions.all_changes(before.provisions, ((bill_id, _), was, now) => {
+    provision = now else return true
+    if provision.group != (was?.group else top) { changed.add(bill_id) }
+    provision.group == top or provision.parent == top
+  })
+
+  only_sections and changed.all(bill_id => is_in_order(after, bill_id))
+}
+
+fn is_in_order(state: State, bill_id: Str) -> Bool {
+  ranked = ranks(state, bill_id)
+  var reached = 0
+  for section in state.children(bill_id, top) {
+    rank = state.provisions.read(
+      (bill_id, section),
+      provision => ranked.get(provision.group) else -1,
+    ) else return false
+    if rank < reached { return false }
+    reached = rank
+  }
+
+  true
 }

@@ -2,6 +2,7 @@
 import error
 import server/saved_state { Tx }
 import server/store
+import ./grouping
 import ./language { Both, Language }
 import ./name { Name }
 import ./passage { Passage, Words }
@@ -259,6 +260,8 @@ pub State is saved_state.Stored {
       "each provision is listed once, by its parent, at a level that fits",
       structure.is_kept(before, after),
     )
+
+    tx.guard_rule("sections are in the order of their groups", grouping.is_kept(before, after))
 
     // This leaves out only the tests that break a rule on purpose: package.stet keeps routes from
     // skipping a proof.

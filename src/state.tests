@@ -110,6 +110,36 @@ test "a frozen section keeps its group" {
   expect broken == if is_frozen { some("a frozen provision keeps its parent") } else { none }
 }
 
+test "sections are in the order of their groups" {
+  choice = each(0..6)
+  broken = broken_rule(bill_with_parts(), 0, state => {
+    sections = state.siblings_of("bill", "1")
+    match choice {
+      0 => {
+        group = each(top, "p1", "d2", "p2", "7", "lost")
+        _ = state.provisions.update(("bill", "3"), provision => provision.group = group)
+        _ = state.provisions.update(("bill", "2"), provision => provision.group = "d1")
+      }
+      1 => _ = state.provisions.update(("bill", "7.1"), provision => provision.group = "p3")
+      2 => _ = state.siblings.update(("bill", top), list => {
+        list.remove_and_renumber(Set.of(["1"]))
+        list.insert_and_renumber(1, "1")
+      })
+      3 | 4 => {
+        (id, other) = if choice == 3 { ("p2", "p1") } else { ("d2", "d1") }
+        drafting.move(edit state, "bill", id, Placement { at: :before(other) })
+        state.siblings.put(("bill", top), sections)
+      }
+      else => {
+        state.provisions.remove(("bill", "d3"))
+        state.siblings.remove(("bill", "p2"))
+      }
+    }
+  })
+
+  expect broken == "sections are in the order of their groups"
+}
+
 test "a repealed provision never changes" {
   var before = with_sections(true)
   expect is_allowed(before, 0, state => drafting.remove(edit state, "bill", "a"))

@@ -2,6 +2,7 @@
 import server/saved_state
 import ./drafting { Placement }
 import ./samples { add, empty_bill }
+import ./scheme { inner_group, outer_group }
 import ./state { Provision }
 
 // Sections a and b. Section a has subsection a1, with paragraph x and its subparagraph y.
@@ -65,6 +66,18 @@ test "a level fits under its parent's, and over those inside it" {
   })
 
   expect allowed == (level is 1 | 2)
+}
+
+test "the bill holds the outer groups, and they hold the inner ones" {
+  (outer, inner) = (each(-5..2), each(-5..2))
+  allowed = is_allowed(state => {
+    state.set_parent("part", groups_top)
+    state.list(groups_top, outer, ["part"])
+    state.set_parent("division", "part")
+    state.list("part", inner, ["division"])
+  })
+
+  expect allowed == (outer == outer_group and inner == inner_group)
 }
 
 test "what's inside a moved provision has to fit under its new level" {
