@@ -1,11 +1,14 @@
 // Wording a citation, as in "section 3 and paragraphs 5(1)(a) to (c) and (2)(b)".
 import unicode
 import ./language { Language }
-import ./outline { Address, Outline }
+import ./outline { Address, Outline, is_of_group }
 import ./passage { Citation }
 import ./ranges { Place, Span }
-import ./style { Style }
-import ./wording { Reader, covers_exactly, listed, words_run, words_item, words_spans }
+import ./scheme { inner_group }
+import ./style { Nouns, Style }
+import ./wording {
+  Reader, covers_exactly, listed, words_groups, words_item, words_part, words_run, words_spans,
+}
 
 // `here` is the provision whose text has the citation.
 pub fn render(outline: Outline, here: [Int], citation: Citation, language: Language) -> Text {
@@ -26,17 +29,24 @@ fn render_spans(
 ) -> Text {
   claim words_spans(result, Reader { outline, style, language, here }, spans)
 
-  // Each run of one level gets its own noun.
   var parts = List<Text>(), previous = copy here
-  runs = spans.chunks_by(span => level_of(outline, span))
+  runs = spans.chunks_by(span => run_key(outline, span))
+  home = outline.group_around(here)
+  is_at_home = spans.all(span => home.first_items(span.parent.size) == span.parent)
   spec reader = Reader { outline, style, language, here }
+  prove home == wording.home_of(reader) and is_at_home == wording.are_at_home(reader, spans)
   for at, run in runs {
     invariant parts.size == at and previous == wording.end_before(reader, runs, at)
-    invariant every done, part in parts {
-      words_run(part, reader, runs[done], wording.end_before(reader, runs, done))
-    }
+    invariant every done, part in parts { words_part(part, reader, runs, done, is_at_home) }
 
-    parts.push(render_run(outline, style, language, here, previous, run))
+    parts.push(
+      if is_of_group(run[0].parent) {
+        render_groups(outline, style, language, here, is_at_home, run)
+      } else {
+        render_run(outline, style, language, here, previous, run)
+      }
+    )
+
     previous = end(run[run.size - 1])
   }
 
@@ -56,10 +66,8 @@ fn render_run(
 
   spec reader = Reader { outline, style, language, here }
   first = start(spans[0])
-  level = outline.scheme.levels[outline.node(first).level]
-  nouns = style.nouns.get(level.name) else panic("a style has nouns for every level")
-  is_single = spans.size == 1 and spans[0].first == spans[0].last
-  if is_single and here.first_items(first.size) == first { return nouns.own }
+  nouns = nouns_of(outline, style, first)
+  if is_single(spans) and here.first_items(first.size) == first { return nouns.own }
 
   var items = List<Text>()
   for at, span in spans {
@@ -74,24 +82,68 @@ fn render_run(
       shared_parents(end(spans[at - 1]), start(span))
     }
 
-    var item = outline.number(start(span), language, omitted)
-    if span.last > span.first {
-      item.add(style.range + outline.node(end(span)).label.get(language))
-    }
-
     prove wording.can_omit(reader, spans, previous, at, omitted)
-    items.push(item)
+    items.push(render_item(outline, style, language, span, omitted))
   }
 
-  noun = if is_single {
+  noun_before(nouns, spans) + join_list(style, items)
+}
+
+// Parts, or Divisions of one Part. `is_at_home` says that the citing provision is in the Part of
+// every Division that's cited.
+fn render_groups(
+  outline: Outline,
+  style: Style,
+  language: Language,
+  here: [Int],
+  is_at_home: Bool,
+  spans: [Span],
+) -> Text {
+  claim words_groups(result, Reader { outline, style, language, here }, spans, is_at_home)
+
+  first = start(spans[0])
+  nouns = nouns_of(outline, style, first)
+  if is_single(spans) and outline.group_around(here).first_items(first.size) == first {
+    return nouns.own
+  }
+
+  items = spans.map(span => render_item(outline, style, language, span, span.parent.size))
+  text = noun_before(nouns, spans) + join_list(style, items)
+  if outline.node(first).level != inner_group or is_at_home { return text }
+  within = nouns.within else panic("a style has `within` for the inner group")
+  text + within + outline.node(spans[0].parent).label.get(language)
+}
+
+fn nouns_of(outline: Outline, style: Style, address: [Int]) -> read Nouns {
+  style.nouns.get(outline.scheme.level(outline.node(address).level).name)
+    else panic("a style has nouns for every level")
+}
+
+fn is_single(spans: [Span]) -> Bool { spans.size == 1 and spans[0].first == spans[0].last }
+
+fn noun_before(nouns: Nouns, spans: [Span]) -> Text {
+  if is_single(spans) {
     nouns.one
   } else if spans.any(span => span.last > span.first) {
     nouns.ranged else nouns.many
   } else {
     nouns.many
   }
+}
 
-  noun + join_list(style, items)
+fn render_item(
+  outline: Outline,
+  style: Style,
+  language: Language,
+  span: Span,
+  omitted: Int,
+) -> Text {
+  var item = outline.number(start(span), language, omitted)
+  if span.last > span.first {
+    item.add(style.range + outline.node(end(span)).label.get(language))
+  }
+
+  item
 }
 
 // How many of the target's labels can be left out, for a reader who starts from `context`.
@@ -128,10 +180,12 @@ fn place_of(outline: Outline, id: Str) -> Place {
   Place { parent: address[..address.size - 1], position: address[address.size - 1] }
 }
 
-pub fn level_of(outline: Outline, span: Span) -> Int? {
-  claim result == outline.nodes.get(wording.first_of(span))?.level
+// Each run of one level gets its own noun, and so does each Part's run of Divisions.
+pub fn run_key(outline: Outline, span: Span) -> (Int?, List<Int>) {
+  claim result.0 == outline.nodes.get(wording.first_of(span))?.level
+  claim if is_of_group(span.parent) { result.1 == span.parent } else { result.1.is_empty() }
 
-  outline.nodes.get(start(span))?.level
+  (outline.nodes.get(start(span))?.level, if is_of_group(span.parent) { span.parent } else { [] })
 }
 
 fn start(span: Span) -> Address { span.parent + [span.first] }

@@ -1,6 +1,6 @@
 import ./drafting
 import ./name { Name }
-import ./samples { add, empty_bill }
+import ./samples { add, bill_with_parts, empty_bill }
 import ./state { State }
 
 // Sections 1 to 7. Sections 5 and 7 have subsections (1) to (3), each with paragraphs (a) to (e).
@@ -139,4 +139,60 @@ test "`ranged` takes the place of `many` just where a range follows it" {
   ] {
     expect cited_in(state, "7.1", targets, :en) == words
   }
+}
+
+fn among_parts(style: Name, here: Str, targets: Str) -> Text {
+  cited_in(bill_with_parts(), here, targets, if style is "and" | "or" { :en } else { :fr }, style)
+}
+
+test among_parts {
+  // Sections are cited as if there were no groups.
+  "and", "7.1", "1 2 3"      => "sections 1 to 3"
+  "au-ou", "7.1", "4 5 6"    => "à l’un des articles 4 à 6"
+  "and", "7.1", "2 3 5 6"    => "sections 2, 3, 5 and 6"
+  "and", "p3", "7.1"         => "subsection 7(1)"
+  "and", "p1", "1"           => "section 1"
+
+  // Parts
+  "or", "7.1", "p1 p2 p3"    => "any of Parts 1 to 3"
+  "du", "7.1", "p1 p2 p3"    => "des parties 1 à 3"
+  "le-ou", "7.1", "p3 p2 p1" => "l’une des parties 1 à 3"
+  "or", "7.1", "p1 p2"       => "Part 1 or 2"
+  "and", "7.1", "p3"         => "this Part"
+  "au", "7.1", "p3"          => "à la présente partie"
+  "and", "7.1", "p1 p3"      => "Parts 1 and 3"
+  "and", "d2", "p1"          => "this Part"
+  "and", "p1", "p1"          => "this Part"
+  "and", "1", "p1"           => "Part 1"
+
+  // Divisions
+  "and", "3", "d2"           => "Division 2"
+  "and", "2", "d1"           => "Division 1"
+  "and", "p1", "d1"          => "Division 1"
+  "and", "1", "d1"           => "Division 1 of Part 1"
+  "and", "6", "d1"           => "Division 1 of Part 1"
+  "and", "7.1", "d2"         => "Division 2 of Part 1"
+  "du", "7.1", "d2"          => "de la section 2 de la partie 1"
+  "le", "7.1", "d1 d2"       => "les sections 1 et 2 de la partie 1"
+  "and", "3", "d1"           => "this Division"
+  "and", "d1", "d1"          => "this Division"
+  "and", "3", "d1 d2"        => "Divisions 1 and 2"
+  "and", "3", "d1 d2 d3"     => "Divisions 1 and 2 of Part 1 and Division 1 of Part 2"
+  "and", "3", "d1 d3"        => "this Division and Division 1 of Part 2"
+  "or", "6", "d1 d3"         => "Division 1 of Part 1 or this Division"
+}
+
+test "a range of groups has their own numerals, and is broken by one that's inserted into it" {
+  var state = bill_with_parts()
+  _ = state.schemes.update("federal", scheme => {
+    scheme.groups[0].numerals = :upper_roman
+    scheme.groups[1].numerals = :upper_letters
+  })
+
+  add(edit state, "d", :after("d2"), "division")
+  expect cited_in(state, "1", "d1 d2 d", :en, "or") == "any of Divisions A to C of Part I"
+  drafting.freeze(edit state, "bill")
+  add(edit state, "p", :after("p1"), "part")
+  expect cited_in(state, "1", "p1 p2 p3", :en) == "Parts I, II and III"
+  expect cited_in(state, "1", "p p2 p3", :en) == "Parts I.1 to III"
 }

@@ -189,7 +189,7 @@ spec fn is_numbered_as_saved(
   list = state.siblings.row((bill_id, parent)) else return false
   entry = list.entries.get(position) else return false
   node.level == list.level
-    and scheme.has_level(list.level)
+    and scheme.name_of(list.level) is not none
     and node.label == numerals.labels(scheme.level(list.level), entry.number)
     and (parent != top or state.provisions.row((bill_id, node.id))?.group == node.group)
 }

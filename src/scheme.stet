@@ -157,8 +157,10 @@ pub spec fn nests(scheme: Scheme, above: Int, level: Int) -> Bool {
       and every skipped in above + 1..level { scheme.levels[skipped].is_optional })
 }
 
-pub spec fn Scheme.has_level(self, level: Int) -> Bool {
-  0 <= level < @levels.size or 0 <= level - outer_group < @groups.size
+pub spec fn Scheme.name_of(self, level: Int) -> Name? {
+  if level == outer_group { return @groups.get(0)?.name }
+  if level == inner_group { return @groups.get(1)?.name }
+  @levels.get(level)?.name
 }
 
 // Whether bills that were drafted under `earlier` can go on under this scheme.

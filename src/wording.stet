@@ -1,10 +1,11 @@
 // What it means for a text to word a citation correctly. Only claims use this.
-import ./citation { capitalized, level_of }
+import ./citation { capitalized, run_key }
 import ./language { Language }
-import ./outline { Outline }
+import ./outline { Outline, is_of_group }
 import ./passage { Citation, Piece }
 import ./ranges { Place, Span, covers }
-import ./style { Style }
+import ./scheme { inner_group }
+import ./style { Nouns, Style }
 
 // The text has the drafter's words, with each citation worded in its place.
 pub spec fn words_passage(
@@ -75,13 +76,29 @@ pub spec data Reader { outline: Outline, style: Style, language: Language, here:
 pub spec fn words_spans(text: [u8], reader: Reader, spans: [Span]) -> Bool {
   opaque
 
-  runs = spans.chunks_by(span => level_of(reader.outline, span))
+  runs = spans.chunks_by(span => run_key(reader.outline, span))
   any parts: List<Text> {
     parts.size == runs.size
       and text == listed(reader.style, parts, parts.size)
       and every at, part in parts {
-        words_run(part, reader, runs[at], end_before(reader, runs, at))
+        words_part(part, reader, runs, at, are_at_home(reader, spans))
       }
+  }
+}
+
+pub spec fn words_part(
+  text: [u8],
+  reader: Reader,
+  runs: [[Span]],
+  at: Int,
+  is_at_home: Bool,
+) -> Bool {
+  run = runs.get(at) else return false
+  first = run.first() else return false
+  if is_of_group(first.parent) {
+    words_groups(text, reader, run, is_at_home)
+  } else {
+    words_run(text, reader, run, end_before(reader, runs, at))
   }
 }
 
@@ -95,22 +112,65 @@ pub spec fn end_before(reader: Reader, runs: [[Span]], at: Int) -> [Int] {
 // "this section" or the like, for the one provision of that level that the reader is in.
 pub spec fn words_run(text: [u8], reader: Reader, spans: [Span], previous: [Int]) -> Bool {
   first = spans.first() else return false
-  node = reader.outline.nodes.get(first_of(first)) else return false
-  level = reader.outline.scheme.levels.get(node.level) else return false
-  nouns = reader.style.nouns.get(level.name) else return false
-  is_single = spans.size == 1 and first.first == first.last
-  if is_single and begins_with(reader.here, first_of(first)) { return text == nouns.own.bytes }
+  nouns = nouns_at(reader, first_of(first)) else return false
+  if is_one(spans) and begins_with(reader.here, first_of(first)) { return text == nouns.own.bytes }
 
-  has_range = any span in spans { span.first < span.last }
-  noun = match nouns.ranged {
-    some(ranged) if has_range => ranged
-    else => if is_single { nouns.one } else { nouns.many }
+  any items: List<Text> {
+    items.size == spans.size
+      and text == noun_for(nouns, spans) + listed(reader.style, items, items.size)
+      and every at, item in items { words_item(item, reader, spans, previous, at) }
+  }
+}
+
+// The same for groups, which each have just their own number. Divisions are followed by their Part,
+// unless every one that's cited is in the reader's.
+pub spec fn words_groups(text: [u8], reader: Reader, spans: [Span], is_at_home: Bool) -> Bool {
+  first = spans.first() else return false
+  nouns = nouns_at(reader, first_of(first)) else return false
+  if is_one(spans) and begins_with(home_of(reader), first_of(first)) {
+    return text == nouns.own.bytes
+  }
+
+  is_inner = reader.outline.nodes.get(first_of(first))?.level == inner_group
+  outer: [u8] = if is_inner and not is_at_home and nouns.within is some(within) {
+    within.bytes + reader.outline.label_at(first.parent, reader.language)
+  } else {
+    []
   }
 
   any items: List<Text> {
     items.size == spans.size
-      and text == noun.bytes + listed(reader.style, items, items.size)
-      and every at, item in items { words_item(item, reader, spans, previous, at) }
+      and text == noun_for(nouns, spans) + listed(reader.style, items, items.size) + outer
+      and every at, item in items {
+        item.bytes == item_text(reader, spans[at], spans[at].parent.size)
+      }
+  }
+}
+
+// The address of the group whose heading the reader is at, or else of their section's group.
+pub spec fn home_of(reader: Reader) -> [Int] {
+  if is_of_group(reader.here) { return reader.here }
+  section = reader.outline.nodes.get(reader.here.first_items(1)) else return []
+  reader.outline.address(section.group) else []
+}
+
+pub spec fn are_at_home(reader: Reader, spans: [Span]) -> Bool {
+  every span in spans { begins_with(home_of(reader), span.parent) }
+}
+
+spec fn nouns_at(reader: Reader, address: [Int]) -> Nouns? {
+  node = try reader.outline.nodes.get(address)
+  level = try reader.outline.scheme.name_of(node.level)
+  reader.style.nouns.get(level)
+}
+
+spec fn is_one(spans: [Span]) -> Bool { spans.size == 1 and spans[0].first == spans[0].last }
+
+spec fn noun_for(nouns: Nouns, spans: [Span]) -> [u8] {
+  has_range = any span in spans { span.first < span.last }
+  match nouns.ranged {
+    some(ranged) if has_range => ranged.bytes
+    else => if is_one(spans) { nouns.one.bytes } else { nouns.many.bytes }
   }
 }
 
