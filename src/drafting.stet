@@ -85,6 +85,13 @@ pub fn set_text(
     }
   }
 
+  if grouping.has_mixed_targets(state, bill_id, written) {
+    fail error.conflict(
+      "A group can only be cited with others of its level, so use two citations.",
+      code: "mixed_targets",
+    )
+  }
+
   var text = provision.text
   text.get(language) = written
   replace_text(edit state, bill_id, id, text)

@@ -1,5 +1,6 @@
 // How a bill's sections are shared among its groups. They're all in one list, which numbers them
 // straight through the bill, and each names its group. That list follows the order of the groups.
+import ./passage { Piece }
 import ./scheme { is_group }
 import ./state { State, groups_top, top }
 
@@ -36,6 +37,16 @@ pub fn sort_sections(edit state: State, bill_id: Str) {
     Map.of(sections.ids(), id => (id, ranked[group_of(state, bill_id, id)]))
   )
   state.siblings.put((bill_id, top), sections)
+}
+
+// Whether a citation has a group and a target of any other level, which could mislead, as in
+// "Division 1 of Part 1 or Part 2". A move never changes that, since a group keeps its level.
+pub fn has_mixed_targets(state: State, bill_id: Str, text: [Piece]) -> Bool {
+  state.siblings.has((bill_id, groups_top)) and text.any(piece => {
+    :cite(citation) = piece else return false
+    levels = Set.of(citation.targets.filter_map(target => state.find_level(bill_id, target)))
+    levels.size > 1 and levels.any(level => is_group(level))
+  })
 }
 
 // Whether a change left each section in one of its bill's groups or in none, and the sections in

@@ -161,3 +161,19 @@ test "nothing goes inside a repealed group, and its sections' numbers stay taken
   add(edit state, "b", :before("7"))
   expect short_listing(state).contains(" 5=5 a=5.1 p2=P2 d3=P2D1 6=6 p3=P3 b=6.1 7=7 ")
 }
+
+test "a group is cited only with others of its level, though one text can cite both" {
+  var state = bill_with_parts()
+  (one, other) = each(("p2", "1"), ("p2", "d3"), ("7.1", "d1"))
+  expect drafting.set_text(
+    edit state,
+    "bill",
+    "7.1",
+    :en,
+    [cite([one, other])],
+    5,
+  ) fails error.Error { status: 409, code: "mixed_targets", .. }
+
+  text = [cite([one]), cite([other]), cite(["d1", "d3"]), cite(["1", "7.1"])]
+  expect drafting.set_text(edit state, "bill", "7.1", :en, text) succeeds
+}

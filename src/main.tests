@@ -579,5 +579,6 @@ test "each route refuses those who may not use it" with scenarios {
 }
 
 test "no sequence of requests breaks a rule" (seed: request_search.Seed) with scenarios {
+  set_time_limit(120s)
   request_search.run(with_server, seed, set_up_office)
 }

@@ -130,12 +130,15 @@ pub fn State.siblings_of(self, bill_id: Str, id: Str) -> Siblings {
 }
 
 // The level of a provision, or of what stands for the bill, without copying its text or siblings.
-pub fn State.level(self, bill_id: Str, id: Str) -> Int {
+pub fn State.find_level(self, bill_id: Str, id: Str) -> Int? {
   if id == top { return -1 }
   if id == groups_top { return above_groups }
-  parent = error.found(@provisions.read((bill_id, id), provision => provision.parent))
+  parent = try @provisions.read((bill_id, id), provision => provision.parent)
   @siblings.read((bill_id, parent), siblings => siblings.level)
-    else panic("a parent lists its children")
+}
+
+pub fn State.level(self, bill_id: Str, id: Str) -> Int {
+  @find_level(bill_id, id) else panic("it's in the bill, and its parent lists it")
 }
 
 pub fn State.scheme_of(self, bill: Bill) -> Scheme {
@@ -246,6 +249,15 @@ pub State is saved_state.Stored {
     })
 
     tx.guard_rule("a cited provision is in the bill, and isn't repealed", targets_exist)
+
+    groups_are_apart = provisions.all_changes(before.provisions, ((bill_id, _), _, now) => {
+      text = now?.text else return true
+      not Language.all.any(
+        language => grouping.has_mixed_targets(after, bill_id, text.get(language))
+      )
+    })
+
+    tx.guard_rule("a citation of a group has no target of another level", groups_are_apart)
 
     // A repeal erases the text and keeps the revision, but no text can be saved after that.
     revisions_rise = provisions.all_changes(before.provisions, (_, was, now) => {

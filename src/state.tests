@@ -222,6 +222,19 @@ test "a cited provision is in the bill, and isn't repealed" {
   expect broken == if choice == 0 { none } else { some(rule) }
 }
 
+test "a citation of a group has no target of another level" {
+  (language, other) = (each(Language.all), each("p2", "d1", "1"))
+  broken = broken_rule(bill_with_parts(), 0, state => {
+    _ = state.provisions.update(("bill", "7"), provision => {
+      provision.text.get(language) = [cite(["p1", other])]
+      provision.revision.get(language) += 1
+    })
+  })
+
+  rule = "a citation of a group has no target of another level"
+  expect broken == if other == "p2" { none } else { some(rule) }
+}
+
 test "a new text has the next revision" {
   var before = with_sections(false)
   for language in Language.all { drafting.set_text(edit before, "bill", "a", language, []) }
