@@ -3,6 +3,7 @@
 import server/saved_state
 import ./drafting { Placement, Spot }
 import ./language { Both, Language }
+import ./name { Name }
 import ./number { Number }
 import ./outline { Outline }
 import ./passage { Citation, Passage }
@@ -13,10 +14,15 @@ import ./scheme { Scheme }
 import ./state { State, administrator_role }
 import ./views
 
-// A provision's lineage is the ids of its parents, and then its own.
+// A row's level is one of these, or a position in the scheme's `levels`.
+const part_level = -20
+const division_level = -10
+const no_level = -1
+
+// A provision's lineage is the ids of its parents, groups included, and then its own.
 data Row {
   lineage: List<Text>,
-  level: Int = -1,  // until it's placed
+  level: Int = no_level,  // until it's placed
   is_repealed: Bool = false,
   en: Set<Text> = Set(),
   fr: Set<Text> = Set(),
@@ -25,6 +31,17 @@ data Row {
 
 fn Row.id(self) -> Text { @lineage[@lineage.size - 1] }
 fn Row.parents(self) -> List<Text> { copy @lineage[..@lineage.size - 1] }
+
+fn Row.is_group(self) -> Bool { @level < no_level }
+
+// Whether the two are numbered in one sequence.
+fn Row.is_numbered_with(self, other: Row) -> Bool {
+  @level == other.level and (@level == 0 or @parents() == other.parents())
+}
+
+fn Row.can_be_cited_with(self, other: Row) -> Bool {
+  @level == other.level or not (@is_group() or other.is_group())
+}
 
 fn Row.cited(self, language: Language) -> edit Set<Text> {
   if language is :en { @en } else { @fr }
@@ -40,6 +57,12 @@ data Model {
 fn Model.find(self, id: Str) -> Int { @rows.find_where(row => row.id() == id) else panic("no row") }
 
 fn Model.row(self, id: Str) -> Row { @rows[@find(id)] }
+
+fn Model.level_names(self) -> Map<Int, Text> {
+  var names: Map<Int, Text> = Map.of_pairs([(part_level, "part"), (division_level, "division")])
+  for level, named in @scheme.levels { names[level] = named.name }
+  names
+}
 
 fn Model.end_of(self, id: Text) -> Int { @find(id) + @rows.count(row => row.lineage.has(id)) }
 
@@ -83,6 +106,10 @@ fn Model.apply(edit self, change: Edit) -> List<Text> {
     :write(id, language, text, seen) => {
       targets = if text is [:cite(citation)] { citation.targets.map(target => target) } else { [] }
       if (targets + [id]).any(named => @row(named).is_repealed) { reasons.push("repealed") }
+      if targets.any(target => not @row(target).can_be_cited_with(@row(targets[0]))) {
+        reasons.push("mixed_targets")
+      }
+
       at = @find(id)
       if reasons.is_empty()
           and seen is some(revision)
@@ -111,20 +138,40 @@ fn Model.place(edit self, block: [Row], placement: Placement) -> List<Text> {
   if parents.any(id => @row(id).is_repealed) { reasons.push("repealed") }
   for offset, row in block {
     var placed = Row { ..row, lineage: parents + row.lineage[block[0].lineage.size - 1..] }
-    above = if placed.parents().last() is some(parent) { @row(parent).level } else { -1 }
-    shared = @rows.first_where(other => other.parents() == placed.parents())?.level
-    asked = @scheme.levels.find_where(level => offset == 0 and placement.level == level.name)
-    placed.level = asked
-      else shared
-      else if @fits(above, row.level) { row.level } else { above + 1 }
-    if not @fits(above, placed.level) or placed.level != (shared else placed.level) {
-      return reasons + ["wrong_level"]
-    }
+    asked = @level_names().filter_map((level, name) => {
+      if offset == 0 and placement.level == name { level } else { none }
+    })
 
+    placed.level = @level_for(placed, asked.first()) else return reasons + ["wrong_level"]
     @rows.insert(at + offset, placed)
   }
 
+  var has_group = Set<List<Text>>()
+  for row in @rows {
+    if row.is_group() {
+      has_group.add(row.parents())
+    } else if has_group.has(row.parents()) {
+      return reasons + ["wrong_level"]
+    }
+  }
+
   reasons
+}
+
+// The level that a row gets in its new place, or none if it can't have one there.
+fn Model.level_for(self, row: Row, asked: Int?) -> Int? {
+  parent_level = if row.parents().last() is some(parent) { @row(parent).level } else { no_level }
+  if row.is_group() or (asked else 0) < no_level {
+    level = asked else row.level
+    is_in_place = parent_level == if level == part_level { no_level } else { part_level }
+    return if is_in_place and (row.level == no_level or row.level == level) { level } else { none }
+  }
+
+  above = max(parent_level, no_level)
+  shared =
+    @rows.first_where(other => other.parents() == row.parents() and not other.is_group())?.level
+  level = asked else shared else if @fits(above, row.level) { row.level } else { above + 1 }
+  if @fits(above, level) and level == (shared else level) { level } else { none }
 }
 
 // Whether `level` is below `above`, with only optional levels between them.
@@ -146,7 +193,7 @@ type Step =
   | write(u8, Language, Wording, u8, List<u8>, seen: u8)
 
 type Side = before | after | under | end
-type LevelChoice = unnamed | skipping_one | named(u8)
+type LevelChoice = unnamed | skipping_one | named(u8) | part | division
 data Wording { style: u8, is_capitalized: Bool }
 data Where { side: Side, other: u8, level: LevelChoice }
 
@@ -168,10 +215,16 @@ fn Model.edit_for(self, step: Step, new_id: Str) -> Edit {
       }
 
       // Citing all of one provision's siblings makes a range likely.
-      parents = @row(@pick(run)).parents()
+      chosen = @row(@pick(run))
       siblings =
-        @rows.filter(row => run % 2 == 0 and row.parents() == parents and not row.is_repealed)
-      targets = others.map(other => @pick(other)) + siblings.map(row => row.id())
+        @rows.filter(row => run % 2 == 0 and row.is_numbered_with(chosen) and not row.is_repealed)
+      var targets = others.map(other => @pick(other)) + siblings.map(row => row.id())
+
+      // Otherwise, nearly every citation in a bill with groups would be refused.
+      if run % 8 < 6 {
+        targets.retain(target => @row(target).can_be_cited_with(chosen))
+      }
+
       if targets.is_empty() { return :write(@pick(choice), language, [], revision) }
       styles = @scheme.styles.get(language)
       style = styles[Int(wording.style) % styles.size].name
@@ -192,7 +245,9 @@ fn Model.placement(self, where_to: Where) -> Placement {
 
   level = match where_to.level {
     :unnamed => return Placement { at }
-    :skipping_one => @row(other).level + 2
+    :part => return Placement { at, level: "part" }
+    :division => return Placement { at, level: "division" }
+    :skipping_one => max(@row(other).level, no_level) + 2
     :named(choice) => Int(choice)
   }
 
@@ -235,7 +290,7 @@ fn check(state: State, edit model: Model) {
   for at, row in model.rows {
     view = shown[at]
     expect view.parent == row.parents().last() and view.is_repealed == row.is_repealed
-    expect view.level == model.scheme.levels[row.level].name
+    expect view.level == model.level_names()[row.level]
     expect view.revision == row.revision
     expect (view.mismatch is not none) == (row.en != row.fr)
     citing = model.rows.filter(other => other.en.has(row.id()) or other.fr.has(row.id()))
@@ -251,10 +306,20 @@ fn check(state: State, edit model: Model) {
     lines = rendering.bill_text(state, "bill", language).lines().map(line => "{line}")
     var next_line = 2
     for at, row in model.rows {
-      if row.parents().any(id => model.row(id).is_repealed) { continue }
+      outer = row.parents().map(id => model.row(id)).filter(parent => not parent.is_group())
+      if outer.any(parent => parent.is_repealed) { continue }
+      if row.is_group() and at > 0 {
+        expect lines[next_line] == ""
+        next_line += 1
+      }
+
       (line, words) = (lines[next_line], shown[at].rendered.get(language))
       next_line += 1
-      expect line.size - line.trim_start().size == 2 * row.parents().size and line.ends_with(words)
+      expect line.size - line.trim_start().size == 2 * outer.size and line.ends_with(words)
+      if row.parents().is_empty() or row.level == 0 {
+        expect line.starts_with(shown[at].number.get(language))
+      }
+
       if row.cited(language).is_empty() { continue }
       expect reader.meanings(row.id(), words) == [row.cited(language).keys().sorted()]
       expect row.cited(language).all(id => not model.row(id).is_repealed)
@@ -265,18 +330,30 @@ fn check(state: State, edit model: Model) {
 
   numbers = shown.map(view => view.number.en)
   expect Set.of(numbers).size == numbers.size
+  was_frozen = not model.frozen_numbers.is_empty()
   for at, row in model.rows {
+    number = number_of(state, row)
+    earlier = model.rows[..at].filter(other => other.is_numbered_with(row))
+    if earlier.last() is some(previous) { expect number_of(state, previous).is_before(number) }
+    if was_frozen and not model.frozen_numbers.has(row.id()) {
+      is_last = not model.rows[at + 1..].any(other => other.is_numbered_with(row))
+      expect number.decimals.is_empty() == is_last
+    }
+
     if model.is_frozen {
       expect model.frozen_numbers.get_or_insert(row.id(), numbers[at]) == numbers[at]
     } else {
-      whole = model.rows[..at + 1].count(other => other.parents() == row.parents())
-      expect state.siblings_of("bill", row.id()).number_of(row.id()) == Number { whole }
+      expect number == Number { whole: earlier.size + 1 }
     }
   }
 
   expect state.provisions.size() == model.rows.size
   expect state.bill("bill").text_size
     == state.provisions.all().values().sum(one => passage.size(one.text))
+}
+
+fn number_of(state: State, row: Row) -> Number {
+  state.siblings_of("bill", row.id()).number_of(row.id())
 }
 
 // Four sections. The first has a subsection with nine paragraphs, so that there's a paragraph (i),
@@ -292,18 +369,70 @@ fn starting_bill() -> (State, Model) {
   (state, model)
 }
 
+// A section, and then three Parts. The first has a section and three Divisions, of which one is
+// empty. The second has a Division, and the third a section with a subsection.
+fn starting_bill_with_groups() -> (State, Model) {
+  var state = empty_bill(), model = Model { scheme: federal() }
+  var placements = [Placement {}] + List.filled(3, Placement { level: "part" })
+  for parent in ["1", "3", "5"] { placements.push(Placement { at: :under(parent) }) }
+  for part in ["1", "1", "1", "2"] {
+    placements.push(Placement { at: :under(part), level: "division" })
+  }
+
+  for division in ["7", "7", "9", "10"] { placements.push(Placement { at: :under(division) }) }
+  for index, placement in placements {
+    edit_both(edit state, edit model, :insert("{index}", placement))
+  }
+
+  (state, model)
+}
+
 type Steps = List<Step> where it.size <= 25
 
 // A freeze among random steps comes early, so the draft has steps of its own.
+fn try_steps(edit state: State, edit model: Model, draft: [Step], later: [Step]) {
+  for index, step in draft.filter(step => step is not :freeze) + [Step.freeze] + later {
+    if model.rows.is_empty() { break }
+    edit_both(edit state, edit model, model.edit_for(step, "new {index}"))
+    check(state, edit model)
+  }
+}
+
 test "no sequence of edits breaks a rule, is wrongly refused or misleads a reader" (
   draft: Steps,
   later: Steps,
 ) {
   set_time_limit(120s)
   var (state, model) = starting_bill()
-  for index, step in draft.filter(step => step is not :freeze) + [Step.freeze] + later {
-    if model.rows.is_empty() { break }
-    edit_both(edit state, edit model, model.edit_for(step, "new {index}"))
-    check(state, edit model)
+  try_steps(edit state, edit model, draft, later)
+}
+
+test "nor does one in a bill with Parts and Divisions" (draft: Steps, later: Steps) {
+  set_time_limit(120s)
+  var (state, model) = starting_bill_with_groups()
+  try_steps(edit state, edit model, draft, later)
+}
+
+// Random steps seldom find the few places where a group can go, so this tries them all.
+test "every insertion and move in a bill with groups does what the model does" {
+  set_time_limit(120s)
+  (start, model) = starting_bill_with_groups()
+  ids = model.rows.map(row => row.id())
+  spots = [Spot.end] + ids.flat_map(id => [Spot.before(id), :after(id), :under(id)])
+  levels: List<Name?> = [none, "part", "division", "section"]
+  moved = each(["new", "0", "1", "3", "5", "6", "7", "10", "12"])
+  for at in spots {
+    for level in levels {
+      var state = copy start, expected = copy model
+      placement = Placement { at, level }
+      change: Edit = if moved == "new" {
+        :insert(moved, placement)
+      } else {
+        :move(moved, placement)
+      }
+
+      edit_both(edit state, edit expected, change)
+      if expected.rows != model.rows { check(state, edit expected) }
+    }
   }
 }
