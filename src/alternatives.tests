@@ -3,7 +3,7 @@ import ./citation
 import ./language { Language }
 import ./outline { Outline }
 import ./passage { Citation }
-import ./samples { add, empty_bill, federal }
+import ./samples { add, bill_with_parts, empty_bill, federal }
 
 type Depth = Int where 0 <= it < 6
 type Position = Int where 0 <= it < 5
@@ -41,22 +41,38 @@ fn offers_a_choice(words: Str) -> Bool {
   [" or ", "any of ", " ou ", "l’un ", "l’une "].any(sign => words.lower_ascii().contains(sign))
 }
 
+fn check_each_style(outline: Outline, here: Str, targets: List<Text>, is_capitalized: Bool) {
+  if Set.of(targets).size < 2 { return }
+  address = outline.address(here) else panic("it's in the bill")
+  for language in Language.all {
+    for style in outline.scheme.styles.get(language) {
+      cited = Citation { targets, style: style.name, is_capitalized }
+      words = citation.render(outline, address, cited, language)
+      expect offers_a_choice(words) == is_for_alternatives(style.name)
+    }
+  }
+}
+
 test "two or more provisions as alternatives never read the same as all of them together" (
   here: (Depth, Position),
   runs: Runs,
   is_capitalized: Bool,
 ) {
   outline = every_level()
-  address = outline.address(id_of(here.0, here.1)) else panic("it's in the bill")
   for targets in runs.map(run => run.ids()) + [runs.flat_map(run => run.ids())] {
-    if Set.of(targets).size < 2 { continue }
-    for language in Language.all {
-      for style in outline.scheme.styles.get(language) {
-        cited = Citation { targets, style: style.name, is_capitalized }
-        words = citation.render(outline, address, cited, language)
-        expect offers_a_choice(words) == is_for_alternatives(style.name)
-      }
-    }
+    check_each_style(outline, id_of(here.0, here.1), targets, is_capitalized)
+  }
+}
+
+test "nor do two or more Parts, or Divisions" {
+  var state = bill_with_parts()
+  add(edit state, "d4", :after("d2"), "division")
+  add(edit state, "p4", :end, "part")
+  outline = Outline(state, "bill")
+  (here, kind) = (each("1", "2", "3", "6", "p1"), each("p", "d"))
+  for chosen in 0..16 {
+    targets = [1, 2, 3, 4].filter(at => (chosen >> (at - 1)) % 2 == 1).map(at => "{kind}{at}")
+    check_each_style(outline, here, targets, false)
   }
 }
 

@@ -1,13 +1,13 @@
 // Generates schemes, and reads citations back under each one that's accepted.
 import ./citation
-import ./drafting
+import ./drafting { Placement }
 import ./language { Language }
 import ./outline { Outline }
 import ./passage { Citation }
 import ./reader { Reader }
 import ./rendering
 import ./samples { add, empty_bill, federal }
-import ./scheme { Mark, Marks, Numerals, Scheme }
+import ./scheme { Mark, Marks, Numerals, Scheme, inner_group, outer_group }
 import ./state { State }
 import ./style { Phrase }
 
@@ -17,6 +17,7 @@ const marks: List<Mark> = ["", "-", "(", ")", " ", ",", "--", ")(", "\u{a0}", "�
 const phrases: List<Text> = (
   "-|, |.| to | and | à | a | i |(|)|§|, and | - | |1|\n|and|\u{200b}"
     + "|s|section |Section |part |part (|part a |part i|this part"
+    + "|Part |Division |this Part| of |, Part "
 ).split('|').map(phrase => "{phrase}")
 
 type Choice = listed(u8) | other(Phrase)
@@ -29,6 +30,8 @@ type Tweak =
   | other_marks(u8, Marks)
   | phrase(u8, u8, Choice)
   | joiner(u8, u8, u8)
+  | group_numerals(u8, Numerals)
+  | group_phrase(u8, u8, u8)
 
 fn pick<T: Copy>(items: [T], choice: u8) -> T { items[Int(choice) % items.size] }
 
@@ -46,6 +49,19 @@ fn tweak(edit scheme: Scheme, language: Language, change: Tweak) {
     :other_marks(level, given) => scheme.levels[level % 4].marks.get(language) = given
     :joiner(style, place, choice) =>
       tweak(edit scheme, language, :phrase(style, place % 3, :listed(choice)))
+    :group_numerals(group, numerals) => scheme.groups[group % 2].numerals = numerals
+    :group_phrase(style_choice, place, choice) => {
+      (group, text) = (copy scheme.groups[place % 2].name, pick(phrases, choice))
+      edit nouns = scheme.styles.get(language)[style_choice % 2].nouns[group]
+      match place % 7 {
+        0 => nouns.one = text
+        1 => nouns.many = text
+        2 => nouns.own = text
+        3 => nouns.ranged = text
+        4 => scheme.groups[place % 2].label.get(language) = text
+        else => nouns.within = text
+      }
+    }
     :phrase(style_choice, place, choice) => {
       text = match choice {
         :listed(index) => pick(phrases, index)
@@ -103,10 +119,18 @@ fn full_bill(scheme: Scheme) -> State {
   var state = empty_bill()
   state.schemes.put("federal", scheme)
   fill(edit state, scheme, "", 0)
+  for part in ["a", "b", "c"] {
+    add(edit state, part, :end, "part")
+    for at in 0..3 { add(edit state, "{part}{at}", :under(part), "division") }
+  }
+
+  drafting.move(edit state, "bill", "/1", Placement { at: :before("a0") })
+  drafting.move(edit state, "bill", "/2", Placement { at: :under("b1") })
   drafting.freeze(edit state, "bill")
-  for id in ["/0", "/0/0", "/0/0/0", "/0/0/0/0"] {
-    add(edit state, "before {id}", :before(id))
-    add(edit state, "after {id}", :after(id))
+  for id in ["/0", "/0/0", "/0/0/0", "/0/0/0/0", "a", "b0"] {
+    level = scheme.level(state.level("bill", id)).name
+    add(edit state, "before {id}", :before(id), level)
+    add(edit state, "after {id}", :after(id), level)
   }
 
   state
@@ -129,10 +153,14 @@ test "under any scheme that's accepted, a citation has just the meaning that it 
   state = full_bill(scheme)
   outline = Outline(state, "bill")
   (reader, ids) = (Reader(outline, language), outline.nodes.map((_, node) => node.id))
+  parts = ids.filter(id => state.level("bill", id) == outer_group)
+  divisions = ids.filter(id => state.level("bill", id) == inner_group)
+  others = ids.filter(id => state.level("bill", id) >= 0)
 
-  // No mark or phrase adds a line to the bill.
+  // No mark or phrase adds a line to the bill. Each group has a blank one.
   printed = rendering.bill_text(state, "bill", language)
-  expect printed.char_list().count(char => char.is_unsafe_to_print()) == ids.size + 2
+  expect printed.char_list().count(char => char.is_unsafe_to_print())
+    == ids.size + parts.size + divisions.size + 2
 
   // These cite the same shapes each time, so that a clash doesn't also need a lucky citation.
   usual = List.filled_by(12, at => Cited {
@@ -144,11 +172,16 @@ test "under any scheme that's accepted, a citation has just the meaning that it 
     is_capitalized: at % 3 == 0,
   })
 
-  for cited in citations + usual {
+  // Each is tried on the Parts, on the Divisions, and on the other provisions.
+  for (cited, kind) in (citations + usual).flat_map(one => [
+    (one, parts),
+    (one, divisions),
+    (one, others),
+  ]) {
     here = pick(ids, cited.here)
-    var targets = [pick(ids, cited.first)] + cited.others.map(other => pick(ids, other))
+    var targets = [pick(kind, cited.first)] + cited.others.map(other => pick(kind, other))
     if cited.run is some(choice) {
-      targets.append(state.children("bill", state.provision("bill", pick(ids, choice)).parent))
+      targets.append(state.children("bill", state.provision("bill", pick(kind, choice)).parent))
     }
 
     style = pick(scheme.styles.get(language), cited.style).name
