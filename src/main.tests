@@ -6,7 +6,7 @@ import server/request_search
 import server/scenarios { Reply, TestClient, anonymous, as_user, kill, start }
 import ./language { Language }
 import ./passage { Passage, Piece }
-import ./samples { cite, federal, federal_json }
+import ./samples { cite, federal, federal_json, federal_with_groups }
 import ./style { Style }
 
 fn with_server(scene: fn()) {
@@ -78,6 +78,11 @@ const sections_only =
   `{"levels":[{"name":"section","numerals":"arabic"}],"styles":{"en":[S],"fr":[S]}}`
     .replace("S", `{"name":"plain","separator":", ","last_separator":" & ","range":"-","nouns":N}`)
     .replace("N", `{"section":{"one":"s. ","many":"ss. ","own":"this s."}}`)
+
+const sections_and_parts = sections_only
+  .replace(`{"levels"`, `{"groups":[GROUP],"levels"`)
+  .replace("GROUP", `{"name":"part","numerals":"upper_roman","label":{"en":"PART","fr":"PARTIE"}}`)
+  .replace(`{"section"`, `{"part":{"one":"Part ","many":"Parts ","own":"this Part"},"section"`)
 
 // Sets up a scheme, and returns a drafter and the path of an empty bill.
 fn start_bill(scheme: Str = federal_json) -> (TestClient, Text) {
@@ -548,6 +553,180 @@ test "when one drafter cites what another removes, only one succeeds" with scena
   })
 }
 
+fn placement_at(level: Str, spot: Str, other: Str) -> Text {
+  json.object().put("level", level).object("at", json.object().put(spot, other)).finish()
+}
+
+// A drafter, the path of their bill, and its provisions' ids by the names in `bill_with_parts`.
+data Draft { ann: TestClient, bill: Text, ids: Map<Text, Text> = Map() }
+
+fn Draft.path(self, name: Str) -> Text { "{@bill}/provisions/{@ids[name]}" }
+
+fn Draft.post(self, body: Str) -> Reply { @ann.post("{@bill}/provisions", body) }
+
+fn Draft.text(self, language: Str) -> Text { @ann.get("{@bill}/text/{language}").body }
+
+// Returns the new provision's English label.
+fn Draft.insert(self, spot: Str, name: Str) -> Text {
+  @post(placement(spot, @ids[name])).text_at("label.en")
+}
+
+// Gives a provision an English text of these citations, each of which is a list of names.
+fn Draft.cite(self, citing: Str, citations: [Str]) -> Reply {
+  text = citations.flat_map(names => [cite(names.words().map(name => @ids[name])), :words(";")])
+  write(@ann, @bill, @ids[citing], "en", text)
+}
+
+fn draft_with_parts() -> Draft {
+  (ann, bill) = start_bill()
+  var draft = Draft { ann, bill }
+  draft.ids["1"] = append(ann, bill)
+  for name in ["p1", "p2", "p3"] {
+    draft.ids[name] = draft.post(`{"level":"part"}`).text_at("id")
+  }
+
+  for step in "2:p1 d1:p1 3:d1 4:d1 d2:p1 5:d2 d3:p2 6:d3 7:p3 7.1:7".words() {
+    [name, parent] = step.split(':').list() else panic("a step has two names")
+    draft.ids[name] = if name.starts_with("d") {
+      draft.post(placement_at("division", "under", draft.ids[parent])).text_at("id")
+    } else {
+      insert(ann, bill, "under", draft.ids[parent])
+    }
+  }
+
+  _ = write(ann, bill, draft.ids["p1"], "en", [:words("Hives")])
+  draft
+}
+
+fn is_conflict(reply: Reply, code: Str) -> Bool {
+  reply.status() == 409 and reply.text_at("error") == code
+}
+
+test "a bill with Parts is shown in reading order, and a group's number has its words"
+    with scenarios {
+  with_server(() => {
+    draft = draft_with_parts()
+    expect draft.text("en")
+      == "Bees Act\n\n1\n\nPART 1 Hives\n2\n\nDIVISION 1\n3\n4\n\nDIVISION 2\n5\n"
+        + "\nPART 2\n\nDIVISION 1\n6\n\nPART 3\n7\n  (1)\n"
+    expect draft.text("fr").contains("\n\nPARTIE 2\n\nSECTION 1\n6\n")
+
+    (section, part) = (draft.ann.get(draft.path("6")), draft.ann.get(draft.path("p2")))
+    expect section.text_at("parent") == draft.ids["d3"] and section.text_at("number.en") == "6"
+    expect part.json_at("parent") == "null" and part.text_at("level") == "part"
+
+    division = draft.post(placement_at("division", "under", draft.ids["p2"]))
+    expect division.json_at("label") == `{"en":"DIVISION 2","fr":"SECTION 2"}`
+    expect draft.ann.get("{draft.bill}/provisions/{division.text_at("id")}").json_at("number")
+      == `{"en":"PART 2 DIVISION 2","fr":"PARTIE 2 SECTION 2"}`
+  })
+}
+
+test "citations follow a Part that's moved" with scenarios {
+  with_server(() => {
+    draft = draft_with_parts()
+    expect is_conflict(draft.cite("7.1", [each("p2 1", "p2 d1")]), "mixed_targets")
+    expect draft.cite("7.1", ["d2", "2 3 4"]).status() == 204
+    moved = draft.ann.post("{draft.path("p3")}/move", placement("before", draft.ids["p1"]))
+    expect moved.status() == 204
+    expect draft.text("en").contains("PART 1\n2\n  (1) Division 2 of Part 2;sections 3 to 5;\n")
+  })
+}
+
+test "a frozen bill's Parts and sections get in-between numbers, which outlast a restart"
+    with scenarios {
+  with_server(() => {
+    draft = draft_with_parts()
+    _ = draft.cite("7.1", ["4 5 6"])
+    freeze(draft.bill)
+    expect draft.insert("under", "d2") == "5.1" and draft.insert("before", "6") == "5.2"
+    part = draft.post(placement_at("part", "after", draft.ids["p1"]))
+    expect part.text_at("label.en") == "PART 1.1"
+    expect draft.post(placement("under", part.text_at("id"))).text_at("label.en") == "5.11"
+    expect draft.insert("under", "p3") == "8"
+
+    english = draft.text("en")
+    expect english.ends_with(
+      "5\n5.1\n\nPART 1.1\n5.11\n\nPART 2\n\nDIVISION 1\n5.2\n6\n\nPART 3\n7\n  (1) sections 4, 5 and 6;\n8\n"
+    )
+
+    kill()
+    start([])
+    expect draft.text("en") == english
+  })
+}
+
+test "a Part is repealed with all that's in it, once nothing outside cites that" with scenarios {
+  with_server(() => {
+    draft = draft_with_parts()
+    _ = draft.cite("7.1", ["6"])
+    freeze(draft.bill)
+    expect is_conflict(draft.ann.delete(draft.path("p2")), "cited")
+    _ = draft.cite("7.1", [])
+    expect draft.ann.delete(draft.path("p2")).status() == 204
+    expect draft.text("en").contains("\nPART 2 [Repealed]\n\nDIVISION 1 [Repealed]\n6 [Repealed]\n")
+    expect draft.insert("under", "d2") == "5.1" and draft.insert("before", "7") == "6.1"
+    expect is_conflict(draft.post(placement("under", draft.ids["p2"])), "repealed")
+  })
+}
+
+test "an edit at the wrong level changes nothing, and a heading is flagged like any text"
+    with scenarios {
+  with_server(() => {
+    draft = draft_with_parts()
+    (ann, ids) = (draft.ann, draft.ids)
+    listed = ann.get("{draft.bill}/provisions").body
+    for refused in [
+      draft.post(`{}`),
+      draft.post(placement("after", ids["p1"])),
+      draft.post(`{"level":"division"}`),
+      draft.post(placement_at("division", "before", ids["2"])),
+      ann.post("{draft.path("p2")}/move", placement("under", ids["1"])),
+      ann.post("{draft.path("2")}/move", placement_at("division", "under", ids["p3"])),
+    ] {
+      expect is_conflict(refused, "wrong_level")
+    }
+
+    expect ann.get("{draft.bill}/provisions").body == listed
+    _ = draft.cite("d2", ["1"])
+    flags = ann.get("{draft.bill}/flags")
+    expect flags.int_at("flags.size") == 1
+    expect flags.text_at("flags.0.number.en") == "PART 1 DIVISION 2"
+  })
+}
+
+test "a frozen bill's scheme can gain groups, and can't then lose them" with scenarios {
+  with_server(() => {
+    earlier = json.encode(federal_with_groups(0))
+    (ann, bill) = start_bill(earlier)
+    (draft, admin) = (Draft { ann, bill }, log_in("admin"))
+    for _ in 0..3 { _ = append(ann, bill) }
+    freeze(bill)
+    texts = (draft.text("en"), draft.text("fr"))
+    expect admin.put("/schemes/federal", federal_json).status() == 200
+    expect (draft.text("en"), draft.text("fr")) == texts
+
+    part = draft.post(`{"level":"part"}`)
+    expect part.text_at("label.en") == "PART 1"
+    expect draft.post(placement("under", part.text_at("id"))).text_at("label.en") == "4"
+    expect admin.put("/schemes/federal", earlier).status() == 409
+    misleading = federal_json.replace(`"many": "Parts "`, `"many": "sections "`)
+    expect admin.put("/schemes/federal", misleading).status() == 400
+  })
+}
+
+test "drafters who add sections to different Parts at once get numbers that rise" with scenarios {
+  with_server(() => {
+    (ann, bill) = start_bill(sections_and_parts)
+    parts = List.filled_by(3, _ => ann.post("{bill}/provisions", `{"level":"part"}`).text_at("id"))
+    freeze(bill)
+    _ = simulate(only: [], () => tasks.map(parts, part => insert(ann, bill, "under", part)))
+    [_, first, _, second, _, third] = numbers(ann, bill) else panic("each Part has one section")
+    values = [first, second, third].map(number => number.to_float() else panic("it's a section's"))
+    expect values[0] < values[1] < values[2]
+  })
+}
+
 // The next two tests find each route by themselves. If one of them can't make a request work, send
 // that route one here.
 fn set_up_office(name: Str) -> Customer {
@@ -562,8 +741,11 @@ fn set_up_office(name: Str) -> Customer {
   section = append(drafter, bill)
   _ = insert(drafter, bill, "under", section)
   other = insert(drafter, bill, "before", section)
-  _ = drafter.post("{bill}/provisions/{other}/move", placement("after", section))
+  _ = drafter.post("{bill}/provisions/{other}/move", placement_at("section", "after", section))
   _ = write(drafter, bill, other, "en", [:words(name), cite([section], "or")])
+  part = drafter.post("{bill}/provisions", `{"level":"part"}`).text_at("id")
+  division = drafter.post("{bill}/provisions", placement_at("division", "under", part))
+  _ = insert(drafter, bill, "under", division.text_at("id"))
   Customer {
     people: [drafter],
     staff: [admin],
