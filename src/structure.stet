@@ -11,8 +11,12 @@ pub fn is_kept(before: State, after: State) -> Bool {
     now is not none or after.siblings.count_under(bill_id) == 0
   })
 
+  var changed = ChangedLists()
   lists_agree = after.siblings.all_changes(before.siblings, ((bill_id, parent), was, now) => {
-    list_agrees(after, bill_id, parent, was, now)
+    ids = ids_in(now)
+    agrees = list_agrees(after, bill_id, parent, was, now, ids)
+    changed[(bill_id, parent)] = ids
+    agrees
   })
 
   provisions_agree = after.provisions.all_changes(before.provisions, ((bill_id, id), was, now) => {
@@ -20,19 +24,30 @@ pub fn is_kept(before: State, after: State) -> Bool {
       or (id != top
         and id != groups_top
         and (if was is some(earlier) {
-          not is_listed(after, bill_id, earlier.parent, id)
+          not is_listed(after, changed, bill_id, earlier.parent, id)
         } else {
           true
         })
-        and (if now is some(later) { is_listed(after, bill_id, later.parent, id) } else { true })
+        and (if now is some(later) {
+          is_listed(after, changed, bill_id, later.parent, id)
+        } else {
+          true
+        })
         and children_fit(after, bill_id, id))
   })
 
   bills_end_empty and lists_agree and provisions_agree
 }
 
-fn list_agrees(after: State, bill_id: Str, parent: Str, was: Siblings?, now: Siblings?) -> Bool {
-  (earlier, later) = (ids_in(was), ids_in(now))
+fn list_agrees(
+  after: State,
+  bill_id: Str,
+  parent: Str,
+  was: Siblings?,
+  now: Siblings?,
+  later: Set<Text>,
+) -> Bool {
+  earlier = ids_in(was)
   if now is some(list) and (later.is_empty() or later.size < list.entries.size) { return false }
 
   // Those that joined the list have this parent, and those that left it don't.
@@ -48,7 +63,12 @@ fn parent_of(state: State, bill_id: Str, id: Str) -> Text? {
   state.provisions.read((bill_id, id), provision => provision.parent)
 }
 
-fn is_listed(state: State, bill_id: Str, parent: Str, id: Str) -> Bool {
+// The ids in each list that changed. Removing a Part takes thousands of sections out of a list
+// that still has thousands, which is too long to search for each of them.
+type ChangedLists = Map<(Text, Text), Set<Text>>
+
+fn is_listed(state: State, changed: ChangedLists, bill_id: Str, parent: Str, id: Str) -> Bool {
+  if changed.get((bill_id, parent)) is some(ids) { return ids.has(id) }
   state.siblings.read((bill_id, parent), list => list.entries.any(entry => entry.id == id))
     else false
 }

@@ -2,56 +2,9 @@
 // route, along with the largest schemes. Tests of behavior, races and failures are in src/.
 import exec
 import json { Json }
-import settings
 import tasks
 import web
-
-const federal: Str = embed "../schemes/federal.json"
-
-// Starts the server, and waits until it says that it's ready.
-fn start() -> exec.Child {
-  program = settings.program("PROGRAM") else panic("PROGRAM isn't set")
-  options = exec.Start {
-    output: :pipe,
-    error: :inherit,
-    settings: [
-      exec.EnvVar { name: "ADMIN_NAME", value: "admin" },
-      exec.EnvVar { name: "ADMIN_PASSWORD", value: "admin password" },
-    ],
-    overrides: exec.any_environment(),
-  }
-
-  :started(server) = exec.start(program, options) else panic("the server didn't start")
-  if Exec.stream(server, :output)?.next() is none { panic("the server didn't start") }
-  server
-}
-
-// Returns the response's body, and panics unless it has this status.
-fn call(api: web.Client, status: u16, method: Str, path: Url, body: Str = "") -> Text {
-  request = web.Request {
-    method,
-    body: if body.is_empty() { :empty } else { :bytes("application/json", body) },
-    max_body: 100 << 20,
-    timeout: 60s,
-  }
-
-  :response(response) = api.send(path, request) else panic("no response")
-  if response.status != status {
-    panic("{method} {Str(path)}: {response.status} {response.lossy_text()}")
-  }
-
-  response.lossy_text()
-}
-
-fn field(body: Str, name: Str) -> Text { json.parse(body).at(name).text() }
-
-fn under(parent: Str) -> Text {
-  json.object().object("at", json.object().put("under", parent)).finish()
-}
-
-fn insert(api: web.Client, bill: Str, placement: Str) -> Text {
-  field(call(api, 201, "POST", "/bills/{bill}/provisions", placement), "id")
-}
+import ./service { call, count, field, insert, sign_in, start, under }
 
 data LargeBill { id: Text, full_section: Text, empty_section: Text }
 
@@ -111,6 +64,30 @@ fn largest_scheme(numerals: Str, style_count: Int, padding: Str, has_ranged: Boo
     .replace("FRENCH", styles[0])
 }
 
+// Adds two groups, and their nouns in each style. They're numbered in capitals, since without
+// marks, a number in small letters could be one of these short nouns.
+fn with_groups(scheme: Str, padding: Str) -> Text {
+  groups = ["p", "d"].map(name => {
+    `{"name":"NAME","numerals":"upper_letters","label":{"en":"NAME","fr":"NAME"}}`.replace(
+      "NAME",
+      name,
+    )
+  })
+
+  var text = ""
+  for at, piece in scheme.split_text(`"nouns":{`).list() {
+    nouns = `"nouns":{"p":{"one":"WORDp ","many":"WORDq ","own":"WORDt"},`
+      + `"d":{"one":"WORDu ","many":"WORDv ","own":"WORDx","within":"PAD WORDw "},`
+    if at > 0 {
+      text.add(nouns.replace("WORD", word(at)).replace("PAD", padding))
+    }
+
+    text.add(piece)
+  }
+
+  text.replace(`{"levels"`, `{"groups":[` + groups.join(",") + `],"levels"`)
+}
+
 // A different word of three letters for each number below 1,000.
 fn word(number: Int) -> Text {
   number.zero_pad(3).bytes.map(digit => "{Char(digit - '0' + 'a')}").join("")
@@ -129,6 +106,15 @@ fn send_largest_schemes(api: web.Client) {
       "/schemes/{numerals}",
       largest_scheme(numerals, 85, "", has_ranged: true),
     )
+
+    long = " et de la".repeat(6)
+    _ = call(
+      api,
+      200,
+      "PUT",
+      "/schemes/{numerals}",
+      with_groups(largest_scheme(numerals, 66, long), long),
+    )
     for padding in ["!".repeat(54), "(".repeat(54), " i".repeat(27), " et de la".repeat(6)] {
       scheme = largest_scheme(numerals, 85, padding)
       _ = call(api, 200, "PUT", "/schemes/{numerals}", scheme)
@@ -142,14 +128,9 @@ fn send_largest_schemes(api: web.Client) {
   }
 }
 
-fn count(body: Str, list: Str) -> Int { json.parse(body).at(list).items().count() }
-
 fn main() {
-  url = settings.url("URL") else panic("URL isn't set")
-  var api = web.Client { site: web.site(url) }, server = start()
-  session = call(api, 200, "POST", "/login", `{"name":"admin","password":"admin password"}`)
-  api.auth = web.bearer_from_secret(field(session, "token"), url)
-  _ = call(api, 201, "PUT", "/schemes/federal", federal)
+  var server = start()
+  api = sign_in()
   send_largest_schemes(api)
 
   LargeBill { id, full_section, empty_section } = build(api)

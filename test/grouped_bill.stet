@@ -1,0 +1,67 @@
+// Builds a large bill with Parts in the real server, and sends it through each route.
+import exec
+import json
+import tasks
+import ./service { call, count, field, insert, sign_in, start, under }
+
+fn division_under(part: Str) -> Text {
+  json.object().put("level", "division").object("at", json.object().put("under", part)).finish()
+}
+
+// The first of four Parts is full, with 2,500 sections and 2,500 Divisions. The others share
+// `other_sections`. Each of `text_count` texts nearly fills a request with citations.
+pub fn exercise(other_sections: Int, text_count: Int) {
+  var server = start()
+  api = sign_in()
+  new = `{"scheme":"federal","title":{"en":"Large Act","fr":"Grande loi"}}`
+  id = field(call(api, 201, "POST", "/bills", new), "id")
+  parts = List.filled_by(4, _ => insert(api, id, `{"level":"part"}`))
+  sections = tasks.map_index(2_500, max_tasks: 8, _ => insert(api, id, under(parts[0])))
+  divisions = tasks.map_index(2_500, max_tasks: 8, _ => insert(api, id, division_under(parts[0])))
+
+  // Its sections and its Divisions count together, and a move within it doesn't add to them.
+  after_section = json.object().object("at", json.object().put("after", sections[0])).finish()
+  for placement in [after_section, division_under(parts[0])] {
+    if field(call(api, 409, "POST", "/bills/{id}/provisions", placement), "error") != "bill_full" {
+      panic("the insertion was refused for another reason")
+    }
+  }
+
+  _ = call(api, 204, "POST", "/bills/{id}/provisions/{sections[1]}/move", after_section)
+  others =
+    tasks.map_index(other_sections, max_tasks: 8, at => insert(api, id, under(parts[1 + at % 3])))
+  _ = call(api, 409, "POST", "/bills/{id}/provisions/{others[0]}/move", after_section)
+
+  for at in 0..text_count {
+    targets = json.encode((if at % 2 == 0 { divisions } else { sections })[at..at + 1_800])
+    text = `{"text":[{"cite":{"targets":` + targets + `,"style":"du-ou"}}]}`
+    _ = call(api, 204, "PUT", "/bills/{id}/provisions/{divisions[at]}/text/fr", text)
+  }
+
+  if count(call(api, 200, "GET", "/bills/{id}/provisions"), "provisions")
+      != 5_004 + other_sections {
+    panic("a provision is missing")
+  }
+
+  if count(call(api, 200, "GET", "/bills/{id}/flags"), "flags") != text_count {
+    panic("a flag is missing")
+  }
+
+  _ = call(api, 204, "POST", "/bills/{id}/provisions/{parts[0]}/move", `{}`)
+  _ = call(api, 204, "DELETE", "/bills/{id}/provisions/{parts[1]}")
+  _ = call(api, 204, "POST", "/bills/{id}/freeze")
+  _ = insert(api, id, under(parts[2]))
+  french = call(api, 200, "GET", "/bills/{id}/text/fr")
+
+  // The bill is really on the disk.
+  _ = exec.stop(server, :kill, 0s)
+  server = start()
+  if call(api, 200, "GET", "/bills/{id}/text/fr") != french { panic("the text has changed") }
+
+  _ = call(api, 204, "DELETE", "/bills/{id}/provisions/{parts[0]}")
+  if call(api, 200, "GET", "/bills/{id}/text/en").count("[Repealed]") != 5_001 {
+    panic("a repealed number is missing")
+  }
+
+  if exec.stop(server, :term, 10s) is not :exited(0) { panic("the server didn't stop cleanly") }
+}
