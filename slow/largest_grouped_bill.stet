@@ -5,4 +5,6 @@
 //       stet run slow/largest_grouped_bill.stet
 import /test/grouped_bill
 
-fn main() { grouped_bill.exercise(other_sections: 14_996, text_count: 158) }
+fn main() {
+  grouped_bill.exercise(other_sections: 14_996, text_count: 158)
+}

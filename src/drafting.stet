@@ -9,7 +9,9 @@ import ./passage { Passage }
 import ./scheme { Scheme, is_group }
 import ./siblings { Siblings }
 import ./state { Bill, Provision, State, groups_top, holder_of, top }
-import ./structure { holds, is_linked, is_repealed, is_sound, keeps_rules, level_fits, level_of }
+import ./structure {
+  has_child, holds, is_linked, is_repealed, is_sound, keeps_rules, level_fits, level_of,
+}
 
 // Quotas, which keep a whole bill small enough to render in one request, unless it's full of
 // citations whose numbers are hundreds of digits long (see NOTES.md).
@@ -152,6 +154,7 @@ pub fn move(edit state: State, bill_id: Str, id: Str, placement: Placement) {
   }
 
   fit_contents(edit state, scheme, bill_id, id)
+  prove keeps_rules(old state, state)
   if is_group(level) { grouping.sort_sections(edit state, bill_id) }
 }
 
@@ -200,11 +203,20 @@ pub fn remove(edit state: State, bill_id: Str, id: Str) {
 
   refuse_if_repealed(state.provision(bill_id, id))
   ids = Set.of(with_contents(state, bill_id, id))
+  prove if is_linked(state) { not ids.has(top) and not ids.has(groups_top) }
   if ids.any(each_id => state.citing(bill_id, each_id).any(citing => not ids.has(citing))) {
     fail error.conflict("Another provision cites it, or something inside it.", code: "cited")
   }
 
   if state.is_frozen(bill_id) {
+    prove if is_linked(state) {
+      every other: Text {
+        if state.provisions.row((bill_id, other)) is some(inner) and ids.has(inner.holder()) {
+          ids.has(other)
+        }
+      }
+    }
+
     for each_id in ids {
       invariant identical(state.siblings, (old state).siblings)
       invariant keeps_schemes(old state, state)
@@ -225,6 +237,14 @@ pub fn remove(edit state: State, bill_id: Str, id: Str) {
     detach(edit state, bill_id, state.provision(bill_id, id).parent, ids)
     detach(edit state, bill_id, top, ids)  // a group's sections
     spec detached = state
+    prove if is_linked(old state) {
+      every parent: Text {
+        every child: Text {
+          if has_child(detached, bill_id, parent, child) { ids.has(parent) == ids.has(child) }
+        }
+      }
+    }
+
     for each_id in ids {
       invariant leaves_other_bills(old state, state, bill_id)
       invariant keeps_schemes(old state, state)
@@ -241,6 +261,27 @@ pub fn remove(edit state: State, bill_id: Str, id: Str) {
       state.provisions.remove((bill_id, each_id))
       state.siblings.remove((bill_id, each_id))
     }
+
+    prove if is_linked(old state) {
+      every key: (Text, Text) { structure.is_in_parents_list(state, key) }
+    }
+
+    prove if is_linked(old state) {
+      every key: (Text, Text) { structure.lists_own_children(state, key) }
+    }
+
+    prove if is_linked(old state) {
+      every key: (Text, Text) {
+        if state.siblings.row(key) is some(list) {
+          (old state).siblings.row(key)?.level == list.level
+            and level_of(state, key) == level_of(old state, key)
+        }
+      }
+    }
+
+    prove if is_sound(old state) {
+      every key: (Text, Text) { level_fits(state, key) }
+    }
   }
 }
 
@@ -251,6 +292,19 @@ fn repeal(edit state: State, bill_id: Str, id: Str) {
 
 // Takes any of these provisions of a draft out of a parent's list.
 fn detach(edit state: State, bill_id: Str, parent: Str, ids: Set<Text>) {
+  claim identical(state, State { ..old state, siblings: state.siblings })
+  claim state.siblings.differs_only_at((old state).siblings, (bill_id, parent))
+  claim every id: Text {
+    has_child(state, bill_id, parent, id)
+      == (has_child(old state, bill_id, parent, id) and not ids.has(id))
+  }
+
+  claim if state.siblings.row((bill_id, parent)) is some(now) {
+    (old state).siblings.row((bill_id, parent)) is some(was)
+      and now.level == was.level
+      and if was.has_no_repeats() { now.has_no_repeats() }
+  }
+
   var siblings = state.siblings.get((bill_id, parent)) else return
   if not siblings.entries.any(entry => ids.has(entry.id)) { return }
   siblings.remove_and_renumber(ids)
@@ -480,10 +534,11 @@ spec fn has_all_children(state: State, bill_id: Str, ids: [Text], pending: [Text
   }
 }
 
-// Each of `ids` but `outermost` has its parent among them.
+// Each of `ids` but `outermost` has its parent or its group among them.
 spec fn has_only_contents(state: State, bill_id: Str, outermost: Str, ids: [Text]) -> Bool {
   not is_linked(state) or every id in ids {
     id == outermost
-      or (state.provisions.row((bill_id, id)) is some(provision) and ids.has(provision.holder()))
+      or (state.provisions.row((bill_id, id)) is some(provision)
+        and (ids.has(provision.parent) or (provision.parent == top and ids.has(provision.group))))
   }
 }

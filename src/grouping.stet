@@ -3,6 +3,7 @@
 import ./passage { Piece }
 import ./scheme { is_group }
 import ./state { State, groups_top, top }
+import ./structure { is_sound }
 
 // Each group's position in reading order, after `top`, which holds the sections that are in none.
 fn ranks(state: State, bill_id: Str) -> Map<Text, Int> {
@@ -31,6 +32,10 @@ pub fn end_of_sections(state: State, bill_id: Str, holder: Str) -> Int {
 
 // Puts a draft's sections back in the order of their groups, after one of those has moved.
 pub fn sort_sections(edit state: State, bill_id: Str) {
+  claim identical(state, State { ..old state, siblings: state.siblings })
+  claim state.siblings.differs_only_at((old state).siblings, (bill_id, top))
+  claim if is_sound(old state) { is_sound(state) }
+
   var sections = state.siblings.get((bill_id, top)) else return
   ranked = ranks(state, bill_id)
   sections.sort_and_renumber(

@@ -4,7 +4,7 @@ part outline_lemmas
 import ./grouping
 import ./language { Both, Language }
 import ./numerals
-import ./scheme { Scheme }
+import ./scheme { Scheme, above_groups }
 import ./state { State, groups_top, top }
 import ./structure { has_child, is_sound, level_fits, level_of }
 
@@ -17,6 +17,10 @@ pub type Address = List<Int>
 const among_groups = -1
 
 pub fn is_of_group(address: [Int]) -> Bool { address.first() == among_groups }
+
+pub spec fn is_of_section(address: [Int]) -> Bool {
+  address.size == 1 and address[0] != among_groups
+}
 
 // Its `label` is as a citation has it, so a group's is just its number. Only a section has a
 // `group`.
@@ -102,6 +106,19 @@ pub fn Outline.group_around(self, address: [Int]) -> Address {
 
 // Each group goes just before the first section that's in it or after it.
 pub fn Outline.reading_order(self) -> List<Address> {
+  claim is_permutation(result, @nodes.keys())
+  claim every later, address in result {
+    every earlier in 0..later { result[earlier] != address }
+  }
+
+  claim every later, address in result {
+    every earlier in 0..later {
+      if is_of_section(address) and is_of_section(result[earlier]) {
+        result[earlier][0] < address[0]
+      }
+    }
+  }
+
   addresses = @nodes.keys()
   holders = addresses.filter(address => address.size == 1).map(section => @group_around(section))
   addresses.sorted_by(address => {
@@ -169,6 +186,7 @@ pub spec fn id_at(state: State, bill_id: Text, address: [Int]) -> Text? {
 pub spec fn Outline.is_faithful(self, state: State, bill_id: Text) -> Bool {
   (every address, node in @nodes {
     id_at(state, bill_id, address) == node.id
+      and address != [among_groups]
       and @addresses.has(node.id)
       and is_numbered_as_saved(@scheme, state, bill_id, address, node)
   })

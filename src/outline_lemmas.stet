@@ -25,10 +25,12 @@ proof fn misses_none(outline: Outline, state: State, bill_id: Text) {
   }
 }
 
-// It has the bill's outermost provisions, and the children of each one that it has.
+// It has the bill's sections and outer groups, and the children of each one that it has.
 spec fn Outline.is_closed(self, state: State, bill_id: Text) -> Bool {
   every parent: Text {
-    if parent == top or @addresses.has(parent) { @has_children_of(state, bill_id, parent) }
+    if parent == top or parent == groups_top or @addresses.has(parent) {
+      @has_children_of(state, bill_id, parent)
+    }
   }
 }
 
@@ -36,10 +38,12 @@ spec fn Outline.is_closed(self, state: State, bill_id: Text) -> Bool {
 proof fn reaches(outline: Outline, state: State, bill_id: Text, id: Text) {
   require is_sound(state), outline.is_closed(state, bill_id)
   claim if state.provisions.row((bill_id, id)) is not none { outline.addresses.has(id) }
-  decreases max(level_of(state, (bill_id, id)) + 1, 0)
+  decreases max(level_of(state, (bill_id, id)) - above_groups, 0)
 
   if state.provisions.row((bill_id, id)) is some(provision) {
-    if provision.parent != top { reaches(outline, state, bill_id, provision.parent) }
+    if provision.parent != top and provision.parent != groups_top {
+      reaches(outline, state, bill_id, provision.parent)
+    }
   }
 }
 
@@ -49,6 +53,7 @@ proof fn has_one_address(state: State, bill_id: Text, one: [Int], other: [Int]) 
   require id_at(state, bill_id, one) == id_at(state, bill_id, other)
   claim one == other
   claim one.is_empty()
+    or one == [among_groups]
     or (id_at(state, bill_id, one) is some(id) and state.provisions.row((bill_id, id)) is not none)
   decreases one.size
 

@@ -1,9 +1,10 @@
 // A bill's text as its readers see it. Nothing rendered is stored, so it follows every renumbering.
 import ./citation
 import ./language { Both, Language }
-import ./outline { Outline, is_of_group }
+import ./outline { Address, Outline, is_of_group, is_of_section }
 import ./passage { Piece }
-import ./state { Provision, State }
+import ./siblings
+import ./state { Provision, State, top }
 import ./structure
 import ./wording { words_passage, words_piece }
 
@@ -41,8 +42,14 @@ pub fn bill_text(state: State, bill_id: Str, language: Language) -> Text {
     words_bill(result, state, bill_id, Outline(state, bill_id), language)
   }
 
+  // The lines are in that order, so section numbers rise from the first to the last.
+  claim if succeeds {
+    sections_rise(state, bill_id, Outline(state, bill_id).reading_order())
+  }
+
   outline = Outline(state, bill_id)
   order = outline.reading_order()
+  prove sections_rise(state, bill_id, order) by { are_rising(state, bill_id, outline) }
   lines =
     List.filled_by(order.size, at => line(state, bill_id, outline, order[at], language, at == 0))
   prove every at, address in order {
@@ -121,6 +128,36 @@ spec fn words_bill(
         words_line(lines[at], state, bill_id, outline, address, language, at == 0)
       }
   }
+}
+
+// Of any two sections among these addresses, the later has the higher saved number.
+spec fn sections_rise(state: State, bill_id: Text, order: [Address]) -> Bool {
+  every later, address in order {
+    every earlier in 0..later {
+      if is_of_section(address) and is_of_section(order[earlier]) {
+        state.siblings.row((bill_id, top)) is some(sections)
+          and sections.entries.get(order[earlier][0]) is some(low)
+          and sections.entries.get(address[0]) is some(high)
+          and low.number.is_before(high.number)
+      }
+    }
+  }
+}
+
+proof fn are_rising(state: State, bill_id: Text, outline: Outline) {
+  require outline.is_faithful(state, bill_id)
+  claim sections_rise(state, bill_id, outline.reading_order())
+
+  order = outline.reading_order()
+  prove every address in order { outline.nodes.has(address) }
+  prove every address in order {
+    if is_of_section(address) {
+      state.siblings.row((bill_id, top)) is some(sections)
+        and 0 <= address[0] < sections.entries.size
+    }
+  }
+
+  if state.siblings.row((bill_id, top)) is some(sections) { siblings.numbers_rise(sections) }
 }
 
 // Only a repealed provision that's inside another, in the same section, has no line.

@@ -25,6 +25,12 @@ pub fn Siblings.ids(self) -> List<Text> {
   @entries.map(entry => entry.id)
 }
 
+pub proof fn numbers_rise(siblings: Siblings) {
+  claim every later, entry in siblings.entries {
+    every earlier in 0..later { siblings.entries[earlier].number.is_before(entry.number) }
+  }
+}
+
 pub spec fn Siblings.lists(self, id: Text) -> Bool {
   any entry in @entries { entry.id == id }
 }

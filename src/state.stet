@@ -59,6 +59,12 @@ pub data ProvisionIndexes {
 
 pub ProvisionIndexes is store.Indexes<(Text, Text), Provision> {
   fn add_keys(edit self, key: (Text, Text), provision: Provision) {
+    claim every held: (Text, Text) {
+      @sections.has(held)
+        == ((old @sections).has(held)
+          or (provision.parent == top and held == (key.0, provision.group)))
+    }
+
     for target in passage.all_targets(provision.text) { @cites.add((key.0, target)) }
     if provision.parent == top { @sections.add((key.0, provision.group)) }
   }
@@ -120,6 +126,10 @@ pub fn State.children(self, bill_id: Str, parent: Str) -> List<Text> {
 
 // What's directly inside a provision, which for a group includes its sections.
 pub fn State.contents(self, bill_id: Str, id: Str) -> List<Text> {
+  claim every other: Text {
+    result.has(other) == structure.holds(self, bill_id, id, other)
+  }
+
   sections = @provisions.all_with_key(it => it.sections, (bill_id, id)).keys().map(key => key.1)
   sections + @children(bill_id, id)
 }
