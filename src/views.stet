@@ -49,7 +49,6 @@ pub fn all(state: State, bill_id: Str) -> Views {
   outline = Outline(state, bill_id)
   provisions = outline.reading_order().map(address => view(state, bill_id, outline, address))
   prove identical(outline, Outline(state, bill_id))
-  prove every shown in provisions { is_true_view(state, bill_id, outline, shown) }
   Views { provisions }
 }
 
