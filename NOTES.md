@@ -99,6 +99,8 @@ Schemes
 - A group's name, nouns and label word are checked as a level's name and phrases are. Two groups
   can't have the same word, and it has no space around it. A group's noun can only end with a letter
   if its numerals are arabic.
+- The search for two readings doesn't count on a reader's knowing that groups are cited apart from
+  other levels. So "Division 1, Part 2" can't mean a Division of Part 2.
 - A scheme isn't searched for look-alike signs, such as "․" (U+2024) for a full stop.
 
 Revisions

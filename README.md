@@ -2,8 +2,8 @@
 
 An HTTP service where a drafting office keeps a bill's numbering and cross-references aligned in
 English and French. The administrator defines levels and citation styles. Drafters insert and move
-provisions, and cite them by permanent id. The service numbers them, words each citation in both
-languages, and flags a provision whose two versions cite different targets.
+provisions, group them into Parts, and cite them by permanent id. The service numbers them, words
+each citation in both languages, and flags a provision whose two versions cite different targets.
 
 ## Running it
 
@@ -31,6 +31,48 @@ In another shell, load the federal scheme that comes with the project, and draft
     api POST $bill/freeze
     api POST $bill/provisions '{"at":{"after":"'$a'"}}'    # its label is 1.1
     api GET $bill/text/fr    # ends with "4 Sous réserve des articles 1, 2 et 3"
+
+## A bill with Parts
+
+A Part or a Division is a provision that's inserted with its `level`, and its text is its heading.
+Sections go `under` it. Going on in the same shell:
+
+    bill=/bills/$(api POST /bills '{"scheme":"federal","title":{"en":"Bees Act","fr":"Loi sur les abeilles"}}' | field id)
+    add() { api POST $bill/provisions "$1" | field id; }
+
+    opening=$(add '{}')
+    hives=$(add '{"level":"part"}')
+    honey=$(add '{"level":"part"}')
+    siting=$(add '{"level":"division","at":{"under":"'$hives'"}}')
+    add '{"at":{"under":"'$siting'"}}' > /dev/null
+    sale=$(add '{"at":{"under":"'$honey'"}}')
+
+    api PUT $bill/provisions/$hives/text/en '{"text":[{"words":"Hives"}]}'
+    api PUT $bill/provisions/$sale/text/en '{"text":[{"words":"See "},{"cite":{"targets":["'$siting'"]}}]}'
+    api GET $bill/text/en
+
+That prints:
+
+    Bees Act
+
+    1
+
+    PART 1 Hives
+
+    DIVISION 1
+    2
+
+    PART 2
+    3 See Division 1 of Part 1
+
+Put the second Part first, and its section becomes "2 See Division 1 of Part 2":
+
+    api POST $bill/provisions/$honey/move '{"at":{"before":"'$hives'"}}'
+
+A bill or a Part has its own sections first, and then its groups. So once a bill has a Part, a
+section can't go at the `"end"`: put it `under` the last Part, or `before` the first. To put
+existing sections in a new Part, move each one `under` it. An office that loaded the federal scheme
+before it had Parts has to load it again.
 
 ## Routes
 
@@ -60,26 +102,34 @@ administrator. An error is `{"error": code, "message": …}`. A write that's sen
 | `POST /bills/:bill/provisions/:id/move` | A placement | Moves it, with all that's inside it |
 | `DELETE /bills/:bill/provisions/:id` | | Removes it and all that's inside it, or repeals them in a frozen bill |
 
-**A scheme** has `levels` and `styles`, as in schemes/federal.json.
+**A scheme** has `levels`, `styles` and maybe `groups`, as in schemes/federal.json.
 - A level has a `name`, its `numerals` (`arabic`, `lower_letters`, `upper_letters`, `lower_roman` or
   `upper_roman`), and the `marks` around a number in each language. A bill may skip a level that
   `is_optional`.
+- There can be one or two groups, with the outer one first. Each has a `name`, its `numerals`, and
+  the word for its `label` in each language, such as "PART".
 - Each language has its own styles, and the first is its default. A style has the `nouns` for each
   level (`one`, `many`, and `own` as in "this section"), and the words for lists and ranges. These
   are printed as they are, with their spaces. A level's nouns may also have `ranged`, which takes
   the place of `many` when the numbers after it include a range.
+- A style has `nouns` for each group too. The inner group's also have `within`, which is the " of
+  Part " in "Division 2 of Part 1".
 - The federal scheme's English styles are `and` and `or`, which give "sections 1 to 3" and "any of
   sections 1 to 3". Its French styles are `le`, `au` and `du`, which give "le paragraphe", "au
   paragraphe" and "du paragraphe". For alternatives there are `le-ou`, `au-ou` and `du-ou`, as in
   "à l’un des articles 1 à 3".
 - A scheme is refused with 400 if a citation under it could be misread. Once a bill uses it, a
-  change to its levels or its default styles, or the removal of a style, is refused with 409.
+  change to its levels, its groups or its default styles, or the removal of a style, is refused with
+  409. But one that has no groups may gain them.
 
 **A placement** has `at`, which is `"end"` (the default), `{"before": id}`, `{"after": id}` or
-`{"under": id}` for the last place inside that provision. It may also name a `level`.
+`{"under": id}` for the last place inside that provision. It may also name a `level`, and has to
+for a new group. A Division's `label` is like "DIVISION 2", and its `number` like "PART 1 DIVISION
+2". A section's `parent` is its group, which its `number` never shows.
 
 **A text** is a list of `{"words": "…"}` and `{"cite": {"targets": [id, …]}}`. A citation may name a
-`style`, and have `"is_capitalized": true` to begin a sentence.
+`style`, and have `"is_capitalized": true` to begin a sentence. One that has a group can only have
+others of that level, or it gets 409 `mixed_targets`.
 
 **A revision** is `{"en": 0, "fr": 0}` at first, and counts the texts saved in each language. Send a
 text with the number that you read, as in `"revision": 0`. If someone has saved that language since,
@@ -95,18 +145,20 @@ succeeds, and that an edit does what was asked: that it saves the text in the ri
 a provision at the right spot, removes it, or freezes the bill.
 
 **Proved of every route that writes** (src/state.stet, src/structure.stet and src/siblings.stet):
-- No route unfreezes or deletes a frozen bill, or changes the number, level or parent of one of its
-  provisions, even a repealed one.
-- A bill keeps its scheme, and that keeps its levels. Each citation stays in the style that it had,
-  though the administrator can reword that style.
-- The numbers under each parent always rise. A number that's inserted among frozen ones sorts
-  strictly between its neighbors, and no sibling has it. That this order is the decimals' arithmetic
-  order is only tested.
+- No route unfreezes or deletes a frozen bill, or changes the number, level, parent or group of one
+  of its provisions, even a repealed one.
+- A bill keeps its scheme, and that keeps its levels and any groups. Each citation stays in the
+  style that it had, though the administrator can reword that style.
+- A bill's sections are numbered in one list, and so are its Parts, each Part's Divisions, and the
+  provisions under any other parent. The numbers in each list always rise. One that's inserted among
+  frozen ones sorts strictly between its neighbors, and no other in its list has it. That this order
+  is the decimals' arithmetic order is only tested.
 - No route replaces a text without raising its language's revision by one, and none lowers a
   revision. A repeal erases the text and leaves the revision. That nothing but a saved text raises
   it is only tested.
-- Each provision is listed just once, by its own parent, at a level that its scheme allows there.
-- No provision in force is inside a repealed one.
+- Each provision is just once in its own list, at a level that its scheme allows there. Which group
+  a section is in is checked on every change instead.
+- No provision in force is inside a repealed one, or a repealed group.
 
 The last two are true of a new server, and no route makes them false. Nothing reads the rows that
 an earlier release saved to see that they're true of those.
@@ -118,23 +170,29 @@ route passes it the request's revision, and that the refusal is 409 `stale`, aft
 **Proved of the routes that show provisions, flags and a bill's text** (src/views.stet,
 src/rendering.stet and src/wording.stet). The first two rest on each provision's being listed once.
 - The list of provisions has each one once, and the text has a line for each, except a repealed one
-  that's inside another. That they're in reading order is only tested.
+  that's inside another in the same section. That they're in reading order is only tested, as is
+  each section's being printed under its own group's heading.
+- Section numbers rise from the text's first line to its last, whatever groups hold them.
 - A provision's `text` and `revision` are the saved ones, from the same moment.
 - `flags` has every provision whose languages cite different targets, and no other. A `mismatch`,
   there or on a provision, names exactly the targets that differ.
 - A rendered text is the drafter's words, with each citation in its place. A citation is worded as
   single provisions and ranges that cover exactly its targets: each range runs from its first
-  provision's number to its last one's, and every sibling between them is cited.
+  provision's number to its last one's, and every one between them in their list is cited.
 - A number in a citation follows its level's noun, and leaves out only parents that the reader
   already has. "This section" and the like are only used inside that provision. A style's `ranged`
   noun is used just where the numbers after it include a range.
+- "This Part" and "this Division" are only used inside that group. Each Part's Divisions have their
+  own noun. Other than "this Division", they're followed by the style's `within` and their Part's
+  number, except just when every target is in the citing provision's Part.
 
-These proofs end at the value that the handler returns. They share some small helpers with the
-code, which are only tested: writing a number in its numerals and marks, finding a style by its
-name, adding a capital, and putting a label and its words on a line. So are the JSON of a reply, a
-flag's `number`, and a provision's `parent`, `level`, `is_repealed` and `cited_by`. It's also only
-tested that a citation names its targets once each and in order, and that it uses a range or a
-shorter number wherever it could.
+These proofs end at the value that the handler returns. They share some small helpers with the code,
+which are only tested: writing a number in its numerals and marks, finding a group's numerals and
+its label's word, finding a style by its name, adding a capital, and laying a label and its words
+out on a line, with a blank one above a group. So are the JSON of a reply, a group's or a flag's
+`number`, and a provision's `parent`, `level`, `is_repealed` and `cited_by`. It's also only tested
+that a citation names its targets once each and in order, and that it uses a range or a shorter
+number wherever it could.
 
 **Checked on every change,** which isn't saved if it breaks one of these:
 - Each of the rules above about frozen bills, schemes, revisions, listing and repeals, on the rows
@@ -142,19 +200,25 @@ shorter number wherever it could.
 - Only the administrator changes a scheme, or freezes a bill.
 - A scheme that's saved has no flaw. One of those checks searches every wording that the scheme can
   give for one with two readings (src/ambiguity.stet). That the search is right is only tested.
+- A section's group is one of its bill's, and the sections are in the order of their groups.
+- A citation of a group has no target of another level.
 - A cited provision is in the same bill, and isn't repealed. A repealed provision never changes.
 
 **Only tested:**
 - Generated edits are made to a bill and to a plain list, which also says which edits have to be
-  refused, and why. The two are compared after each edit.
+  refused, and why. The two are compared after each edit, with groups and without. That covers where
+  a group can go, and that a move never makes one or changes its level.
+- That a bill without groups reads as it did before there were any.
 - That a person can read a citation. A reader who isn't told the style tries every way to read it,
   and has to find one meaning, the right one. That's done after the generated edits, in each federal
-  style, and under generated schemes of four levels. It doesn't cover the drafter's own words around
-  a citation, one citation that's read as going on from another, or signs that merely look alike.
+  style, and under generated schemes of four levels and two groups. It doesn't cover the drafter's
+  own words around a citation, one citation that's read as going on from another, or signs that
+  merely look alike.
 - That in the federal scheme, alternatives never read the same as a citation of them all. Generated
   citations at every level are worded in every style, and have to say "or", "any of" or their French
   just in the styles for alternatives.
 - That no correction sent with a revision is lost, among moves and restarts or when several race.
 - Who may call each route, drafters acting at once, crashes and disk failures, the largest schemes,
   and a bill with as many provisions and as much text as the quotas allow. One that's also full of
-  very long numbers can be too large to show (NOTES.md).
+  very long numbers can be too large to show (NOTES.md). The largest bill with Parts takes minutes
+  to build, so it's in slow/, which `stet test --scripts` doesn't run.

@@ -24,7 +24,7 @@ pub type Spot = end | before(Text) | after(Text) | under(Text)
 pub Spot is Json
 
 // Without a level, a provision takes that of its siblings. If it has none, it keeps its own where
-// that fits, or else takes the one below its parent's. It's then never made a group.
+// that fits, or else takes the one below its parent's. It takes a level to insert a group.
 pub data Placement is Json { at: Spot = :end, level: Name? = none }
 
 pub fn insert(edit state: State, bill_id: Str, id: Str, placement: Placement) {

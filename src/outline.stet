@@ -1,4 +1,4 @@
-// A bill's provisions in reading order, with their numbers written in both languages.
+// A bill's provisions and their reading order, with their numbers written in both languages.
 part outline_lemmas
 
 import ./grouping

@@ -29,7 +29,8 @@ pub const top = ""
 // Its outer groups are numbered apart from those, so they have a parent of their own.
 pub const groups_top = "groups"
 
-// Its id is its permanent identity. Its level and its number are in its parent's Siblings.
+// Its id is its permanent identity. Its level and its number are in its parent's Siblings. So a
+// section's `parent` is always `top`, even in a group.
 pub data Provision {
   parent: Text,
   text: Both<Passage> = passage.blank,
