@@ -1,7 +1,9 @@
 # Notes
 
 ## Open questions about the spec
-None.
+Should a flag compare the two texts and the two marginal notes separately? The ticket doesn't say.
+For now, what a language cites is all that its text and its note cite together, which is how rule 4
+reads. So if both notes cite subsection (1), it isn't flagged that only the English text does.
 
 ## Rules that must always hold
 1. A frozen number never changes, and is never given to another provision.
@@ -21,6 +23,8 @@ None.
 11. A bill's section numbers rise from its first line to its last, whatever groups hold them, so no
     two sections ever share one.
 12. A bill without groups reads as it did before there were groups, also from data saved then.
+13. Saving a marginal note never changes a number, a text or a revision.
+14. A bill without notes reads as it did before there were notes, also from data saved then.
 
 ## Other rules
 
@@ -48,9 +52,9 @@ Structure
   else the one below its parent's. One that's moved, and each one inside it, keeps its own level
   where that still fits.
 - A provision can't be removed or repealed while one outside it cites it, or anything inside it.
-- Repealing a provision erases its text. It's rendered as "[Repealed]" or "[Abrogé]", without the
-  provisions inside it, and nothing can be inserted anywhere inside it. The Divisions and sections
-  of a repealed group do keep their lines, so that no number goes missing.
+- Repealing a provision erases its text and its note. It's rendered as "[Repealed]" or "[Abrogé]",
+  without the provisions inside it, and nothing can be inserted anywhere inside it. The Divisions
+  and sections of a repealed group do keep their lines, so that no number goes missing.
 - A group's line has exactly one blank line above it, even just after the title. Groups aren't
   indented, and add no indent to what they hold.
 - A provision's words and a bill's title have no line breaks, tabs or other control characters, and
@@ -74,8 +78,16 @@ Citations
 - A citation that has a group and a target of any other level gets 409 `mixed_targets`. One text can
   have both, in two citations.
 - A flag compares the set of provisions that each language cites, whatever their order, grouping or
-  style. A language that has no text yet cites nothing. A flag doesn't stop a freeze.
+  style. A language that has no text or note yet cites nothing. A flag doesn't stop a freeze.
   "Section 1 or 2" beside "les articles 1 et 2" isn't flagged.
+
+Marginal notes
+- A provision at any level can have one, even a paragraph, but a group can't. A note on a group gets
+  `wrong_level`, even if it's `[]` or the bill is full. Any other fault, such as that the group is
+  repealed, comes first.
+- A citation in a note is one of its provision's. It counts in a flag and in `cited_by`, and keeps
+  its target from being removed or repealed.
+- A note of only spaces has its line. A repealed provision's `rendered_note` is "".
 
 Schemes
 - Once a bill uses a scheme, its levels can't change, a style can't be removed, and each language's
@@ -105,7 +117,7 @@ Schemes
 
 Revisions
 - Only a text takes a revision. Removing or repealing a provision erases a correction that its
-  remover hadn't seen, and a later title or scheme replaces an earlier one without warning.
+  remover hadn't seen, and a later note, title or scheme replaces an earlier one without warning.
 - Saving the same words again raises the revision too. A move or a repeal doesn't change it. A text
   that was saved before there were revisions is at 0.
 - A text only gets `stale` if there's no other reason to refuse it, such as `bill_full`.
@@ -126,8 +138,8 @@ Earlier data
 
 Quotas
 - A bill can have 20,000 provisions, counting repealed ones, with 5,000 under one parent, and 10 MB
-  of text as JSON. A number can have 100 decimal places. Past any of these, the edit gets 409
-  `bill_full`. Groups count as provisions, and a parent's sections and groups count together.
+  of texts and notes as JSON. A number can have 100 decimal places. Past any of these, the edit gets
+  409 `bill_full`. Groups count as provisions, and a parent's sections and groups count together.
 - A bill within those quotas can be too large to show. With 10 MB of citations, whose numbers have
   99 places at each of six levels, its text and its list of provisions get 507 until some are
   removed. With 50 places they're shown.
