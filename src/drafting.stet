@@ -74,6 +74,37 @@ pub fn set_text(
 
   provision = state.provision(bill_id, id)
   refuse_if_repealed(provision)
+  refuse_if_faulty(state, bill_id, language, written)
+  var text = provision.text
+  text.get(language) = written
+  replace_passages(edit state, bill_id, id, text, provision.note)
+
+  // Any other refusal comes first, even that of a full bill.
+  if seen is some(revision) and revision != provision.revision.get(language) {
+    fail error.conflict("That isn't the text's present revision, so read it again.", code: "stale")
+  }
+
+  _ = state.provisions.update((bill_id, id), saved => saved.revision.get(language) += 1)
+}
+
+// Replaces one language's marginal note.
+pub fn set_note(edit state: State, bill_id: Str, id: Str, language: Language, written: Passage) {
+  claim if succeeds { keeps_rules(old state, state) }
+
+  provision = state.provision(bill_id, id)
+  refuse_if_repealed(provision)
+  refuse_if_faulty(state, bill_id, language, written)
+  if is_group(state.level(bill_id, id)) {
+    fail error.conflict("A group has a heading, and no note.", code: "wrong_level")
+  }
+
+  var note = provision.note
+  note.get(language) = written
+  replace_passages(edit state, bill_id, id, provision.text, note)
+}
+
+// The checks on a text's or a note's words and citations.
+fn refuse_if_faulty(state: State, bill_id: Str, language: Language, written: Passage) {
   scheme = state.scheme_of(state.bill(bill_id))
   for piece in written {
     if piece is :words(words) { passage.refuse_controls(words) }
@@ -93,29 +124,25 @@ pub fn set_text(
       code: "mixed_targets",
     )
   }
-
-  var text = provision.text
-  text.get(language) = written
-  replace_text(edit state, bill_id, id, text)
-
-  // Any other refusal comes first, even that of a full bill.
-  if seen is some(revision) and revision != provision.revision.get(language) {
-    fail error.conflict("That isn't the text's present revision, so read it again.", code: "stale")
-  }
-
-  _ = state.provisions.update((bill_id, id), saved => saved.revision.get(language) += 1)
 }
 
-// Every change of text goes through here, so that the bill's total stays right.
-fn replace_text(edit state: State, bill_id: Str, id: Str, text: Both<Passage>) {
+// Every change of a text or a note goes through here, so that the bill's total stays right.
+fn replace_passages(
+  edit state: State,
+  bill_id: Str,
+  id: Str,
+  text: Both<Passage>,
+  note: Both<Passage>,
+) {
   (bill, provision) = (state.bill(bill_id), state.provision(bill_id, id))
-  text_size = bill.text_size - passage.size(provision.text) + passage.size(text)
+  freed = passage.size(provision.text) + passage.size(provision.note)
+  text_size = bill.text_size - freed + passage.size(text) + passage.size(note)
   if text_size > max_text_size {
     fail error.conflict("A bill's text can take {max_text_size} bytes.", code: "bill_full")
   }
 
   state.bills.put(bill_id, Bill { ..bill, text_size })
-  state.provisions.put((bill_id, id), Provision { ..provision, text })
+  state.provisions.put((bill_id, id), Provision { ..provision, text, note })
 }
 
 // Moves a provision and all that's inside it. Each keeps its level if that still fits.
@@ -257,7 +284,7 @@ pub fn remove(edit state: State, bill_id: Str, id: Str) {
         }
       }
 
-      replace_text(edit state, bill_id, each_id, passage.blank)
+      replace_passages(edit state, bill_id, each_id, passage.blank, passage.blank)
       state.provisions.remove((bill_id, each_id))
       state.siblings.remove((bill_id, each_id))
     }
@@ -286,7 +313,7 @@ pub fn remove(edit state: State, bill_id: Str, id: Str) {
 }
 
 fn repeal(edit state: State, bill_id: Str, id: Str) {
-  replace_text(edit state, bill_id, id, passage.blank)
+  replace_passages(edit state, bill_id, id, passage.blank, passage.blank)
   _ = state.provisions.update((bill_id, id), provision => provision.is_repealed = true)
 }
 

@@ -1,4 +1,4 @@
-import ./samples { add, cite, empty_bill, listing }
+import ./samples { add, bill_with_parts, cite, empty_bill, listing }
 
 test "a draft is renumbered as provisions are inserted" {
   var state = empty_bill()
@@ -223,4 +223,57 @@ test "a stale text that has another fault is refused for that one" {
   expect set_text(edit state, "bill", id, :en, text, 5) fails error.Error(refusal)
     and refusal.status == status
     and refusal.code == code
+}
+
+test "a note replaces only that language's note, also in a frozen bill" {
+  var state = three_sections()
+  set_text(edit state, "bill", "b1", :en, [:words("Bees")])
+  if each(false, true) { freeze(edit state, "bill") }
+  (before, numbers) = (state.provision("bill", "b1"), listing(state, :en))
+  set_note(edit state, "bill", "b1", :en, [:words("Hives")])
+  set_note(edit state, "bill", "b1", :fr, [:words("Ruches")])
+  set_note(edit state, "bill", "b1", :en, [:words("Apiaries")])
+  note = Both<Passage> { en: [:words("Apiaries")], fr: [:words("Ruches")] }
+  expect state.provision("bill", "b1") == Provision { ..before, note }
+  expect listing(state, :en) == numbers
+
+  set_text(edit state, "bill", "b1", :en, [])
+  expect state.provision("bill", "b1").note == note
+}
+
+test "a note is refused as a text is, and on a group" {
+  var state = bill_with_parts()
+  freeze(edit state, "bill")
+  remove(edit state, "bill", "p2")
+  _ = state.bills.update("bill", bill => bill.text_size = max_text_size)
+  faults: List<(Text, Passage, u16, Text)> = [
+    ("lost", [], 404, ""),
+    ("6", [], 409, "repealed"),
+    ("p2", [], 409, "repealed"),
+    ("1", [cite(["6"])], 409, "repealed"),
+    ("1", [:words("\u{202e}")], 400, ""),
+    ("1", [cite(["2"], "au")], 400, "unknown_style"),
+    ("1", [cite(["lost"])], 409, "unknown_provision"),
+    ("1", [cite(["p1", "2"])], 409, "mixed_targets"),
+    ("1", [:words("Bees")], 409, "bill_full"),
+    ("p1", [], 409, "wrong_level"),
+    ("d1", [:words("Bees")], 409, "wrong_level"),
+  ]
+
+  (id, note, status, code) = each(faults)
+  expect set_note(edit state, "bill", id, :en, note) fails error.Error(refusal)
+    and refusal.status == status
+    and refusal.code == code
+}
+
+test "a note counts toward the quota until it's replaced, removed or repealed" {
+  var state = three_sections()
+  set_text(edit state, "bill", "b1", :en, [:words("Bees")])
+  for words in ["Apiaries", "Hives"] { set_note(edit state, "bill", "b1", :fr, [:words(words)]) }
+  expect state.bill("bill").text_size == `{"words":"Bees"}{"words":"Hives"}`.size
+
+  if each(false, true) { freeze(edit state, "bill") }
+  remove(edit state, "bill", each("b", "b1"))
+  expect state.bill("bill").text_size == 0
+  expect state.provisions.all().values().all(provision => provision.note == passage.blank)
 }

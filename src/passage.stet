@@ -1,4 +1,4 @@
-// A provision's text in one language, as its drafter wrote it: words, and citations by id.
+// A provision's text or note in one language, as its drafter wrote it: words, and citations by id.
 import error
 import json { Json }
 import ./language { Both, Language }

@@ -6,7 +6,7 @@ import ./grouping
 import ./language { Both, Language }
 import ./name { Name }
 import ./passage { Passage, Words }
-import ./scheme { Scheme, above_groups }
+import ./scheme { Scheme, above_groups, is_group }
 import ./siblings { Siblings }
 import ./structure
 
@@ -36,7 +36,8 @@ pub data Provision {
   text: Both<Passage> = passage.blank,
   revision: Both<Int> = Both { en: 0, fr: 0 },  // how many texts have been saved in each language
   is_repealed: Bool = false,
-  group: Text = top,  // the innermost one that holds it, if it's a section
+  group: Text = top,                    // the innermost one that holds it, if it's a section
+  note: Both<Passage> = passage.blank,  // the marginal note, which is printed above it
 }
 
 // What it's directly inside, or `top` if that's the bill. The API calls this its parent.
@@ -269,6 +270,16 @@ pub State is saved_state.Stored {
     })
 
     tx.guard_rule("a citation of a group has no target of another level", groups_are_apart)
+
+    notes_fit = provisions.all_changes(before.provisions, ((bill_id, id), _, now) => {
+      provision = now else return true
+      provision.note == passage.blank
+        or (not provision.is_repealed
+          and after.find_level(bill_id, id) is some(level)
+          and not is_group(level))
+    })
+
+    tx.guard_rule("a group or a repealed provision has no note", notes_fit)
 
     // A repeal erases the text and keeps the revision, but no text can be saved after that.
     revisions_rise = provisions.all_changes(before.provisions, (_, was, now) => {

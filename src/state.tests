@@ -249,3 +249,18 @@ test "a new text has the next revision" {
   is_right = step == 1 or (step == 0 and not is_reworded)
   expect broken == if is_right { none } else { some("a new text has the next revision") }
 }
+
+test "a group or a repealed provision has no note" {
+  (id, is_repealed) =
+    each(("1", false), ("7.1", false), ("7.1", true), ("p1", false), ("d1", false))
+  language = each(Language.all)
+  broken = broken_rule(bill_with_parts(), 0, state => {
+    _ = state.provisions.update(("bill", id), provision => {
+      provision.note.get(language) = [:words("Bees")]
+      provision.is_repealed = is_repealed
+    })
+  })
+
+  is_right = not is_repealed and id is "1" | "7.1"
+  expect broken == if is_right { none } else { some("a group or a repealed provision has no note") }
+}
