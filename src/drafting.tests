@@ -277,3 +277,15 @@ test "a note counts toward the quota until it's replaced, removed or repealed" {
   expect state.bill("bill").text_size == 0
   expect state.provisions.all().values().all(provision => provision.note == passage.blank)
 }
+
+test "a provision can't be removed while a note outside it cites what's inside" {
+  var state = three_sections()
+  if each(false, true) { freeze(edit state, "bill") }
+  language = each(Language.all)
+  set_note(edit state, "bill", "b", language, [cite(["x"])])
+  set_note(edit state, "bill", "a", language, [cite(["x"])])
+  expect remove(edit state, "bill", "b") fails error.Error { code: "cited", .. }
+
+  set_note(edit state, "bill", "a", language, [])
+  expect remove(edit state, "bill", "b") succeeds
+}

@@ -33,6 +33,16 @@ pub spec fn cites(passage: [Piece], id: Text) -> Bool {
   any piece in passage { piece is :cite(citation) and citation.targets.has(id) }
 }
 
+// Whether a provision cites `id` in this language, in its text or in its note.
+pub spec fn version_cites(
+  text: Both<Passage>,
+  note: Both<Passage>,
+  language: Language,
+  id: Text,
+) -> Bool {
+  cites(text.get(language), id) or cites(note.get(language), id)
+}
+
 pub fn targets(passage: [Piece]) -> Set<Text> {
   claim every id: Text { result.has(id) == cites(passage, id) }
 
@@ -44,34 +54,48 @@ pub fn targets(passage: [Piece]) -> Set<Text> {
   found
 }
 
+fn version_targets(text: Both<Passage>, note: Both<Passage>, language: Language) -> Set<Text> {
+  claim every id: Text { result.has(id) == version_cites(text, note, language, id) }
+
+  var found = targets(text.get(language))
+  found.add_all(targets(note.get(language)))
+  found
+}
+
 // The provisions that just one of the two languages cites.
 pub data Mismatch { only_en: List<Text>, only_fr: List<Text> }
 pub Mismatch is Json
 
 // It's none if both languages cite the same targets, and otherwise names just those that differ.
-pub spec fn is_mismatch_of(text: Both<Passage>, answer: Mismatch?) -> Bool {
+pub spec fn is_mismatch_of(text: Both<Passage>, note: Both<Passage>, answer: Mismatch?) -> Bool {
   if answer is some(found) {
     not (found.only_en.is_empty() and found.only_fr.is_empty()) and every id: Text {
-      found.only_en.has(id) == (cites(text.en, id) and not cites(text.fr, id))
-        and found.only_fr.has(id) == (cites(text.fr, id) and not cites(text.en, id))
+      (in_english, in_french) =
+        (version_cites(text, note, :en, id), version_cites(text, note, :fr, id))
+      found.only_en.has(id) == (in_english and not in_french)
+        and found.only_fr.has(id) == (in_french and not in_english)
     }
   } else {
-    every id: Text { cites(text.en, id) == cites(text.fr, id) }
+    every id: Text {
+      version_cites(text, note, :en, id) == version_cites(text, note, :fr, id)
+    }
   }
 }
 
 // Returns none if both languages cite the same provisions, in whatever order or grouping.
-pub fn mismatch(text: Both<Passage>) -> Mismatch? {
-  claim is_mismatch_of(text, result)
+pub fn mismatch(text: Both<Passage>, note: Both<Passage>) -> Mismatch? {
+  claim is_mismatch_of(text, note, result)
 
-  (english, french) = (targets(text.en), targets(text.fr))
+  (english, french) = (version_targets(text, note, :en), version_targets(text, note, :fr))
   only_en = english.keys().filter(id => not french.has(id))
   only_fr = french.keys().filter(id => not english.has(id))
   if only_en.is_empty() and only_fr.is_empty() { none } else { Mismatch { only_en, only_fr } }
 }
 
 // The provisions that either language cites.
-pub fn all_targets(text: Both<Passage>) -> Set<Text> { targets(text.en).union(targets(text.fr)) }
+pub fn all_targets(text: Both<Passage>, note: Both<Passage>) -> Set<Text> {
+  version_targets(text, note, :en).union(version_targets(text, note, :fr))
+}
 
 // The bytes that both languages take as JSON, which is what a bill's quota counts.
 pub fn size(text: Both<Passage>) -> Int {

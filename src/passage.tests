@@ -1,14 +1,24 @@
 import ./samples { cite }
 
 test "order, grouping and repeats don't make a mismatch" {
-  expect mismatch(Both { en: [], fr: [:words("Abeilles")] }) is none
-  expect mismatch(Both { en: [cite(["a", "b"])], fr: [cite(["b"]), cite(["a", "b"])] }) is none
+  expect mismatch(Both { en: [], fr: [:words("Abeilles")] }, blank) is none
+  expect mismatch(Both { en: [cite(["a", "b"])], fr: [cite(["b"]), cite(["a", "b"])] }, blank)
+    is none
 }
 
 test "a mismatch names what each language cites alone" {
-  expect mismatch(Both { en: [cite(["a", "b"])], fr: [cite(["b", "c"])] })
+  expect mismatch(Both { en: [cite(["a", "b"])], fr: [cite(["b", "c"])] }, blank)
     == Mismatch { only_en: ["a"], only_fr: ["c"] }
-  expect mismatch(Both { en: [], fr: [cite(["a"])] }) == Mismatch { only_en: [], only_fr: ["a"] }
+  expect mismatch(Both { en: [], fr: [cite(["a"])] }, blank)
+    == Mismatch { only_en: [], only_fr: ["a"] }
+}
+
+test "a language cites what its text and its note cite together" {
+  english = Both<Passage> { en: [cite(["a"])], fr: [] }
+  french = Both<Passage> { en: [], fr: [cite(["a", "b"])] }
+  expect mismatch(blank, english) == Mismatch { only_en: ["a"], only_fr: [] }
+  expect mismatch(english, english) == Mismatch { only_en: ["a"], only_fr: [] }
+  expect mismatch(english, french) == Mismatch { only_en: [], only_fr: ["b"] }
 }
 
 test "a passage's JSON" {

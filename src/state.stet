@@ -67,7 +67,10 @@ pub ProvisionIndexes is store.Indexes<(Text, Text), Provision> {
           or (provision.parent == top and held == (key.0, provision.group)))
     }
 
-    for target in passage.all_targets(provision.text) { @cites.add((key.0, target)) }
+    for target in passage.all_targets(provision.text, provision.note) {
+      @cites.add((key.0, target))
+    }
+
     if provision.parent == top { @sections.add((key.0, provision.group)) }
   }
 }
@@ -93,7 +96,7 @@ pub fn State.provision(self, bill_id: Str, id: Str) -> Provision {
   error.found(@provisions.get((bill_id, id)))
 }
 
-// The provisions that cite this one, in either language.
+// The provisions that cite this one, in a text or a note of either language.
 pub fn State.citing(self, bill_id: Str, id: Str) -> List<Text> {
   @provisions.all_with_key(it => it.cites, (bill_id, id)).keys().map(key => key.1)
 }
@@ -252,7 +255,7 @@ pub State is saved_state.Stored {
     // Writing a citation could break this, and so could removing its target.
     targets_exist = provisions.all_changes(before.provisions, ((bill_id, id), _, now) => {
       if now is some(provision)
-          and passage.all_targets(provision.text)
+          and passage.all_targets(provision.text, provision.note)
             .any(target => not after.can_be_cited(bill_id, target)) {
         return false
       }
@@ -263,10 +266,11 @@ pub State is saved_state.Stored {
     tx.guard_rule("a cited provision is in the bill, and isn't repealed", targets_exist)
 
     groups_are_apart = provisions.all_changes(before.provisions, ((bill_id, _), _, now) => {
-      text = now?.text else return true
-      not Language.all.any(
-        language => grouping.has_mixed_targets(after, bill_id, text.get(language))
-      )
+      provision = now else return true
+      not Language.all.any(language => {
+        grouping.has_mixed_targets(after, bill_id, provision.text.get(language))
+          or grouping.has_mixed_targets(after, bill_id, provision.note.get(language))
+      })
     })
 
     tx.guard_rule("a citation of a group has no target of another level", groups_are_apart)

@@ -264,3 +264,24 @@ test "a group or a repealed provision has no note" {
   is_right = not is_repealed and id is "1" | "7.1"
   expect broken == if is_right { none } else { some("a group or a repealed provision has no note") }
 }
+
+test "a note's citations follow the same rules as a text's" {
+  var before = bill_with_parts()
+  language = each(Language.all)
+  drafting.set_note(edit before, "bill", "1", language, [cite(["7.1"])])
+  in_force = "a cited provision is in the bill, and isn't repealed"
+  expect broken_rule(before, 0, state => state.provisions.remove(("bill", "7.1"))) == in_force
+
+  (other, rule) = each(
+    ("p2", none),
+    ("lost", some(in_force)),
+    ("d1", some("a citation of a group has no target of another level")),
+  )
+  broken = broken_rule(before, 0, state => {
+    _ = state.provisions.update(("bill", "1"), provision => {
+      provision.note.get(language) = [cite(["p1", other])]
+    })
+  })
+
+  expect broken == rule
+}

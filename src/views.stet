@@ -3,7 +3,7 @@ import error
 import json { Json }
 import ./language { Both }
 import ./outline { Outline, id_at, is_of_group }
-import ./passage { Mismatch, Passage, cites }
+import ./passage { Mismatch, Passage, version_cites }
 import ./rendering
 import ./state { State, top }
 import ./structure { is_sound }
@@ -81,7 +81,7 @@ fn view(state: State, bill_id: Str, outline: Outline, address: [Int]) -> View {
       en: rendering.provision_text(outline, address, provision, :en),
       fr: rendering.provision_text(outline, address, provision, :fr),
     },
-    mismatch: passage.mismatch(provision.text),
+    mismatch: passage.mismatch(provision.text, provision.note),
     cited_by: state.citing(bill_id, node.id),
   }
 }
@@ -94,7 +94,7 @@ spec fn is_true_view(state: State, bill_id: Text, outline: Outline, shown: View)
   provision = state.provisions.row((bill_id, shown.id)) else return false
   shown.text == provision.text
     and shown.revision == provision.revision
-    and passage.is_mismatch_of(provision.text, shown.mismatch)
+    and passage.is_mismatch_of(provision.text, provision.note, shown.mismatch)
     and any address, node in outline.nodes {
       node.id == shown.id
         and is_number_of(outline, address, shown.number)
@@ -120,7 +120,7 @@ pub fn flags(state: State, bill_id: Str) -> Flags {
   claim if succeeds {
     every flag in result.flags {
       state.provisions.row((bill_id, flag.id)) is some(provision)
-        and passage.is_mismatch_of(provision.text, flag.mismatch)
+        and passage.is_mismatch_of(provision.text, provision.note, flag.mismatch)
     }
   }
 
@@ -142,7 +142,8 @@ pub fn flags(state: State, bill_id: Str) -> Flags {
     }
 
     node = outline.node(address)
-    mismatch = passage.mismatch(state.provision(bill_id, node.id).text) else continue
+    provision = state.provision(bill_id, node.id)
+    mismatch = passage.mismatch(provision.text, provision.note) else continue
     found.push(Flag { id: node.id, number: outline.numbers(address), mismatch })
   }
 
@@ -152,6 +153,7 @@ pub fn flags(state: State, bill_id: Str) -> Flags {
 spec fn needs_flag(state: State, bill_id: Text, id: Text) -> Bool {
   provision = state.provisions.row((bill_id, id)) else return false
   any target: Text {
-    cites(provision.text.en, target) != cites(provision.text.fr, target)
+    version_cites(provision.text, provision.note, :en, target)
+      != version_cites(provision.text, provision.note, :fr, target)
   }
 }
