@@ -727,6 +727,141 @@ test "drafters who add sections to different Parts at once get numbers that rise
   })
 }
 
+fn write_note(client: TestClient, bill: Str, id: Str, language: Str, note: Passage) -> Reply {
+  client.put("{bill}/provisions/{id}/note/{language}", json.object().put("note", note).finish())
+}
+
+fn Draft.write_note(self, name: Str, language: Str, note: Passage) -> Reply {
+  write_note(@ann, @bill, @ids[name], language, note)
+}
+
+fn Draft.show(self, name: Str) -> Reply { @ann.get(@path(name)) }
+
+// Section 1, section 2 with subsections 2.1 and 2.2, and then Part p1, which holds section 3.
+fn draft_with_notes() -> Draft {
+  (ann, bill) = start_bill()
+  var draft = Draft { ann, bill }
+  for name in ["1", "2"] { draft.ids[name] = append(ann, bill) }
+  for name in ["2.1", "2.2"] { draft.ids[name] = insert(ann, bill, "under", draft.ids["2"]) }
+  draft.ids["p1"] = draft.post(`{"level":"part"}`).text_at("id")
+  draft.ids["3"] = insert(ann, bill, "under", draft.ids["p1"])
+  _ = write(ann, bill, draft.ids["1"], "en", [:words("This Act is the Bees Act.")])
+
+  exception: Passage = [:words("Exception — "), cite([draft.ids["2.1"]])]
+  for reply in [
+    draft.write_note("1", "en", [:words("Short title")]),
+    draft.write_note("1", "fr", [:words("Titre abrégé")]),
+    draft.write_note("2.2", "en", exception),
+    draft.write_note("2.2", "fr", exception),
+    draft.write_note("3", "en", [:words("Hives")]),
+  ] {
+    expect reply.status() == 204
+  }
+
+  draft
+}
+
+test "a provision shows its note apart from its text" with scenarios {
+  with_server(() => {
+    draft = draft_with_notes()
+    (first, second) = (draft.show("1"), draft.show("2"))
+    expect first.json_at("note.en") == `[{"words":"Short title"}]`
+    expect first.json_at("rendered_note") == `{"en":"Short title","fr":"Titre abrégé"}`
+    expect first.text_at("rendered.en") == "This Act is the Bees Act."
+    expect first.json_at("revision") == `{"en":1,"fr":0}`
+    expect second.json_at("note") == `{"en":[],"fr":[]}`
+    expect second.json_at("rendered_note") == `{"en":"","fr":""}`
+  })
+}
+
+test "a note moves with its provision, and its citations follow the numbers" with scenarios {
+  with_server(() => {
+    draft = draft_with_notes()
+    _ = draft.insert("before", "2.1")
+    expect draft.show("2.2").text_at("number.en") == "2(3)"
+    expect draft.show("2.2").text_at("rendered_note.en") == "Exception — subsection (2)"
+
+    _ = draft.ann.post("{draft.path("2.2")}/move", placement("under", draft.ids["3"]))
+    expect draft.show("2.2").text_at("number.en") == "3(1)"
+    expect draft.show("2.2").json_at("rendered_note")
+      == `{"en":"Exception — subsection 2(2)","fr":"Exception — le paragraphe 2(2)"}`
+  })
+}
+
+test "a note that's refused changes nothing" with scenarios {
+  with_server(() => {
+    draft = draft_with_notes()
+    (ann, path) = (draft.ann, "{draft.path("2")}/note/en")
+    listed = ann.get("{draft.bill}/provisions").body
+    expect is_conflict(draft.write_note("p1", "en", [:words("Hives")]), "wrong_level")
+    for body in [
+      `{"note":[{"words":"Bees\n2 Forged"}]}`,
+      `{"note":[{"words":"Bees\u20282 Forged"}]}`,
+      `{"note":[{"words":"Bees"}],"revision":0}`,
+      `{}`,
+    ] {
+      expect ann.put(path, body).status() == 400
+    }
+
+    unknown = draft.write_note("2", "en", [cite([draft.ids["1"]], "du")])
+    expect unknown.status() == 400 and unknown.text_at("error") == "unknown_style"
+    expect draft.write_note("2", "de", []).status() == 404
+    expect anonymous().put(path, `{"note":[{"words":"Bees"}]}`).status() == 401
+    expect ann.get("{draft.bill}/provisions").body == listed
+  })
+}
+
+test "a note's citation keeps its target in the bill, and is flagged if the other language lacks it"
+    with scenarios {
+  with_server(() => {
+    draft = draft_with_notes()
+    expect draft.ann.get("{draft.bill}/flags").int_at("flags.size") == 0
+    _ = draft.write_note("2.2", "fr", [])
+    expect draft.ann.get("{draft.bill}/flags").text_at("flags.0.id") == draft.ids["2.2"]
+    expect draft.show("2.2").text_at("mismatch.only_en.0") == draft.ids["2.1"]
+
+    kill()
+    start([])
+    expect draft.show("2.1").text_at("cited_by.0") == draft.ids["2.2"]
+    expect is_conflict(draft.ann.delete(draft.path("2.1")), "cited")
+  })
+}
+
+test "drafters can write one provision's two notes and its text at once" with scenarios {
+  with_server(() => {
+    (ann, bill) = start_bill(sections_only)
+    section = "{bill}/provisions/{append(ann, bill)}"
+    calls = [
+      ("note/en", `{"note":[{"words":"Hives"}]}`),
+      ("note/fr", `{"note":[{"words":"Ruches"}]}`),
+      ("text/en", text_with("Bees", "0")),
+    ]
+    statuses = simulate(only: [], () => tasks.map(calls, ((path, body)) => {
+      ann.put("{section}/{path}", body).status()
+    }))
+
+    shown = ann.get(section)
+    expect statuses == [204, 204, 204] and shown.text_at("rendered.en") == "Bees"
+    expect shown.json_at("rendered_note") == `{"en":"Hives","fr":"Ruches"}`
+  })
+}
+
+test "when one drafter's note cites what another removes, only one succeeds" with scenarios {
+  with_server(() => {
+    (ann, bill) = start_bill(sections_only)
+    (citing, target) = (append(ann, bill), append(ann, bill))
+    replies = simulate(only: [], () => tasks.map_index(2, at => {
+      if at == 0 {
+        write_note(ann, bill, citing, "en", [cite([target])])
+      } else {
+        ann.delete("{bill}/provisions/{target}")
+      }
+    }))
+
+    expect replies.map(reply => reply.status()).sorted() == [204, 409]
+  })
+}
+
 // The next two tests find each route by themselves. If one of them can't make a request work, send
 // that route one here.
 fn set_up_office(name: Str) -> Customer {
@@ -743,6 +878,7 @@ fn set_up_office(name: Str) -> Customer {
   other = insert(drafter, bill, "before", section)
   _ = drafter.post("{bill}/provisions/{other}/move", placement_at("section", "after", section))
   _ = write(drafter, bill, other, "en", [:words(name), cite([section], "or")])
+  _ = write_note(drafter, bill, other, "en", [:words(name), cite([section], "or")])
   part = drafter.post("{bill}/provisions", `{"level":"part"}`).text_at("id")
   division = drafter.post("{bill}/provisions", placement_at("division", "under", part))
   _ = insert(drafter, bill, "under", division.text_at("id"))

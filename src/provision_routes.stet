@@ -13,6 +13,7 @@ import ./views { Flags, View, Views }
 pub fn add_routes(edit router: http.Router<Text>) {
   router.write("POST /bills/:bill_id/provisions", insert)
   router.write("PUT /bills/:bill_id/provisions/:id/text/:language", set_text)
+  router.write("PUT /bills/:bill_id/provisions/:id/note/:language", set_note)
   router.with(whole_bill, group => {
     group.read("GET /bills/:bill_id/provisions", list)
     group.read("GET /bills/:bill_id/provisions/:id", show)
@@ -82,6 +83,22 @@ fn set_text(
 ) -> Response {
   database.write(request, caller, (state, _) => {
     drafting.set_text(edit state, bill_id, id, language, new.text, new.revision)
+    http.empty(204)
+  })
+}
+
+data NewNote is Json { note: Passage }
+
+fn set_note(
+  caller: SignedIn<Text>,
+  request: Request,
+  bill_id: Str,
+  id: Str,
+  language: Language,
+  new: NewNote,
+) -> Response {
+  database.write(request, caller, (state, _) => {
+    drafting.set_note(edit state, bill_id, id, language, new.note)
     http.empty(204)
   })
 }

@@ -21,8 +21,15 @@ pub fn provision_text(
   claim words_provision(result, outline, address, provision, language)
 
   if provision.is_repealed { return repealed.get(language) }
+  passage_text(outline, address, provision.text.get(language), language)
+}
 
-  parts = provision.text.get(language).map(piece => piece_text(outline, address, piece, language))
+// A text or a note of the provision at `address`.
+pub fn passage_text(outline: Outline, address: [Int], pieces: [Piece], language: Language) -> Text {
+  proved require outline.is_consistent()
+  claim words_passage(result, outline, address, pieces, language)
+
+  parts = pieces.map(piece => piece_text(outline, address, piece, language))
   parts.join("")
 }
 

@@ -7,6 +7,7 @@ import ./passage { Mismatch, Passage, version_cites }
 import ./rendering
 import ./state { State, top }
 import ./structure { is_sound }
+import ./wording { words_passage }
 
 pub data View {
   id: Text,
@@ -17,6 +18,8 @@ pub data View {
   text: Both<Passage>,
   revision: Both<Int>,
   rendered: Both<Text>,
+  note: Both<Passage>,
+  rendered_note: Both<Text>,
   mismatch: Mismatch?,
   cited_by: List<Text>,
 }
@@ -81,12 +84,17 @@ fn view(state: State, bill_id: Str, outline: Outline, address: [Int]) -> View {
       en: rendering.provision_text(outline, address, provision, :en),
       fr: rendering.provision_text(outline, address, provision, :fr),
     },
+    note: provision.note,
+    rendered_note: Both {
+      en: rendering.passage_text(outline, address, provision.note.en, :en),
+      fr: rendering.passage_text(outline, address, provision.note.fr, :fr),
+    },
     mismatch: passage.mismatch(provision.text, provision.note),
     cited_by: state.citing(bill_id, node.id),
   }
 }
 
-// It has the saved text and its revision, a mismatch just if that cites different targets in the
+// It has the saved text, revision and note, a mismatch just if those cite different targets in the
 // two languages, and the number and the wording that go with the provision's place.
 spec fn is_true_view(state: State, bill_id: Text, outline: Outline, shown: View) -> Bool {
   opaque
@@ -94,12 +102,15 @@ spec fn is_true_view(state: State, bill_id: Text, outline: Outline, shown: View)
   provision = state.provisions.row((bill_id, shown.id)) else return false
   shown.text == provision.text
     and shown.revision == provision.revision
+    and shown.note == provision.note
     and passage.is_mismatch_of(provision.text, provision.note, shown.mismatch)
     and any address, node in outline.nodes {
       node.id == shown.id
         and is_number_of(outline, address, shown.number)
         and rendering.words_provision(shown.rendered.en, outline, address, provision, :en)
         and rendering.words_provision(shown.rendered.fr, outline, address, provision, :fr)
+        and words_passage(shown.rendered_note.en, outline, address, provision.note.en, :en)
+        and words_passage(shown.rendered_note.fr, outline, address, provision.note.fr, :fr)
     }
 }
 
