@@ -774,6 +774,67 @@ test "a provision shows its note apart from its text" with scenarios {
   })
 }
 
+test "a note is printed above its provision, unless it's empty" with scenarios {
+  with_server(() => {
+    draft = draft_with_notes()
+    english = """
+      Bees Act
+
+      [Short title]
+      1 This Act is the Bees Act.
+      2
+        (1)
+        [Exception — subsection (1)]
+        (2)
+
+      PART 1
+      [Hives]
+      3
+
+      """
+    french = """
+      Loi sur les abeilles
+
+      [Titre abrégé]
+      1
+      2
+        (1)
+        [Exception — le paragraphe (1)]
+        (2)
+
+      PARTIE 1
+      3
+
+      """
+    expect draft.text("en") == english and draft.text("fr") == french
+
+    expect draft.write_note("1", "en", []).status() == 204
+    expect draft.write_note("3", "en", [:words("")]).status() == 204
+    expect draft.text("en") == english.replace("[Short title]\n", "").replace("[Hives]\n", "")
+    expect draft.text("fr") == french
+  })
+}
+
+test "a frozen bill's note can change until a repeal erases it, and both outlast a restart"
+    with scenarios {
+  with_server(() => {
+    draft = draft_with_notes()
+    freeze(draft.bill)
+    expect draft.write_note("3", "en", [:words("Apiaries")]).status() == 204
+    expect draft.ann.delete(draft.path("1")).status() == 204
+    if each(false, true) {
+      kill()
+      start([])
+    }
+
+    expect draft.text("en").starts_with("Bees Act\n\n1 [Repealed]\n2\n")
+    expect draft.text("en").ends_with("PART 1\n[Apiaries]\n3\n")
+    expect draft.show("1").json_at("note") == `{"en":[],"fr":[]}`
+    expect draft.show("1").json_at("rendered_note") == `{"en":"","fr":""}`
+    expect is_conflict(draft.write_note("1", "en", [:words("Short title")]), "repealed")
+  })
+}
+
 test "a note moves with its provision, and its citations follow the numbers" with scenarios {
   with_server(() => {
     draft = draft_with_notes()

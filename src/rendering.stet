@@ -43,7 +43,8 @@ fn piece_text(outline: Outline, address: [Int], piece: Piece, language: Language
   }
 }
 
-// The title, and then a line for each provision, indented by its depth in its section.
+// The title, and then a line for each provision, indented by its depth in its section. A marginal
+// note goes just above its provision's line.
 pub fn bill_text(state: State, bill_id: Str, language: Language) -> Text {
   claim if succeeds {
     words_bill(result, state, bill_id, Outline(state, bill_id), language)
@@ -89,19 +90,17 @@ fn line(
     return ""
   }
 
+  note = passage_text(outline, address, provision.note.get(language), language)
   words = provision_text(outline, address, provision, language)
-  laid_out(address, is_first, outline.printed_label(address).get(language), words)
+  own = laid_out(address, is_first, outline.printed_label(address).get(language), words)
+  if note.is_empty() { own } else { indent(address) + "[" + note + "]\n" + own }
 }
+
+fn indent(address: [Int]) -> Text { "  ".repeat(address.size - 1) }
 
 // The first line already has a blank one above it, after the title.
 fn laid_out(address: [Int], is_first: Bool, label: Str, words: Str) -> Text {
-  space = if not is_of_group(address) {
-    "  ".repeat(address.size - 1)
-  } else if is_first {
-    ""
-  } else {
-    "\n"
-  }
+  space = if not is_of_group(address) { indent(address) } else if is_first { "" } else { "\n" }
 
   space + label + if words.is_empty() { "\n" } else { " {words}\n" }
 }
@@ -167,7 +166,8 @@ proof fn are_rising(state: State, bill_id: Text, outline: Outline) {
   if state.siblings.row((bill_id, top)) is some(sections) { siblings.numbers_rise(sections) }
 }
 
-// Only a repealed provision that's inside another, in the same section, has no line.
+// Only a repealed provision that's inside another, in the same section, has no line. A note that
+// isn't empty is in brackets on the line above, and otherwise the provision's own line is all.
 spec fn words_line(
   text: Text,
   state: State,
@@ -188,8 +188,12 @@ spec fn words_line(
     return text == ""
   }
 
-  any words: Text {
-    words_provision(words, outline, address, provision, language)
-      and text == laid_out(address, is_first, outline.printed_label(address).get(language), words)
+  any note: Text {
+    words_passage(note, outline, address, provision.note.get(language), language)
+      and any words: Text {
+        own = laid_out(address, is_first, outline.printed_label(address).get(language), words)
+        words_provision(words, outline, address, provision, language)
+          and text == if note == "" { own } else { indent(address) + "[" + note + "]\n" + own }
+      }
   }
 }

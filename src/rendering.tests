@@ -57,3 +57,13 @@ test "a repealed group's Divisions and sections each keep their line" {
     "5\n\nPART 2 [Repealed]\n\nDIVISION 1 [Repealed]\n6 [Repealed]\n\nPART 3 [Repealed]\n7 [Repealed]\n"
   )
 }
+
+test "a note has its provision's indent, and is worded from there" {
+  var state = bill_with_parts()
+  add(edit state, "x", :under("7.1"))
+  drafting.set_note(edit state, "bill", "x", :en, [cite(["7.1"]), :words("; "), cite(["p3"])])
+  drafting.set_note(edit state, "bill", "7", :en, [:words(" ")])
+  expect bill_text(state, "bill", :en)
+    .ends_with("PART 3\n[ ]\n7\n  (1)\n    [this subsection; this Part]\n    (a)\n")
+  expect bill_text(state, "bill", :fr).ends_with("PARTIE 3\n7\n  (1)\n    a)\n")
+}
