@@ -26,8 +26,11 @@ data Row {
   is_repealed: Bool = false,
   en: Set<Text> = Set(),
   fr: Set<Text> = Set(),
+  noted: Both<Set<Text>> = nothing_noted(),  // what its notes cite, as `en` and `fr` are for texts
   revision: Both<Int> = Both { en: 0, fr: 0 },
 }
+
+fn nothing_noted() -> Both<Set<Text>> { Both { en: Set(), fr: Set() } }
 
 fn Row.id(self) -> Text { @lineage[@lineage.size - 1] }
 fn Row.parents(self) -> List<Text> { copy @lineage[..@lineage.size - 1] }
@@ -46,6 +49,12 @@ fn Row.can_be_cited_with(self, other: Row) -> Bool {
 fn Row.cited(self, language: Language) -> edit Set<Text> {
   if language is :en { @en } else { @fr }
 }
+
+fn Row.all_cited(self, language: Language) -> Set<Text> {
+  @cited(language).union(@noted.get(language))
+}
+
+fn Row.cites(self, id: Str) -> Bool { Language.all.any(language => @all_cited(language).has(id)) }
 
 data Model {
   scheme: Scheme,
@@ -72,6 +81,7 @@ type Edit =
   | remove(Text)
   | freeze
   | write(Text, Language, Passage, seen: Int?)
+  | note(Text, Language, Passage)
 
 // Returns the code of each reason to refuse the edit. If there are any, discard the model.
 fn Model.apply(edit self, change: Edit) -> List<Text> {
@@ -94,8 +104,8 @@ fn Model.apply(edit self, change: Edit) -> List<Text> {
       inside = Set.of(@rows.filter(row => row.lineage.has(id)).map(row => row.id()))
       for edit row in @rows {
         if inside.has(row.id()) {
-          row = Row { ..row, is_repealed: true, en: Set(), fr: Set() }
-        } else if row.en.has_any(inside) or row.fr.has_any(inside) {
+          row = Row { ..row, is_repealed: true, en: Set(), fr: Set(), noted: nothing_noted() }
+        } else if inside.any(target => row.cites(target)) {
           reasons.push("cited")
         }
       }
@@ -104,12 +114,7 @@ fn Model.apply(edit self, change: Edit) -> List<Text> {
     }
     :freeze => @is_frozen = true
     :write(id, language, text, seen) => {
-      targets = if text is [:cite(citation)] { citation.targets.map(target => target) } else { [] }
-      if (targets + [id]).any(named => @row(named).is_repealed) { reasons.push("repealed") }
-      if targets.any(target => not @row(target).can_be_cited_with(@row(targets[0]))) {
-        reasons.push("mixed_targets")
-      }
-
+      reasons = @faults(id, targets_in(text))
       at = @find(id)
       if reasons.is_empty()
           and seen is some(revision)
@@ -117,9 +122,30 @@ fn Model.apply(edit self, change: Edit) -> List<Text> {
         reasons.push("stale")
       }
 
-      @rows[at].cited(language) = Set.of(targets)
+      @rows[at].cited(language) = Set.of(targets_in(text))
       @rows[at].revision.get(language) += 1
     }
+    :note(id, language, note) => {
+      reasons = @faults(id, targets_in(note))
+      at = @find(id)
+      if @rows[at].is_group() { reasons.push("wrong_level") }
+      @rows[at].noted.get(language) = Set.of(targets_in(note))
+    }
+  }
+
+  reasons
+}
+
+fn targets_in(written: Passage) -> List<Text> {
+  if written is [:cite(citation)] { citation.targets.map(target => target) } else { [] }
+}
+
+// The reasons to refuse a text or a note that cites these targets.
+fn Model.faults(self, id: Text, targets: List<Text>) -> List<Text> {
+  var reasons = List<Text>()
+  if (targets + [id]).any(named => @row(named).is_repealed) { reasons.push("repealed") }
+  if targets.any(target => not @row(target).can_be_cited_with(@row(targets[0]))) {
+    reasons.push("mixed_targets")
   }
 
   reasons
@@ -191,6 +217,7 @@ type Step =
   | remove(u8)
   | freeze
   | write(u8, Language, Wording, u8, List<u8>, seen: u8)
+  | note(u8, Language, Wording, u8, List<u8>)
 
 type Side = before | after | under | end
 type LevelChoice = unnamed | skipping_one | named(u8) | part | division
@@ -214,24 +241,30 @@ fn Model.edit_for(self, step: Step, new_id: Str) -> Edit {
         else => present + 1
       }
 
-      // Citing all of one provision's siblings makes a range likely.
-      chosen = @row(@pick(run))
-      siblings =
-        @rows.filter(row => run % 2 == 0 and row.is_numbered_with(chosen) and not row.is_repealed)
-      var targets = others.map(other => @pick(other)) + siblings.map(row => row.id())
-
-      // Otherwise, nearly every citation in a bill with groups would be refused.
-      if run % 8 < 6 {
-        targets.retain(target => @row(target).can_be_cited_with(chosen))
-      }
-
-      if targets.is_empty() { return :write(@pick(choice), language, [], revision) }
-      styles = @scheme.styles.get(language)
-      style = styles[Int(wording.style) % styles.size].name
-      citation = Citation { targets, style, is_capitalized: wording.is_capitalized }
-      :write(@pick(choice), language, [:cite(citation)], revision)
+      :write(@pick(choice), language, @passage(language, wording, run, others), revision)
     }
+    :note(choice, language, wording, run, others) =>
+      :note(@pick(choice), language, @passage(language, wording, run, others))
   }
+}
+
+fn Model.passage(self, language: Language, wording: Wording, run: u8, others: [u8]) -> Passage {
+  // Citing all of one provision's siblings makes a range likely.
+  chosen = @row(@pick(run))
+  siblings =
+    @rows.filter(row => run % 2 == 0 and row.is_numbered_with(chosen) and not row.is_repealed)
+  var targets = others.map(other => @pick(other)) + siblings.map(row => row.id())
+
+  // Otherwise, nearly every citation in a bill with groups would be refused.
+  if run % 8 < 6 {
+    targets.retain(target => @row(target).can_be_cited_with(chosen))
+  }
+
+  if targets.is_empty() { return [] }
+  styles = @scheme.styles.get(language)
+  style = styles[Int(wording.style) % styles.size].name
+  citation = Citation { targets, style, is_capitalized: wording.is_capitalized }
+  [:cite(citation)]
 }
 
 fn Model.placement(self, where_to: Where) -> Placement {
@@ -262,6 +295,7 @@ fn make_edit(edit state: State, change: Edit) {
     :freeze => drafting.freeze(edit state, "bill")
     :write(id, language, text, seen) =>
       drafting.set_text(edit state, "bill", id, language, text, seen)
+    :note(id, language, note) => drafting.set_note(edit state, "bill", id, language, note)
   }
 }
 
@@ -292,8 +326,8 @@ fn check(state: State, edit model: Model) {
     expect view.parent == row.parents().last() and view.is_repealed == row.is_repealed
     expect view.level == model.level_names()[row.level]
     expect view.revision == row.revision
-    expect (view.mismatch is not none) == (row.en != row.fr)
-    citing = model.rows.filter(other => other.en.has(row.id()) or other.fr.has(row.id()))
+    expect (view.mismatch is not none) == (row.all_cited(:en) != row.all_cited(:fr))
+    citing = model.rows.filter(other => other.cites(row.id()))
     expect view.cited_by.sorted() == citing.map(other => other.id()).sorted()
   }
 
@@ -310,6 +344,15 @@ fn check(state: State, edit model: Model) {
       if outer.any(parent => parent.is_repealed) { continue }
       if row.is_group() and at > 0 {
         expect lines[next_line] == ""
+        next_line += 1
+      }
+
+      (note, noted) = (shown[at].rendered_note.get(language), row.noted.get(language))
+      expect note.is_empty() == noted.is_empty()
+      if not noted.is_empty() {
+        expect lines[next_line] == "  ".repeat(outer.size) + "[{note}]"
+        expect reader.meanings(row.id(), note) == [noted.keys().sorted()]
+        expect noted.all(id => not model.row(id).is_repealed)
         next_line += 1
       }
 
@@ -349,7 +392,7 @@ fn check(state: State, edit model: Model) {
 
   expect state.provisions.size() == model.rows.size
   expect state.bill("bill").text_size
-    == state.provisions.all().values().sum(one => passage.size(one.text))
+    == state.provisions.all().values().sum(one => passage.size(one.text) + passage.size(one.note))
 }
 
 fn number_of(state: State, row: Row) -> Number {
