@@ -91,6 +91,17 @@ pub fn set_text(
 pub fn set_note(edit state: State, bill_id: Str, id: Str, language: Language, written: Passage) {
   claim if succeeds { keeps_rules(old state, state) }
 
+  // No number changes, and nothing about any provision but this one note.
+  claim identical(state.siblings, (old state).siblings) and keeps_schemes(old state, state)
+  claim state.provisions.differs_only_at((old state).provisions, (bill_id, id))
+  claim if succeeds {
+    (old state).provisions.row((bill_id, id)) is some(was)
+      and state.provisions.row((bill_id, id)) is some(now)
+      and now == Provision { ..was, note: now.note }
+      and now.note.en == (if language is :en { written } else { was.note.en })
+      and now.note.fr == (if language is :fr { written } else { was.note.fr })
+  }
+
   provision = state.provision(bill_id, id)
   refuse_if_repealed(provision)
   refuse_if_faulty(state, bill_id, language, written)
