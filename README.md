@@ -74,6 +74,29 @@ section can't go at the `"end"`: put it `under` the last Part, or `before` the f
 existing sections in a new Part, move each one `under` it. An office that loaded the federal scheme
 before it had Parts has to load it again.
 
+## Marginal notes
+
+A note is written as a text is, and printed in brackets above its provision. Going on again:
+
+    api PUT $bill/provisions/$opening/note/en '{"note":[{"words":"Short title"}]}'
+    api PUT $bill/provisions/$sale/note/en '{"note":[{"words":"Exception — "},{"cite":{"targets":["'$opening'"]}}]}'
+    api GET $bill/text/en
+
+That begins:
+
+    Bees Act
+
+    [Short title]
+    1
+
+    PART 1
+    [Exception — section 1]
+    2 See Division 1 of Part 2
+
+Save `{"note":[]}` to take one away. A note moves with its provision, can be changed in a frozen
+bill, and is erased by a repeal. Its citations count as its provision's, so they're compared for a
+flag, and their targets can't be removed.
+
 ## Routes
 
 Every route but `POST /login` and `GET /healthz` needs a bearer token. Those marked * are for the
@@ -97,8 +120,9 @@ administrator. An error is `{"error": code, "message": …}`. A write that's sen
 | `GET /bills/:bill/text/:language` | | Renders it as plain text, in `en` or `fr` |
 | `GET /bills/:bill/flags` | | Lists the provisions whose languages cite different targets |
 | `POST /bills/:bill/provisions` | A placement | Inserts a provision, and returns its `id` and `label` |
-| `GET /bills/:bill/provisions`, and `…/:id` | | Shows `number`, `text`, `revision`, `rendered`, `mismatch`, `cited_by` and more |
+| `GET /bills/:bill/provisions`, and `…/:id` | | Shows `number`, `text`, `revision`, `rendered`, `note`, `rendered_note`, `mismatch`, `cited_by` and more |
 | `PUT /bills/:bill/provisions/:id/text/:language` | `text`, and maybe `revision` | Replaces one language's text |
+| `PUT /bills/:bill/provisions/:id/note/:language` | `note` | Replaces one language's marginal note |
 | `POST /bills/:bill/provisions/:id/move` | A placement | Moves it, with all that's inside it |
 | `DELETE /bills/:bill/provisions/:id` | | Removes it and all that's inside it, or repeals them in a frozen bill |
 
@@ -130,6 +154,9 @@ for a new group. A Division's `label` is like "DIVISION 2", and its `number` lik
 **A text** is a list of `{"words": "…"}` and `{"cite": {"targets": [id, …]}}`. A citation may name a
 `style`, and have `"is_capitalized": true` to begin a sentence. One that has a group can only have
 others of that level, or it gets 409 `mixed_targets`.
+
+**A note** is refused for whatever would refuse a text, but takes no `revision`. A group has a
+heading instead, so a note on one gets 409 `wrong_level`.
 
 **A revision** is `{"en": 0, "fr": 0}` at first, and counts the texts saved in each language. Send a
 text with the number that you read, as in `"revision": 0`. If someone has saved that language since,
@@ -167,18 +194,24 @@ an earlier release saved to see that they're true of those.
 if that's the language's present one, and the new text then has the next. It's only tested that the
 route passes it the request's revision, and that the refusal is 409 `stale`, after any other.
 
+**Proved of the function that saves a note** (src/drafting.stet): if it succeeds, that language's
+note is the one given. No number, text, revision or other note changes. It's only tested that the
+route calls just that function, with the request's note.
+
 **Proved of the routes that show provisions, flags and a bill's text** (src/views.stet,
 src/rendering.stet and src/wording.stet). The first two rest on each provision's being listed once.
 - The list of provisions has each one once, and the text has a line for each, except a repealed one
   that's inside another in the same section. That they're in reading order is only tested, as is
   each section's being printed under its own group's heading.
 - Section numbers rise from the text's first line to its last, whatever groups hold them.
-- A provision's `text` and `revision` are the saved ones, from the same moment.
-- `flags` has every provision whose languages cite different targets, and no other. A `mismatch`,
-  there or on a provision, names exactly the targets that differ.
-- A rendered text is the drafter's words, with each citation in its place. A citation is worded as
-  single provisions and ranges that cover exactly its targets: each range runs from its first
-  provision's number to its last one's, and every one between them in their list is cited.
+- A note is in brackets just above its provision's line. One that renders as "" adds nothing.
+- A provision's `text`, `revision` and `note` are the saved ones, from the same moment.
+- `flags` has every provision whose languages cite different targets, counting each one's text and
+  note together, and no other. A `mismatch`, there or on a provision, names exactly the targets that
+  differ.
+- A rendered text or note is the drafter's words, with each citation in its place. A citation is
+  worded as single provisions and ranges that cover exactly its targets: each range runs from its
+  first provision's number to its last one's, and every one between them in their list is cited.
 - A number in a citation follows its level's noun, and leaves out only parents that the reader
   already has. "This section" and the like are only used inside that provision. A style's `ranged`
   noun is used just where the numbers after it include a range.
@@ -188,11 +221,11 @@ src/rendering.stet and src/wording.stet). The first two rest on each provision's
 
 These proofs end at the value that the handler returns. They share some small helpers with the code,
 which are only tested: writing a number in its numerals and marks, finding a group's numerals and
-its label's word, finding a style by its name, adding a capital, and laying a label and its words
-out on a line, with a blank one above a group. So are the JSON of a reply, a group's or a flag's
-`number`, and a provision's `parent`, `level`, `is_repealed` and `cited_by`. It's also only tested
-that a citation names its targets once each and in order, and that it uses a range or a shorter
-number wherever it could.
+its label's word, finding a style by its name, adding a capital, indenting a line, and laying a
+label and its words out on one, with a blank one above a group. So are the JSON of a reply, a
+group's or a flag's `number`, and a provision's `parent`, `level`, `is_repealed` and `cited_by`.
+It's also only tested that a citation names its targets once each and in order, and that it uses a
+range or a shorter number wherever it could.
 
 **Checked on every change,** which isn't saved if it breaks one of these:
 - Each of the rules above about frozen bills, schemes, revisions, listing and repeals, on the rows
@@ -201,14 +234,16 @@ number wherever it could.
 - A scheme that's saved has no flaw. One of those checks searches every wording that the scheme can
   give for one with two readings (src/ambiguity.stet). That the search is right is only tested.
 - A section's group is one of its bill's, and the sections are in the order of their groups.
-- A citation of a group has no target of another level.
-- A cited provision is in the same bill, and isn't repealed. A repealed provision never changes.
+- A citation of a group, in a text or a note, has no target of another level.
+- A provision that a text or a note cites is in the same bill, and isn't repealed.
+- A repealed provision never changes. It has no note, and nor has a group.
 
 **Only tested:**
 - Generated edits are made to a bill and to a plain list, which also says which edits have to be
   refused, and why. The two are compared after each edit, with groups and without. That covers where
   a group can go, and that a move never makes one or changes its level.
-- That a bill without groups reads as it did before there were any.
+- That a bill without groups reads as it did before there were any, and likewise one without notes.
+- That a note stays with its provision through other edits, and counts toward the bill's 10 MB.
 - That a person can read a citation. A reader who isn't told the style tries every way to read it,
   and has to find one meaning, the right one. That's done after the generated edits, in each federal
   style, and under generated schemes of four levels and two groups. It doesn't cover the drafter's
