@@ -180,15 +180,15 @@ a provision at the right spot, removes it, or freezes the bill.
   provisions under any other parent. The numbers in each list always rise. One that's inserted among
   frozen ones sorts strictly between its neighbors, and no other in its list has it. That this order
   is the decimals' arithmetic order is only tested.
-- No route replaces a text without raising its language's revision by one, and none lowers a
-  revision. A repeal erases the text and leaves the revision. That nothing but a saved text raises
-  it is only tested.
+- Short of a repeal, no route replaces a text without raising its language's revision by one. A
+  repeal leaves the revision as it is, and no route lowers one. It's only tested that a repeal
+  erases the text, and that nothing but a saved text raises a revision.
 - Each provision is just once in its own list, at a level that its scheme allows there. Which group
   a section is in is checked on every change instead.
 - No provision in force is inside a repealed one, or a repealed group.
 
-The last two are true of a new server, and no route makes them false. Nothing reads the rows that
-an earlier release saved to see that they're true of those.
+The last two are true of a new server, and no route makes them false. They aren't proved of data
+that an earlier release saved, where a repealed provision may hold one in force (NOTES.md).
 
 **Proved of the function that saves a text** (src/drafting.stet): given a revision, it only succeeds
 if that's the language's present one, and the new text then has the next. It's only tested that the
@@ -199,25 +199,28 @@ note is the one given. No number, text, revision or other note changes. It's onl
 route calls just that function, with the request's note.
 
 **Proved of the routes that show provisions, flags and a bill's text** (src/views.stet,
-src/rendering.stet and src/wording.stet). The first two rest on each provision's being listed once.
+src/rendering.stet and src/wording.stet). That no provision or flag is left out rests on the rule
+above that each provision is in its list just once.
 - The list of provisions has each one once, and the text has a line for each, except a repealed one
-  that's inside another in the same section. That they're in reading order is only tested, as is
-  each section's being printed under its own group's heading.
+  that's inside another in the same section. It's only tested that they're in reading order, and
+  that each section is printed under its own group's heading.
 - Section numbers rise from the text's first line to its last, whatever groups hold them.
 - A note is in brackets just above its provision's line. One that renders as "" adds nothing.
 - A provision's `text`, `revision` and `note` are the saved ones, from the same moment.
-- `flags` has every provision whose languages cite different targets, counting each one's text and
-  note together, and no other. A `mismatch`, there or on a provision, names exactly the targets that
-  differ.
+- `flags` has every provision whose languages cite different targets, and no other. A `mismatch`,
+  there or on a provision, names exactly the targets that differ. A language's text and note count
+  together, so two texts that cite different targets aren't flagged if the notes make up the
+  difference.
 - A rendered text or note is the drafter's words, with each citation in its place. A citation is
   worded as single provisions and ranges that cover exactly its targets: each range runs from its
   first provision's number to its last one's, and every one between them in their list is cited.
-- A number in a citation follows its level's noun, and leaves out only parents that the reader
-  already has. "This section" and the like are only used inside that provision. A style's `ranged`
-  noun is used just where the numbers after it include a range.
+- A number in a citation follows its level's noun. It leaves out only parents that it shares with
+  the citing provision, or with the number before it in that citation. "This section" and the like
+  are only used inside that provision. A style's `ranged` noun is used just where the numbers after
+  it include a range.
 - "This Part" and "this Division" are only used inside that group. Each Part's Divisions have their
-  own noun. Other than "this Division", they're followed by the style's `within` and their Part's
-  number, except just when every target is in the citing provision's Part.
+  own noun, and are followed by their Part, as in "Division 2 of Part 1". The Part is left out in
+  just two cases: after "this Division", and when every target is in the citing provision's Part.
 
 These proofs end at the value that the handler returns. They share some small helpers with the code,
 which are only tested: writing a number in its numerals and marks, finding a group's numerals and
