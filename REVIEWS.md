@@ -44,3 +44,47 @@ These were already settled as limits (f73ef5e), and are still as NOTES.md says:
   scheme with "." for a list still gives a new bill "sections 2.3".
 - With 10 MB of notes that cite numbers of 99 places at each level, the text and the list of
   provisions get 507.
+
+## 2027-01-07, a second look at the same code (eef2874)
+
+**No bug found.** This looked where the review above didn't, also through the built server.
+
+- About 18,000 generated schemes whose marks and words resemble numbers or each other. Under the
+  7,000 that were accepted, 10 million citations were worded in frozen bills. From one provision, no
+  two sets of targets ever read alike, in any style.
+- Seven schemes written by hand, most after other legislatures', were all accepted. None of 45,000
+  generated ones of ten levels took 0.1 s to check.
+- 2,800 insertions in frozen bills, in five patterns, against exact fractions. Each got the shortest
+  and lowest number that fits, and only the quota of 100 places refused any.
+- Accounts: accented and look-alike names, 235 drafters, removing the administrator, a drafter's name
+  in `ADMIN_NAME`, and ended sessions after a kill. One `Idempotency-Key` from two people.
+- Paging through 452 bills while some were deleted, `DELETE` with a path that's cut short or has
+  "..", repeated or conflicting JSON fields, French spaces and hyphens, and README.md's examples.
+- A frozen bill of 19,700 sections in Parts, with 24 callers reading and inserting at once. A text
+  that cites 1,800 provisions, or a very long one 1,000 times.
+- Memory that fills up, and a journal that can't grow. Writes got 507, and nothing acknowledged was
+  lost. Data behind a link. A data folder swapped for its copy while in use: one more write was
+  acknowledged, and isn't in the copy, and those after it got 503.
+- Drafts at the 10 MB quota, saved by three earlier releases (7c68d6c, 5687249, 444b60d). They read
+  the same, kept their quota, and could be moved into a Part and deleted. Each of those releases
+  then refused to start on the newer data, and left it unharmed.
+
+### For the owner to decide
+
+These are in addition to the four above, which are still open. NOTES.md or README.md allows each.
+
+5. **Any drafter can delete a whole draft for good.** A drafter who had never touched the bill sent
+   `DELETE /bills/:bill`, and got 204. No route brings it back. A freeze is for the administrator
+   alone, but this can't be undone either.
+6. **Moving a section back doesn't undo its move.** Section 2 has (1), (1)(a) and (2). Move it under
+   section 1, and then back after it. It now has (a), (a)(i) and (b), and "subsection 2(1)" elsewhere
+   reads "paragraph 2(a)". Neither reply says that levels changed. Moving (a) in place with
+   `"level": "subsection"` gets 409 `wrong_level`, because of its sibling.
+7. **A typing mistake in a group's label can't be corrected.** A scheme in use gained Parts with the
+   French label "PARITE". Saving it again with "PARTIE" got 409, though no bill had a Part or was
+   frozen. It was only accepted once the scheme's one bill had been deleted.
+
+Two more stated limits were seen, and are as NOTES.md says:
+- A section in force whose words are "[Repealed]" has the same line as a repealed one.
+- Under an office's early copy of the federal scheme, sections 1, 2 and 3 in the style `or` read
+  "sections 1 to 3", with no "any of", until the administrator loads the scheme again.
