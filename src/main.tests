@@ -923,6 +923,66 @@ test "when one drafter's note cites what another removes, only one succeeds" wit
   })
 }
 
+// Section 1, with subsections a, b and c.
+fn draft_with_subsections() -> Draft {
+  (ann, bill) = start_bill()
+  var draft = Draft { ann, bill }
+  draft.ids["1"] = append(ann, bill)
+  for name in ["a", "b", "c"] { draft.ids[name] = insert(ann, bill, "under", draft.ids["1"]) }
+  draft
+}
+
+fn Draft.ids_of(self, names: Str) -> List<Text> { names.words().map(name => @ids[name]) }
+
+// Has subsection c cite these names in one of its passages, such as "note/fr".
+fn Draft.cite_in(self, passage_path: Str, names: Str) {
+  written: Passage = if names.is_empty() { [] } else { [cite(@ids_of(names))] }
+  body = json.object().put(passage_path.cut('/').0, written).finish()
+  expect @ann.put("{@path("c")}/{passage_path}", body).status() == 204
+}
+
+// Expects subsection c to be the one provision in `flags`, and to show the same mismatch itself.
+fn Draft.expect_flag(self, only_en: Str, only_fr: Str) {
+  mismatch = json.object().put("only_en", @ids_of(only_en)).put("only_fr", @ids_of(only_fr))
+  (flags, expected) = (@ann.get("{@bill}/flags"), mismatch.finish())
+  expect flags.int_at("flags.size") == 1 and flags.text_at("flags.0.id") == @ids["c"]
+  expect flags.json_at("flags.0.mismatch") == expected
+  expect @show("c").json_at("mismatch") == expected
+}
+
+test "notes don't hide that the two texts cite different targets" with scenarios {
+  with_server(() => {
+    draft = draft_with_subsections()
+    draft.cite_in("text/en", "a")
+    draft.cite_in("text/fr", "b")
+    for note in ["note/en", "note/fr"] { draft.cite_in(note, "a b") }
+    draft.expect_flag(only_en: "a", only_fr: "b")
+
+    draft.cite_in("text/fr", "")
+    draft.expect_flag(only_en: "a", only_fr: "")
+
+    draft.cite_in("text/fr", "a")
+    expect draft.ann.get("{draft.bill}/flags").int_at("flags.size") == 0
+    expect draft.show("c").json_at("mismatch") == "null"
+  })
+}
+
+test "texts don't hide that the two notes cite different targets" with scenarios {
+  with_server(() => {
+    draft = draft_with_subsections()
+    for passage_path in ["text/en", "text/fr", "note/en"] { draft.cite_in(passage_path, "a") }
+    draft.expect_flag(only_en: "a", only_fr: "")
+
+    draft.cite_in("text/fr", "")
+    draft.expect_flag(only_en: "a", only_fr: "")
+
+    draft.cite_in("note/en", "b")
+    draft.cite_in("text/fr", "b")
+    draft.cite_in("note/fr", "a")
+    draft.expect_flag(only_en: "a b", only_fr: "b a")
+  })
+}
+
 // The next two tests find each route by themselves. If one of them can't make a request work, send
 // that route one here.
 fn set_up_office(name: Str) -> Customer {
