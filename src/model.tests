@@ -50,11 +50,9 @@ fn Row.cited(self, language: Language) -> edit Set<Text> {
   if language is :en { @en } else { @fr }
 }
 
-fn Row.all_cited(self, language: Language) -> Set<Text> {
-  @cited(language).union(@noted.get(language))
+fn Row.cites(self, id: Str) -> Bool {
+  Language.all.any(language => @cited(language).has(id) or @noted.get(language).has(id))
 }
-
-fn Row.cites(self, id: Str) -> Bool { Language.all.any(language => @all_cited(language).has(id)) }
 
 data Model {
   scheme: Scheme,
@@ -326,7 +324,7 @@ fn check(state: State, edit model: Model) {
     expect view.parent == row.parents().last() and view.is_repealed == row.is_repealed
     expect view.level == model.level_names()[row.level]
     expect view.revision == row.revision
-    expect (view.mismatch is not none) == (row.all_cited(:en) != row.all_cited(:fr))
+    expect (view.mismatch is not none) == (row.en != row.fr or row.noted.en != row.noted.fr)
     citing = model.rows.filter(other => other.cites(row.id()))
     expect view.cited_by.sorted() == citing.map(other => other.id()).sorted()
   }

@@ -33,14 +33,9 @@ pub spec fn cites(passage: [Piece], id: Text) -> Bool {
   any piece in passage { piece is :cite(citation) and citation.targets.has(id) }
 }
 
-// Whether a provision cites `id` in this language, in its text or in its note.
-pub spec fn version_cites(
-  text: Both<Passage>,
-  note: Both<Passage>,
-  language: Language,
-  id: Text,
-) -> Bool {
-  cites(text.get(language), id) or cites(note.get(language), id)
+// Whether the English and the French of a text, or of a note, cite the same targets.
+pub spec fn agrees(both: Both<Passage>) -> Bool {
+  every id: Text { cites(both.en, id) == cites(both.fr, id) }
 }
 
 pub fn targets(passage: [Piece]) -> Set<Text> {
@@ -55,7 +50,9 @@ pub fn targets(passage: [Piece]) -> Set<Text> {
 }
 
 fn version_targets(text: Both<Passage>, note: Both<Passage>, language: Language) -> Set<Text> {
-  claim every id: Text { result.has(id) == version_cites(text, note, language, id) }
+  claim every id: Text {
+    result.has(id) == (cites(text.get(language), id) or cites(note.get(language), id))
+  }
 
   var found = targets(text.get(language))
   found.add_all(targets(note.get(language)))
@@ -66,19 +63,28 @@ fn version_targets(text: Both<Passage>, note: Both<Passage>, language: Language)
 pub data Mismatch { only_en: List<Text>, only_fr: List<Text> }
 pub Mismatch is Json
 
-// It's none if both languages cite the same targets, and otherwise names just those that differ.
+// It's none just if the two texts agree and so do the two notes. Otherwise it names just the
+// targets on which either pair differs, once each.
 pub spec fn is_mismatch_of(text: Both<Passage>, note: Both<Passage>, answer: Mismatch?) -> Bool {
-  if answer is some(found) {
-    not (found.only_en.is_empty() and found.only_fr.is_empty()) and every id: Text {
-      (in_english, in_french) =
-        (version_cites(text, note, :en, id), version_cites(text, note, :fr, id))
-      found.only_en.has(id) == (in_english and not in_french)
-        and found.only_fr.has(id) == (in_french and not in_english)
+  found = answer else return agrees(text) and agrees(note)
+  not (agrees(text) and agrees(note))
+    and has_no_repeats(found.only_en)
+    and has_no_repeats(found.only_fr)
+    and every id: Text {
+      found.only_en.has(id)
+          == (only_first_cites(text.en, text.fr, id) or only_first_cites(note.en, note.fr, id))
+        and found.only_fr.has(id)
+          == (only_first_cites(text.fr, text.en, id) or only_first_cites(note.fr, note.en, id))
     }
-  } else {
-    every id: Text {
-      version_cites(text, note, :en, id) == version_cites(text, note, :fr, id)
-    }
+}
+
+spec fn only_first_cites(first: [Piece], second: [Piece], id: Text) -> Bool {
+  cites(first, id) and not cites(second, id)
+}
+
+spec fn has_no_repeats(ids: [Text]) -> Bool {
+  every later, id in ids {
+    every earlier in 0..later { ids[earlier] != id }
   }
 }
 

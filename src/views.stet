@@ -3,7 +3,7 @@ import error
 import json { Json }
 import ./language { Both }
 import ./outline { Outline, id_at, is_of_group }
-import ./passage { Mismatch, Passage, version_cites }
+import ./passage { Mismatch, Passage }
 import ./rendering
 import ./state { State, top }
 import ./structure { is_sound }
@@ -127,7 +127,7 @@ pub data Flags is Json { flags: List<Flag> }
 pub fn flags(state: State, bill_id: Str) -> Flags {
   claim if is_sound(state) { fails == (state.bills.row(bill_id) is none) }
 
-  // Each flag is for a provision whose languages cite different targets, and names just those.
+  // Each flag is for a provision whose two texts or two notes differ in targets, and names those.
   claim if succeeds {
     every flag in result.flags {
       state.provisions.row((bill_id, flag.id)) is some(provision)
@@ -163,8 +163,5 @@ pub fn flags(state: State, bill_id: Str) -> Flags {
 
 spec fn needs_flag(state: State, bill_id: Text, id: Text) -> Bool {
   provision = state.provisions.row((bill_id, id)) else return false
-  any target: Text {
-    version_cites(provision.text, provision.note, :en, target)
-      != version_cites(provision.text, provision.note, :fr, target)
-  }
+  not passage.agrees(provision.text) or not passage.agrees(provision.note)
 }
