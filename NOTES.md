@@ -1,15 +1,13 @@
 # Notes
 
 ## Open questions about the spec
-Should a flag compare the two texts and the two marginal notes separately? The ticket doesn't say.
-For now, what a language cites is all that its text and its note cite together, which is how rule 4
-reads. So if both notes cite subsection (1), it isn't flagged that only the English text does.
+None.
 
 ## Rules that must always hold
 1. A frozen number never changes, and is never given to another provision.
 2. An inserted number sorts strictly between its neighbors.
 3. A rendered range covers exactly the provisions cited.
-4. A provision whose English and French cite different targets is flagged, and no other is.
+4. A provision is flagged exactly when its two texts, or its two notes, cite different targets.
 5. A citation, however it's shortened, leads its reader to the provisions that the drafter meant,
    and those are still in the bill.
 6. Only the office's people see or change a bill, and only its administrator changes a scheme or
@@ -77,16 +75,15 @@ Citations
   counts as in that group.
 - A citation that has a group and a target of any other level gets 409 `mixed_targets`. One text can
   have both, in two citations.
-- A flag compares the set of provisions that each language cites, whatever their order, grouping or
-  style. A language that has no text or note yet cites nothing. A flag doesn't stop a freeze.
+- A flag compares sets of provisions, whatever their order, grouping or style. A text or a note
+  that isn't written yet cites nothing. A flag doesn't stop a freeze.
   "Section 1 or 2" beside "les articles 1 et 2" isn't flagged.
 
 Marginal notes
 - A provision at any level can have one, even a paragraph, but a group can't. A note on a group gets
   `wrong_level`, even if it's `[]` or the bill is full. Any other fault, such as that the group is
   repealed, comes first.
-- A citation in a note is one of its provision's. It counts in a flag and in `cited_by`, and keeps
-  its target from being removed or repealed.
+- A citation in a note counts in `cited_by`, and keeps its target from being removed or repealed.
 - A note of only spaces has its line. A repealed provision's `rendered_note` is "".
 
 Schemes

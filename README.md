@@ -94,8 +94,8 @@ That begins:
     2 See Division 1 of Part 2
 
 Save `{"note":[]}` to take one away. A note moves with its provision, can be changed in a frozen
-bill, and is erased by a repeal. Its citations count as its provision's, so they're compared for a
-flag, and their targets can't be removed.
+bill, and is erased by a repeal. What it cites can't be removed, and is compared with what the other
+language's note cites, for a flag.
 
 ## Routes
 
@@ -118,7 +118,7 @@ administrator. An error is `{"error": code, "message": …}`. A write that's sen
 | `POST /bills/:bill/freeze` * | | Freezes its numbering, for good |
 | `DELETE /bills/:bill` | | Deletes a bill that isn't frozen |
 | `GET /bills/:bill/text/:language` | | Renders it as plain text, in `en` or `fr` |
-| `GET /bills/:bill/flags` | | Lists the provisions whose languages cite different targets |
+| `GET /bills/:bill/flags` | | Lists the provisions whose two texts, or two notes, cite different targets |
 | `POST /bills/:bill/provisions` | A placement | Inserts a provision, and returns its `id` and `label` |
 | `GET /bills/:bill/provisions`, and `…/:id` | | Shows `number`, `text`, `revision`, `rendered`, `note`, `rendered_note`, `mismatch`, `cited_by` and more |
 | `PUT /bills/:bill/provisions/:id/text/:language` | `text`, and maybe `revision` | Replaces one language's text |
@@ -157,6 +157,10 @@ others of that level, or it gets 409 `mixed_targets`.
 
 **A note** is refused for whatever would refuse a text, but takes no `revision`. A group has a
 heading instead, so a note on one gets 409 `wrong_level`.
+
+**A mismatch** is null unless the provision is flagged. Its `only_en` lists, once each, the targets
+that the English text cites and the French text doesn't, and those that the English note cites and
+the French note doesn't. `only_fr` is the reverse, so a target can be in both.
 
 **A revision** is `{"en": 0, "fr": 0}` at first, and counts the texts saved in each language. Send a
 text with the number that you read, as in `"revision": 0`. If someone has saved that language since,
@@ -207,10 +211,9 @@ above that each provision is in its list just once.
 - Section numbers rise from the text's first line to its last, whatever groups hold them.
 - A note is in brackets just above its provision's line. One that renders as "" adds nothing.
 - A provision's `text`, `revision` and `note` are the saved ones, from the same moment.
-- `flags` has every provision whose languages cite different targets, and no other. A `mismatch`,
-  there or on a provision, names exactly the targets that differ. A language's text and note count
-  together, so two texts that cite different targets aren't flagged if the notes make up the
-  difference.
+- `flags` has every provision whose two texts, or whose two notes, cite different targets, and no
+  other. A `mismatch`, there or on a provision, names exactly the targets that differ, and neither
+  of its lists repeats one.
 - A rendered text or note is the drafter's words, with each citation in its place. A citation is
   worded as single provisions and ranges that cover exactly its targets: each range runs from its
   first provision's number to its last one's, and every one between them in their list is cited.

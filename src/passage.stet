@@ -59,7 +59,8 @@ fn version_targets(text: Both<Passage>, note: Both<Passage>, language: Language)
   found
 }
 
-// The provisions that just one of the two languages cites.
+// The provisions that just one of the two texts cites, or just one of the two notes. So a provision
+// can be in both lists.
 pub data Mismatch { only_en: List<Text>, only_fr: List<Text> }
 pub Mismatch is Json
 
@@ -88,13 +89,15 @@ spec fn has_no_repeats(ids: [Text]) -> Bool {
   }
 }
 
-// Returns none if both languages cite the same provisions, in whatever order or grouping.
+// Returns none if the two texts cite the same provisions, in whatever order or grouping, and so do
+// the two notes. A note can't make up for a text, or a text for a note.
 pub fn mismatch(text: Both<Passage>, note: Both<Passage>) -> Mismatch? {
   claim is_mismatch_of(text, note, result)
 
-  (english, french) = (version_targets(text, note, :en), version_targets(text, note, :fr))
-  only_en = english.keys().filter(id => not french.has(id))
-  only_fr = french.keys().filter(id => not english.has(id))
+  (text_en, text_fr) = (targets(text.en), targets(text.fr))
+  (note_en, note_fr) = (targets(note.en), targets(note.fr))
+  only_en = text_en.difference(text_fr).union(note_en.difference(note_fr)).keys()
+  only_fr = text_fr.difference(text_en).union(note_fr.difference(note_en)).keys()
   if only_en.is_empty() and only_fr.is_empty() { none } else { Mismatch { only_en, only_fr } }
 }
 

@@ -13,12 +13,12 @@ test "a mismatch names what each language cites alone" {
     == Mismatch { only_en: [], only_fr: ["a"] }
 }
 
-test "a language cites what its text and its note cite together" {
+test "texts are compared with texts, and notes with notes" {
   english = Both<Passage> { en: [cite(["a"])], fr: [] }
   french = Both<Passage> { en: [], fr: [cite(["a", "b"])] }
   expect mismatch(blank, english) == Mismatch { only_en: ["a"], only_fr: [] }
   expect mismatch(english, english) == Mismatch { only_en: ["a"], only_fr: [] }
-  expect mismatch(english, french) == Mismatch { only_en: [], only_fr: ["b"] }
+  expect mismatch(english, french) == Mismatch { only_en: ["a"], only_fr: ["a", "b"] }
 }
 
 test "a passage's JSON" {

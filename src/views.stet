@@ -94,8 +94,8 @@ fn view(state: State, bill_id: Str, outline: Outline, address: [Int]) -> View {
   }
 }
 
-// It has the saved text, revision and note, a mismatch just if those cite different targets in the
-// two languages, and the number and the wording that go with the provision's place.
+// It has the saved text, revision and note, a mismatch just if either cites different targets in
+// the two languages, and the number and the wording that go with the provision's place.
 spec fn is_true_view(state: State, bill_id: Text, outline: Outline, shown: View) -> Bool {
   opaque
 
