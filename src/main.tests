@@ -983,6 +983,22 @@ test "texts don't hide that the two notes cite different targets" with scenarios
   })
 }
 
+test "only the administrator deletes a bill, and only if it's a draft" with scenarios {
+  with_server(() => {
+    draft = draft_with_subsections()
+    (ann, admin, bill) = (draft.ann, log_in("admin"), draft.bill)
+    is_frozen = each(false, true)
+    if is_frozen { freeze(bill) }
+    english = draft.text("en")
+    expect ann.delete(bill).status() == 403 and draft.text("en") == english
+    expect ann.delete(draft.path("b")).status() == 204
+
+    deleted = admin.delete(bill)
+    expect if is_frozen { is_conflict(deleted, "frozen") } else { deleted.status() == 204 }
+    expect ann.get(bill).status() == if is_frozen { 200 } else { 404 }
+  })
+}
+
 // The next two tests find each route by themselves. If one of them can't make a request work, send
 // that route one here.
 fn set_up_office(name: Str) -> Customer {
