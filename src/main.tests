@@ -1022,7 +1022,12 @@ fn set_up_office(name: Str) -> Customer {
   Customer {
     people: [drafter],
     staff: [admin],
-    staff_only: ["/drafters/*", "PUT /schemes/:name", "POST /bills/:bill_id/freeze"],
+    staff_only: [
+      "/drafters/*",
+      "PUT /schemes/:name",
+      "POST /bills/:bill_id/freeze",
+      "DELETE /bills/:bill_id",
+    ],
     refused: [(former, "/* except /login /healthz")],
   }
 }

@@ -212,6 +212,12 @@ pub State is saved_state.Stored {
     kept_stays_frozen = tx.keeps_rule("a frozen bill is never unfrozen or deleted", stays_frozen)
     proved require kept_stays_frozen
 
+    may_delete = bills.all_changes(before.bills, (_, _, now) => {
+      now is not none or tx.role >= administrator_role
+    })
+
+    tx.guard_rule("only the administrator deletes a bill", may_delete)
+
     // The numbers in a Siblings are all different, so one that's kept can't be given again.
     numbers_stay = siblings.all_changes(before.siblings, ((bill_id, _), was, now) => {
       earlier = was else return true

@@ -60,6 +60,13 @@ test "only the administrator freezes a bill" {
   expect broken == if role == 0 { some("only the administrator freezes a bill") } else { none }
 }
 
+test "only the administrator deletes a bill" {
+  role = each(0, administrator_role)
+  broken =
+    broken_rule(with_sections(false), role, state => drafting.delete_bill(edit state, "bill"))
+  expect broken == if role == 0 { some("only the administrator deletes a bill") } else { none }
+}
+
 // Each change keeps the bill's shape, so that only the rules about freezing can refuse it.
 test "only a draft can be deleted, renumbered or rearranged" {
   is_frozen = each(false, true)
@@ -67,7 +74,7 @@ test "only a draft can be deleted, renumbered or rearranged" {
   add(edit before, "b1", :under("b"))
   if is_frozen { drafting.freeze(edit before, "bill") }
   choice = each(0..7)
-  broken = broken_rule(before, 0, state => {
+  broken = broken_rule(before, administrator_role, state => {
     _ = state.bills.update("bill", bill => bill.is_frozen = false)
     match choice {
       0 => return drafting.delete_bill(edit state, "bill")

@@ -3,7 +3,7 @@ import server/saved_state
 import ./drafting { Placement }
 import ./samples { add, empty_bill }
 import ./scheme { inner_group, outer_group }
-import ./state { Provision }
+import ./state { Provision, administrator_role }
 
 // Sections a and b. Section a has subsection a1, with paragraph x and its subparagraph y.
 fn sample() -> State {
@@ -15,7 +15,7 @@ fn sample() -> State {
 
 fn is_allowed(change: fn(edit State)) -> Bool {
   before = sample()
-  var after = copy before, tx = saved_state.fake_tx("ann", Moment.epoch())
+  var after = copy before, tx = saved_state.fake_tx("admin", Moment.epoch(), administrator_role)
   change(edit after)
   saved_state.run_rules(before, after, edit tx)
   expect is_kept(before, after) == (tx.broken_rule is none)
