@@ -10,8 +10,8 @@ None.
 4. A provision is flagged exactly when its two texts, or its two notes, cite different targets.
 5. A citation, however it's shortened, leads its reader to the provisions that the drafter meant,
    and those are still in the bill.
-6. Only the office's people see or change a bill, and only its administrator changes a scheme or
-   freezes a bill.
+6. Only the office's people see or change a bill, and only its administrator changes a scheme, or
+   freezes or deletes a bill.
 7. No provision in force is inside a repealed one.
 8. Each provision is listed just once, under its own parent, at a level that fits there.
 9. In the federal scheme, a citation of two or more provisions as alternatives never reads the same
@@ -121,7 +121,8 @@ Revisions
 - `"revision": null` gets 400. To save a text whatever is there, leave the field out.
 
 People
-- Every drafter may edit every bill, and so may the administrator.
+- Every drafter may edit every bill, and so may the administrator. A drafter can't delete a bill,
+  even one that they started, but can remove its provisions.
 - A drafter who forgets their password is removed and added again. Bills don't belong to a drafter,
   so nothing is lost.
 

@@ -116,7 +116,7 @@ administrator. An error is `{"error": code, "message": …}`. A write that's sen
 | `GET /bills?from=&limit=`, `GET /bills/:bill` | | Lists bills, with the `next` page's `from`, or shows one |
 | `PUT /bills/:bill/title` | `en`, `fr` | Renames it |
 | `POST /bills/:bill/freeze` * | | Freezes its numbering, for good |
-| `DELETE /bills/:bill` | | Deletes a bill that isn't frozen |
+| `DELETE /bills/:bill` * | | Deletes a bill that isn't frozen, for good |
 | `GET /bills/:bill/text/:language` | | Renders it as plain text, in `en` or `fr` |
 | `GET /bills/:bill/flags` | | Lists the provisions whose two texts, or two notes, cite different targets |
 | `POST /bills/:bill/provisions` | A placement | Inserts a provision, and returns its `id` and `label` |
@@ -236,7 +236,7 @@ range or a shorter number wherever it could.
 **Checked on every change,** which isn't saved if it breaks one of these:
 - Each of the rules above about frozen bills, schemes, revisions, listing and repeals, on the rows
   that changed.
-- Only the administrator changes a scheme, or freezes a bill.
+- Only the administrator changes a scheme, or freezes or deletes a bill.
 - A scheme that's saved has no flaw. One of those checks searches every wording that the scheme can
   give for one with two readings (src/ambiguity.stet). That the search is right is only tested.
 - A section's group is one of its bill's, and the sections are in the order of their groups.

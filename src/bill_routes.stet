@@ -90,7 +90,8 @@ fn freeze(caller: Staff<Text>, request: Request, bill_id: Str) -> Response {
   })
 }
 
-fn delete(caller: SignedIn<Text>, request: Request, bill_id: Str) -> Response {
+// Nothing brings a bill back, so this is too.
+fn delete(caller: Staff<Text>, request: Request, bill_id: Str) -> Response {
   database.write(request, caller, (state, _) => {
     drafting.delete_bill(edit state, bill_id)
     http.empty(204)

@@ -94,13 +94,13 @@ fn start_bill(scheme: Str = federal_json) -> (TestClient, Text) {
   (ann, "/bills/{id}")
 }
 
-test "a drafter starts, renames and deletes a bill" with scenarios {
+test "a drafter starts and renames a bill, and the administrator deletes it" with scenarios {
   with_server(() => {
     (ann, bill) = start_bill()
     expect ann.post("/bills", new_bill.replace("federal", "other")).status() == 400
     expect ann.put("{bill}/title", `{"en":"Wasps Act","fr":"Loi sur les guêpes"}`).status() == 204
     expect ann.get("/bills").text_at("bills.0.title.fr") == "Loi sur les guêpes"
-    expect ann.delete(bill).status() == 204
+    expect log_in("admin").delete(bill).status() == 204
     expect ann.get(bill).status() == 404
   })
 }
