@@ -400,30 +400,47 @@ test "the English and the French drafter can write one provision at once" with s
   })
 }
 
-fn text_in(shown: Reply, language: Str) -> Passage {
-  json.decode<Passage>(shown.json_at("text.{language}"))
+// A provision's two kinds of passage, and the fields that show each one's revision and wording.
+table Kind | revision: Str   | rendered: Str {
+  text     | "revision"      | "rendered"
+  note     | "note_revision" | "rendered_note"
 }
 
-// Adds words to the text that a drafter was shown, and saves that with the revision that they read.
-fn correct(client: TestClient, bill: Str, shown: Reply, language: Str, words: Text) -> Reply {
-  body = json.object()
-    .put("text", text_in(shown, language) + [Piece.words(words)])
-    .put("revision", shown.int_at("revision.{language}"))
-  client.put("{bill}/provisions/{shown.text_at("id")}/text/{language}", body.finish())
+fn Kind.passage_in(self, shown: Reply, language: Str) -> Passage {
+  json.decode<Passage>(shown.json_at("{@name}.{language}"))
+}
+
+// Adds words to the passage that a drafter was shown, and saves that with the revision that they
+// read.
+fn correct(
+  client: TestClient,
+  bill: Str,
+  shown: Reply,
+  kind: Kind,
+  language: Str,
+  words: Text,
+) -> Reply {
+  var body = json.object().put(kind.name, kind.passage_in(shown, language) + [Piece.words(words)])
+  if shown.contains(kind.revision) {
+    body = body.put("revision", shown.int_at("{kind.revision}.{language}"))
+  }
+
+  client.put("{bill}/provisions/{shown.text_at("id")}/{kind.name}/{language}", body.finish())
 }
 
 test "a correction doesn't erase one that its writer hadn't seen" with scenarios {
+  kind = each(Kind.all)
   with_server(() => {
     (ann, bill) = start_bill()
     (admin, section) = (log_in("admin"), "{bill}/provisions/{append(ann, bill)}")
     (read_by_ann, read_by_admin) = (ann.get(section), admin.get(section))
-    expect correct(ann, bill, read_by_ann, "fr", "Abeilles").status() == 204
-    second = correct(admin, bill, read_by_admin, "fr", " et guêpes")
-    expect ann.get(section).text_at("rendered.fr") == "Abeilles"
+    expect correct(ann, bill, read_by_ann, kind, "fr", "Abeilles").status() == 204
+    second = correct(admin, bill, read_by_admin, kind, "fr", " et guêpes")
+    expect ann.get(section).text_at("{kind.rendered}.fr") == "Abeilles"
     expect second.status() == 409 and second.text_at("error") == "stale"
 
-    expect correct(admin, bill, admin.get(section), "fr", " et guêpes").status() == 204
-    expect ann.get(section).text_at("rendered.fr") == "Abeilles et guêpes"
+    expect correct(admin, bill, admin.get(section), kind, "fr", " et guêpes").status() == 204
+    expect ann.get(section).text_at("{kind.rendered}.fr") == "Abeilles et guêpes"
   })
 }
 
@@ -499,8 +516,8 @@ test "a correction is saved just if its writer has seen all the others" (actions
         :look => copies.push(ann.get(section))
         :correct(language, copy_of) => {
           shown = copies[Int(copy_of) % copies.size]
-          is_current = text_in(shown, language.name) == saved.get(language)
-          if correct(ann, bill, shown, language.name, "{at}").status() == 204 {
+          is_current = Kind.text.passage_in(shown, language.name) == saved.get(language)
+          if correct(ann, bill, shown, :text, language.name, "{at}").status() == 204 {
             saved.get(language).push(:words("{at}"))
           } else {
             expect not is_current
@@ -524,7 +541,8 @@ test "whatever fails, of several corrections to one copy that are sent at once, 
     (ann, bill) = start_bill(sections_only)
     section = "{bill}/provisions/{append(ann, bill)}"
     shown = ann.get(section)
-    replies = simulate(() => tasks.map_index(3, at => correct(ann, bill, shown, "fr", "{at}")))
+    replies =
+      simulate(() => tasks.map_index(3, at => correct(ann, bill, shown, :text, "fr", "{at}")))
     kept = ann.get(section).text_at("rendered.fr")
     for at, reply in replies {
       if reply.end is :status(204) { expect kept == "{at}" }
@@ -532,7 +550,8 @@ test "whatever fails, of several corrections to one copy that are sent at once, 
     }
 
     // A failure may have stopped all three, and only then is the copy still current.
-    expect correct(ann, bill, shown, "fr", "3").status() == if kept == "" { 204 } else { 409 }
+    expect correct(ann, bill, shown, :text, "fr", "3").status()
+      == if kept == "" { 204 } else { 409 }
     expect ann.get(section).int_at("revision.fr") == 1
   })
 }
