@@ -507,6 +507,7 @@ type Actions = List<Action> where it.size <= 12
 test "a correction is saved just if its writer has seen all the others" (actions: Actions)
     with scenarios {
   set_time_limit(120s)
+  kind = each(Kind.all)
   with_server(() => {
     (ann, bill) = start_bill(sections_only)
     (section, _) = ("{bill}/provisions/{append(ann, bill)}", append(ann, bill))
@@ -516,8 +517,8 @@ test "a correction is saved just if its writer has seen all the others" (actions
         :look => copies.push(ann.get(section))
         :correct(language, copy_of) => {
           shown = copies[Int(copy_of) % copies.size]
-          is_current = Kind.text.passage_in(shown, language.name) == saved.get(language)
-          if correct(ann, bill, shown, :text, language.name, "{at}").status() == 204 {
+          is_current = kind.passage_in(shown, language.name) == saved.get(language)
+          if correct(ann, bill, shown, kind, language.name, "{at}").status() == 204 {
             saved.get(language).push(:words("{at}"))
           } else {
             expect not is_current
@@ -530,29 +531,29 @@ test "a correction is saved just if its writer has seen all the others" (actions
         }
       }
 
-      expect ann.get(section).json_at("text") == json.encode(saved)
+      expect ann.get(section).json_at(kind.name) == json.encode(saved)
     }
   })
 }
 
 test "whatever fails, of several corrections to one copy that are sent at once, only one is saved"
     with scenarios {
+  kind = each(Kind.all)
   with_server(() => {
     (ann, bill) = start_bill(sections_only)
     section = "{bill}/provisions/{append(ann, bill)}"
     shown = ann.get(section)
     replies =
-      simulate(() => tasks.map_index(3, at => correct(ann, bill, shown, :text, "fr", "{at}")))
-    kept = ann.get(section).text_at("rendered.fr")
+      simulate(() => tasks.map_index(3, at => correct(ann, bill, shown, kind, "fr", "{at}")))
+    kept = ann.get(section).text_at("{kind.rendered}.fr")
     for at, reply in replies {
       if reply.end is :status(204) { expect kept == "{at}" }
       if reply.end is :status(409) { expect kept != "{at}" and kept != "" }
     }
 
     // A failure may have stopped all three, and only then is the copy still current.
-    expect correct(ann, bill, shown, :text, "fr", "3").status()
-      == if kept == "" { 204 } else { 409 }
-    expect ann.get(section).int_at("revision.fr") == 1
+    expect correct(ann, bill, shown, kind, "fr", "3").status() == if kept == "" { 204 } else { 409 }
+    expect ann.get(section).int_at("{kind.revision}.fr") == 1
   })
 }
 
