@@ -16,12 +16,12 @@ None.
 8. Each provision is listed just once, under its own parent, at a level that fits there.
 9. In the federal scheme, a citation of two or more provisions as alternatives never reads the same
    as a citation of them all together.
-10. A text that's sent with a revision never replaces one that its writer hadn't seen, even when two
-    are sent at once.
+10. A text or a note that's sent with a revision never replaces one that its writer hadn't seen,
+    even when two are sent at once.
 11. A bill's section numbers rise from its first line to its last, whatever groups hold them, so no
     two sections ever share one.
 12. A bill without groups reads as it did before there were groups, also from data saved then.
-13. Saving a marginal note never changes a number, a text or a revision.
+13. Saving a marginal note never changes a number, a text or a text's revision.
 14. A bill without notes reads as it did before there were notes, also from data saved then.
 
 ## Other rules
@@ -81,8 +81,8 @@ Citations
 
 Marginal notes
 - A provision at any level can have one, even a paragraph, but a group can't. A note on a group gets
-  `wrong_level`, even if it's `[]` or the bill is full. Any other fault, such as that the group is
-  repealed, comes first.
+  `wrong_level`, even if it's `[]` or stale, or the bill is full. Any other fault, such as that the
+  group is repealed, comes first.
 - A citation in a note counts in `cited_by`, and keeps its target from being removed or repealed.
 - A note of only spaces has its line. A repealed provision's `rendered_note` is "".
 
@@ -113,12 +113,12 @@ Schemes
 - A scheme isn't searched for look-alike signs, such as "․" (U+2024) for a full stop.
 
 Revisions
-- Only a text takes a revision. Removing or repealing a provision erases a correction that its
-  remover hadn't seen, and a later note, title or scheme replaces an earlier one without warning.
+- Only a text or a note takes a revision. Removing or repealing a provision erases a correction that
+  its remover hadn't seen, and a later title or scheme replaces an earlier one without warning.
 - Saving the same words again raises the revision too. A move or a repeal doesn't change it. A text
-  that was saved before there were revisions is at 0.
-- A text only gets `stale` if there's no other reason to refuse it, such as `bill_full`.
-- `"revision": null` gets 400. To save a text whatever is there, leave the field out.
+  or a note that was saved before its revisions were counted is at 0.
+- Either only gets `stale` if there's no other reason to refuse it, such as `bill_full`.
+- `"revision": null` gets 400. To save over whatever is there, leave the field out.
 
 People
 - Every drafter may edit every bill, and so may the administrator. A drafter can't delete a bill,

@@ -120,9 +120,9 @@ administrator. An error is `{"error": code, "message": …}`. A write that's sen
 | `GET /bills/:bill/text/:language` | | Renders it as plain text, in `en` or `fr` |
 | `GET /bills/:bill/flags` | | Lists the provisions whose two texts, or two notes, cite different targets |
 | `POST /bills/:bill/provisions` | A placement | Inserts a provision, and returns its `id` and `label` |
-| `GET /bills/:bill/provisions`, and `…/:id` | | Shows `number`, `text`, `revision`, `rendered`, `note`, `rendered_note`, `mismatch`, `cited_by` and more |
+| `GET /bills/:bill/provisions`, and `…/:id` | | Shows `number`, `text`, `revision`, `rendered`, `note`, `note_revision`, `rendered_note`, `mismatch`, `cited_by` and more |
 | `PUT /bills/:bill/provisions/:id/text/:language` | `text`, and maybe `revision` | Replaces one language's text |
-| `PUT /bills/:bill/provisions/:id/note/:language` | `note` | Replaces one language's marginal note |
+| `PUT /bills/:bill/provisions/:id/note/:language` | `note`, and maybe `revision` | Replaces one language's marginal note |
 | `POST /bills/:bill/provisions/:id/move` | A placement | Moves it, with all that's inside it |
 | `DELETE /bills/:bill/provisions/:id` | | Removes it and all that's inside it, or repeals them in a frozen bill |
 
@@ -155,8 +155,8 @@ for a new group. A Division's `label` is like "DIVISION 2", and its `number` lik
 `style`, and have `"is_capitalized": true` to begin a sentence. One that has a group can only have
 others of that level, or it gets 409 `mixed_targets`.
 
-**A note** is refused for whatever would refuse a text, but takes no `revision`. A group has a
-heading instead, so a note on one gets 409 `wrong_level`.
+**A note** is refused for whatever would refuse a text. A group has a heading instead, so a note on
+one gets 409 `wrong_level`.
 
 **A mismatch** is null unless the provision is flagged. Its `only_en` lists, once each, the targets
 that the English text cites and the French text doesn't, and those that the English note cites and
@@ -165,6 +165,8 @@ the French note doesn't. `only_fr` is the reverse, so a target can be in both.
 **A revision** is `{"en": 0, "fr": 0}` at first, and counts the texts saved in each language. Send a
 text with the number that you read, as in `"revision": 0`. If someone has saved that language since,
 you get 409 `stale` and nothing changes. Without a `revision`, the text replaces whatever is there.
+Notes are counted apart, in `note_revision`, and the `revision` that's sent with a note is compared
+with that in the same way.
 
 NOTES.md has the finer rules, and the quotas.
 
@@ -184,9 +186,10 @@ a provision at the right spot, removes it, or freezes the bill.
   provisions under any other parent. The numbers in each list always rise. One that's inserted among
   frozen ones sorts strictly between its neighbors, and no other in its list has it. That this order
   is the decimals' arithmetic order is only tested.
-- Short of a repeal, no route replaces a text without raising its language's revision by one. A
-  repeal leaves the revision as it is, and no route lowers one. It's only tested that a repeal
-  erases the text, and that nothing but a saved text raises a revision.
+- Short of a repeal, no route replaces a text without raising its language's `revision` by one, or a
+  note without raising its `note_revision`. A repeal leaves both as they are, and no route lowers
+  one. It's only tested that a repeal erases the text, and that only saving a text raises
+  `revision`, and only saving a note `note_revision`.
 - Each provision is just once in its own list, at a level that its scheme allows there. Which group
   a section is in is checked on every change instead.
 - No provision in force is inside a repealed one, or a repealed group.
@@ -198,9 +201,11 @@ that an earlier release saved, where a repealed provision may hold one in force 
 if that's the language's present one, and the new text then has the next. It's only tested that the
 route passes it the request's revision, and that the refusal is 409 `stale`, after any other.
 
-**Proved of the function that saves a note** (src/drafting.stet): if it succeeds, that language's
-note is the one given. No number, text, revision or other note changes. It's only tested that the
-route calls just that function, with the request's note.
+**Proved of the function that saves a note** (src/drafting.stet): given a revision, it only succeeds
+if that's the language's present `note_revision`. If it succeeds, that language's note is the one
+given, and has the next revision. No number, text, other note or other revision changes. It's only
+tested that the route calls just that function, with the request's note and revision, and that the
+refusal is 409 `stale`, after any other.
 
 **Proved of the routes that show provisions, flags and a bill's text** (src/views.stet,
 src/rendering.stet and src/wording.stet). That no provision or flag is left out rests on the rule
@@ -210,7 +215,7 @@ above that each provision is in its list just once.
   that each section is printed under its own group's heading.
 - Section numbers rise from the text's first line to its last, whatever groups hold them.
 - A note is in brackets just above its provision's line. One that renders as "" adds nothing.
-- A provision's `text`, `revision` and `note` are the saved ones, from the same moment.
+- A provision's `text`, `revision`, `note` and `note_revision` are the saved ones, from the same moment.
 - `flags` has every provision whose two texts, or whose two notes, cite different targets, and no
   other. A `mismatch`, there or on a provision, names exactly the targets that differ, and neither
   of its lists repeats one.

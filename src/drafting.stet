@@ -87,19 +87,34 @@ pub fn set_text(
   _ = state.provisions.update((bill_id, id), saved => saved.revision.get(language) += 1)
 }
 
-// Replaces one language's marginal note.
-pub fn set_note(edit state: State, bill_id: Str, id: Str, language: Language, written: Passage) {
+// Replaces one language's marginal note. `seen` is as for a text, but it's the note's own revision.
+pub fn set_note(
+  edit state: State,
+  bill_id: Str,
+  id: Str,
+  language: Language,
+  written: Passage,
+  seen: Int? = none,
+) {
   claim if succeeds { keeps_rules(old state, state) }
 
-  // No number changes, and nothing about any provision but this one note.
+  // No number changes, and nothing about any provision but this one note and its revision.
   claim identical(state.siblings, (old state).siblings) and keeps_schemes(old state, state)
   claim state.provisions.differs_only_at((old state).provisions, (bill_id, id))
   claim if succeeds {
     (old state).provisions.row((bill_id, id)) is some(was)
       and state.provisions.row((bill_id, id)) is some(now)
-      and now == Provision { ..was, note: now.note }
+      and now == Provision { ..was, note: now.note, note_revision: now.note_revision }
       and now.note.en == (if language is :en { written } else { was.note.en })
       and now.note.fr == (if language is :fr { written } else { was.note.fr })
+      and now.note_revision.en == was.note_revision.en + (if language is :en { 1 } else { 0 })
+      and now.note_revision.fr == was.note_revision.fr + (if language is :fr { 1 } else { 0 })
+  }
+
+  // The note that's replaced is the one that the writer read.
+  claim if succeeds and seen is some(revision) {
+    (old state).provisions.row((bill_id, id)) is some(was)
+      and revision == was.note_revision.get(language)
   }
 
   provision = state.provision(bill_id, id)
@@ -112,6 +127,13 @@ pub fn set_note(edit state: State, bill_id: Str, id: Str, language: Language, wr
   var note = provision.note
   note.get(language) = written
   replace_passages(edit state, bill_id, id, provision.text, note)
+
+  // Here too, any other refusal comes first.
+  if seen is some(revision) and revision != provision.note_revision.get(language) {
+    fail error.conflict("That isn't the note's present revision, so read it again.", code: "stale")
+  }
+
+  _ = state.provisions.update((bill_id, id), saved => saved.note_revision.get(language) += 1)
 }
 
 // The checks on a text's or a note's words and citations.

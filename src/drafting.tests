@@ -234,14 +234,15 @@ test "a note replaces only that language's note, also in a frozen bill" {
   set_note(edit state, "bill", "b1", :fr, [:words("Ruches")])
   set_note(edit state, "bill", "b1", :en, [:words("Apiaries")])
   note = Both<Passage> { en: [:words("Apiaries")], fr: [:words("Ruches")] }
-  expect state.provision("bill", "b1") == Provision { ..before, note }
+  note_revision = Both { en: 2, fr: 1 }
+  expect state.provision("bill", "b1") == Provision { ..before, note, note_revision }
   expect listing(state, :en) == numbers
 
   set_text(edit state, "bill", "b1", :en, [])
   expect state.provision("bill", "b1").note == note
 }
 
-test "a note is refused as a text is, and on a group" {
+test "a note is refused as a text is, and on a group, whether or not it's stale too" {
   var state = bill_with_parts()
   freeze(edit state, "bill")
   remove(edit state, "bill", "p2")
@@ -261,7 +262,8 @@ test "a note is refused as a text is, and on a group" {
   ]
 
   (id, note, status, code) = each(faults)
-  expect set_note(edit state, "bill", id, :en, note) fails error.Error(refusal)
+  seen: Int? = each(none, 5)
+  expect set_note(edit state, "bill", id, :en, note, seen) fails error.Error(refusal)
     and refusal.status == status
     and refusal.code == code
 }

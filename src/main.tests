@@ -420,11 +420,9 @@ fn correct(
   language: Str,
   words: Text,
 ) -> Reply {
-  var body = json.object().put(kind.name, kind.passage_in(shown, language) + [Piece.words(words)])
-  if shown.contains(kind.revision) {
-    body = body.put("revision", shown.int_at("{kind.revision}.{language}"))
-  }
-
+  body = json.object()
+    .put(kind.name, kind.passage_in(shown, language) + [Piece.words(words)])
+    .put("revision", shown.int_at("{kind.revision}.{language}"))
   client.put("{bill}/provisions/{shown.text_at("id")}/{kind.name}/{language}", body.finish())
 }
 
@@ -445,8 +443,9 @@ test "a correction doesn't erase one that its writer hadn't seen" with scenarios
 }
 
 // `revision` is JSON.
-fn text_with(words: Str, revision: Str) -> Text {
-  `{"text":[{"words":"WORDS"}],"revision":REVISION}`
+fn Kind.body(self, words: Str, revision: Str) -> Text {
+  `{"KIND":[{"words":"WORDS"}],"revision":REVISION}`
+    .replace("KIND", @name)
     .replace("WORDS", words)
     .replace("REVISION", revision)
 }
@@ -457,11 +456,11 @@ test "each language has its own revision, which only a saved text changes" with 
     (first, second) = (append(ann, bill), append(ann, bill))
     section = "{bill}/provisions/{second}"
     expect ann.get(section).json_at("revision") == `{"en":0,"fr":0}`
-    expect ann.put("{section}/text/fr", text_with("Abeilles", "0")).status() == 204
-    refused = ann.put("{section}/text/fr", text_with("Guêpes", "0"))
+    expect ann.put("{section}/text/fr", Kind.text.body("Abeilles", "0")).status() == 204
+    refused = ann.put("{section}/text/fr", Kind.text.body("Guêpes", "0"))
     expect refused.status() == 409 and refused.text_at("error") == "stale"
     expect ann.get(section).text_at("rendered.fr") == "Abeilles"
-    expect ann.put("{section}/text/en", text_with("Bees", "0")).status() == 204
+    expect ann.put("{section}/text/en", Kind.text.body("Bees", "0")).status() == 204
     expect write(ann, bill, second, "fr", [:words("Abeilles")]).status() == 204
     expect ann.get(section).json_at("revision") == `{"en":1,"fr":2}`
 
@@ -473,30 +472,33 @@ test "each language has its own revision, which only a saved text changes" with 
   })
 }
 
-test "a text that's sent again isn't stale, and any revision but the present one is refused"
+test "a passage that's sent again isn't stale, and any revision but the present one is refused"
     with scenarios {
+  kind = each(Kind.all)
   with_server(() => {
     (ann, bill) = start_bill()
     id = append(ann, bill)
     (section, keyed) = ("{bill}/provisions/{id}", ann.with_header("idempotency-key", "key"))
     for _ in 0..2 {
-      expect keyed.put("{section}/text/en", text_with("Bees", "0")).status() == 204
+      expect keyed.put("{section}/{kind.name}/en", kind.body("Bees", "0")).status() == 204
     }
 
     for revision in ["5", "0", "-1"] {
-      refused = ann.put("{section}/text/en", text_with("Wasps", revision))
+      refused = ann.put("{section}/{kind.name}/en", kind.body("Wasps", revision))
       expect refused.status() == 409 and refused.text_at("error") == "stale"
     }
 
     for revision in [`"1"`, "1.5", "null"] {
-      expect ann.put("{section}/text/en", text_with("Wasps", revision)).status() == 400
+      expect ann.put("{section}/{kind.name}/en", kind.body("Wasps", revision)).status() == 400
     }
 
-    expect ann.get(section).json_at("revision") == `{"en":1,"fr":0}`
+    expect ann.get(section).json_at(kind.revision) == `{"en":1,"fr":0}`
 
     // A citation's style can be null, though a revision can't.
-    cited = `{"text":[{"cite":{"targets":["ID"],"style":null}}],"revision":1}`.replace("ID", id)
-    expect ann.put("{section}/text/en", cited).status() == 204
+    cited = `{"KIND":[{"cite":{"targets":["ID"],"style":null}}],"revision":1}`
+      .replace("KIND", kind.name)
+      .replace("ID", id)
+    expect ann.put("{section}/{kind.name}/en", cited).status() == 204
   })
 }
 
@@ -878,7 +880,7 @@ test "a note that's refused changes nothing" with scenarios {
     for body in [
       `{"note":[{"words":"Bees\n2 Forged"}]}`,
       `{"note":[{"words":"Bees\u20282 Forged"}]}`,
-      `{"note":[{"words":"Bees"}],"revision":0}`,
+      `{"note":[{"words":"Bees"}],"revision":null}`,
       `{}`,
     ] {
       expect ann.put(path, body).status() == 400
@@ -915,7 +917,7 @@ test "drafters can write one provision's two notes and its text at once" with sc
     calls = [
       ("note/en", `{"note":[{"words":"Hives"}]}`),
       ("note/fr", `{"note":[{"words":"Ruches"}]}`),
-      ("text/en", text_with("Bees", "0")),
+      ("text/en", Kind.text.body("Bees", "0")),
     ]
     statuses = simulate(only: [], () => tasks.map(calls, ((path, body)) => {
       ann.put("{section}/{path}", body).status()
@@ -1016,6 +1018,30 @@ test "only the administrator deletes a bill, and only if it's a draft" with scen
     deleted = admin.delete(bill)
     expect if is_frozen { is_conflict(deleted, "frozen") } else { deleted.status() == 204 }
     expect ann.get(bill).status() == if is_frozen { 200 } else { 404 }
+  })
+}
+
+test "each language's note has its own revision, apart from its text's" with scenarios {
+  with_server(() => {
+    draft = draft_with_subsections()
+    (ann, path) = (draft.ann, draft.path("a"))
+    expect draft.show("a").json_at("note_revision") == `{"en":0,"fr":0}`
+    expect ann.put("{path}/note/fr", Kind.note.body("Un", "0")).status() == 204
+    expect is_conflict(ann.put("{path}/note/fr", Kind.note.body("Deux", "0")), "stale")
+    expect draft.show("a").text_at("rendered_note.fr") == "Un"
+    expect ann.put("{path}/note/en", Kind.note.body("One", "0")).status() == 204
+    expect draft.write_note("a", "fr", []).status() == 204
+    expect ann.put("{path}/text/en", Kind.text.body("Bees", "0")).status() == 204
+
+    kill()
+    start([])
+    expect draft.show("a").json_at("note_revision") == `{"en":1,"fr":2}`
+    expect draft.show("a").json_at("revision") == `{"en":1,"fr":0}`
+    listed = ann.get("{draft.bill}/provisions")
+    expect listed.json_at("provisions.1.note_revision") == `{"en":1,"fr":2}`
+
+    part = "{draft.bill}/provisions/{draft.post(`{"level":"part"}`).text_at("id")}"
+    expect is_conflict(ann.put("{part}/note/en", Kind.note.body("Hives", "7")), "wrong_level")
   })
 }
 

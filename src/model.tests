@@ -28,6 +28,7 @@ data Row {
   fr: Set<Text> = Set(),
   noted: Both<Set<Text>> = nothing_noted(),  // what its notes cite, as `en` and `fr` are for texts
   revision: Both<Int> = Both { en: 0, fr: 0 },
+  note_revision: Both<Int> = Both { en: 0, fr: 0 },
 }
 
 fn nothing_noted() -> Both<Set<Text>> { Both { en: Set(), fr: Set() } }
@@ -79,7 +80,7 @@ type Edit =
   | remove(Text)
   | freeze
   | write(Text, Language, Passage, seen: Int?)
-  | note(Text, Language, Passage)
+  | note(Text, Language, Passage, seen: Int?)
 
 // Returns the code of each reason to refuse the edit. If there are any, discard the model.
 fn Model.apply(edit self, change: Edit) -> List<Text> {
@@ -123,11 +124,18 @@ fn Model.apply(edit self, change: Edit) -> List<Text> {
       @rows[at].cited(language) = Set.of(targets_in(text))
       @rows[at].revision.get(language) += 1
     }
-    :note(id, language, note) => {
+    :note(id, language, note, seen) => {
       reasons = @faults(id, targets_in(note))
       at = @find(id)
       if @rows[at].is_group() { reasons.push("wrong_level") }
+      if reasons.is_empty()
+          and seen is some(revision)
+          and revision != @rows[at].note_revision.get(language) {
+        reasons.push("stale")
+      }
+
       @rows[at].noted.get(language) = Set.of(targets_in(note))
+      @rows[at].note_revision.get(language) += 1
     }
   }
 
@@ -215,7 +223,7 @@ type Step =
   | remove(u8)
   | freeze
   | write(u8, Language, Wording, u8, List<u8>, seen: u8)
-  | note(u8, Language, Wording, u8, List<u8>)
+  | note(u8, Language, Wording, u8, List<u8>, seen: u8)
 
 type Side = before | after | under | end
 type LevelChoice = unnamed | skipping_one | named(u8) | part | division
@@ -231,18 +239,22 @@ fn Model.edit_for(self, step: Step, new_id: Str) -> Edit {
     :remove(choice) => :remove(@pick(choice))
     :freeze => :freeze
     :write(choice, language, wording, run, others, seen) => {
-      present = @row(@pick(choice)).revision.get(language)
-      revision: Int? = match seen % 8 {
-        0..=2 => none
-        3..=5 => present
-        6 => present - 1
-        else => present + 1
-      }
-
+      revision = revision_near(@row(@pick(choice)).revision.get(language), seen)
       :write(@pick(choice), language, @passage(language, wording, run, others), revision)
     }
-    :note(choice, language, wording, run, others) =>
-      :note(@pick(choice), language, @passage(language, wording, run, others))
+    :note(choice, language, wording, run, others, seen) => {
+      revision = revision_near(@row(@pick(choice)).note_revision.get(language), seen)
+      :note(@pick(choice), language, @passage(language, wording, run, others), revision)
+    }
+  }
+}
+
+fn revision_near(present: Int, choice: u8) -> Int? {
+  match choice % 8 {
+    0..=2 => none
+    3..=5 => present
+    6 => present - 1
+    else => present + 1
   }
 }
 
@@ -293,7 +305,8 @@ fn make_edit(edit state: State, change: Edit) {
     :freeze => drafting.freeze(edit state, "bill")
     :write(id, language, text, seen) =>
       drafting.set_text(edit state, "bill", id, language, text, seen)
-    :note(id, language, note) => drafting.set_note(edit state, "bill", id, language, note)
+    :note(id, language, note, seen) =>
+      drafting.set_note(edit state, "bill", id, language, note, seen)
   }
 }
 
@@ -323,7 +336,7 @@ fn check(state: State, edit model: Model) {
     view = shown[at]
     expect view.parent == row.parents().last() and view.is_repealed == row.is_repealed
     expect view.level == model.level_names()[row.level]
-    expect view.revision == row.revision
+    expect view.revision == row.revision and view.note_revision == row.note_revision
     expect (view.mismatch is not none) == (row.en != row.fr or row.noted.en != row.noted.fr)
     citing = model.rows.filter(other => other.cites(row.id()))
     expect view.cited_by.sorted() == citing.map(other => other.id()).sorted()

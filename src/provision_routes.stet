@@ -87,7 +87,8 @@ fn set_text(
   })
 }
 
-data NewNote is Json { note: Passage }
+data NewNote { note: Passage, revision: Int? = none }
+NewNote is Json { null_is_none = false }
 
 fn set_note(
   caller: SignedIn<Text>,
@@ -98,7 +99,7 @@ fn set_note(
   new: NewNote,
 ) -> Response {
   database.write(request, caller, (state, _) => {
-    drafting.set_note(edit state, bill_id, id, language, new.note)
+    drafting.set_note(edit state, bill_id, id, language, new.note, new.revision)
     http.empty(204)
   })
 }

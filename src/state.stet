@@ -36,8 +36,9 @@ pub data Provision {
   text: Both<Passage> = passage.blank,
   revision: Both<Int> = Both { en: 0, fr: 0 },  // how many texts have been saved in each language
   is_repealed: Bool = false,
-  group: Text = top,                    // the innermost one that holds it, if it's a section
+  group: Text = top,  // the innermost one that holds it, if it's a section
   note: Both<Passage> = passage.blank,  // the marginal note, which is printed above it
+  note_revision: Both<Int> = Both { en: 0, fr: 0 },  // as `revision` is for texts
 }
 
 // What it's directly inside, or `top` if that's the bill. The API calls this its parent.
@@ -48,10 +49,17 @@ pub fn holder_of(parent: Str, group: Str) -> Text {
 }
 
 // Whether someone who read `earlier` can tell from the revision that its text has been replaced.
-fn Provision.follows(self, earlier: Provision, language: Language) -> Bool {
+fn Provision.text_follows(self, earlier: Provision, language: Language) -> Bool {
   (was, now) = (earlier.revision.get(language), @revision.get(language))
   if @is_repealed { return now == was }
   now == was + 1 or (now == was and @text.get(language) == earlier.text.get(language))
+}
+
+// The same for its note.
+fn Provision.note_follows(self, earlier: Provision, language: Language) -> Bool {
+  (was, now) = (earlier.note_revision.get(language), @note_revision.get(language))
+  if @is_repealed { return now == was }
+  now == was + 1 or (now == was and @note.get(language) == earlier.note.get(language))
 }
 
 pub data ProvisionIndexes {
@@ -294,11 +302,20 @@ pub State is saved_state.Stored {
     // A repeal erases the text and keeps the revision, but no text can be saved after that.
     revisions_rise = provisions.all_changes(before.provisions, (_, was, now) => {
       (earlier, later) = (was else return true, now else return true)
-      later.follows(earlier, :en) and later.follows(earlier, :fr)
+      later.text_follows(earlier, :en) and later.text_follows(earlier, :fr)
     })
 
     kept_revisions_rise = tx.keeps_rule("a new text has the next revision", revisions_rise)
     proved require kept_revisions_rise
+
+    note_revisions_rise = provisions.all_changes(before.provisions, (_, was, now) => {
+      (earlier, later) = (was else return true, now else return true)
+      later.note_follows(earlier, :en) and later.note_follows(earlier, :fr)
+    })
+
+    kept_note_revisions_rise =
+      tx.keeps_rule("a new note has the next revision", note_revisions_rise)
+    proved require kept_note_revisions_rise
 
     tx.guard_rule(
       "each provision is listed once, by its parent, at a level that fits",

@@ -257,6 +257,21 @@ test "a new text has the next revision" {
   expect broken == if is_right { none } else { some("a new text has the next revision") }
 }
 
+test "a new note has the next revision" {
+  var before = with_sections(false)
+  for language in Language.all { drafting.set_note(edit before, "bill", "a", language, []) }
+  (language, is_reworded, step) = (each(Language.all), each(false, true), each(-1..=2))
+  broken = broken_rule(before, 0, state => {
+    _ = state.provisions.update(("bill", "a"), provision => {
+      if is_reworded { provision.note.get(language) = [:words("Bees")] }
+      provision.note_revision.get(language) += step
+    })
+  })
+
+  is_right = step == 1 or (step == 0 and not is_reworded)
+  expect broken == if is_right { none } else { some("a new note has the next revision") }
+}
+
 test "a group or a repealed provision has no note" {
   (id, is_repealed) =
     each(("1", false), ("7.1", false), ("7.1", true), ("p1", false), ("d1", false))
@@ -264,6 +279,7 @@ test "a group or a repealed provision has no note" {
   broken = broken_rule(bill_with_parts(), 0, state => {
     _ = state.provisions.update(("bill", id), provision => {
       provision.note.get(language) = [:words("Bees")]
+      provision.note_revision.get(language) += 1
       provision.is_repealed = is_repealed
     })
   })
@@ -287,6 +303,7 @@ test "a note's citations follow the same rules as a text's" {
   broken = broken_rule(before, 0, state => {
     _ = state.provisions.update(("bill", "1"), provision => {
       provision.note.get(language) = [cite(["p1", other])]
+      provision.note_revision.get(language) += 1
     })
   })
 

@@ -19,6 +19,7 @@ pub data View {
   revision: Both<Int>,
   rendered: Both<Text>,
   note: Both<Passage>,
+  note_revision: Both<Int>,
   rendered_note: Both<Text>,
   mismatch: Mismatch?,
   cited_by: List<Text>,
@@ -85,6 +86,7 @@ fn view(state: State, bill_id: Str, outline: Outline, address: [Int]) -> View {
       fr: rendering.provision_text(outline, address, provision, :fr),
     },
     note: provision.note,
+    note_revision: provision.note_revision,
     rendered_note: Both {
       en: rendering.passage_text(outline, address, provision.note.en, :en),
       fr: rendering.passage_text(outline, address, provision.note.fr, :fr),
@@ -94,8 +96,8 @@ fn view(state: State, bill_id: Str, outline: Outline, address: [Int]) -> View {
   }
 }
 
-// It has the saved text, revision and note, a mismatch just if either cites different targets in
-// the two languages, and the number and the wording that go with the provision's place.
+// It has the saved text and note with their revisions, a mismatch just if either cites different
+// targets in the two languages, and the number and the wording that go with the provision's place.
 spec fn is_true_view(state: State, bill_id: Text, outline: Outline, shown: View) -> Bool {
   opaque
 
@@ -103,6 +105,7 @@ spec fn is_true_view(state: State, bill_id: Text, outline: Outline, shown: View)
   shown.text == provision.text
     and shown.revision == provision.revision
     and shown.note == provision.note
+    and shown.note_revision == provision.note_revision
     and passage.is_mismatch_of(provision.text, provision.note, shown.mismatch)
     and any address, node in outline.nodes {
       node.id == shown.id
