@@ -1045,6 +1045,55 @@ test "each language's note has its own revision, apart from its text's" with sce
   })
 }
 
+fn Draft.move(self, name: Str, spot: Str, other: Str, level: Str) -> Reply {
+  @ann.post("{@path(name)}/move", placement_at(level, spot, @ids[other]))
+}
+
+test "subsections that became paragraphs in a move can be made subsections again" with scenarios {
+  with_server(() => {
+    (ann, bill) = start_bill()
+    var draft = Draft { ann, bill }
+    for name in ["1", "2", "3"] { draft.ids[name] = append(ann, bill) }
+    for name in ["2.1", "2.2"] { draft.ids[name] = insert(ann, bill, "under", draft.ids["2"]) }
+    _ = draft.insert("under", "2.1")
+    for language in ["en", "fr"] {
+      _ = write(ann, bill, draft.ids["3"], language, [cite([draft.ids["2.1"]])])
+    }
+
+    texts = (draft.text("en"), draft.text("fr"))
+    expect draft.show("3").text_at("rendered.en") == "subsection 2(1)"
+    for spot in ["under", "after"] {
+      expect ann.post("{draft.path("2")}/move", placement(spot, draft.ids["1"])).status() == 204
+    }
+
+    expect draft.show("3").text_at("rendered.en") == "paragraph 2(a)"
+    expect draft.move("2.1", "before", "2.2", "subsection").status() == 204
+    expect (draft.text("en"), draft.text("fr")) == texts
+
+    // One that's new, or comes from another parent, still has to take its siblings' level.
+    inserted = draft.post(placement_at("paragraph", "after", draft.ids["2.1"]))
+    expect is_conflict(inserted, "wrong_level")
+    expect is_conflict(draft.move("1", "after", "2.1", "paragraph"), "wrong_level")
+  })
+}
+
+test "siblings only take a new level if there's one left for all that's inside them"
+    with scenarios {
+  with_server(() => {
+    draft = draft_with_subsections()
+    (ann, bill) = (draft.ann, draft.bill)
+    var innermost = draft.ids["b"]
+    for _ in 0..4 { innermost = insert(ann, bill, "under", innermost) }
+    listed = ann.get("{bill}/provisions").body
+    expect is_conflict(draft.move("a", "before", "b", "paragraph"), "wrong_level")
+    expect ann.get("{bill}/provisions").body == listed
+
+    expect ann.delete("{bill}/provisions/{innermost}").status() == 204
+    expect draft.move("a", "before", "b", "paragraph").status() == 204
+    expect numbers(ann, bill).join(" ") == "1 1(a) 1(b) 1(b)(i) 1(b)(i)(A) 1(b)(i)(A)(I) 1(c)"
+  })
+}
+
 // The next two tests find each route by themselves. If one of them can't make a request work, send
 // that route one here.
 fn set_up_office(name: Str) -> Customer {
