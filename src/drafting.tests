@@ -1,3 +1,4 @@
+import ./views { View }
 import ./samples { add, bill_with_parts, cite, empty_bill, listing }
 
 test "a draft is renumbered as provisions are inserted" {
@@ -161,6 +162,64 @@ test "a provision can't move into itself, past the innermost level, or once it's
   state = three_sections()
   freeze(edit state, "bill")
   expect move(edit state, "bill", "a", Placement {}) fails error.Error { code: "frozen", .. }
+}
+
+// Each provision goes under an earlier one, or is a section. Some ask to be paragraphs, and so may
+// skip a level.
+type Shape = List<(u8, Bool)> where it.size <= 8
+
+// It begins with two sections, of which the first has two subsections.
+fn bill_of(shape: Shape) -> State {
+  var state = empty_bill(), ids: List<Text> = ["a", "b", "a1", "a2"]
+  for id in ids {
+    add(edit state, id, if id.size == 1 { :end } else { :under("a") })
+  }
+
+  for at, (choice, is_paragraph) in shape {
+    spot: Spot = if ids.get(Int(choice) % (ids.size + 1)) is some(id) { :under(id) } else { :end }
+    add(edit state, "{at}", spot, if is_paragraph { "paragraph" } else { none }) catch refusal {
+      expect refusal.code == "wrong_level"
+      continue
+    }
+
+    ids.push("{at}")
+  }
+
+  state
+}
+
+// Moves a provision to where it was shown among `all`, and names the level that it had.
+fn put_back(edit state: State, all: [View], shown: View) {
+  siblings = all.filter(other => other.parent == shown.parent).map(other => other.id)
+  position = siblings.find(shown.id) else panic("it's among them")
+  at: Spot = if siblings.get(position + 1) is some(next) {
+    :before(next)
+  } else if shown.parent is some(parent) {
+    :under(parent)
+  } else {
+    :end
+  }
+
+  move(edit state, "bill", shown.id, Placement { at, level: shown.level })
+}
+
+test "any move can be undone, by moving back and then naming each level from the top down" (
+  shape: Shape,
+  choice: u8,
+) {
+  start = bill_of(shape)
+  all = views.all(start, "bill").provisions
+  moved = all[Int(choice) % all.size]
+  for at in all.flat_map(other => [Spot.before(other.id), :under(other.id)]) {
+    var state = copy start
+    move(edit state, "bill", moved.id, Placement { at }) catch refusal {
+      expect refusal.code is "circular" | "wrong_level"
+      continue
+    }
+
+    for shown in [moved] + all { put_back(edit state, all, shown) }
+    expect views.all(state, "bill").provisions == all
+  }
 }
 
 test "a citation needs a style of its language, and targets that are in force" {
