@@ -48,7 +48,7 @@ Structure
 - Nothing moves in a frozen bill. The drafter repeals the provision and inserts a new one.
 - Apart from groups, siblings share a level. Without a `level`, a provision takes its siblings', or
   else the one below its parent's. One that's moved, and each one inside it, keeps its own level
-  where that still fits.
+  where that still fits. Only a move under the same parent can change its siblings' level.
 - A provision can't be removed or repealed while one outside it cites it, or anything inside it.
 - Repealing a provision erases its text and its note. It's rendered as "[Repealed]" or "[Abrogé]",
   without the provisions inside it, and nothing can be inserted anywhere inside it. The Divisions

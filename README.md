@@ -97,6 +97,23 @@ Save `{"note":[]}` to take one away. A note moves with its provision, can be cha
 bill, and is erased by a repeal. What it cites can't be removed, and is compared with what the other
 language's note cites, for a flag.
 
+## Restoring levels after a move
+
+A move changes levels where it has to, and doesn't remember the earlier ones. So a section that's
+moved under another and back has paragraphs where it had subsections. To restore them, move one of
+those within the same parent, and name the `level`, which its siblings then take too. Put the first
+`before` the second, so that their order stays, or put an only one `under` its parent. Going on:
+
+    first=$(add '{"at":{"under":"'$sale'"}}')
+    second=$(add '{"at":{"under":"'$sale'"}}')    # these are 2(1) and 2(2)
+    api POST $bill/provisions/$sale/move '{"at":{"under":"'$opening'"}}'
+    api POST $bill/provisions/$sale/move '{"at":{"under":"'$honey'"}}'    # now 2(a) and 2(b)
+    api POST $bill/provisions/$first/move '{"at":{"before":"'$second'"},"level":"subsection"}'
+
+What's inside each keeps its level if that still fits, and otherwise takes the one below its
+parent's. So in a scheme with several optional levels, work from the top down. If there's no level
+left for something inside any of them, the move gets 409 `wrong_level`, and nothing changes.
+
 ## Routes
 
 Every route but `POST /login` and `GET /healthz` needs a bearer token. Those marked * are for the
@@ -252,7 +269,9 @@ range or a shorter number wherever it could.
 **Only tested:**
 - Generated edits are made to a bill and to a plain list, which also says which edits have to be
   refused, and why. The two are compared after each edit, with groups and without. That covers where
-  a group can go, and that a move never makes one or changes its level.
+  a group can go, that a move never makes one or changes its level, and when siblings take a level.
+- That a move can be undone, by moving back and naming the levels again. That's tried on generated
+  federal bills without groups.
 - That a bill without groups reads as it did before there were any, and likewise one without notes.
 - That a note stays with its provision through other edits, and counts toward the bill's 10 MB.
 - That a person can read a citation. A reader who isn't told the style tries every way to read it,

@@ -96,6 +96,13 @@ fn Model.apply(edit self, change: Edit) -> List<Text> {
 
       block = @rows.filter(row => row.lineage.has(id))
       @rows.retain(row => not row.lineage.has(id))
+      if @parents_at(placement.at) == block[0].parents()
+          and @scheme.levels.find_where(level => placement.level == level.name) is some(named)
+          and not block[0].is_group()
+          and not @give_level(block[0].parents(), named) {
+        return reasons + ["wrong_level"]
+      }
+
       reasons.append(@place(block, placement))
     }
     :remove(id) => {
@@ -157,13 +164,40 @@ fn Model.faults(self, id: Text, targets: List<Text>) -> List<Text> {
   reasons
 }
 
+fn Model.parents_at(self, spot: Spot) -> List<Text> {
+  match spot {
+    :end => []
+    :before(id) | :after(id) => @row(id).parents()
+    :under(id) => @row(id).lineage
+  }
+}
+
+// Gives a level to the provisions that have these parents, and fits what's inside them under it.
+// Returns false if the scheme has no level left for one.
+fn Model.give_level(edit self, parents: List<Text>, named: Int) -> Bool {
+  var changed = Set<Text>()
+  for at, row in copy @rows {
+    if row.parents() == parents and not row.is_group() {
+      @rows[at].level = named
+      changed.add(row.id())
+    } else if row.parents().last() is some(parent) and changed.has(parent) {
+      above = @row(parent).level
+      if not @fits(above, row.level) { @rows[at].level = above + 1 }
+      if not @fits(above, @rows[at].level) { return false }
+      changed.add(row.id())
+    }
+  }
+
+  true
+}
+
 // Puts a provision, and what's inside it, at a spot. Returns the reasons to refuse that.
 fn Model.place(edit self, block: [Row], placement: Placement) -> List<Text> {
-  (parents, at) = match placement.at {
-    :end => (List<Text>(), @rows.size)
-    :before(id) => (@row(id).parents(), @find(id))
-    :after(id) => (@row(id).parents(), @end_of(id))
-    :under(id) => (@row(id).lineage, @end_of(id))
+  parents = @parents_at(placement.at)
+  at = match placement.at {
+    :end => @rows.size
+    :before(id) => @find(id)
+    :after(id) | :under(id) => @end_of(id)
   }
 
   var reasons = List<Text>()
@@ -486,6 +520,47 @@ test "every insertion and move in a bill with groups does what the model does" {
       }
 
       edit_both(edit state, edit expected, change)
+      if expected.rows != model.rows { check(state, edit expected) }
+    }
+  }
+}
+
+// Sections a and b, and a Part with section c. Each has two provisions, which in b are paragraphs.
+// The second of each has more inside it, and in c those reach the innermost level.
+fn starting_bill_with_pairs() -> (State, Model) {
+  var state = empty_bill(), model = Model { scheme: federal() }
+  var added = List<(Text, Placement)>()
+  for id in ["a", "b"] { added.push((id, Placement {})) }
+  added.push(("part", Placement { level: "part" }))
+  added.push(("c", Placement { at: :under("part") }))
+  for (section, level, depth) in [
+    ("a", "subsection", 3),
+    ("b", "paragraph", 2),
+    ("c", "subsection", 4),
+  ] {
+    for at in 1..=2 {
+      added.push(("{section}{at}", Placement { at: :under(section), level }))
+    }
+
+    for at in 2..2 + depth {
+      added.push(("{section}{at + 1}", Placement { at: :under("{section}{at}") }))
+    }
+  }
+
+  for (id, placement) in added { edit_both(edit state, edit model, :insert(id, placement)) }
+  (state, model)
+}
+
+// Nor do they often keep a provision under its parent while they name a level that fits there.
+test "every move that names a level does what the model does" {
+  set_time_limit(120s)
+  (start, model) = starting_bill_with_pairs()
+  spots = [Spot.end] + model.rows.flat_map(row => [Spot.before(row.id()), :under(row.id())])
+  moved = each(["a", "a1", "a2", "a3", "b1", "b2", "c", "c1", "c2"])
+  for at in spots {
+    for level in model.scheme.levels {
+      var state = copy start, expected = copy model
+      edit_both(edit state, edit expected, :move(moved, Placement { at, level: level.name }))
       if expected.rows != model.rows { check(state, edit expected) }
     }
   }
