@@ -1094,6 +1094,40 @@ test "siblings only take a new level if there's one left for all that's inside t
   })
 }
 
+// The federal scheme, with another French word for a Part's label.
+fn with_part_word(word: Str) -> Text { federal_json.replace(`"PARTIE"`, json.quote(word)) }
+
+test "a group's label can be corrected until a frozen bill has a group" with scenarios {
+  with_server(() => {
+    (ann, bill) = start_bill(with_part_word("PARITE"))
+    admin = log_in("admin")
+    frozen = Draft { ann, bill }
+    _ = append(ann, bill)
+    freeze(bill)
+    draft = Draft { ann, bill: "/bills/{ann.post("/bills", new_bill).text_at("id")}" }
+    expect draft.post(`{"level":"part"}`).text_at("label.fr") == "PARITE 1"
+
+    expect admin.put("/schemes/federal", federal_json).status() == 200
+    expect draft.text("fr").ends_with("\nPARTIE 1\n")
+    expect admin.put("/schemes/federal", with_part_word("SECTION")).status() == 400
+    var roman = federal()
+    roman.groups[0].numerals = :upper_roman
+    expect is_conflict(admin.put("/schemes/federal", json.encode(roman)), "conflict")
+
+    part = frozen.post(`{"level":"part"}`).text_at("id")
+    expect is_conflict(admin.put("/schemes/federal", with_part_word("TITRE")), "conflict")
+    expect frozen.text("fr").ends_with("\nPARTIE 1\n")
+    expect ann.delete("{bill}/provisions/{part}").status() == 204
+    if each(false, true) {
+      kill()
+      start([])
+    }
+
+    expect is_conflict(admin.put("/schemes/federal", with_part_word("TITRE")), "conflict")
+    expect admin.put("/schemes/federal", federal_json).status() == 200
+  })
+}
+
 // The next two tests find each route by themselves. If one of them can't make a request work, send
 // that route one here.
 fn set_up_office(name: Str) -> Customer {
