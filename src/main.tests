@@ -1128,6 +1128,56 @@ test "a group's label can be corrected until a frozen bill has a group" with sce
   })
 }
 
+// What became of a bill's one Part. A deletion after the freeze is a repeal.
+type PartHistory = absent | kept | deleted_early | added_late | deleted_late
+data OfficeBill { has_other_scheme: Bool, is_frozen: Bool, part: PartHistory }
+type Office = List<OfficeBill> where it.size <= 3
+
+// Returns its path.
+fn OfficeBill.create(self, admin: TestClient) -> Text {
+  new = if @has_other_scheme { new_bill.replace("federal", "other") } else { new_bill }
+  bill = "/bills/{admin.post("/bills", new).text_at("id")}"
+  _ = append(admin, bill)
+  if @is_frozen and @part is :absent | :added_late { freeze(bill) }
+  if @part is :absent { return bill }
+
+  part = admin.post("{bill}/provisions", `{"level":"part"}`).text_at("id")
+  if @is_frozen and @part is :deleted_late { freeze(bill) }
+  if @part is :deleted_early | :deleted_late { _ = admin.delete("{bill}/provisions/{part}") }
+  if @is_frozen { freeze(bill) }
+  bill
+}
+
+test "any label can be reworded, just if no frozen bill under its scheme shows a group" (
+  office: Office,
+  is_division: Bool,
+  language: Language,
+) with scenarios {
+  set_time_limit(120s)
+  with_server(() => {
+    admin = log_in("admin")
+    for name in ["federal", "other"] { _ = admin.put("/schemes/{name}", federal_json) }
+    paths = office.map(bill => "{bill.create(admin)}/text/{language.name}")
+    texts = paths.map(path => admin.get(path).body)
+    var is_fixed = false
+    for at, bill in office {
+      if bill.is_frozen and not bill.has_other_scheme and texts[at].contains("PART") {
+        is_fixed = true
+      }
+    }
+
+    var scheme = federal()
+    word = replace(edit scheme.groups[if is_division { 1 } else { 0 }].label.get(language), "TITLE")
+    status = admin.put("/schemes/federal", json.encode(scheme)).status()
+    expect status == if is_fixed { 409 } else { 200 }
+    for at, bill in office {
+      follows = not (is_fixed or bill.is_frozen or bill.has_other_scheme)
+      expected = if follows { texts[at].replace(word, "TITLE") } else { texts[at] }
+      expect admin.get(paths[at]).body == expected
+    }
+  })
+}
+
 // The next two tests find each route by themselves. If one of them can't make a request work, send
 // that route one here.
 fn set_up_office(name: Str) -> Customer {
