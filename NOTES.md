@@ -4,7 +4,8 @@
 None.
 
 ## Rules that must always hold
-1. A frozen number never changes, and is never given to another provision.
+1. A frozen number never changes, and is never given to another provision. That includes the word in
+   a group's label.
 2. An inserted number sorts strictly between its neighbors.
 3. A rendered range covers exactly the provisions cited.
 4. A provision is flagged exactly when its two texts, or its two notes, cite different targets.
@@ -90,8 +91,10 @@ Schemes
 - Once a bill uses a scheme, its levels can't change, a style can't be removed, and each language's
   default style has to stay first. A style can be added or reworded, and every bill follows, frozen
   or not. That includes adding `ranged`, or taking it away.
-- A scheme in use that has no groups may gain one or two. From then on they're fixed as its levels
-  are, with their labels' words, even if no bill has a group yet. So one can't gain a second later.
+- A scheme in use that has no groups may gain one or two. From then on their names and numerals are
+  fixed, even if no bill has a group yet. So one can't gain a second later.
+- Any group in a frozen bill fixes the words of all its scheme's labels, in both languages. So a
+  frozen Part fixes a Division's word too, even if no bill has a Division.
 - Only the federal scheme is held to rule 9. Another isn't refused because two of its styles word a
   range alike.
 - An office's copy of the federal scheme only changes when its administrator loads it again. In a

@@ -161,7 +161,8 @@ administrator. An error is `{"error": code, "message": …}`. A write that's sen
   "à l’un des articles 1 à 3".
 - A scheme is refused with 400 if a citation under it could be misread. Once a bill uses it, a
   change to its levels, its groups or its default styles, or the removal of a style, is refused with
-  409. But one that has no groups may gain them.
+  409. But one that has no groups may gain them. And the words of the groups' labels can change
+  until a frozen bill under the scheme has a group, even a repealed one. Drafts follow the new words.
 
 **A placement** has `at`, which is `"end"` (the default), `{"before": id}`, `{"after": id}` or
 `{"under": id}` for the last place inside that provision. It may also name a `level`, and has to
@@ -197,8 +198,9 @@ a provision at the right spot, removes it, or freezes the bill.
 **Proved of every route that writes** (src/state.stet, src/structure.stet and src/siblings.stet):
 - No route unfreezes or deletes a frozen bill, or changes the number, level, parent or group of one
   of its provisions, even a repealed one.
-- A bill keeps its scheme, and that keeps its levels and any groups. Each citation stays in the
-  style that it had, though the administrator can reword that style.
+- A bill keeps its scheme, and that keeps its levels, and any groups' names and numerals. Once a
+  frozen bill has a group, its scheme keeps the words of the groups' labels too. Each citation stays
+  in the style that it had, though the administrator can reword that style.
 - A bill's sections are numbered in one list, and so are its Parts, each Part's Divisions, and the
   provisions under any other parent. The numbers in each list always rise. One that's inserted among
   frozen ones sorts strictly between its neighbors, and no other in its list has it. That this order
@@ -272,6 +274,7 @@ range or a shorter number wherever it could.
   a group can go, that a move never makes one or changes its level, and when siblings take a level.
 - That a move can be undone, by moving back and naming the levels again. That's tried on generated
   federal bills without groups.
+- That a label's word can be changed until a frozen bill has a group, and that drafts follow it.
 - That a bill without groups reads as it did before there were any, and likewise one without notes.
 - That a note stays with its provision through other edits, and counts toward the bill's 10 MB.
 - That a person can read a citation. A reader who isn't told the style tries every way to read it,

@@ -1178,6 +1178,26 @@ test "any label can be reworded, just if no frozen bill under its scheme shows a
   })
 }
 
+test "a new label that races with a frozen bill's first Part is wholly before it, or refused"
+    with scenarios {
+  with_server(() => {
+    (ann, bill) = start_bill(sections_and_parts)
+    admin = log_in("admin")
+    freeze(bill)
+    replies = simulate(only: [], () => tasks.map_index(2, at => {
+      if at == 0 {
+        admin.put("/schemes/federal", sections_and_parts.replace("PARTIE", "TITRE"))
+      } else {
+        ann.post("{bill}/provisions", `{"level":"part"}`)
+      }
+    }))
+
+    given = replies[1].text_at("label.fr")
+    expect replies[0].status() == if given == "TITRE I" { 200 } else { 409 }
+    expect ann.get("{bill}/provisions").text_at("provisions.0.number.fr") == given
+  })
+}
+
 // The next two tests find each route by themselves. If one of them can't make a request work, send
 // that route one here.
 fn set_up_office(name: Str) -> Customer {

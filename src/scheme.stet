@@ -163,7 +163,8 @@ pub spec fn Scheme.name_of(self, level: Int) -> Name? {
   @levels.get(level)?.name
 }
 
-// Whether bills that were drafted under `earlier` can go on under this scheme.
+// Whether bills that were drafted under `earlier` can go on under this scheme. Its groups' labels
+// may have new words, which only matters if `State.has_frozen_group`.
 pub fn Scheme.can_replace(self, earlier: Scheme) -> Bool {
   claim if result { @keeps_levels_of(earlier) }
 
@@ -176,7 +177,10 @@ pub fn Scheme.can_replace(self, earlier: Scheme) -> Bool {
     }
   }
 
-  if not earlier.groups.is_empty() and @groups != earlier.groups { return false }
+  if not earlier.groups.is_empty() and @group_numbering() != earlier.group_numbering() {
+    return false
+  }
+
   @levels == earlier.levels and Language.all.all(language => {
     styles = earlier.styles.get(language)
     @styles.get(language)[0].name == styles[0].name
@@ -184,8 +188,16 @@ pub fn Scheme.can_replace(self, earlier: Scheme) -> Bool {
   })
 }
 
+fn Scheme.group_numbering(self) -> List<(Name, Numerals)> {
+  @groups.map(group => (group.name, group.numerals))
+}
+
 spec fn Scheme.keeps_levels_of(self, earlier: Scheme) -> Bool {
-  @levels == earlier.levels and (earlier.groups.is_empty() or @groups == earlier.groups)
+  @levels == earlier.levels
+    and (earlier.groups.is_empty() or @groups.size == earlier.groups.size)
+    and every at, was in earlier.groups {
+      @groups.get(at) is some(now) and now.name == was.name and now.numerals == was.numerals
+    }
 }
 
 fn Level.looks_like(self, other: Level) -> Bool {

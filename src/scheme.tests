@@ -139,17 +139,19 @@ test "a group's words can't touch a number in letters" {
     == :runs_together
 }
 
-test "a scheme in use can gain groups if it has none, and from then on they're fixed" {
+test "a scheme in use can gain groups if it has none, and from then on only their words change" {
   (earlier, later) = (each(0..=2), each(0..=2))
   expect federal_with_groups(later).can_replace(federal_with_groups(earlier))
     == (earlier == 0 or later == earlier)
 
-  var renumbered = federal(), relabeled = federal(), reworded = federal()
-  renumbered.groups[0].numerals = :upper_roman
+  var renumbered = federal(), renamed = federal(), relabeled = federal(), reworded = federal()
+  group = each(0, 1)
+  renumbered.groups[group].numerals = :upper_roman
+  renamed.groups[group].name = "title"
   relabeled.groups[1].label.fr = "DIVISION"
   reworded.styles.en[0].nouns["division"].within = " in Part "
-  expect not renumbered.can_replace(federal()) and not relabeled.can_replace(federal())
-  expect reworded.can_replace(federal())
+  expect not renumbered.can_replace(federal()) and not renamed.can_replace(federal())
+  expect relabeled.can_replace(federal()) and reworded.can_replace(federal())
 }
 
 test "a scheme without groups is shown as it was before there were any" {

@@ -34,12 +34,18 @@ fn define(caller: Staff<Text>, request: Request, name: Name, scheme: Scheme) -> 
   }
 
   database.write(request, caller, (state, _) => {
-    if state.schemes.get(name) is some(earlier)
-        and state.is_scheme_in_use(name)
-        and not scheme.can_replace(earlier) {
-      fail error.conflict(
-        "A bill uses this scheme, so it has to keep its levels and groups, and its styles with the same one first."
-      )
+    if state.schemes.get(name) is some(earlier) and state.is_scheme_in_use(name) {
+      if not scheme.can_replace(earlier) {
+        fail error.conflict(
+          "A bill uses this scheme, so it has to keep its levels and groups, and its styles with the same one first."
+        )
+      }
+
+      if scheme.groups != earlier.groups and state.has_frozen_group(name) {
+        fail error.conflict(
+          "A frozen bill under this scheme has a group, so the groups' labels have to stay."
+        )
+      }
     }
 
     status: u16 = if state.schemes.has(name) { 200 } else { 201 }

@@ -174,6 +174,21 @@ pub fn State.is_scheme_in_use(self, name: Str) -> Bool {
   @bills.count_by(it => it.scheme, name) > 0
 }
 
+// Whether a frozen bill under this scheme has a group, even a repealed one.
+pub fn State.has_frozen_group(self, scheme_name: Str) -> Bool {
+  claim result == any id: Text {
+    @bills.row(id) is some(bill)
+      and bill.scheme == scheme_name
+      and bill.is_frozen
+      and @siblings.row((id, groups_top)) is not none
+  }
+
+  @bills
+    .all_with_key(it => it.scheme, scheme_name)
+    .keys()
+    .any(id => @siblings.has((id, groups_top)) and @is_frozen(id))
+}
+
 pub State is saved_state.Stored {
   keeps_members = true
 
@@ -198,6 +213,15 @@ pub State is saved_state.Stored {
 
     kept_still_fits = tx.keeps_rule("a scheme in use still fits its bills", still_fits)
     proved require kept_still_fits
+
+    // The word in "PART 1" is as much its number as the 1 is.
+    words_stay = schemes.all_changes(before.schemes, (name, was, now) => {
+      earlier = was else return true
+      now?.groups == earlier.groups or not before.has_frozen_group(name)
+    })
+
+    kept_words_stay = tx.keeps_rule("a frozen group's label keeps its word", words_stay)
+    proved require kept_words_stay
 
     has_scheme = bills.all_changes(before.bills, (_, was, now) => {
       bill = now else return true

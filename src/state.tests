@@ -41,6 +41,17 @@ test "a scheme in use still fits its bills" {
   expect is_allowed(with_bill(), 1, state => state.schemes.remove(name)) == (name == "unused")
 }
 
+test "a frozen group's label keeps its word" {
+  (has_groups, is_frozen) = (each(false, true), each(false, true))
+  var before = if has_groups { bill_with_parts() } else { with_sections(false) }
+  if is_frozen { drafting.freeze(edit before, "bill") }
+  var relabeled = federal()
+  relabeled.groups[each(0, 1)].label.get(each(Language.all)) = "TITLE"
+  broken = broken_rule(before, administrator_role, state => state.schemes.put("federal", relabeled))
+  rule = "a frozen group's label keeps its word"
+  expect broken == if has_groups and is_frozen { some(rule) } else { none }
+}
+
 test "a bill keeps the scheme that it began with" {
   expect not is_allowed(with_bill(), 0, state => {
     _ = state.bills.update("bill", bill => bill.scheme = "unused")
