@@ -2,7 +2,7 @@
 import exec
 import json
 import tasks
-import ./service { call, count, field, insert, sign_in, start, under }
+import ./service { call, count, federal, field, insert, sign_in, start, under }
 
 fn division_under(part: Str) -> Text {
   json.object().put("level", "division").object("at", json.object().put("under", part)).finish()
@@ -49,7 +49,9 @@ pub fn exercise(other_sections: Int, text_count: Int) {
 
   _ = call(api, 204, "POST", "/bills/{id}/provisions/{parts[0]}/move", `{}`)
   _ = call(api, 204, "DELETE", "/bills/{id}/provisions/{parts[1]}")
+  _ = call(api, 200, "PUT", "/schemes/federal", federal.replace("PARTIE", "TITRE"))
   _ = call(api, 204, "POST", "/bills/{id}/freeze")
+  _ = call(api, 409, "PUT", "/schemes/federal", federal)
   _ = insert(api, id, under(parts[2]))
   french = call(api, 200, "GET", "/bills/{id}/text/fr")
 

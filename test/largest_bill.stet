@@ -6,7 +6,7 @@ import tasks
 import web
 import ./service { call, count, field, insert, sign_in, start, under }
 
-data LargeBill { id: Text, full_section: Text, empty_section: Text }
+data LargeBill { id: Text, full_section: Text, empty_section: Text, subsection: Text }
 
 // One section has all but one of the other provisions in it, and the text is nearly all citations.
 fn build(api: web.Client) -> LargeBill {
@@ -27,7 +27,7 @@ fn build(api: web.Client) -> LargeBill {
     _ = call(api, status, "PUT", "/bills/{id}/provisions/{subsections[at]}/text/fr", text)
   }
 
-  LargeBill { id, full_section, empty_section }
+  LargeBill { id, full_section, empty_section, subsection: subsections[0] }
 }
 
 // It nearly fills a request. Every level but the first is optional, and no two words are alike, so
@@ -133,7 +133,7 @@ fn main() {
   api = sign_in()
   send_largest_schemes(api)
 
-  LargeBill { id, full_section, empty_section } = build(api)
+  LargeBill { id, full_section, empty_section, subsection } = build(api)
   if count(call(api, 200, "GET", "/bills/{id}/provisions"), "provisions") != 20_000 {
     panic("a provision is missing")
   }
@@ -143,6 +143,16 @@ fn main() {
   }
 
   _ = call(api, 200, "GET", "/bills/{id}/provisions/{full_section}")
+
+  // Each of these moves gives a new level to all that's in the section.
+  for level in ["paragraph", "subsection"] {
+    placement =
+      json.object().put("level", level).object("at", json.object().put("under", full_section))
+    _ = call(api, 204, "POST", "/bills/{id}/provisions/{subsection}/move", placement.finish())
+    listed = call(api, 200, "GET", "/bills/{id}/provisions")
+    if listed.count(`"level":` + json.quote(level)) != 5_000 { panic("a sibling kept its level") }
+  }
+
   _ = call(api, 204, "POST", "/bills/{id}/provisions/{full_section}/move", under(empty_section))
   _ = call(api, 204, "POST", "/bills/{id}/freeze")
   french = call(api, 200, "GET", "/bills/{id}/text/fr")

@@ -7,7 +7,7 @@ import ./service { call, count, field, insert, sign_in, start, under }
 
 // It nearly fills a request. `kind` is "text" or "note".
 fn citing(kind: Str, targets: [Text]) -> Text {
-  `{"KIND":[{"cite":{"targets":TARGETS}}]}`
+  `{"KIND":[{"cite":{"targets":TARGETS}}],"revision":0}`
     .replace("KIND", kind)
     .replace("TARGETS", json.encode(targets[..1_800]))
 }

@@ -4,7 +4,7 @@ import json
 import settings
 import web
 
-const federal: Str = embed "../schemes/federal.json"
+pub const federal: Str = embed "../schemes/federal.json"
 
 // Starts the server, and waits until it says that it's ready.
 pub fn start() -> exec.Child {
