@@ -6,7 +6,7 @@ import ./grouping
 import ./language { Both, Language }
 import ./name { Name }
 import ./passage { Passage, Words }
-import ./scheme { Scheme, above_groups, is_group }
+import ./scheme { Scheme, above_groups, inner_group, is_group, outer_group }
 import ./siblings { Siblings }
 import ./structure
 
@@ -352,6 +352,19 @@ pub State is saved_state.Stored {
     // skipping a proof.
     if not tx.skips_proof {
       proved require structure.keeps_rules(before, after)
+      proved require if structure.is_sound(before) { keeps_frozen_labels(before, after) }
+    }
+  }
+}
+
+// Each Part or Division of a frozen bill has the word and the numerals that it had.
+spec fn keeps_frozen_labels(before: State, after: State) -> Bool {
+  every key: (Text, Text) {
+    if before.bills.row(key.0) is some(bill)
+        and bill.is_frozen
+        and before.provisions.row(key) is not none
+        and outer_group <= structure.level_of(before, key) <= inner_group {
+      after.schemes.row(bill.scheme)?.groups == before.schemes.row(bill.scheme)?.groups
     }
   }
 }
