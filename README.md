@@ -188,6 +188,13 @@ with that in the same way.
 
 NOTES.md has the finer rules, and the quotas.
 
+## Two limits
+
+- Removing or repealing a provision erases its words for good, with those of all that's inside it.
+  Any drafter can do either, and the service keeps no earlier copy.
+- Rewording a style rewords frozen bills too, and can change their meaning. If the style `and` is
+  saved with " or ", a frozen "subsections (1) and (2)" becomes "subsections (1) or (2)".
+
 ## What's proved, and what isn't
 
 The proofs take the store library's word for how it keeps rows. They say what a request that
@@ -285,7 +292,8 @@ range or a shorter number wherever it could.
 - That in the federal scheme, alternatives never read the same as a citation of them all. Generated
   citations at every level are worded in every style, and have to say "or", "any of" or their French
   just in the styles for alternatives.
-- That no correction sent with a revision is lost, among moves and restarts or when several race.
+- That no correction to a text or a note that's sent with a revision is lost, among moves and
+  restarts or when several race.
 - Who may call each route, drafters acting at once, crashes and disk failures, the largest schemes,
   and a bill with as many provisions and as much text as the quotas allow. One that's also full of
   very long numbers can be too large to show (NOTES.md). The largest bill with Parts takes minutes
