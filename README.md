@@ -162,7 +162,8 @@ administrator. An error is `{"error": code, "message": …}`. A write that's sen
 - A scheme is refused with 400 if a citation under it could be misread. Once a bill uses it, a
   change to its levels, its groups or its default styles, or the removal of a style, is refused with
   409. But one that has no groups may gain them. And the words of the groups' labels can change
-  until a frozen bill under the scheme has a group, even a repealed one. Drafts follow the new words.
+  until a frozen bill under the scheme has a group, even a repealed one. Drafts follow the new
+  words.
 
 **A placement** has `at`, which is `"end"` (the default), `{"before": id}`, `{"after": id}` or
 `{"under": id}` for the last place inside that provision. It may also name a `level`, and has to
@@ -241,7 +242,8 @@ above that each provision is in its list just once.
   that each section is printed under its own group's heading.
 - Section numbers rise from the text's first line to its last, whatever groups hold them.
 - A note is in brackets just above its provision's line. One that renders as "" adds nothing.
-- A provision's `text`, `revision`, `note` and `note_revision` are the saved ones, from the same moment.
+- A provision's `text`, `revision`, `note` and `note_revision` are the saved ones, from the same
+  moment.
 - `flags` has every provision whose two texts, or whose two notes, cite different targets, and no
   other. A `mismatch`, there or on a provision, names exactly the targets that differ, and neither
   of its lists repeats one.
