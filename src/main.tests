@@ -7,22 +7,10 @@ import server/scenarios { Reply, TestClient, anonymous, as_user, kill, start }
 import ./language { Language }
 import ./passage { Passage, Piece }
 import ./samples { cite, federal, federal_json, federal_with_groups }
+import ./scenes/office {
+  Kind, add_drafter, is_conflict, log_in, new_bill, sections_and_parts, sections_only, with_server,
+}
 import ./style { Style }
-
-fn with_server(scene: fn()) {
-  scenarios.run(main, settings: ["ADMIN_NAME=admin", "ADMIN_PASSWORD=admin password"], scene)
-}
-
-fn log_in(name: Str) -> TestClient {
-  as_user(name)
-    .with_login(anonymous().post("/login", "name={name}&password={name}+password", :form))
-}
-
-// Returns the new drafter's id.
-fn add_drafter(admin: TestClient, name: Str) -> Text {
-  admin.post("/drafters", `{"name":"NAME","password":"NAME password"}`.replace("NAME", name))
-    .text_at("id")
-}
 
 test "the administrator defines a scheme" with scenarios {
   with_server(() => {
@@ -44,45 +32,6 @@ test "the administrator defines a scheme" with scenarios {
     }
   })
 }
-
-test "a drafter reads the schemes until they're removed, and never changes one" with scenarios {
-  with_server(() => {
-    admin = log_in("admin")
-    _ = admin.put("/schemes/federal", federal_json)
-    id = add_drafter(admin, "ann")
-    ann = log_in("ann")
-    expect admin.get("/drafters").text_at("drafters.0.name") == "ann"
-    expect ann.get("/schemes").json_at("schemes") == `["federal"]`
-    expect ann.get("/schemes/federal").text_at("levels.2.name") == "paragraph"
-    expect ann.put("/schemes/federal", federal_json).status() == 403
-
-    expect admin.delete("/drafters/{id}").status() == 204
-    expect ann.get("/schemes").status() == 401
-  })
-}
-
-test "a drafter replaces the password that they were given" with scenarios {
-  with_server(() => {
-    _ = add_drafter(log_in("admin"), "ann")
-    change = `{"password":"ann password","new_password":"only ann knows"}`
-    expect log_in("ann").put("/me/password", change).status() == 200
-    expect anonymous().post("/login", "name=ann&password=ann+password", :form).status() == 401
-    expect anonymous().post("/login", "name=ann&password=only+ann+knows", :form).status() == 200
-  })
-}
-
-const new_bill = `{"scheme":"federal","title":{"en":"Bees Act","fr":"Loi sur les abeilles"}}`
-
-// For simulations, which try more orders if they don't spend their time on checking a large scheme.
-const sections_only =
-  `{"levels":[{"name":"section","numerals":"arabic"}],"styles":{"en":[S],"fr":[S]}}`
-    .replace("S", `{"name":"plain","separator":", ","last_separator":" & ","range":"-","nouns":N}`)
-    .replace("N", `{"section":{"one":"s. ","many":"ss. ","own":"this s."}}`)
-
-const sections_and_parts = sections_only
-  .replace(`{"levels"`, `{"groups":[GROUP],"levels"`)
-  .replace("GROUP", `{"name":"part","numerals":"upper_roman","label":{"en":"PART","fr":"PARTIE"}}`)
-  .replace(`{"section"`, `{"part":{"one":"Part ","many":"Parts ","own":"this Part"},"section"`)
 
 // Sets up a scheme, and returns a drafter and the path of an empty bill.
 fn start_bill(scheme: Str = federal_json) -> (TestClient, Text) {
@@ -172,17 +121,6 @@ test "when two drafters each move a section into the other's, only one succeeds"
     }))
 
     expect statuses.sorted() == [204, 409] and numbers(ann, bill) == ["1", "1(1)"]
-  })
-}
-
-test "only the administrator freezes a bill" with scenarios {
-  with_server(() => {
-    (ann, bill) = start_bill()
-    expect ann.post("{bill}/freeze", "").status() == 403
-    expect ann.get(bill).json_at("is_frozen") == "false"
-    freeze(bill)
-    expect ann.get(bill).json_at("is_frozen") == "true"
-    expect ann.post("{bill}/freeze", "").status() == 403
   })
 }
 
@@ -400,12 +338,6 @@ test "the English and the French drafter can write one provision at once" with s
   })
 }
 
-// A provision's two kinds of passage, and the fields that show each one's revision and wording.
-table Kind | revision: Str   | rendered: Str {
-  text     | "revision"      | "rendered"
-  note     | "note_revision" | "rendered_note"
-}
-
 fn Kind.passage_in(self, shown: Reply, language: Str) -> Passage {
   json.decode<Passage>(shown.json_at("{@name}.{language}"))
 }
@@ -618,10 +550,6 @@ fn draft_with_parts() -> Draft {
 
   _ = write(ann, bill, draft.ids["p1"], "en", [:words("Hives")])
   draft
-}
-
-fn is_conflict(reply: Reply, code: Str) -> Bool {
-  reply.status() == 409 and reply.text_at("error") == code
 }
 
 test "a bill with Parts is shown in reading order, and a group's number has its words"
@@ -1002,22 +930,6 @@ test "texts don't hide that the two notes cite different targets" with scenarios
     draft.cite_in("text/fr", "b")
     draft.cite_in("note/fr", "a")
     draft.expect_flag(only_en: "a b", only_fr: "b a")
-  })
-}
-
-test "only the administrator deletes a bill, and only if it's a draft" with scenarios {
-  with_server(() => {
-    draft = draft_with_subsections()
-    (ann, admin, bill) = (draft.ann, log_in("admin"), draft.bill)
-    is_frozen = each(false, true)
-    if is_frozen { freeze(bill) }
-    english = draft.text("en")
-    expect ann.delete(bill).status() == 403 and draft.text("en") == english
-    expect ann.delete(draft.path("b")).status() == 204
-
-    deleted = admin.delete(bill)
-    expect if is_frozen { is_conflict(deleted, "frozen") } else { deleted.status() == 204 }
-    expect ann.get(bill).status() == if is_frozen { 200 } else { 404 }
   })
 }
 
