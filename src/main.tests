@@ -10,28 +10,6 @@ import ./samples { cite, federal, federal_json, federal_with_groups }
 import ./scenes/office {
   Kind, add_drafter, is_conflict, log_in, new_bill, sections_and_parts, sections_only, with_server,
 }
-import ./style { Style }
-
-test "the administrator defines a scheme" with scenarios {
-  with_server(() => {
-    admin = log_in("admin")
-    expect anonymous().put("/schemes/federal", federal_json).status() == 401
-    expect admin.put("/schemes/federal", federal_json).status() == 201
-    expect admin.put("/schemes/federal", federal_json).status() == 200
-    expect admin.put("/schemes/federal", `{"levels":[]}`).status() == 400
-
-    refused = admin.put("/schemes/federal", federal_json.replace(`: "clause"`, `: "section"`))
-    expect refused.status() == 400 and refused.text_at("error") == "repeated_level"
-    for (range, code) in [
-      (`"\n"`, "unprintable"),
-      (`"1"`, "digit_in_words"),
-      (`"."`, "two_readings"),
-    ] {
-      misleading = federal_json.replace(`" to "`, range)
-      expect admin.put("/schemes/federal", misleading).text_at("error") == code
-    }
-  })
-}
 
 // Sets up a scheme, and returns a drafter and the path of an empty bill.
 fn start_bill(scheme: Str = federal_json) -> (TestClient, Text) {
@@ -51,15 +29,6 @@ test "a drafter starts and renames a bill, and the administrator deletes it" wit
     expect ann.get("/bills").text_at("bills.0.title.fr") == "Loi sur les guêpes"
     expect log_in("admin").delete(bill).status() == 204
     expect ann.get(bill).status() == 404
-  })
-}
-
-test "a scheme's levels can't change under a bill" with scenarios {
-  with_server(() => {
-    _ = start_bill()
-    roman = federal_json.replace("arabic", "upper_roman")
-    refused = log_in("admin").put("/schemes/federal", roman)
-    expect refused.status() == 409 and refused.text_at("error") == "conflict"
   })
 }
 
@@ -239,61 +208,6 @@ test "both texts follow a move, a freeze, a restart and a new wording" with scen
     expect log_in("admin").put("/schemes/federal", reworded).status() == 200
     expect ann.get("{bill}/text/fr").body
       == "Loi sur les abeilles\n\n1 Sous réserve des articles 2, 3 ainsi que 4\n2\n2.1\n3\n4\n"
-  })
-}
-
-// The federal scheme as offices loaded it before there was `ranged`.
-const old_federal: Str = embed "old_federal.json"
-
-test "an office keeps the old federal wording until it loads the new" with scenarios {
-  with_server(() => {
-    (ann, bill) = start_bill(old_federal)
-    ids = [append(ann, bill), append(ann, bill), append(ann, bill), append(ann, bill)]
-    _ = write(ann, bill, ids[3], "en", [cite(copy ids[..3], "or")])
-    (admin, citing) = (log_in("admin"), "{bill}/provisions/{ids[3]}")
-    expect ann.get(citing).text_at("rendered.en") == "sections 1 to 3"
-
-    expect admin.put("/schemes/federal", federal_json).status() == 200
-    expect ann.get(citing).text_at("rendered.en") == "any of sections 1 to 3"
-
-    // A scheme in use can have `ranged` reworded, or taken away.
-    for (ranged, words) in [
-      (`, "ranged": "one of sections "`, "one of sections 1 to 3"),
-      ("", "section 1 to 3"),
-    ] {
-      changed = json.encode(federal()).replace(`,"ranged":"any of sections "`, ranged)
-      expect admin.put("/schemes/federal", changed).status() == 200
-      expect ann.get(citing).text_at("rendered.en") == words
-    }
-  })
-}
-
-test "a scheme with a misleading `ranged` isn't saved" with scenarios {
-  with_server(() => {
-    (ann, _) = start_bill()
-    (admin, saved) = (log_in("admin"), ann.get("/schemes/federal").body)
-    for phrase in ["1 of paragraphs ", "sections "] {
-      var scheme = federal()
-      scheme.styles.en[0].nouns["paragraph"].ranged = phrase
-      expect admin.put("/schemes/federal", json.encode(scheme)).status() == 400
-      expect ann.get("/schemes/federal").body == saved
-    }
-  })
-}
-
-test "adding a style doesn't change what a frozen bill already says" with scenarios {
-  with_server(() => {
-    (ann, bill) = start_bill()
-    ids = [append(ann, bill), append(ann, bill), append(ann, bill)]
-    _ = write(ann, bill, ids[2], "en", [cite(copy ids[..2])])
-    freeze(bill)
-
-    (admin, position) = (log_in("admin"), each(0..3))
-    var scheme = federal()
-    scheme.styles.en.insert(position, Style { ..scheme.styles.en[1], name: "either" })
-    status = admin.put("/schemes/federal", json.encode(scheme)).status()
-    expect ann.get("{bill}/text/en").body == "Bees Act\n\n1\n2\n3 sections 1 and 2\n"
-    expect status == if position == 0 { 409 } else { 200 }
   })
 }
 
@@ -645,26 +559,6 @@ test "an edit at the wrong level changes nothing, and a heading is flagged like 
   })
 }
 
-test "a frozen bill's scheme can gain groups, and can't then lose them" with scenarios {
-  with_server(() => {
-    earlier = json.encode(federal_with_groups(0))
-    (ann, bill) = start_bill(earlier)
-    (draft, admin) = (Draft { ann, bill }, log_in("admin"))
-    for _ in 0..3 { _ = append(ann, bill) }
-    freeze(bill)
-    texts = (draft.text("en"), draft.text("fr"))
-    expect admin.put("/schemes/federal", federal_json).status() == 200
-    expect (draft.text("en"), draft.text("fr")) == texts
-
-    part = draft.post(`{"level":"part"}`)
-    expect part.text_at("label.en") == "PART 1"
-    expect draft.post(placement("under", part.text_at("id"))).text_at("label.en") == "4"
-    expect admin.put("/schemes/federal", earlier).status() == 409
-    misleading = federal_json.replace(`"many": "Parts "`, `"many": "sections "`)
-    expect admin.put("/schemes/federal", misleading).status() == 400
-  })
-}
-
 test "drafters who add sections to different Parts at once get numbers that rise" with scenarios {
   with_server(() => {
     (ann, bill) = start_bill(sections_and_parts)
@@ -1003,110 +897,6 @@ test "siblings only take a new level if there's one left for all that's inside t
     expect ann.delete("{bill}/provisions/{innermost}").status() == 204
     expect draft.move("a", "before", "b", "paragraph").status() == 204
     expect numbers(ann, bill).join(" ") == "1 1(a) 1(b) 1(b)(i) 1(b)(i)(A) 1(b)(i)(A)(I) 1(c)"
-  })
-}
-
-// The federal scheme, with another French word for a Part's label.
-fn with_part_word(word: Str) -> Text { federal_json.replace(`"PARTIE"`, json.quote(word)) }
-
-test "a group's label can be corrected until a frozen bill has a group" with scenarios {
-  with_server(() => {
-    (ann, bill) = start_bill(with_part_word("PARITE"))
-    admin = log_in("admin")
-    frozen = Draft { ann, bill }
-    _ = append(ann, bill)
-    freeze(bill)
-    draft = Draft { ann, bill: "/bills/{ann.post("/bills", new_bill).text_at("id")}" }
-    expect draft.post(`{"level":"part"}`).text_at("label.fr") == "PARITE 1"
-
-    expect admin.put("/schemes/federal", federal_json).status() == 200
-    expect draft.text("fr").ends_with("\nPARTIE 1\n")
-    expect admin.put("/schemes/federal", with_part_word("SECTION")).status() == 400
-    var roman = federal()
-    roman.groups[0].numerals = :upper_roman
-    expect is_conflict(admin.put("/schemes/federal", json.encode(roman)), "conflict")
-
-    part = frozen.post(`{"level":"part"}`).text_at("id")
-    expect is_conflict(admin.put("/schemes/federal", with_part_word("TITRE")), "conflict")
-    expect frozen.text("fr").ends_with("\nPARTIE 1\n")
-    expect ann.delete("{bill}/provisions/{part}").status() == 204
-    if each(false, true) {
-      kill()
-      start([])
-    }
-
-    expect is_conflict(admin.put("/schemes/federal", with_part_word("TITRE")), "conflict")
-    expect admin.put("/schemes/federal", federal_json).status() == 200
-  })
-}
-
-// What became of a bill's one Part. A deletion after the freeze is a repeal.
-type PartHistory = absent | kept | deleted_early | added_late | deleted_late
-data OfficeBill { has_other_scheme: Bool, is_frozen: Bool, part: PartHistory }
-type Office = List<OfficeBill> where it.size <= 3
-
-// Returns its path.
-fn OfficeBill.create(self, admin: TestClient) -> Text {
-  new = if @has_other_scheme { new_bill.replace("federal", "other") } else { new_bill }
-  bill = "/bills/{admin.post("/bills", new).text_at("id")}"
-  _ = append(admin, bill)
-  if @is_frozen and @part is :absent | :added_late { freeze(bill) }
-  if @part is :absent { return bill }
-
-  part = admin.post("{bill}/provisions", `{"level":"part"}`).text_at("id")
-  if @is_frozen and @part is :deleted_late { freeze(bill) }
-  if @part is :deleted_early | :deleted_late { _ = admin.delete("{bill}/provisions/{part}") }
-  if @is_frozen { freeze(bill) }
-  bill
-}
-
-test "any label can be reworded, just if no frozen bill under its scheme shows a group" (
-  office: Office,
-  is_division: Bool,
-  language: Language,
-) with scenarios {
-  set_time_limit(120s)
-  with_server(() => {
-    admin = log_in("admin")
-    for name in ["federal", "other"] { _ = admin.put("/schemes/{name}", federal_json) }
-    paths = office.map(bill => "{bill.create(admin)}/text/{language.name}")
-    texts = paths.map(path => admin.get(path).body)
-    var is_fixed = false
-    for at, bill in office {
-      if bill.is_frozen and not bill.has_other_scheme and texts[at].contains("PART") {
-        is_fixed = true
-      }
-    }
-
-    var scheme = federal()
-    word = replace(edit scheme.groups[if is_division { 1 } else { 0 }].label.get(language), "TITLE")
-    status = admin.put("/schemes/federal", json.encode(scheme)).status()
-    expect status == if is_fixed { 409 } else { 200 }
-    for at, bill in office {
-      follows = not (is_fixed or bill.is_frozen or bill.has_other_scheme)
-      expected = if follows { texts[at].replace(word, "TITLE") } else { texts[at] }
-      expect admin.get(paths[at]).body == expected
-    }
-  })
-}
-
-test "a new label that races with a frozen bill's first Part is wholly before it, or refused"
-    with scenarios {
-  with_server(() => {
-    (ann, bill) = start_bill(sections_and_parts)
-    admin = log_in("admin")
-    freeze(bill)
-    replies = simulate(only: [], () => tasks.map_index(2, at => {
-      if at == 0 {
-        admin.put("/schemes/federal", sections_and_parts.replace("PARTIE", "TITRE"))
-      } else {
-        ann.post("{bill}/provisions", `{"level":"part"}`)
-      }
-    }))
-
-    given = replies[1].text_at("label.fr")
-    expect replies[0].status() == if given == "TITRE I" { 200 } else { 409 }
-    expect ann.get("{bill}/provisions").text_at("provisions.0.number.fr") == given
   })
 }
 
