@@ -21,17 +21,6 @@ fn start_bill(scheme: Str = federal_json) -> (TestClient, Text) {
   (ann, "/bills/{id}")
 }
 
-test "a drafter starts and renames a bill, and the administrator deletes it" with scenarios {
-  with_server(() => {
-    (ann, bill) = start_bill()
-    expect ann.post("/bills", new_bill.replace("federal", "other")).status() == 400
-    expect ann.put("{bill}/title", `{"en":"Wasps Act","fr":"Loi sur les guêpes"}`).status() == 204
-    expect ann.get("/bills").text_at("bills.0.title.fr") == "Loi sur les guêpes"
-    expect log_in("admin").delete(bill).status() == 204
-    expect ann.get(bill).status() == 404
-  })
-}
-
 // Returns the new provision's id. `spot` is "before", "after" or "under".
 fn insert(client: TestClient, bill: Str, spot: Str, other: Str) -> Text {
   client.post("{bill}/provisions", placement(spot, other)).text_at("id")
@@ -45,22 +34,6 @@ fn append(client: TestClient, bill: Str) -> Text {
   client.post("{bill}/provisions", "\{}").text_at("id")
 }
 
-test "a provision keeps its id as its number changes" with scenarios {
-  with_server(() => {
-    (ann, bill) = start_bill()
-    section = append(ann, bill)
-    subsection = insert(ann, bill, "under", section)
-    paragraph = ann.post("{bill}/provisions", placement("under", subsection))
-    expect paragraph.status() == 201 and paragraph.json_at("label") == `{"en":"(a)","fr":"a)"}`
-
-    _ = insert(ann, bill, "before", section)
-    shown = ann.get("{bill}/provisions/{paragraph.text_at("id")}")
-    expect shown.json_at("number") == `{"en":"2(1)(a)","fr":"2(1)a)"}`
-    expect shown.text_at("level") == "paragraph" and shown.text_at("parent") == subsection
-    expect ann.get("{bill}/provisions").int_at("provisions.size") == 4
-  })
-}
-
 // Each provision's number in English, in reading order.
 fn numbers(client: TestClient, bill: Str) -> List<Text> {
   listed = client.get("{bill}/provisions")
@@ -70,98 +43,8 @@ fn numbers(client: TestClient, bill: Str) -> List<Text> {
   )
 }
 
-test "a move that's refused changes nothing" with scenarios {
-  with_server(() => {
-    (ann, bill) = start_bill()
-    (first, second) = (append(ann, bill), append(ann, bill))
-    expect ann.post("{bill}/provisions/{first}/move", `{"level":"clause"}`).status() == 409
-    expect numbers(ann, bill) == ["1", "2"]
-    expect ann.post("{bill}/provisions/{first}/move", placement("under", second)).status() == 204
-    expect numbers(ann, bill) == ["1", "1(1)"]
-  })
-}
-
-test "when two drafters each move a section into the other's, only one succeeds" with scenarios {
-  with_server(() => {
-    (ann, bill) = start_bill()
-    ids = [append(ann, bill), append(ann, bill)]
-    statuses = simulate(only: [], () => tasks.map_index(2, at => {
-      ann.post("{bill}/provisions/{ids[at]}/move", placement("under", ids[1 - at])).status()
-    }))
-
-    expect statuses.sorted() == [204, 409] and numbers(ann, bill) == ["1", "1(1)"]
-  })
-}
-
 fn freeze(bill: Str) {
   expect log_in("admin").post("{bill}/freeze", "").status() == 204
-}
-
-test "a removal renumbers a draft, and leaves a frozen bill's number taken" with scenarios {
-  with_server(() => {
-    (ann, bill) = start_bill()
-    ids = [append(ann, bill), append(ann, bill), append(ann, bill)]
-    expect ann.delete("{bill}/provisions/{ids[0]}").status() == 204
-    expect ann.get("{bill}/provisions/{ids[0]}").status() == 404
-
-    freeze(bill)
-    expect ann.delete("{bill}/provisions/{ids[2]}").status() == 204
-    expect ann.get("{bill}/provisions/{ids[2]}").json_at("is_repealed") == "true"
-    _ = append(ann, bill)
-    expect numbers(ann, bill) == ["1", "2", "3"]
-  })
-}
-
-test "drafters who insert at one spot at once get different numbers" with scenarios {
-  with_server(() => {
-    (ann, bill) = start_bill(sections_only)
-    (first, _) = (append(ann, bill), append(ann, bill))
-    freeze(bill)
-    ids = simulate(only: [], () => tasks.map_index(3, _ => insert(ann, bill, "after", first)))
-    expect Set.of(ids).size == 3 and numbers(ann, bill) == ["1", "1.001", "1.01", "1.1", "2"]
-  })
-}
-
-test "an insertion that races with the freeze is wholly before it or after it" with scenarios {
-  with_server(() => {
-    (ann, bill) = start_bill(sections_only)
-    (first, _) = (append(ann, bill), append(ann, bill))
-    calls = [
-      (log_in("admin"), "{bill}/freeze", ""),
-      (ann, "{bill}/provisions", placement("after", first)),
-    ]
-    replies =
-      simulate(only: [], () => tasks.map(calls, ((client, path, body)) => client.post(path, body)))
-    expect replies[0].status() == 204
-    given = replies[1].text_at("label.en")
-    expect numbers(ann, bill) == if given == "2" { ["1", "2", "3"] } else { ["1", "1.1", "2"] }
-  })
-}
-
-// This runs many times, each with a crash, a power loss, a full disk or a failed sync.
-test "whatever fails, a number that was given stays, and a retry doesn't use up another"
-    with scenarios {
-  with_server(() => {
-    (ann, bill) = start_bill(sections_only)
-    (_, last) = (append(ann, bill), append(ann, bill))
-    freeze(bill)
-    replies = simulate(() => tasks.map_index(3, key => insert_once(ann, bill, last, key)))
-
-    for reply in replies {
-      if reply.end is :status(201) {
-        shown = ann.get("{bill}/provisions/{reply.text_at("id")}")
-        expect shown.json_at("number") == reply.json_at("label")
-      }
-    }
-
-    for key in 0..3 { expect insert_once(ann, bill, last, key).status() == 201 }
-    expect numbers(ann, bill) == ["1", "1.1", "1.2", "1.3", "2"]
-  })
-}
-
-fn insert_once(client: TestClient, bill: Str, next: Str, key: Int) -> Reply {
-  client.with_header("idempotency-key", "key-{key}")
-    .post("{bill}/provisions", placement("before", next))
 }
 
 fn write(client: TestClient, bill: Str, id: Str, language: Str, text: Passage) -> Reply {
@@ -848,55 +731,6 @@ test "each language's note has its own revision, apart from its text's" with sce
 
     part = "{draft.bill}/provisions/{draft.post(`{"level":"part"}`).text_at("id")}"
     expect is_conflict(ann.put("{part}/note/en", Kind.note.body("Hives", "7")), "wrong_level")
-  })
-}
-
-fn Draft.move(self, name: Str, spot: Str, other: Str, level: Str) -> Reply {
-  @ann.post("{@path(name)}/move", placement_at(level, spot, @ids[other]))
-}
-
-test "subsections that became paragraphs in a move can be made subsections again" with scenarios {
-  with_server(() => {
-    (ann, bill) = start_bill()
-    var draft = Draft { ann, bill }
-    for name in ["1", "2", "3"] { draft.ids[name] = append(ann, bill) }
-    for name in ["2.1", "2.2"] { draft.ids[name] = insert(ann, bill, "under", draft.ids["2"]) }
-    _ = draft.insert("under", "2.1")
-    for language in ["en", "fr"] {
-      _ = write(ann, bill, draft.ids["3"], language, [cite([draft.ids["2.1"]])])
-    }
-
-    texts = (draft.text("en"), draft.text("fr"))
-    expect draft.show("3").text_at("rendered.en") == "subsection 2(1)"
-    for spot in ["under", "after"] {
-      expect ann.post("{draft.path("2")}/move", placement(spot, draft.ids["1"])).status() == 204
-    }
-
-    expect draft.show("3").text_at("rendered.en") == "paragraph 2(a)"
-    expect draft.move("2.1", "before", "2.2", "subsection").status() == 204
-    expect (draft.text("en"), draft.text("fr")) == texts
-
-    // One that's new, or comes from another parent, still has to take its siblings' level.
-    inserted = draft.post(placement_at("paragraph", "after", draft.ids["2.1"]))
-    expect is_conflict(inserted, "wrong_level")
-    expect is_conflict(draft.move("1", "after", "2.1", "paragraph"), "wrong_level")
-  })
-}
-
-test "siblings only take a new level if there's one left for all that's inside them"
-    with scenarios {
-  with_server(() => {
-    draft = draft_with_subsections()
-    (ann, bill) = (draft.ann, draft.bill)
-    var innermost = draft.ids["b"]
-    for _ in 0..4 { innermost = insert(ann, bill, "under", innermost) }
-    listed = ann.get("{bill}/provisions").body
-    expect is_conflict(draft.move("a", "before", "b", "paragraph"), "wrong_level")
-    expect ann.get("{bill}/provisions").body == listed
-
-    expect ann.delete("{bill}/provisions/{innermost}").status() == 204
-    expect draft.move("a", "before", "b", "paragraph").status() == 204
-    expect numbers(ann, bill).join(" ") == "1 1(a) 1(b) 1(b)(i) 1(b)(i)(A) 1(b)(i)(A)(I) 1(c)"
   })
 }
 

@@ -144,3 +144,11 @@ pub fn Draft.write(
 pub fn Draft.citation(self, names: Str, style: Name? = none) -> Piece {
   samples.cite(@ids_of(names), style)
 }
+
+// Section 1, with subsections a, b and c.
+pub fn draft_with_subsections() -> Draft {
+  var draft = start_draft()
+  draft.add("1")
+  draft.add("a b c", :under("1"))
+  draft
+}

@@ -2,7 +2,9 @@
 // route as every kind of caller.
 import server/scenarios { anonymous }
 import ../samples { federal_json }
-import ./office { add_drafter, is_conflict, log_in, start_draft, with_server }
+import ./office {
+  add_drafter, draft_with_subsections, is_conflict, log_in, start_draft, with_server,
+}
 
 with scenarios
 
@@ -46,9 +48,7 @@ test "only the administrator freezes a bill" {
 
 test "only the administrator deletes a bill, and only if it's a draft" {
   with_server(() => {
-    var draft = start_draft()
-    draft.add("1")
-    draft.add("a b c", :under("1"))
+    draft = draft_with_subsections()
     (ann, admin, bill) = (draft.client, log_in("admin"), draft.bill)
     is_frozen = each(false, true)
     if is_frozen { draft.freeze() }
