@@ -152,3 +152,45 @@ pub fn draft_with_subsections() -> Draft {
   draft.add("a b c", :under("1"))
   draft
 }
+
+// Section 1 is in no Part. Part p1, "Hives", holds section 2, Division d1 with sections 3 and 4,
+// and Division d2 with section 5. Part p2 holds Division d3, with section 6. Part p3 holds section
+// 7, which has subsection 7.1.
+pub fn draft_with_parts() -> Draft {
+  var draft = start_draft()
+  draft.add("1")
+  draft.add("p1 p2 p3", :end, "part")
+  draft.add("2", :under("p1"))
+  draft.add("d1 d2", :under("p1"), "division")
+  draft.add("d3", :under("p2"), "division")
+  for (names, parent) in [("3 4", "d1"), ("5", "d2"), ("6", "d3"), ("7", "p3"), ("7.1", "7")] {
+    draft.add(names, :under(parent))
+  }
+
+  _ = draft.write("p1", :text, :en, [:words("Hives")])
+  draft
+}
+
+// Section 1, section 2 with subsections 2.1 and 2.2, and then Part p1, which holds section 3. Both
+// of 2.2's notes cite 2.1.
+pub fn draft_with_notes() -> Draft {
+  var draft = start_draft()
+  draft.add("1 2")
+  draft.add("2.1 2.2", :under("2"))
+  draft.add("p1", :end, "part")
+  draft.add("3", :under("p1"))
+  _ = draft.write("1", :text, :en, [:words("This Act is the Bees Act.")])
+
+  exception: Passage = [:words("Exception — "), draft.citation("2.1")]
+  for reply in [
+    draft.write("1", :note, :en, [:words("Short title")]),
+    draft.write("1", :note, :fr, [:words("Titre abrégé")]),
+    draft.write("2.2", :note, :en, exception),
+    draft.write("2.2", :note, :fr, exception),
+    draft.write("3", :note, :en, [:words("Hives")]),
+  ] {
+    expect reply.status() == 204
+  }
+
+  draft
+}
