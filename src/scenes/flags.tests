@@ -2,8 +2,8 @@
 import json
 import server/scenarios
 import ./office {
-  Draft, draft_with_notes, draft_with_parts, draft_with_subsections, is_conflict, kill_and_restart,
-  start_draft, with_server,
+  Draft, Kind, draft_with_notes, draft_with_parts, draft_with_subsections, is_conflict,
+  kill_and_restart, start_draft, with_server,
 }
 
 with scenarios
@@ -91,5 +91,27 @@ test "texts don't hide that the two notes cite different targets" {
     expect draft.write("c", :text, :fr, [draft.citation("b")]).status() == 204
     expect draft.write("c", :note, :fr, [draft.citation("a")]).status() == 204
     expect_flag(draft, "c", only_en: "a b", only_fr: "b a")
+  })
+}
+
+test "a flag doesn't stop a freeze, and a repeal ends it and the citations but keeps the revisions" {
+  with_server(() => {
+    var draft = start_draft()
+    draft.add("1 2")
+    for kind in Kind.all { _ = draft.write("2", kind, :en, [draft.citation("1")]) }
+    _ = draft.write("2", :note, :fr, [draft.citation("1 2")])
+    expect draft.show("2").text_at("rendered_note.fr") == "les articles 1 et 2"
+    for name in ["1", "2"] {
+      expect draft.show(name).json_at("cited_by") == json.encode(draft.ids_of("2"))
+    }
+
+    expect_flag(draft, "2", only_en: "1", only_fr: "2")
+
+    draft.freeze()
+    expect draft.remove("2").status() == 204
+    expect draft.show("2").json_at("revision") == `{"en":1,"fr":0}`
+    expect draft.show("2").json_at("note_revision") == `{"en":1,"fr":1}`
+    expect draft.show("1").json_at("cited_by") == "[]"
+    expect_no_flag(draft, "2")
   })
 }

@@ -1,6 +1,7 @@
 // The numbers that insertions and removals give, in a draft and in a frozen bill.
 import tasks
 import server/scenarios { Reply }
+import ../language { Language }
 import ./office { Draft, sections_only, start_draft, log_in, with_server }
 
 with scenarios
@@ -35,6 +36,25 @@ test "a removal renumbers a draft, and leaves a frozen bill's number taken" {
     expect draft.show("c").json_at("is_repealed") == "true"
     draft.add("d")
     expect draft.numbers() == ["1", "2", "3"]
+  })
+}
+
+test "a no-break space keeps an in-between number from running into its section's" {
+  with_server(() => {
+    var draft = start_draft()
+    draft.add("1 2")
+    draft.add("a", :under("1"), "paragraph")
+    draft.freeze()
+    draft.add("new", :before("a"))
+    expect draft.show("new").text_at("number.en") == "1(0.1)"
+    expect draft.show("new").text_at("number.fr") == "1\u{a0}0.1)"
+
+    for language in Language.all {
+      _ = draft.write("2", :text, language, [draft.citation("new a")])
+    }
+
+    expect draft.show("2").text_at("rendered.en") == "paragraphs 1(0.1) and (a)"
+    expect draft.show("2").text_at("rendered.fr") == "les alinéas 1\u{a0}0.1) et a)"
   })
 }
 

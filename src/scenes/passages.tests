@@ -59,6 +59,20 @@ test "no line break, control character or change of direction gets into a text o
   })
 }
 
+test "a text or a note that doesn't fit in a request isn't saved" {
+  with_server(() => {
+    var draft = start_draft()
+    draft.add("1")
+    expect draft.write("1", :text, :en, [:words("a".repeat(65_000))]).status() == 204
+    for kind in Kind.all {
+      expect draft.write("1", kind, :en, [:words("a".repeat(66_000))]).status() == 413
+    }
+
+    expect draft.show("1").int_at("revision.en") == 1
+    expect draft.show("1").json_at("note") == `{"en":[],"fr":[]}`
+  })
+}
+
 test "a citation can't reach into another bill" {
   with_server(() => {
     var draft = start_draft()

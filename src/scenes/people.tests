@@ -3,7 +3,7 @@
 import server/scenarios { anonymous }
 import ../samples { federal_json }
 import ./office {
-  add_drafter, draft_with_subsections, is_conflict, log_in, start_draft, with_server,
+  Draft, add_drafter, draft_with_subsections, is_conflict, log_in, start_draft, with_server,
 }
 
 with scenarios
@@ -15,6 +15,22 @@ test "a drafter replaces the password that they were given" {
     expect log_in("ann").put("/me/password", change).status() == 200
     expect anonymous().post("/login", "name=ann&password=ann+password", :form).status() == 401
     expect anonymous().post("/login", "name=ann&password=only+ann+knows", :form).status() == 200
+  })
+}
+
+test "logging out ends one session, and removing the drafter ends the others but keeps their bill" {
+  with_server(() => {
+    admin = log_in("admin")
+    _ = admin.put("/schemes/federal", federal_json)
+    id = add_drafter(admin, "ann")
+    (first, second) = (log_in("ann"), log_in("ann"))
+    bill = Draft(first).bill
+    _ = first.post("/logout", "")
+    expect first.get(bill).status() == 401 and second.get(bill).status() == 200
+
+    expect admin.delete("/drafters/{id}").status() == 204
+    expect second.get(bill).status() == 401 and admin.get(bill).status() == 200
+    expect anonymous().get("/healthz").status() == 200
   })
 }
 
