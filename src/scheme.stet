@@ -36,11 +36,13 @@ pub data Group { name: Name, numerals: Numerals, label: Both<Phrase> }
 // The outer one is first.
 pub type Groups = List<Group> where it.size <= 2
 
-// In a bill, a level is a position in `levels`, and -1 is the bill as the parent of its sections.
-// Groups come before those, so that a scheme can gain them without changing any saved level.
+// In a bill, a level is a position in `levels`. Groups come before those, so that a scheme can gain
+// them without changing any saved level. The bill itself has two levels, since it numbers its outer
+// groups apart from its sections.
 pub const above_groups = -4
 pub const outer_group = -3
 pub const inner_group = -2
+pub const above_sections = -1
 
 pub fn is_group(level: Int) -> Bool { outer_group <= level <= inner_group }
 
@@ -126,24 +128,33 @@ fn Scheme.printing_flaw(self, language: Language) -> Flaw? {
   if phrases.any(phrase => unicode.trim(phrase).is_empty()) { return :blank_phrase }
   if has_repeats(words) or words.any(word => unicode.trim(word) != word) { return :unclear_label }
 
-  has_bare_letters =
-    @levels.any(level => level.numerals is not :arabic and level.marks.get(language).before == "")
-  before_letters = @levels.filter(_ => has_bare_letters).map(level => level.name)
-    + @groups.filter(group => group.numerals is not :arabic).map(group => group.name)
+  before_letters = @cited_before_letters(language)
   if styles.any(style => style.runs_together(before_letters)) { return :runs_together }
   none
+}
+
+// The names of the levels and groups whose nouns may be followed by a number in letters, unmarked.
+fn Scheme.cited_before_letters(self, language: Language) -> List<Name> {
+  groups = @groups.filter(group => group.numerals is not :arabic).map(group => group.name)
+
+  // A group's noun is followed by its own number, but a level's by one that may begin with a
+  // parent's label, as in "le sous-alinéa a)(i)". So one level with bare letters is taken to affect
+  // them all.
+  has_bare_letters =
+    @levels.any(level => level.numerals is not :arabic and level.marks.get(language).before == "")
+  if has_bare_letters { @levels.map(level => level.name) + groups } else { groups }
 }
 
 pub fn Scheme.style(self, language: Language, name: Name?) -> read Style? {
   @styles.get(language).first_where(style => name is none or name == style.name)
 }
 
-// Whether a provision at `level` can be numbered directly under one at `above`. That's -1 for a
-// section, whatever group it's in.
+// Whether a provision at `level` can be numbered directly under one at `above`. That's
+// `above_sections` for a section, whatever group it's in.
 pub fn Scheme.can_nest(self, above: Int, level: Int) -> Bool {
   claim result == nests(self, above, level)
 
-  if above < -1 {
+  if above < above_sections {
     return level == above + 1 and 0 <= level - outer_group < @groups.size
   }
 
@@ -153,7 +164,7 @@ pub fn Scheme.can_nest(self, above: Int, level: Int) -> Bool {
 pub spec fn nests(scheme: Scheme, above: Int, level: Int) -> Bool {
   (above == above_groups and level == outer_group and scheme.groups.size >= 1)
     or (above == outer_group and level == inner_group and scheme.groups.size == 2)
-    or (-1 <= above < level < scheme.levels.size
+    or (above_sections <= above < level < scheme.levels.size
       and every skipped in above + 1..level { scheme.levels[skipped].is_optional })
 }
 
@@ -166,7 +177,7 @@ pub spec fn Scheme.name_of(self, level: Int) -> Name? {
 // Whether bills that were drafted under `earlier` can go on under this scheme. Its groups' labels
 // may have new words, which only matters if `State.has_frozen_group`.
 pub fn Scheme.can_replace(self, earlier: Scheme) -> Bool {
-  claim if result { @keeps_levels_of(earlier) }
+  claim if result { @keeps_numbering_of(earlier) }
 
   // Every citation stays in the style that it had, whether or not it names one.
   claim if result {
@@ -192,7 +203,8 @@ fn Scheme.group_numbering(self) -> List<(Name, Numerals)> {
   @groups.map(group => (group.name, group.numerals))
 }
 
-spec fn Scheme.keeps_levels_of(self, earlier: Scheme) -> Bool {
+// It has the same levels, and the same names and numerals for any groups that `earlier` had.
+spec fn Scheme.keeps_numbering_of(self, earlier: Scheme) -> Bool {
   @levels == earlier.levels
     and (earlier.groups.is_empty() or @groups.size == earlier.groups.size)
     and every at, was in earlier.groups {

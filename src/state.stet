@@ -6,7 +6,7 @@ import ./grouping
 import ./language { Both, Language }
 import ./name { Name }
 import ./passage { Passage, Words }
-import ./scheme { Scheme, above_groups, inner_group, is_group, outer_group }
+import ./scheme { Scheme, above_groups, above_sections, inner_group, is_group, outer_group }
 import ./siblings { Siblings }
 import ./structure
 
@@ -154,7 +154,7 @@ pub fn State.siblings_of(self, bill_id: Str, id: Str) -> Siblings {
 
 // The level of a provision, or of what stands for the bill, without copying its text or siblings.
 pub fn State.find_level(self, bill_id: Str, id: Str) -> Int? {
-  if id == top { return -1 }
+  if id == top { return above_sections }
   if id == groups_top { return above_groups }
   parent = try @provisions.read((bill_id, id), provision => provision.parent)
   @siblings.read((bill_id, parent), siblings => siblings.level)

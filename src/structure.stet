@@ -1,7 +1,7 @@
 // The shape that every bill has, which its numbers and ranges rest on: each provision is listed
 // just once, by its own parent, at a level that fits there. Levels rise from a parent to what's
 // inside it, so no provision is inside itself.
-import ./scheme { above_groups, nests }
+import ./scheme { above_groups, above_sections, nests }
 import ./siblings { Siblings }
 import ./state { State, groups_top, top }
 
@@ -77,15 +77,7 @@ fn is_listed(state: State, changed: ChangedLists, bill_id: Str, parent: Str, id:
 fn children_fit(state: State, bill_id: Str, parent: Str) -> Bool {
   level = state.siblings.read((bill_id, parent), list => list.level) else return true
   bill = state.bills.get(bill_id) else return false
-  above = if parent == top {
-    -1
-  } else if parent == groups_top {
-    above_groups
-  } else {
-    grandparent = parent_of(state, bill_id, parent) else return false
-    state.siblings.read((bill_id, grandparent), list => list.level) else return false
-  }
-
+  above = state.find_level(bill_id, parent) else return false
   above >= above_groups
     and state.schemes.read(bill.scheme, scheme => scheme.can_nest(above, level)) == true
 }
@@ -151,8 +143,8 @@ pub spec fn lists_own_children(state: State, key: (Text, Text)) -> Bool {
 // The level of the provision with this key, or of what stands for the bill.
 pub spec fn level_of(state: State, key: (Text, Text)) -> Int {
   if key.1 == groups_top { return above_groups }
-  provision = state.provisions.row(key) else return -1
-  list = state.siblings.row((key.0, provision.parent)) else return -1
+  provision = state.provisions.row(key) else return above_sections
+  list = state.siblings.row((key.0, provision.parent)) else return above_sections
   list.level
 }
 
