@@ -10,7 +10,7 @@ import ./scheme { Scheme, is_group }
 import ./siblings { Siblings }
 import ./state { Bill, Provision, State, groups_top, holder_of, top }
 import ./structure {
-  has_child, holds, is_linked, is_repealed, is_sound, keeps_rules, level_fits, level_of,
+  has_child, holds, is_linked, is_repealed, is_sound, keeps_shape_and_repeals, level_fits, level_of,
 }
 
 // Quotas, which keep a whole bill small enough to render in one request, unless it's full of
@@ -29,7 +29,7 @@ pub data Placement is Json { at: Spot = :end, level: Name? = none }
 
 pub fn insert(edit state: State, bill_id: Str, id: Str, placement: Placement) {
   require id != top, id != groups_top
-  claim if succeeds { keeps_rules(old state, state) }
+  claim if succeeds { keeps_shape_and_repeals(old state, state) }
 
   bill = state.bill(bill_id)
   if state.provisions.count_under(bill_id) >= max_provisions {
@@ -60,7 +60,7 @@ pub fn set_text(
   written: Passage,
   seen: Int? = none,
 ) {
-  claim if succeeds { keeps_rules(old state, state) }
+  claim if succeeds { keeps_shape_and_repeals(old state, state) }
 
   // The text that's replaced is the one that the writer read, and the new one has the next
   // revision.
@@ -96,7 +96,7 @@ pub fn set_note(
   written: Passage,
   seen: Int? = none,
 ) {
-  claim if succeeds { keeps_rules(old state, state) }
+  claim if succeeds { keeps_shape_and_repeals(old state, state) }
 
   // No number changes, and nothing about any provision but this one note and its revision.
   claim identical(state.siblings, (old state).siblings) and keeps_schemes(old state, state)
@@ -185,7 +185,7 @@ pub fn move(edit state: State, bill_id: Str, id: Str, placement: Placement) {
     not (old state).is_frozen(bill_id) and leaves_other_bills(old state, state, bill_id)
   }
 
-  claim if succeeds { keeps_rules(old state, state) }
+  claim if succeeds { keeps_shape_and_repeals(old state, state) }
 
   level = state.siblings_of(bill_id, id).level
   if state.is_frozen(bill_id) {
@@ -222,7 +222,7 @@ pub fn move(edit state: State, bill_id: Str, id: Str, placement: Placement) {
   }
 
   fit_contents(edit state, scheme, bill_id, placed)
-  prove keeps_rules(old state, state)
+  prove keeps_shape_and_repeals(old state, state)
   if is_group(level) { grouping.sort_sections(edit state, bill_id) }
 }
 
@@ -268,7 +268,7 @@ fn fit_contents(edit state: State, scheme: Scheme, bill_id: Str, ids: [Text]) {
 // Removes a provision and all that's inside it. In a frozen bill they're repealed instead, and stay
 // in their lists, so that their numbers stay taken.
 pub fn remove(edit state: State, bill_id: Str, id: Str) {
-  claim if succeeds { keeps_rules(old state, state) }
+  claim if succeeds { keeps_shape_and_repeals(old state, state) }
 
   refuse_if_repealed(state.provision(bill_id, id))
   ids = Set.of(with_contents(state, bill_id, id))
@@ -411,7 +411,7 @@ fn refuse_if_repealed(provision: Provision) {
 
 // Freezing a bill again changes nothing.
 pub fn freeze(edit state: State, bill_id: Str) {
-  claim if succeeds { keeps_rules(old state, state) }
+  claim if succeeds { keeps_shape_and_repeals(old state, state) }
 
   state.bills.put(bill_id, Bill { ..state.bill(bill_id), is_frozen: true })
 }
@@ -421,7 +421,7 @@ pub fn delete_bill(edit state: State, bill_id: Str) {
     not (old state).is_frozen(bill_id) and leaves_other_bills(old state, state, bill_id)
   }
 
-  claim if succeeds { keeps_rules(old state, state) }
+  claim if succeeds { keeps_shape_and_repeals(old state, state) }
 
   if state.bill(bill_id).is_frozen {
     fail error.conflict("A frozen bill can't be deleted.", code: "frozen")

@@ -351,7 +351,7 @@ pub State is saved_state.Stored {
     // This leaves out only the tests that break a rule on purpose: package.stet keeps routes from
     // skipping a proof.
     if not tx.skips_proof {
-      proved require structure.keeps_rules(before, after)
+      proved require structure.keeps_shape_and_repeals(before, after)
       proved require if structure.is_sound(before) { keeps_frozen_labels(before, after) }
     }
   }

@@ -101,7 +101,7 @@ pub spec fn is_repealed(state: State, key: (Text, Text)) -> Bool {
 }
 
 // The two are kept apart, since a bill that an earlier release saved may only have the first.
-pub spec fn keeps_rules(before: State, after: State) -> Bool {
+pub spec fn keeps_shape_and_repeals(before: State, after: State) -> Bool {
   if is_sound(before) {
     is_sound(after) and if has_whole_repeals(before) { has_whole_repeals(after) }
   }
