@@ -5,7 +5,7 @@ import json { Json }
 import ./grouping
 import ./language { Both, Language }
 import ./name { Name }
-import ./passage { Passage }
+import ./passage { Kind, Passage }
 import ./scheme { Scheme, is_group }
 import ./siblings { Siblings }
 import ./state { Bill, Provision, State, groups_top, holder_of, top }
@@ -50,90 +50,87 @@ pub fn insert(edit state: State, bill_id: Str, id: Str, placement: Placement) {
   refuse_if_crowded(state, bill_id, holder_of(parent, group))
 }
 
-// Replaces one language's text, and leaves the other's to its own drafter. `seen` is the revision
-// that the writer read, if they gave it.
-pub fn set_text(
+// Replaces one language's text or note, and leaves the other's to its own drafter. `seen` is the
+// revision that the writer read, if they gave it.
+pub fn set_passage(
   edit state: State,
   bill_id: Str,
   id: Str,
+  kind: Kind,
   language: Language,
   written: Passage,
   seen: Int? = none,
 ) {
   claim if succeeds { keeps_shape_and_repeals(old state, state) }
 
-  // The text that's replaced is the one that the writer read, and the new one has the next
-  // revision.
-  claim if succeeds {
-    (old state).provisions.row((bill_id, id)) is some(was)
-      and state.provisions.row((bill_id, id)) is some(now)
-      and (seen is none or seen == was.revision.get(language))
-      and now.text.get(language) == written
-      and now.revision.get(language) == was.revision.get(language) + 1
-  }
-
-  provision = state.provision(bill_id, id)
-  refuse_if_repealed(provision)
-  refuse_if_faulty(state, bill_id, language, written)
-  var text = provision.text
-  text.get(language) = written
-  replace_passages(edit state, bill_id, id, text, provision.note)
-
-  // Any other refusal comes first, even that of a full bill.
-  if seen is some(revision) and revision != provision.revision.get(language) {
-    fail error.conflict("That isn't the text's present revision, so read it again.", code: "stale")
-  }
-
-  _ = state.provisions.update((bill_id, id), saved => saved.revision.get(language) += 1)
-}
-
-// Replaces one language's marginal note. `seen` is as for a text, but it's the note's own revision.
-pub fn set_note(
-  edit state: State,
-  bill_id: Str,
-  id: Str,
-  language: Language,
-  written: Passage,
-  seen: Int? = none,
-) {
-  claim if succeeds { keeps_shape_and_repeals(old state, state) }
-
-  // No number changes, and nothing about any provision but this one note and its revision.
+  // No number changes, and nothing about any provision but this one passage and its revision.
   claim identical(state.siblings, (old state).siblings) and keeps_schemes(old state, state)
   claim state.provisions.differs_only_at((old state).provisions, (bill_id, id))
   claim if succeeds {
     (old state).provisions.row((bill_id, id)) is some(was)
       and state.provisions.row((bill_id, id)) is some(now)
-      and now == Provision { ..was, note: now.note, note_revision: now.note_revision }
-      and now.note.en == (if language is :en { written } else { was.note.en })
-      and now.note.fr == (if language is :fr { written } else { was.note.fr })
-      and now.note_revision.en == was.note_revision.en + (if language is :en { 1 } else { 0 })
-      and now.note_revision.fr == was.note_revision.fr + (if language is :fr { 1 } else { 0 })
+      and saves_only(was, now, kind, language, written)
   }
 
-  // The note that's replaced is the one that the writer read.
+  // The passage that's replaced is the one that the writer read.
   claim if succeeds and seen is some(revision) {
     (old state).provisions.row((bill_id, id)) is some(was)
-      and revision == was.note_revision.get(language)
+      and revision == (if kind is :text { was.revision } else { was.note_revision }).get(language)
   }
 
   provision = state.provision(bill_id, id)
   refuse_if_repealed(provision)
   refuse_if_faulty(state, bill_id, language, written)
-  if is_group(state.level(bill_id, id)) {
+  if kind is :note and is_group(state.level(bill_id, id)) {
     fail error.conflict("A group has a heading, and no note.", code: "wrong_level")
   }
 
-  var note = provision.note
-  note.get(language) = written
-  replace_passages(edit state, bill_id, id, provision.text, note)
+  var revised = provision
+  revised.passages(kind).get(language) = written
+  revised.revisions(kind).get(language) += 1
+  replace_provision(edit state, bill_id, id, revised)
 
-  // Here too, any other refusal comes first.
-  if seen is some(revision) and revision != provision.note_revision.get(language) {
-    fail error.conflict("That isn't the note's present revision, so read it again.", code: "stale")
+  // Any other refusal comes first, even that of a full bill.
+  if seen is some(revision) and revision != provision.revisions(kind).get(language) {
+    fail error.conflict(
+      "That isn't the {kind}'s present revision, so read it again.",
+      code: "stale",
+    )
   }
+}
 
-  _ = state.provisions.update((bill_id, id), saved => saved.note_revision.get(language) += 1)
+// `now` is `was` with one passage replaced, and that one's revision raised. This names each field
+// itself, so that it doesn't share a slip with `Provision.passages` or `Provision.revisions`.
+spec fn saves_only(
+  was: Provision,
+  now: Provision,
+  kind: Kind,
+  language: Language,
+  written: Passage,
+) -> Bool {
+  match kind {
+    :text => now == Provision { ..was, text: now.text, revision: now.revision }
+      and replaces_one(was.text, now.text, language, written)
+      and raises_one(was.revision, now.revision, language)
+    :note => now == Provision { ..was, note: now.note, note_revision: now.note_revision }
+      and replaces_one(was.note, now.note, language, written)
+      and raises_one(was.note_revision, now.note_revision, language)
+  }
+}
+
+spec fn replaces_one(
+  was: Both<Passage>,
+  now: Both<Passage>,
+  language: Language,
+  written: Passage,
+) -> Bool {
+  now.en == (if language is :en { written } else { was.en })
+    and now.fr == (if language is :fr { written } else { was.fr })
+}
+
+spec fn raises_one(was: Both<Int>, now: Both<Int>, language: Language) -> Bool {
+  now.en == was.en + (if language is :en { 1 } else { 0 })
+    and now.fr == was.fr + (if language is :fr { 1 } else { 0 })
 }
 
 // The checks on a text's or a note's words and citations.
@@ -160,22 +157,21 @@ fn refuse_if_faulty(state: State, bill_id: Str, language: Language, written: Pas
 }
 
 // Every change of a text or a note goes through here, so that the bill's total stays right.
-fn replace_passages(
-  edit state: State,
-  bill_id: Str,
-  id: Str,
-  text: Both<Passage>,
-  note: Both<Passage>,
-) {
+fn replace_provision(edit state: State, bill_id: Str, id: Str, take revised: Provision) {
   (bill, provision) = (state.bill(bill_id), state.provision(bill_id, id))
   freed = passage.size(provision.text) + passage.size(provision.note)
-  text_size = bill.text_size - freed + passage.size(text) + passage.size(note)
+  text_size = bill.text_size - freed + passage.size(revised.text) + passage.size(revised.note)
   if text_size > max_text_size {
     fail error.conflict("A bill's text can take {max_text_size} bytes.", code: "bill_full")
   }
 
   state.bills.put(bill_id, Bill { ..bill, text_size })
-  state.provisions.put((bill_id, id), Provision { ..provision, text, note })
+  state.provisions.put((bill_id, id), revised)
+}
+
+fn erase_passages(edit state: State, bill_id: Str, id: Str) {
+  blank = Provision { ..state.provision(bill_id, id), text: passage.blank, note: passage.blank }
+  replace_provision(edit state, bill_id, id, blank)
 }
 
 // Moves a provision and all that's inside it. Each keeps its level if that still fits. If it stays
@@ -326,7 +322,7 @@ pub fn remove(edit state: State, bill_id: Str, id: Str) {
         }
       }
 
-      replace_passages(edit state, bill_id, each_id, passage.blank, passage.blank)
+      erase_passages(edit state, bill_id, each_id)
       state.provisions.remove((bill_id, each_id))
       state.siblings.remove((bill_id, each_id))
     }
@@ -355,7 +351,7 @@ pub fn remove(edit state: State, bill_id: Str, id: Str) {
 }
 
 fn repeal(edit state: State, bill_id: Str, id: Str) {
-  replace_passages(edit state, bill_id, id, passage.blank, passage.blank)
+  erase_passages(edit state, bill_id, id)
   _ = state.provisions.update((bill_id, id), provision => provision.is_repealed = true)
 }
 

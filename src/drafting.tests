@@ -231,19 +231,25 @@ test "a citation needs a style of its language, and targets that are in force" {
     (cite(["b", "lost"]), "unknown_provision"),
     (cite(["c"]), "repealed"),
   ] {
-    expect set_text(edit state, "bill", "a", :en, [piece]) fails error.Error { code: refusal, .. }
-      and refusal == code
+    expect set_passage(edit state, "bill", "a", :text, :en, [piece]) fails error.Error {
+      code: refusal,
+      ..,
+    } and refusal == code
   }
 
-  expect set_text(edit state, "bill", "c", :en, []) fails error.Error { code: "repealed", .. }
-  expect set_text(edit state, "bill", "a", :fr, [cite(["b"], "au")]) succeeds
+  expect set_passage(edit state, "bill", "c", :text, :en, []) fails error.Error {
+    code: "repealed",
+    ..,
+  }
+
+  expect set_passage(edit state, "bill", "a", :text, :fr, [cite(["b"], "au")]) succeeds
 }
 
 test "a provision can't be removed while one outside it cites what's inside" {
   var state = three_sections()
   if each(false, true) { freeze(edit state, "bill") }
-  set_text(edit state, "bill", "b", :en, [cite(["x", "c"])])
-  set_text(edit state, "bill", "a", :fr, [cite(["x"])])
+  set_passage(edit state, "bill", "b", :text, :en, [cite(["x", "c"])])
+  set_passage(edit state, "bill", "a", :text, :fr, [cite(["x"])])
   expect remove(edit state, "bill", each("b", "c")) fails error.Error { code: "cited", .. }
 
   for id in ["a", "b", "c"] { remove(edit state, "bill", id) }
@@ -252,15 +258,15 @@ test "a provision can't be removed while one outside it cites what's inside" {
 
 test "a full bill's text can shrink, but not grow" {
   var state = three_sections()
-  set_text(edit state, "bill", "a", :en, [:words("Bees")])
+  set_passage(edit state, "bill", "a", :text, :en, [:words("Bees")])
   _ = state.bills.update("bill", bill => bill.text_size = max_text_size)
-  expect set_text(edit state, "bill", "a", :en, [:words("Wasps")]) fails error.Error {
+  expect set_passage(edit state, "bill", "a", :text, :en, [:words("Wasps")]) fails error.Error {
     code: "bill_full",
     ..,
   }
 
-  expect set_text(edit state, "bill", "a", :en, [:words("Ants")]) succeeds
-  expect set_text(edit state, "bill", "a", :en, []) succeeds
+  expect set_passage(edit state, "bill", "a", :text, :en, [:words("Ants")]) succeeds
+  expect set_passage(edit state, "bill", "a", :text, :en, []) succeeds
 }
 
 test "a stale text that has another fault is refused for that one" {
@@ -279,25 +285,25 @@ test "a stale text that has another fault is refused for that one" {
   ]
 
   (id, text, status, code) = each(faults)
-  expect set_text(edit state, "bill", id, :en, text, 5) fails error.Error(refusal)
+  expect set_passage(edit state, "bill", id, :text, :en, text, 5) fails error.Error(refusal)
     and refusal.status == status
     and refusal.code == code
 }
 
 test "a note replaces only that language's note, also in a frozen bill" {
   var state = three_sections()
-  set_text(edit state, "bill", "b1", :en, [:words("Bees")])
+  set_passage(edit state, "bill", "b1", :text, :en, [:words("Bees")])
   if each(false, true) { freeze(edit state, "bill") }
   (before, numbers) = (state.provision("bill", "b1"), listing(state, :en))
-  set_note(edit state, "bill", "b1", :en, [:words("Hives")])
-  set_note(edit state, "bill", "b1", :fr, [:words("Ruches")])
-  set_note(edit state, "bill", "b1", :en, [:words("Apiaries")])
+  set_passage(edit state, "bill", "b1", :note, :en, [:words("Hives")])
+  set_passage(edit state, "bill", "b1", :note, :fr, [:words("Ruches")])
+  set_passage(edit state, "bill", "b1", :note, :en, [:words("Apiaries")])
   note = Both<Passage> { en: [:words("Apiaries")], fr: [:words("Ruches")] }
   note_revision = Both { en: 2, fr: 1 }
   expect state.provision("bill", "b1") == Provision { ..before, note, note_revision }
   expect listing(state, :en) == numbers
 
-  set_text(edit state, "bill", "b1", :en, [])
+  set_passage(edit state, "bill", "b1", :text, :en, [])
   expect state.provision("bill", "b1").note == note
 }
 
@@ -322,15 +328,18 @@ test "a note is refused as a text is, and on a group, whether or not it's stale 
 
   (id, note, status, code) = each(faults)
   seen: Int? = each(none, 5)
-  expect set_note(edit state, "bill", id, :en, note, seen) fails error.Error(refusal)
+  expect set_passage(edit state, "bill", id, :note, :en, note, seen) fails error.Error(refusal)
     and refusal.status == status
     and refusal.code == code
 }
 
 test "a note counts toward the quota until it's replaced, removed or repealed" {
   var state = three_sections()
-  set_text(edit state, "bill", "b1", :en, [:words("Bees")])
-  for words in ["Apiaries", "Hives"] { set_note(edit state, "bill", "b1", :fr, [:words(words)]) }
+  set_passage(edit state, "bill", "b1", :text, :en, [:words("Bees")])
+  for words in ["Apiaries", "Hives"] {
+    set_passage(edit state, "bill", "b1", :note, :fr, [:words(words)])
+  }
+
   expect state.bill("bill").text_size == `{"words":"Bees"}{"words":"Hives"}`.size
 
   if each(false, true) { freeze(edit state, "bill") }
@@ -343,10 +352,10 @@ test "a provision can't be removed while a note outside it cites what's inside" 
   var state = three_sections()
   if each(false, true) { freeze(edit state, "bill") }
   language = each(Language.all)
-  set_note(edit state, "bill", "b", language, [cite(["x"])])
-  set_note(edit state, "bill", "a", language, [cite(["x"])])
+  set_passage(edit state, "bill", "b", :note, language, [cite(["x"])])
+  set_passage(edit state, "bill", "a", :note, language, [cite(["x"])])
   expect remove(edit state, "bill", "b") fails error.Error { code: "cited", .. }
 
-  set_note(edit state, "bill", "a", language, [])
+  set_passage(edit state, "bill", "a", :note, language, [])
   expect remove(edit state, "bill", "b") succeeds
 }

@@ -338,9 +338,9 @@ fn make_edit(edit state: State, change: Edit) {
     :remove(id) => drafting.remove(edit state, "bill", id)
     :freeze => drafting.freeze(edit state, "bill")
     :write(id, language, text, seen) =>
-      drafting.set_text(edit state, "bill", id, language, text, seen)
+      drafting.set_passage(edit state, "bill", id, :text, language, text, seen)
     :note(id, language, note, seen) =>
-      drafting.set_note(edit state, "bill", id, language, note, seen)
+      drafting.set_passage(edit state, "bill", id, :note, language, note, seen)
   }
 }
 

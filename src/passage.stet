@@ -27,6 +27,9 @@ pub Piece is Json
 
 pub type Passage = List<Piece>
 
+// A provision has one passage of each kind in each language. A note is printed above its provision.
+pub type Kind = text | note
+
 pub const blank = Both<Passage> { en: [], fr: [] }
 
 pub spec fn cites(passage: [Piece], id: Text) -> Bool {
@@ -46,16 +49,6 @@ pub fn targets(passage: [Piece]) -> Set<Text> {
     if piece is :cite(citation) { found.extend(citation.targets) }
   }
 
-  found
-}
-
-fn version_targets(text: Both<Passage>, note: Both<Passage>, language: Language) -> Set<Text> {
-  claim every id: Text {
-    result.has(id) == (cites(text.get(language), id) or cites(note.get(language), id))
-  }
-
-  var found = targets(text.get(language))
-  found.add_all(targets(note.get(language)))
   found
 }
 
@@ -101,9 +94,18 @@ pub fn mismatch(text: Both<Passage>, note: Both<Passage>) -> Mismatch? {
   if only_en.is_empty() and only_fr.is_empty() { none } else { Mismatch { only_en, only_fr } }
 }
 
-// The provisions that either language cites.
+// The provisions that a text or a note cites, in either language.
 pub fn all_targets(text: Both<Passage>, note: Both<Passage>) -> Set<Text> {
-  version_targets(text, note, :en).union(version_targets(text, note, :fr))
+  claim every id: Text {
+    result.has(id)
+      == (cites(text.en, id) or cites(note.en, id) or cites(text.fr, id) or cites(note.fr, id))
+  }
+
+  var found = targets(text.en)
+  found.add_all(targets(note.en))
+  found.add_all(targets(text.fr))
+  found.add_all(targets(note.fr))
+  found
 }
 
 // The bytes that both languages take as JSON, which is what a bill's quota counts.

@@ -82,7 +82,7 @@ fn set_text(
   new: NewText,
 ) -> Response {
   database.write(request, caller, (state, _) => {
-    drafting.set_text(edit state, bill_id, id, language, new.text, new.revision)
+    drafting.set_passage(edit state, bill_id, id, :text, language, new.text, new.revision)
     http.empty(204)
   })
 }
@@ -99,7 +99,7 @@ fn set_note(
   new: NewNote,
 ) -> Response {
   database.write(request, caller, (state, _) => {
-    drafting.set_note(edit state, bill_id, id, language, new.note, new.revision)
+    drafting.set_passage(edit state, bill_id, id, :note, language, new.note, new.revision)
     http.empty(204)
   })
 }

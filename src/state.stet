@@ -5,7 +5,7 @@ import server/store
 import ./grouping
 import ./language { Both, Language }
 import ./name { Name }
-import ./passage { Passage, Words }
+import ./passage { Kind, Passage, Words }
 import ./scheme { Scheme, above_groups, above_sections, inner_group, is_group, outer_group }
 import ./siblings { Siblings }
 import ./structure
@@ -48,18 +48,26 @@ pub fn holder_of(parent: Str, group: Str) -> Text {
   if parent == top { group } else if parent == groups_top { top } else { parent }
 }
 
-// Whether someone who read `earlier` can tell from the revision that its text has been replaced.
-fn Provision.text_follows(self, earlier: Provision, language: Language) -> Bool {
-  (was, now) = (earlier.revision.get(language), @revision.get(language))
-  if @is_repealed { return now == was }
-  now == was + 1 or (now == was and @text.get(language) == earlier.text.get(language))
+pub fn Provision.passages(self, kind: Kind) -> edit Both<Passage> {
+  match kind {
+    :text => @text
+    :note => @note
+  }
 }
 
-// The same for its note.
-fn Provision.note_follows(self, earlier: Provision, language: Language) -> Bool {
-  (was, now) = (earlier.note_revision.get(language), @note_revision.get(language))
+pub fn Provision.revisions(self, kind: Kind) -> edit Both<Int> {
+  match kind {
+    :text => @revision
+    :note => @note_revision
+  }
+}
+
+// Whether someone who read `earlier` can tell from the revision that a passage has been replaced.
+fn Provision.follows(self, earlier: Provision, kind: Kind, language: Language) -> Bool {
+  (was, now) = (earlier.revisions(kind).get(language), @revisions(kind).get(language))
   if @is_repealed { return now == was }
-  now == was + 1 or (now == was and @note.get(language) == earlier.note.get(language))
+  now == was + 1
+    or (now == was and @passages(kind).get(language) == earlier.passages(kind).get(language))
 }
 
 pub data ProvisionIndexes {
@@ -323,23 +331,14 @@ pub State is saved_state.Stored {
 
     tx.guard_rule("a group or a repealed provision has no note", notes_fit)
 
-    // A repeal erases the text and keeps the revision, but no text can be saved after that.
+    // A repeal erases the passages and keeps their revisions, but none can be saved after that.
     revisions_rise = provisions.all_changes(before.provisions, (_, was, now) => {
       (earlier, later) = (was else return true, now else return true)
-      later.text_follows(earlier, :en) and later.text_follows(earlier, :fr)
+      Kind.all.all(kind => Language.all.all(language => later.follows(earlier, kind, language)))
     })
 
-    kept_revisions_rise = tx.keeps_rule("a new text has the next revision", revisions_rise)
+    kept_revisions_rise = tx.keeps_rule("a new text or note has the next revision", revisions_rise)
     proved require kept_revisions_rise
-
-    note_revisions_rise = provisions.all_changes(before.provisions, (_, was, now) => {
-      (earlier, later) = (was else return true, now else return true)
-      later.note_follows(earlier, :en) and later.note_follows(earlier, :fr)
-    })
-
-    kept_note_revisions_rise =
-      tx.keeps_rule("a new note has the next revision", note_revisions_rise)
-    proved require kept_note_revisions_rise
 
     tx.guard_rule(
       "each provision is listed once, by its parent, at a level that fits",

@@ -205,7 +205,7 @@ test "one that an earlier release left there can still be reworded or repealed" 
   var before = with_sections(true)
   add(edit before, "a1", :under("a"))
   _ = before.provisions.update(("bill", "a"), provision => provision.is_repealed = true)
-  expect is_allowed(before, 0, state => drafting.set_text(edit state, "bill", "a1", :en, [
+  expect is_allowed(before, 0, state => drafting.set_passage(edit state, "bill", "a1", :text, :en, [
     cite(["b"]),
   ]))
   expect is_allowed(before, 0, state => drafting.remove(edit state, "bill", "a1"))
@@ -226,7 +226,7 @@ test "nothing new goes inside a repealed provision, at any depth" {
 
 test "a cited provision is in the bill, and isn't repealed" {
   var before = with_sections(false)
-  drafting.set_text(edit before, "bill", "a", :en, [cite(["b"])])
+  drafting.set_passage(edit before, "bill", "a", :text, :en, [cite(["b"])])
   choice = each(0..4)
   broken = broken_rule(before, 0, state => match choice {
     0 => drafting.remove(edit state, "bill", "a")
@@ -253,34 +253,23 @@ test "a citation of a group has no target of another level" {
   expect broken == if other == "p2" { none } else { some(rule) }
 }
 
-test "a new text has the next revision" {
+test "a new text or note has the next revision" {
   var before = with_sections(false)
-  for language in Language.all { drafting.set_text(edit before, "bill", "a", language, []) }
+  kind = each(Kind.all)
+  for language in Language.all {
+    drafting.set_passage(edit before, "bill", "a", kind, language, [])
+  }
+
   (language, is_reworded, step) = (each(Language.all), each(false, true), each(-1..=2))
   broken = broken_rule(before, 0, state => {
     _ = state.provisions.update(("bill", "a"), provision => {
-      if is_reworded { provision.text.get(language) = [:words("Bees")] }
-      provision.revision.get(language) += step
+      if is_reworded { provision.passages(kind).get(language) = [:words("Bees")] }
+      provision.revisions(kind).get(language) += step
     })
   })
 
   is_right = step == 1 or (step == 0 and not is_reworded)
-  expect broken == if is_right { none } else { some("a new text has the next revision") }
-}
-
-test "a new note has the next revision" {
-  var before = with_sections(false)
-  for language in Language.all { drafting.set_note(edit before, "bill", "a", language, []) }
-  (language, is_reworded, step) = (each(Language.all), each(false, true), each(-1..=2))
-  broken = broken_rule(before, 0, state => {
-    _ = state.provisions.update(("bill", "a"), provision => {
-      if is_reworded { provision.note.get(language) = [:words("Bees")] }
-      provision.note_revision.get(language) += step
-    })
-  })
-
-  is_right = step == 1 or (step == 0 and not is_reworded)
-  expect broken == if is_right { none } else { some("a new note has the next revision") }
+  expect broken == if is_right { none } else { some("a new text or note has the next revision") }
 }
 
 test "a group or a repealed provision has no note" {
@@ -302,7 +291,7 @@ test "a group or a repealed provision has no note" {
 test "a note's citations follow the same rules as a text's" {
   var before = bill_with_parts()
   language = each(Language.all)
-  drafting.set_note(edit before, "bill", "1", language, [cite(["7.1"])])
+  drafting.set_passage(edit before, "bill", "1", :note, language, [cite(["7.1"])])
   in_force = "a cited provision is in the bill, and isn't repealed"
   expect broken_rule(before, 0, state => state.provisions.remove(("bill", "7.1"))) == in_force
 
