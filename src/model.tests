@@ -6,7 +6,7 @@ import ./language { Both, Language }
 import ./name { Name }
 import ./number { Number }
 import ./outline { Outline }
-import ./passage { Citation, Passage }
+import ./passage { Citation, Kind, Passage }
 import ./reader { Reader }
 import ./rendering
 import ./samples { cite, empty_bill, federal }
@@ -19,19 +19,19 @@ const part_level = -20
 const division_level = -10
 const no_level = -1
 
+// All that the model keeps of a text or a note in one language.
+data Written { targets: Set<Text> = Set(), revision: Int = 0 }
+
 // A provision's lineage is the ids of its parents, groups included, and then its own.
 data Row {
   lineage: List<Text>,
   level: Int = no_level,  // until it's placed
   is_repealed: Bool = false,
-  en: Set<Text> = Set(),
-  fr: Set<Text> = Set(),
-  noted: Both<Set<Text>> = nothing_noted(),  // what its notes cite, as `en` and `fr` are for texts
-  revision: Both<Int> = Both { en: 0, fr: 0 },
-  note_revision: Both<Int> = Both { en: 0, fr: 0 },
+  text: Both<Written> = unwritten(),
+  note: Both<Written> = unwritten(),
 }
 
-fn nothing_noted() -> Both<Set<Text>> { Both { en: Set(), fr: Set() } }
+fn unwritten() -> Both<Written> { Both { en: Written {}, fr: Written {} } }
 
 fn Row.id(self) -> Text { @lineage[@lineage.size - 1] }
 fn Row.parents(self) -> List<Text> { copy @lineage[..@lineage.size - 1] }
@@ -47,12 +47,27 @@ fn Row.can_be_cited_with(self, other: Row) -> Bool {
   @level == other.level or not (@is_group() or other.is_group())
 }
 
-fn Row.cited(self, language: Language) -> edit Set<Text> {
-  if language is :en { @en } else { @fr }
+fn Row.written(self, kind: Kind) -> edit Both<Written> {
+  if kind is :text { @text } else { @note }
 }
 
 fn Row.cites(self, id: Str) -> Bool {
-  Language.all.any(language => @cited(language).has(id) or @noted.get(language).has(id))
+  Kind.all.any(kind => @written(kind).en.targets.has(id) or @written(kind).fr.targets.has(id))
+}
+
+fn Row.is_flagged(self) -> Bool {
+  Kind.all.any(kind => @written(kind).en.targets != @written(kind).fr.targets)
+}
+
+fn Row.revisions(self, kind: Kind) -> Both<Int> {
+  Both { en: @written(kind).en.revision, fr: @written(kind).fr.revision }
+}
+
+fn Row.repeal(edit self) {
+  @is_repealed = true
+  for kind in Kind.all {
+    for language in Language.all { @written(kind).get(language).targets = Set() }
+  }
 }
 
 data Model {
@@ -79,8 +94,7 @@ type Edit =
   | move(Text, Placement)
   | remove(Text)
   | freeze
-  | write(Text, Language, Passage, seen: Int?)
-  | note(Text, Language, Passage, seen: Int?)
+  | write(Text, Kind, Language, Passage, seen: Int?)
 
 // Returns the code of each reason to refuse the edit. If there are any, discard the model.
 fn Model.apply(edit self, change: Edit) -> List<Text> {
@@ -110,7 +124,7 @@ fn Model.apply(edit self, change: Edit) -> List<Text> {
       inside = Set.of(@rows.filter(row => row.lineage.has(id)).map(row => row.id()))
       for edit row in @rows {
         if inside.has(row.id()) {
-          row = Row { ..row, is_repealed: true, en: Set(), fr: Set(), noted: nothing_noted() }
+          row.repeal()
         } else if inside.any(target => row.cites(target)) {
           reasons.push("cited")
         }
@@ -119,30 +133,16 @@ fn Model.apply(edit self, change: Edit) -> List<Text> {
       if not @is_frozen { @rows.retain(row => not row.is_repealed) }
     }
     :freeze => @is_frozen = true
-    :write(id, language, text, seen) => {
-      reasons = @faults(id, targets_in(text))
+    :write(id, kind, language, written, seen) => {
+      reasons = @faults(id, targets_in(written))
+      if kind is :note and @row(id).is_group() { reasons.push("wrong_level") }
       at = @find(id)
-      if reasons.is_empty()
-          and seen is some(revision)
-          and revision != @rows[at].revision.get(language) {
+      edit kept = @rows[at].written(kind).get(language)
+      if reasons.is_empty() and seen is some(revision) and revision != kept.revision {
         reasons.push("stale")
       }
 
-      @rows[at].cited(language) = Set.of(targets_in(text))
-      @rows[at].revision.get(language) += 1
-    }
-    :note(id, language, note, seen) => {
-      reasons = @faults(id, targets_in(note))
-      at = @find(id)
-      if @rows[at].is_group() { reasons.push("wrong_level") }
-      if reasons.is_empty()
-          and seen is some(revision)
-          and revision != @rows[at].note_revision.get(language) {
-        reasons.push("stale")
-      }
-
-      @rows[at].noted.get(language) = Set.of(targets_in(note))
-      @rows[at].note_revision.get(language) += 1
+      kept = Written { targets: Set.of(targets_in(written)), revision: kept.revision + 1 }
     }
   }
 
@@ -250,19 +250,23 @@ fn Model.fits(self, above: Int, level: Int) -> Bool {
   false
 }
 
-// A step is an edit as it's generated, which picks its provisions by number.
-type Step =
-  | insert(Where)
-  | move(u8, Where)
-  | remove(u8)
-  | freeze
-  | write(u8, Language, Wording, u8, List<u8>, seen: u8)
-  | note(u8, Language, Wording, u8, List<u8>, seen: u8)
+// A step is an edit as it's generated, which picks its provisions by number. A text and a note have
+// a case each, so that about a third of the steps write something.
+type Step = insert(Where) | move(u8, Where) | remove(u8) | freeze | text(Writing) | note(Writing)
 
 type Side = before | after | under | end
 type LevelChoice = unnamed | skipping_one | named(u8) | part | division
-data Wording { style: u8, is_capitalized: Bool }
 data Where { side: Side, other: u8, level: LevelChoice }
+
+data Writing {
+  choice: u8,
+  language: Language,
+  style: u8,
+  is_capitalized: Bool,
+  run: u8,
+  others: List<u8>,
+  seen: u8,
+}
 
 fn Model.pick(self, choice: u8) -> Text { @rows[Int(choice) % @rows.size].id() }
 
@@ -272,15 +276,15 @@ fn Model.edit_for(self, step: Step, new_id: Str) -> Edit {
     :move(choice, where_to) => :move(@pick(choice), @placement(where_to))
     :remove(choice) => :remove(@pick(choice))
     :freeze => :freeze
-    :write(choice, language, wording, run, others, seen) => {
-      revision = revision_near(@row(@pick(choice)).revision.get(language), seen)
-      :write(@pick(choice), language, @passage(language, wording, run, others), revision)
-    }
-    :note(choice, language, wording, run, others, seen) => {
-      revision = revision_near(@row(@pick(choice)).note_revision.get(language), seen)
-      :note(@pick(choice), language, @passage(language, wording, run, others), revision)
-    }
+    :text(writing) => @write_for(:text, writing)
+    :note(writing) => @write_for(:note, writing)
   }
+}
+
+fn Model.write_for(self, kind: Kind, writing: Writing) -> Edit {
+  (id, language) = (@pick(writing.choice), writing.language)
+  revision = revision_near(@row(id).revisions(kind).get(language), writing.seen)
+  :write(id, kind, language, @passage(writing), revision)
 }
 
 fn revision_near(present: Int, choice: u8) -> Int? {
@@ -292,7 +296,9 @@ fn revision_near(present: Int, choice: u8) -> Int? {
   }
 }
 
-fn Model.passage(self, language: Language, wording: Wording, run: u8, others: [u8]) -> Passage {
+fn Model.passage(self, writing: Writing) -> Passage {
+  Writing { language, run, others, .. } = writing
+
   // Citing all of one provision's siblings makes a range likely.
   chosen = @row(@pick(run))
   siblings =
@@ -306,8 +312,8 @@ fn Model.passage(self, language: Language, wording: Wording, run: u8, others: [u
 
   if targets.is_empty() { return [] }
   styles = @scheme.styles.get(language)
-  style = styles[Int(wording.style) % styles.size].name
-  citation = Citation { targets, style, is_capitalized: wording.is_capitalized }
+  style = styles[Int(writing.style) % styles.size].name
+  citation = Citation { targets, style, is_capitalized: writing.is_capitalized }
   [:cite(citation)]
 }
 
@@ -337,10 +343,8 @@ fn make_edit(edit state: State, change: Edit) {
     :move(id, placement) => drafting.move(edit state, "bill", id, placement)
     :remove(id) => drafting.remove(edit state, "bill", id)
     :freeze => drafting.freeze(edit state, "bill")
-    :write(id, language, text, seen) =>
-      drafting.set_passage(edit state, "bill", id, :text, language, text, seen)
-    :note(id, language, note, seen) =>
-      drafting.set_passage(edit state, "bill", id, :note, language, note, seen)
+    :write(id, kind, language, written, seen) =>
+      drafting.set_passage(edit state, "bill", id, kind, language, written, seen)
   }
 }
 
@@ -370,8 +374,8 @@ fn check(state: State, edit model: Model) {
     view = shown[at]
     expect view.parent == row.parents().last() and view.is_repealed == row.is_repealed
     expect view.level == model.level_names()[row.level]
-    expect view.revision == row.revision and view.note_revision == row.note_revision
-    expect (view.mismatch is not none) == (row.en != row.fr or row.noted.en != row.noted.fr)
+    expect view.revision == row.revisions(:text) and view.note_revision == row.revisions(:note)
+    expect (view.mismatch is not none) == row.is_flagged()
     citing = model.rows.filter(other => other.cites(row.id()))
     expect view.cited_by.sorted() == citing.map(other => other.id()).sorted()
   }
@@ -392,7 +396,7 @@ fn check(state: State, edit model: Model) {
         next_line += 1
       }
 
-      (note, noted) = (shown[at].rendered_note.get(language), row.noted.get(language))
+      (note, noted) = (shown[at].rendered_note.get(language), row.note.get(language).targets)
       expect note.is_empty() == noted.is_empty()
       if not noted.is_empty() {
         expect lines[next_line] == "  ".repeat(outer.size) + "[{note}]"
@@ -408,9 +412,9 @@ fn check(state: State, edit model: Model) {
         expect line.starts_with(shown[at].number.get(language))
       }
 
-      if row.cited(language).is_empty() { continue }
-      expect reader.meanings(row.id(), words) == [row.cited(language).keys().sorted()]
-      expect row.cited(language).all(id => not model.row(id).is_repealed)
+      if row.text.get(language).targets.is_empty() { continue }
+      expect reader.meanings(row.id(), words) == [row.text.get(language).targets.keys().sorted()]
+      expect row.text.get(language).targets.all(id => not model.row(id).is_repealed)
     }
 
     expect next_line == lines.size
