@@ -64,7 +64,7 @@ test "two or more provisions as alternatives never read the same as all of them 
   }
 }
 
-test "nor do two or more Parts, or Divisions" {
+test "two or more Parts or Divisions as alternatives never read the same as all of them together" {
   var state = bill_with_parts()
   add(edit state, "d4", :after("d2"), "division")
   add(edit state, "p4", :end, "part")

@@ -12,7 +12,7 @@ import ./rendering
 import ./samples { cite, empty_bill, federal }
 import ./scheme { Scheme }
 import ./state { State, administrator_role }
-import ./views
+import ./views { View }
 
 // A row's level is one of these, or a position in the scheme's `levels`.
 const part_level = -20
@@ -369,57 +369,81 @@ fn edit_both(edit state: State, edit model: Model, change: Edit) {
 // Compares what the routes would show with the model.
 fn check(state: State, edit model: Model) {
   shown = views.all(state, "bill").provisions
+  check_views(shown, model)
+  check_flags(state, shown, model)
+  outline = Outline(state, "bill")
+  for language in Language.all {
+    check_lines(rendering.bill_text(state, "bill", language), shown, model, language)
+    check_citations(Reader(outline, language), shown, model, language)
+  }
+
+  check_numbers(state, shown, edit model)
+  check_quotas(state, model)
+}
+
+// After this, `shown` and the model's rows are known to be in the same order.
+fn check_views(shown: [View], model: Model) {
   expect shown.map(view => view.id) == model.rows.map(row => row.id())
   for at, row in model.rows {
     view = shown[at]
     expect view.parent == row.parents().last() and view.is_repealed == row.is_repealed
     expect view.level == model.level_names()[row.level]
     expect view.revision == row.revisions(:text) and view.note_revision == row.revisions(:note)
-    expect (view.mismatch is not none) == row.is_flagged()
     citing = model.rows.filter(other => other.cites(row.id()))
     expect view.cited_by.sorted() == citing.map(other => other.id()).sorted()
   }
+}
 
+fn check_flags(state: State, shown: [View], model: Model) {
+  for at, row in model.rows { expect (shown[at].mismatch is not none) == row.is_flagged() }
   expect views.flags(state, "bill").flags.map(flag => (flag.id, flag.number))
     == shown.filter(view => view.mismatch is not none).map(view => (view.id, view.number))
+}
 
-  outline = Outline(state, "bill")
-  for language in Language.all {
-    reader = Reader(outline, language)
-    lines = rendering.bill_text(state, "bill", language).lines().map(line => "{line}")
-    var next_line = 2
-    for at, row in model.rows {
-      outer = row.parents().map(id => model.row(id)).filter(parent => not parent.is_group())
-      if outer.any(parent => parent.is_repealed) { continue }
-      if row.is_group() and at > 0 {
-        expect lines[next_line] == ""
-        next_line += 1
-      }
-
-      (note, noted) = (shown[at].rendered_note.get(language), row.note.get(language).targets)
-      expect note.is_empty() == noted.is_empty()
-      if not noted.is_empty() {
-        expect lines[next_line] == "  ".repeat(outer.size) + "[{note}]"
-        expect reader.meanings(row.id(), note) == [noted.keys().sorted()]
-        expect noted.all(id => not model.row(id).is_repealed)
-        next_line += 1
-      }
-
-      (line, words) = (lines[next_line], shown[at].rendered.get(language))
+fn check_lines(bill_text: Str, shown: [View], model: Model, language: Language) {
+  lines = bill_text.lines()
+  var next_line = 2
+  for at, row in model.rows {
+    outer = row.parents().map(id => model.row(id)).filter(parent => not parent.is_group())
+    if outer.any(parent => parent.is_repealed) { continue }
+    if row.is_group() and at > 0 {
+      expect lines[next_line] == ""
       next_line += 1
-      expect line.size - line.trim_start().size == 2 * outer.size and line.ends_with(words)
-      if row.parents().is_empty() or row.level == 0 {
-        expect line.starts_with(shown[at].number.get(language))
-      }
-
-      if row.text.get(language).targets.is_empty() { continue }
-      expect reader.meanings(row.id(), words) == [row.text.get(language).targets.keys().sorted()]
-      expect row.text.get(language).targets.all(id => not model.row(id).is_repealed)
     }
 
-    expect next_line == lines.size
+    note = shown[at].rendered_note.get(language)
+    expect note.is_empty() == row.note.get(language).targets.is_empty()
+    if not note.is_empty() {
+      expect lines[next_line] == "  ".repeat(outer.size) + "[{note}]"
+      next_line += 1
+    }
+
+    (line, words) = (lines[next_line], shown[at].rendered.get(language))
+    next_line += 1
+    expect line.size - line.trim_start().size == 2 * outer.size and line.ends_with(words)
+    if row.parents().is_empty() or row.level == 0 {
+      expect line.starts_with(shown[at].number.get(language))
+    }
   }
 
+  expect next_line == lines.size
+}
+
+// Each citation has just the meaning that its drafter gave it, and its targets are in force.
+fn check_citations(reader: Reader, shown: [View], model: Model, language: Language) {
+  for at, row in model.rows {
+    for kind in Kind.all {
+      targets = row.written(kind).get(language).targets
+      if targets.is_empty() { continue }
+      rendered = if kind is :text { shown[at].rendered } else { shown[at].rendered_note }
+      expect reader.meanings(row.id(), rendered.get(language)) == [targets.keys().sorted()]
+      expect targets.all(id => not model.row(id).is_repealed)
+    }
+  }
+}
+
+// This also has the model remember each frozen number that it sees for the first time.
+fn check_numbers(state: State, shown: [View], edit model: Model) {
   numbers = shown.map(view => view.number.en)
   expect Set.of(numbers).size == numbers.size
   was_frozen = not model.frozen_numbers.is_empty()
@@ -438,7 +462,10 @@ fn check(state: State, edit model: Model) {
       expect number == Number { whole: earlier.size + 1 }
     }
   }
+}
 
+// The quotas count just what the bill has.
+fn check_quotas(state: State, model: Model) {
   expect state.provisions.size() == model.rows.size
   expect state.bill("bill").text_size
     == state.provisions.all().values().sum(one => passage.size(one.text) + passage.size(one.note))
@@ -499,7 +526,10 @@ test "no sequence of edits breaks a rule, is wrongly refused or misleads a reade
   try_steps(edit state, edit model, draft, later)
 }
 
-test "nor does one in a bill with Parts and Divisions" (draft: Steps, later: Steps) {
+test "no sequence of edits among groups breaks a rule, is wrongly refused or misleads a reader" (
+  draft: Steps,
+  later: Steps,
+) {
   set_time_limit(120s)
   var (state, model) = starting_bill_with_groups()
   try_steps(edit state, edit model, draft, later)
@@ -555,7 +585,7 @@ fn starting_bill_with_pairs() -> (State, Model) {
   (state, model)
 }
 
-// Nor do they often keep a provision under its parent while they name a level that fits there.
+// Random steps seldom keep a provision under its parent while they name a level that fits there.
 test "every move that names a level does what the model does" {
   set_time_limit(120s)
   (start, model) = starting_bill_with_pairs()

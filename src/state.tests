@@ -201,7 +201,7 @@ test "no section in force is inside a repealed group" {
   expect allowed == not is_repealed
 }
 
-test "one that an earlier release left there can still be reworded or repealed" {
+test "a provision that an earlier release left inside a repealed one can be reworded or repealed" {
   var before = with_sections(true)
   add(edit before, "a1", :under("a"))
   _ = before.provisions.update(("bill", "a"), provision => provision.is_repealed = true)
