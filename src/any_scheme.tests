@@ -1,6 +1,7 @@
 // Generates schemes, and reads citations back under each one that's accepted.
 import ./citation
-import ./drafting { Placement }
+import ./drafting
+import ./drafting/placing { Placement }
 import ./language { Language }
 import ./outline { Outline }
 import ./passage { Citation }

@@ -1,3 +1,5 @@
+import ./drafting/placing { Spot }
+import ./name { Name }
 import ./views { View }
 import ./samples { add, bill_with_parts, cite, empty_bill, listing }
 

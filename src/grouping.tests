@@ -1,5 +1,6 @@
 import error
-import ./drafting { Placement, Spot }
+import ./drafting
+import ./drafting/placing { Placement, Spot }
 import ./name { Name }
 import ./samples { add, bill_with_parts, cite, empty_bill, federal_with_groups, listing }
 

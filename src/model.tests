@@ -1,7 +1,8 @@
 // Makes generated edits to a bill and to a plain list, and checks the rules of NOTES.md after each.
 // Every citation is read back from its wording, as a person would read it.
 import server/saved_state
-import ./drafting { Placement, Spot }
+import ./drafting
+import ./drafting/placing { Placement, Spot }
 import ./language { Both, Language }
 import ./name { Name }
 import ./number { Number }

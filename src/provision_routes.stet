@@ -3,7 +3,8 @@ import json { Json }
 import server/http { Created, Reply, Request, Response, SignedIn }
 import server/verbs { Verbs }
 import ./bill_routes { whole_bill }
-import ./drafting { Placement }
+import ./drafting
+import ./drafting/placing { Placement }
 import ./language { Both, Language }
 import ./numerals
 import ./passage { Passage }

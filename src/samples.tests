@@ -1,6 +1,7 @@
 // What the tests share: the scheme of Canada's federal statutes, and a bill that uses it.
 import json
-import ./drafting { Placement, Spot }
+import ./drafting
+import ./drafting/placing { Placement, Spot }
 import ./language { Both, Language }
 import ./outline { Outline }
 import ./name { Name }

@@ -48,6 +48,12 @@ pub fn holder_of(parent: Str, group: Str) -> Text {
   if parent == top { group } else if parent == groups_top { top } else { parent }
 }
 
+pub fn Provision.refuse_if_repealed(self) {
+  if @is_repealed {
+    fail error.conflict("That provision is repealed.", code: "repealed")
+  }
+}
+
 pub fn Provision.passages(self, kind: Kind) -> edit Both<Passage> {
   match kind {
     :text => @text
@@ -110,6 +116,12 @@ pub fn State.is_frozen(self, bill_id: Str) -> Bool { @bills.get(bill_id)?.is_fro
 
 pub fn State.provision(self, bill_id: Str, id: Str) -> Provision {
   error.found(@provisions.get((bill_id, id)))
+}
+
+// For an id in a request's body, where a 404 would suggest that the path is wrong.
+pub fn State.named_provision(self, bill_id: Str, id: Str) -> Provision {
+  @provisions.get((bill_id, id))
+    else fail error.conflict("This bill has no such provision.", code: "unknown_provision")
 }
 
 // The provisions that cite this one, in a text or a note of either language.

@@ -1,6 +1,7 @@
 // These tests break each rule in `State.rules` on purpose. The routes never do, so nothing else
 // would notice if a rule were weakened or removed.
-import ./drafting { Placement }
+import ./drafting
+import ./drafting/placing { Placement }
 import ./samples { add, bill_with_parts, cite, empty_bill, federal }
 
 // Returns the first rule that the change breaks.

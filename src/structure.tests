@@ -1,6 +1,7 @@
 // These tests break a bill's shape on purpose, in each way that one or two wrong rows can.
 import server/saved_state
-import ./drafting { Placement }
+import ./drafting
+import ./drafting/placing { Placement }
 import ./samples { add, empty_bill }
 import ./scheme { inner_group, outer_group }
 import ./state { Provision, administrator_role }

@@ -2,7 +2,7 @@
 // each of this folder's other files has all the scenes about one subject.
 import json
 import server/scenarios { Reply, TestClient, anonymous, as_user, kill, start }
-import ../drafting { Spot }
+import ../drafting/placing { Spot }
 import ../language { Language }
 import ../main
 import ../name { Name }
