@@ -1,6 +1,7 @@
 import error
 import ./drafting
 import ./drafting/placing { Placement, Spot }
+import ./drafting/writing
 import ./name { Name }
 import ./samples { add, bill_with_parts, cite, empty_bill, federal_with_groups, listing }
 
@@ -143,7 +144,7 @@ test "a group that's removed from a draft takes what it holds, and the gaps clos
 test "a group can't be removed or repealed while a provision outside it cites what it holds" {
   var state = bill_with_parts()
   if each(false, true) { drafting.freeze(edit state, "bill") }
-  drafting.set_passage(edit state, "bill", "2", :text, :en, [cite(["5"])])
+  writing.set_passage(edit state, "bill", "2", :text, :en, [cite(["5"])])
   expect drafting.remove(edit state, "bill", "d2") fails error.Error { code: "cited", .. }
   expect drafting.remove(edit state, "bill", "p1") succeeds
 }
@@ -166,7 +167,7 @@ test "nothing goes inside a repealed group, and its sections' numbers stay taken
 test "a group is cited only with others of its level, though one text can cite both" {
   var state = bill_with_parts()
   (one, other) = each(("p2", "1"), ("p2", "d3"), ("7.1", "d1"))
-  expect drafting.set_passage(
+  expect writing.set_passage(
     edit state,
     "bill",
     "7.1",
@@ -177,5 +178,5 @@ test "a group is cited only with others of its level, though one text can cite b
   ) fails error.Error { status: 409, code: "mixed_targets", .. }
 
   text = [cite([one]), cite([other]), cite(["d1", "d3"]), cite(["1", "7.1"])]
-  expect drafting.set_passage(edit state, "bill", "7.1", :text, :en, text) succeeds
+  expect writing.set_passage(edit state, "bill", "7.1", :text, :en, text) succeeds
 }

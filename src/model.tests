@@ -3,6 +3,7 @@
 import server/saved_state
 import ./drafting
 import ./drafting/placing { Placement, Spot }
+import ./drafting/writing
 import ./language { Both, Language }
 import ./name { Name }
 import ./number { Number }
@@ -277,15 +278,15 @@ fn Model.edit_for(self, step: Step, new_id: Str) -> Edit {
     :move(choice, where_to) => :move(@pick(choice), @placement(where_to))
     :remove(choice) => :remove(@pick(choice))
     :freeze => :freeze
-    :text(writing) => @write_for(:text, writing)
-    :note(writing) => @write_for(:note, writing)
+    :text(drawn) => @write_for(:text, drawn)
+    :note(drawn) => @write_for(:note, drawn)
   }
 }
 
-fn Model.write_for(self, kind: Kind, writing: Writing) -> Edit {
-  (id, language) = (@pick(writing.choice), writing.language)
-  revision = revision_near(@row(id).revisions(kind).get(language), writing.seen)
-  :write(id, kind, language, @passage(writing), revision)
+fn Model.write_for(self, kind: Kind, drawn: Writing) -> Edit {
+  (id, language) = (@pick(drawn.choice), drawn.language)
+  revision = revision_near(@row(id).revisions(kind).get(language), drawn.seen)
+  :write(id, kind, language, @passage(drawn), revision)
 }
 
 fn revision_near(present: Int, choice: u8) -> Int? {
@@ -297,8 +298,8 @@ fn revision_near(present: Int, choice: u8) -> Int? {
   }
 }
 
-fn Model.passage(self, writing: Writing) -> Passage {
-  Writing { language, run, others, .. } = writing
+fn Model.passage(self, drawn: Writing) -> Passage {
+  Writing { language, run, others, .. } = drawn
 
   // Citing all of one provision's siblings makes a range likely.
   chosen = @row(@pick(run))
@@ -313,8 +314,8 @@ fn Model.passage(self, writing: Writing) -> Passage {
 
   if targets.is_empty() { return [] }
   styles = @scheme.styles.get(language)
-  style = styles[Int(writing.style) % styles.size].name
-  citation = Citation { targets, style, is_capitalized: writing.is_capitalized }
+  style = styles[Int(drawn.style) % styles.size].name
+  citation = Citation { targets, style, is_capitalized: drawn.is_capitalized }
   [:cite(citation)]
 }
 
@@ -345,7 +346,7 @@ fn make_edit(edit state: State, change: Edit) {
     :remove(id) => drafting.remove(edit state, "bill", id)
     :freeze => drafting.freeze(edit state, "bill")
     :write(id, kind, language, written, seen) =>
-      drafting.set_passage(edit state, "bill", id, kind, language, written, seen)
+      writing.set_passage(edit state, "bill", id, kind, language, written, seen)
   }
 }
 

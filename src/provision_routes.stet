@@ -5,6 +5,7 @@ import server/verbs { Verbs }
 import ./bill_routes { whole_bill }
 import ./drafting
 import ./drafting/placing { Placement }
+import ./drafting/writing
 import ./language { Both, Language }
 import ./numerals
 import ./passage { Passage }
@@ -83,7 +84,7 @@ fn set_text(
   new: NewText,
 ) -> Response {
   database.write(request, caller, (state, _) => {
-    drafting.set_passage(edit state, bill_id, id, :text, language, new.text, new.revision)
+    writing.set_passage(edit state, bill_id, id, :text, language, new.text, new.revision)
     http.empty(204)
   })
 }
@@ -100,7 +101,7 @@ fn set_note(
   new: NewNote,
 ) -> Response {
   database.write(request, caller, (state, _) => {
-    drafting.set_passage(edit state, bill_id, id, :note, language, new.note, new.revision)
+    writing.set_passage(edit state, bill_id, id, :note, language, new.note, new.revision)
     http.empty(204)
   })
 }

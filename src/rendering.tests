@@ -1,4 +1,5 @@
 import ./drafting
+import ./drafting/writing
 import ./samples { add, bill_with_parts, cite, empty_bill }
 
 test "a repealed provision keeps one line, with its number" {
@@ -6,7 +7,7 @@ test "a repealed provision keeps one line, with its number" {
   for id in ["a", "b"] { add(edit state, id, :end) }
   for id in ["a1", "a2"] { add(edit state, id, :under("a")) }
   add(edit state, "x", :under("a1"))
-  drafting.set_passage(edit state, "bill", "a2", :text, :fr, [
+  writing.set_passage(edit state, "bill", "a2", :text, :fr, [
     :words("Voir "),
     cite(["b"]),
     :words("."),
@@ -19,7 +20,7 @@ test "a repealed provision keeps one line, with its number" {
 
 test "a group's line has one blank line above it, and indents nothing" {
   var state = bill_with_parts()
-  drafting.set_passage(edit state, "bill", "p1", :text, :en, [:words("Hives")])
+  writing.set_passage(edit state, "bill", "p1", :text, :en, [:words("Hives")])
   english = """
     1
 
@@ -65,12 +66,12 @@ test "a repealed group's Divisions and sections each keep their line" {
 test "a note has its provision's indent, and is worded from there" {
   var state = bill_with_parts()
   add(edit state, "x", :under("7.1"))
-  drafting.set_passage(edit state, "bill", "x", :note, :en, [
+  writing.set_passage(edit state, "bill", "x", :note, :en, [
     cite(["7.1"]),
     :words("; "),
     cite(["p3"]),
   ])
-  drafting.set_passage(edit state, "bill", "7", :note, :en, [:words(" ")])
+  writing.set_passage(edit state, "bill", "7", :note, :en, [:words(" ")])
   expect bill_text(state, "bill", :en)
     .ends_with("PART 3\n[ ]\n7\n  (1)\n    [this subsection; this Part]\n    (a)\n")
   expect bill_text(state, "bill", :fr).ends_with("PARTIE 3\n7\n  (1)\n    a)\n")

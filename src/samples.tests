@@ -49,6 +49,15 @@ pub fn listing(state: State, language: Language) -> Text {
     .join(" ")
 }
 
+// Sections a, b and c, with subsection b1 and its paragraph x.
+pub fn three_sections() -> State {
+  var state = empty_bill()
+  for id in ["a", "b", "c"] { add(edit state, id, :end) }
+  add(edit state, "b1", :under("b"))
+  add(edit state, "x", :under("b1"))
+  state
+}
+
 // Section 1 is in no Part. Part p1 holds section 2, Division d1 with sections 3 and 4, and Division
 // d2 with section 5. Part p2 holds Division d3, with section 6. Part p3 holds section 7, which has
 // subsection 7.1.

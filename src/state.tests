@@ -2,6 +2,7 @@
 // would notice if a rule were weakened or removed.
 import ./drafting
 import ./drafting/placing { Placement }
+import ./drafting/writing
 import ./samples { add, bill_with_parts, cite, empty_bill, federal }
 
 // Returns the first rule that the change breaks.
@@ -206,7 +207,7 @@ test "a provision that an earlier release left inside a repealed one can be rewo
   var before = with_sections(true)
   add(edit before, "a1", :under("a"))
   _ = before.provisions.update(("bill", "a"), provision => provision.is_repealed = true)
-  expect is_allowed(before, 0, state => drafting.set_passage(edit state, "bill", "a1", :text, :en, [
+  expect is_allowed(before, 0, state => writing.set_passage(edit state, "bill", "a1", :text, :en, [
     cite(["b"]),
   ]))
   expect is_allowed(before, 0, state => drafting.remove(edit state, "bill", "a1"))
@@ -227,7 +228,7 @@ test "nothing new goes inside a repealed provision, at any depth" {
 
 test "a cited provision is in the bill, and isn't repealed" {
   var before = with_sections(false)
-  drafting.set_passage(edit before, "bill", "a", :text, :en, [cite(["b"])])
+  writing.set_passage(edit before, "bill", "a", :text, :en, [cite(["b"])])
   choice = each(0..4)
   broken = broken_rule(before, 0, state => match choice {
     0 => drafting.remove(edit state, "bill", "a")
@@ -258,7 +259,7 @@ test "a new text or note has the next revision" {
   var before = with_sections(false)
   kind = each(Kind.all)
   for language in Language.all {
-    drafting.set_passage(edit before, "bill", "a", kind, language, [])
+    writing.set_passage(edit before, "bill", "a", kind, language, [])
   }
 
   (language, is_reworded, step) = (each(Language.all), each(false, true), each(-1..=2))
@@ -292,7 +293,7 @@ test "a group or a repealed provision has no note" {
 test "a note's citations follow the same rules as a text's" {
   var before = bill_with_parts()
   language = each(Language.all)
-  drafting.set_passage(edit before, "bill", "1", :note, language, [cite(["7.1"])])
+  writing.set_passage(edit before, "bill", "1", :note, language, [cite(["7.1"])])
   in_force = "a cited provision is in the bill, and isn't repealed"
   expect broken_rule(before, 0, state => state.provisions.remove(("bill", "7.1"))) == in_force
 
