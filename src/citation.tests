@@ -1,4 +1,5 @@
 import ./drafting
+import ./drafting/removing
 import ./name { Name }
 import ./samples { add, bill_with_parts, empty_bill }
 import ./state { State }
@@ -90,7 +91,7 @@ test "a range doesn't swallow a provision that's inserted into it, or repealed" 
   expect cited_in(state, "1", "2 3 4", :en) == "sections 2, 3 and 4"
   expect cited_in(state, "1", "2 3 new", :en) == "sections 2 to 3.1"
 
-  drafting.remove(edit state, "bill", "new")
+  removing.remove(edit state, "bill", "new")
   expect cited_in(state, "1", "2 3 4 5 6", :en, "or") == "any of sections 2, 3 or 4 to 6"
 }
 

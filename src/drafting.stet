@@ -2,10 +2,10 @@
 // them inside a change to the store, which is then discarded.
 import error
 import ./drafting/placing { Placement, Slot, find_slot, refuse_if_crowded, siblings_to_join }
+import ./drafting/removing { detach, with_contents }
 import ./drafting/unchanged { keeps_schemes, leaves_other_bills }
 import ./drafting/writing { erase_passages }
 import ./grouping
-import ./language { Both, Language }
 import ./name { Name }
 import ./scheme { Scheme, is_group }
 import ./siblings { Siblings }
@@ -127,144 +127,6 @@ fn fit_contents(edit state: State, scheme: Scheme, bill_id: Str, ids: [Text]) {
   }
 }
 
-// Removes a provision and all that's inside it. In a frozen bill they're repealed instead, and stay
-// in their lists, so that their numbers stay taken.
-pub fn remove(edit state: State, bill_id: Str, id: Str) {
-  claim if succeeds { keeps_shape_and_repeals(old state, state) }
-
-  state.provision(bill_id, id).refuse_if_repealed()
-  ids = Set.of(with_contents(state, bill_id, id))
-  prove if is_linked(state) { not ids.has(top) and not ids.has(groups_top) }
-  if ids.any(each_id => state.citing(bill_id, each_id).any(citing => not ids.has(citing))) {
-    fail error.conflict("Another provision cites it, or something inside it.", code: "cited")
-  }
-
-  if state.is_frozen(bill_id) {
-    prove if is_linked(state) {
-      every other: Text {
-        if state.provisions.row((bill_id, other)) is some(inner) and ids.has(inner.holder()) {
-          ids.has(other)
-        }
-      }
-    }
-
-    for each_id in ids {
-      invariant identical(state.siblings, (old state).siblings)
-      invariant keeps_schemes(old state, state)
-      invariant every key: (Text, Text) {
-        state.provisions.row(key)?.parent == (old state).provisions.row(key)?.parent
-          and state.provisions.row(key)?.group == (old state).provisions.row(key)?.group
-      }
-
-      invariant every key: (Text, Text) {
-        is_repealed(state, key)
-          == (is_repealed(old state, key)
-            or (key.0 == bill_id and ids.has(key.1) and not _rest.has(key.1)))
-      }
-
-      repeal(edit state, bill_id, each_id)
-    }
-  } else {
-    detach(edit state, bill_id, state.provision(bill_id, id).parent, ids)
-    detach(edit state, bill_id, top, ids)  // a group's sections
-    spec detached = state
-    prove if is_linked(old state) {
-      every parent: Text {
-        every child: Text {
-          if has_child(detached, bill_id, parent, child) { ids.has(parent) == ids.has(child) }
-        }
-      }
-    }
-
-    for each_id in ids {
-      invariant leaves_other_bills(old state, state, bill_id)
-      invariant keeps_schemes(old state, state)
-      invariant every key: (Text, Text) {
-        if key.0 == bill_id and ids.has(key.1) and not _rest.has(key.1) {
-          state.provisions.row(key) is none and state.siblings.row(key) is none
-        } else {
-          identical(state.provisions.row(key), detached.provisions.row(key))
-            and identical(state.siblings.row(key), detached.siblings.row(key))
-        }
-      }
-
-      erase_passages(edit state, bill_id, each_id)
-      state.provisions.remove((bill_id, each_id))
-      state.siblings.remove((bill_id, each_id))
-    }
-
-    prove if is_linked(old state) {
-      every key: (Text, Text) { structure.is_in_parents_list(state, key) }
-    }
-
-    prove if is_linked(old state) {
-      every key: (Text, Text) { structure.lists_own_children(state, key) }
-    }
-
-    prove if is_linked(old state) {
-      every key: (Text, Text) {
-        if state.siblings.row(key) is some(list) {
-          (old state).siblings.row(key)?.level == list.level
-            and level_of(state, key) == level_of(old state, key)
-        }
-      }
-    }
-
-    prove if is_sound(old state) {
-      every key: (Text, Text) { level_fits(state, key) }
-    }
-  }
-}
-
-fn repeal(edit state: State, bill_id: Str, id: Str) {
-  erase_passages(edit state, bill_id, id)
-  _ = state.provisions.update((bill_id, id), provision => provision.is_repealed = true)
-}
-
-// Takes any of these provisions of a draft out of a parent's list.
-fn detach(edit state: State, bill_id: Str, parent: Str, ids: Set<Text>) {
-  claim identical(state, State { ..old state, siblings: state.siblings })
-  claim state.siblings.differs_only_at((old state).siblings, (bill_id, parent))
-  claim every id: Text {
-    has_child(state, bill_id, parent, id)
-      == (has_child(old state, bill_id, parent, id) and not ids.has(id))
-  }
-
-  claim if state.siblings.row((bill_id, parent)) is some(now) {
-    (old state).siblings.row((bill_id, parent)) is some(was)
-      and now.level == was.level
-      and if was.has_no_repeats() { now.has_no_repeats() }
-  }
-
-  var siblings = state.siblings.get((bill_id, parent)) else return
-  if not siblings.entries.any(entry => ids.has(entry.id)) { return }
-  siblings.remove_and_renumber(ids)
-
-  // An empty list would still hold the parent's next child to its level.
-  if siblings.entries.is_empty() {
-    state.siblings.remove((bill_id, parent))
-  } else {
-    state.siblings.put((bill_id, parent), siblings)
-  }
-}
-
-// This provision, and every one inside it.
-fn with_contents(state: State, bill_id: Str, id: Str) -> List<Text> {
-  claim result.has(id) and has_only_contents(state, bill_id, id, result)
-  claim has_all_children(state, bill_id, result, [])
-
-  var ids: List<Text> = [id]
-  children = state.contents(bill_id, id)
-  for done, next in children {
-    invariant has_all_children(state, bill_id, ids, children[done..])
-
-    // allow(may-not-terminate): a bill is no deeper than its scheme, which has up to 12 levels.
-    ids.append(with_contents(state, bill_id, next))
-  }
-
-  ids
-}
-
 // Freezing a bill again changes nothing.
 pub fn freeze(edit state: State, bill_id: Str) {
   claim if succeeds { keeps_shape_and_repeals(old state, state) }
@@ -302,23 +164,5 @@ spec fn is_scheme_of(state: State, bill_id: Str, scheme: Scheme) -> Bool {
 spec fn has_same_entries(before: State, after: State) -> Bool {
   every key: (Text, Text) {
     after.siblings.row(key)?.entries == before.siblings.row(key)?.entries
-  }
-}
-
-// Each child of one of `ids` is among them too, or else is `pending`.
-spec fn has_all_children(state: State, bill_id: Str, ids: [Text], pending: [Text]) -> Bool {
-  every parent in ids {
-    every child: Text {
-      if holds(state, bill_id, parent, child) { ids.has(child) or pending.has(child) }
-    }
-  }
-}
-
-// Each of `ids` but `outermost` has its parent or its group among them.
-spec fn has_only_contents(state: State, bill_id: Str, outermost: Str, ids: [Text]) -> Bool {
-  not is_linked(state) or every id in ids {
-    id == outermost
-      or (state.provisions.row((bill_id, id)) is some(provision)
-        and (ids.has(provision.parent) or (provision.parent == top and ids.has(provision.group))))
   }
 }

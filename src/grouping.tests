@@ -1,6 +1,7 @@
 import error
 import ./drafting
 import ./drafting/placing { Placement, Spot }
+import ./drafting/removing
 import ./drafting/writing
 import ./name { Name }
 import ./samples { add, bill_with_parts, cite, empty_bill, federal_with_groups, listing }
@@ -130,12 +131,12 @@ test "a move never makes a group, changes a group's level, or puts a section aft
 
 test "a group that's removed from a draft takes what it holds, and the gaps close" {
   var state = bill_with_parts()
-  drafting.remove(edit state, "bill", "d1")
+  removing.remove(edit state, "bill", "d1")
   expect short_listing(state) == "1=1 p1=P1 2=2 d2=P1D1 5=3 p2=P2 d3=P2D1 6=4 p3=P3 7=5 7.1=5(1)"
-  for id in ["p1", "p3"] { drafting.remove(edit state, "bill", id) }
+  for id in ["p1", "p3"] { removing.remove(edit state, "bill", id) }
   expect short_listing(state) == "1=1 p2=P1 d3=P1D1 6=2"
 
-  drafting.remove(edit state, "bill", "p2")
+  removing.remove(edit state, "bill", "p2")
   add(edit state, "new", :end)
   expect short_listing(state) == "1=1 new=2"
   expect state.provisions.size() == 2 and state.siblings.size() == 1
@@ -145,14 +146,14 @@ test "a group can't be removed or repealed while a provision outside it cites wh
   var state = bill_with_parts()
   if each(false, true) { drafting.freeze(edit state, "bill") }
   writing.set_passage(edit state, "bill", "2", :text, :en, [cite(["5"])])
-  expect drafting.remove(edit state, "bill", "d2") fails error.Error { code: "cited", .. }
-  expect drafting.remove(edit state, "bill", "p1") succeeds
+  expect removing.remove(edit state, "bill", "d2") fails error.Error { code: "cited", .. }
+  expect removing.remove(edit state, "bill", "p1") succeeds
 }
 
 test "nothing goes inside a repealed group, and its sections' numbers stay taken" {
   var state = bill_with_parts()
   drafting.freeze(edit state, "bill")
-  drafting.remove(edit state, "bill", "p2")
+  removing.remove(edit state, "bill", "p2")
   at = each(Spot.under("p2"), :before("d3"), :under("d3"), :after("6"), :under("6"))
   expect add(edit state, "new", at, each(none, some("division"))) fails error.Error {
     code: "repealed",

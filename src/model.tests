@@ -3,6 +3,7 @@
 import server/saved_state
 import ./drafting
 import ./drafting/placing { Placement, Spot }
+import ./drafting/removing
 import ./drafting/writing
 import ./language { Both, Language }
 import ./name { Name }
@@ -343,7 +344,7 @@ fn make_edit(edit state: State, change: Edit) {
   match change {
     :insert(id, placement) => drafting.insert(edit state, "bill", id, placement)
     :move(id, placement) => drafting.move(edit state, "bill", id, placement)
-    :remove(id) => drafting.remove(edit state, "bill", id)
+    :remove(id) => removing.remove(edit state, "bill", id)
     :freeze => drafting.freeze(edit state, "bill")
     :write(id, kind, language, written, seen) =>
       writing.set_passage(edit state, "bill", id, kind, language, written, seen)

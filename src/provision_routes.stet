@@ -5,6 +5,7 @@ import server/verbs { Verbs }
 import ./bill_routes { whole_bill }
 import ./drafting
 import ./drafting/placing { Placement }
+import ./drafting/removing
 import ./drafting/writing
 import ./language { Both, Language }
 import ./numerals
@@ -121,7 +122,7 @@ fn move(
 
 fn remove(caller: SignedIn<Text>, request: Request, bill_id: Str, id: Str) -> Response {
   database.write(request, caller, (state, _) => {
-    drafting.remove(edit state, bill_id, id)
+    removing.remove(edit state, bill_id, id)
     http.empty(204)
   })
 }

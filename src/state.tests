@@ -2,6 +2,7 @@
 // would notice if a rule were weakened or removed.
 import ./drafting
 import ./drafting/placing { Placement }
+import ./drafting/removing
 import ./drafting/writing
 import ./samples { add, bill_with_parts, cite, empty_bill, federal }
 
@@ -92,9 +93,9 @@ test "only a draft can be deleted, renumbered or rearranged" {
     match choice {
       0 => return drafting.delete_bill(edit state, "bill")
       1 => return
-      2 => drafting.remove(edit state, "bill", "b1")
+      2 => removing.remove(edit state, "bill", "b1")
       3 => add(edit state, "c", :after("a"))
-      4 => drafting.remove(edit state, "bill", "a")
+      4 => removing.remove(edit state, "bill", "a")
       5 => _ = state.siblings.update(("bill", "b"), list => list.level = 2)
       else => drafting.move(edit state, "bill", "b1", Placement { at: :under("a") })
     }
@@ -162,8 +163,8 @@ test "sections are in the order of their groups" {
 
 test "a repealed provision never changes" {
   var before = with_sections(true)
-  expect is_allowed(before, 0, state => drafting.remove(edit state, "bill", "a"))
-  drafting.remove(edit before, "bill", "a")
+  expect is_allowed(before, 0, state => removing.remove(edit state, "bill", "a"))
+  removing.remove(edit before, "bill", "a")
   expect not is_allowed(before, 0, state => state.provisions.put(("bill", "a"), Provision {
     parent: top,
   }))
@@ -177,7 +178,7 @@ test "no provision in force is inside a repealed one" {
   })
 
   is_repealed = each(false, true)
-  if is_repealed { drafting.remove(edit before, "bill", "a") }
+  if is_repealed { removing.remove(edit before, "bill", "a") }
   allowed = is_allowed(before, 0, state => {
     _ = state.siblings.update(("bill", "a"), list => _ = list.insert_between(1, "a2"))
     state.provisions.put(("bill", "a2"), Provision { parent: "a" })
@@ -194,7 +195,7 @@ test "no section in force is inside a repealed group" {
   })
 
   is_repealed = each(false, true)
-  if is_repealed { drafting.remove(edit before, "bill", "p3") }
+  if is_repealed { removing.remove(edit before, "bill", "p3") }
   allowed = is_allowed(before, 0, state => {
     _ = state.siblings.update(("bill", top), list => _ = list.insert_between(7, "8"))
     state.provisions.put(("bill", "8"), Provision { parent: top, group: "p3" })
@@ -210,7 +211,7 @@ test "a provision that an earlier release left inside a repealed one can be rewo
   expect is_allowed(before, 0, state => writing.set_passage(edit state, "bill", "a1", :text, :en, [
     cite(["b"]),
   ]))
-  expect is_allowed(before, 0, state => drafting.remove(edit state, "bill", "a1"))
+  expect is_allowed(before, 0, state => removing.remove(edit state, "bill", "a1"))
 }
 
 test "nothing new goes inside a repealed provision, at any depth" {
@@ -231,7 +232,7 @@ test "a cited provision is in the bill, and isn't repealed" {
   writing.set_passage(edit before, "bill", "a", :text, :en, [cite(["b"])])
   choice = each(0..4)
   broken = broken_rule(before, 0, state => match choice {
-    0 => drafting.remove(edit state, "bill", "a")
+    0 => removing.remove(edit state, "bill", "a")
     1 => state.provisions.remove(("bill", "b"))
     2 => _ = state.provisions.update(("bill", "b"), provision => provision.is_repealed = true)
     else =>

@@ -1,4 +1,5 @@
-import ../drafting { freeze, remove }
+import ../drafting { freeze }
+import ./removing { remove }
 import ../samples { bill_with_parts, cite, listing, three_sections }
 
 test "a citation needs a style of its language, and targets that are in force" {
