@@ -1,6 +1,7 @@
 // Generates schemes, and reads citations back under each one that's accepted.
 import ./citation
 import ./drafting
+import ./drafting/moving
 import ./drafting/placing { Placement }
 import ./language { Language }
 import ./outline { Outline }
@@ -125,8 +126,8 @@ fn full_bill(scheme: Scheme) -> State {
     for at in 0..3 { add(edit state, "{part}{at}", :under(part), "division") }
   }
 
-  drafting.move(edit state, "bill", "/1", Placement { at: :before("a0") })
-  drafting.move(edit state, "bill", "/2", Placement { at: :under("b1") })
+  moving.move(edit state, "bill", "/1", Placement { at: :before("a0") })
+  moving.move(edit state, "bill", "/2", Placement { at: :under("b1") })
   drafting.freeze(edit state, "bill")
   for id in ["/0", "/0/0", "/0/0/0", "/0/0/0/0", "a", "b0"] {
     level = scheme.level(state.level("bill", id)).name

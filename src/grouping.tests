@@ -1,5 +1,6 @@
 import error
 import ./drafting
+import ./drafting/moving
 import ./drafting/placing { Placement, Spot }
 import ./drafting/removing
 import ./drafting/writing
@@ -89,7 +90,7 @@ test "in a frozen bill, a section's neighbors are in the whole bill, and a group
 
 fn after_move(id: Str, at: Spot, level: Name? = none) -> Text {
   var state = bill_with_parts()
-  drafting.move(edit state, "bill", id, Placement { at, level })
+  moving.move(edit state, "bill", id, Placement { at, level })
   short_listing(state)
 }
 

@@ -2,6 +2,7 @@
 // Every citation is read back from its wording, as a person would read it.
 import server/saved_state
 import ./drafting
+import ./drafting/moving
 import ./drafting/placing { Placement, Spot }
 import ./drafting/removing
 import ./drafting/writing
@@ -343,7 +344,7 @@ fn Model.placement(self, where_to: Where) -> Placement {
 fn make_edit(edit state: State, change: Edit) {
   match change {
     :insert(id, placement) => drafting.insert(edit state, "bill", id, placement)
-    :move(id, placement) => drafting.move(edit state, "bill", id, placement)
+    :move(id, placement) => moving.move(edit state, "bill", id, placement)
     :remove(id) => removing.remove(edit state, "bill", id)
     :freeze => drafting.freeze(edit state, "bill")
     :write(id, kind, language, written, seen) =>

@@ -4,6 +4,7 @@ import server/http { Created, Reply, Request, Response, SignedIn }
 import server/verbs { Verbs }
 import ./bill_routes { whole_bill }
 import ./drafting
+import ./drafting/moving
 import ./drafting/placing { Placement }
 import ./drafting/removing
 import ./drafting/writing
@@ -115,7 +116,7 @@ fn move(
   placement: Placement,
 ) -> Response {
   database.write(request, caller, (state, _) => {
-    drafting.move(edit state, bill_id, id, placement)
+    moving.move(edit state, bill_id, id, placement)
     http.empty(204)
   })
 }

@@ -1,6 +1,7 @@
 // These tests break each rule in `State.rules` on purpose. The routes never do, so nothing else
 // would notice if a rule were weakened or removed.
 import ./drafting
+import ./drafting/moving
 import ./drafting/placing { Placement }
 import ./drafting/removing
 import ./drafting/writing
@@ -97,7 +98,7 @@ test "only a draft can be deleted, renumbered or rearranged" {
       3 => add(edit state, "c", :after("a"))
       4 => removing.remove(edit state, "bill", "a")
       5 => _ = state.siblings.update(("bill", "b"), list => list.level = 2)
-      else => drafting.move(edit state, "bill", "b1", Placement { at: :under("a") })
+      else => moving.move(edit state, "bill", "b1", Placement { at: :under("a") })
     }
 
     state.bills.put("bill", before.bill("bill"))
@@ -148,7 +149,7 @@ test "sections are in the order of their groups" {
       })
       3 | 4 => {
         (id, other) = if choice == 3 { ("p2", "p1") } else { ("d2", "d1") }
-        drafting.move(edit state, "bill", id, Placement { at: :before(other) })
+        moving.move(edit state, "bill", id, Placement { at: :before(other) })
         state.siblings.put(("bill", top), sections)
       }
       else => {

@@ -1,6 +1,7 @@
 // These tests break a bill's shape on purpose, in each way that one or two wrong rows can.
 import server/saved_state
 import ./drafting
+import ./drafting/moving
 import ./drafting/placing { Placement }
 import ./samples { add, empty_bill }
 import ./scheme { inner_group, outer_group }
@@ -82,9 +83,9 @@ test "the bill holds the outer groups, and they hold the inner ones" {
 }
 
 test "what's inside a moved provision has to fit under its new level" {
-  expect is_allowed(state => drafting.move(edit state, "bill", "x", Placement {}))
+  expect is_allowed(state => moving.move(edit state, "bill", "x", Placement {}))
   expect not is_allowed(state => {
-    drafting.move(edit state, "bill", "x", Placement {})
+    moving.move(edit state, "bill", "x", Placement {})
     state.list("x", 3, ["y"])
   })
 }
