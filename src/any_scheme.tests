@@ -1,6 +1,6 @@
 // Generates schemes, and reads citations back under each one that's accepted.
 import ./citation
-import ./drafting
+import ./drafting/freezing
 import ./drafting/moving
 import ./drafting/placing { Placement }
 import ./language { Language }
@@ -128,7 +128,7 @@ fn full_bill(scheme: Scheme) -> State {
 
   moving.move(edit state, "bill", "/1", Placement { at: :before("a0") })
   moving.move(edit state, "bill", "/2", Placement { at: :under("b1") })
-  drafting.freeze(edit state, "bill")
+  freezing.freeze(edit state, "bill")
   for id in ["/0", "/0/0", "/0/0/0", "/0/0/0/0", "a", "b0"] {
     level = scheme.level(state.level("bill", id)).name
     add(edit state, "before {id}", :before(id), level)

@@ -3,7 +3,7 @@ import error
 import json { Json }
 import server/http { Created, Reply, Request, Response, SignedIn, Staff }
 import server/verbs { Verbs }
-import ./drafting
+import ./drafting/freezing
 import ./language { Both, Language }
 import ./name { Name }
 import ./passage
@@ -85,7 +85,7 @@ fn set_title(
 // A freeze can't be undone, so it's for the administrator.
 fn freeze(caller: Staff<Text>, request: Request, bill_id: Str) -> Response {
   database.write(request, caller, (state, _) => {
-    drafting.freeze(edit state, bill_id)
+    freezing.freeze(edit state, bill_id)
     http.empty(204)
   })
 }
@@ -93,7 +93,7 @@ fn freeze(caller: Staff<Text>, request: Request, bill_id: Str) -> Response {
 // Nothing brings a bill back, so this is too.
 fn delete(caller: Staff<Text>, request: Request, bill_id: Str) -> Response {
   database.write(request, caller, (state, _) => {
-    drafting.delete_bill(edit state, bill_id)
+    freezing.delete_bill(edit state, bill_id)
     http.empty(204)
   })
 }

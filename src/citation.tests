@@ -1,4 +1,4 @@
-import ./drafting
+import ./drafting/freezing
 import ./drafting/removing
 import ./name { Name }
 import ./samples { add, bill_with_parts, empty_bill }
@@ -86,7 +86,7 @@ test french {
 
 test "a range doesn't swallow a provision that's inserted into it, or repealed" {
   var state = sample()
-  drafting.freeze(edit state, "bill")
+  freezing.freeze(edit state, "bill")
   add(edit state, "new", :after("3"))
   expect cited_in(state, "1", "2 3 4", :en) == "sections 2, 3 and 4"
   expect cited_in(state, "1", "2 3 new", :en) == "sections 2 to 3.1"
@@ -118,7 +118,7 @@ test "a range keeps a drafter's \"or\"" {
 
 test "alternatives lose their \"any of\" when an insertion breaks the range" {
   var state = sample()
-  drafting.freeze(edit state, "bill")
+  freezing.freeze(edit state, "bill")
   add(edit state, "new", :after("1"))
   expect cited_in(state, "7.1", "1 2 3", :en, "or") == "section 1, 2 or 3"
 }
@@ -192,7 +192,7 @@ test "a range of groups has their own numerals, and is broken by one that's inse
 
   add(edit state, "d", :after("d2"), "division")
   expect cited_in(state, "1", "d1 d2 d", :en, "or") == "any of Divisions A to C of Part I"
-  drafting.freeze(edit state, "bill")
+  freezing.freeze(edit state, "bill")
   add(edit state, "p", :after("p1"), "part")
   expect cited_in(state, "1", "p1 p2 p3", :en) == "Parts I, II and III"
   expect cited_in(state, "1", "p p2 p3", :en) == "Parts I.1 to III"

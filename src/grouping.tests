@@ -1,5 +1,5 @@
 import error
-import ./drafting
+import ./drafting/freezing
 import ./drafting/moving
 import ./drafting/placing { Placement, Spot }
 import ./drafting/removing
@@ -75,7 +75,7 @@ test "a bill has only the groups that its scheme has" {
 
 test "in a frozen bill, a section's neighbors are in the whole bill, and a group's are its kind" {
   var state = bill_with_parts()
-  drafting.freeze(edit state, "bill")
+  freezing.freeze(edit state, "bill")
   add(edit state, "a", :under("d2"))
   add(edit state, "b", :before("6"))
   add(edit state, "p", :after("p1"), "part")
@@ -145,7 +145,7 @@ test "a group that's removed from a draft takes what it holds, and the gaps clos
 
 test "a group can't be removed or repealed while a provision outside it cites what it holds" {
   var state = bill_with_parts()
-  if each(false, true) { drafting.freeze(edit state, "bill") }
+  if each(false, true) { freezing.freeze(edit state, "bill") }
   writing.set_passage(edit state, "bill", "2", :text, :en, [cite(["5"])])
   expect removing.remove(edit state, "bill", "d2") fails error.Error { code: "cited", .. }
   expect removing.remove(edit state, "bill", "p1") succeeds
@@ -153,7 +153,7 @@ test "a group can't be removed or repealed while a provision outside it cites wh
 
 test "nothing goes inside a repealed group, and its sections' numbers stay taken" {
   var state = bill_with_parts()
-  drafting.freeze(edit state, "bill")
+  freezing.freeze(edit state, "bill")
   removing.remove(edit state, "bill", "p2")
   at = each(Spot.under("p2"), :before("d3"), :under("d3"), :after("6"), :under("6"))
   expect add(edit state, "new", at, each(none, some("division"))) fails error.Error {

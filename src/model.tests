@@ -1,7 +1,8 @@
 // Makes generated edits to a bill and to a plain list, and checks the rules of NOTES.md after each.
 // Every citation is read back from its wording, as a person would read it.
 import server/saved_state
-import ./drafting
+import ./drafting/freezing
+import ./drafting/inserting
 import ./drafting/moving
 import ./drafting/placing { Placement, Spot }
 import ./drafting/removing
@@ -343,10 +344,10 @@ fn Model.placement(self, where_to: Where) -> Placement {
 
 fn make_edit(edit state: State, change: Edit) {
   match change {
-    :insert(id, placement) => drafting.insert(edit state, "bill", id, placement)
+    :insert(id, placement) => inserting.insert(edit state, "bill", id, placement)
     :move(id, placement) => moving.move(edit state, "bill", id, placement)
     :remove(id) => removing.remove(edit state, "bill", id)
-    :freeze => drafting.freeze(edit state, "bill")
+    :freeze => freezing.freeze(edit state, "bill")
     :write(id, kind, language, written, seen) =>
       writing.set_passage(edit state, "bill", id, kind, language, written, seen)
   }

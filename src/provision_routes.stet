@@ -3,7 +3,7 @@ import json { Json }
 import server/http { Created, Reply, Request, Response, SignedIn }
 import server/verbs { Verbs }
 import ./bill_routes { whole_bill }
-import ./drafting
+import ./drafting/inserting
 import ./drafting/moving
 import ./drafting/placing { Placement }
 import ./drafting/removing
@@ -64,7 +64,7 @@ fn insert(
 ) -> Response {
   database.write(request, caller, (state, tx) => {
     id = tx.new_id()
-    drafting.insert(edit state, bill_id, id, placement)
+    inserting.insert(edit state, bill_id, id, placement)
     siblings = state.siblings_of(bill_id, id)
     scheme = state.scheme_of(state.bill(bill_id))
     label = numerals.labels(scheme.level(siblings.level), siblings.number_of(id))

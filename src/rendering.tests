@@ -1,4 +1,4 @@
-import ./drafting
+import ./drafting/freezing
 import ./drafting/removing
 import ./drafting/writing
 import ./samples { add, bill_with_parts, cite, empty_bill }
@@ -13,7 +13,7 @@ test "a repealed provision keeps one line, with its number" {
     cite(["b"]),
     :words("."),
   ])
-  drafting.freeze(edit state, "bill")
+  freezing.freeze(edit state, "bill")
   removing.remove(edit state, "bill", "a1")
   expect bill_text(state, "bill", :fr) == "Loi\n\n1\n  (1) [Abrogé]\n  (2) Voir l’article 2.\n2\n"
   expect bill_text(state, "bill", :en) == "Act\n\n1\n  (1) [Repealed]\n  (2)\n2\n"
@@ -57,7 +57,7 @@ test "a group that begins the bill, or is empty, has just one blank line too" {
 
 test "a repealed group's Divisions and sections each keep their line" {
   var state = bill_with_parts()
-  drafting.freeze(edit state, "bill")
+  freezing.freeze(edit state, "bill")
   for id in ["p2", "p3"] { removing.remove(edit state, "bill", id) }
   expect bill_text(state, "bill", :en).ends_with(
     "5\n\nPART 2 [Repealed]\n\nDIVISION 1 [Repealed]\n6 [Repealed]\n\nPART 3 [Repealed]\n7 [Repealed]\n"

@@ -1,6 +1,6 @@
 // What the tests share: the scheme of Canada's federal statutes, and a bill that uses it.
 import json
-import ./drafting
+import ./drafting/inserting
 import ./drafting/placing { Placement, Spot }
 import ./language { Both, Language }
 import ./outline { Outline }
@@ -38,7 +38,7 @@ pub fn empty_bill() -> State {
 }
 
 pub fn add(edit state: State, id: Str, at: Spot, level: Name? = none) {
-  drafting.insert(edit state, "bill", id, Placement { at, level })
+  inserting.insert(edit state, "bill", id, Placement { at, level })
 }
 
 // Each provision's id and number, as in "a=1 b=1(1)".

@@ -1,6 +1,6 @@
 // These tests break each rule in `State.rules` on purpose. The routes never do, so nothing else
 // would notice if a rule were weakened or removed.
-import ./drafting
+import ./drafting/freezing
 import ./drafting/moving
 import ./drafting/placing { Placement }
 import ./drafting/removing
@@ -48,7 +48,7 @@ test "a scheme in use still fits its bills" {
 test "a frozen group's label keeps its word" {
   (has_groups, is_frozen) = (each(false, true), each(false, true))
   var before = if has_groups { bill_with_parts() } else { with_sections(false) }
-  if is_frozen { drafting.freeze(edit before, "bill") }
+  if is_frozen { freezing.freeze(edit before, "bill") }
   var relabeled = federal()
   relabeled.groups[each(0, 1)].label.get(each(Language.all)) = "TITLE"
   broken = broken_rule(before, administrator_role, state => state.schemes.put("federal", relabeled))
@@ -65,20 +65,20 @@ test "a bill keeps the scheme that it began with" {
 fn with_sections(is_frozen: Bool) -> State {
   var state = empty_bill()
   for id in ["a", "b"] { add(edit state, id, :end) }
-  if is_frozen { drafting.freeze(edit state, "bill") }
+  if is_frozen { freezing.freeze(edit state, "bill") }
   state
 }
 
 test "only the administrator freezes a bill" {
   role = each(0, administrator_role)
-  broken = broken_rule(with_sections(false), role, state => drafting.freeze(edit state, "bill"))
+  broken = broken_rule(with_sections(false), role, state => freezing.freeze(edit state, "bill"))
   expect broken == if role == 0 { some("only the administrator freezes a bill") } else { none }
 }
 
 test "only the administrator deletes a bill" {
   role = each(0, administrator_role)
   broken =
-    broken_rule(with_sections(false), role, state => drafting.delete_bill(edit state, "bill"))
+    broken_rule(with_sections(false), role, state => freezing.delete_bill(edit state, "bill"))
   expect broken == if role == 0 { some("only the administrator deletes a bill") } else { none }
 }
 
@@ -87,12 +87,12 @@ test "only a draft can be deleted, renumbered or rearranged" {
   is_frozen = each(false, true)
   var before = with_sections(false)
   add(edit before, "b1", :under("b"))
-  if is_frozen { drafting.freeze(edit before, "bill") }
+  if is_frozen { freezing.freeze(edit before, "bill") }
   choice = each(0..7)
   broken = broken_rule(before, administrator_role, state => {
     _ = state.bills.update("bill", bill => bill.is_frozen = false)
     match choice {
-      0 => return drafting.delete_bill(edit state, "bill")
+      0 => return freezing.delete_bill(edit state, "bill")
       1 => return
       2 => removing.remove(edit state, "bill", "b1")
       3 => add(edit state, "c", :after("a"))
@@ -124,7 +124,7 @@ test "a frozen provision keeps its parent" {
 test "a frozen section keeps its group" {
   var before = bill_with_parts()
   is_frozen = each(false, true)
-  if is_frozen { drafting.freeze(edit before, "bill") }
+  if is_frozen { freezing.freeze(edit before, "bill") }
   broken = broken_rule(before, 0, state => {
     _ = state.provisions.update(("bill", "4"), provision => provision.group = "d2")
   })
@@ -190,7 +190,7 @@ test "no provision in force is inside a repealed one" {
 
 test "no section in force is inside a repealed group" {
   var before = bill_with_parts()
-  drafting.freeze(edit before, "bill")
+  freezing.freeze(edit before, "bill")
   expect not is_allowed(before, 0, state => {
     _ = state.provisions.update(("bill", "p3"), provision => provision.is_repealed = true)
   })

@@ -1,6 +1,6 @@
 // These tests break a bill's shape on purpose, in each way that one or two wrong rows can.
 import server/saved_state
-import ./drafting
+import ./drafting/freezing
 import ./drafting/moving
 import ./drafting/placing { Placement }
 import ./samples { add, empty_bill }
@@ -104,7 +104,7 @@ test "no provision is inside itself" {
 }
 
 test "nothing outlasts its parent, or its bill" {
-  expect is_allowed(state => drafting.delete_bill(edit state, "bill"))
+  expect is_allowed(state => freezing.delete_bill(edit state, "bill"))
   expect not is_allowed(state => state.bills.remove("bill"))
   expect not is_allowed(state => {
     state.provisions.remove(("bill", "a"))

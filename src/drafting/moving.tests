@@ -1,7 +1,7 @@
-import ../drafting { freeze }
 import ../name { Name }
 import ../samples { add, empty_bill, listing, three_sections }
 import ../views { View }
+import ./freezing { freeze }
 import ./placing { Spot }
 
 fn after_move(id: Str, at: Spot, level: Name? = none) -> Text {

@@ -8,7 +8,7 @@ import ../scheme { Scheme, is_group }
 import ../siblings { Siblings }
 import ../state { Provision, State, groups_top, holder_of, top }
 
-// A quota, as `max_provisions` is.
+// A quota, like the one on all of a bill's provisions.
 const max_siblings = 5_000
 
 // Where a provision goes. `end` is last in the bill, and `under` is last inside that provision.

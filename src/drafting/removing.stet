@@ -62,7 +62,7 @@ fn erase(edit state: State, bill_id: Str, parent: Str, ids: Set<Text>) {
   }
 }
 
-// Takes any of these provisions of a draft out of a parent's list.
+// Takes any of these provisions of a draft out of a parent's list. A move begins with this too.
 pub fn detach(edit state: State, bill_id: Str, parent: Str, ids: Set<Text>) {
   claim identical(state, State { ..old state, siblings: state.siblings })
   claim state.siblings.differs_only_at((old state).siblings, (bill_id, parent))

@@ -1,6 +1,6 @@
-import ../drafting { freeze }
 import ../language { Language }
 import ../samples { add, cite, listing, three_sections }
+import ./freezing { freeze }
 import ./placing { Spot }
 import ./writing { set_passage }
 

@@ -1,4 +1,4 @@
-import ../drafting { freeze }
+import ./freezing { freeze }
 import ./removing { remove }
 import ../samples { bill_with_parts, cite, listing, three_sections }
 

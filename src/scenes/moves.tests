@@ -1,7 +1,6 @@
 // Moving a provision, and the levels that a move gives.
 import tasks
 import server/scenarios
-import ../drafting
 import ../drafting/placing { Spot }
 import ../language { Language }
 import ./office { draft_with_subsections, is_conflict, start_draft, with_server }

@@ -2,7 +2,7 @@
 import tasks
 import server/scenarios
 import ../language { Language }
-import ../samples { cite, federal_json }
+import ../samples { federal_json }
 import ./office {
   Draft, Kind, is_conflict, kill_and_restart, log_in, new_bill, sections_only, start_draft,
   with_server,
