@@ -1,12 +1,12 @@
-// The stored data, and the rules that every change to it follows.
+// The stored data, and the ways to read it. Every change to it has to pass the rules in rules.stet.
 import error
 import server/saved_state { Tx }
 import server/store
-import ./grouping
-import ./language { Both, Language }
+import ./language { Both }
 import ./name { Name }
 import ./passage { Kind, Passage, Words }
-import ./scheme { Scheme, above_groups, above_sections, inner_group, is_group, outer_group }
+import ./rules
+import ./scheme { Scheme, above_groups, above_sections }
 import ./siblings { Siblings }
 import ./structure
 
@@ -68,14 +68,6 @@ pub fn Provision.revisions(self, kind: Kind) -> edit Both<Int> {
   }
 }
 
-// Whether someone who read `earlier` can tell from the revision that a passage has been replaced.
-fn Provision.follows(self, earlier: Provision, kind: Kind, language: Language) -> Bool {
-  (was, now) = (earlier.revisions(kind).get(language), @revisions(kind).get(language))
-  if @is_repealed { return now == was }
-  now == was + 1
-    or (now == was and @passages(kind).get(language) == earlier.passages(kind).get(language))
-}
-
 pub data ProvisionIndexes {
   cites: store.Index<(Text, Text)>,     // by bill and target
   sections: store.Index<(Text, Text)>,  // by bill and group
@@ -129,11 +121,7 @@ pub fn State.citing(self, bill_id: Str, id: Str) -> List<Text> {
   @provisions.all_with_key(it => it.cites, (bill_id, id)).keys().map(key => key.1)
 }
 
-fn State.can_be_cited(self, bill_id: Str, id: Str) -> Bool {
-  @provisions.read((bill_id, id), provision => not provision.is_repealed) else false
-}
-
-fn State.is_repealed(self, bill_id: Str, id: Str) -> Bool {
+pub fn State.is_repealed(self, bill_id: Str, id: Str) -> Bool {
   @provisions.read((bill_id, id), provision => provision.is_repealed) else false
 }
 
@@ -214,168 +202,24 @@ pub State is saved_state.Stored {
 
   // This runs after every change, whichever route made it. If a rule is broken, nothing is saved.
   fn rules(before: State, after: State, edit tx: Tx) {
-    // A new table won't compile until it's listed here.
-    State { schemes, bills, provisions, siblings } = after
+    // A new table won't compile until it's listed here, so give it rules too.
+    State { schemes: _, bills: _, provisions: _, siblings: _ } = after
 
-    is_permitted = schemes.all_changes(before.schemes, (_, _, _) => tx.role >= administrator_role)
-    tx.guard_rule("only the administrator changes a scheme", is_permitted)
+    rules.on_access(before, after, edit tx)
+    rules.on_schemes(before, after, edit tx)
+    rules.on_freezing(before, after, edit tx)
+    rules.on_repeals(before, after, edit tx)
+    rules.on_citations(before, after, edit tx)
+    rules.on_passages(before, after, edit tx)
+    rules.on_shape(before, after, edit tx)
 
-    is_usable =
-      schemes.all_changes(before.schemes, (_, _, now) => { (now else return true).flaw() is none })
-
-    tx.guard_rule("a scheme that's saved has no flaw", is_usable)
-
-    // Other numerals or marks would change a frozen number as much as renumbering does.
-    still_fits = schemes.all_changes(before.schemes, (name, was, now) => {
-      earlier = was else return true
-      not after.is_scheme_in_use(name) or (now is some(later) and later.can_replace(earlier))
-    })
-
-    kept_still_fits = tx.keeps_rule("a scheme in use still fits its bills", still_fits)
-    proved require kept_still_fits
-
-    // The word in "PART 1" is as much its number as the 1 is.
-    words_stay = schemes.all_changes(before.schemes, (name, was, now) => {
-      earlier = was else return true
-      now?.groups == earlier.groups or not before.has_frozen_group(name)
-    })
-
-    kept_words_stay = tx.keeps_rule("a frozen group's label keeps its word", words_stay)
-    proved require kept_words_stay
-
-    has_scheme = bills.all_changes(before.bills, (_, was, now) => {
-      bill = now else return true
-      if was is some(earlier) { earlier.scheme == bill.scheme } else { schemes.has(bill.scheme) }
-    })
-
-    kept_has_scheme = tx.keeps_rule("a bill keeps the scheme that it began with", has_scheme)
-    proved require kept_has_scheme
-
-    may_freeze = bills.all_changes(before.bills, (_, was, now) => {
-      was?.is_frozen == true or now?.is_frozen != true or tx.role >= administrator_role
-    })
-
-    tx.guard_rule("only the administrator freezes a bill", may_freeze)
-
-    stays_frozen = bills.all_changes(before.bills, (_, was, now) => {
-      was?.is_frozen != true or now?.is_frozen == true
-    })
-
-    kept_stays_frozen = tx.keeps_rule("a frozen bill is never unfrozen or deleted", stays_frozen)
-    proved require kept_stays_frozen
-
-    may_delete = bills.all_changes(before.bills, (_, _, now) => {
-      now is not none or tx.role >= administrator_role
-    })
-
-    tx.guard_rule("only the administrator deletes a bill", may_delete)
-
-    // The numbers in a Siblings are all different, so one that's kept can't be given again.
-    numbers_stay = siblings.all_changes(before.siblings, ((bill_id, _), was, now) => {
-      earlier = was else return true
-      not before.is_frozen(bill_id) or (now is some(later) and later.keeps_numbers_of(earlier))
-    })
-
-    kept_numbers_stay = tx.keeps_rule("a frozen number never changes", numbers_stay)
-    proved require kept_numbers_stay
-
-    // A full number, such as 5(1)(a), begins with its parent's.
-    parents_stay = provisions.all_changes(before.provisions, ((bill_id, _), was, now) => {
-      was is none
-        or not before.is_frozen(bill_id)
-        or (now?.parent == was?.parent and now?.group == was?.group)
-    })
-
-    kept_parents_stay = tx.keeps_rule("a frozen provision keeps its parent", parents_stay)
-    proved require kept_parents_stay
-
-    // New words under its number would be a way to reuse that.
-    stays_repealed = provisions.all_old_rows(before.provisions, was => not was.is_repealed)
-    tx.guard_rule("a repealed provision never changes", stays_repealed)
-
-    // Placing a provision could break this, and so could repealing its parent. An earlier release
-    // could save such a provision, so other edits to it aren't refused.
-    repeals_contents = provisions.all_changes(before.provisions, ((bill_id, id), was, now) => {
-      provision = now else return true
-      if was?.holder() == provision.holder() and was?.is_repealed == provision.is_repealed {
-        return true
-      }
-
-      if provision.is_repealed {
-        after.contents(bill_id, id).all(child => after.is_repealed(bill_id, child))
-      } else {
-        not after.is_within_repeal(bill_id, provision.holder())
-      }
-    })
-
-    tx.guard_rule("no provision in force is inside a repealed one", repeals_contents)
-
-    // Writing a citation could break this, and so could removing its target.
-    targets_exist = provisions.all_changes(before.provisions, ((bill_id, id), _, now) => {
-      if now is some(provision)
-          and passage.all_targets(provision.text, provision.note)
-            .any(target => not after.can_be_cited(bill_id, target)) {
-        return false
-      }
-
-      after.can_be_cited(bill_id, id) or provisions.count_by(it => it.cites, (bill_id, id)) == 0
-    })
-
-    tx.guard_rule("a cited provision is in the bill, and isn't repealed", targets_exist)
-
-    groups_are_apart = provisions.all_changes(before.provisions, ((bill_id, _), _, now) => {
-      provision = now else return true
-      not Language.all.any(language => {
-        grouping.has_mixed_targets(after, bill_id, provision.text.get(language))
-          or grouping.has_mixed_targets(after, bill_id, provision.note.get(language))
-      })
-    })
-
-    tx.guard_rule("a citation of a group has no target of another level", groups_are_apart)
-
-    notes_fit = provisions.all_changes(before.provisions, ((bill_id, id), _, now) => {
-      provision = now else return true
-      provision.note == passage.blank
-        or (not provision.is_repealed
-          and after.find_level(bill_id, id) is some(level)
-          and not is_group(level))
-    })
-
-    tx.guard_rule("a group or a repealed provision has no note", notes_fit)
-
-    // A repeal erases the passages and keeps their revisions, but none can be saved after that.
-    revisions_rise = provisions.all_changes(before.provisions, (_, was, now) => {
-      (earlier, later) = (was else return true, now else return true)
-      Kind.all.all(kind => Language.all.all(language => later.follows(earlier, kind, language)))
-    })
-
-    kept_revisions_rise = tx.keeps_rule("a new text or note has the next revision", revisions_rise)
-    proved require kept_revisions_rise
-
-    tx.guard_rule(
-      "each provision is listed once, by its parent, at a level that fits",
-      structure.is_kept(before, after),
-    )
-
-    tx.guard_rule("sections are in the order of their groups", grouping.is_kept(before, after))
-
-    // This leaves out only the tests that break a rule on purpose: package.stet keeps routes from
-    // skipping a proof.
+    // These two are about all the rows at once, so they're proved and never run. Since this
+    // function leaves them to each route's proof, the `proved require` lines in rules.stet go there
+    // too. The `if` leaves out only the tests that break a rule on purpose: package.stet keeps
+    // routes from skipping a proof.
     if not tx.skips_proof {
       proved require structure.keeps_shape_and_repeals(before, after)
-      proved require if structure.is_sound(before) { keeps_frozen_labels(before, after) }
-    }
-  }
-}
-
-// Each Part or Division of a frozen bill has the word and the numerals that it had.
-spec fn keeps_frozen_labels(before: State, after: State) -> Bool {
-  every key: (Text, Text) {
-    if before.bills.row(key.0) is some(bill)
-        and bill.is_frozen
-        and before.provisions.row(key) is not none
-        and outer_group <= structure.level_of(before, key) <= inner_group {
-      after.schemes.row(bill.scheme)?.groups == before.schemes.row(bill.scheme)?.groups
+      proved require if structure.is_sound(before) { rules.keeps_frozen_labels(before, after) }
     }
   }
 }

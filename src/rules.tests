@@ -1,11 +1,13 @@
-// These tests break each rule in `State.rules` on purpose. The routes never do, so nothing else
-// would notice if a rule were weakened or removed.
+// These tests break each rule on purpose, in the order of rules.stet. The routes never do, so
+// nothing else would notice if one were weakened or removed. A bill's shape has more in
+// structure.tests.
 import ./drafting/freezing
 import ./drafting/moving
 import ./drafting/placing { Placement }
 import ./drafting/removing
 import ./drafting/writing
 import ./samples { add, bill_with_parts, cite, empty_bill, federal }
+import ./state { top }
 
 // Returns the first rule that the change breaks.
 fn broken_rule(before: State, role: Int, change: fn(edit State)) -> Text? {
@@ -19,47 +21,10 @@ fn is_allowed(before: State, role: Int, change: fn(edit State)) -> Bool {
   broken_rule(before, role, change) is none
 }
 
-test "only the administrator changes a scheme" {
-  expect is_allowed(State {}, administrator_role, state => state.schemes.put("federal", federal()))
-  expect not is_allowed(State {}, 0, state => state.schemes.put("federal", federal()))
-}
-
-test "a scheme that's saved has no flaw" {
-  var flawed = federal()
-  flawed.styles.fr[2].separator = "."
-  expect broken_rule(State {}, administrator_role, state => state.schemes.put("federal", flawed))
-    == "a scheme that's saved has no flaw"
-}
-
 fn with_bill() -> State {
   var state = empty_bill()
   state.schemes.put("unused", federal())
   state
-}
-
-test "a scheme in use still fits its bills" {
-  name = each("federal", "unused")
-  var roman = federal()
-  roman.levels[0].numerals = :upper_roman
-  expect is_allowed(with_bill(), 1, state => state.schemes.put(name, roman)) == (name == "unused")
-  expect is_allowed(with_bill(), 1, state => state.schemes.remove(name)) == (name == "unused")
-}
-
-test "a frozen group's label keeps its word" {
-  (has_groups, is_frozen) = (each(false, true), each(false, true))
-  var before = if has_groups { bill_with_parts() } else { with_sections(false) }
-  if is_frozen { freezing.freeze(edit before, "bill") }
-  var relabeled = federal()
-  relabeled.groups[each(0, 1)].label.get(each(Language.all)) = "TITLE"
-  broken = broken_rule(before, administrator_role, state => state.schemes.put("federal", relabeled))
-  rule = "a frozen group's label keeps its word"
-  expect broken == if has_groups and is_frozen { some(rule) } else { none }
-}
-
-test "a bill keeps the scheme that it began with" {
-  expect not is_allowed(with_bill(), 0, state => {
-    _ = state.bills.update("bill", bill => bill.scheme = "unused")
-  })
 }
 
 fn with_sections(is_frozen: Bool) -> State {
@@ -67,6 +32,11 @@ fn with_sections(is_frozen: Bool) -> State {
   for id in ["a", "b"] { add(edit state, id, :end) }
   if is_frozen { freezing.freeze(edit state, "bill") }
   state
+}
+
+test "only the administrator changes a scheme" {
+  expect is_allowed(State {}, administrator_role, state => state.schemes.put("federal", federal()))
+  expect not is_allowed(State {}, 0, state => state.schemes.put("federal", federal()))
 }
 
 test "only the administrator freezes a bill" {
@@ -80,6 +50,27 @@ test "only the administrator deletes a bill" {
   broken =
     broken_rule(with_sections(false), role, state => freezing.delete_bill(edit state, "bill"))
   expect broken == if role == 0 { some("only the administrator deletes a bill") } else { none }
+}
+
+test "a scheme that's saved has no flaw" {
+  var flawed = federal()
+  flawed.styles.fr[2].separator = "."
+  expect broken_rule(State {}, administrator_role, state => state.schemes.put("federal", flawed))
+    == "a scheme that's saved has no flaw"
+}
+
+test "a scheme in use still fits its bills" {
+  name = each("federal", "unused")
+  var roman = federal()
+  roman.levels[0].numerals = :upper_roman
+  expect is_allowed(with_bill(), 1, state => state.schemes.put(name, roman)) == (name == "unused")
+  expect is_allowed(with_bill(), 1, state => state.schemes.remove(name)) == (name == "unused")
+}
+
+test "a bill keeps the scheme that it began with" {
+  expect not is_allowed(with_bill(), 0, state => {
+    _ = state.bills.update("bill", bill => bill.scheme = "unused")
+  })
 }
 
 // Each change keeps the bill's shape, so that only the rules about freezing can refuse it.
@@ -132,34 +123,15 @@ test "a frozen section keeps its group" {
   expect broken == if is_frozen { some("a frozen provision keeps its parent") } else { none }
 }
 
-test "sections are in the order of their groups" {
-  choice = each(0..6)
-  broken = broken_rule(bill_with_parts(), 0, state => {
-    sections = state.siblings_of("bill", "1")
-    match choice {
-      0 => {
-        group = each(top, "p1", "d2", "p2", "7", "lost")
-        _ = state.provisions.update(("bill", "3"), provision => provision.group = group)
-        _ = state.provisions.update(("bill", "2"), provision => provision.group = "d1")
-      }
-      1 => _ = state.provisions.update(("bill", "7.1"), provision => provision.group = "p3")
-      2 => _ = state.siblings.update(("bill", top), list => {
-        list.remove_and_renumber(Set.of(["1"]))
-        list.insert_and_renumber(1, "1")
-      })
-      3 | 4 => {
-        (id, other) = if choice == 3 { ("p2", "p1") } else { ("d2", "d1") }
-        moving.move(edit state, "bill", id, Placement { at: :before(other) })
-        state.siblings.put(("bill", top), sections)
-      }
-      else => {
-        state.provisions.remove(("bill", "d3"))
-        state.siblings.remove(("bill", "p2"))
-      }
-    }
-  })
-
-  expect broken == "sections are in the order of their groups"
+test "a frozen group's label keeps its word" {
+  (has_groups, is_frozen) = (each(false, true), each(false, true))
+  var before = if has_groups { bill_with_parts() } else { with_sections(false) }
+  if is_frozen { freezing.freeze(edit before, "bill") }
+  var relabeled = federal()
+  relabeled.groups[each(0, 1)].label.get(each(Language.all)) = "TITLE"
+  broken = broken_rule(before, administrator_role, state => state.schemes.put("federal", relabeled))
+  rule = "a frozen group's label keeps its word"
+  expect broken == if has_groups and is_frozen { some(rule) } else { none }
 }
 
 test "a repealed provision never changes" {
@@ -257,41 +229,6 @@ test "a citation of a group has no target of another level" {
   expect broken == if other == "p2" { none } else { some(rule) }
 }
 
-test "a new text or note has the next revision" {
-  var before = with_sections(false)
-  kind = each(Kind.all)
-  for language in Language.all {
-    writing.set_passage(edit before, "bill", "a", kind, language, [])
-  }
-
-  (language, is_reworded, step) = (each(Language.all), each(false, true), each(-1..=2))
-  broken = broken_rule(before, 0, state => {
-    _ = state.provisions.update(("bill", "a"), provision => {
-      if is_reworded { provision.passages(kind).get(language) = [:words("Bees")] }
-      provision.revisions(kind).get(language) += step
-    })
-  })
-
-  is_right = step == 1 or (step == 0 and not is_reworded)
-  expect broken == if is_right { none } else { some("a new text or note has the next revision") }
-}
-
-test "a group or a repealed provision has no note" {
-  (id, is_repealed) =
-    each(("1", false), ("7.1", false), ("7.1", true), ("p1", false), ("d1", false))
-  language = each(Language.all)
-  broken = broken_rule(bill_with_parts(), 0, state => {
-    _ = state.provisions.update(("bill", id), provision => {
-      provision.note.get(language) = [:words("Bees")]
-      provision.note_revision.get(language) += 1
-      provision.is_repealed = is_repealed
-    })
-  })
-
-  is_right = not is_repealed and id is "1" | "7.1"
-  expect broken == if is_right { none } else { some("a group or a repealed provision has no note") }
-}
-
 test "a note's citations follow the same rules as a text's" {
   var before = bill_with_parts()
   language = each(Language.all)
@@ -312,4 +249,69 @@ test "a note's citations follow the same rules as a text's" {
   })
 
   expect broken == rule
+}
+
+test "a group or a repealed provision has no note" {
+  (id, is_repealed) =
+    each(("1", false), ("7.1", false), ("7.1", true), ("p1", false), ("d1", false))
+  language = each(Language.all)
+  broken = broken_rule(bill_with_parts(), 0, state => {
+    _ = state.provisions.update(("bill", id), provision => {
+      provision.note.get(language) = [:words("Bees")]
+      provision.note_revision.get(language) += 1
+      provision.is_repealed = is_repealed
+    })
+  })
+
+  is_right = not is_repealed and id is "1" | "7.1"
+  expect broken == if is_right { none } else { some("a group or a repealed provision has no note") }
+}
+
+test "a new text or note has the next revision" {
+  var before = with_sections(false)
+  kind = each(Kind.all)
+  for language in Language.all {
+    writing.set_passage(edit before, "bill", "a", kind, language, [])
+  }
+
+  (language, is_reworded, step) = (each(Language.all), each(false, true), each(-1..=2))
+  broken = broken_rule(before, 0, state => {
+    _ = state.provisions.update(("bill", "a"), provision => {
+      if is_reworded { provision.passages(kind).get(language) = [:words("Bees")] }
+      provision.revisions(kind).get(language) += step
+    })
+  })
+
+  is_right = step == 1 or (step == 0 and not is_reworded)
+  expect broken == if is_right { none } else { some("a new text or note has the next revision") }
+}
+
+test "sections are in the order of their groups" {
+  choice = each(0..6)
+  broken = broken_rule(bill_with_parts(), 0, state => {
+    sections = state.siblings_of("bill", "1")
+    match choice {
+      0 => {
+        group = each(top, "p1", "d2", "p2", "7", "lost")
+        _ = state.provisions.update(("bill", "3"), provision => provision.group = group)
+        _ = state.provisions.update(("bill", "2"), provision => provision.group = "d1")
+      }
+      1 => _ = state.provisions.update(("bill", "7.1"), provision => provision.group = "p3")
+      2 => _ = state.siblings.update(("bill", top), list => {
+        list.remove_and_renumber(Set.of(["1"]))
+        list.insert_and_renumber(1, "1")
+      })
+      3 | 4 => {
+        (id, other) = if choice == 3 { ("p2", "p1") } else { ("d2", "d1") }
+        moving.move(edit state, "bill", id, Placement { at: :before(other) })
+        state.siblings.put(("bill", top), sections)
+      }
+      else => {
+        state.provisions.remove(("bill", "d3"))
+        state.siblings.remove(("bill", "p2"))
+      }
+    }
+  })
+
+  expect broken == "sections are in the order of their groups"
 }
