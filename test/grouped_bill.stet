@@ -1,11 +1,9 @@
 // Builds a large bill with Parts in the real server, and sends it through each route.
-import exec
 import json
 import tasks
-import ./service { call, count, federal, field, insert, sign_in, start, under }
-
-fn division_under(part: Str) -> Text {
-  json.object().put("level", "division").object("at", json.object().put("under", part)).finish()
+import ./service {
+  call, create_bill, expect_counts, expect_refusal, federal, insert, read_across_restart, sign_in,
+  start, stop, under,
 }
 
 // The first of four Parts is full, with 2,500 sections and 2,500 Divisions. The others share
@@ -13,18 +11,16 @@ fn division_under(part: Str) -> Text {
 pub fn exercise(other_sections: Int, text_count: Int) {
   var server = start()
   api = sign_in()
-  new = `{"scheme":"federal","title":{"en":"Large Act","fr":"Grande loi"}}`
-  id = field(call(api, 201, "POST", "/bills", new), "id")
+  id = create_bill(api)
   parts = List.filled_by(4, _ => insert(api, id, `{"level":"part"}`))
   sections = tasks.map_index(2_500, max_tasks: 8, _ => insert(api, id, under(parts[0])))
-  divisions = tasks.map_index(2_500, max_tasks: 8, _ => insert(api, id, division_under(parts[0])))
+  divisions =
+    tasks.map_index(2_500, max_tasks: 8, _ => insert(api, id, under(parts[0], "division")))
 
   // Its sections and its Divisions count together, and a move within it doesn't add to them.
   after_section = json.object().object("at", json.object().put("after", sections[0])).finish()
-  for placement in [after_section, division_under(parts[0])] {
-    if field(call(api, 409, "POST", "/bills/{id}/provisions", placement), "error") != "bill_full" {
-      panic("the insertion was refused for another reason")
-    }
+  for placement in [after_section, under(parts[0], "division")] {
+    expect_refusal(api, 409, "bill_full", "POST", "/bills/{id}/provisions", placement)
   }
 
   _ = call(api, 204, "POST", "/bills/{id}/provisions/{sections[1]}/move", after_section)
@@ -38,14 +34,7 @@ pub fn exercise(other_sections: Int, text_count: Int) {
     _ = call(api, 204, "PUT", "/bills/{id}/provisions/{divisions[at]}/text/fr", text)
   }
 
-  if count(call(api, 200, "GET", "/bills/{id}/provisions"), "provisions")
-      != 5_004 + other_sections {
-    panic("a provision is missing")
-  }
-
-  if count(call(api, 200, "GET", "/bills/{id}/flags"), "flags") != text_count {
-    panic("a flag is missing")
-  }
+  expect_counts(api, id, provisions: 5_004 + other_sections, flags: text_count)
 
   _ = call(api, 204, "POST", "/bills/{id}/provisions/{parts[0]}/move", `{}`)
   _ = call(api, 204, "DELETE", "/bills/{id}/provisions/{parts[1]}")
@@ -53,17 +42,12 @@ pub fn exercise(other_sections: Int, text_count: Int) {
   _ = call(api, 204, "POST", "/bills/{id}/freeze")
   _ = call(api, 409, "PUT", "/schemes/federal", federal)
   _ = insert(api, id, under(parts[2]))
-  french = call(api, 200, "GET", "/bills/{id}/text/fr")
-
-  // The bill is really on the disk.
-  _ = exec.stop(server, :kill, 0s)
-  server = start()
-  if call(api, 200, "GET", "/bills/{id}/text/fr") != french { panic("the text has changed") }
+  _ = read_across_restart(edit server, api, "/bills/{id}/text/fr")
 
   _ = call(api, 204, "DELETE", "/bills/{id}/provisions/{parts[0]}")
   if call(api, 200, "GET", "/bills/{id}/text/en").count("[Repealed]") != 5_001 {
     panic("a repealed number is missing")
   }
 
-  if exec.stop(server, :term, 10s) is not :exited(0) { panic("the server didn't stop cleanly") }
+  stop(edit server)
 }

@@ -1,9 +1,10 @@
 // Builds the largest bill that the quotas allow, with nearly all of its 10 MB in notes, and sends
 // it through each route that reads or erases them.
-import exec
 import json
 import tasks
-import ./service { call, count, field, insert, sign_in, start, under }
+import ./service {
+  call, create_bill, expect_counts, insert, read_across_restart, sign_in, start, stop, under,
+}
 
 // It nearly fills a request. `kind` is "text" or "note".
 fn citing(kind: Str, targets: [Text]) -> Text {
@@ -15,8 +16,7 @@ fn citing(kind: Str, targets: [Text]) -> Text {
 fn main() {
   var server = start()
   api = sign_in()
-  new = `{"scheme":"federal","title":{"en":"Large Act","fr":"Grande loi"}}`
-  id = field(call(api, 201, "POST", "/bills", new), "id")
+  id = create_bill(api)
   section = insert(api, id, `{}`)
   subsections = tasks.map_index(200, max_tasks: 8, _ => insert(api, id, under(section)))
   paragraphs =
@@ -37,28 +37,16 @@ fn main() {
     _ = call(api, status, "PUT", "/bills/{id}/provisions/{subsections[at]}/note/fr", note)
   }
 
-  if count(call(api, 200, "GET", "/bills/{id}/provisions"), "provisions") != 20_000 {
-    panic("a provision is missing")
-  }
-
-  if count(call(api, 200, "GET", "/bills/{id}/flags"), "flags") != 154 {
-    panic("a flag is missing")
-  }
-
+  expect_counts(api, id, provisions: 20_000, flags: 154)
   _ = call(api, 200, "GET", "/bills/{id}/provisions/{section}")
   _ = call(api, 204, "POST", "/bills/{id}/freeze")
-  french = call(api, 200, "GET", "/bills/{id}/text/fr")
+  french = read_across_restart(edit server, api, "/bills/{id}/text/fr")
   if french.count("]\n") != 155 { panic("a note is missing") }
-
-  // The notes are really on the disk.
-  _ = exec.stop(server, :kill, 0s)
-  server = start()
-  if call(api, 200, "GET", "/bills/{id}/text/fr") != french { panic("the text has changed") }
 
   _ = call(api, 204, "DELETE", "/bills/{id}/provisions/{section}")
   if call(api, 200, "GET", "/bills/{id}/text/fr") != "Grande loi\n\n1 [Abrogé]\n" {
     panic("the section isn't repealed")
   }
 
-  if exec.stop(server, :term, 10s) is not :exited(0) { panic("the server didn't stop cleanly") }
+  stop(edit server)
 }

@@ -1,4 +1,4 @@
-// What the scripts share: starting the built server, and calling it.
+// What the scripts share: starting and stopping the built server, and calling it.
 import exec
 import json
 import settings
@@ -24,6 +24,20 @@ pub fn start() -> exec.Child {
   server
 }
 
+pub fn stop(edit server: exec.Child) {
+  if exec.stop(server, :term, 10s) is not :exited(0) { panic("the server didn't stop cleanly") }
+}
+
+// Returns what's at this path, and panics unless it's the same after a kill and a restart, which
+// shows that it's really on the disk.
+pub fn read_across_restart(edit server: exec.Child, api: web.Client, path: Url) -> Text {
+  body = call(api, 200, "GET", path)
+  _ = exec.stop(server, :kill, 0s)
+  server = start()
+  if call(api, 200, "GET", path) != body { panic("{Str(path)} has changed") }
+  body
+}
+
 // Returns the response's body, and panics unless it has this status.
 pub fn call(api: web.Client, status: u16, method: Str, path: Url, body: Str = "") -> Text {
   request = web.Request {
@@ -41,17 +55,7 @@ pub fn call(api: web.Client, status: u16, method: Str, path: Url, body: Str = ""
   response.lossy_text()
 }
 
-pub fn field(body: Str, name: Str) -> Text { json.parse(body).at(name).text() }
-
-pub fn under(parent: Str) -> Text {
-  json.object().object("at", json.object().put("under", parent)).finish()
-}
-
-pub fn insert(api: web.Client, bill: Str, placement: Str) -> Text {
-  field(call(api, 201, "POST", "/bills/{bill}/provisions", placement), "id")
-}
-
-pub fn count(body: Str, list: Str) -> Int { json.parse(body).at(list).items().count() }
+fn field(body: Str, name: Str) -> Text { json.parse(body).at(name).text() }
 
 // Signs in as the administrator, and loads the federal scheme.
 pub fn sign_in() -> web.Client {
@@ -61,4 +65,37 @@ pub fn sign_in() -> web.Client {
   api.auth = web.bearer_from_secret(field(session, "token"), url)
   _ = call(api, 201, "PUT", "/schemes/federal", federal)
   api
+}
+
+// Panics unless the request is refused with this status and this code.
+pub fn expect_refusal(api: web.Client, status: u16, code: Str, method: Str, path: Url, body: Str) {
+  given = field(call(api, status, method, path, body), "error")
+  if given != code {
+    panic("{method} {Str(path)} was refused with {given}, and not {code}")
+  }
+}
+
+// Starts an empty bill under the federal scheme, and returns its id.
+pub fn create_bill(api: web.Client) -> Text {
+  new = `{"scheme":"federal","title":{"en":"Large Act","fr":"Grande loi"}}`
+  field(call(api, 201, "POST", "/bills", new), "id")
+}
+
+pub fn under(parent: Str, level: Str? = none) -> Text {
+  var body = json.object().object("at", json.object().put("under", parent))
+  if level is some(name) { body = body.put("level", name) }
+  body.finish()
+}
+
+// Returns the new provision's id.
+pub fn insert(api: web.Client, bill: Str, placement: Str) -> Text {
+  field(call(api, 201, "POST", "/bills/{bill}/provisions", placement), "id")
+}
+
+// Panics unless the bill lists this many provisions and this many flags.
+pub fn expect_counts(api: web.Client, bill: Str, provisions: Int, flags: Int) {
+  for (list, expected) in [("provisions", provisions), ("flags", flags)] {
+    listed = json.parse(call(api, 200, "GET", "/bills/{bill}/{list}")).at(list).items().count()
+    if listed != expected { panic("the bill has {listed} {list}, and not {expected}") }
+  }
 }
