@@ -1,8 +1,5 @@
 # Notes
 
-## Open questions about the spec
-None.
-
 ## Rules that must always hold
 1. A frozen number never changes, and is never given to another provision. That includes the word in
    a group's label.
@@ -21,11 +18,10 @@ None.
     even when two are sent at once.
 11. A bill's section numbers rise from its first line to its last, whatever groups hold them, so no
     two sections ever share one.
-12. A bill without groups reads as it did before there were groups, also from data saved then.
-13. Saving a marginal note never changes a number, a text or a text's revision.
-14. A bill without notes reads as it did before there were notes, also from data saved then.
+12. Saving a marginal note never changes a number, a text or a text's revision.
 
 ## Other rules
+These are the ones that neither SPEC.md nor README.md gives.
 
 Numbers
 - A draft is numbered 1, 2, 3 under each parent, except that sections are numbered straight through
@@ -40,20 +36,20 @@ Numbers
 - Where two labels would run together, as "5" and "0.1)" would, a no-break space separates them.
 
 Structure
-- A bill holds sections and then Parts, a Part holds sections and then Divisions, and a Division
-  holds sections. Any of these may be absent, but no section follows a group under the same parent.
-- An insertion without a `level` is never a group. A move never makes a group, and never changes a
-  group's level. What breaks these rules, or the one above, gets 409 `wrong_level`.
+- A placement that would put a section after a group under the same parent, or a provision at a
+  level that doesn't fit there, gets 409 `wrong_level`. So does a move that would make a group, or
+  change a group's level.
 - A new group is empty. It doesn't take in the sections around it, so in a frozen bill, a section
   that's in no Part stays in none.
 - Nothing moves in a frozen bill. The drafter repeals the provision and inserts a new one.
-- Apart from groups, siblings share a level. Without a `level`, a provision takes its siblings', or
-  else the one below its parent's. One that's moved, and each one inside it, keeps its own level
-  where that still fits. Only a move under the same parent can change its siblings' level.
-- A provision can't be removed or repealed while one outside it cites it, or anything inside it.
-- Repealing a provision erases its text and its note. It's rendered as "[Repealed]" or "[Abrogé]",
-  without the provisions inside it, and nothing can be inserted anywhere inside it. The Divisions
-  and sections of a repealed group do keep their lines, so that no number goes missing.
+- Apart from groups, siblings share a level. Without a `level`, a provision takes its siblings'. If
+  it has none, one that's moved keeps its own where that fits, and any other takes the one below its
+  parent's. One that's new, or comes from another parent, can't change its siblings' level.
+- A provision can't be removed or repealed while a text or a note outside it cites it, or anything
+  inside it. `cited_by` counts both kinds.
+- A repealed provision is rendered as "[Repealed]" or "[Abrogé]", without the provisions inside it,
+  and its `rendered_note` is "". Nothing can be inserted anywhere inside it. The Divisions and
+  sections of a repealed group do keep their lines, so that no number goes missing.
 - A group's line has exactly one blank line above it, even just after the title. Groups aren't
   indented, and add no indent to what they hold.
 - A provision's words and a bill's title have no line breaks, tabs or other control characters, and
@@ -74,40 +70,27 @@ Citations
 - Each Part's Divisions have their own noun, and are followed by their Part. The Part is left out
   after "this Division", and when every target is in the citing provision's Part. A group's heading
   counts as in that group.
-- A citation that has a group and a target of any other level gets 409 `mixed_targets`. One text can
-  have both, in two citations.
 - A flag compares sets of provisions, whatever their order, grouping or style. A text or a note
-  that isn't written yet cites nothing. A flag doesn't stop a freeze.
-  "Section 1 or 2" beside "les articles 1 et 2" isn't flagged.
+  that isn't written yet cites nothing. So "section 1 or 2" beside "les articles 1 et 2" isn't
+  flagged. A flag doesn't stop a freeze.
 
 Marginal notes
-- A provision at any level can have one, even a paragraph, but a group can't. A note on a group gets
-  `wrong_level`, even if it's `[]` or stale, or the bill is full. Any other fault, such as that the
-  group is repealed, comes first.
-- A citation in a note counts in `cited_by`, and keeps its target from being removed or repealed.
-- A note of only spaces has its line. A repealed provision's `rendered_note` is "".
+- A note on a group gets `wrong_level` even if it's `[]` or stale, or the bill is full. Any other
+  fault, such as that the group is repealed, comes first.
+- A note that renders as "" has no line, but one of only spaces does.
 
 Schemes
-- Once a bill uses a scheme, its levels can't change, a style can't be removed, and each language's
-  default style has to stay first. A style can be added or reworded, and every bill follows, frozen
-  or not. That includes adding `ranged`, or taking it away.
-- A scheme in use that has no groups may gain one or two. From then on their names and numerals are
-  fixed, even if no bill has a group yet. So one can't gain a second later.
-- Any group in a frozen bill fixes the words of all its scheme's labels, in both languages. So a
-  frozen Part fixes a Division's word too, even if no bill has a Division.
 - Only the federal scheme is held to rule 9. Another isn't refused because two of its styles word a
   range alike.
-- An office's copy of the federal scheme only changes when its administrator loads it again. In a
-  copy without `ranged`, a range reads the same in `or` as in `and`.
-- A scheme is refused if a citation could be misread: an optional level with the marks of one above
-  it, a mark with an ASCII letter, digit or full stop, one noun for two levels, or a range worded as
-  a list. The first level can't be optional.
-- A scheme is also refused, with `two_readings`, if any citation in any bill could be read in two
-  ways by someone who doesn't know which style it's in. So "." can't be a separator, and one style's
-  word for a range can't be another's for a list.
-- No mark or phrase has a digit, a line break or an invisible character, and no phrase is blank. A
-  word for a list or a range can't begin or end with an ASCII letter, so it's " to " and not "to". A
-  noun can end with one, as in "s5", unless some level's label begins with a letter.
+- A scheme is refused if its first level is optional, or if it has an optional level with the marks
+  of one above it, one noun for two levels, or a range worded as a list.
+- It's refused with `two_readings` if any citation in any bill could be read in two ways by someone
+  who doesn't know which style it's in. So "." can't be a separator, and one style's word for a
+  range can't be another's for a list.
+- No mark or phrase has a digit, a line break or an invisible character. No mark has an ASCII letter
+  or a full stop, and no phrase is blank.
+- A word for a list or a range can't begin or end with an ASCII letter, so it's " to " and not "to".
+  A noun can end with one, as in "s5", unless some level's label begins with a letter.
 - A group's name, nouns and label word are checked as a level's name and phrases are. Two groups
   can't have the same word, and it has no space around it. A group's noun can only end with a letter
   if its numerals are arabic.
@@ -118,19 +101,20 @@ Schemes
 Revisions
 - Only a text or a note takes a revision. Removing or repealing a provision erases a correction that
   its remover hadn't seen, and a later title or scheme replaces an earlier one without warning.
-- Saving the same words again raises the revision too. A move or a repeal doesn't change it. A text
-  or a note that was saved before its revisions were counted is at 0.
-- Either only gets `stale` if there's no other reason to refuse it, such as `bill_full`.
+- Saving the same words again raises the revision too. A move or a repeal doesn't change it.
+- A text or a note only gets `stale` if there's no other reason to refuse it, such as `bill_full`.
 - `"revision": null` gets 400. To save over whatever is there, leave the field out.
 
 People
-- Every drafter may edit every bill, and so may the administrator. A drafter can't delete a bill,
-  even one that they started, but can remove its provisions.
 - A drafter who forgets their password is removed and added again. Bills don't belong to a drafter,
   so nothing is lost.
 
 Earlier data
 - What was saved before a rule was enforced stays as it is, and stays usable.
+- A text or a note that was saved before its revisions were counted is at 0.
+- An office's copy of the federal scheme only changes when its administrator loads it again. An
+  early copy may have no Parts, and in one without `ranged`, a range reads the same in `or` as in
+  `and`.
 - A frozen bill may have a provision in force inside a repealed one. Nothing can go under it, and a
   drafter can repeal it. It can still be cited, by a number whose parents aren't all printed.
 - A saved scheme may have a flaw that's now refused, and a new bill can still use it: with "." for a
@@ -144,5 +128,5 @@ Quotas
 - A bill within those quotas can be too large to show. With 10 MB of citations, whose numbers have
   99 places at each of six levels, its text and its list of provisions get 507 until some are
   removed. With 50 places they're shown.
-- A scheme can have 10 levels, 2 groups, and 100 styles in each language. A title can have 2,000
-  bytes, and a request's body 64 KiB.
+- A scheme can have 10 levels, and 100 styles in each language. A title can have 2,000 bytes, and
+  a request's body 64 KiB.

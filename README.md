@@ -69,10 +69,10 @@ Put the second Part first, and its section becomes "2 See Division 1 of Part 2":
 
     api POST $bill/provisions/$honey/move '{"at":{"before":"'$hives'"}}'
 
-A bill or a Part has its own sections first, and then its groups. So once a bill has a Part, a
-section can't go at the `"end"`: put it `under` the last Part, or `before` the first. To put
-existing sections in a new Part, move each one `under` it. An office that loaded the federal scheme
-before it had Parts has to load it again.
+A bill holds its own sections first and then its Parts, and a Part holds its own sections first and
+then its Divisions. Any of those may be absent, and a Division holds only sections. So once a bill
+has a Part, a section can't go at the `"end"`: put it `under` the last Part, or `before` the first.
+To put existing sections in a new Part, move each one `under` it.
 
 ## Marginal notes
 
@@ -93,9 +93,8 @@ That begins:
     [Exception — section 1]
     2 See Division 1 of Part 2
 
-Save `{"note":[]}` to take one away. A note moves with its provision, can be changed in a frozen
-bill, and is erased by a repeal. What it cites can't be removed, and is compared with what the other
-language's note cites, for a flag.
+Any provision but a group can have a note. Save `{"note":[]}` to take one away. A note moves with
+its provision, and can be changed in a frozen bill.
 
 ## Restoring levels after a move
 
@@ -159,11 +158,16 @@ administrator. An error is `{"error": code, "message": …}`. A write that's sen
   sections 1 to 3". Its French styles are `le`, `au` and `du`, which give "le paragraphe", "au
   paragraphe" and "du paragraphe". For alternatives there are `le-ou`, `au-ou` and `du-ou`, as in
   "à l’un des articles 1 à 3".
-- A scheme is refused with 400 if a citation under it could be misread. Once a bill uses it, a
-  change to its levels, its groups or its default styles, or the removal of a style, is refused with
-  409. But one that has no groups may gain them. And the words of the groups' labels can change
-  until a frozen bill under the scheme has a group, even a repealed one. Drafts follow the new
-  words.
+- A scheme is refused with 400 if a citation under it could be misread.
+
+**Once a bill uses a scheme,** only these things about it can change, and any other change gets 409:
+- A style can be added or reworded, which includes adding `ranged` or taking it away. Every bill
+  follows, frozen or not. No style can be removed, and each language's default has to stay first.
+- A scheme that has no groups can gain one or two. From then on their names and numerals are fixed,
+  even if no bill has a group yet, and it can't gain a second later.
+- The words of the groups' labels can change until a frozen bill under the scheme has a group, even
+  a repealed one. Drafts follow the new words. Any such group fixes all the words in both languages,
+  so a frozen Part fixes a Division's word too, even if no bill has a Division.
 
 **A placement** has `at`, which is `"end"` (the default), `{"before": id}`, `{"after": id}` or
 `{"under": id}` for the last place inside that provision. It may also name a `level`, and has to
@@ -172,7 +176,7 @@ for a new group. A Division's `label` is like "DIVISION 2", and its `number` lik
 
 **A text** is a list of `{"words": "…"}` and `{"cite": {"targets": [id, …]}}`. A citation may name a
 `style`, and have `"is_capitalized": true` to begin a sentence. One that has a group can only have
-others of that level, or it gets 409 `mixed_targets`.
+others of that level, or it gets 409 `mixed_targets`. To cite both, use two citations.
 
 **A note** is refused for whatever would refuse a text. A group has a heading instead, so a note on
 one gets 409 `wrong_level`.
