@@ -70,9 +70,9 @@ Citations
 - Each Part's Divisions have their own noun, and are followed by their Part. The Part is left out
   after "this Division", and when every target is in the citing provision's Part. A group's heading
   counts as in that group.
-- A flag compares sets of provisions, whatever their order, grouping or style. A text or a note
-  that isn't written yet cites nothing. So "section 1 or 2" beside "les articles 1 et 2" isn't
-  flagged. A flag doesn't stop a freeze.
+- A flag compares sets of provisions, whatever their order, grouping or style. So "section 1 or 2"
+  beside "les articles 1 et 2" isn't flagged. A text or a note that isn't written yet cites nothing.
+  A flag doesn't stop a freeze.
 
 Marginal notes
 - A note on a group gets `wrong_level` even if it's `[]` or stale, or the bill is full. Any other

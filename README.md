@@ -1,11 +1,18 @@
 # Bilingual Numbering Schemes
 
-An HTTP service where a drafting office keeps a bill's numbering and cross-references aligned in
-English and French. The administrator defines levels and citation styles. Drafters insert and move
-provisions, group them into Parts, and cite them by permanent id. The service numbers them, words
-each citation in both languages, and flags a provision whose two versions cite different targets.
+This is an HTTP service for a drafting office that writes every bill in English and in French. It
+keeps a bill's numbers and cross-references right in both languages while the bill is edited.
+
+The office's administrator defines a *scheme*, which gives the levels that a bill can have, such as
+section and paragraph, and the wording of citations. Drafters then insert and move *provisions*,
+group them into Parts, and cite them by a permanent id. Everyone in the office can edit every bill.
+The service numbers the provisions, words each citation in both languages, and flags a provision
+whose two versions cite different targets. Once the administrator *freezes* a bill, its numbers
+never change, and a new provision gets an in-between number such as 5.1.
 
 ## Running it
+
+Build the server and start it:
 
     stet build
     ADMIN_NAME=admin ADMIN_PASSWORD='a long password' tmp/main
@@ -13,7 +20,8 @@ each citation in both languages, and flags a provision whose two versions cite d
 It listens on `HOST` and `PORT` (127.0.0.1:8080), and keeps its data in the folder `DATA` (data/).
 The two `ADMIN_` settings create the administrator, and are only needed the first time.
 
-In another shell, load the federal scheme that comes with the project, and draft a bill:
+In another shell, load the federal scheme that comes with the project, and draft a bill. These
+examples need bash, curl and python3, and are run from the project's top:
 
     api() { curl -s -X "$1" "127.0.0.1:8080$2" -H "Authorization: Bearer $token" ${3:+--json "$3"}; }
     field() { python3 -c "import json, sys; print(json.load(sys.stdin)['$1'])"; }
@@ -35,7 +43,7 @@ In another shell, load the federal scheme that comes with the project, and draft
 ## A bill with Parts
 
 A Part or a Division is a provision that's inserted with its `level`, and its text is its heading.
-Sections go `under` it. Going on in the same shell:
+These are called *groups*, and sections go `under` them. Go on in the same shell:
 
     bill=/bills/$(api POST /bills '{"scheme":"federal","title":{"en":"Bees Act","fr":"Loi sur les abeilles"}}' | field id)
     add() { api POST $bill/provisions "$1" | field id; }
@@ -76,7 +84,7 @@ To put existing sections in a new Part, move each one `under` it.
 
 ## Marginal notes
 
-A note is written as a text is, and printed in brackets above its provision. Going on again:
+A note is written as a text is, and printed in brackets above its provision. Add two:
 
     api PUT $bill/provisions/$opening/note/en '{"note":[{"words":"Short title"}]}'
     api PUT $bill/provisions/$sale/note/en '{"note":[{"words":"Exception — "},{"cite":{"targets":["'$opening'"]}}]}'
@@ -101,7 +109,7 @@ its provision, and can be changed in a frozen bill.
 A move changes levels where it has to, and doesn't remember the earlier ones. So a section that's
 moved under another and back has paragraphs where it had subsections. To restore them, move one of
 those within the same parent, and name the `level`, which its siblings then take too. Put the first
-`before` the second, so that their order stays, or put an only one `under` its parent. Going on:
+`before` the second, so that their order stays, or put an only one `under` its parent. Try it:
 
     first=$(add '{"at":{"under":"'$sale'"}}')
     second=$(add '{"at":{"under":"'$sale'"}}')    # these are 2(1) and 2(2)
@@ -161,8 +169,9 @@ administrator. An error is `{"error": code, "message": …}`. A write that's sen
 - A scheme is refused with 400 if a citation under it could be misread.
 
 **Once a bill uses a scheme,** only these things about it can change, and any other change gets 409:
-- A style can be added or reworded, which includes adding `ranged` or taking it away. Every bill
-  follows, frozen or not. No style can be removed, and each language's default has to stay first.
+- Styles can be added, reordered or reworded, which includes adding `ranged` or taking it away.
+  Every bill follows, frozen or not. No style can be removed, and each language's default has to
+  stay first.
 - A scheme that has no groups can gain one or two. From then on their names and numerals are fixed,
   even if no bill has a group yet, and it can't gain a second later.
 - The words of the groups' labels can change until a frozen bill under the scheme has a group, even
@@ -195,112 +204,75 @@ NOTES.md has the finer rules, and the quotas.
 
 ## Two limits
 
-- Removing or repealing a provision erases its words for good, with those of all that's inside it.
-  Any drafter can do either, and the service keeps no earlier copy.
+- Removing or repealing a provision erases its texts and notes for good, with those of all that's
+  inside it. Any drafter can do either, and the service keeps no earlier copy.
 - Rewording a style rewords frozen bills too, and can change their meaning. If the style `and` is
   saved with " or ", a frozen "subsections (1) and (2)" becomes "subsections (1) or (2)".
 
-## What's proved, and what isn't
+## What's proved, and what's only tested
 
-The proofs take the store library's word for how it keeps rows. They say what a request that
-succeeds can't break, and what it shows of the saved bill. It's only tested that a valid request
-succeeds, and that an edit does what was asked: that it saves the text in the right language, puts
-a provision at the right spot, removes it, or freezes the bill.
+*Proved* means that `stet prove` shows it for every input. *Checked* means that the server tests it
+on every change, and saves nothing if it fails. *Only tested* means that `stet test` tries examples.
 
-**Proved of every route that writes** (src/state.stet, src/structure.stet and src/siblings.stet):
-- No route unfreezes or deletes a frozen bill, or changes the number, level, parent or group of one
-  of its provisions, even a repealed one.
-- A bill keeps its scheme, and that keeps its levels, and any groups' names and numerals. Once a
-  frozen bill has a group, its scheme keeps the words of the groups' labels too. Each citation stays
-  in the style that it had, though the administrator can reword that style.
-- A bill's sections are numbered in one list, and so are its Parts, each Part's Divisions, and the
-  provisions under any other parent. The numbers in each list always rise. One that's inserted among
-  frozen ones sorts strictly between its neighbors, and no other in its list has it. That this order
-  is the decimals' arithmetic order is only tested.
-- Short of a repeal, no route replaces a text without raising its language's `revision` by one, or a
-  note without raising its `note_revision`. A repeal leaves both as they are, and no route lowers
-  one. It's only tested that a repeal erases the text, and that only saving a text raises
-  `revision`, and only saving a note `note_revision`.
-- Each provision is just once in its own list, at a level that its scheme allows there. Which group
-  a section is in is checked on every change instead.
-- No provision in force is inside a repealed one, or a repealed group.
+Here is each rule that must always hold, with its number in NOTES.md.
 
-The last two are true of a new server, and no route makes them false. They aren't proved of data
-that an earlier release saved, where a repealed provision may hold one in force (NOTES.md).
+1. **A frozen number never changes, and is never reused.**
+   - It's proved that no route unfreezes or deletes a frozen bill, or changes the number, level,
+     parent or group of one of its provisions, or its numerals, its marks or a group's word.
+   - It's checked that a repealed provision never changes.
+   - It's only tested that a number is written rightly with those.
+2. **An inserted number sorts strictly between its neighbors.**
+   - This is proved.
+   - It's only tested that the order is that of decimals, and that the spot is the one asked for.
+3. **A range covers exactly the provisions cited.**
+   - This is proved of every rendered text and note.
+4. **A provision is flagged exactly when its two texts, or its two notes, cite different targets.**
+   - This is proved, given rule 8, and so is that a `mismatch` names just the targets that differ.
+5. **A citation leads its reader to the provisions that the drafter meant.**
+   - It's proved that a citation covers exactly its targets, each after its level's noun, and keeps
+     its style. It leaves out only parents that the reader already has, and only says "this
+     section" or the like inside that provision.
+   - It's checked that each target is in the same bill and in force, that a group is only cited with
+     its own level, and that a search finds no citation with two readings in a scheme that's saved.
+   - It's only tested that the search is right, and that a person can read a citation in just one
+     way. No test covers the drafter's own words around a citation, one citation that's read as
+     going on from another, or signs that merely look alike.
+6. **Only the office's people see or change a bill, and some changes are the administrator's.**
+   - It's proved that no route lets a drafter change a scheme, or freeze or delete a bill.
+   - It's only tested that strangers and former drafters are refused.
+7. **No provision in force is inside a repealed one.**
+   - It's proved that this is true of a new server, and that no route makes it false. It can be
+     false of data that an earlier release saved.
+8. **Each provision is listed just once, under its own parent, at a level that fits there.**
+   - It's proved that this is true of a new server, and that no route makes it false.
+   - It's checked that each section's group is one of its bill's, and that the sections are in the
+     order of their groups.
+9. **In the federal scheme, alternatives never read the same as a citation of them all.**
+   - This is only tested, on generated citations in every style.
+10. **A text or a note that's sent with a revision never replaces one that its writer hadn't seen.**
+    - It's proved that the function that saves one only accepts the present revision, and that short
+      of a repeal, no route replaces one without raising its revision.
+    - It's only tested that the routes pass that function the request's revision.
+11. **A bill's section numbers rise from its first line to its last.**
+    - This is proved.
+    - It's only tested that each section is printed under its own group's heading.
+12. **Saving a note never changes a number, a text or a text's revision.**
+    - This is proved of the function that saves it.
+    - It's only tested that the route calls just that function.
 
-**Proved of the function that saves a text** (src/drafting.stet): given a revision, it only succeeds
-if that's the language's present one, and the new text then has the next. It's only tested that the
-route passes it the request's revision, and that the refusal is 409 `stale`, after any other.
+It's also proved, given rule 8, that the list of provisions has each one once, with its saved texts,
+notes and revisions. The printed bill has a line for each, with any note above it, except for a
+repealed one that's inside another in the same section. It's checked that a group or a repealed
+provision has no note.
 
-**Proved of the function that saves a note** (src/drafting.stet): given a revision, it only succeeds
-if that's the language's present `note_revision`. If it succeeds, that language's note is the one
-given, and has the next revision. No number, text, other note or other revision changes. It's only
-tested that the route calls just that function, with the request's note and revision, and that the
-refusal is 409 `stale`, after any other.
+The proofs take the server library's word for how it keeps rows and who is calling. They end at the
+value that a route returns, before that's written as JSON. They share some small helpers with the
+code, which are only tested: those that find a style, add a capital, and lay out a line.
 
-**Proved of the routes that show provisions, flags and a bill's text** (src/views.stet,
-src/rendering.stet and src/wording.stet). That no provision or flag is left out rests on the rule
-above that each provision is in its list just once.
-- The list of provisions has each one once, and the text has a line for each, except a repealed one
-  that's inside another in the same section. It's only tested that they're in reading order, and
-  that each section is printed under its own group's heading.
-- Section numbers rise from the text's first line to its last, whatever groups hold them.
-- A note is in brackets just above its provision's line. One that renders as "" adds nothing.
-- A provision's `text`, `revision`, `note` and `note_revision` are the saved ones, from the same
-  moment.
-- `flags` has every provision whose two texts, or whose two notes, cite different targets, and no
-  other. A `mismatch`, there or on a provision, names exactly the targets that differ, and neither
-  of its lists repeats one.
-- A rendered text or note is the drafter's words, with each citation in its place. A citation is
-  worded as single provisions and ranges that cover exactly its targets: each range runs from its
-  first provision's number to its last one's, and every one between them in their list is cited.
-- A number in a citation follows its level's noun. It leaves out only parents that it shares with
-  the citing provision, or with the number before it in that citation. "This section" and the like
-  are only used inside that provision. A style's `ranged` noun is used just where the numbers after
-  it include a range.
-- "This Part" and "this Division" are only used inside that group. Each Part's Divisions have their
-  own noun, and are followed by their Part, as in "Division 2 of Part 1". The Part is left out in
-  just two cases: after "this Division", and when every target is in the citing provision's Part.
+Everything else is only tested. That includes that a valid request succeeds and does what was asked,
+that provisions are shown in reading order, that a citation is as short as it can be, and a reply's
+other fields, such as `cited_by`. The tests compare generated edits with a plain model of a bill.
+They also cover drafters who act at once, crashes, disk failures, and the largest bills and schemes.
 
-These proofs end at the value that the handler returns. They share some small helpers with the code,
-which are only tested: writing a number in its numerals and marks, finding a group's numerals and
-its label's word, finding a style by its name, adding a capital, indenting a line, and laying a
-label and its words out on one, with a blank one above a group. So are the JSON of a reply, a
-group's or a flag's `number`, and a provision's `parent`, `level`, `is_repealed` and `cited_by`.
-It's also only tested that a citation names its targets once each and in order, and that it uses a
-range or a shorter number wherever it could.
-
-**Checked on every change,** which isn't saved if it breaks one of these:
-- Each of the rules above about frozen bills, schemes, revisions, listing and repeals, on the rows
-  that changed.
-- Only the administrator changes a scheme, or freezes or deletes a bill.
-- A scheme that's saved has no flaw. One of those checks searches every wording that the scheme can
-  give for one with two readings (src/ambiguity.stet). That the search is right is only tested.
-- A section's group is one of its bill's, and the sections are in the order of their groups.
-- A citation of a group, in a text or a note, has no target of another level.
-- A provision that a text or a note cites is in the same bill, and isn't repealed.
-- A repealed provision never changes. It has no note, and nor has a group.
-
-**Only tested:**
-- Generated edits are made to a bill and to a plain list, which also says which edits have to be
-  refused, and why. The two are compared after each edit, with groups and without. That covers where
-  a group can go, that a move never makes one or changes its level, and when siblings take a level.
-- That a move can be undone, by moving back and naming the levels again. That's tried on generated
-  federal bills without groups.
-- That a label's word can be changed until a frozen bill has a group, and that drafts follow it.
-- That a bill without groups reads as it did before there were any, and likewise one without notes.
-- That a note stays with its provision through other edits, and counts toward the bill's 10 MB.
-- That a person can read a citation. A reader who isn't told the style tries every way to read it,
-  and has to find one meaning, the right one. That's done after the generated edits, in each federal
-  style, and under generated schemes of four levels and two groups. It doesn't cover the drafter's
-  own words around a citation, one citation that's read as going on from another, or signs that
-  merely look alike.
-- That in the federal scheme, alternatives never read the same as a citation of them all. Generated
-  citations at every level are worded in every style, and have to say "or", "any of" or their French
-  just in the styles for alternatives.
-- That no correction to a text or a note that's sent with a revision is lost, among moves and
-  restarts or when several race.
-- Who may call each route, drafters acting at once, crashes and disk failures, the largest schemes,
-  and a bill with as many provisions and as much text as the quotas allow. One that's also full of
-  very long numbers can be too large to show (NOTES.md). The largest bill with Parts takes minutes
-  to build, so it's in slow/, which `stet test --scripts` doesn't run.
+To run the proofs and the tests, use `stet prove` and `stet test --scripts`. The largest bill with
+Parts takes minutes to build, so it's run by hand, as slow/largest_grouped_bill.stet says.

@@ -1,5 +1,5 @@
 // A service that keeps a bill's numbering and cross-references aligned in English and French.
-// NOTES.md has the rules that must always hold, and README.md says what checks each of them.
+// NOTES.md has the rules that must always hold, and README.md says how far each is proved.
 
 import cores
 import settings
