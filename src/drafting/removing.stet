@@ -3,9 +3,7 @@ part removing_lemmas
 
 import error
 import ../state { Provision, State, groups_top, top }
-import ../structure {
-  has_child, holds, is_linked, is_repealed, is_sound, keeps_shape_and_repeals, level_fits, level_of,
-}
+import ../structure { has_child, holds, is_linked, is_repealed, is_sound, keeps_shape_and_repeals }
 import ./unchanged { keeps_schemes, leaves_other_bills }
 import ./writing { erase_passages }
 

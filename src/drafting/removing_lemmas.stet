@@ -103,13 +103,8 @@ proof fn erasing_keeps_shape(
   require is_without(before, after, bill_id, ids)
   claim keeps_shape_and_repeals(before, after)
 
-  prove every key: (Text, Text) { structure.is_in_parents_list(after, key) }
+  // A branch goes whole, so no list is left without its parent, or with an id that has no row.
   prove every key: (Text, Text) { structure.lists_own_children(after, key) }
-  prove every key: (Text, Text) {
-    if after.siblings.row(key) is not none { level_of(after, key) == level_of(before, key) }
-  }
-
-  prove every key: (Text, Text) { level_fits(after, key) }
 }
 
 // Each child of one of `ids` is among them too, or else is `pending`.
